@@ -1,0 +1,15 @@
+# Notes
+
+## Open questions about the spec
+- **Merged cells that interlock.** Cuts run straight across the table, so merged cells that are staggered like bricks can leave no clean cut within a page's length, though each would fit alone. I read "can't fit whole" as covering that case: such a run can't fit whole, so as few cuts as possible go through its cells, and the layout lists them.
+- **A row or column that's larger than a page.** It can't be on exactly one page without being clipped, so that scale is refused, and the refusal names it. A search passes on to a smaller scale.
+- **Which rows are titles.** I take them to be the first few rows and columns. Titles from the middle of a table aren't offered.
+- **What makes one way of turning the paper better.** I take the larger fitted scale, then fewer pages, then fewer split merged cells, then upright. So "can't fit whole" is judged on the paper and at the scale that were chosen.
+
+## Rules that must always hold
+1. Every body cell is on exactly one page.
+2. My manual breaks are always kept.
+3. Nothing runs into the margins: the titles and the body fit on each page, at its scale.
+4. A merged cell is split only by a manual break, or when it can't fit whole.
+5. The fitted scale is the largest permitted one that meets my page limit.
+6. Pages come in the order that I chose, and each one names the pages that really adjoin it.
