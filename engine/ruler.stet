@@ -1,0 +1,55 @@
+// Checks and measures one direction of a table, so that any run of lines can then be tried on a
+// page in constant time.
+
+import ../widesheets { Axis, Direction, Problem, Span }
+
+pub type Ruler {
+  pub readonly axis: Axis,
+  // How far each line is from the table's edge, and lastly the table's whole length.
+  pub readonly offsets: List<Int>,
+  // Manual breaks divide the lines into sections. This is where each line's section ends.
+  section_ends: List<Int>,
+}
+
+pub fn Ruler.new(axis: Axis, direction: Direction) -> Ruler {
+  count = axis.sizes.size
+  if not (0 <= axis.titles <= count) { fail Problem.bad_titles(direction) }
+
+  // A break at either end of the table or of its body is harmless, since a page ends there anyway.
+  if axis.breaks.first_where(line => line != 0 and not (axis.titles <= line <= count))
+      is some(bad) {
+    fail Problem.bad_break(direction, bad)
+  }
+
+  Ruler { axis, offsets: offsets_of(axis), section_ends: section_ends_of(axis) }
+}
+
+fn offsets_of(axis: Axis) -> List<Int> {
+  var offsets = List.filled(axis.sizes.size + 1, 0)
+  for line, size in axis.sizes { offsets[line + 1] = offsets[line] + size }
+  offsets
+}
+
+fn section_ends_of(axis: Axis) -> List<Int> {
+  count = axis.sizes.size
+  var is_break = List.filled(count + 1, false)
+  for line in axis.breaks { is_break[line] = true }
+
+  var ends = List.filled(count, count), end = count
+  for line in reverse 0..count {
+    if is_break[line + 1] { end = line + 1 }
+    ends[line] = end
+  }
+
+  ends
+}
+
+pub fn Ruler.body(self) -> Span { Span { start: @axis.titles, end: @axis.sizes.size } }
+
+pub fn Ruler.titles_length(self) -> Int { @offsets[@axis.titles] }
+
+// Whether one page can take the titles and the body lines from `start` up to `end`, without passing
+// over a manual break. `room` is how much of the table the page has room for, at its scale.
+pub fn Ruler.can_hold(self, start: Int, end: Int, room: Int) -> Bool {
+  end <= @section_ends[start] and @titles_length() + @offsets[end] - @offsets[start] <= room
+}

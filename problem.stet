@@ -1,0 +1,24 @@
+// The reasons why a table can't be cut into pages.
+
+part of widesheets
+
+pub type Problem =
+  // The number of titles is negative, or is more than there are lines.
+  | bad_titles(Direction)
+  // This manual break is outside the table, or is between two titles, where it couldn't be kept.
+  | bad_break(Direction, Int)
+
+Problem is Shown {
+  fn text(self) -> Text {
+    match self {
+      :bad_titles(direction) => "the table doesn't have that many title {direction.name}"
+      :bad_break(direction, line) =>
+        "the break before {line_noun(direction)} {line} is outside the table or among its titles"
+    }
+  }
+}
+
+table line_noun(direction: Direction) -> Str {
+  :rows    => "row"
+  :columns => "column"
+}

@@ -1,0 +1,25 @@
+// The table that's to be printed.
+
+part of widesheets
+
+// A height or a width. Any unit will do, if the table and the paper use the same one.
+pub type Length = Int where 0 <= it <= 0xffff_ffff
+
+// The rows, or the columns, from `start` up to but not including `end`. They're counted from 0.
+pub data Span { start: Int, end: Int }
+
+pub fn Span.has(self, index: Int) -> Bool { @start <= index < @end }
+
+pub type Direction = rows | columns
+
+// All of a table's rows, or all of its columns. "Line" means either one.
+pub data Axis {
+  // Each row's height, or each column's width. A hidden line's is 0.
+  sizes: List<Length>,
+  // This many lines, from the first, are repeated on every page. The rest are the body.
+  titles: Int = 0,
+  // A new page begins at each of these lines. They may come in any order.
+  breaks: List<Int> = [],
+}
+
+pub data Sheet { rows: Axis, columns: Axis }
