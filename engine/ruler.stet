@@ -53,3 +53,12 @@ pub fn Ruler.titles_length(self) -> Int { @offsets[@axis.titles] }
 pub fn Ruler.can_hold(self, start: Int, end: Int, room: Int) -> Bool {
   end <= @section_ends[start] and @titles_length() + @offsets[end] - @offsets[start] <= room
 }
+
+// The first body line that doesn't fit on a page even when it's alone there with the titles.
+pub fn Ruler.first_too_large(self, room: Int) -> Int? {
+  for line in @axis.titles..@axis.sizes.size {
+    if not @can_hold(line, line + 1, room) { return line }
+  }
+
+  none
+}

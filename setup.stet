@@ -1,0 +1,22 @@
+// The paper, and how it's to be used.
+
+part of widesheets
+
+// A scale, where 100 is the table's own size.
+pub type Percent = Int where 1 <= it <= 0xffff
+
+pub data Paper { width: Length, height: Length }
+
+// These sizes are in twips, which are twentieths of a point. An inch has 1,440.
+pub const a3: Paper = Paper { width: 16_838, height: 23_811 }
+pub const a4: Paper = Paper { width: 11_906, height: 16_838 }
+pub const letter: Paper = Paper { width: 12_240, height: 15_840 }
+pub const legal: Paper = Paper { width: 12_240, height: 20_160 }
+
+pub data Margins { top: Length = 0, right: Length = 0, bottom: Length = 0, left: Length = 0 }
+
+pub fn Margins.all(size: Length) -> Margins {
+  Margins { top: size, right: size, bottom: size, left: size }
+}
+
+pub data Setup { paper: Paper, margins: Margins = Margins {} }
