@@ -17,10 +17,26 @@ pub data Strip {
   end_offset: PaperLength,
 }
 
+pub data Page {
+  // Pages are numbered from 1, in the order that was chosen.
+  number: Int,
+  // The page's place in the grid, from 0. These are its strips' positions in the layout.
+  down: Int,
+  across: Int,
+  rows: Strip,
+  columns: Strip,
+  // The numbers of the pages that adjoin this one. There are none beyond the table's edges.
+  above: Int?,
+  below: Int?,
+  left: Int?,
+  right: Int?,
+}
+
 // There's a page for each pair of a row strip and a column strip.
 pub type Layout {
   pub readonly paper: Paper,
   pub readonly scale: Percent,
+  pub readonly order: Order,
   pub readonly row_strips: List<Strip>,
   pub readonly column_strips: List<Strip>,
 }
@@ -30,3 +46,52 @@ pub fn Layout.pages_down(self) -> Int { @row_strips.size }
 pub fn Layout.pages_across(self) -> Int { @column_strips.size }
 
 pub fn Layout.page_count(self) -> Int { @pages_down() * @pages_across() }
+
+// All the pages, in order. If there may be millions, ask for one at a time with `page`.
+pub fn Layout.pages(self) -> List<Page> {
+  List.filled_by(@page_count(), index => @page_at_index(index))
+}
+
+// Returns none unless the number is from 1 to `page_count()`.
+pub fn Layout.page(self, number: Int) -> Page? {
+  if 1 <= number <= @page_count() { @page_at_index(number - 1) } else { none }
+}
+
+// The number of the page that a body cell is on. Returns none for a title, or outside the table.
+pub fn Layout.page_of(self, row: Int, column: Int) -> Int? {
+  @number_at(try find_strip(@row_strips, row), try find_strip(@column_strips, column))
+}
+
+fn find_strip(strips: [Strip], line: Int) -> Int? {
+  position = strips.partition_point(strip => strip.body.end <= line)
+  if position < strips.size and strips[position].body.has(line) { position } else { none }
+}
+
+fn Layout.page_at_index(self, index: Int) -> Page {
+  (down, across) = match @order {
+    :down_then_across => (index % @pages_down(), index / @pages_down())
+    :across_then_down => (index / @pages_across(), index % @pages_across())
+  }
+
+  Page {
+    number: index + 1,
+    down,
+    across,
+    rows: @row_strips[down],
+    columns: @column_strips[across],
+    above: @number_at(down - 1, across),
+    below: @number_at(down + 1, across),
+    left: @number_at(down, across - 1),
+    right: @number_at(down, across + 1),
+  }
+}
+
+// The number of the page at a place in the grid, or none if that's off the grid.
+fn Layout.number_at(self, down: Int, across: Int) -> Int? {
+  if not (0 <= down < @pages_down() and 0 <= across < @pages_across()) { return none }
+
+  match @order {
+    :down_then_across => across * @pages_down() + down + 1
+    :across_then_down => down * @pages_across() + across + 1
+  }
+}

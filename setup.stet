@@ -19,4 +19,7 @@ pub fn Margins.all(size: Length) -> Margins {
   Margins { top: size, right: size, bottom: size, left: size }
 }
 
-pub data Setup { paper: Paper, margins: Margins = Margins {} }
+// Whether the second page is below the first, or to its right.
+pub type Order = down_then_across | across_then_down
+
+pub data Setup { paper: Paper, margins: Margins = Margins {}, order: Order = :down_then_across }

@@ -19,6 +19,7 @@ pub fn paginate(sheet: Sheet, setup: Setup, scale: Percent = 100) -> Layout fail
   Layout {
     paper,
     scale,
+    order: setup.order,
     row_strips: cut_strips(rows, down, :rows),
     column_strips: cut_strips(columns, across, :columns),
   }
