@@ -7,6 +7,8 @@ pub type Problem =
   | bad_titles(Direction)
   // This manual break is outside the table, or is between two titles, where it couldn't be kept.
   | bad_break(Direction, Int)
+  // The merged cell at this position in `merges` is empty, or reaches outside the table.
+  | bad_merge(Int)
   // Two opposite margins are together larger than the paper.
   | margins_too_large
   | titles_too_large(Direction)
@@ -19,6 +21,7 @@ Problem is Shown {
       :bad_titles(direction) => "the table doesn't have that many title {direction.name}"
       :bad_break(direction, line) =>
         "the break before {line_noun(direction)} {line} is outside the table or among its titles"
+      :bad_merge(position) => "merged cell {position} is empty or reaches outside the table"
       :margins_too_large => "the margins are larger than the paper"
       :titles_too_large(direction) => "the title {direction.name} don't fit on a page"
       :line_too_large(direction, line) => "{line_noun(direction)} {line} doesn't fit on a page"

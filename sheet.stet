@@ -22,4 +22,8 @@ pub data Axis {
   breaks: List<Int> = [],
 }
 
-pub data Sheet { rows: Axis, columns: Axis }
+// A rectangle of cells.
+pub data Cells { rows: Span, columns: Span }
+
+// Merged cells may come in any order, and may be among the titles or reach out of them.
+pub data Sheet { rows: Axis, columns: Axis, merges: List<Cells> = [] }

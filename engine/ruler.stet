@@ -48,6 +48,14 @@ pub fn Ruler.body(self) -> Span { Span { start: @axis.titles, end: @axis.sizes.s
 
 pub fn Ruler.titles_length(self) -> Int { @offsets[@axis.titles] }
 
+// The first manual break after this line, or else the table's end.
+pub fn Ruler.section_end(self, line: Int) -> Int { @section_ends[line] }
+
+// The last manual break at or before this line, or else 0.
+pub fn Ruler.section_start(self, line: Int) -> Int {
+  @section_ends.partition_point(end => end <= line)
+}
+
 // Whether one page can take the titles and the body lines from `start` up to `end`, without passing
 // over a manual break. `room` is how much of the table the page has room for, at its scale.
 pub fn Ruler.can_hold(self, start: Int, end: Int, room: Int) -> Bool {

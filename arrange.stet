@@ -1,0 +1,82 @@
+// Lays a table out on one paper at one scale.
+
+part of widesheets
+
+// A sheet that has been checked and measured.
+type Measured { rows: Ruler, columns: Ruler, merges: List<Cells> }
+
+fn measure(sheet: Sheet) -> Measured {
+  rows = Ruler.new(sheet.rows, :rows)
+  columns = Ruler.new(sheet.columns, :columns)
+  for position, cells in sheet.merges {
+    if not (sheet.rows.contains(cells.rows) and sheet.columns.contains(cells.columns)) {
+      fail Problem.bad_merge(position)
+    }
+  }
+
+  Measured { rows, columns, merges: sheet.merges }
+}
+
+// Whether a span has at least one line, and has only lines of this axis.
+fn Axis.contains(self, span: Span) -> Bool { 0 <= span.start < span.end <= @sizes.size }
+
+fn Measured.arrange(self, setup: Setup, scale: Percent) -> Layout {
+  paper = setup.paper
+  margins = setup.margins
+  down = Space { margin: margins.top, length: paper.height - margins.top - margins.bottom, scale }
+  across = Space { margin: margins.left, length: paper.width - margins.left - margins.right, scale }
+  check_room(@rows, down, :rows)
+  check_room(@columns, across, :columns)
+
+  whole = @merges.filter(cells => @can_keep(cells, down, across))
+  broken = @merges.filter(cells => not @can_keep(cells, down, across))
+  row_strips =
+    cut_strips(@rows, down, whole.map(cells => cells.rows), broken.map(cells => cells.rows))
+  column_strips = cut_strips(
+    @columns,
+    across,
+    whole.map(cells => cells.columns),
+    broken.map(cells => cells.columns),
+  )
+
+  Layout { paper, scale, order: setup.order, row_strips, column_strips }
+}
+
+// Whether a merged cell could be whole on some page, if no others were in the way.
+fn Measured.can_keep(self, cells: Cells, down: Space, across: Space) -> Bool {
+  merges.can_keep(@rows, down.room(), cells.rows)
+    and merges.can_keep(@columns, across.room(), cells.columns)
+}
+
+// The part of the paper that's between two margins, and the scale at which it's printed on.
+data Space { margin: Length, length: Int, scale: Percent }
+
+// How much of the table fits in the space. Rounding down loses nothing, since sizes are whole.
+fn Space.room(self) -> Int { @length * 100 / @scale }
+
+// Where on the paper this much of the table ends.
+fn Space.position(self, length: Int) -> PaperLength {
+  PaperLength.units(@margin * 100 + length * @scale)
+}
+
+// Fails unless the space can take the titles together with any one body line.
+fn check_room(ruler: Ruler, space: Space, direction: Direction) {
+  if space.length < 0 { fail Problem.margins_too_large }
+  room = space.room()
+  if ruler.titles_length() > room { fail Problem.titles_too_large(direction) }
+  if ruler.first_too_large(room) is some(line) { fail Problem.line_too_large(direction, line) }
+}
+
+fn cut_strips(ruler: Ruler, space: Space, whole: [Span], broken: [Span]) -> List<Strip> {
+  room = space.room()
+  titles = ruler.titles_length()
+  costs = merges.cut_costs(ruler, room, whole, broken)
+  cuts.cheapest_spans(ruler, room, costs).map(body => Strip {
+    titles: Span { start: 0, end: ruler.axis.titles },
+    body,
+    table_offset: ruler.offsets[body.start],
+    titles_offset: space.position(0),
+    body_offset: space.position(titles),
+    end_offset: space.position(titles + ruler.offsets[body.end] - ruler.offsets[body.start]),
+  })
+}
