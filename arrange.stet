@@ -39,7 +39,25 @@ fn Measured.arrange(self, setup: Setup, scale: Percent) -> Layout {
     broken.map(cells => cells.columns),
   )
 
-  Layout { paper, scale, order: setup.order, row_strips, column_strips }
+  var splits = List<Split>()
+  for merge, cells in @merges {
+    if is_cut(row_strips, cells.rows) or is_cut(column_strips, cells.columns) {
+      splits.push(Split { merge, reason: @split_reason(cells, down, across) })
+    }
+  }
+
+  Layout { paper, scale, order: setup.order, row_strips, column_strips, splits }
+}
+
+// Whether the body lines in a span are in more than one strip.
+fn is_cut(strips: [Strip], lines: Span) -> Bool {
+  first = strips.partition_point(strip => strip.body.end <= lines.start)
+  strips[first].body.end < lines.end
+}
+
+fn Measured.split_reason(self, cells: Cells, down: Space, across: Space) -> SplitReason {
+  if @rows.has_break_in(cells.rows) or @columns.has_break_in(cells.columns) { return :manual_break }
+  if @can_keep(cells, down, across) { :interlocked } else { :too_large }
 }
 
 // Whether a merged cell could be whole on some page, if no others were in the way.

@@ -32,6 +32,16 @@ pub data Page {
   right: Int?,
 }
 
+// A merged cell that isn't whole on any page. `merge` is its position in the sheet's `merges`.
+pub data Split { merge: Int, reason: SplitReason }
+
+pub type SplitReason =
+  | manual_break
+  // It doesn't fit on a page with the titles.
+  | too_large
+  // It would fit, but it's staggered with other merged cells in a run that doesn't.
+  | interlocked
+
 // There's a page for each pair of a row strip and a column strip.
 pub type Layout {
   pub readonly paper: Paper,
@@ -39,6 +49,7 @@ pub type Layout {
   pub readonly order: Order,
   pub readonly row_strips: List<Strip>,
   pub readonly column_strips: List<Strip>,
+  pub readonly splits: List<Split>,
 }
 
 pub fn Layout.pages_down(self) -> Int { @row_strips.size }

@@ -56,6 +56,12 @@ pub fn Ruler.section_start(self, line: Int) -> Int {
   @section_ends.partition_point(end => end <= line)
 }
 
+// Whether there's a manual break between any two of the body lines in a span.
+pub fn Ruler.has_break_in(self, lines: Span) -> Bool {
+  start = max(lines.start, @axis.titles)
+  start < lines.end and @section_ends[start] < lines.end
+}
+
 // Whether one page can take the titles and the body lines from `start` up to `end`, without passing
 // over a manual break. `room` is how much of the table the page has room for, at its scale.
 pub fn Ruler.can_hold(self, start: Int, end: Int, room: Int) -> Bool {

@@ -1,4 +1,4 @@
-import widesheets { Axis, Cells, Layout, Sheet, paginate }
+import widesheets { Axis, Cells, Layout, Sheet, Split, paginate }
 import ./helpers { block, bodies, on_paper, tens }
 
 // A page has room for four rows, and for four of the six columns.
@@ -51,6 +51,27 @@ test "a cut goes through a cell that's split anyway, sooner than one that could 
 test "cells that interlock are cut where the fewest are" {
   bricks = [block(0, 3, 0, 1), block(2, 6, 1, 2), block(2, 6, 2, 3)]
   expect bodies(cut(tens(6), bricks).row_strips) == [(0, 2), (2, 6)]
+}
+
+test "each merged cell that's split is listed, with the reason" {
+  merges = [
+    block(0, 3, 0, 1),
+    block(2, 6, 1, 2),
+    block(6, 7, 0, 6),
+    block(7, 9, 0, 6),
+    block(9, 11, 0, 2),
+  ]
+
+  expect cut(tens(11, breaks: [8]), merges).splits == [
+    Split { merge: 1, reason: :interlocked },
+    Split { merge: 2, reason: :too_large },
+    Split { merge: 3, reason: :manual_break },
+  ]
+}
+
+test "a merged cell that reaches out of the titles is whole on the first page" {
+  layout = cut(tens(9, titles: 1, breaks: [1]), [block(0, 4, 0, 1)])
+  expect bodies(layout.row_strips)[0] == (1, 4) and layout.splits.is_empty()
 }
 
 test "a merged cell has to be inside the table, and have a cell" {
