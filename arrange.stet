@@ -20,8 +20,8 @@ fn measure(sheet: Sheet) -> Measured {
 // Whether a span has at least one line, and has only lines of this axis.
 fn Axis.contains(self, span: Span) -> Bool { 0 <= span.start < span.end <= @sizes.size }
 
-fn Measured.arrange(self, setup: Setup, scale: Percent) -> Layout {
-  paper = setup.paper
+fn Measured.arrange(self, setup: Setup, orientation: Orientation, scale: Percent) -> Layout {
+  paper = setup.paper.turned(orientation)
   margins = setup.margins
   down = Space { margin: margins.top, length: paper.height - margins.top - margins.bottom, scale }
   across = Space { margin: margins.left, length: paper.width - margins.left - margins.right, scale }
@@ -46,7 +46,7 @@ fn Measured.arrange(self, setup: Setup, scale: Percent) -> Layout {
     }
   }
 
-  Layout { paper, scale, order: setup.order, row_strips, column_strips, splits }
+  Layout { orientation, paper, scale, order: setup.order, row_strips, column_strips, splits }
 }
 
 // Whether the body lines in a span are in more than one strip.

@@ -44,6 +44,8 @@ pub type SplitReason =
 
 // There's a page for each pair of a row strip and a column strip.
 pub type Layout {
+  pub readonly orientation: Orientation,
+  // The paper as it's turned, so its width runs along the rows.
   pub readonly paper: Paper,
   pub readonly scale: Percent,
   pub readonly order: Order,

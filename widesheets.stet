@@ -8,7 +8,27 @@ import ./engine/cuts
 import ./engine/merges
 import ./engine/ruler { Ruler }
 
-// Cuts a table into pages at a scale of your choice.
+// Cuts a table into pages at a scale of your choice. If the paper may be turned either way and
+// neither works, it fails with the problem that upright paper has.
 pub fn paginate(sheet: Sheet, setup: Setup, scale: Percent = 100) -> Layout fails Problem {
-  measure(sheet).arrange(setup, scale)
+  measured = measure(sheet)
+  match setup.turning {
+    :upright => measured.arrange(setup, :upright, scale)
+    :sideways => measured.arrange(setup, :sideways, scale)
+    :either => {
+      sideways = measured.arrange(setup, :sideways, scale) catch _ {
+        return measured.arrange(setup, :upright, scale)
+      }
+
+      upright = measured.arrange(setup, :upright, scale) catch _ { return sideways }
+      better(upright, sideways)
+    }
+  }
+}
+
+// Of two layouts at one scale, the one with fewer pages, or else fewer splits, or else the first.
+fn better(take first: Layout, take second: Layout) -> Layout {
+  is_second_better =
+    (second.page_count(), second.splits.size) < (first.page_count(), first.splits.size)
+  if is_second_better { second } else { first }
 }
