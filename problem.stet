@@ -14,6 +14,10 @@ pub type Problem =
   | titles_too_large(Direction)
   // This line doesn't fit on a page with the titles, so some of it would be lost.
   | line_too_large(Direction, Int)
+  // `fit` was given no scales to choose from.
+  | no_scales
+  // The table takes too many pages at every permitted scale.
+  | limit_not_met
 
 Problem is Shown {
   fn text(self) -> Text {
@@ -25,6 +29,8 @@ Problem is Shown {
       :margins_too_large => "the margins are larger than the paper"
       :titles_too_large(direction) => "the title {direction.name} don't fit on a page"
       :line_too_large(direction, line) => "{line_noun(direction)} {line} doesn't fit on a page"
+      :no_scales => "no scale is permitted"
+      :limit_not_met => "no permitted scale meets the page limit"
     }
   }
 }

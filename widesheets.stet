@@ -2,7 +2,7 @@
 
 pub module
 
-part sheet, setup, layout, problem, arrange
+part sheet, setup, layout, problem, arrange, fit
 
 import ./engine/cuts
 import ./engine/merges

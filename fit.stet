@@ -1,0 +1,56 @@
+// Searches for the scale that meets a page limit.
+
+part of widesheets
+
+// The most pages that there may be in all, side by side, and one below another.
+pub data Limit { pages: Int? = none, across: Int? = none, down: Int? = none }
+
+pub fn Limit.allows(self, down: Int, across: Int) -> Bool {
+  is_at_most(down, @down) and is_at_most(across, @across) and is_at_most(down * across, @pages)
+}
+
+fn is_at_most(count: Int, most: Int?) -> Bool { most is not some(limit) or count <= limit }
+
+// Every whole percent from `smallest` to `largest`.
+pub fn percents(smallest: Percent, largest: Percent) -> List<Percent> {
+  List.filled_by(max(largest - smallest + 1, 0), step => Percent(smallest + step))
+}
+
+// Cuts a table into pages at the largest permitted scale that meets the limit. The scales may come
+// in any order. If the table can't be cut even at the smallest, it fails as `paginate` does there.
+pub fn fit(
+  sheet: Sheet,
+  setup: Setup,
+  limit: Limit,
+  permitted: List<Percent> = percents(10, 100),
+) -> Layout fails Problem {
+  measured = measure(sheet)
+  scales = permitted.sorted()
+  smallest = scales.first() else fail :no_scales
+
+  // A binary search would be wrong. A smaller scale can take more pages, since a merged cell that
+  // was too large to keep whole may then fit, and push the cuts around it apart.
+  for scale in reverse scales {
+    upright = measured.arrange_within(limit, setup, :upright, scale)
+    sideways = measured.arrange_within(limit, setup, :sideways, scale)
+    if upright is some(first) and sideways is some(second) { return better(first, second) }
+    if (upright else sideways) is some(layout) { return layout }
+  }
+
+  _ = paginate(sheet, setup, smallest)
+  fail :limit_not_met
+}
+
+// Returns none if the paper may not be turned this way, or the table doesn't fit on it at this
+// scale, or takes too many pages.
+fn Measured.arrange_within(
+  self,
+  limit: Limit,
+  setup: Setup,
+  orientation: Orientation,
+  scale: Percent,
+) -> Layout? {
+  if not setup.turning.allows(orientation) { return none }
+  layout = @arrange(setup, orientation, scale) catch _ { return none }
+  if limit.allows(layout.pages_down(), layout.pages_across()) { layout } else { none }
+}

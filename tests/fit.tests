@@ -1,0 +1,56 @@
+import widesheets { Axis, Limit, Setup, Sheet, fit, paginate, percents }
+import ./helpers { block, on_paper, tens }
+
+// At its own size this takes four pages down and two across, on paper that's 100 by 100.
+fn schedule() -> Sheet { Sheet { rows: tens(40), columns: tens(15) } }
+
+fn fitted_scale(limit: Limit) -> Int { fit(schedule(), on_paper(100, 100), limit).scale }
+
+test fitted_scale {
+  Limit {}                     => 100
+  Limit { pages: 1 }           => 25
+  Limit { pages: 3 }           => 66
+  Limit { across: 1 }          => 66
+  Limit { down: 3 }            => 71
+  Limit { across: 1, down: 2 } => 50
+}
+
+test "only permitted scales are used, whatever order they're in" {
+  paper = on_paper(100, 100)
+  expect fit(schedule(), paper, Limit { across: 1 }, [50, 75, 60, 25, 60]).scale == 60
+  expect fit(schedule(), paper, Limit { across: 3 }, percents(10, 400)).scale == 200
+  expect fit(schedule(), paper, Limit {}, percents(100, 10)) fails :no_scales
+}
+
+test "a larger scale can meet a limit that a smaller one misses" {
+  sheet = Sheet { rows: tens(18), columns: tens(1), merges: [block(4, 15, 0, 1)] }
+  paper = on_paper(100, 100)
+  expect paginate(sheet, paper, scale: 90).page_count() == 3
+  expect fit(sheet, paper, Limit { pages: 2 }, percents(80, 120)).scale == 111
+}
+
+test "with no limit, it shrinks a table until its widest column fits" {
+  sheet = Sheet { rows: tens(1), columns: Axis { sizes: [10, 125] } }
+  expect fit(sheet, on_paper(100, 100), Limit {}).scale == 80
+  expect fit(sheet, on_paper(100, 100), Limit {}, [90, 100]) fails :line_too_large(:columns, 1)
+}
+
+test "manual breaks aren't given up to meet a limit" {
+  sheet = Sheet { rows: tens(3, breaks: [1, 2]), columns: tens(1) }
+  expect fit(sheet, on_paper(100, 100), Limit { pages: each(-1, 0, 2) }) fails :limit_not_met
+}
+
+test "the paper is turned to the way that allows the larger scale" {
+  setup = Setup { ..on_paper(100, 150), turning: :either }
+  wide = fit(schedule(), setup, Limit { across: 1 })
+  expect wide.orientation == :sideways and wide.scale == 100
+  single = fit(schedule(), setup, Limit { pages: 1 })
+  expect single.orientation == :upright and single.scale == 37
+}
+
+test "the way with more pages is used if only it meets the limit" {
+  narrow = Sheet { rows: tens(45), columns: tens(11) }
+  setup = Setup { ..on_paper(100, 150), turning: :either }
+  expect fit(narrow, setup, Limit { down: 3 }).page_count() == 6
+  expect paginate(narrow, setup).page_count() == 5
+}
