@@ -1,0 +1,238 @@
+// Checks the spec's rules on small tables, against a model that tries every way to cut them.
+
+import random
+import widesheets { Axis, Cells, Layout, Length, Limit, Margins, Order, Paper, Percent }
+import widesheets { Setup, Sheet, Span, Split, SplitReason, Strip, Turning, fit, paginate }
+
+const tables_for_each_seed = 20
+
+fn any_axis(edit rng: random.Rng) -> Axis {
+  count = rng.below(9)
+  titles = min(count, rng.below(5) / 2)
+  Axis {
+    sizes: List.filled_by(count, _ => Length(rng.below(6))),
+    titles,
+    breaks: List.filled_by(rng.below(5) / 2, _ => titles + rng.below(count - titles + 1)),
+  }
+}
+
+fn any_span(edit rng: random.Rng, count: Int) -> Span {
+  start = rng.below(count)
+  Span { start, end: start + 1 + rng.below(min(count - start, 5)) }
+}
+
+fn any_sheet(edit rng: random.Rng) -> Sheet {
+  rows = any_axis(edit rng)
+  columns = any_axis(edit rng)
+  count = if rows.sizes.is_empty() or columns.sizes.is_empty() { 0 } else { rng.below(7) }
+  merges = List.filled_by(count, _ => Cells {
+    rows: any_span(edit rng, rows.sizes.size),
+    columns: any_span(edit rng, columns.sizes.size),
+  })
+
+  Sheet { rows, columns, merges }
+}
+
+fn any_setup(edit rng: random.Rng) -> Setup {
+  Setup {
+    paper: Paper { width: 8 + rng.below(10), height: 8 + rng.below(10) },
+    margins: Margins {
+      top: rng.below(3),
+      right: rng.below(2),
+      bottom: rng.below(2),
+      left: rng.below(3),
+    },
+    turning: Turning.all[rng.below(3)],
+    order: Order.all[rng.below(2)],
+  }
+}
+
+// One direction of a table, and the paper that it has between the margins.
+data Side { axis: Axis, printable: Int, scale: Int }
+
+fn sides(sheet: Sheet, setup: Setup, is_sideways: Bool, scale: Int) -> (Side, Side) {
+  Paper { width, height } = setup.paper
+  Margins { top, right, bottom, left } = setup.margins
+  down = if is_sideways { width } else { height }
+  across = if is_sideways { height } else { width }
+  (
+    Side { axis: sheet.rows, printable: down - top - bottom, scale },
+    Side { axis: sheet.columns, printable: across - left - right, scale },
+  )
+}
+
+fn Side.fits(self, lines: Span) -> Bool {
+  var length = 0
+  for line, size in @axis.sizes {
+    if line < @axis.titles or lines.start <= line < lines.end { length += size }
+  }
+
+  length * @scale <= @printable * 100
+}
+
+fn goes_through(cuts: [Int], lines: Span) -> Int {
+  cuts.count(cut => lines.start < cut < lines.end)
+}
+
+fn Side.manual_cuts(self) -> List<Int> {
+  @axis.breaks.filter(line => @axis.titles < line < @axis.sizes.size)
+}
+
+// The parts that cuts, in any order, divide some lines into.
+fn parts(lines: Span, cuts: [Int]) -> List<Span> {
+  var spans = List<Span>(), start = lines.start
+  for end in lines.start + 1..lines.end {
+    if not cuts.has(end) { continue }
+    spans.push(Span { start, end })
+    start = end
+  }
+
+  spans + [Span { start, end: lines.end }]
+}
+
+// Every set of cuts that keeps the manual breaks and leaves no page overfull.
+fn Side.all_cuttings(self) -> List<List<Int>> {
+  body = Span { start: @axis.titles, end: @axis.sizes.size }
+  var cuttings: List<List<Int>> = [[]]
+  for line in body.start + 1..body.end {
+    with_cut = cuttings.map(cuts => cuts + [line])
+    cuttings = if @axis.breaks.has(line) { with_cut } else { cuttings + with_cut }
+  }
+
+  cuttings.filter(cuts => parts(body, cuts).all(lines => @fits(lines)))
+}
+
+// Why a merged cell would be split if it were the only one.
+fn excuse(down: Side, across: Side, cells: Cells) -> SplitReason? {
+  breaks =
+    goes_through(down.manual_cuts(), cells.rows) + goes_through(across.manual_cuts(), cells.columns)
+  if breaks > 0 { return :manual_break }
+  if down.fits(cells.rows) and across.fits(cells.columns) { none } else { :too_large }
+}
+
+// The cuts that do least harm, then make the fewest pages, and then come latest. Each merged cell
+// comes with whether it has an excuse for being split.
+fn Side.best_cuts(self, merges: [(Span, Bool)]) -> List<Int>? {
+  cuttings = @all_cuttings()
+  try cuttings.min_by(cuts => {
+    var cells = 0, pieces = 0
+    for (lines, has_excuse) in merges {
+      if not has_excuse { cells += goes_through(cuts, lines) }
+      for piece in parts(lines, @manual_cuts()) {
+        if has_excuse and @fits(piece) { pieces += goes_through(cuts, piece) }
+      }
+    }
+
+    (cells, pieces, cuts.size, cuts.map(cut => -cut))
+  })
+}
+
+data Answer {
+  scale: Int,
+  is_sideways: Bool,
+  row_cuts: List<Int>,
+  column_cuts: List<Int>,
+  splits: List<Split>,
+}
+
+fn Answer.page_count(self) -> Int { (@row_cuts.size + 1) * (@column_cuts.size + 1) }
+
+fn model(sheet: Sheet, setup: Setup, is_sideways: Bool, scale: Int) -> Answer? {
+  (down, across) = sides(sheet, setup, is_sideways, scale)
+  row_cuts = try down.best_cuts(
+    sheet.merges.map(cells => (cells.rows, excuse(down, across, cells) is not none))
+  )
+  column_cuts = try across.best_cuts(
+    sheet.merges.map(cells => (cells.columns, excuse(down, across, cells) is not none))
+  )
+
+  var splits = List<Split>()
+  for merge, cells in sheet.merges {
+    if goes_through(row_cuts, cells.rows) + goes_through(column_cuts, cells.columns) > 0 {
+      splits.push(Split { merge, reason: excuse(down, across, cells) else :interlocked })
+    }
+  }
+
+  Answer { scale, is_sideways, row_cuts, column_cuts, splits }
+}
+
+fn best_answer(sheet: Sheet, setup: Setup, limit: Limit, scales: [Percent]) -> Answer? {
+  var answers = List<Answer>()
+  for scale in scales {
+    if setup.turning != :sideways and model(sheet, setup, false, scale) is some(answer) {
+      answers.push(answer)
+    }
+
+    if setup.turning != :upright and model(sheet, setup, true, scale) is some(answer) {
+      answers.push(answer)
+    }
+  }
+
+  answers.retain(
+    answer => answer.page_count() <= (limit.pages else 99)
+      and answer.row_cuts.size < (limit.down else 99)
+      and answer.column_cuts.size < (limit.across else 99)
+  )
+  try answers.min_by(
+    answer => (-answer.scale, answer.page_count(), answer.splits.size, answer.is_sideways)
+  )
+}
+
+fn cuts_of(strips: [Strip]) -> List<Int> { strips[1..].map(strip => strip.body.start) }
+
+fn answer_of(layout: Layout) -> Answer? {
+  Answer {
+    scale: layout.scale,
+    is_sideways: layout.orientation == :sideways,
+    row_cuts: cuts_of(layout.row_strips),
+    column_cuts: cuts_of(layout.column_strips),
+    splits: layout.splits,
+  }
+}
+
+test "paginate agrees with the model" (seed: u64) {
+  var rng = random.new(seed)
+  for _ in 0..tables_for_each_seed {
+    sheet = any_sheet(edit rng)
+    setup = any_setup(edit rng)
+    scale = Percent(50 + rng.below(80))
+    answer = answer_of(paginate(sheet, setup, scale)) catch _ { none }
+    expect answer == best_answer(sheet, setup, Limit {}, [scale])
+  }
+}
+
+fn any_count(edit rng: random.Rng, most: Int) -> Int? {
+  if rng.below(2) == 0 { none } else { 1 + rng.below(most) }
+}
+
+test "fit agrees with the model" (seed: u64) {
+  var rng = random.new(seed)
+  for _ in 0..tables_for_each_seed / 4 {
+    sheet = any_sheet(edit rng)
+    setup = any_setup(edit rng)
+    limit = Limit {
+      pages: any_count(edit rng, 8),
+      across: any_count(edit rng, 3),
+      down: any_count(edit rng, 3),
+    }
+
+    scales = List.filled_by(5, _ => Percent(30 + rng.below(120)))
+    answer = answer_of(fit(sheet, setup, limit, scales)) catch _ { none }
+    expect answer == best_answer(sheet, setup, limit, scales)
+  }
+}
+
+test "every body cell is on exactly one page" (seed: u64) {
+  var rng = random.new(seed)
+  for _ in 0..tables_for_each_seed {
+    sheet = any_sheet(edit rng)
+    layout = fit(sheet, any_setup(edit rng), Limit {}, [20, 100])
+    pages = layout.pages()
+    for row in sheet.rows.titles..sheet.rows.sizes.size {
+      for column in sheet.columns.titles..sheet.columns.sizes.size {
+        homes = pages.filter(page => page.rows.body.has(row) and page.columns.body.has(column))
+        expect homes.size == 1 and layout.page_of(row, column) == homes[0].number
+      }
+    }
+  }
+}
