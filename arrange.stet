@@ -46,7 +46,17 @@ fn Measured.arrange(self, setup: Setup, orientation: Orientation, scale: Percent
     }
   }
 
-  Layout { orientation, paper, scale, order: setup.order, row_strips, column_strips, splits }
+  Layout {
+    orientation,
+    paper,
+    scale,
+    order: setup.order,
+    row_strips,
+    column_strips,
+    splits,
+    row_offsets: @rows.offsets,
+    column_offsets: @columns.offsets,
+  }
 }
 
 // Whether the body lines in a span are in more than one strip.

@@ -52,6 +52,8 @@ pub type Layout {
   pub readonly row_strips: List<Strip>,
   pub readonly column_strips: List<Strip>,
   pub readonly splits: List<Split>,
+  row_offsets: Frozen<List<Int>>,
+  column_offsets: Frozen<List<Int>>,
 }
 
 pub fn Layout.pages_down(self) -> Int { @row_strips.size }
@@ -73,6 +75,35 @@ pub fn Layout.page(self, number: Int) -> Page? {
 // The number of the page that a body cell is on. Returns none for a title, or outside the table.
 pub fn Layout.page_of(self, row: Int, column: Int) -> Int? {
   @number_at(try find_strip(@row_strips, row), try find_strip(@column_strips, column))
+}
+
+// A rectangle on the paper, measured from its top left corner.
+pub data Frame { x: PaperLength, y: PaperLength, width: PaperLength, height: PaperLength }
+
+// Where to draw a cell, or a merged cell, on the page with this number. If only part of it is on
+// that page, this is the frame of that part. Returns none if none of it is, or there's no such
+// page.
+pub fn Layout.place(self, number: Int, cells: Cells) -> Frame? {
+  page = try @page(number)
+  (x, width) = try page.columns.place(cells.columns, @column_offsets, @scale)
+  (y, height) = try page.rows.place(cells.rows, @row_offsets, @scale)
+  Frame { x, y, width, height }
+}
+
+// Where the lines that this strip shows begin on the paper, and how long they are. The body adjoins
+// the titles, so lines that are in both still make one stretch.
+fn Strip.place(self, lines: Span, offsets: [Int], scale: Percent) -> (PaperLength, PaperLength)? {
+  if not (@titles.overlaps(lines) or @body.overlaps(lines)) { return none }
+  start = @titles.length_before(lines.start, offsets) + @body.length_before(lines.start, offsets)
+  end = @titles.length_before(lines.end, offsets) + @body.length_before(lines.end, offsets)
+  (@titles_offset + PaperLength.units(start * scale), PaperLength.units((end - start) * scale))
+}
+
+fn Span.overlaps(self, other: Span) -> Bool { max(@start, other.start) < min(@end, other.end) }
+
+// The length of those of this span's lines that come before `line`.
+fn Span.length_before(self, line: Int, offsets: [Int]) -> Int {
+  offsets[line.clamp(@start, @end)] - offsets[@start]
 }
 
 fn find_strip(strips: [Strip], line: Int) -> Int? {

@@ -6,7 +6,7 @@ import ../widesheets { Axis, Direction, Problem, Span }
 pub type Ruler {
   pub readonly axis: Axis,
   // How far each line is from the table's edge, and lastly the table's whole length.
-  pub readonly offsets: List<Int>,
+  pub readonly offsets: Frozen<List<Int>>,
   // Manual breaks divide the lines into sections. This is where each line's section ends.
   section_ends: List<Int>,
 }
@@ -21,7 +21,7 @@ pub fn Ruler.new(axis: Axis, direction: Direction) -> Ruler {
     fail Problem.bad_break(direction, bad)
   }
 
-  Ruler { axis, offsets: offsets_of(axis), section_ends: section_ends_of(axis) }
+  Ruler { axis, offsets: Frozen.of(offsets_of(axis)), section_ends: section_ends_of(axis) }
 }
 
 fn offsets_of(axis: Axis) -> List<Int> {

@@ -1,6 +1,6 @@
 test "a page holds the titles as well as its own lines" {
   ruler = Ruler.new(Axis { sizes: [5, 10, 20, 30], titles: 1 }, :rows)
-  expect ruler.offsets == [0, 5, 15, 35, 65]
+  expect ruler.offsets[..] == [0, 5, 15, 35, 65]
   expect ruler.can_hold(2, 4, 55)
   expect not ruler.can_hold(2, 4, 54)
 }
