@@ -21,10 +21,7 @@ fn measure(sheet: Sheet) -> Measured {
 fn Axis.contains(self, span: Span) -> Bool { 0 <= span.start < span.end <= @sizes.size }
 
 fn Measured.arrange(self, setup: Setup, orientation: Orientation, scale: Percent) -> Layout {
-  paper = setup.paper.turned(orientation)
-  margins = setup.margins
-  down = Space { margin: margins.top, length: paper.height - margins.top - margins.bottom, scale }
-  across = Space { margin: margins.left, length: paper.width - margins.left - margins.right, scale }
+  (down, across) = setup.spaces(orientation, scale)
   check_room(@rows, down, :rows)
   check_room(@columns, across, :columns)
 
@@ -48,7 +45,7 @@ fn Measured.arrange(self, setup: Setup, orientation: Orientation, scale: Percent
 
   Layout {
     orientation,
-    paper,
+    paper: setup.paper.turned(orientation),
     scale,
     order: setup.order,
     row_strips,
@@ -78,6 +75,16 @@ fn Measured.can_keep(self, cells: Cells, down: Space, across: Space) -> Bool {
 
 // The part of the paper that's between two margins, and the scale at which it's printed on.
 data Space { margin: Length, length: Int, scale: Percent }
+
+// The spaces down the page and across it.
+fn Setup.spaces(self, orientation: Orientation, scale: Percent) -> (Space, Space) {
+  Paper { width, height } = @paper.turned(orientation)
+  Margins { top, right, bottom, left } = @margins
+  (
+    Space { margin: top, length: height - top - bottom, scale },
+    Space { margin: left, length: width - left - right, scale },
+  )
+}
 
 // How much of the table fits in the space. Rounding down loses nothing, since sizes are whole.
 fn Space.room(self) -> Int { @length * 100 / @scale }

@@ -51,6 +51,13 @@ fn Measured.arrange_within(
   scale: Percent,
 ) -> Layout? {
   if not setup.turning.allows(orientation) { return none }
+
+  // Most scales can be ruled out without looking at the merged cells.
+  (down, across) = setup.spaces(orientation, scale)
+  fewest_down = cuts.fewest_spans(@rows, down.room())
+  fewest_across = cuts.fewest_spans(@columns, across.room())
+  if not limit.allows(fewest_down, fewest_across) { return none }
+
   layout = @arrange(setup, orientation, scale) catch _ { return none }
   if limit.allows(layout.pages_down(), layout.pages_across()) { layout } else { none }
 }

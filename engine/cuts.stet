@@ -39,6 +39,21 @@ pub fn cheapest_spans(ruler: Ruler, room: Int, costs: [Cost]) -> List<Span> {
   spans
 }
 
+// No way of cutting the body has fewer spans than this. It fills each page in turn without regard
+// to merged cells, which is much quicker than finding the cheapest cuts.
+pub fn fewest_spans(ruler: Ruler, room: Int) -> Int {
+  body = ruler.body()
+  var count = 1, start = body.start
+  for line in body.start..body.end {
+    if not ruler.can_hold(start, line + 1, room) {
+      count += 1
+      start = line
+    }
+  }
+
+  count
+}
+
 // For each body line, finds the best place to end a page that starts there. It works back from the
 // table's end, and takes time in proportion to the number of lines.
 fn best_ends(ruler: Ruler, room: Int, costs: [Cost]) -> List<Int> {

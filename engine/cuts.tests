@@ -56,3 +56,8 @@ test "no other way to cut costs less" (lines: Lines, spare: Small) {
   for span in cheapest_spans(ruler, room, costs) { total = total.plus(costs[span.start]) }
   expect all_costs(lines, room).min() == (total.cells, total.pieces, total.pages)
 }
+
+test "the quick count is the fewest pages that any way to cut has" (lines: Lines, spare: Small) {
+  ruler = Ruler.new(Axis { sizes: lines.map(line => line.size) }, :rows)
+  expect all_costs(lines, 3 + spare).map(cost => cost.2).min() == fewest_spans(ruler, 3 + spare)
+}
