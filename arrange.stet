@@ -5,7 +5,13 @@ part of widesheets
 // A sheet that has been checked and measured.
 type Measured { rows: Ruler, columns: Ruler, merges: List<Cells> }
 
+spec fn Measured.sheet(self) -> Sheet {
+  Sheet { rows: @rows.axis, columns: @columns.axis, merges: @merges }
+}
+
 fn measure(sheet: Sheet) -> Measured {
+  claim if succeeds { result.sheet() == sheet }
+
   rows = Ruler.new(sheet.rows, :rows)
   columns = Ruler.new(sheet.columns, :columns)
   for position, cells in sheet.merges {
@@ -21,6 +27,9 @@ fn measure(sheet: Sheet) -> Measured {
 fn Axis.contains(self, span: Span) -> Bool { 0 <= span.start < span.end <= @sizes.size }
 
 fn Measured.arrange(self, setup: Setup, orientation: Orientation, scale: Percent) -> Layout {
+  claim if succeeds { result.prints(@sheet(), setup) }
+  claim if succeeds { result.orientation == orientation and result.scale == scale }
+
   (down, across) = setup.spaces(orientation, scale)
   check_room(@rows, down, :rows)
   check_room(@columns, across, :columns)
@@ -96,6 +105,8 @@ fn Space.position(self, length: Int) -> PaperLength {
 
 // Fails unless the space can take the titles together with any one body line.
 fn check_room(ruler: Ruler, space: Space, direction: Direction) {
+  claim succeeds == (space.length >= 0 and ruler.axis.has_room(space.room()))
+
   if space.length < 0 { fail Problem.margins_too_large }
   room = space.room()
   if ruler.titles_length() > room { fail Problem.titles_too_large(direction) }
@@ -103,6 +114,9 @@ fn check_room(ruler: Ruler, space: Space, direction: Direction) {
 }
 
 fn cut_strips(ruler: Ruler, space: Space, whole: [Span], broken: [Span]) -> List<Strip> {
+  proved require space.length >= 0 and ruler.axis.has_room(space.room())
+  claim ruler.axis.is_printed_by(result, space.margin, space.margin + space.length, space.scale)
+
   room = space.room()
   titles = ruler.titles_length()
   costs = merges.cut_costs(ruler, room, whole, broken)

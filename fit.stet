@@ -24,6 +24,13 @@ pub fn fit(
   limit: Limit,
   permitted: List<Percent> = percents(10, 100),
 ) -> Layout fails Problem {
+  claim if succeeds { result.prints(sheet, setup) }
+  claim if succeeds {
+    permitted.has(result.scale) and setup.turning.allows(result.orientation)
+  }
+
+  claim if succeeds { limit.allows(result.pages_down(), result.pages_across()) }
+
   measured = measure(sheet)
   scales = permitted.sorted()
   smallest = scales.first() else fail :no_scales

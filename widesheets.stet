@@ -2,7 +2,7 @@
 
 pub module
 
-part sheet, setup, layout, problem, arrange, fit
+part sheet, setup, layout, problem, arrange, fit, rules
 
 import ./engine/cuts
 import ./engine/merges
@@ -11,6 +11,11 @@ import ./engine/ruler { Ruler }
 // Cuts a table into pages at a scale of your choice. If the paper may be turned either way and
 // neither works, it fails with the problem that upright paper has.
 pub fn paginate(sheet: Sheet, setup: Setup, scale: Percent = 100) -> Layout fails Problem {
+  claim if succeeds { result.prints(sheet, setup) }
+  claim if succeeds {
+    result.scale == scale and setup.turning.allows(result.orientation)
+  }
+
   measured = measure(sheet)
   match setup.turning {
     :upright => measured.arrange(setup, :upright, scale)

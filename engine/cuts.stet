@@ -1,6 +1,6 @@
 // Chooses where to cut one direction of a table.
 
-import ../widesheets { Span }
+import ../widesheets { Span, tiles }
 import ./ruler { Ruler }
 
 // What a cut, or a series of cuts, costs. Each field outweighs any amount of the later ones.
@@ -26,12 +26,24 @@ pub fn Cost.is_below(self, other: Cost) -> Bool {
 // a page at that line. If several ways tie, the earlier pages are the fuller ones. An empty body
 // gives one empty span. Each body line has to fit on a page by itself.
 pub fn cheapest_spans(ruler: Ruler, room: Int, costs: [Cost]) -> List<Span> {
+  proved require ruler.axis.has_room(room)
+  claim ruler.axis.can_be_cut(result, room)
+
   body = ruler.body()
   if body.start == body.end { return [body] }
 
   ends = best_ends(ruler, room, costs)
   var spans = List<Span>(), start = body.start
   while start < body.end {
+    invariant body.start <= start <= body.end
+    invariant if spans.is_empty() {
+      start == body.start
+    } else {
+      start > body.start and tiles(spans, body.start, start)
+    }
+
+    invariant every span in spans { ruler.axis.holds(span.start, span.end, room) }
+
     spans.push(Span { start, end: ends[start] })
     start = ends[start]
   }
@@ -57,6 +69,11 @@ pub fn fewest_spans(ruler: Ruler, room: Int) -> Int {
 // For each body line, finds the best place to end a page that starts there. It works back from the
 // table's end, and takes time in proportion to the number of lines.
 fn best_ends(ruler: Ruler, room: Int, costs: [Cost]) -> List<Int> {
+  claim result.size == ruler.axis.sizes.size
+  claim every start in ruler.axis.titles..result.size {
+    start < result[start] <= result.size and ruler.axis.holds(start, result[start], room)
+  }
+
   body = ruler.body()
   var ends = List.filled(body.end, body.end)
 
@@ -66,6 +83,10 @@ fn best_ends(ruler: Ruler, room: Int, costs: [Cost]) -> List<Int> {
   // The ends that are still worth considering. The first is both the furthest and the cheapest.
   var candidates = Deque<Int>()
   for start in reverse body.start..body.end {
+    invariant every done in start..body.end {
+      done < ends[done] <= body.end and ruler.axis.holds(done, ends[done], room)
+    }
+
     nearest = start + 1
     while candidates.last() is some(end) and totals[nearest].is_below(totals[end]) {
       candidates.pop_back()

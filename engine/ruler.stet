@@ -10,8 +10,30 @@ pub type Ruler {
   // Manual breaks divide the lines into sections. This is where each line's section ends.
   section_ends: List<Int>,
 }
+  claim @axis.is_valid()
+  claim are_offsets(@axis, @offsets)
+  claim are_section_ends(@axis, @section_ends)
+
+spec fn are_offsets(axis: Axis, offsets: [Int]) -> Bool {
+  offsets.size == axis.sizes.size + 1
+    and every line in 0..offsets.size { offsets[line] == axis.offset(line) }
+}
+
+spec fn are_section_ends(axis: Axis, ends: [Int]) -> Bool {
+  ends.size == axis.sizes.size
+    and every line in 0..ends.size { is_section_end(axis, line, ends[line]) }
+}
+
+spec fn is_section_end(axis: Axis, line: Int, end: Int) -> Bool {
+  line < end <= axis.sizes.size
+    and (end == axis.sizes.size or axis.breaks.has(end))
+    and every other in axis.breaks { not (line < other < end) }
+}
 
 pub fn Ruler.new(axis: Axis, direction: Direction) -> Ruler {
+  claim succeeds == axis.is_valid()
+  claim if succeeds { result.axis == axis }
+
   count = axis.sizes.size
   if not (0 <= axis.titles <= count) { fail Problem.bad_titles(direction) }
 
@@ -25,18 +47,35 @@ pub fn Ruler.new(axis: Axis, direction: Direction) -> Ruler {
 }
 
 fn offsets_of(axis: Axis) -> List<Int> {
+  claim are_offsets(axis, result)
+
   var offsets = List.filled(axis.sizes.size + 1, 0)
-  for line, size in axis.sizes { offsets[line + 1] = offsets[line] + size }
+  for line, size in axis.sizes {
+    invariant offsets.size == axis.sizes.size + 1
+    invariant every done in 0..=line { offsets[done] == axis.offset(done) }
+
+    offsets[line + 1] = offsets[line] + size
+  }
+
   offsets
 }
 
 fn section_ends_of(axis: Axis) -> List<Int> {
+  claim are_section_ends(axis, result)
+
   count = axis.sizes.size
   var is_break = List.filled(count + 1, false)
-  for line in axis.breaks { is_break[line] = true }
+  for done, line in axis.breaks {
+    invariant every other in 0..=count { is_break[other] == axis.breaks[..done].has(other) }
+
+    is_break[line] = true
+  }
 
   var ends = List.filled(count, count), end = count
   for line in reverse 0..count {
+    invariant if line == count { end == count } else { is_section_end(axis, line, end) }
+    invariant every done in line..count { is_section_end(axis, done, ends[done]) }
+
     if is_break[line + 1] { end = line + 1 }
     ends[line] = end
   }
@@ -65,12 +104,20 @@ pub fn Ruler.has_break_in(self, lines: Span) -> Bool {
 // Whether one page can take the titles and the body lines from `start` up to `end`, without passing
 // over a manual break. `room` is how much of the table the page has room for, at its scale.
 pub fn Ruler.can_hold(self, start: Int, end: Int, room: Int) -> Bool {
+  require 0 <= start < end <= @axis.sizes.size
+  claim result == @axis.holds(start, end, room)
+
   end <= @section_ends[start] and @titles_length() + @offsets[end] - @offsets[start] <= room
 }
 
 // The first body line that doesn't fit on a page even when it's alone there with the titles.
 pub fn Ruler.first_too_large(self, room: Int) -> Int? {
+  claim (result is none)
+    == every line in @axis.titles..@axis.sizes.size { @axis.page_length(line, line + 1) <= room }
+
   for line in @axis.titles..@axis.sizes.size {
+    invariant every done in @axis.titles..line { @axis.page_length(done, done + 1) <= room }
+
     if not @can_hold(line, line + 1, room) { return line }
   }
 
