@@ -116,6 +116,7 @@ fn check_room(ruler: Ruler, space: Space, direction: Direction) {
 fn cut_strips(ruler: Ruler, space: Space, whole: [Span], broken: [Span]) -> List<Strip> {
   proved require space.length >= 0 and ruler.axis.has_room(space.room())
   claim ruler.axis.is_printed_by(result, space.margin, space.margin + space.length, space.scale)
+  claim are_in_order(result)
 
   room = space.room()
   titles = ruler.titles_length()

@@ -32,6 +32,11 @@ pub data Page {
   right: Int?,
 }
 
+// Whether a cell is in this page's body.
+pub fn Page.has(self, row: Int, column: Int) -> Bool {
+  @rows.body.has(row) and @columns.body.has(column)
+}
+
 // A merged cell that isn't whole on any page. `merge` is its position in the sheet's `merges`.
 pub data Split { merge: Int, reason: SplitReason }
 
@@ -55,6 +60,7 @@ pub type Layout {
   row_offsets: Frozen<List<Int>>,
   column_offsets: Frozen<List<Int>>,
 }
+  claim are_in_order(@row_strips) and are_in_order(@column_strips)
 
 pub fn Layout.pages_down(self) -> Int { @row_strips.size }
 
@@ -64,16 +70,32 @@ pub fn Layout.page_count(self) -> Int { @pages_down() * @pages_across() }
 
 // All the pages, in order. If there may be millions, ask for one at a time with `page`.
 pub fn Layout.pages(self) -> List<Page> {
+  claim result.size == @page_count()
+  claim every index, page in result { @page(index + 1) == page }
+
   List.filled_by(@page_count(), index => @page_at_index(index))
 }
 
 // Returns none unless the number is from 1 to `page_count()`.
 pub fn Layout.page(self, number: Int) -> Page? {
+  claim (result is not none) == (1 <= number <= @page_count())
+  claim if result is some(page) { page.number == number and @has_page(page) }
+
   if 1 <= number <= @page_count() { @page_at_index(number - 1) } else { none }
 }
 
 // The number of the page that a body cell is on. Returns none for a title, or outside the table.
 pub fn Layout.page_of(self, row: Int, column: Int) -> Int? {
+  claim every down, rows in @row_strips {
+    every across, columns in @column_strips {
+      if rows.body.has(row) and columns.body.has(column) {
+        result is some(number) and number == @number(down, across)
+      }
+    }
+  }
+
+  claim if result is some(number) { @page(number) is some(page) and page.has(row, column) }
+
   @number_at(try find_strip(@row_strips, row), try find_strip(@column_strips, column))
 }
 
@@ -107,11 +129,18 @@ fn Span.length_before(self, line: Int, offsets: [Int]) -> Int {
 }
 
 fn find_strip(strips: [Strip], line: Int) -> Int? {
+  proved require are_in_order(strips)
+  claim every position, strip in strips { strip.body.has(line) == (result == position) }
+  claim if result is some(position) { 0 <= position < strips.size }
+
   position = strips.partition_point(strip => strip.body.end <= line)
   if position < strips.size and strips[position].body.has(line) { position } else { none }
 }
 
 fn Layout.page_at_index(self, index: Int) -> Page {
+  require 0 <= index < @page_count()
+  claim result.number == index + 1 and @has_page(result)
+
   (down, across) = match @order {
     :down_then_across => (index % @pages_down(), index / @pages_down())
     :across_then_down => (index / @pages_across(), index % @pages_across())

@@ -78,3 +78,40 @@ pub spec fn Layout.prints(self, sheet: Sheet, setup: Setup) -> Bool {
     and sheet.rows.is_printed_by(@row_strips, top, @paper.height - bottom, @scale)
     and sheet.columns.is_printed_by(@column_strips, left, @paper.width - right, @scale)
 }
+
+// There's at least one strip, and each comes after all of those before it.
+pub spec fn are_in_order(strips: [Strip]) -> Bool {
+  strips.size >= 1
+    and (every strip in strips { strip.body.start <= strip.body.end })
+    and every later in 0..strips.size {
+      every earlier in 0..later { strips[earlier].body.end <= strips[later].body.start }
+    }
+}
+
+// The number of the page at a place in the grid.
+pub spec fn Layout.number(self, down: Int, across: Int) -> Int {
+  match @order {
+    :down_then_across => 1 + down + across * @row_strips.size
+    :across_then_down => 1 + across + down * @column_strips.size
+  }
+}
+
+// `number` is that of the page at this place, or is none if the place is off the grid.
+pub spec fn Layout.is_at(self, number: Int?, down: Int, across: Int) -> Bool {
+  if 0 <= down < @row_strips.size and 0 <= across < @column_strips.size {
+    number is some(found) and found == @number(down, across)
+  } else {
+    number is none
+  }
+}
+
+// The page has the number, the strips and the neighbors that go with its place in the grid.
+pub spec fn Layout.has_page(self, page: Page) -> Bool {
+  @is_at(page.number, page.down, page.across)
+    and page.rows == @row_strips[page.down]
+    and page.columns == @column_strips[page.across]
+    and @is_at(page.above, page.down - 1, page.across)
+    and @is_at(page.below, page.down + 1, page.across)
+    and @is_at(page.left, page.down, page.across - 1)
+    and @is_at(page.right, page.down, page.across + 1)
+}

@@ -230,7 +230,7 @@ test "every body cell is on exactly one page" (seed: u64) {
     pages = layout.pages()
     for row in sheet.rows.titles..sheet.rows.sizes.size {
       for column in sheet.columns.titles..sheet.columns.sizes.size {
-        homes = pages.filter(page => page.rows.body.has(row) and page.columns.body.has(column))
+        homes = pages.filter(page => page.has(row, column))
         expect homes.size == 1 and layout.page_of(row, column) == homes[0].number
       }
     }
