@@ -4,6 +4,9 @@ part of widesheets
 
 // A sheet that has been checked and measured.
 type Measured { rows: Ruler, columns: Ruler, merges: List<Cells> }
+  claim every cells in @merges {
+    @rows.axis.contains(cells.rows) and @columns.axis.contains(cells.columns)
+  }
 
 spec fn Measured.sheet(self) -> Sheet {
   Sheet { rows: @rows.axis, columns: @columns.axis, merges: @merges }
@@ -27,7 +30,10 @@ fn measure(sheet: Sheet) -> Measured {
 fn Axis.contains(self, span: Span) -> Bool { 0 <= span.start < span.end <= @sizes.size }
 
 fn Measured.arrange(self, setup: Setup, orientation: Orientation, scale: Percent) -> Layout {
-  claim if succeeds { result.prints(@sheet(), setup) }
+  claim if succeeds {
+    result.prints(@sheet(), setup) and result.spares_merges(@sheet(), setup.margins)
+  }
+
   claim if succeeds { result.orientation == orientation and result.scale == scale }
 
   (down, across) = setup.spaces(orientation, scale)
@@ -35,6 +41,7 @@ fn Measured.arrange(self, setup: Setup, orientation: Orientation, scale: Percent
   check_room(@columns, across, :columns)
 
   whole = @merges.filter(cells => @can_keep(cells, down, across))
+  prove whole == @sheet().keepable(down.room(), across.room())
   broken = @merges.filter(cells => not @can_keep(cells, down, across))
   row_strips =
     cut_strips(@rows, down, whole.map(cells => cells.rows), broken.map(cells => cells.rows))
@@ -115,13 +122,23 @@ fn check_room(ruler: Ruler, space: Space, direction: Direction) {
 
 fn cut_strips(ruler: Ruler, space: Space, whole: [Span], broken: [Span]) -> List<Strip> {
   proved require space.length >= 0 and ruler.axis.has_room(space.room())
+  proved require every lines in whole { ruler.axis.contains(lines) }
   claim ruler.axis.is_printed_by(result, space.margin, space.margin + space.length, space.scale)
   claim are_in_order(result)
+  claim ruler.axis.does_least_harm(bodies(result), space.room(), whole)
 
   room = space.room()
   titles = ruler.titles_length()
   costs = merges.cut_costs(ruler, room, whole, broken)
-  cuts.cheapest_spans(ruler, room, costs).map(body => Strip {
+  spans = cuts.cheapest_spans(ruler, room, costs)
+  prove every other: List<Span> {
+    if ruler.axis.can_be_cut(other, room) { harm(spans, whole) <= harm(other, whole) }
+  } by {
+    merges.cost_is_harm(ruler.axis, room, whole, costs, spans)
+    merges.cost_is_harm(ruler.axis, room, whole, costs, other)
+  }
+
+  strips = spans.map(body => Strip {
     titles: Span { start: 0, end: ruler.axis.titles },
     body,
     table_offset: ruler.offsets[body.start],
@@ -129,4 +146,7 @@ fn cut_strips(ruler: Ruler, space: Space, whole: [Span], broken: [Span]) -> List
     body_offset: space.position(titles),
     end_offset: space.position(titles + ruler.offsets[body.end] - ruler.offsets[body.start]),
   })
+
+  prove bodies(strips) == spans
+  strips
 }

@@ -24,7 +24,10 @@ pub fn fit(
   limit: Limit,
   permitted: List<Percent> = percents(10, 100),
 ) -> Layout fails Problem {
-  claim if succeeds { result.prints(sheet, setup) }
+  claim if succeeds {
+    result.prints(sheet, setup) and result.spares_merges(sheet, setup.margins)
+  }
+
   claim if succeeds {
     permitted.has(result.scale) and setup.turning.allows(result.orientation)
   }

@@ -1,7 +1,7 @@
 // What follows for a user from `Layout.prints`, which `paginate` and `fit` both claim. This file is
 // only here for its proofs.
 
-import ./widesheets { Layout, Setup, Sheet, Strip }
+import ./widesheets { Layout, Setup, Sheet, Span, Strip, bodies, harm, tiles }
 
 pub proof fn every_body_cell_is_on_one_page(
   layout: Layout,
@@ -44,7 +44,7 @@ pub proof fn manual_breaks_are_kept(layout: Layout, sheet: Sheet, setup: Setup, 
 }
 
 proof fn is_in_a_strip(strips: [Strip], start: Int, end: Int, line: Int) {
-  require widesheets.tiles(widesheets.bodies(strips), start, end)
+  require tiles(bodies(strips), start, end)
 
   claim if start <= line < end {
     any strip in strips { strip.body.start <= line < strip.body.end }
@@ -55,4 +55,45 @@ proof fn is_in_a_strip(strips: [Strip], start: Int, end: Int, line: Int) {
       any strip in strips { strip.body.start <= line < strip.body.end }
     }
   }
+}
+
+// If the rows can be cut so that every keepable merged cell is whole, then the layout's cuts leave
+// them all whole. The same goes for the columns.
+pub proof fn no_merged_cell_is_split_needlessly(
+  layout: Layout,
+  sheet: Sheet,
+  setup: Setup,
+  other: List<Span>,
+) {
+  require layout.spares_merges(sheet, setup.margins)
+
+  spec down = layout.down_room(setup.margins)
+  spec across = layout.across_room(setup.margins)
+  spec rows = sheet.keepable(down, across).map(cells => cells.rows)
+  spec columns = sheet.keepable(down, across).map(cells => cells.columns)
+
+  claim if sheet.rows.can_be_cut(other, down) and misses(other, rows) {
+    misses(bodies(layout.row_strips), rows)
+  }
+
+  claim if sheet.columns.can_be_cut(other, across) and misses(other, columns) {
+    misses(bodies(layout.column_strips), columns)
+  }
+
+  harmless_cuts_miss(other, rows)
+  harmless_cuts_miss(bodies(layout.row_strips), rows)
+  harmless_cuts_miss(other, columns)
+  harmless_cuts_miss(bodies(layout.column_strips), columns)
+}
+
+// No cut between two of the spans goes through any of these merged cells.
+pub spec fn misses(spans: [Span], merged: [Span]) -> Bool {
+  every i in 1..spans.size {
+    every lines in merged { not (lines.start < spans[i].start < lines.end) }
+  }
+}
+
+proof fn harmless_cuts_miss(spans: [Span], merged: [Span]) {
+  claim harm(spans, merged) >= 0
+  claim (harm(spans, merged) == 0) == misses(spans, merged)
 }

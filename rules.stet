@@ -115,3 +115,72 @@ pub spec fn Layout.has_page(self, page: Page) -> Bool {
     and @is_at(page.left, page.down, page.across - 1)
     and @is_at(page.right, page.down, page.across + 1)
 }
+
+// No manual break goes through the body lines of this span, and they fit on a page with the titles.
+pub spec fn Axis.could_keep(self, lines: Span, room: Int) -> Bool {
+  start = max(lines.start, @titles)
+  start >= lines.end or @holds(start, lines.end, room)
+}
+
+// The merged cells that have no excuse for being split: no manual break, and room to fit whole.
+pub spec fn Sheet.keepable(self, down_room: Int, across_room: Int) -> [Cells] {
+  @merges.filter(
+    cells => @rows.could_keep(cells.rows, down_room)
+      and @columns.could_keep(cells.columns, across_room)
+  )
+}
+
+// How many of these merged cells a cut just before `line` goes through.
+pub spec fn crossed(merged: [Span], line: Int) -> Int {
+  merged.count(lines => lines.start < line < lines.end)
+}
+
+// How many times in all the cuts between some spans go through these merged cells.
+pub spec fn harm(spans: [Span], merged: [Span]) -> Int {
+  spans[min(1, spans.size)..].sum(span => crossed(merged, span.start))
+}
+
+// No other way to cut the body does less harm to these merged cells.
+pub spec fn Axis.does_least_harm(self, spans: [Span], room: Int, merged: [Span]) -> Bool {
+  opaque
+  every other: List<Span> {
+    if @can_be_cut(other, room) { harm(spans, merged) <= harm(other, merged) }
+  }
+}
+
+// How much of the table, before scaling, fits between the margins down the page and across it.
+pub spec fn Layout.down_room(self, margins: Margins) -> Int {
+  (@paper.height - margins.top - margins.bottom) * 100 / @scale
+}
+
+pub spec fn Layout.across_room(self, margins: Margins) -> Int {
+  (@paper.width - margins.left - margins.right) * 100 / @scale
+}
+
+// On this paper and at this scale, no cuts go through the keepable merged cells less often.
+pub spec fn Layout.spares_merges(self, sheet: Sheet, margins: Margins) -> Bool {
+  down = @down_room(margins)
+  across = @across_room(margins)
+  keepable = sheet.keepable(down, across)
+  sheet.rows.does_least_harm(bodies(@row_strips), down, keepable.map(cells => cells.rows))
+    and sheet.columns.does_least_harm(
+      bodies(@column_strips),
+      across,
+      keepable.map(cells => cells.columns),
+    )
+}
+
+// A page that can hold some lines can hold fewer of them.
+pub proof fn holds_fewer(
+  axis: Axis,
+  start: Int,
+  end: Int,
+  inner_start: Int,
+  inner_end: Int,
+  room: Int,
+) {
+  about axis.holds(start, end, room), axis.holds(inner_start, inner_end, room)
+  claim if axis.holds(start, end, room) and start <= inner_start and inner_end <= end {
+    axis.holds(inner_start, inner_end, room)
+  }
+}

@@ -1,6 +1,8 @@
 // Chooses where to cut one direction of a table.
 
-import ../widesheets { Span, tiles }
+part cuts_proof
+
+import ../widesheets { Axis, Span, tiles }
 import ./ruler { Ruler }
 
 // What a cut, or a series of cuts, costs. Each field outweighs any amount of the later ones.
@@ -28,11 +30,14 @@ pub fn Cost.is_below(self, other: Cost) -> Bool {
 pub fn cheapest_spans(ruler: Ruler, room: Int, costs: [Cost]) -> List<Span> {
   proved require ruler.axis.has_room(room)
   claim ruler.axis.can_be_cut(result, room)
+  claim every other: List<Span> {
+    if ruler.axis.can_be_cut(other, room) { cells_cut(result, costs) <= cells_cut(other, costs) }
+  }
 
   body = ruler.body()
   if body.start == body.end { return [body] }
 
-  ends = best_ends(ruler, room, costs)
+  Plan { ends, totals } = make_plan(ruler, room, costs)
   var spans = List<Span>(), start = body.start
   while start < body.end {
     invariant body.start <= start <= body.end
@@ -43,9 +48,16 @@ pub fn cheapest_spans(ruler: Ruler, room: Int, costs: [Cost]) -> List<Span> {
     }
 
     invariant every span in spans { ruler.axis.holds(span.start, span.end, room) }
+    invariant cells_cut(spans, costs) + totals[start].cells == totals[body.start].cells
 
     spans.push(Span { start, end: ends[start] })
     start = ends[start]
+  }
+
+  prove every other: List<Span> {
+    if ruler.axis.can_be_cut(other, room) { totals[body.start].cells <= cells_cut(other, costs) }
+  } by {
+    none_is_cheaper(ruler.axis, room, costs, totals, other)
   }
 
   spans
@@ -66,38 +78,69 @@ pub fn fewest_spans(ruler: Ruler, room: Int) -> Int {
   count
 }
 
-// For each body line, finds the best place to end a page that starts there. It works back from the
-// table's end, and takes time in proportion to the number of lines.
-fn best_ends(ruler: Ruler, room: Int, costs: [Cost]) -> List<Int> {
-  claim result.size == ruler.axis.sizes.size
-  claim every start in ruler.axis.titles..result.size {
-    start < result[start] <= result.size and ruler.axis.holds(start, result[start], room)
+// For each body line, the best place to end a page that starts there, and the least that it costs
+// to print everything from there on.
+data Plan { ends: List<Int>, totals: List<Cost> }
+
+// Works back from the table's end, and takes time in proportion to the number of lines.
+fn make_plan(ruler: Ruler, room: Int, costs: [Cost]) -> Plan {
+  claim result.ends.size == ruler.axis.sizes.size and result.totals.size == result.ends.size + 1
+  claim result.totals[result.ends.size].cells == 0
+  claim every start in ruler.axis.titles..result.ends.size {
+    is_step(ruler.axis, room, costs, result.totals, start, result.ends[start])
+      and is_lowest(ruler.axis, room, costs, result.totals, start)
   }
 
   body = ruler.body()
-  var ends = List.filled(body.end, body.end)
-
-  // The least that it costs to print everything from each line on.
-  var totals = List.filled(body.end + 1, Cost {})
+  var ends = List.filled(body.end, body.end), totals = List.filled(body.end + 1, Cost {})
 
   // The ends that are still worth considering. The first is both the furthest and the cheapest.
   var candidates = Deque<Int>()
+
+  // The nearest end that has been found to be out of reach.
+  spec var too_far = body.end + 1
   for start in reverse body.start..body.end {
+    invariant totals[body.end].cells == 0
     invariant every done in start..body.end {
-      done < ends[done] <= body.end and ruler.axis.holds(done, ends[done], room)
+      is_step(ruler.axis, room, costs, totals, done, ends[done])
     }
+
+    invariant every done in start..body.end { is_lowest(ruler.axis, room, costs, totals, done) }
+    invariant start < too_far <= body.end + 1
+    invariant too_far > body.end or not ruler.axis.holds(start, too_far, room)
+    invariant are_candidates(candidates, totals, start + 1, too_far)
+    invariant start == body.end or candidates.last() == start + 1
 
     nearest = start + 1
     while candidates.last() is some(end) and totals[nearest].is_below(totals[end]) {
+      invariant are_candidates(candidates, totals, nearest + 1, too_far)
+      invariant is_cheapest(totals, nearest, nearest, candidates.last() else too_far)
+
       candidates.pop_back()
     }
 
+    prove every i in 0..candidates.size {
+      cells_at(totals, candidates[i]) <= cells_at(totals, candidates[candidates.size - 1])
+    }
+
+    prove every i in 0..candidates.size {
+      cells_at(totals, candidates[i]) <= cells_at(totals, nearest)
+    }
+
     candidates.push_back(nearest)
-    while not ruler.can_hold(start, candidates[0], room) { candidates.pop_front() }
+    while not ruler.can_hold(start, candidates[0], room) {
+      invariant are_candidates(candidates, totals, nearest, too_far)
+      invariant candidates.is_empty() or candidates.last() == nearest
+      invariant nearest <= too_far <= body.end + 1
+      invariant too_far > body.end or not ruler.axis.holds(start, too_far, room)
+
+      spec too_far = candidates[0]
+      candidates.pop_front()
+    }
 
     ends[start] = candidates[0]
     totals[start] = costs[start].plus(totals[candidates[0]])
   }
 
-  ends
+  Plan { ends, totals }
 }

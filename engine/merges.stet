@@ -1,12 +1,14 @@
 // Works out which merged cells can be kept whole, and what each cut would do to them.
 
-import ../widesheets { Span }
-import ./cuts { Cost }
+import ../widesheets { Axis, Span, crossed, harm }
+import ./cuts { Cost, cells_cut }
 import ./ruler { Ruler }
 
 // Whether no manual break goes through these lines, and a page has room for them. Titles are on
 // every page, so only the lines in the body matter.
 pub fn can_keep(ruler: Ruler, room: Int, lines: Span) -> Bool {
+  claim result == ruler.axis.could_keep(lines, room)
+
   start = max(lines.start, ruler.axis.titles)
   start >= lines.end or ruler.can_hold(start, lines.end, room)
 }
@@ -14,6 +16,10 @@ pub fn can_keep(ruler: Ruler, room: Int, lines: Span) -> Bool {
 // The cost of starting a page at each line. `whole` has the lines of the merged cells that could be
 // kept whole, and `broken` has those of the rest.
 pub fn cut_costs(ruler: Ruler, room: Int, whole: [Span], broken: [Span]) -> List<Cost> {
+  proved require every lines in whole { 0 <= lines.start < lines.end }
+  claim result.size == ruler.axis.sizes.size
+  claim every line, cost in result { cost.cells == crossed(whole, line) }
+
   count = ruler.axis.sizes.size
   cells = crossings(whole, count)
   pieces = crossings(pieces_to_keep(ruler, room, broken), count)
@@ -39,13 +45,39 @@ fn pieces_to_keep(ruler: Ruler, room: Int, broken: [Span]) -> List<Span> {
 
 // For each of `count` lines, how many of the spans a cut just before it would go through.
 fn crossings(spans: [Span], count: Size) -> List<Int> {
+  claim if every span in spans { 0 <= span.start < span.end } {
+    every line in 0..count { result[line] == crossed(spans, line) }
+  }
+
   var changes = List.filled(count + 1, 0)
-  for span in spans {
+  for done, span in spans {
+    invariant if every each in spans { each.start < each.end } {
+      every line in 1..=count {
+        changes[line] == crossed(spans[..done], line) - crossed(spans[..done], line - 1)
+      }
+    }
+
     changes[span.start + 1] += 1
     changes[span.end] -= 1
   }
 
   var counts = List.filled(count + 1, 0)
-  for line in 0..count { counts[line + 1] = counts[line] + changes[line + 1] }
+  for line in 0..count {
+    invariant if every span in spans { 0 <= span.start < span.end } {
+      every done in 0..=line { counts[done] == crossed(spans, done) }
+    }
+
+    counts[line + 1] = counts[line] + changes[line + 1]
+  }
+
   counts
+}
+
+// The cost of a way to cut is its harm, plus what the first page costs, which is always the same.
+pub proof fn cost_is_harm(axis: Axis, room: Int, whole: [Span], costs: [Cost], spans: [Span]) {
+  require axis.titles >= 0 and axis.can_be_cut(spans, room) and costs.size == axis.sizes.size
+  require every line, cost in costs { cost.cells == crossed(whole, line) }
+  claim cells_cut(spans, costs) == cuts.cells_at(costs, axis.titles) + harm(spans, whole)
+
+  sum_same(spans[1..], span => cuts.cells_at(costs, span.start), span => crossed(whole, span.start))
 }
