@@ -13,6 +13,7 @@ spec fn Measured.sheet(self) -> Sheet {
 }
 
 fn measure(sheet: Sheet) -> Measured {
+  claim succeeds == sheet.is_valid()
   claim if succeeds { result.sheet() == sheet }
 
   rows = Ruler.new(sheet.rows, :rows)
@@ -29,14 +30,24 @@ fn measure(sheet: Sheet) -> Measured {
 // Whether a span has at least one line, and has only lines of this axis.
 fn Axis.contains(self, span: Span) -> Bool { 0 <= span.start < span.end <= @sizes.size }
 
-fn Measured.arrange(self, setup: Setup, orientation: Orientation, scale: Percent) -> Layout {
+fn Measured.arrange(self, format: Format) -> Layout {
+  claim succeeds == @sheet().fits(format.paper, format.margins, format.scale)
   claim if succeeds {
-    result.prints(@sheet(), setup) and result.spares_merges(@sheet(), setup.margins)
+    result.covers(@sheet(), format.margins) and result.spares_merges(@sheet(), format.margins)
   }
 
-  claim if succeeds { result.orientation == orientation and result.scale == scale }
+  claim if succeeds {
+    (result.orientation, result.paper, result.scale, result.order)
+      == (format.orientation, format.paper, format.scale, format.order)
+  }
 
-  (down, across) = setup.spaces(orientation, scale)
+  claim if succeeds {
+    @rows.axis.can_be_cut(bodies(result.row_strips), format.down().room())
+      and @columns.axis.can_be_cut(bodies(result.column_strips), format.across().room())
+  }
+
+  down = format.down()
+  across = format.across()
   check_room(@rows, down, :rows)
   check_room(@columns, across, :columns)
 
@@ -60,10 +71,10 @@ fn Measured.arrange(self, setup: Setup, orientation: Orientation, scale: Percent
   }
 
   Layout {
-    orientation,
-    paper: setup.paper.turned(orientation),
-    scale,
-    order: setup.order,
+    orientation: format.orientation,
+    paper: format.paper,
+    scale: format.scale,
+    order: format.order,
     row_strips,
     column_strips,
     splits,
@@ -89,27 +100,6 @@ fn Measured.can_keep(self, cells: Cells, down: Space, across: Space) -> Bool {
     and merges.can_keep(@columns, across.room(), cells.columns)
 }
 
-// The part of the paper that's between two margins, and the scale at which it's printed on.
-data Space { margin: Length, length: Int, scale: Percent }
-
-// The spaces down the page and across it.
-fn Setup.spaces(self, orientation: Orientation, scale: Percent) -> (Space, Space) {
-  Paper { width, height } = @paper.turned(orientation)
-  Margins { top, right, bottom, left } = @margins
-  (
-    Space { margin: top, length: height - top - bottom, scale },
-    Space { margin: left, length: width - left - right, scale },
-  )
-}
-
-// How much of the table fits in the space. Rounding down loses nothing, since sizes are whole.
-fn Space.room(self) -> Int { @length * 100 / @scale }
-
-// Where on the paper this much of the table ends.
-fn Space.position(self, length: Int) -> PaperLength {
-  PaperLength.units(@margin * 100 + length * @scale)
-}
-
 // Fails unless the space can take the titles together with any one body line.
 fn check_room(ruler: Ruler, space: Space, direction: Direction) {
   claim succeeds == (space.length >= 0 and ruler.axis.has_room(space.room()))
@@ -124,7 +114,7 @@ fn cut_strips(ruler: Ruler, space: Space, whole: [Span], broken: [Span]) -> List
   proved require space.length >= 0 and ruler.axis.has_room(space.room())
   proved require every lines in whole { ruler.axis.contains(lines) }
   claim ruler.axis.is_printed_by(result, space.margin, space.margin + space.length, space.scale)
-  claim are_in_order(result)
+  claim ruler.axis.can_be_cut(bodies(result), space.room()) and are_in_order(result)
   claim ruler.axis.does_least_harm(bodies(result), space.room(), whole)
 
   room = space.room()

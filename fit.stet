@@ -32,7 +32,19 @@ pub fn fit(
     permitted.has(result.scale) and setup.turning.allows(result.orientation)
   }
 
-  claim if succeeds { limit.allows(result.pages_down(), result.pages_across()) }
+  claim if succeeds { result.meets(limit) }
+
+  // If `paginate` meets the limit at a permitted scale, on paper that's turned in a permitted way,
+  // then the search succeeds, and its scale is at least as large.
+  claim every scale in permitted {
+    every orientation: Orientation {
+      if setup.turning.allows(orientation)
+          and paginate(sheet, setup.only(orientation), scale) returns layout
+          and layout.meets(limit) {
+        succeeds and result.scale >= scale
+      }
+    }
+  }
 
   measured = measure(sheet)
   scales = permitted.sorted()
@@ -40,7 +52,13 @@ pub fn fit(
 
   // A binary search would be wrong. A smaller scale can take more pages, since a merged cell that
   // was too large to keep whole may then fit, and push the cuts around it apart.
-  for scale in reverse scales {
+  for position, scale in reverse scales {
+    invariant every i in position..scales.size {
+      every orientation: Orientation {
+        measured.arrange_within(limit, setup, orientation, scales[i]) is none
+      }
+    }
+
     upright = measured.arrange_within(limit, setup, :upright, scale)
     sideways = measured.arrange_within(limit, setup, :sideways, scale)
     if upright is some(first) and sideways is some(second) { return better(first, second) }
@@ -60,14 +78,26 @@ fn Measured.arrange_within(
   orientation: Orientation,
   scale: Percent,
 ) -> Layout? {
+  claim if @arrange(setup.format(orientation, scale)) returns layout
+      and setup.turning.allows(orientation)
+      and layout.meets(limit) {
+    result is not none
+  }
+
   if not setup.turning.allows(orientation) { return none }
 
   // Most scales can be ruled out without looking at the merged cells.
-  (down, across) = setup.spaces(orientation, scale)
-  fewest_down = cuts.fewest_spans(@rows, down.room())
-  fewest_across = cuts.fewest_spans(@columns, across.room())
+  format = setup.format(orientation, scale)
+  fewest_down = cuts.fewest_spans(@rows, format.down().room())
+  fewest_across = cuts.fewest_spans(@columns, format.across().room())
+  prove if @arrange(format) returns layout { fewest_down <= layout.row_strips.size }
+  prove if @arrange(format) returns layout { fewest_across <= layout.column_strips.size }
+  prove if @arrange(format) returns layout {
+    fewest_down * fewest_across <= layout.row_strips.size * layout.column_strips.size
+  }
+
   if not limit.allows(fewest_down, fewest_across) { return none }
 
-  layout = @arrange(setup, orientation, scale) catch _ { return none }
+  layout = @arrange(format) catch _ { return none }
   if limit.allows(layout.pages_down(), layout.pages_across()) { layout } else { none }
 }

@@ -70,13 +70,35 @@ pub spec fn Axis.is_strip(self, strip: Strip, near: Int, far: Int, scale: Int) -
     and strip.end_offset.units <= far * 100
 }
 
-// The layout is of this sheet, on this paper, and is turned and ordered as the setup says.
+// The layout's strips are those of this sheet, within these margins.
+pub spec fn Layout.covers(self, sheet: Sheet, margins: Margins) -> Bool {
+  Margins { top, right, bottom, left } = margins
+  sheet.rows.is_printed_by(@row_strips, top, @paper.height - bottom, @scale)
+    and sheet.columns.is_printed_by(@column_strips, left, @paper.width - right, @scale)
+}
+
+// The layout is of this sheet, and has the setup's paper, margins and order.
 pub spec fn Layout.prints(self, sheet: Sheet, setup: Setup) -> Bool {
-  Margins { top, right, bottom, left } = setup.margins
   @order == setup.order
     and @paper == setup.paper.turned(@orientation)
-    and sheet.rows.is_printed_by(@row_strips, top, @paper.height - bottom, @scale)
-    and sheet.columns.is_printed_by(@column_strips, left, @paper.width - right, @scale)
+    and @covers(sheet, setup.margins)
+}
+
+pub spec fn Sheet.is_valid(self) -> Bool {
+  @rows.is_valid() and @columns.is_valid() and every cells in @merges {
+    0 <= cells.rows.start < cells.rows.end <= @rows.sizes.size
+      and 0 <= cells.columns.start < cells.columns.end <= @columns.sizes.size
+  }
+}
+
+// Between the margins there's room for the titles, and for any one body cell with them.
+pub spec fn Sheet.fits(self, paper: Paper, margins: Margins, scale: Percent) -> Bool {
+  height = paper.height - margins.top - margins.bottom
+  width = paper.width - margins.left - margins.right
+  height >= 0
+    and width >= 0
+    and @rows.has_room(height * 100 / scale)
+    and @columns.has_room(width * 100 / scale)
 }
 
 // There's at least one strip, and each comes after all of those before it.
@@ -183,4 +205,16 @@ pub proof fn holds_fewer(
   claim if axis.holds(start, end, room) and start <= inner_start and inner_end <= end {
     axis.holds(inner_start, inner_end, room)
   }
+}
+
+// The same setup, with the paper turned just this way.
+pub spec fn Setup.only(self, orientation: Orientation) -> Setup {
+  Setup { ..self, turning: if orientation == :upright { :upright } else { :sideways } }
+}
+
+// The layout has no more pages down, across or in all than the limit says.
+pub spec fn Layout.meets(self, limit: Limit) -> Bool {
+  (if limit.down is some(most) { @row_strips.size <= most })
+    and (if limit.across is some(most) { @column_strips.size <= most })
+    and if limit.pages is some(most) { @row_strips.size * @column_strips.size <= most }
 }

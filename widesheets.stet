@@ -2,7 +2,7 @@
 
 pub module
 
-part sheet, setup, layout, problem, arrange, fit, rules
+part sheet, setup, layout, problem, format, arrange, fit, rules
 
 import ./engine/cuts
 import ./engine/merges
@@ -19,16 +19,23 @@ pub fn paginate(sheet: Sheet, setup: Setup, scale: Percent = 100) -> Layout fail
     result.scale == scale and setup.turning.allows(result.orientation)
   }
 
+  // It only refuses a sheet that's invalid, or that doesn't fit any way that the paper may be
+  // turned.
+  spec fits_upright = setup.turning != :sideways and sheet.fits(setup.paper, setup.margins, scale)
+  spec fits_sideways =
+    setup.turning != :upright and sheet.fits(setup.paper.turned(:sideways), setup.margins, scale)
+  claim succeeds == (sheet.is_valid() and (fits_upright or fits_sideways))
+
   measured = measure(sheet)
   match setup.turning {
-    :upright => measured.arrange(setup, :upright, scale)
-    :sideways => measured.arrange(setup, :sideways, scale)
+    :upright => measured.arrange(setup.format(:upright, scale))
+    :sideways => measured.arrange(setup.format(:sideways, scale))
     :either => {
-      sideways = measured.arrange(setup, :sideways, scale) catch _ {
-        return measured.arrange(setup, :upright, scale)
+      sideways = measured.arrange(setup.format(:sideways, scale)) catch _ {
+        return measured.arrange(setup.format(:upright, scale))
       }
 
-      upright = measured.arrange(setup, :upright, scale) catch _ { return sideways }
+      upright = measured.arrange(setup.format(:upright, scale)) catch _ { return sideways }
       better(upright, sideways)
     }
   }

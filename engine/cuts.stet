@@ -66,9 +66,21 @@ pub fn cheapest_spans(ruler: Ruler, room: Int, costs: [Cost]) -> List<Span> {
 // No way of cutting the body has fewer spans than this. It fills each page in turn without regard
 // to merged cells, which is much quicker than finding the cheapest cuts.
 pub fn fewest_spans(ruler: Ruler, room: Int) -> Int {
+  claim result >= 1
+  claim every spans: List<Span> {
+    if ruler.axis.can_be_cut(spans, room) { result <= spans.size }
+  }
+
   body = ruler.body()
   var count = 1, start = body.start
   for line in body.start..body.end {
+    invariant count >= 1 and start <= line
+    invariant every spans: List<Span> {
+      if ruler.axis.can_be_cut(spans, room) {
+        count <= spans.size and spans[count - 1].start <= start
+      }
+    }
+
     if not ruler.can_hold(start, line + 1, room) {
       count += 1
       start = line
