@@ -5,7 +5,7 @@ part of widesheets
 // The most pages that there may be in all, side by side, and one below another.
 pub data Limit { pages: Int? = none, across: Int? = none, down: Int? = none }
 
-pub fn Limit.allows(self, down: Int, across: Int) -> Bool {
+fn Limit.allows(self, down: Int, across: Int) -> Bool {
   is_at_most(down, @down) and is_at_most(across, @across) and is_at_most(down * across, @pages)
 }
 
@@ -24,6 +24,7 @@ pub fn fit(
   limit: Limit,
   permitted: List<Percent> = percents(10, 100),
 ) -> Layout fails Problem {
+  claim terminates
   claim if succeeds {
     result.prints(sheet, setup) and result.spares_merges(sheet, setup.margins)
   }
@@ -47,26 +48,48 @@ pub fn fit(
   }
 
   measured = measure(sheet)
+
+  // This step makes the proof much quicker.
+  prove every scale in permitted {
+    every orientation: Orientation {
+      if setup.turning.allows(orientation)
+          and paginate(sheet, setup.only(orientation), scale) returns layout
+          and layout.meets(limit) {
+        not measured.misses(limit, setup, scale)
+      }
+    }
+  }
+
   scales = permitted.sorted()
   smallest = scales.first() else fail :no_scales
 
   // A binary search would be wrong. A smaller scale can take more pages, since a merged cell that
   // was too large to keep whole may then fit, and push the cuts around it apart.
   for position, scale in reverse scales {
-    invariant every i in position..scales.size {
-      every orientation: Orientation {
-        measured.arrange_within(limit, setup, orientation, scales[i]) is none
-      }
-    }
+    invariant every i in position..scales.size { measured.misses(limit, setup, scales[i]) }
 
     upright = measured.arrange_within(limit, setup, :upright, scale)
     sideways = measured.arrange_within(limit, setup, :sideways, scale)
+
+    // So does this one.
+    prove every other in permitted { other <= scale or measured.misses(limit, setup, other) }
+
     if upright is some(first) and sideways is some(second) { return better(first, second) }
     if (upright else sideways) is some(layout) { return layout }
   }
 
   _ = paginate(sheet, setup, smallest)
   fail :limit_not_met
+}
+
+// The limit can't be met at this scale, on paper that's turned in any permitted way.
+spec fn Measured.misses(self, limit: Limit, setup: Setup, scale: Percent) -> Bool {
+  opaque
+  every orientation: Orientation {
+    if @arrange(setup.format(orientation, scale)) returns layout {
+      not (setup.turning.allows(orientation) and layout.meets(limit))
+    }
+  }
 }
 
 // Returns none if the paper may not be turned this way, or the table doesn't fit on it at this

@@ -34,6 +34,10 @@ pub data Page {
 
 // Whether a cell is in this page's body.
 pub fn Page.has(self, row: Int, column: Int) -> Bool {
+  claim result
+    == (@rows.body.start <= row < @rows.body.end
+      and @columns.body.start <= column < @columns.body.end)
+
   @rows.body.has(row) and @columns.body.has(column)
 }
 
@@ -66,7 +70,11 @@ pub fn Layout.pages_down(self) -> Int { @row_strips.size }
 
 pub fn Layout.pages_across(self) -> Int { @column_strips.size }
 
-pub fn Layout.page_count(self) -> Int { @pages_down() * @pages_across() }
+pub fn Layout.page_count(self) -> Int {
+  claim result == @row_strips.size * @column_strips.size
+
+  @pages_down() * @pages_across()
+}
 
 // All the pages, in order. If there may be millions, ask for one at a time with `page`.
 pub fn Layout.pages(self) -> List<Page> {

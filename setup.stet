@@ -27,6 +27,12 @@ pub type Order = down_then_across | across_then_down
 pub type Orientation = upright | sideways
 
 pub fn Paper.turned(self, orientation: Orientation) -> Paper {
+  claim if orientation == :upright {
+    result == self
+  } else {
+    result.width == @height and result.height == @width
+  }
+
   match orientation {
     :upright => self
     :sideways => Paper { width: @height, height: @width }
@@ -40,6 +46,11 @@ pub table Turning.allows(self, orientation: Orientation) -> Bool {
   :upright or :either  | :upright  => true
   :sideways or :either | :sideways => true
   _                    | _         => false
+}
+
+claim every turning: Turning {
+  turning.allows(:upright) == (turning != :sideways)
+    and turning.allows(:sideways) == (turning != :upright)
 }
 
 pub data Setup {

@@ -11,6 +11,7 @@ import ./engine/ruler { Ruler }
 // Cuts a table into pages at a scale of your choice. If the paper may be turned either way and
 // neither works, it fails with the problem that upright paper has.
 pub fn paginate(sheet: Sheet, setup: Setup, scale: Percent = 100) -> Layout fails Problem {
+  claim terminates
   claim if succeeds {
     result.prints(sheet, setup) and result.spares_merges(sheet, setup.margins)
   }

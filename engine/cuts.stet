@@ -49,6 +49,7 @@ pub fn cheapest_spans(ruler: Ruler, room: Int, costs: [Cost]) -> List<Span> {
 
     invariant every span in spans { ruler.axis.holds(span.start, span.end, room) }
     invariant cells_cut(spans, costs) + totals[start].cells == totals[body.start].cells
+    decreases body.end - start
 
     spans.push(Span { start, end: ends[start] })
     start = ends[start]
