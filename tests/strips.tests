@@ -1,4 +1,4 @@
-import widesheets { Axis, Margins, Problem, Setup, Sheet, Span, Strip, paginate }
+import widesheets { Axis, Length, Margins, Problem, Setup, Sheet, Span, Strip, paginate }
 import ./helpers { bodies, on_paper, tens }
 
 test "a table is cut in both directions" {
@@ -73,4 +73,15 @@ test "what can't fit is refused, and not clipped" {
 test "a problem says which line it's about" {
   expect "{Problem.line_too_large(:columns, 4)}" == "column 4 doesn't fit on a page"
   expect "{Problem.titles_too_large(:rows)}" == "the title rows don't fit on a page"
+}
+
+test "the largest lengths work at the smallest and largest scales" {
+  most = 0xffff_ffff
+  huge = Axis { sizes: List.filled(201, Length(most)), titles: 1 }
+  shrunk = paginate(Sheet { rows: huge, columns: huge }, on_paper(most, most), scale: 1)
+  expect bodies(shrunk.row_strips) == [(1, 100), (100, 199), (199, 201)]
+  expect shrunk.row_strips[1].end_offset == 4_294_967_295
+
+  enlarged = paginate(Sheet { rows: tens(2), columns: tens(2) }, on_paper(most, most), 0xffff)
+  expect enlarged.row_strips.map(strip => strip.end_offset) == [13_107]
 }

@@ -1,4 +1,5 @@
-// Times the package on a table as large as a spreadsheet's: 1,048,576 rows by 16,384 columns.
+// Runs and times the package on a table as large as a spreadsheet's: 1,048,576 rows by 16,384
+// columns.
 
 import widesheets { Axis, Cells, Layout, Length, Limit, Margins, Setup, Sheet, Span }
 
@@ -13,12 +14,20 @@ fn bricks() -> List<Cells> {
   })
 }
 
-fn time(name: Str, run: fn() -> Layout fails widesheets.Problem) {
+data WrongAnswer { name: Text }
+
+// Prints how long a call takes, and fails unless it gives the expected scale and number of pages.
+fn time(name: Str, scale: Int, pages: Int, run: fn() -> Layout fails widesheets.Problem) {
   start = Clock.monotonic()
   layout = run()
   Console.print(
-    "{name}: {layout.pages_down()} by {layout.pages_across()} pages at {layout.scale}%, {layout.splits.size} splits, in {Clock.monotonic() - start}"
+    "{name}: {layout.page_count()} pages at {layout.scale}%, in {Clock.monotonic() - start}"
   )
+
+  last = layout.page_of(row_count - 1, column_count - 1)
+  if layout.scale != scale or layout.page_count() != pages or last != pages {
+    fail WrongAnswer { name }
+  }
 }
 
 fn main() {
@@ -32,8 +41,8 @@ fn main() {
 
   // Only the smallest scales meet this limit, so the search has to go through nearly all of them.
   limit = Limit { pages: 700_000 }
-  time("paginate", () => widesheets.paginate(plain, setup))
-  time("paginate, merged", () => widesheets.paginate(merged, setup))
-  time("fit", () => widesheets.fit(plain, setup, limit))
-  time("fit, merged", () => widesheets.fit(merged, setup, limit))
+  time("paginate", 100, 38_837 * 1639, () => widesheets.paginate(plain, setup))
+  time("paginate, merged", 100, 38_837 * 1639, () => widesheets.paginate(merged, setup))
+  time("fit", 11, 4003 * 154, () => widesheets.fit(plain, setup, limit))
+  time("fit, merged", 11, 2712 * 228, () => widesheets.fit(merged, setup, limit))
 }
