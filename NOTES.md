@@ -13,3 +13,15 @@
 4. A merged cell is split only by a manual break, or when it can't fit whole.
 5. The fitted scale is the largest permitted one that meets my page limit.
 6. Pages come in the order that I chose, and each one names the pages that really adjoin it.
+
+## Other rules that a user would notice
+- Keeping a merged cell whole is worth any number of extra pages, even if a search then needs a smaller scale.
+- A merged cell that's too long for a page is cut wherever suits the others, and isn't moved to the top of a page.
+- A merged cell may reach out of the titles into the body. It counts as whole if its body part is on one page.
+- Merged cells that overlap are accepted, and each is treated by itself. One that's empty or outside the table is refused.
+- A manual break at either end of the table or of its body is accepted, and adds no page. One between two titles, or outside the table, is refused.
+- Hidden rows and columns have size 0. They get a page to themselves only if manual breaks leave no choice.
+- A table with no body rows, or no body columns, still gets one row or column of pages, with just its titles. A table with no rows and no columns is one blank page.
+- "Upright" is the paper as it's given, even if it's wider than it's tall. The margins stay with the table when the paper turns.
+- Lengths are whole numbers below 2^32, and scales are whole percents below 2^16, so that every offset is exact.
+- If `fit` can't cut the table even at the smallest permitted scale, it reports why, and not just that the limit wasn't met.
