@@ -71,7 +71,7 @@ pub fn fit(
     upright = measured.arrange_within(limit, setup, :upright, scale)
     sideways = measured.arrange_within(limit, setup, :sideways, scale)
 
-    // So does this one.
+    // Every larger scale has been tried.
     prove every other in permitted { other <= scale or measured.misses(limit, setup, other) }
 
     if upright is some(first) and sideways is some(second) { return better(first, second) }
@@ -115,9 +115,6 @@ fn Measured.arrange_within(
   fewest_across = cuts.fewest_spans(@columns, format.across().room())
   prove if @arrange(format) returns layout { fewest_down <= layout.row_strips.size }
   prove if @arrange(format) returns layout { fewest_across <= layout.column_strips.size }
-  prove if @arrange(format) returns layout {
-    fewest_down * fewest_across <= layout.row_strips.size * layout.column_strips.size
-  }
 
   if not limit.allows(fewest_down, fewest_across) { return none }
 

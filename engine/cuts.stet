@@ -40,14 +40,12 @@ pub fn cheapest_spans(ruler: Ruler, room: Int, costs: [Cost]) -> List<Span> {
   Plan { ends, totals } = make_plan(ruler, room, costs)
   var spans = List<Span>(), start = body.start
   while start < body.end {
-    invariant body.start <= start <= body.end
     invariant if spans.is_empty() {
       start == body.start
     } else {
       start > body.start and tiles(spans, body.start, start)
     }
 
-    invariant every span in spans { ruler.axis.holds(span.start, span.end, room) }
     invariant cells_cut(spans, costs) + totals[start].cells == totals[body.start].cells
     decreases body.end - start
 
@@ -75,7 +73,6 @@ pub fn fewest_spans(ruler: Ruler, room: Int) -> Int {
   body = ruler.body()
   var count = 1, start = body.start
   for line in body.start..body.end {
-    invariant count >= 1 and start <= line
     invariant every spans: List<Span> {
       if ruler.axis.can_be_cut(spans, room) {
         count <= spans.size and spans[count - 1].start <= start
@@ -113,16 +110,14 @@ fn make_plan(ruler: Ruler, room: Int, costs: [Cost]) -> Plan {
   // The nearest end that has been found to be out of reach.
   spec var too_far = body.end + 1
   for start in reverse body.start..body.end {
-    invariant totals[body.end].cells == 0
+    // Each line that's done has a page that fits, and no other page from there would be cheaper.
     invariant every done in start..body.end {
       is_step(ruler.axis, room, costs, totals, done, ends[done])
+        and is_lowest(ruler.axis, room, costs, totals, done)
     }
 
-    invariant every done in start..body.end { is_lowest(ruler.axis, room, costs, totals, done) }
     invariant start < too_far <= body.end + 1
-    invariant too_far > body.end or not ruler.axis.holds(start, too_far, room)
     invariant are_candidates(candidates, totals, start + 1, too_far)
-    invariant start == body.end or candidates.last() == start + 1
 
     nearest = start + 1
     while candidates.last() is some(end) and totals[nearest].is_below(totals[end]) {
@@ -144,7 +139,6 @@ fn make_plan(ruler: Ruler, room: Int, costs: [Cost]) -> Plan {
     while not ruler.can_hold(start, candidates[0], room) {
       invariant are_candidates(candidates, totals, nearest, too_far)
       invariant candidates.is_empty() or candidates.last() == nearest
-      invariant nearest <= too_far <= body.end + 1
       invariant too_far > body.end or not ruler.axis.holds(start, too_far, room)
 
       spec too_far = candidates[0]

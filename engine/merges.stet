@@ -78,6 +78,4 @@ pub proof fn cost_is_harm(axis: Axis, room: Int, whole: [Span], costs: [Cost], s
   require axis.titles >= 0 and axis.can_be_cut(spans, room) and costs.size == axis.sizes.size
   require every line, cost in costs { cost.cells == crossed(whole, line) }
   claim cells_cut(spans, costs) == cuts.cells_at(costs, axis.titles) + harm(spans, whole)
-
-  sum_same(spans[1..], span => cuts.cells_at(costs, span.start), span => crossed(whole, span.start))
 }

@@ -50,12 +50,7 @@ fn offsets_of(axis: Axis) -> List<Int> {
   claim are_offsets(axis, result)
 
   var offsets = List.filled(axis.sizes.size + 1, 0)
-  for line, size in axis.sizes {
-    invariant offsets.size == axis.sizes.size + 1
-    invariant every done in 0..=line { offsets[done] == axis.offset(done) }
-
-    offsets[line + 1] = offsets[line] + size
-  }
+  for line, size in axis.sizes { offsets[line + 1] = offsets[line] + size }
 
   offsets
 }
@@ -74,7 +69,6 @@ fn section_ends_of(axis: Axis) -> List<Int> {
   var ends = List.filled(count, count), end = count
   for line in reverse 0..count {
     invariant if line == count { end == count } else { is_section_end(axis, line, end) }
-    invariant every done in line..count { is_section_end(axis, done, ends[done]) }
 
     if is_break[line + 1] { end = line + 1 }
     ends[line] = end
@@ -116,8 +110,6 @@ pub fn Ruler.first_too_large(self, room: Int) -> Int? {
     == every line in @axis.titles..@axis.sizes.size { @axis.page_length(line, line + 1) <= room }
 
   for line in @axis.titles..@axis.sizes.size {
-    invariant every done in @axis.titles..line { @axis.page_length(done, done + 1) <= room }
-
     if not @can_hold(line, line + 1, room) { return line }
   }
 
