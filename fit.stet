@@ -13,6 +13,9 @@ fn is_at_most(count: Int, most: Int?) -> Bool { most is not some(limit) or count
 
 // Every whole percent from `smallest` to `largest`.
 pub fn percents(smallest: Percent, largest: Percent) -> List<Percent> {
+  claim every scale in result { smallest <= scale <= largest }
+  claim every scale in smallest..=largest { result[scale - smallest] == scale }
+
   List.filled_by(max(largest - smallest + 1, 0), step => Percent(smallest + step))
 }
 

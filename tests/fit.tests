@@ -22,6 +22,33 @@ test "only permitted scales are used, whatever order they're in" {
   expect fit(schedule(), paper, Limit {}, percents(100, 10)) fails :no_scales
 }
 
+test "a range of percents has both of its ends" {
+  expect percents(98, 100) == [98, 99, 100]
+  expect percents(7, 7) == [7]
+  expect percents(1, 0xffff).size == 0xffff
+}
+
+// One column, which fits on paper that's 1,000 wide at this scale and at no larger one.
+fn fitting_at(scale: Int) -> Sheet {
+  Sheet { rows: tens(1), columns: Axis { sizes: [100_000 / scale] } }
+}
+
+test "unless it's told otherwise, it uses every whole percent from 10 to 100" {
+  paper = on_paper(1000, 1000)
+  for scale in 10..=100 {
+    expect fit(fitting_at(scale), paper, Limit {}).scale == scale
+  }
+
+  expect fit(fitting_at(101), paper, Limit {}).scale == 100
+  expect fit(fitting_at(9), paper, Limit {}) fails :line_too_large(:columns, 0)
+}
+
+test "the smallest permitted scale is used if only it meets the limit" {
+  paper = on_paper(100, 100)
+  expect fit(schedule(), paper, Limit { pages: 1 }, percents(25, 100)).scale == 25
+  expect fit(schedule(), paper, Limit { pages: 1 }, percents(26, 100)) fails :limit_not_met
+}
+
 test "a larger scale can meet a limit that a smaller one misses" {
   sheet = Sheet { rows: tens(18), columns: tens(1), merges: [block(4, 15, 0, 1)] }
   paper = on_paper(100, 100)
