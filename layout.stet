@@ -114,6 +114,20 @@ pub data Frame { x: PaperLength, y: PaperLength, width: PaperLength, height: Pap
 // that page, this is the frame of that part. Returns none if none of it is, or there's no such
 // page.
 pub fn Layout.place(self, number: Int, cells: Cells) -> Frame? {
+  claim (result is not none)
+    == (@page(number) is some(page)
+      and page.rows.shows_any(cells.rows)
+      and page.columns.shows_any(cells.columns))
+  claim every sheet: Sheet {
+    every margins: Margins {
+      if @covers(sheet, margins) and @page(number) is some(page) and result is some(frame) {
+        sheet.columns.places(
+          page.columns, margins.left, @scale, cells.columns, frame.x, frame.width,
+        ) and sheet.rows.places(page.rows, margins.top, @scale, cells.rows, frame.y, frame.height)
+      }
+    }
+  }
+
   page = try @page(number)
   (x, width) = try page.columns.place(cells.columns, @column_offsets, @scale)
   (y, height) = try page.rows.place(cells.rows, @row_offsets, @scale)
@@ -123,6 +137,17 @@ pub fn Layout.place(self, number: Int, cells: Cells) -> Frame? {
 // Where the lines that this strip shows begin on the paper, and how long they are. The body adjoins
 // the titles, so lines that are in both still make one stretch.
 fn Strip.place(self, lines: Span, offsets: [Int], scale: Percent) -> (PaperLength, PaperLength)? {
+  claim (result is not none) == @shows_any(lines)
+  claim every axis: Axis {
+    if axis.has_offsets(offsets) and axis.has_strip(self) and result is some((start, length)) {
+      start.units == @titles_offset.units + axis.shown_before(self, lines.start) * scale
+        and start.units + length.units
+          == @titles_offset.units + axis.shown_before(self, lines.end) * scale
+    }
+  }
+
+  prove if @titles.overlaps(lines) { @shows(max(@titles.start, lines.start)) }
+  prove if @body.overlaps(lines) { @shows(max(@body.start, lines.start)) }
   if not (@titles.overlaps(lines) or @body.overlaps(lines)) { return none }
   start = @titles.length_before(lines.start, offsets) + @body.length_before(lines.start, offsets)
   end = @titles.length_before(lines.end, offsets) + @body.length_before(lines.end, offsets)

@@ -1,7 +1,8 @@
 // What follows for a user from `Layout.prints`, which `paginate` and `fit` both claim. This file is
 // only here for its proofs.
 
-import ./widesheets { Layout, Setup, Sheet, Span, Strip, bodies, harm, tiles }
+import ./widesheets { Axis, Cells, Layout, PaperLength, Percent, Setup, Sheet, Span, Strip }
+import ./widesheets { bodies, harm, tiles }
 
 pub proof fn every_body_cell_is_on_one_page(
   layout: Layout,
@@ -96,4 +97,91 @@ pub spec fn misses(spans: [Span], merged: [Span]) -> Bool {
 proof fn harmless_cuts_miss(spans: [Span], merged: [Span]) {
   claim harm(spans, merged) >= 0
   claim (harm(spans, merged) == 0) == misses(spans, merged)
+}
+
+// Nothing that's drawn in its frame runs into the margins.
+pub proof fn frames_are_within_the_margins(
+  layout: Layout,
+  sheet: Sheet,
+  setup: Setup,
+  number: Int,
+  cells: Cells,
+) {
+  require layout.prints(sheet, setup)
+
+  spec margins = setup.margins
+  claim if layout.place(number, cells) is some(frame) {
+    is_between(frame.x, frame.width, margins.left, layout.paper.width - margins.right)
+      and is_between(frame.y, frame.height, margins.top, layout.paper.height - margins.bottom)
+  }
+
+  if layout.page(number) is some(page) and layout.place(number, cells) is some(frame) {
+    right = layout.paper.width - margins.right
+    bottom = layout.paper.height - margins.bottom
+    stays_on_its_strip(
+      sheet.columns, page.columns, margins.left, right, layout.scale, cells.columns,
+    )
+    stays_on_its_strip(sheet.rows, page.rows, margins.top, bottom, layout.scale, cells.rows)
+  }
+}
+
+pub spec fn is_between(start: PaperLength, length: PaperLength, near: Int, far: Int) -> Bool {
+  near * 100 <= start.units <= start.units + length.units <= far * 100
+}
+
+proof fn stays_on_its_strip(
+  axis: Axis,
+  strip: Strip,
+  near: Int,
+  far: Int,
+  scale: Percent,
+  lines: Span,
+) {
+  require axis.has_strip(strip)
+    and axis.is_strip(strip, near, far, scale)
+    and strip.shows_any(lines)
+  claim 0
+    <= axis.shown_before(strip, lines.start) * scale
+    <= axis.shown_before(strip, lines.end) * scale
+    <= (far - near) * 100
+
+  later_is_further(axis, strip, scale, lines.start, lines.end)
+  prove 0 <= axis.shown_before(strip, lines.start)
+  prove axis.shown_before(strip, lines.end) <= axis.page_length(strip.body.start, strip.body.end)
+}
+
+// No cell is drawn over one that's to its right, or below it.
+pub proof fn frames_do_not_overlap(
+  layout: Layout,
+  sheet: Sheet,
+  setup: Setup,
+  number: Int,
+  first: Cells,
+  second: Cells,
+) {
+  require layout.prints(sheet, setup)
+
+  claim if layout.place(number, first) is some(near) and layout.place(number, second) is some(far) {
+    (if first.columns.end <= second.columns.start {
+      near.x.units + near.width.units <= far.x.units
+    })
+      and if first.rows.end <= second.rows.start { near.y.units + near.height.units <= far.y.units }
+  }
+
+  if layout.page(number) is some(page) {
+    later_is_further(
+      sheet.columns, page.columns, layout.scale, first.columns.end, second.columns.start,
+    )
+    later_is_further(sheet.rows, page.rows, layout.scale, first.rows.end, second.rows.start)
+  }
+}
+
+proof fn later_is_further(axis: Axis, strip: Strip, scale: Percent, earlier: Int, later: Int) {
+  claim if earlier <= later {
+    axis.shown_before(strip, earlier) * scale <= axis.shown_before(strip, later) * scale
+  }
+
+  decreases max(later - earlier, 0)
+
+  if earlier < later { later_is_further(axis, strip, scale, earlier, later - 1) }
 }

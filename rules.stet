@@ -70,11 +70,19 @@ pub spec fn Axis.is_strip(self, strip: Strip, near: Int, far: Int, scale: Int) -
     and strip.end_offset.units <= far * 100
 }
 
-// The layout's strips are those of this sheet, within these margins.
+// These say how far each line is from the table's edge, and lastly the table's whole length.
+pub spec fn Axis.has_offsets(self, offsets: [Int]) -> Bool {
+  offsets.size == @sizes.size + 1
+    and every line in 0..offsets.size { offsets[line] == @offset(line) }
+}
+
+// The layout's strips and offsets are those of this sheet, within these margins.
 pub spec fn Layout.covers(self, sheet: Sheet, margins: Margins) -> Bool {
   Margins { top, right, bottom, left } = margins
   sheet.rows.is_printed_by(@row_strips, top, @paper.height - bottom, @scale)
     and sheet.columns.is_printed_by(@column_strips, left, @paper.width - right, @scale)
+    and sheet.rows.has_offsets(@row_offsets)
+    and sheet.columns.has_offsets(@column_offsets)
 }
 
 // The layout is of this sheet, and has the setup's paper, margins and order.
@@ -136,6 +144,52 @@ pub spec fn Layout.has_page(self, page: Page) -> Bool {
     and @is_at(page.below, page.down + 1, page.across)
     and @is_at(page.left, page.down, page.across - 1)
     and @is_at(page.right, page.down, page.across + 1)
+}
+
+// The strip's pages show this line, among their titles or in their body.
+pub spec fn Strip.shows(self, line: Int) -> Bool {
+  @titles.start <= line < @titles.end or @body.start <= line < @body.end
+}
+
+pub spec fn Strip.shows_any(self, lines: Span) -> Bool {
+  any line in lines.start..lines.end { @shows(line) }
+}
+
+// The strip has this axis's titles, and some of its body.
+pub spec fn Axis.has_strip(self, strip: Strip) -> Bool {
+  strip.titles.start == 0
+    and strip.titles.end == @titles
+    and 0 <= @titles <= strip.body.start <= strip.body.end <= @sizes.size
+}
+
+// The length of the lines that the strip shows before this one.
+pub spec fn Axis.shown_before(self, strip: Strip, line: Int) -> Int {
+  claim if @has_strip(strip) {
+    result
+      == @offset(min(line, @titles))
+        + @offset(min(max(line, strip.body.start), strip.body.end))
+        - @offset(strip.body.start)
+  }
+
+  if line <= 0 { return 0 }
+  last = line - 1
+  @shown_before(strip, last)
+    + if last < @sizes.size and strip.shows(last) { @sizes[last] } else { 0 }
+}
+
+// A page has the lines that its strip shows one after another, beginning `near` from the edge.
+// Those of them that are among `lines` begin at `start`, and are `length` long.
+pub spec fn Axis.places(
+  self,
+  strip: Strip,
+  near: Int,
+  scale: Int,
+  lines: Span,
+  start: PaperLength,
+  length: PaperLength,
+) -> Bool {
+  start.units == near * 100 + @shown_before(strip, lines.start) * scale
+    and start.units + length.units == near * 100 + @shown_before(strip, lines.end) * scale
 }
 
 // No manual break goes through the body lines of this span, and they fit on a page with the titles.

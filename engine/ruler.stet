@@ -11,13 +11,8 @@ pub type Ruler {
   section_ends: List<Int>,
 }
   claim @axis.is_valid()
-  claim are_offsets(@axis, @offsets)
+  claim @axis.has_offsets(@offsets)
   claim are_section_ends(@axis, @section_ends)
-
-spec fn are_offsets(axis: Axis, offsets: [Int]) -> Bool {
-  offsets.size == axis.sizes.size + 1
-    and every line in 0..offsets.size { offsets[line] == axis.offset(line) }
-}
 
 spec fn are_section_ends(axis: Axis, ends: [Int]) -> Bool {
   ends.size == axis.sizes.size
@@ -47,7 +42,7 @@ pub fn Ruler.new(axis: Axis, direction: Direction) -> Ruler {
 }
 
 fn offsets_of(axis: Axis) -> List<Int> {
-  claim are_offsets(axis, result)
+  claim axis.has_offsets(result)
 
   var offsets = List.filled(axis.sizes.size + 1, 0)
   for line, size in axis.sizes { offsets[line + 1] = offsets[line] + size }

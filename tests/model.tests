@@ -1,8 +1,9 @@
 // Checks the spec's rules on small tables, against a model that tries every way to cut them.
 
 import random
-import widesheets { Axis, Cells, Layout, Length, Limit, Margins, Order, Paper, Percent }
-import widesheets { Setup, Sheet, Span, Split, SplitReason, Strip, Turning, fit, paginate }
+import widesheets { Axis, Cells, Frame, Layout, Length, Limit, Margins, Order, Page, Paper }
+import widesheets { PaperLength, Percent, Setup, Sheet, Span, Split, SplitReason, Strip, Turning }
+import widesheets { fit, paginate, percents }
 
 const tables_for_each_seed = 20
 
@@ -219,6 +220,50 @@ test "fit agrees with the model" (seed: u64) {
     scales = List.filled_by(5, _ => Percent(30 + rng.below(120)))
     answer = answer_of(fit(sheet, setup, limit, scales)) catch _ { none }
     expect answer == best_answer(sheet, setup, limit, scales)
+  }
+}
+
+// Goes along a page from its margin, and returns where it passes the first of some lines, and how
+// far it then goes among them.
+fn walk(
+  axis: Axis,
+  body: Span,
+  margin: Int,
+  scale: Int,
+  lines: Span,
+) -> (PaperLength, PaperLength)? {
+  var position = margin * 100, starts = List<Int>(), length = 0
+  for line, size in axis.sizes {
+    if line >= axis.titles and not body.has(line) { continue }
+    if lines.has(line) {
+      starts.push(position)
+      length += size * scale
+    }
+
+    position += size * scale
+  }
+
+  (PaperLength.units(try starts.first()), PaperLength.units(length))
+}
+
+fn frame_on(page: Page, sheet: Sheet, margins: Margins, scale: Int, cells: Cells) -> Frame? {
+  (x, width) = try walk(sheet.columns, page.columns.body, margins.left, scale, cells.columns)
+  (y, height) = try walk(sheet.rows, page.rows.body, margins.top, scale, cells.rows)
+  Frame { x, y, width, height }
+}
+
+test "cells are placed where a walk along the page finds them" (seed: u64) {
+  var rng = random.new(seed)
+  for _ in 0..tables_for_each_seed {
+    sheet = any_sheet(edit rng)
+    setup = any_setup(edit rng)
+    layout = fit(sheet, setup, Limit {}, percents(20, 20 + rng.below(200)))
+    for page in layout.pages() {
+      for cells in sheet.merges {
+        expect layout.place(page.number, cells)
+          == frame_on(page, sheet, setup.margins, layout.scale, cells)
+      }
+    }
   }
 }
 

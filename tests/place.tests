@@ -30,6 +30,14 @@ test "a banner that begins in the titles is one frame on each page" {
   expect grid().place(3, block(0, 1, 0, 3)) == Frame { x: 3, y: 5, width: 25, height: 5 }
 }
 
+test "an enlarged cell is placed after all of the titles" {
+  rows = Axis { sizes: [10, 20, 30, 15], titles: 2 }
+  columns = Axis { sizes: [4, 6, 8, 10, 12], titles: 3 }
+  layout = paginate(Sheet { rows, columns }, on_paper(45, 90), scale: 150)
+  expect layout.place(4, block(3, 4, 4, 5)) == Frame { x: 27, y: 45, width: 18, height: 22.5 }
+  expect layout.place(4, block(1, 2, 2, 3)) == Frame { x: 15, y: 15, width: 12, height: 30 }
+}
+
 test "any cells at all are placed within the margins, or not at all" (
   number: u8,
   top: Int,
