@@ -1,7 +1,7 @@
 # Notes
 
 ## Open questions about the spec
-- **Merged cells that interlock.** Cuts run straight across the table, so merged cells that are staggered like bricks can leave no clean cut within a page's length, though each would fit alone. I read "can't fit whole" as covering that case: such a run can't fit whole, so as few cuts as possible go through its cells, and the layout lists them.
+- **Merged cells that interlock.** Cuts run straight across the table, so merged cells that are staggered like bricks can leave no clean cut within a page's length, though each would fit alone. I read "can't fit whole" as covering that case: such a run can't fit whole, so some of its cells are split, and the layout lists them. Each of those can't be whole together with the ones that are. That isn't always the smallest number of split cells, which would take a search of both directions at once.
 - **A row or column that's larger than a page.** It can't be on exactly one page without being clipped, so that scale is refused, and the refusal names it. A search passes on to a smaller scale.
 - **Which rows are titles.** I take them to be the first few rows and columns. Titles from the middle of a table aren't offered.
 - **What makes one way of turning the paper better.** I take the larger fitted scale, then fewer pages, then fewer split merged cells, then upright. So "can't fit whole" is judged on the paper and at the scale that were chosen.
@@ -16,6 +16,7 @@
 
 ## Other rules that a user would notice
 - Keeping a merged cell whole is worth any number of extra pages, even if a search then needs a smaller scale.
+- If merged cells interlock, each direction is first cut through them as few times as it can be. Then each split cell that can be whole as well is made whole, from the top left. Their order in `merges` makes no difference.
 - A merged cell that's too long for a page is cut wherever suits the others, and isn't moved to the top of a page.
 - A merged cell may reach out of the titles into the body. It counts as whole if its body part is on one page.
 - Merged cells that overlap are accepted, and each is treated by itself. One that's empty or outside the table is refused.

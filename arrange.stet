@@ -46,26 +46,41 @@ fn Measured.arrange(self, format: Format) -> Layout {
       and @columns.axis.can_be_cut(bodies(result.column_strips), format.across().room())
   }
 
+  check_room(@rows, format.down(), :rows)
+  check_room(@columns, format.across(), :columns)
+
+  draft = @arrange_around(format, [])
+  if draft.splits.all(split => split.reason != :interlocked) { return draft }
+
+  whole = @merges.filter(cells => not is_split(draft.row_strips, draft.column_strips, cells))
+  split = draft.splits.map(each => @merges[each.merge]).sorted_by(cells => cells.reading_order())
+  count = whole.size
+  kept = @keep_more(format, whole, split)
+  if kept.size == count { draft } else { @arrange_around(format, kept) }
+}
+
+// Cuts each direction by itself, as cheaply as it can without going through the `kept` cells.
+fn Measured.arrange_around(self, format: Format, kept: [Cells]) -> Layout {
   down = format.down()
   across = format.across()
-  check_room(@rows, down, :rows)
-  check_room(@columns, across, :columns)
-
-  whole = @merges.filter(cells => @can_keep(cells, down, across))
-  prove whole == @sheet().keepable(down.room(), across.room())
+  keepable = @merges.filter(cells => @can_keep(cells, down, across))
+  prove keepable == @sheet().keepable(down.room(), across.room())
   broken = @merges.filter(cells => not @can_keep(cells, down, across))
-  row_strips =
-    cut_strips(@rows, down, whole.map(cells => cells.rows), broken.map(cells => cells.rows))
-  column_strips = cut_strips(
-    @columns,
-    across,
-    whole.map(cells => cells.columns),
-    broken.map(cells => cells.columns),
-  )
+  row_strips = cut_strips(@rows, down, Merged {
+    kept: kept.map(cells => cells.rows),
+    keepable: keepable.map(cells => cells.rows),
+    broken: broken.map(cells => cells.rows),
+  })
+
+  column_strips = cut_strips(@columns, across, Merged {
+    kept: kept.map(cells => cells.columns),
+    keepable: keepable.map(cells => cells.columns),
+    broken: broken.map(cells => cells.columns),
+  })
 
   var splits = List<Split>()
   for merge, cells in @merges {
-    if is_cut(row_strips, cells.rows) or is_cut(column_strips, cells.columns) {
+    if is_split(row_strips, column_strips, cells) {
       splits.push(Split { merge, reason: @split_reason(cells, down, across) })
     }
   }
@@ -81,6 +96,10 @@ fn Measured.arrange(self, format: Format) -> Layout {
     row_offsets: @rows.offsets,
     column_offsets: @columns.offsets,
   }
+}
+
+fn is_split(row_strips: [Strip], column_strips: [Strip], cells: Cells) -> Bool {
+  is_cut(row_strips, cells.rows) or is_cut(column_strips, cells.columns)
 }
 
 // Whether the body lines in a span are in more than one strip.
@@ -110,22 +129,24 @@ fn check_room(ruler: Ruler, space: Space, direction: Direction) {
   if ruler.first_too_large(room) is some(line) { fail Problem.line_too_large(direction, line) }
 }
 
-fn cut_strips(ruler: Ruler, space: Space, whole: [Span], broken: [Span]) -> List<Strip> {
+fn cut_strips(ruler: Ruler, space: Space, merged: Merged) -> List<Strip> {
   proved require space.length >= 0 and ruler.axis.has_room(space.room())
-  proved require every lines in whole { ruler.axis.contains(lines) }
+  proved require every lines in merged.keepable { ruler.axis.contains(lines) }
   claim ruler.axis.is_printed_by(result, space.margin, space.margin + space.length, space.scale)
   claim ruler.axis.can_be_cut(bodies(result), space.room()) and are_in_order(result)
-  claim ruler.axis.does_least_harm(bodies(result), space.room(), whole)
+  claim ruler.axis.does_least_harm(bodies(result), space.room(), merged.keepable)
 
   room = space.room()
   titles = ruler.titles_length()
-  costs = merges.cut_costs(ruler, room, whole, broken)
+  costs = merges.cut_costs(ruler, room, merged)
   spans = cuts.cheapest_spans(ruler, room, costs)
   prove every other: List<Span> {
-    if ruler.axis.can_be_cut(other, room) { harm(spans, whole) <= harm(other, whole) }
+    if ruler.axis.can_be_cut(other, room) {
+      harm(spans, merged.keepable) <= harm(other, merged.keepable)
+    }
   } by {
-    merges.cost_is_harm(ruler.axis, room, whole, costs, spans)
-    merges.cost_is_harm(ruler.axis, room, whole, costs, other)
+    merges.cost_is_harm(ruler.axis, room, merged.keepable, costs, spans)
+    merges.cost_is_harm(ruler.axis, room, merged.keepable, costs, other)
   }
 
   strips = spans.map(body => Strip {

@@ -2,11 +2,12 @@
 
 pub module
 
-part sheet, setup, layout, problem, format, arrange, fit, rules
+part sheet, setup, layout, problem, format, arrange, rescue, fit, rules
 
 import ./engine/cuts
-import ./engine/merges
+import ./engine/merges { Merged }
 import ./engine/ruler { Ruler }
+import ./engine/runs { Runs }
 
 // Cuts a table into pages at a scale of your choice. If the paper may be turned either way and
 // neither works, it fails with the problem that upright paper has.

@@ -7,6 +7,8 @@ import ./ruler { Ruler }
 
 // What a cut, or a series of cuts, costs. Each field outweighs any amount of the later ones.
 pub data Cost {
+  // Merged cells that are cut through, and have been chosen to stay whole.
+  kept: Int = 0,
   // Merged cells that are cut through, and could otherwise have been whole.
   cells: Int = 0,
   // Pieces that are cut through, of merged cells that have to be split somewhere else anyway.
@@ -15,10 +17,16 @@ pub data Cost {
 }
 
 pub fn Cost.plus(self, other: Cost) -> Cost {
-  Cost { cells: @cells + other.cells, pieces: @pieces + other.pieces, pages: @pages + other.pages }
+  Cost {
+    kept: @kept + other.kept,
+    cells: @cells + other.cells,
+    pieces: @pieces + other.pieces,
+    pages: @pages + other.pages,
+  }
 }
 
 pub fn Cost.is_below(self, other: Cost) -> Bool {
+  if @kept != other.kept { return @kept < other.kept }
   if @cells != other.cells { return @cells < other.cells }
   if @pieces != other.pieces { return @pieces < other.pieces }
   @pages < other.pages

@@ -13,17 +13,32 @@ pub fn can_keep(ruler: Ruler, room: Int, lines: Span) -> Bool {
   start >= lines.end or ruler.can_hold(start, lines.end, room)
 }
 
-// The cost of starting a page at each line. `whole` has the lines of the merged cells that could be
-// kept whole, and `broken` has those of the rest.
-pub fn cut_costs(ruler: Ruler, room: Int, whole: [Span], broken: [Span]) -> List<Cost> {
-  proved require every lines in whole { 0 <= lines.start < lines.end }
+// The lines of a table's merged cells, in one direction.
+pub data Merged {
+  // The cells that have been chosen to stay whole. They're among the keepable ones too.
+  kept: List<Span>,
+  // The cells that could each be whole, if no others were in the way.
+  keepable: List<Span>,
+  // The cells that are too large for a page, or have a manual break through them.
+  broken: List<Span>,
+}
+
+// The cost of starting a page at each line.
+pub fn cut_costs(ruler: Ruler, room: Int, merged: Merged) -> List<Cost> {
+  proved require every lines in merged.keepable { 0 <= lines.start < lines.end }
   claim result.size == ruler.axis.sizes.size
-  claim every line, cost in result { cost.cells == crossed(whole, line) }
+  claim every line, cost in result { cost.cells == crossed(merged.keepable, line) }
 
   count = ruler.axis.sizes.size
-  cells = crossings(whole, count)
-  pieces = crossings(pieces_to_keep(ruler, room, broken), count)
-  List.filled_by(count, line => Cost { cells: cells[line], pieces: pieces[line], pages: 1 })
+  kept = crossings(merged.kept, count)
+  cells = crossings(merged.keepable, count)
+  pieces = crossings(pieces_to_keep(ruler, room, merged.broken), count)
+  List.filled_by(count, line => Cost {
+    kept: kept[line],
+    cells: cells[line],
+    pieces: pieces[line],
+    pages: 1,
+  })
 }
 
 // A merged cell that's split by a manual break, or in the other direction, still shouldn't be cut

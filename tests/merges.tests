@@ -53,6 +53,14 @@ test "cells that interlock are cut where the fewest are" {
   expect bodies(cut(tens(6), bricks).row_strips) == [(0, 2), (2, 6)]
 }
 
+test "if one cell interlocks with others in both directions, it's the only one that's split" {
+  merges = [block(1, 4, 5, 6), block(2, 3, 0, 3), block(0, 2, 2, 5)]
+  layout = paginate(Sheet { rows: tens(4), columns: tens(6), merges }, on_paper(30, 30))
+  expect layout.splits == [Split { merge: 2, reason: :interlocked }]
+  expect bodies(layout.row_strips) == [(0, 1), (1, 4)]
+  expect bodies(layout.column_strips) == [(0, 3), (3, 6)]
+}
+
 test "each merged cell that's split is listed, with the reason" {
   merges = [
     block(0, 3, 0, 1),

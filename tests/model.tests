@@ -4,6 +4,7 @@ import random
 import widesheets { Axis, Cells, Frame, Layout, Length, Limit, Margins, Order, Page, Paper }
 import widesheets { PaperLength, Percent, Setup, Sheet, Span, Split, SplitReason, Strip, Turning }
 import widesheets { fit, paginate, percents }
+import ./helpers { block }
 
 const tables_for_each_seed = 20
 
@@ -29,6 +30,19 @@ fn any_sheet(edit rng: random.Rng) -> Sheet {
   merges = List.filled_by(count, _ => Cells {
     rows: any_span(edit rng, rows.sizes.size),
     columns: any_span(edit rng, columns.sizes.size),
+  })
+
+  Sheet { rows, columns, merges }
+}
+
+// A table whose merged cells are small and many, so that they're likely to interlock.
+fn crowded_sheet(edit rng: random.Rng) -> Sheet {
+  rows = Axis { sizes: List.filled_by(7, _ => Length(1 + rng.below(3))), titles: rng.below(2) }
+  columns = Axis { sizes: List.filled_by(7, _ => Length(1 + rng.below(3))), titles: rng.below(2) }
+  merges = List.filled_by(3 + rng.below(8), _ => {
+    top = rng.below(6)
+    left = rng.below(6)
+    block(top, min(top + 2 + rng.below(2), 7), left, min(left + 2 + rng.below(2), 7))
   })
 
   Sheet { rows, columns, merges }
@@ -111,10 +125,24 @@ fn excuse(down: Side, across: Side, cells: Cells) -> SplitReason? {
   if down.fits(cells.rows) and across.fits(cells.columns) { none } else { :too_large }
 }
 
-// The cuts that do least harm, then make the fewest pages, and then come latest. Each merged cell
-// comes with whether it has an excuse for being split.
-fn Side.best_cuts(self, merges: [(Span, Bool)]) -> List<Int>? {
-  cuttings = @all_cuttings()
+fn is_whole(cells: Cells, row_cuts: [Int], column_cuts: [Int]) -> Bool {
+  goes_through(row_cuts, cells.rows) + goes_through(column_cuts, cells.columns) == 0
+}
+
+// Every way to cut that goes through none of these merged cells.
+fn Side.cuttings_around(self, kept: [Span]) -> List<List<Int>> {
+  @all_cuttings().filter(cuts => kept.all(lines => goes_through(cuts, lines) == 0))
+}
+
+fn can_be_whole(down: Side, across: Side, kept: [Cells]) -> Bool {
+  not down.cuttings_around(kept.map(cells => cells.rows)).is_empty()
+    and not across.cuttings_around(kept.map(cells => cells.columns)).is_empty()
+}
+
+// Of the cuts that miss the `kept` cells, those that do least harm, then make the fewest pages, and
+// then come latest. Each merged cell comes with whether it has an excuse for being split.
+fn Side.best_cuts(self, merges: [(Span, Bool)], kept: [Span]) -> List<Int>? {
+  cuttings = @cuttings_around(kept)
   try cuttings.min_by(cuts => {
     var cells = 0, pieces = 0
     for (lines, has_excuse) in merges {
@@ -140,16 +168,26 @@ fn Answer.page_count(self) -> Int { (@row_cuts.size + 1) * (@column_cuts.size + 
 
 fn model(sheet: Sheet, setup: Setup, is_sideways: Bool, scale: Int) -> Answer? {
   (down, across) = sides(sheet, setup, is_sideways, scale)
-  row_cuts = try down.best_cuts(
-    sheet.merges.map(cells => (cells.rows, excuse(down, across, cells) is not none))
-  )
-  column_cuts = try across.best_cuts(
-    sheet.merges.map(cells => (cells.columns, excuse(down, across, cells) is not none))
-  )
+  rows = sheet.merges.map(cells => (cells.rows, excuse(down, across, cells) is not none))
+  columns = sheet.merges.map(cells => (cells.columns, excuse(down, across, cells) is not none))
+
+  // Each direction is cut by itself. Then every cell that can be whole as well is, in reading
+  // order.
+  draft_rows = try down.best_cuts(rows, [])
+  draft_columns = try across.best_cuts(columns, [])
+  var kept = sheet.merges.filter(cells => is_whole(cells, draft_rows, draft_columns))
+  for cells in sheet.merges.sorted_by(
+    each => (each.rows.start, each.columns.start, each.rows.end, each.columns.end)
+  ) {
+    if not kept.has(cells) and can_be_whole(down, across, kept + [cells]) { kept.push(cells) }
+  }
+
+  row_cuts = try down.best_cuts(rows, kept.map(cells => cells.rows))
+  column_cuts = try across.best_cuts(columns, kept.map(cells => cells.columns))
 
   var splits = List<Split>()
   for merge, cells in sheet.merges {
-    if goes_through(row_cuts, cells.rows) + goes_through(column_cuts, cells.columns) > 0 {
+    if not is_whole(cells, row_cuts, column_cuts) {
       splits.push(Split { merge, reason: excuse(down, across, cells) else :interlocked })
     }
   }
@@ -199,6 +237,45 @@ test "paginate agrees with the model" (seed: u64) {
     scale = Percent(50 + rng.below(80))
     answer = answer_of(paginate(sheet, setup, scale)) catch _ { none }
     expect answer == best_answer(sheet, setup, Limit {}, [scale])
+  }
+}
+
+test "paginate agrees with the model when merged cells interlock" (seed: u64) {
+  var rng = random.new(seed)
+  for _ in 0..tables_for_each_seed / 4 {
+    sheet = crowded_sheet(edit rng)
+    setup = any_setup(edit rng)
+    answer = answer_of(paginate(sheet, setup)) catch _ { none }
+    expect answer == best_answer(sheet, setup, Limit {}, [100])
+  }
+}
+
+test "the order of the merged cells makes no difference to the cuts" (seed: u64) {
+  var rng = random.new(seed)
+  for _ in 0..tables_for_each_seed {
+    sheet = crowded_sheet(edit rng)
+    setup = any_setup(edit rng)
+    forward = fit(sheet, setup, Limit {})
+    backward = fit(Sheet { ..sheet, merges: sheet.merges.reversed() }, setup, Limit {})
+    expect forward.pages() == backward.pages()
+  }
+}
+
+// This looks only at which cells are whole, and knows nothing of how the cuts are chosen.
+test "no cuts would keep another merged cell whole as well as those that are" (seed: u64) {
+  var rng = random.new(seed)
+  for _ in 0..tables_for_each_seed / 4 {
+    sheet = crowded_sheet(edit rng)
+    setup = any_setup(edit rng)
+    layout = fit(sheet, setup, Limit {}, percents(10, 150))
+    (down, across) = sides(sheet, setup, layout.orientation == :sideways, layout.scale)
+    whole = sheet.merges.filter(
+      cells => is_whole(cells, cuts_of(layout.row_strips), cuts_of(layout.column_strips))
+    )
+    expect whole.size + layout.splits.size == sheet.merges.size
+    for split in layout.splits {
+      expect not can_be_whole(down, across, whole + [sheet.merges[split.merge]])
+    }
   }
 }
 
