@@ -52,7 +52,7 @@ fn Measured.arrange(self, format: Format) -> Layout {
   draft = @arrange_around(format, [])
   if draft.splits.all(split => split.reason != :interlocked) { return draft }
 
-  whole = @merges.filter(cells => not is_split(draft.row_strips, draft.column_strips, cells))
+  whole = @cells_not_in(draft.splits)
   split = draft.splits.map(each => @merges[each.merge]).sorted_by(cells => cells.reading_order())
   count = whole.size
   kept = @keep_more(format, whole, split)
@@ -78,13 +78,7 @@ fn Measured.arrange_around(self, format: Format, kept: [Cells]) -> Layout {
     broken: broken.map(cells => cells.columns),
   })
 
-  var splits = List<Split>()
-  for merge, cells in @merges {
-    if is_split(row_strips, column_strips, cells) {
-      splits.push(Split { merge, reason: @split_reason(cells, down, across) })
-    }
-  }
-
+  splits = @find_splits(row_strips, column_strips, down, across)
   Layout {
     orientation: format.orientation,
     paper: format.paper,
@@ -98,14 +92,34 @@ fn Measured.arrange_around(self, format: Format, kept: [Cells]) -> Layout {
   }
 }
 
-fn is_split(row_strips: [Strip], column_strips: [Strip], cells: Cells) -> Bool {
-  is_cut(row_strips, cells.rows) or is_cut(column_strips, cells.columns)
+fn Measured.find_splits(
+  self,
+  row_strips: [Strip],
+  column_strips: [Strip],
+  down: Space,
+  across: Space,
+) -> List<Split> {
+  if @merges.is_empty() { return [] }
+
+  row_ends = strip_ends(row_strips)
+  column_ends = strip_ends(column_strips)
+  var splits = List<Split>()
+  for merge, cells in @merges {
+    if row_ends[cells.rows.start] < cells.rows.end
+        or column_ends[cells.columns.start] < cells.columns.end {
+      splits.push(Split { merge, reason: @split_reason(cells, down, across) })
+    }
+  }
+
+  splits
 }
 
-// Whether the body lines in a span are in more than one strip.
-fn is_cut(strips: [Strip], lines: Span) -> Bool {
-  first = strips.partition_point(strip => strip.body.end <= lines.start)
-  strips[first].body.end < lines.end
+// For each line, where its strip ends. The titles go with the first strip.
+fn strip_ends(strips: [Strip]) -> List<Int> {
+  var ends = List<Int>()
+  for strip in strips { ends.grow_to(strip.body.end, strip.body.end) }
+
+  ends
 }
 
 fn Measured.split_reason(self, cells: Cells, down: Space, across: Space) -> SplitReason {

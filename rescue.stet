@@ -31,6 +31,19 @@ fn Measured.keep_more(
   kept
 }
 
+fn Measured.cells_not_in(self, splits: [Split]) -> List<Cells> {
+  var is_split = List.filled(@merges.size, false)
+  for split in splits { is_split[split.merge] = true }
+
+  var whole = List<Cells>()
+  whole.reserve(@merges.size)
+  for merge, cells in @merges {
+    if not is_split[merge] { whole.push(cells) }
+  }
+
+  whole
+}
+
 // Cells are given their chance in this order, so that the order of `merges` makes no difference.
 fn Cells.reading_order(self) -> (Int, Int, Int, Int) {
   (@rows.start, @columns.start, @rows.end, @columns.end)

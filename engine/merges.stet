@@ -64,25 +64,28 @@ fn crossings(spans: [Span], count: Size) -> List<Int> {
     every line in 0..count { result[line] == crossed(spans, line) }
   }
 
-  var changes = List.filled(count + 1, 0)
+  // At first each has only its difference from the one before.
+  var counts = List.filled(count + 1, 0)
   for done, span in spans {
     invariant if every each in spans { each.start < each.end } {
       every line in 1..=count {
-        changes[line] == crossed(spans[..done], line) - crossed(spans[..done], line - 1)
+        counts[line] == crossed(spans[..done], line) - crossed(spans[..done], line - 1)
       }
     }
 
-    changes[span.start + 1] += 1
-    changes[span.end] -= 1
+    counts[span.start + 1] += 1
+    counts[span.end] -= 1
   }
 
-  var counts = List.filled(count + 1, 0)
   for line in 0..count {
     invariant if every span in spans { 0 <= span.start < span.end } {
-      every done in 0..=line { counts[done] == crossed(spans, done) }
+      (every done in 0..=line { counts[done] == crossed(spans, done) })
+        and every later in line + 1..=count {
+          counts[later] == crossed(spans, later) - crossed(spans, later - 1)
+        }
     }
 
-    counts[line + 1] = counts[line] + changes[line + 1]
+    counts[line + 1] += counts[line]
   }
 
   counts
