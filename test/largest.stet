@@ -1,23 +1,72 @@
 // Runs and times the package on a table as large as a spreadsheet's: 1,048,576 rows by 16,384
 // columns.
 
-import widesheets { Axis, Cells, Layout, Length, Limit, Margins, Setup, Sheet, Span }
+import widesheets { Axis, Cells, Layout, Length, Limit, Margins, Paper, Setup, Sheet, Span }
 
 const row_count = 1_048_576
 const column_count = 16_384
 
 // There's a merged cell for nearly every row. Each is three rows high, and they all interlock.
 fn bricks() -> List<Cells> {
-  List.filled_by(row_count - 2, row => Cells {
-    rows: Span { start: row, end: row + 3 },
-    columns: Span { start: row * 2 % column_count, end: row * 2 % column_count + 2 },
+  List.filled_by(row_count - 2, row => {
+    left = row * 2 % column_count
+    block(row, row + 3, left, left + 2)
   })
+}
+
+fn block(top: Int, bottom: Int, left: Int, right: Int) -> Cells {
+  Cells { rows: Span { start: top, end: bottom }, columns: Span { start: left, end: right } }
+}
+
+// A page has room for three rows and three columns of the next two tables.
+const small_page = Setup { paper: Paper { width: 30, height: 30 } }
+
+// The first six columns, where the merged cells are. The rest are hidden.
+fn six_columns() -> Axis {
+  Axis { sizes: List.filled_by(column_count, column => Length(if column < 6 { 10 } else { 0 })) }
+}
+
+// In every four rows, one merged cell has to be split, and the first cuts split another as well.
+fn knots() -> Sheet {
+  tops = List.filled_by(row_count / 4, knot => knot * 4)
+  var merges = List<Cells>()
+  for top in tops {
+    merges.extend([
+      block(top + 1, top + 4, 5, 6),
+      block(top + 2, top + 3, 0, 3),
+      block(top, top + 2, 2, 5),
+    ])
+  }
+
+  Sheet {
+    rows: Axis { sizes: List.filled(row_count, Length(10)), breaks: tops },
+    columns: six_columns(),
+    merges,
+  }
+}
+
+// Half of the merged cells tie all of the rows, which are hidden, into one run, from the bottom up.
+// The other half are split, so it would take hours if each had to walk along that run.
+fn chain() -> Sheet {
+  merges = List.filled_by(row_count - 2, row => block(row, row + 3, row % 2 * 2, row % 2 * 2 + 3))
+  Sheet {
+    rows: Axis { sizes: List.filled(row_count, Length(0)) },
+    columns: six_columns(),
+    merges: merges.reversed(),
+  }
 }
 
 data WrongAnswer { name: Text }
 
-// Prints how long a call takes, and fails unless it gives the expected scale and number of pages.
-fn time(name: Str, scale: Int, pages: Int, run: fn() -> Layout fails widesheets.Problem) {
+// Prints how long a call takes, and fails unless it gives the expected scale, and the expected
+// numbers of pages and of splits.
+fn time(
+  name: Str,
+  scale: Int,
+  pages: Int,
+  splits: Int,
+  run: fn() -> Layout fails widesheets.Problem,
+) {
   start = Clock.monotonic()
   layout = run()
   Console.print(
@@ -25,9 +74,16 @@ fn time(name: Str, scale: Int, pages: Int, run: fn() -> Layout fails widesheets.
   )
 
   last = layout.page_of(row_count - 1, column_count - 1)
-  if layout.scale != scale or layout.page_count() != pages or last != pages {
+  if layout.scale != scale
+      or layout.page_count() != pages
+      or last != pages
+      or layout.splits.size != splits {
     fail WrongAnswer { name }
   }
+}
+
+fn time_splitting(name: Str, sheet: Sheet, pages: Int, splits: Int) {
+  time("paginate, {name}", 100, pages, splits, () => widesheets.paginate(sheet, small_page))
 }
 
 fn main() {
@@ -41,8 +97,11 @@ fn main() {
 
   // Only the smallest scales meet this limit, so the search has to go through nearly all of them.
   limit = Limit { pages: 700_000 }
-  time("paginate", 100, 38_837 * 1639, () => widesheets.paginate(plain, setup))
-  time("paginate, merged", 100, 38_837 * 1639, () => widesheets.paginate(merged, setup))
-  time("fit", 11, 4003 * 154, () => widesheets.fit(plain, setup, limit))
-  time("fit, merged", 11, 2712 * 228, () => widesheets.fit(merged, setup, limit))
+  time("paginate", 100, 38_837 * 1639, 0, () => widesheets.paginate(plain, setup))
+  time("paginate, merged", 100, 38_837 * 1639, 2 * 38_836, () => widesheets.paginate(merged, setup))
+  time("fit", 11, 4003 * 154, 0, () => widesheets.fit(plain, setup, limit))
+  time("fit, merged", 11, 2712 * 228, 2 * 2711, () => widesheets.fit(merged, setup, limit))
+
+  time_splitting("knots", knots(), row_count / 2 * 2, row_count / 4)
+  time_splitting("chain", chain(), 2, row_count / 2 - 1)
 }
