@@ -39,7 +39,9 @@ pub fn cheapest_spans(ruler: Ruler, room: Int, costs: [Cost]) -> List<Span> {
   proved require ruler.axis.has_room(room)
   claim ruler.axis.can_be_cut(result, room)
   claim every other: List<Span> {
-    if ruler.axis.can_be_cut(other, room) { cells_cut(result, costs) <= cells_cut(other, costs) }
+    if ruler.axis.can_be_cut(other, room) {
+      cost_of(result, costs).is_at_most(cost_of(other, costs))
+    }
   }
 
   body = ruler.body()
@@ -54,7 +56,7 @@ pub fn cheapest_spans(ruler: Ruler, room: Int, costs: [Cost]) -> List<Span> {
       start > body.start and tiles(spans, body.start, start)
     }
 
-    invariant cells_cut(spans, costs) + totals[start].cells == totals[body.start].cells
+    invariant cost_of(spans, costs).plus(cost_at(totals, start)) == cost_at(totals, body.start)
     decreases body.end - start
 
     spans.push(Span { start, end: ends[start] })
@@ -62,7 +64,9 @@ pub fn cheapest_spans(ruler: Ruler, room: Int, costs: [Cost]) -> List<Span> {
   }
 
   prove every other: List<Span> {
-    if ruler.axis.can_be_cut(other, room) { totals[body.start].cells <= cells_cut(other, costs) }
+    if ruler.axis.can_be_cut(other, room) {
+      cost_at(totals, body.start).is_at_most(cost_of(other, costs))
+    }
   } by {
     none_is_cheaper(ruler.axis, room, costs, totals, other)
   }
@@ -103,7 +107,7 @@ data Plan { ends: List<Int>, totals: List<Cost> }
 // Works back from the table's end, and takes time in proportion to the number of lines.
 fn make_plan(ruler: Ruler, room: Int, costs: [Cost]) -> Plan {
   claim result.ends.size == ruler.axis.sizes.size and result.totals.size == result.ends.size + 1
-  claim result.totals[result.ends.size].cells == 0
+  claim result.totals[result.ends.size] == Cost {}
   claim every start in ruler.axis.titles..result.ends.size {
     is_step(ruler.axis, room, costs, result.totals, start, result.ends[start])
       and is_lowest(ruler.axis, room, costs, result.totals, start)
@@ -136,11 +140,11 @@ fn make_plan(ruler: Ruler, room: Int, costs: [Cost]) -> Plan {
     }
 
     prove every i in 0..candidates.size {
-      cells_at(totals, candidates[i]) <= cells_at(totals, candidates[candidates.size - 1])
+      cost_at(totals, candidates[i]).is_at_most(cost_at(totals, candidates[candidates.size - 1]))
     }
 
     prove every i in 0..candidates.size {
-      cells_at(totals, candidates[i]) <= cells_at(totals, nearest)
+      cost_at(totals, candidates[i]).is_at_most(cost_at(totals, nearest))
     }
 
     candidates.push_back(nearest)

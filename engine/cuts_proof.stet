@@ -2,13 +2,40 @@
 
 part of cuts
 
-// The claims only cover a cost's `cells`. How its other fields settle a tie is tested.
-pub spec fn cells_cut(spans: [Span], costs: [Cost]) -> Int {
-  spans.sum(span => cells_at(costs, span.start))
+// A Cost whose arithmetic is exact.
+pub spec data Total { kept: Int, cells: Int, pieces: Int, pages: Int }
+
+pub spec fn Total.plus(self, other: Total) -> Total {
+  Total {
+    kept: @kept + other.kept,
+    cells: @cells + other.cells,
+    pieces: @pieces + other.pieces,
+    pages: @pages + other.pages,
+  }
 }
 
-pub spec fn cells_at(costs: [Cost], line: Int) -> Int {
-  if 0 <= line < costs.size { costs[line].cells } else { 0 }
+// The first field in which they differ decides.
+pub spec fn Total.is_at_most(self, other: Total) -> Bool {
+  @kept < other.kept
+    or (@kept == other.kept
+      and (@cells < other.cells
+        or (@cells == other.cells
+          and (@pieces < other.pieces or (@pieces == other.pieces and @pages <= other.pages)))))
+}
+
+pub spec fn cost_at(costs: [Cost], line: Int) -> Total {
+  cost = costs.get(line) else Cost {}
+  Total { kept: cost.kept, cells: cost.cells, pieces: cost.pieces, pages: cost.pages }
+}
+
+// What it costs to start a page at each of the spans.
+pub spec fn cost_of(spans: [Span], costs: [Cost]) -> Total {
+  Total {
+    kept: spans.sum(span => cost_at(costs, span.start).kept),
+    cells: spans.sum(span => cost_at(costs, span.start).cells),
+    pieces: spans.sum(span => cost_at(costs, span.start).pieces),
+    pages: spans.sum(span => cost_at(costs, span.start).pages),
+  }
 }
 
 // A page can go from `start` to `end`, and that's what the total at `start` comes from.
@@ -22,20 +49,20 @@ spec fn is_step(
 ) -> Bool {
   start < end <= axis.sizes.size
     and axis.holds(start, end, room)
-    and cells_at(totals, start) == cells_at(costs, start) + cells_at(totals, end)
+    and cost_at(totals, start) == cost_at(costs, start).plus(cost_at(totals, end))
 }
 
 // No other end for a page from `start` would give a lower total.
 spec fn is_lowest(axis: Axis, room: Int, costs: [Cost], totals: [Cost], start: Int) -> Bool {
   every end in start + 1..=axis.sizes.size {
     if axis.holds(start, end, room) {
-      cells_at(totals, start) <= cells_at(costs, start) + cells_at(totals, end)
+      cost_at(totals, start).is_at_most(cost_at(costs, start).plus(cost_at(totals, end)))
     }
   }
 }
 
 spec fn is_cheapest(totals: [Cost], end: Int, low: Int, high: Int) -> Bool {
-  every other in low..high { cells_at(totals, end) <= cells_at(totals, other) }
+  every other in low..high { cost_at(totals, end).is_at_most(cost_at(totals, other)) }
 }
 
 // Each candidate is nearer than the one before it, and is the cheapest end that is.
@@ -54,10 +81,11 @@ proof fn none_is_cheaper(axis: Axis, room: Int, costs: [Cost], totals: [Cost], s
     is_lowest(axis, room, costs, totals, start)
   }
 
-  claim cells_at(totals, axis.titles) <= cells_cut(spans, costs) + cells_at(totals, axis.sizes.size)
+  claim cost_at(totals, axis.titles)
+    .is_at_most(cost_of(spans, costs).plus(cost_at(totals, axis.sizes.size)))
 
   prove every i in 0..spans.size {
-    cells_at(totals, axis.titles)
-      <= cells_cut(spans[..i + 1], costs) + cells_at(totals, spans[i].end)
+    cost_at(totals, axis.titles)
+      .is_at_most(cost_of(spans[..i + 1], costs).plus(cost_at(totals, spans[i].end)))
   }
 }

@@ -1,7 +1,7 @@
 // Works out which merged cells can be kept whole, and what each cut would do to them.
 
 import ../widesheets { Axis, Span, crossed, harm }
-import ./cuts { Cost, cells_cut }
+import ./cuts { Cost, cost_at, cost_of }
 import ./ruler { Ruler }
 
 // Whether no manual break goes through these lines, and a page has room for them. Titles are on
@@ -95,5 +95,5 @@ fn crossings(spans: [Span], count: Size) -> List<Int> {
 pub proof fn cost_is_harm(axis: Axis, room: Int, whole: [Span], costs: [Cost], spans: [Span]) {
   require axis.titles >= 0 and axis.can_be_cut(spans, room) and costs.size == axis.sizes.size
   require every line, cost in costs { cost.cells == crossed(whole, line) }
-  claim cells_cut(spans, costs) == cuts.cells_at(costs, axis.titles) + harm(spans, whole)
+  claim cost_of(spans, costs).cells == cost_at(costs, axis.titles).cells + harm(spans, whole)
 }
