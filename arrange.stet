@@ -55,7 +55,7 @@ fn Measured.arrange(self, format: Format) -> Layout {
   whole = @cells_not_in(draft.splits)
   split = draft.splits.map(each => @merges[each.merge]).sorted_by(cells => cells.reading_order())
   count = whole.size
-  kept = @keep_more(format, whole, split)
+  kept = @keep_more(whole, split, format.down().room(), format.across().room())
   if kept.size == count { draft } else { @arrange_around(format, kept) }
 }
 

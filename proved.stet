@@ -2,7 +2,7 @@
 // only here for its proofs.
 
 import ./widesheets { Axis, Cells, Layout, PaperLength, Percent, Setup, Sheet, Span, Strip }
-import ./widesheets { bodies, harm, tiles }
+import ./widesheets { bodies, harm, misses, tiles }
 
 pub proof fn every_body_cell_is_on_one_page(
   layout: Layout,
@@ -85,13 +85,6 @@ pub proof fn no_merged_cell_is_split_needlessly(
   harmless_cuts_miss(bodies(layout.row_strips), rows)
   harmless_cuts_miss(other, columns)
   harmless_cuts_miss(bodies(layout.column_strips), columns)
-}
-
-// No cut between two of the spans goes through any of these merged cells.
-pub spec fn misses(spans: [Span], merged: [Span]) -> Bool {
-  every i in 1..spans.size {
-    every lines in merged { not (lines.start < spans[i].start < lines.end) }
-  }
 }
 
 proof fn harmless_cuts_miss(spans: [Span], merged: [Span]) {

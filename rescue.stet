@@ -7,28 +7,59 @@ part of widesheets
 // together with all those before it.
 fn Measured.keep_more(
   self,
-  format: Format,
   take whole: List<Cells>,
   split: [Cells],
+  down: Int,
+  across: Int,
 ) -> List<Cells> {
-  down = format.down().room()
-  across = format.across().room()
-  var rows = Runs.new(@rows.axis.sizes.size), columns = Runs.new(@columns.axis.sizes.size)
-  for cells in whole {
-    rows.tie(@rows, cells.rows)
-    columns.tie(@columns, cells.columns)
+  spec sheet = @sheet()
+  proved require sheet.can_keep_whole(whole, down, across)
+  claim sheet.can_keep_whole(result, down, across) and (old whole).is_prefix_of(result)
+  claim every cells in result { (old whole).has(cells) or split.has(cells) }
+  claim every cells in split { is_settled(sheet, result, cells, down, across) }
+
+  var rows = Runs.new(@rows.axis), columns = Runs.new(@columns.axis)
+  for done, cells in whole {
+    invariant rows.is_for(@rows.axis) and rows.merged == whole[..done].map(each => each.rows)
+    invariant columns.is_for(@columns.axis)
+      and columns.merged == whole[..done].map(each => each.columns)
+
+    rows.tie(cells.rows)
+    columns.tie(cells.columns)
   }
 
   var kept = whole
-  for cells in split {
+  for done, cells in split {
+    invariant rows.is_for(@rows.axis) and rows.merged == kept.map(each => each.rows)
+    invariant columns.is_for(@columns.axis) and columns.merged == kept.map(each => each.columns)
+    invariant sheet.can_keep_whole(kept, down, across) and (old whole).is_prefix_of(kept)
+    invariant every each in kept { (old whole).has(each) or split.has(each) }
+    invariant every i in 0..done { is_settled(sheet, kept, split[i], down, across) }
+
+    prove (kept + [cells]).map(each => each.rows) == rows.merged + [cells.rows]
+    prove (kept + [cells]).map(each => each.columns) == columns.merged + [cells.columns]
+    prove every i in 0..done { is_settled(sheet, kept + [cells], split[i], down, across) } by {
+      fewer_can_be_whole(sheet, kept + [split[i]], kept + [cells] + [split[i]], down, across)
+    }
+
     if rows.can_tie(@rows, down, cells.rows) and columns.can_tie(@columns, across, cells.columns) {
-      rows.tie(@rows, cells.rows)
-      columns.tie(@columns, cells.columns)
+      rows.tie(cells.rows)
+      columns.tie(cells.columns)
       kept.push(cells)
     }
   }
 
   kept
+}
+
+// A merged cell is among the kept ones, or it can't be whole together with them.
+spec fn is_settled(sheet: Sheet, kept: [Cells], cells: Cells, down: Int, across: Int) -> Bool {
+  kept.has(cells) or not sheet.can_keep_whole(kept + [cells], down, across)
+}
+
+proof fn fewer_can_be_whole(sheet: Sheet, fewer: [Cells], more: [Cells], down: Int, across: Int) {
+  require every cells in fewer { more.has(cells) }
+  claim if sheet.can_keep_whole(more, down, across) { sheet.can_keep_whole(fewer, down, across) }
 }
 
 fn Measured.cells_not_in(self, splits: [Split]) -> List<Cells> {

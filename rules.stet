@@ -206,6 +206,27 @@ pub spec fn Sheet.keepable(self, down_room: Int, across_room: Int) -> [Cells] {
   )
 }
 
+// No cut between two of the spans goes through these lines.
+pub spec fn is_uncut(spans: [Span], lines: Span) -> Bool {
+  every i in 1..spans.size { not (lines.start < spans[i].start < lines.end) }
+}
+
+pub spec fn misses(spans: [Span], merged: [Span]) -> Bool {
+  every lines in merged { is_uncut(spans, lines) }
+}
+
+// There's a way to cut the body that goes through none of these merged cells.
+pub spec fn Axis.can_miss(self, merged: [Span], room: Int) -> Bool {
+  opaque
+  any spans: List<Span> { @can_be_cut(spans, room) and misses(spans, merged) }
+}
+
+// There's a way to cut the table in both directions that leaves all of these merged cells whole.
+pub spec fn Sheet.can_keep_whole(self, merged: [Cells], down_room: Int, across_room: Int) -> Bool {
+  @rows.can_miss(merged.map(cells => cells.rows), down_room)
+    and @columns.can_miss(merged.map(cells => cells.columns), across_room)
+}
+
 // How many of these merged cells a cut just before `line` goes through.
 pub spec fn crossed(merged: [Span], line: Int) -> Int {
   merged.count(lines => lines.start < line < lines.end)
@@ -258,6 +279,17 @@ pub proof fn holds_fewer(
   about axis.holds(start, end, room), axis.holds(inner_start, inner_end, room)
   claim if axis.holds(start, end, room) and start <= inner_start and inner_end <= end {
     axis.holds(inner_start, inner_end, room)
+  }
+}
+
+// Lines that some way of cutting doesn't go through are on one page, so they fit on one.
+pub proof fn uncut_lines_fit(axis: Axis, spans: [Span], room: Int, lines: Span) {
+  require axis.can_be_cut(spans, room) and lines.end <= axis.sizes.size
+  claim if is_uncut(spans, lines) { axis.could_keep(lines, room) }
+
+  start = max(lines.start, axis.titles)
+  prove every i in 0..spans.size {
+    if is_uncut(spans, lines) and start < spans[i].end { axis.could_keep(lines, room) }
   }
 }
 

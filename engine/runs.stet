@@ -1,19 +1,37 @@
 // Merged cells that are kept whole tie their lines together into runs, and each run has to be on
 // one page. This tracks the runs in one direction, as a union-find, while cells are added.
 
-import ../widesheets { Span }
+part runs_proof
+
+import ../widesheets { Axis, Span, misses, tiles }
 import ./ruler { Ruler }
 
 pub type Runs {
+  // Titles are on every page, so they're never tied.
+  pub readonly titles: Size,
   // For each line, an earlier one in its run, or the line itself if it's the first.
   earlier: List<Int>,
   // For the first line of each run, where that run ends.
   ends: List<Int>,
+  // The lines of the merged cells that have been added.
+  pub readonly merged: ProofOnly<List<Span>> = proof_only([]),
+}
+  claim are_runs(@earlier, @ends)
+  claim every line in 0..@earlier.size {
+    (@earlier[line] != line) == (line > @titles and is_inside(@merged, line))
+  }
+
+pub spec fn Runs.is_for(self, axis: Axis) -> Bool {
+  @titles == axis.titles and @earlier.size == axis.sizes.size
 }
 
 // At first, each line is a run by itself.
-pub fn Runs.new(count: Size) -> Runs {
+pub fn Runs.new(axis: Axis) -> Runs {
+  claim result.is_for(axis) and result.merged.is_empty()
+
+  count = axis.sizes.size
   Runs {
+    titles: axis.titles,
     earlier: List.filled_by(count, line => line),
     ends: List.filled_by(count, line => line + 1),
   }
@@ -21,31 +39,67 @@ pub fn Runs.new(count: Size) -> Runs {
 
 // Whether the run that these lines would make, with those that they're tied to, fits on a page.
 pub fn Runs.can_tie(edit self, ruler: Ruler, room: Int, lines: Span) -> Bool {
-  start = max(lines.start, ruler.axis.titles)
+  proved require @is_for(ruler.axis) and ruler.axis.can_miss(@merged, room)
+  claim @is_for(ruler.axis) and @merged == old @merged
+  claim result == ruler.axis.can_miss(@merged + [lines], room)
+
+  proof can_miss_if_runs_fit(ruler.axis, @merged, room)
+  proof can_miss_if_runs_fit(ruler.axis, @merged + [lines], room)
+  proof inside_one_more(@merged, lines)
+
+  start = max(lines.start, @titles)
   if start >= lines.end { return true }
 
   first = @first_in_run(start)
   last = @first_in_run(lines.end - 1)
+  proof only_the_new_run_matters(ruler.axis, @merged, lines, first, @ends[last], room)
   ruler.can_hold(first, @ends[last], room)
 }
 
-// Puts the body lines of a span in one run. Titles are on every page, so they're never tied.
-pub fn Runs.tie(edit self, ruler: Ruler, lines: Span) {
-  start = max(lines.start, ruler.axis.titles)
-  if start >= lines.end { return }
+// Puts the body lines of a span in one run.
+pub fn Runs.tie(edit self, lines: Span) {
+  claim @titles == old @titles and @earlier.size == old @earlier.size
+  claim @merged == old @merged + [lines]
 
-  first = @first_in_run(start)
-  while @ends[first] < lines.end {
-    next = @ends[first]
-    @earlier[next] = first
-    @ends[first] = @ends[next]
+  proof inside_one_more(@merged, lines)
+  start = max(lines.start, @titles)
+  if start < lines.end {
+    first = @first_in_run(start)
+    spec before = @earlier
+    while @ends[first] < lines.end {
+      invariant are_runs(@earlier, @ends)
+        and @earlier.size == before.size
+        and @earlier[first] == first
+      invariant start < @ends[first]
+      invariant every line in 0..before.size {
+        (@earlier[line] != line)
+          == (before[line] != line or start < line < min(@ends[first], lines.end))
+      }
+
+      decreases @ends.size - @ends[first]
+
+      next = @ends[first]
+      @earlier[next] = first
+      @ends[first] = @ends[next]
+    }
   }
+
+  @merged = proof_only(@merged + [lines])
 }
 
 // Shortens the path as it goes, so that a long run isn't walked again and again.
 fn Runs.first_in_run(edit self, line: Int) -> Int {
+  require 0 <= line < @earlier.size
+  claim identical(self, Runs { ..old self, earlier: @earlier })
+    and have_same_runs(@earlier, old @earlier)
+  claim 0 <= result <= line and @earlier[result] == result and are_tied(@earlier, result, line + 1)
+
   var at = line
   while @earlier[at] != at {
+    invariant are_runs(@earlier, @ends) and have_same_runs(@earlier, old @earlier)
+    invariant 0 <= at <= line and are_tied(@earlier, at, line + 1)
+    decreases at
+
     @earlier[at] = @earlier[@earlier[at]]
     at = @earlier[at]
   }
