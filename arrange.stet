@@ -99,12 +99,32 @@ fn Measured.find_splits(
   down: Space,
   across: Space,
 ) -> List<Split> {
+  spec rows = bodies(row_strips)
+  spec columns = bodies(column_strips)
+  proved require tiles(rows, @rows.axis.titles, @rows.axis.sizes.size) and are_in_order(row_strips)
+  proved require tiles(columns, @columns.axis.titles, @columns.axis.sizes.size)
+    and are_in_order(column_strips)
+  claim @sheet().has_splits(result, rows, columns, down.room(), across.room())
+
   if @merges.is_empty() { return [] }
 
   row_ends = strip_ends(row_strips)
   column_ends = strip_ends(column_strips)
   var splits = List<Split>()
   for merge, cells in @merges {
+    invariant every split in splits {
+      0 <= split.merge < merge
+        and split.reason == @sheet().excuse(@merges[split.merge], down.room(), across.room())
+    }
+
+    invariant every i in 1..splits.size { splits[i - 1].merge < splits[i].merge }
+    invariant every done in 0..merge {
+      is_whole(@merges[done], rows, columns) == every split in splits { split.merge != done }
+    }
+
+    prove is_uncut(rows, cells.rows) == (row_ends[cells.rows.start] >= cells.rows.end)
+    prove is_uncut(columns, cells.columns)
+      == (column_ends[cells.columns.start] >= cells.columns.end)
     if row_ends[cells.rows.start] < cells.rows.end
         or column_ends[cells.columns.start] < cells.columns.end {
       splits.push(Split { merge, reason: @split_reason(cells, down, across) })
@@ -116,13 +136,32 @@ fn Measured.find_splits(
 
 // For each line, where its strip ends. The titles go with the first strip.
 fn strip_ends(strips: [Strip]) -> List<Int> {
+  proved require are_in_order(strips) and strips[0].body.start >= 0
+  claim result.size == strips[strips.size - 1].body.end
+  claim every line, end in result { is_next_end(strips, line, end) }
+
   var ends = List<Int>()
-  for strip in strips { ends.grow_to(strip.body.end, strip.body.end) }
+  for done, strip in strips {
+    invariant ends.size == if done == 0 { 0 } else { strips[done - 1].body.end }
+    invariant every line, end in ends { is_next_end(strips, line, end) }
+
+    ends.grow_to(strip.body.end, strip.body.end)
+  }
 
   ends
 }
 
+// `end` is the first end of a strip that comes after this line.
+spec fn is_next_end(strips: [Strip], line: Int, end: Int) -> Bool {
+  line < end
+    and (any strip in strips { strip.body.end == end })
+    and every strip in strips { not (line < strip.body.end < end) }
+}
+
 fn Measured.split_reason(self, cells: Cells, down: Space, across: Space) -> SplitReason {
+  proved require @rows.axis.contains(cells.rows) and @columns.axis.contains(cells.columns)
+  claim result == @sheet().excuse(cells, down.room(), across.room())
+
   if @rows.has_break_in(cells.rows) or @columns.has_break_in(cells.columns) { return :manual_break }
   if @can_keep(cells, down, across) { :interlocked } else { :too_large }
 }

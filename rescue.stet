@@ -63,12 +63,34 @@ proof fn fewer_can_be_whole(sheet: Sheet, fewer: [Cells], more: [Cells], down: I
 }
 
 fn Measured.cells_not_in(self, splits: [Split]) -> List<Cells> {
+  claim every cells in result {
+    any merge in 0..@merges.size {
+      @merges[merge] == cells and every split in splits { split.merge != merge }
+    }
+  }
+
+  claim every merge, cells in @merges {
+    result.has(cells) or any split in splits { split.merge == merge }
+  }
+
   var is_split = List.filled(@merges.size, false)
-  for split in splits { is_split[split.merge] = true }
+  for done, split in splits {
+    invariant every merge in 0..@merges.size {
+      is_split[merge] == any i in 0..done { splits[i].merge == merge }
+    }
+
+    is_split[split.merge] = true
+  }
 
   var whole = List<Cells>()
   whole.reserve(@merges.size)
   for merge, cells in @merges {
+    invariant every each in whole {
+      any done in 0..merge { @merges[done] == each and not is_split[done] }
+    }
+
+    invariant every done in 0..merge { is_split[done] or whole.has(@merges[done]) }
+
     if not is_split[merge] { whole.push(cells) }
   }
 

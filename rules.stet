@@ -198,6 +198,20 @@ pub spec fn Axis.could_keep(self, lines: Span, room: Int) -> Bool {
   start >= lines.end or @holds(start, lines.end, room)
 }
 
+pub spec fn Axis.breaks_through(self, lines: Span) -> Bool {
+  any line in @breaks { max(lines.start, @titles) < line < lines.end }
+}
+
+// The reason to give if this merged cell is split.
+pub spec fn Sheet.excuse(self, cells: Cells, down_room: Int, across_room: Int) -> SplitReason {
+  if @rows.breaks_through(cells.rows) or @columns.breaks_through(cells.columns) {
+    return :manual_break
+  }
+
+  fits = @rows.could_keep(cells.rows, down_room) and @columns.could_keep(cells.columns, across_room)
+  if fits { :interlocked } else { :too_large }
+}
+
 // The merged cells that have no excuse for being split: no manual break, and room to fit whole.
 pub spec fn Sheet.keepable(self, down_room: Int, across_room: Int) -> [Cells] {
   @merges.filter(
@@ -213,6 +227,30 @@ pub spec fn is_uncut(spans: [Span], lines: Span) -> Bool {
 
 pub spec fn misses(spans: [Span], merged: [Span]) -> Bool {
   every lines in merged { is_uncut(spans, lines) }
+}
+
+// Neither the cuts between the rows nor those between the columns go through this merged cell.
+pub spec fn is_whole(cells: Cells, rows: [Span], columns: [Span]) -> Bool {
+  is_uncut(rows, cells.rows) and is_uncut(columns, cells.columns)
+}
+
+// These are just the merged cells that the cuts go through, in order, each with its reason.
+pub spec fn Sheet.has_splits(
+  self,
+  splits: [Split],
+  rows: [Span],
+  columns: [Span],
+  down_room: Int,
+  across_room: Int,
+) -> Bool {
+  (every split in splits {
+    0 <= split.merge < @merges.size
+      and split.reason == @excuse(@merges[split.merge], down_room, across_room)
+  })
+    and (every i in 1..splits.size { splits[i - 1].merge < splits[i].merge })
+    and every merge, cells in @merges {
+      is_whole(cells, rows, columns) == every split in splits { split.merge != merge }
+    }
 }
 
 // There's a way to cut the body that goes through none of these merged cells.
@@ -252,6 +290,17 @@ pub spec fn Layout.down_room(self, margins: Margins) -> Int {
 
 pub spec fn Layout.across_room(self, margins: Margins) -> Int {
   (@paper.width - margins.left - margins.right) * 100 / @scale
+}
+
+pub spec fn Layout.lists_splits(self, sheet: Sheet, margins: Margins) -> Bool {
+  opaque
+  sheet.has_splits(
+    @splits,
+    bodies(@row_strips),
+    bodies(@column_strips),
+    @down_room(margins),
+    @across_room(margins),
+  )
 }
 
 // On this paper and at this scale, no cuts go through the keepable merged cells less often.

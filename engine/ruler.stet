@@ -86,6 +86,8 @@ pub fn Ruler.section_start(self, line: Int) -> Int {
 
 // Whether there's a manual break between any two of the body lines in a span.
 pub fn Ruler.has_break_in(self, lines: Span) -> Bool {
+  claim if lines.end <= @axis.sizes.size { result == @axis.breaks_through(lines) }
+
   start = max(lines.start, @axis.titles)
   start < lines.end and @section_ends[start] < lines.end
 }
