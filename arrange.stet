@@ -33,34 +33,36 @@ fn Axis.contains(self, span: Span) -> Bool { 0 <= span.start < span.end <= @size
 fn Measured.arrange(self, format: Format) -> Layout {
   claim succeeds == @sheet().fits(format.paper, format.margins, format.scale)
   claim if succeeds {
-    result.covers(@sheet(), format.margins) and result.spares_merges(@sheet(), format.margins)
-  }
-
-  claim if succeeds {
-    (result.orientation, result.paper, result.scale, result.order)
-      == (format.orientation, format.paper, format.scale, format.order)
-  }
-
-  claim if succeeds {
-    @rows.axis.can_be_cut(bodies(result.row_strips), format.down().room())
-      and @columns.axis.can_be_cut(bodies(result.column_strips), format.across().room())
+    result.has_format(@sheet(), format) and result.spares_merges(@sheet(), format.margins)
   }
 
   check_room(@rows, format.down(), :rows)
   check_room(@columns, format.across(), :columns)
 
   draft = @arrange_around(format, [])
-  if draft.splits.all(split => split.reason != :interlocked) { return draft }
+  kept = @improve_on(draft, format) else return draft
+  layout = @arrange_around(format, kept)
+  proof kept_cells_are_whole(@sheet(), format.margins, layout, kept)
+  proof settled_cells_are_spared(@sheet(), format.margins, draft, layout, kept)
+  layout
+}
 
-  whole = @cells_not_in(draft.splits)
-  split = draft.splits.map(each => @merges[each.merge]).sorted_by(cells => cells.reading_order())
-  count = whole.size
-  kept = @keep_more(whole, split, format.down().room(), format.across().room())
-  if kept.size == count { draft } else { @arrange_around(format, kept) }
+// The layout is a way to cut this sheet, on this paper and at this scale.
+spec fn Layout.has_format(self, sheet: Sheet, format: Format) -> Bool {
+  (@orientation, @paper, @scale, @order)
+      == (format.orientation, format.paper, format.scale, format.order)
+    and @covers(sheet, format.margins)
+    and @is_cutting(sheet, format.margins)
 }
 
 // Cuts each direction by itself, as cheaply as it can without going through the `kept` cells.
 fn Measured.arrange_around(self, format: Format, kept: [Cells]) -> Layout {
+  spec sheet = @sheet()
+  proved require sheet.fits(format.paper, format.margins, format.scale)
+  proved require every cells in kept { @merges.has(cells) }
+  claim result.has_format(sheet, format) and result.lists_splits(sheet, format.margins)
+  claim result.cuts_least(sheet, format.margins, kept)
+
   down = format.down()
   across = format.across()
   keepable = @merges.filter(cells => @can_keep(cells, down, across))
@@ -184,22 +186,25 @@ fn check_room(ruler: Ruler, space: Space, direction: Direction) {
 
 fn cut_strips(ruler: Ruler, space: Space, merged: Merged) -> List<Strip> {
   proved require space.length >= 0 and ruler.axis.has_room(space.room())
+  proved require every lines in merged.kept { ruler.axis.contains(lines) }
   proved require every lines in merged.keepable { ruler.axis.contains(lines) }
   claim ruler.axis.is_printed_by(result, space.margin, space.margin + space.length, space.scale)
   claim ruler.axis.can_be_cut(bodies(result), space.room()) and are_in_order(result)
-  claim ruler.axis.does_least_harm(bodies(result), space.room(), merged.keepable)
+  claim ruler.axis.does_least_harm(bodies(result), space.room(), merged.keepable, merged.kept)
 
   room = space.room()
   titles = ruler.titles_length()
   costs = merges.cut_costs(ruler, room, merged)
   spans = cuts.cheapest_spans(ruler, room, costs)
   prove every other: List<Span> {
-    if ruler.axis.can_be_cut(other, room) {
-      harm(spans, merged.keepable) <= harm(other, merged.keepable)
+    if ruler.axis.can_be_cut(other, room) and misses(other, merged.kept) {
+      misses(spans, merged.kept) and harm(spans, merged.keepable) <= harm(other, merged.keepable)
     }
   } by {
-    merges.cost_is_harm(ruler.axis, room, merged.keepable, costs, spans)
-    merges.cost_is_harm(ruler.axis, room, merged.keepable, costs, other)
+    merges.cost_is_harm(ruler.axis, room, merged, costs, spans)
+    merges.cost_is_harm(ruler.axis, room, merged, costs, other)
+    harmless_cuts_miss(spans, merged.kept)
+    harmless_cuts_miss(other, merged.kept)
   }
 
   strips = spans.map(body => Strip {

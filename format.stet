@@ -31,7 +31,10 @@ fn Format.across(self) -> Space {
 }
 
 // The part of the paper that's between two margins, and the scale at which it's printed on.
-data Space { margin: Length, length: Int, scale: Percent }
+data Space { margin: Length, length: Remainder, scale: Percent }
+
+// What's left of a length after two margins. It's negative if they overlap.
+type Remainder = Int where -2 * 0xffff_ffff <= it <= 0xffff_ffff
 
 // How much of the table fits in the space. Rounding down loses nothing, since sizes are whole.
 fn Space.room(self) -> Int { @length * 100 / @scale }

@@ -1,8 +1,9 @@
-// What follows for a user from `Layout.prints`, which `paginate` and `fit` both claim. This file is
-// only here for its proofs.
+// What follows for a user from the claims of `paginate` and `fit`. This file is only here for its
+// proofs.
 
 import ./widesheets { Axis, Cells, Layout, PaperLength, Percent, Setup, Sheet, Span, Strip }
-import ./widesheets { bodies, harm, misses, tiles }
+import ./widesheets { bodies, columns_of, harmless_cuts_miss, is_whole, misses, rows_of, tiles }
+import ./widesheets { uncut_lines_fit }
 
 pub proof fn every_body_cell_is_on_one_page(
   layout: Layout,
@@ -58,20 +59,52 @@ proof fn is_in_a_strip(strips: [Strip], start: Int, end: Int, line: Int) {
   }
 }
 
+// If other cuts keep whole all the merged cells that the layout does, they keep no more than those.
+pub proof fn no_merged_cell_is_split_for_nothing(
+  layout: Layout,
+  sheet: Sheet,
+  setup: Setup,
+  rows: List<Span>,
+  columns: List<Span>,
+) {
+  require layout.spares_merges(sheet, setup.margins)
+  require sheet.rows.can_be_cut(rows, layout.down_room(setup.margins))
+  require sheet.columns.can_be_cut(columns, layout.across_room(setup.margins))
+  require every cells in sheet.merges {
+    if layout.keeps_whole(cells) { is_whole(cells, rows, columns) }
+  }
+
+  claim every cells in sheet.merges {
+    if is_whole(cells, rows, columns) { layout.keeps_whole(cells) }
+  }
+
+  prove every cells in sheet.merges {
+    if is_whole(cells, rows, columns) { layout.keeps_whole(cells) }
+  } by {
+    more = layout.whole_cells(sheet) + [cells]
+    prove misses(rows, rows_of(more)) and misses(columns, columns_of(more))
+    prove sheet.can_keep_whole(
+      more,
+      layout.down_room(setup.margins),
+      layout.across_room(setup.margins),
+    )
+  }
+}
+
 // If the rows can be cut so that every keepable merged cell is whole, then the layout's cuts leave
 // them all whole. The same goes for the columns.
-pub proof fn no_merged_cell_is_split_needlessly(
+pub proof fn no_direction_is_cut_needlessly(
   layout: Layout,
   sheet: Sheet,
   setup: Setup,
   other: List<Span>,
 ) {
-  require layout.spares_merges(sheet, setup.margins)
+  require layout.prints(sheet, setup) and layout.spares_merges(sheet, setup.margins)
 
   spec down = layout.down_room(setup.margins)
   spec across = layout.across_room(setup.margins)
-  spec rows = sheet.keepable(down, across).map(cells => cells.rows)
-  spec columns = sheet.keepable(down, across).map(cells => cells.columns)
+  spec rows = rows_of(sheet.keepable(down, across))
+  spec columns = columns_of(sheet.keepable(down, across))
 
   claim if sheet.rows.can_be_cut(other, down) and misses(other, rows) {
     misses(bodies(layout.row_strips), rows)
@@ -81,15 +114,18 @@ pub proof fn no_merged_cell_is_split_needlessly(
     misses(bodies(layout.column_strips), columns)
   }
 
+  whole = layout.whole_cells(sheet)
+  prove every cells in whole { sheet.keepable(down, across).has(cells) } by {
+    uncut_lines_fit(sheet.rows, bodies(layout.row_strips), down, cells.rows)
+    uncut_lines_fit(sheet.columns, bodies(layout.column_strips), across, cells.columns)
+  }
+
+  prove if misses(other, rows) { misses(other, rows_of(whole)) }
+  prove if misses(other, columns) { misses(other, columns_of(whole)) }
   harmless_cuts_miss(other, rows)
   harmless_cuts_miss(bodies(layout.row_strips), rows)
   harmless_cuts_miss(other, columns)
   harmless_cuts_miss(bodies(layout.column_strips), columns)
-}
-
-proof fn harmless_cuts_miss(spans: [Span], merged: [Span]) {
-  claim harm(spans, merged) >= 0
-  claim (harm(spans, merged) == 0) == misses(spans, merged)
 }
 
 // Nothing that's drawn in its frame runs into the margins.

@@ -3,6 +3,48 @@
 
 part of widesheets
 
+// Returns the merged cells to keep whole, or none if the draft keeps all of those already.
+fn Measured.improve_on(self, draft: Layout, format: Format) -> List<Cells>? {
+  spec sheet = @sheet()
+  spec margins = format.margins
+  proved require draft.has_format(sheet, format) and draft.lists_splits(sheet, margins)
+  proved require draft.cuts_least(sheet, margins, [])
+  claim if result is some(kept) {
+    settles(sheet, margins, draft, kept)
+  } else {
+    draft.spares_merges(sheet, margins)
+  }
+
+  if draft.splits.all(split => split.reason != :interlocked) {
+    proof draft_with_excuses_is_final(sheet, margins, draft)
+    return none
+  }
+
+  whole = @cells_not_in(draft.splits)
+  split = draft.splits.map(each => @merges[each.merge]).sorted_by(cells => cells.reading_order())
+  prove every cells in whole { @merges.has(cells) and draft.keeps_whole(cells) }
+  prove every cells in @merges {
+    if draft.keeps_whole(cells) { whole.has(cells) }
+  }
+
+  prove every cells in split { @merges.has(cells) }
+  prove every cells in @merges {
+    if not draft.keeps_whole(cells) { split.has(cells) }
+  }
+
+  proof whole_cells_can_be(sheet, margins, draft, whole)
+
+  count = whole.size
+  spec drafted = whole
+  kept = @keep_more(whole, split, format.down().room(), format.across().room())
+  prove every cells in drafted { kept.has(cells) }
+  prove settles(sheet, margins, draft, kept)
+  if kept.size > count { return kept }
+
+  proof settled_cells_are_spared(sheet, margins, draft, draft, kept)
+  none
+}
+
 // Returns the cells that are `whole`, and then each of the `split` ones that can be kept whole
 // together with all those before it.
 fn Measured.keep_more(
@@ -20,9 +62,8 @@ fn Measured.keep_more(
 
   var rows = Runs.new(@rows.axis), columns = Runs.new(@columns.axis)
   for done, cells in whole {
-    invariant rows.is_for(@rows.axis) and rows.merged == whole[..done].map(each => each.rows)
-    invariant columns.is_for(@columns.axis)
-      and columns.merged == whole[..done].map(each => each.columns)
+    invariant rows.is_for(@rows.axis) and rows.merged == rows_of(whole[..done])
+    invariant columns.is_for(@columns.axis) and columns.merged == columns_of(whole[..done])
 
     rows.tie(cells.rows)
     columns.tie(cells.columns)
@@ -30,14 +71,14 @@ fn Measured.keep_more(
 
   var kept = whole
   for done, cells in split {
-    invariant rows.is_for(@rows.axis) and rows.merged == kept.map(each => each.rows)
-    invariant columns.is_for(@columns.axis) and columns.merged == kept.map(each => each.columns)
+    invariant rows.is_for(@rows.axis) and rows.merged == rows_of(kept)
+    invariant columns.is_for(@columns.axis) and columns.merged == columns_of(kept)
     invariant sheet.can_keep_whole(kept, down, across) and (old whole).is_prefix_of(kept)
     invariant every each in kept { (old whole).has(each) or split.has(each) }
     invariant every i in 0..done { is_settled(sheet, kept, split[i], down, across) }
 
-    prove (kept + [cells]).map(each => each.rows) == rows.merged + [cells.rows]
-    prove (kept + [cells]).map(each => each.columns) == columns.merged + [cells.columns]
+    prove rows_of(kept + [cells]) == rows.merged + [cells.rows]
+    prove columns_of(kept + [cells]) == columns.merged + [cells.columns]
     prove every i in 0..done { is_settled(sheet, kept + [cells], split[i], down, across) } by {
       fewer_can_be_whole(sheet, kept + [split[i]], kept + [cells] + [split[i]], down, across)
     }
@@ -50,16 +91,6 @@ fn Measured.keep_more(
   }
 
   kept
-}
-
-// A merged cell is among the kept ones, or it can't be whole together with them.
-spec fn is_settled(sheet: Sheet, kept: [Cells], cells: Cells, down: Int, across: Int) -> Bool {
-  kept.has(cells) or not sheet.can_keep_whole(kept + [cells], down, across)
-}
-
-proof fn fewer_can_be_whole(sheet: Sheet, fewer: [Cells], more: [Cells], down: Int, across: Int) {
-  require every cells in fewer { more.has(cells) }
-  claim if sheet.can_keep_whole(more, down, across) { sheet.can_keep_whole(fewer, down, across) }
 }
 
 fn Measured.cells_not_in(self, splits: [Split]) -> List<Cells> {

@@ -87,9 +87,11 @@ pub spec fn Layout.covers(self, sheet: Sheet, margins: Margins) -> Bool {
 
 // The layout is of this sheet, and has the setup's paper, margins and order.
 pub spec fn Layout.prints(self, sheet: Sheet, setup: Setup) -> Bool {
-  @order == setup.order
+  sheet.is_valid()
+    and @order == setup.order
     and @paper == setup.paper.turned(@orientation)
     and @covers(sheet, setup.margins)
+    and @is_cutting(sheet, setup.margins)
 }
 
 pub spec fn Sheet.is_valid(self) -> Bool {
@@ -220,6 +222,10 @@ pub spec fn Sheet.keepable(self, down_room: Int, across_room: Int) -> [Cells] {
   )
 }
 
+pub spec fn rows_of(merged: [Cells]) -> [Span] { merged.map(cells => cells.rows) }
+
+pub spec fn columns_of(merged: [Cells]) -> [Span] { merged.map(cells => cells.columns) }
+
 // No cut between two of the spans goes through these lines.
 pub spec fn is_uncut(spans: [Span], lines: Span) -> Bool {
   every i in 1..spans.size { not (lines.start < spans[i].start < lines.end) }
@@ -261,8 +267,7 @@ pub spec fn Axis.can_miss(self, merged: [Span], room: Int) -> Bool {
 
 // There's a way to cut the table in both directions that leaves all of these merged cells whole.
 pub spec fn Sheet.can_keep_whole(self, merged: [Cells], down_room: Int, across_room: Int) -> Bool {
-  @rows.can_miss(merged.map(cells => cells.rows), down_room)
-    and @columns.can_miss(merged.map(cells => cells.columns), across_room)
+  @rows.can_miss(rows_of(merged), down_room) and @columns.can_miss(columns_of(merged), across_room)
 }
 
 // How many of these merged cells a cut just before `line` goes through.
@@ -275,11 +280,24 @@ pub spec fn harm(spans: [Span], merged: [Span]) -> Int {
   spans[min(1, spans.size)..].sum(span => crossed(merged, span.start))
 }
 
-// No other way to cut the body does less harm to these merged cells.
-pub spec fn Axis.does_least_harm(self, spans: [Span], room: Int, merged: [Span]) -> Bool {
+// How many of the cuts between some spans go through these lines.
+pub spec fn times_cut(spans: [Span], lines: Span) -> Int {
+  spans[min(1, spans.size)..].count(span => lines.start < span.start < lines.end)
+}
+
+// No other way to cut the body does less harm to these merged cells, if it misses the `kept` ones.
+pub spec fn Axis.does_least_harm(
+  self,
+  spans: [Span],
+  room: Int,
+  merged: [Span],
+  kept: [Span],
+) -> Bool {
   opaque
   every other: List<Span> {
-    if @can_be_cut(other, room) { harm(spans, merged) <= harm(other, merged) }
+    if @can_be_cut(other, room) and misses(other, kept) {
+      misses(spans, kept) and harm(spans, merged) <= harm(other, merged)
+    }
   }
 }
 
@@ -290,6 +308,12 @@ pub spec fn Layout.down_room(self, margins: Margins) -> Int {
 
 pub spec fn Layout.across_room(self, margins: Margins) -> Int {
   (@paper.width - margins.left - margins.right) * 100 / @scale
+}
+
+// The strips keep the manual breaks, and overfill no page.
+pub spec fn Layout.is_cutting(self, sheet: Sheet, margins: Margins) -> Bool {
+  sheet.rows.can_be_cut(bodies(@row_strips), @down_room(margins))
+    and sheet.columns.can_be_cut(bodies(@column_strips), @across_room(margins))
 }
 
 pub spec fn Layout.lists_splits(self, sheet: Sheet, margins: Margins) -> Bool {
@@ -303,17 +327,65 @@ pub spec fn Layout.lists_splits(self, sheet: Sheet, margins: Margins) -> Bool {
   )
 }
 
-// On this paper and at this scale, no cuts go through the keepable merged cells less often.
-pub spec fn Layout.spares_merges(self, sheet: Sheet, margins: Margins) -> Bool {
+pub spec fn Layout.keeps_whole(self, cells: Cells) -> Bool {
+  is_whole(cells, bodies(@row_strips), bodies(@column_strips))
+}
+
+pub spec fn Layout.whole_cells(self, sheet: Sheet) -> [Cells] {
+  sheet.merges.filter(cells => @keeps_whole(cells))
+}
+
+// On this paper and at this scale, no merged cell that's split could be whole together with all
+// those that are.
+pub spec fn Layout.splits_none_for_nothing(self, sheet: Sheet, margins: Margins) -> Bool {
+  opaque
+  every cells in sheet.merges {
+    @keeps_whole(cells)
+      or not sheet.can_keep_whole(
+        @whole_cells(sheet) + [cells],
+        @down_room(margins),
+        @across_room(margins),
+      )
+  }
+}
+
+// No cuts that miss the `kept` cells go through the keepable merged cells less often.
+pub spec fn Layout.cuts_least(self, sheet: Sheet, margins: Margins, kept: [Cells]) -> Bool {
   down = @down_room(margins)
   across = @across_room(margins)
   keepable = sheet.keepable(down, across)
-  sheet.rows.does_least_harm(bodies(@row_strips), down, keepable.map(cells => cells.rows))
+  sheet.rows.does_least_harm(bodies(@row_strips), down, rows_of(keepable), rows_of(kept))
     and sheet.columns.does_least_harm(
       bodies(@column_strips),
       across,
-      keepable.map(cells => cells.columns),
+      columns_of(keepable),
+      columns_of(kept),
     )
+}
+
+// Any cuts at all go through the keepable merged cells at least as many times as this layout has
+// keepable cells that are split.
+pub spec fn Layout.splits_few(self, sheet: Sheet, margins: Margins) -> Bool {
+  opaque
+  down = @down_room(margins)
+  across = @across_room(margins)
+  keepable = sheet.keepable(down, across)
+  every rows: List<Span> {
+    every columns: List<Span> {
+      if sheet.rows.can_be_cut(rows, down) and sheet.columns.can_be_cut(columns, across) {
+        keepable.count(cells => not @keeps_whole(cells))
+          <= harm(rows, rows_of(keepable)) + harm(columns, columns_of(keepable))
+      }
+    }
+  }
+}
+
+// All that's promised about merged cells.
+pub spec fn Layout.spares_merges(self, sheet: Sheet, margins: Margins) -> Bool {
+  @splits_none_for_nothing(sheet, margins)
+    and @splits_few(sheet, margins)
+    and @cuts_least(sheet, margins, @whole_cells(sheet))
+    and @lists_splits(sheet, margins)
 }
 
 // A page that can hold some lines can hold fewer of them.
@@ -340,6 +412,16 @@ pub proof fn uncut_lines_fit(axis: Axis, spans: [Span], room: Int, lines: Span) 
   prove every i in 0..spans.size {
     if is_uncut(spans, lines) and start < spans[i].end { axis.could_keep(lines, room) }
   }
+}
+
+// Harm can be added up for each merged cell, as well as for each cut.
+pub proof fn harm_by_cell(spans: [Span], merged: [Span]) {
+  claim harm(spans, merged) == merged.sum(lines => times_cut(spans, lines))
+}
+
+pub proof fn harmless_cuts_miss(spans: [Span], merged: [Span]) {
+  claim harm(spans, merged) >= 0
+  claim (harm(spans, merged) == 0) == misses(spans, merged)
 }
 
 // The same setup, with the paper turned just this way.

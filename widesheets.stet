@@ -2,7 +2,7 @@
 
 pub module
 
-part sheet, setup, layout, problem, format, arrange, rescue, fit, rules
+part sheet, setup, layout, problem, format, arrange, rescue, rescue_proof, fit, rules
 
 import ./engine/cuts
 import ./engine/merges { Merged }

@@ -25,9 +25,12 @@ pub data Merged {
 
 // The cost of starting a page at each line.
 pub fn cut_costs(ruler: Ruler, room: Int, merged: Merged) -> List<Cost> {
+  proved require every lines in merged.kept { 0 <= lines.start < lines.end }
   proved require every lines in merged.keepable { 0 <= lines.start < lines.end }
   claim result.size == ruler.axis.sizes.size
-  claim every line, cost in result { cost.cells == crossed(merged.keepable, line) }
+  claim every line, cost in result {
+    cost.kept == crossed(merged.kept, line) and cost.cells == crossed(merged.keepable, line)
+  }
 
   count = ruler.axis.sizes.size
   kept = crossings(merged.kept, count)
@@ -92,8 +95,13 @@ fn crossings(spans: [Span], count: Size) -> List<Int> {
 }
 
 // The cost of a way to cut is its harm, plus what the first page costs, which is always the same.
-pub proof fn cost_is_harm(axis: Axis, room: Int, whole: [Span], costs: [Cost], spans: [Span]) {
+pub proof fn cost_is_harm(axis: Axis, room: Int, merged: Merged, costs: [Cost], spans: [Span]) {
   require axis.titles >= 0 and axis.can_be_cut(spans, room) and costs.size == axis.sizes.size
-  require every line, cost in costs { cost.cells == crossed(whole, line) }
-  claim cost_of(spans, costs).cells == cost_at(costs, axis.titles).cells + harm(spans, whole)
+  require every line, cost in costs {
+    cost.kept == crossed(merged.kept, line) and cost.cells == crossed(merged.keepable, line)
+  }
+
+  spec first = cost_at(costs, axis.titles)
+  claim cost_of(spans, costs).kept == first.kept + harm(spans, merged.kept)
+  claim cost_of(spans, costs).cells == first.cells + harm(spans, merged.keepable)
 }
