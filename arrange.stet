@@ -36,11 +36,14 @@ fn Measured.arrange(self, format: Format) -> Layout {
     result.has_format(@sheet(), format) and result.spares_merges(@sheet(), format.margins)
   }
 
+  claim if succeeds { result.wastes_no_page(@sheet(), format.margins) }
+
   check_room(@rows, format.down(), :rows)
   check_room(@columns, format.across(), :columns)
 
   draft = @arrange_around(format, [])
   kept = @improve_on(draft, format) else return draft
+  proof kept_cells_are_keepable(@sheet(), kept, format.down().room(), format.across().room())
   layout = @arrange_around(format, kept)
   proof kept_cells_are_whole(@sheet(), format.margins, layout, kept)
   proof settled_cells_are_spared(@sheet(), format.margins, draft, layout, kept)
@@ -59,26 +62,40 @@ spec fn Layout.has_format(self, sheet: Sheet, format: Format) -> Bool {
 fn Measured.arrange_around(self, format: Format, kept: [Cells]) -> Layout {
   spec sheet = @sheet()
   proved require sheet.fits(format.paper, format.margins, format.scale)
-  proved require every cells in kept { @merges.has(cells) }
+  proved require every cells in kept {
+    sheet.keepable(format.down().room(), format.across().room()).has(cells)
+  }
+
   claim result.has_format(sheet, format) and result.lists_splits(sheet, format.margins)
   claim result.cuts_least(sheet, format.margins, kept)
+    and result.wastes_no_page(sheet, format.margins)
 
   down = format.down()
   across = format.across()
   keepable = @merges.filter(cells => @can_keep(cells, down, across))
   prove keepable == @sheet().keepable(down.room(), across.room())
   broken = @merges.filter(cells => not @can_keep(cells, down, across))
-  row_strips = cut_strips(@rows, down, Merged {
-    kept: kept.map(cells => cells.rows),
-    keepable: keepable.map(cells => cells.rows),
-    broken: broken.map(cells => cells.rows),
-  })
+  row_strips = cut_strips(
+    @rows,
+    down,
+    Merged {
+      kept: kept.map(cells => cells.rows),
+      keepable: keepable.map(cells => cells.rows),
+      pieces: merges.pieces_to_keep(@rows, down.room(), broken.map(cells => cells.rows)),
+    },
+    proof_only(rows_of(@merges)),
+  )
 
-  column_strips = cut_strips(@columns, across, Merged {
-    kept: kept.map(cells => cells.columns),
-    keepable: keepable.map(cells => cells.columns),
-    broken: broken.map(cells => cells.columns),
-  })
+  column_strips = cut_strips(
+    @columns,
+    across,
+    Merged {
+      kept: kept.map(cells => cells.columns),
+      keepable: keepable.map(cells => cells.columns),
+      pieces: merges.pieces_to_keep(@columns, across.room(), broken.map(cells => cells.columns)),
+    },
+    proof_only(columns_of(@merges)),
+  )
 
   splits = @find_splits(row_strips, column_strips, down, across)
   Layout {
@@ -184,17 +201,24 @@ fn check_room(ruler: Ruler, space: Space, direction: Direction) {
   if ruler.first_too_large(room) is some(line) { fail Problem.line_too_large(direction, line) }
 }
 
-fn cut_strips(ruler: Ruler, space: Space, merged: Merged) -> List<Strip> {
+// `all_lines` has the lines of all of the table's merged cells.
+fn cut_strips(
+  ruler: Ruler,
+  space: Space,
+  merged: Merged,
+  all_lines: ProofOnly<List<Span>>,
+) -> List<Strip> {
   proved require space.length >= 0 and ruler.axis.has_room(space.room())
-  proved require every lines in merged.kept { ruler.axis.contains(lines) }
-  proved require every lines in merged.keepable { ruler.axis.contains(lines) }
+  proved require every lines in all_lines { ruler.axis.contains(lines) }
+  proved require every piece in merged.all() { ruler.axis.is_piece(piece, all_lines, space.room()) }
   claim ruler.axis.is_printed_by(result, space.margin, space.margin + space.length, space.scale)
   claim ruler.axis.can_be_cut(bodies(result), space.room()) and are_in_order(result)
   claim ruler.axis.does_least_harm(bodies(result), space.room(), merged.keepable, merged.kept)
+  claim ruler.axis.wastes_no_page(bodies(result), space.room(), all_lines)
 
   room = space.room()
   titles = ruler.titles_length()
-  costs = merges.cut_costs(ruler, room, merged)
+  costs = merges.cut_costs(ruler.axis.sizes.size, merged)
   spans = cuts.cheapest_spans(ruler, room, costs)
   prove every other: List<Span> {
     if ruler.axis.can_be_cut(other, room) and misses(other, merged.kept) {
@@ -205,6 +229,14 @@ fn cut_strips(ruler: Ruler, space: Space, merged: Merged) -> List<Strip> {
     merges.cost_is_harm(ruler.axis, room, merged, costs, other)
     harmless_cuts_miss(spans, merged.kept)
     harmless_cuts_miss(other, merged.kept)
+  }
+
+  prove every other: List<Span> {
+    if ruler.axis.can_be_cut(other, room) and other.size < spans.size {
+      any lines in merged.all() { times_cut(other, lines) > times_cut(spans, lines) }
+    }
+  } by {
+    merges.fewer_pages_do_harm(ruler.axis, room, merged, costs, spans, other)
   }
 
   strips = spans.map(body => Strip {

@@ -32,6 +32,8 @@ pub fn fit(
     result.prints(sheet, setup) and result.spares_merges(sheet, setup.margins)
   }
 
+  claim if succeeds { result.wastes_no_page(sheet, setup.margins) }
+
   claim if succeeds {
     permitted.has(result.scale) and setup.turning.allows(result.orientation)
   }
@@ -104,6 +106,16 @@ fn Measured.arrange_within(
   orientation: Orientation,
   scale: Percent,
 ) -> Layout? {
+  claim if result is some(layout) {
+    layout.prints(@sheet(), setup)
+      and layout.spares_merges(@sheet(), setup.margins)
+      and layout.wastes_no_page(@sheet(), setup.margins)
+  }
+
+  claim if result is some(layout) {
+    layout.scale == scale and setup.turning.allows(layout.orientation) and layout.meets(limit)
+  }
+
   claim if @arrange(setup.format(orientation, scale)) returns layout
       and setup.turning.allows(orientation)
       and layout.meets(limit) {

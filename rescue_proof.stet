@@ -63,6 +63,17 @@ proof fn draft_with_excuses_is_final(sheet: Sheet, margins: Margins, draft: Layo
   settled_cells_are_spared(sheet, margins, draft, draft, whole)
 }
 
+proof fn kept_cells_are_keepable(sheet: Sheet, kept: [Cells], down: Int, across: Int) {
+  require sheet.is_valid() and sheet.can_keep_whole(kept, down, across)
+  require every cells in kept { sheet.merges.has(cells) }
+  claim every cells in kept { sheet.keepable(down, across).has(cells) }
+
+  prove every i in 0..kept.size { sheet.keepable(down, across).has(kept[i]) } by {
+    missed_lines_fit(sheet.rows, rows_of(kept), down, i)
+    missed_lines_fit(sheet.columns, columns_of(kept), across, i)
+  }
+}
+
 proof fn missed_lines_fit(axis: Axis, merged: [Span], room: Int, position: Int) {
   require 0 <= position < merged.size and merged[position].end <= axis.sizes.size
   claim if axis.can_miss(merged, room) { axis.could_keep(merged[position], room) }

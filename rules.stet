@@ -301,6 +301,30 @@ pub spec fn Axis.does_least_harm(
   }
 }
 
+// A piece is one of these merged cells, or a part of one that manual breaks mark off, that a page
+// has room for. It's the only thing that's worth an extra page.
+pub spec fn Axis.is_piece(self, piece: Span, merged: [Span], room: Int) -> Bool {
+  @could_keep(piece, room) and any lines in merged { @is_part(piece, lines) }
+}
+
+pub spec fn Axis.is_part(self, piece: Span, lines: Span) -> Bool {
+  lines.start <= piece.start < piece.end <= lines.end
+    and (piece.start == lines.start or @breaks.has(piece.start))
+    and (piece.end == lines.end or @breaks.has(piece.end))
+}
+
+// Any way to cut the body into fewer spans goes through some piece more often than this one does.
+pub spec fn Axis.wastes_no_page(self, spans: [Span], room: Int, merged: [Span]) -> Bool {
+  opaque
+  every other: List<Span> {
+    if @can_be_cut(other, room) and other.size < spans.size {
+      any piece: Span {
+        @is_piece(piece, merged, room) and times_cut(other, piece) > times_cut(spans, piece)
+      }
+    }
+  }
+}
+
 // How much of the table, before scaling, fits between the margins down the page and across it.
 pub spec fn Layout.down_room(self, margins: Margins) -> Int {
   (@paper.height - margins.top - margins.bottom) * 100 / @scale
@@ -382,10 +406,21 @@ pub spec fn Layout.splits_few(self, sheet: Sheet, margins: Margins) -> Bool {
 
 // All that's promised about merged cells.
 pub spec fn Layout.spares_merges(self, sheet: Sheet, margins: Margins) -> Bool {
+  opaque
   @splits_none_for_nothing(sheet, margins)
     and @splits_few(sheet, margins)
     and @cuts_least(sheet, margins, @whole_cells(sheet))
     and @lists_splits(sheet, margins)
+}
+
+pub spec fn Layout.wastes_no_page(self, sheet: Sheet, margins: Margins) -> Bool {
+  opaque
+  sheet.rows.wastes_no_page(bodies(@row_strips), @down_room(margins), rows_of(sheet.merges))
+    and sheet.columns.wastes_no_page(
+      bodies(@column_strips),
+      @across_room(margins),
+      columns_of(sheet.merges),
+    )
 }
 
 // A page that can hold some lines can hold fewer of them.

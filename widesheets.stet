@@ -17,6 +17,8 @@ pub fn paginate(sheet: Sheet, setup: Setup, scale: Percent = 100) -> Layout fail
     result.prints(sheet, setup) and result.spares_merges(sheet, setup.margins)
   }
 
+  claim if succeeds { result.wastes_no_page(sheet, setup.margins) }
+
   claim if succeeds {
     result.scale == scale and setup.turning.allows(result.orientation)
   }
@@ -45,6 +47,8 @@ pub fn paginate(sheet: Sheet, setup: Setup, scale: Percent = 100) -> Layout fail
 
 // Of two layouts at one scale, the one with fewer pages, or else fewer splits, or else the first.
 fn better(take first: Layout, take second: Layout) -> Layout {
+  claim identical(result, old first) or identical(result, old second)
+
   is_second_better =
     (second.page_count(), second.splits.size) < (first.page_count(), first.splits.size)
   if is_second_better { second } else { first }

@@ -1,6 +1,6 @@
 // Works out which merged cells can be kept whole, and what each cut would do to them.
 
-import ../widesheets { Axis, Span, crossed, harm }
+import ../widesheets { Axis, Span, crossed, harm, harm_by_cell, times_cut }
 import ./cuts { Cost, cost_at, cost_of }
 import ./ruler { Ruler }
 
@@ -19,23 +19,20 @@ pub data Merged {
   kept: List<Span>,
   // The cells that could each be whole, if no others were in the way.
   keepable: List<Span>,
-  // The cells that are too large for a page, or have a manual break through them.
-  broken: List<Span>,
+  // The pieces to keep of the other cells, which are too large or have a manual break through them.
+  pieces: List<Span>,
 }
 
-// The cost of starting a page at each line.
-pub fn cut_costs(ruler: Ruler, room: Int, merged: Merged) -> List<Cost> {
-  proved require every lines in merged.kept { 0 <= lines.start < lines.end }
-  proved require every lines in merged.keepable { 0 <= lines.start < lines.end }
-  claim result.size == ruler.axis.sizes.size
-  claim every line, cost in result {
-    cost.kept == crossed(merged.kept, line) and cost.cells == crossed(merged.keepable, line)
-  }
+pub spec fn Merged.all(self) -> [Span] { @kept + @keepable + @pieces }
 
-  count = ruler.axis.sizes.size
+// The cost of starting a page at each of `count` lines.
+pub fn cut_costs(count: Size, merged: Merged) -> List<Cost> {
+  proved require every lines in merged.all() { 0 <= lines.start < lines.end }
+  claim result.size == count and are_costs(result, merged)
+
   kept = crossings(merged.kept, count)
   cells = crossings(merged.keepable, count)
-  pieces = crossings(pieces_to_keep(ruler, room, merged.broken), count)
+  pieces = crossings(merged.pieces, count)
   List.filled_by(count, line => Cost {
     kept: kept[line],
     cells: cells[line],
@@ -47,14 +44,21 @@ pub fn cut_costs(ruler: Ruler, room: Int, merged: Merged) -> List<Cost> {
 // A merged cell that's split by a manual break, or in the other direction, still shouldn't be cut
 // again for no reason. This lists its pieces between manual breaks that fit on a page. Only the
 // first and last are needed, since any other is a whole section, which isn't cut if it fits.
-fn pieces_to_keep(ruler: Ruler, room: Int, broken: [Span]) -> List<Span> {
+pub fn pieces_to_keep(ruler: Ruler, room: Int, broken: [Span]) -> List<Span> {
+  proved require every lines in broken { 0 <= lines.start < lines.end <= ruler.axis.sizes.size }
+  claim every piece in result { ruler.axis.is_piece(piece, broken, room) }
+
   var pieces = List<Span>()
   for lines in broken {
+    invariant every piece in pieces { ruler.axis.is_piece(piece, broken, room) }
+
     first = Span { ..lines, end: min(lines.end, ruler.section_end(lines.start)) }
+    prove ruler.axis.is_part(first, lines)
     if can_keep(ruler, room, first) { pieces.push(first) }
     if first.end == lines.end { continue }
 
     last = Span { ..lines, start: ruler.section_start(lines.end - 1) }
+    prove ruler.axis.is_part(last, lines)
     if can_keep(ruler, room, last) { pieces.push(last) }
   }
 
@@ -94,14 +98,54 @@ fn crossings(spans: [Span], count: Size) -> List<Int> {
   counts
 }
 
-// The cost of a way to cut is its harm, plus what the first page costs, which is always the same.
-pub proof fn cost_is_harm(axis: Axis, room: Int, merged: Merged, costs: [Cost], spans: [Span]) {
-  require axis.titles >= 0 and axis.can_be_cut(spans, room) and costs.size == axis.sizes.size
-  require every line, cost in costs {
-    cost.kept == crossed(merged.kept, line) and cost.cells == crossed(merged.keepable, line)
+pub spec fn are_costs(costs: [Cost], merged: Merged) -> Bool {
+  every line, cost in costs {
+    cost.kept == crossed(merged.kept, line)
+      and cost.cells == crossed(merged.keepable, line)
+      and cost.pieces == crossed(merged.pieces, line)
+      and cost.pages == 1
   }
+}
+
+// The cost of a way to cut is its harm and its pages, plus what the first page costs, which is
+// always the same.
+pub proof fn cost_is_harm(axis: Axis, room: Int, merged: Merged, costs: [Cost], spans: [Span]) {
+  require axis.titles >= 0 and axis.can_be_cut(spans, room)
+  require costs.size == axis.sizes.size and are_costs(costs, merged)
 
   spec first = cost_at(costs, axis.titles)
   claim cost_of(spans, costs).kept == first.kept + harm(spans, merged.kept)
   claim cost_of(spans, costs).cells == first.cells + harm(spans, merged.keepable)
+  claim cost_of(spans, costs).pieces == first.pieces + harm(spans, merged.pieces)
+  claim cost_of(spans, costs).pages == first.pages + spans.size - 1
+}
+
+// Only more harm to some merged cell can make fewer pages cost as much.
+pub proof fn fewer_pages_do_harm(
+  axis: Axis,
+  room: Int,
+  merged: Merged,
+  costs: [Cost],
+  spans: [Span],
+  other: [Span],
+) {
+  require axis.titles >= 0 and axis.can_be_cut(spans, room) and axis.can_be_cut(other, room)
+  require costs.size == axis.sizes.size and are_costs(costs, merged)
+  require cost_of(spans, costs).is_at_most(cost_of(other, costs)) and other.size < spans.size
+  claim any lines in merged.all() { times_cut(other, lines) > times_cut(spans, lines) }
+
+  cost_is_harm(axis, room, merged, costs, spans)
+  cost_is_harm(axis, room, merged, costs, other)
+  more_harm_is_to_some_cell(spans, other, merged.kept)
+  more_harm_is_to_some_cell(spans, other, merged.keepable)
+  more_harm_is_to_some_cell(spans, other, merged.pieces)
+}
+
+proof fn more_harm_is_to_some_cell(spans: [Span], other: [Span], merged: [Span]) {
+  claim if harm(other, merged) > harm(spans, merged) {
+    any lines in merged { times_cut(other, lines) > times_cut(spans, lines) }
+  }
+
+  harm_by_cell(spans, merged)
+  harm_by_cell(other, merged)
 }

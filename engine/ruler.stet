@@ -81,6 +81,10 @@ pub fn Ruler.section_end(self, line: Int) -> Int { @section_ends[line] }
 
 // The last manual break at or before this line, or else 0.
 pub fn Ruler.section_start(self, line: Int) -> Int {
+  require 0 <= line < @axis.sizes.size
+  claim 0 <= result <= line and (result == 0 or @axis.breaks.has(result))
+  claim every other in @axis.breaks { not (result < other <= line) }
+
   @section_ends.partition_point(end => end <= line)
 }
 
