@@ -1,9 +1,10 @@
 // What follows for a user from the claims of `paginate` and `fit`. This file is only here for its
 // proofs.
 
-import ./widesheets { Axis, Cells, Layout, PaperLength, Percent, Setup, Sheet, Span, Strip }
-import ./widesheets { bodies, columns_of, harmless_cuts_miss, is_whole, misses, rows_of, tiles }
-import ./widesheets { uncut_lines_fit }
+import ./widesheets { Axis, Cells, Layout, Limit, Margins, Orientation, Paper, PaperLength }
+import ./widesheets { Percent, Setup, Sheet }
+import ./widesheets { Span, Strip, bodies, columns_of, fit, harmless_cuts_miss, is_whole, misses }
+import ./widesheets { paginate, rows_of, tiles, times_cut, uncut_lines_fit }
 
 pub proof fn every_body_cell_is_on_one_page(
   layout: Layout,
@@ -126,6 +127,109 @@ pub proof fn no_direction_is_cut_needlessly(
   harmless_cuts_miss(bodies(layout.row_strips), rows)
   harmless_cuts_miss(other, columns)
   harmless_cuts_miss(bodies(layout.column_strips), columns)
+}
+
+// These cuts print the table on this paper and at this scale, and go through no piece.
+pub spec fn are_clean_cuts(
+  rows: [Span],
+  columns: [Span],
+  sheet: Sheet,
+  paper: Paper,
+  margins: Margins,
+  scale: Percent,
+) -> Bool {
+  opaque
+  down = (paper.height - margins.top - margins.bottom) * 100 / scale
+  across = (paper.width - margins.left - margins.right) * 100 / scale
+  is_clean(sheet.rows, rows, down, rows_of(sheet.merges))
+    and is_clean(sheet.columns, columns, across, columns_of(sheet.merges))
+}
+
+pub spec fn is_clean(axis: Axis, spans: [Span], room: Int, merged: [Span]) -> Bool {
+  axis.can_be_cut(spans, room) and every piece: Span {
+    if axis.is_piece(piece, merged, room) { times_cut(spans, piece) == 0 }
+  }
+}
+
+// So a table with no merged cells takes the fewest pages that there can be.
+pub proof fn no_clean_cuts_take_fewer_pages(
+  layout: Layout,
+  sheet: Sheet,
+  margins: Margins,
+  rows: List<Span>,
+  columns: List<Span>,
+) {
+  require layout.wastes_no_page(sheet, margins)
+  require are_clean_cuts(rows, columns, sheet, layout.paper, margins, layout.scale)
+
+  claim layout.row_strips.size <= rows.size and layout.column_strips.size <= columns.size
+  claim layout.row_strips.size * layout.column_strips.size <= rows.size * columns.size
+
+  prove is_clean(sheet.rows, rows, layout.down_room(margins), rows_of(sheet.merges))
+  prove is_clean(sheet.columns, columns, layout.across_room(margins), columns_of(sheet.merges))
+  prove layout.row_strips.size <= rows.size
+  prove layout.column_strips.size <= columns.size
+}
+
+// This is rule 5, whatever cuts `paginate` prefers. If it accepts a permitted scale, and any clean
+// cuts meet the limit there, then `fit` finds a scale that's at least as large.
+pub proof fn no_clean_cuts_allow_a_larger_scale(
+  sheet: Sheet,
+  setup: Setup,
+  limit: Limit,
+  permitted: List<Percent>,
+  scale: Percent,
+  orientation: Orientation,
+  rows: List<Span>,
+  columns: List<Span>,
+) {
+  require permitted.has(scale) and setup.turning.allows(orientation)
+  require are_clean_cuts(
+    rows,
+    columns,
+    sheet,
+    setup.paper.turned(orientation),
+    setup.margins,
+    scale,
+  )
+  require limit.is_met(rows.size, columns.size)
+
+  claim if paginate(sheet, setup.only(orientation), scale) returns _
+      and fit(sheet, setup, limit, permitted) returns fitted {
+    fitted.scale >= scale
+  }
+
+  claim if paginate(sheet, setup.only(orientation), scale) returns _ {
+    not (fit(sheet, setup, limit, permitted) fails _)
+  }
+
+  if paginate(sheet, setup.only(orientation), scale) returns layout {
+    prove layout.orientation == orientation
+      and layout.paper == setup.paper.turned(orientation)
+      and layout.scale == scale
+    no_clean_cuts_take_fewer_pages(layout, sheet, setup.margins, rows, columns)
+    prove layout.meets(limit)
+    if fit(sheet, setup, limit, permitted) returns fitted {
+      prove every each in permitted {
+        if each == scale { fitted.scale >= each }
+      }
+    }
+  }
+}
+
+// Given the choice, `paginate` turns the paper to a way that takes the fewest pages.
+pub proof fn turning_wastes_no_page(
+  sheet: Sheet,
+  setup: Setup,
+  scale: Percent,
+  orientation: Orientation,
+) {
+  claim if setup.turning.allows(orientation)
+      and paginate(sheet, setup.only(orientation), scale) returns other
+      and paginate(sheet, setup, scale) returns chosen {
+    chosen.row_strips.size * chosen.column_strips.size
+      <= other.row_strips.size * other.column_strips.size
+  }
 }
 
 // Nothing that's drawn in its frame runs into the margins.

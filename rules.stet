@@ -464,9 +464,13 @@ pub spec fn Setup.only(self, orientation: Orientation) -> Setup {
   Setup { ..self, turning: if orientation == :upright { :upright } else { :sideways } }
 }
 
-// The layout has no more pages down, across or in all than the limit says.
+// A grid of this size has no more pages down, across or in all than the limit says.
+pub spec fn Limit.is_met(self, down: Int, across: Int) -> Bool {
+  (if @down is some(most) { down <= most })
+    and (if @across is some(most) { across <= most })
+    and if @pages is some(most) { down * across <= most }
+}
+
 pub spec fn Layout.meets(self, limit: Limit) -> Bool {
-  (if limit.down is some(most) { @row_strips.size <= most })
-    and (if limit.across is some(most) { @column_strips.size <= most })
-    and if limit.pages is some(most) { @row_strips.size * @column_strips.size <= most }
+  limit.is_met(@row_strips.size, @column_strips.size)
 }

@@ -48,6 +48,7 @@ pub fn paginate(sheet: Sheet, setup: Setup, scale: Percent = 100) -> Layout fail
 // Of two layouts at one scale, the one with fewer pages, or else fewer splits, or else the first.
 fn better(take first: Layout, take second: Layout) -> Layout {
   claim identical(result, old first) or identical(result, old second)
+  claim result.page_count() == min((old first).page_count(), (old second).page_count())
 
   is_second_better =
     (second.page_count(), second.splits.size) < (first.page_count(), first.splits.size)
