@@ -1,4 +1,5 @@
-// Checks the spec's rules on small tables, against a model that tries every way to cut them.
+// Checks the spec's rules against a model that tries every way to cut a small table, and a plain
+// search on a long one.
 
 import random
 import widesheets { Axis, Cells, Frame, Layout, Length, Limit, Margins, Order, Page, Paper }
@@ -143,17 +144,41 @@ fn can_be_whole(down: Side, across: Side, kept: [Cells]) -> Bool {
 // then come latest. Each merged cell comes with whether it has an excuse for being split.
 fn Side.best_cuts(self, merges: [(Span, Bool)], kept: [Span]) -> List<Int>? {
   cuttings = @cuttings_around(kept)
-  try cuttings.min_by(cuts => {
-    var cells = 0, pieces = 0
-    for (lines, has_excuse) in merges {
-      if not has_excuse { cells += goes_through(cuts, lines) }
-      for piece in parts(lines, @manual_cuts()) {
-        if has_excuse and @fits(piece) { pieces += goes_through(cuts, piece) }
+  try cuttings.min_by(cuts => @rank(merges, cuts))
+}
+
+fn Side.rank(self, merges: [(Span, Bool)], cuts: [Int]) -> (Int, Int, Int, List<Int>) {
+  var cells = 0, pieces = 0
+  for (lines, has_excuse) in merges {
+    if not has_excuse { cells += goes_through(cuts, lines) }
+    for piece in parts(lines, @manual_cuts()) {
+      if has_excuse and @fits(piece) { pieces += goes_through(cuts, piece) }
+    }
+  }
+
+  (cells, pieces, cuts.size, cuts.map(cut => -cut))
+}
+
+// The same, for a table that's too long to try every way. It works back from the end, and tries
+// each end for each page.
+fn Side.best_cuts_from_end(self, merges: [(Span, Bool)], kept: [Span]) -> List<Int>? {
+  count = @axis.sizes.size
+  var best = Map<Int, List<Int>>()
+  for start in reverse @axis.titles..count {
+    var cuttings = List<List<Int>>()
+    for end in start + 1..=count {
+      lines = Span { start, end }
+      if not @fits(lines) or goes_through(@manual_cuts(), lines) > 0 { break }
+      if end == count { cuttings.push([]) }
+      if best.get(end) is some(rest) and kept.all(each => goes_through([end], each) == 0) {
+        cuttings.push([end] + rest)
       }
     }
 
-    (cells, pieces, cuts.size, cuts.map(cut => -cut))
-  })
+    if cuttings.min_by(cuts => @rank(merges, cuts)) is some(cuts) { best[start] = cuts }
+  }
+
+  try best.get(@axis.titles)
 }
 
 data Answer {
@@ -277,6 +302,44 @@ test "no cuts would keep another merged cell whole as well as those that are" (s
       expect not can_be_whole(down, across, whole + [sheet.merges[split.merge]])
     }
   }
+}
+
+// A table of 40 to 120 lines each way.
+fn long_sheet(edit rng: random.Rng) -> Sheet {
+  rows = long_axis(edit rng)
+  columns = long_axis(edit rng)
+  merges = List.filled_by(rng.below(60), _ => Cells {
+    rows: any_span(edit rng, rows.sizes.size),
+    columns: any_span(edit rng, columns.sizes.size),
+  })
+
+  Sheet { rows, columns, merges }
+}
+
+fn long_axis(edit rng: random.Rng) -> Axis {
+  count = 40 + rng.below(81)
+  titles = rng.below(4)
+  Axis {
+    sizes: List.filled_by(count, _ => Length(rng.below(6))),
+    titles,
+    breaks: List.filled_by(rng.below(5), _ => titles + rng.below(count - titles + 1)),
+  }
+}
+
+test "a long table has the best cuts that keep its whole cells whole" (seed: u64) {
+  var rng = random.new(seed)
+  sheet = long_sheet(edit rng)
+  setup = any_setup(edit rng)
+  layout = fit(sheet, setup, Limit {}, percents(10, 20 + rng.below(80)))
+  (down, across) = sides(sheet, setup, layout.orientation == :sideways, layout.scale)
+  row_cuts = cuts_of(layout.row_strips)
+  column_cuts = cuts_of(layout.column_strips)
+  whole = sheet.merges.filter(cells => is_whole(cells, row_cuts, column_cuts))
+
+  rows = sheet.merges.map(cells => (cells.rows, excuse(down, across, cells) is not none))
+  expect down.best_cuts_from_end(rows, whole.map(cells => cells.rows)) == row_cuts
+  columns = sheet.merges.map(cells => (cells.columns, excuse(down, across, cells) is not none))
+  expect across.best_cuts_from_end(columns, whole.map(cells => cells.columns)) == column_cuts
 }
 
 fn any_count(edit rng: random.Rng, most: Int) -> Int? {

@@ -72,6 +72,7 @@ test "what can't fit is refused, and not clipped" {
 
 test "a problem says which line it's about" {
   expect "{Problem.line_too_large(:columns, 4)}" == "column 4 doesn't fit on a page"
+  expect "{Problem.line_too_large(:rows, 0)}" == "row 0 doesn't fit on a page"
   expect "{Problem.titles_too_large(:rows)}" == "the title rows don't fit on a page"
 }
 
