@@ -1,10 +1,11 @@
 # Notes
 
 ## Open questions about the spec
-- **Merged cells that interlock.** Cuts run straight across the table, so merged cells that are staggered like bricks can leave no clean cut within a page's length, though each would fit alone. I read "can't fit whole" as covering that case: such a run can't fit whole, so some of its cells are split, and the layout lists them. Each of those can't be whole together with the ones that are. That isn't always the smallest number of split cells, which would take a search of both directions at once.
+- **Merged cells that interlock.** Cuts run straight across the table, so merged cells that are staggered like bricks can leave no clean cut within a page's length, though each would fit alone. I read "can't fit whole" as covering that case: such a run can't fit whole, so some of its cells are split, and the layout lists them. Each of those can't be whole together with the ones that are. That isn't always the smallest number of split cells, which would take a search of both directions at once. Does it need to be?
 - **A row or column that's larger than a page.** It can't be on exactly one page without being clipped, so that scale is refused, and the refusal names it. A search passes on to a smaller scale.
 - **Which rows are titles.** I take them to be the first few rows and columns. Titles from the middle of a table aren't offered.
 - **What makes one way of turning the paper better.** I take the larger fitted scale, then fewer pages, then fewer split merged cells, then upright. So "can't fit whole" is judged on the paper and at the scale that were chosen.
+- **Whether a cell that's split anyway is worth a page.** A banner that's too wide still has its rows kept together, and so does each piece of a cell that a manual break splits. That can take an extra page, and so make the fitted scale smaller. I take it to be worth that.
 
 ## Rules that must always hold
 1. Every body cell is on exactly one page.

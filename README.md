@@ -50,18 +50,27 @@ demo/main.stet fits a staff rota on six pages, and draws them as SVG:
 
     stet build demo/main.stet -o tmp/demo && tmp/demo > tmp/rota.svg
 
-On a table of a million rows, 16,384 columns and a million merged cells, `paginate` took 0.4 s and `fit` 1 s (test/largest.stet).
+On a table of a million rows, 16,384 columns and a million merged cells, `paginate` took 0.2 s and `fit` 0.6 s (test/largest.stet).
 
 ## What's proved
-These hold for every call of `paginate` or `fit` that returns a layout. rules.stet defines the terms.
+These hold for every call of `paginate` or `fit` that returns a layout. rules.stet defines the terms, and proved.stet draws the conclusions.
 - Every body cell is on exactly one page, and `page_of` finds it.
 - Each manual break in the body begins a row or a column of pages.
 - Every page has the titles, its offsets are exact, and it stays within the margins.
-- If the table can be cut so that all the merged cells that fit a page, and have no manual break through them, stay whole, then they do. If it can't, because they interlock, no other cuts go through them less often. That's for the layout's own paper and scale.
-- The fitted scale is a permitted one, and meets the limit. At no larger permitted scale does `paginate` meet it, with the paper turned in any permitted way.
+- `place` gives the exact frame of whatever part of the cells a page shows, and none if it shows no part. Frames stay within the margins, and those of separate cells don't overlap.
+- No merged cell is split for nothing: no other cuts keep whole all the merged cells that the layout does, and one more. So if all those that fit a page, and have no manual break through them, can be whole together, they are.
+- `splits` lists just the merged cells that are split, each with the right reason.
+- No page is wasted. Any cuts that take fewer pages, down or across, go more often through some merged cell, or part of one between manual breaks, that fits a page in that direction. So a table with no merged cells takes the fewest pages that it can.
+- The fitted scale is a permitted one, and meets the limit. At no larger permitted scale does `paginate` meet it, with the paper turned in any permitted way. Nor do any other cuts that leave all such cells and parts alone.
 - Pages are numbered in the chosen order, and each names the pages that adjoin it.
 
-It's also proved that both calls end, that `paginate` refuses a table only if it's invalid or if the titles and one row or column don't fit between the margins, and that `fit` refuses only if no permitted scale meets the limit.
+It's also proved that both calls end, that `paginate` refuses a table only if it's invalid or if the titles and one row or column don't fit between the margins, that it turns the paper to a permitted way with the fewest pages, that `fit` refuses only if `paginate` meets the limit at no permitted scale, and that `percents` gives just its range, with both ends.
+
+### Where the proofs stop
+- What's said of merged cells and wasted pages is for the layout's own paper and scale. Turning the paper, or a smaller scale, might split fewer cells.
+- If merged cells interlock, the layout doesn't always split the fewest. Splitting one that it keeps might save two others, or a page. What's proved is that any cuts go through the cells that could be whole at least as many times as the layout splits such cells, and that no cuts which keep its whole cells whole go through them less often than its own do.
+- A call that panics or runs out of memory isn't covered. Indexes and arithmetic that aren't proved safe are checked at run time.
 
 ## What's only tested
-Small tables are compared with a model that tries every way to cut them. That covers the list of splits, the choice between upright and sideways paper, and the choice among cuts that are equally good for whole merged cells: they spare the pieces of cells that are split anyway, then make the fewest pages, and then fill the earlier pages first. `place`, and which `Problem` is reported, are tested by examples. Indexes and arithmetic that aren't proved safe are checked at run time.
+- Which of some interlocked cells are split, and that their order in `merges` makes no difference. The rest of the choice between upright and sideways paper. The choice among cuts that keep the same cells whole: after the fewest crossings, they spare the pieces of cells that are split anyway, then make the fewest pages, and then fill the earlier pages first. Tables of up to eight lines each way are compared with a model that tries every way to cut them, and the choice among cuts is also compared with a plain search on tables of up to 120.
+- The sizes of the named papers, the defaults (such as `fit`'s 10% to 100%), and which `Problem` is reported. These are tested by examples.
