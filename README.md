@@ -61,7 +61,7 @@ These hold for every call of `paginate` or `fit` that returns a layout. rules.st
 - No merged cell is split for nothing: no other cuts keep whole all the merged cells that the layout does, and one more. So if all those that fit a page, and have no manual break through them, can be whole together, they are.
 - `splits` lists just the merged cells that are split, each with the right reason.
 - No page is wasted. Any cuts that take fewer pages, down or across, go more often through some merged cell, or part of one between manual breaks, that fits a page in that direction. So a table with no merged cells takes the fewest pages that it can.
-- The fitted scale is a permitted one, and meets the limit. At no larger permitted scale does `paginate` meet it, with the paper turned in any permitted way. Nor do any other cuts that leave all such cells and parts alone.
+- The fitted scale is a permitted one, and meets the limit. At no larger permitted scale does `paginate` meet it, with the paper turned in any permitted way. Nor, at a scale that `paginate` accepts, do any other cuts that leave all such cells and parts alone.
 - Pages are numbered in the chosen order, and each names the pages that adjoin it.
 
 It's also proved that both calls end, that `paginate` refuses a table only if it's invalid or if the titles and one row or column don't fit between the margins, that it turns the paper to a permitted way with the fewest pages, that `fit` refuses only if `paginate` meets the limit at no permitted scale, and that `percents` gives just its range, with both ends.

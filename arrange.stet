@@ -136,12 +136,10 @@ fn Measured.find_splits(
         and split.reason == @sheet().excuse(@merges[split.merge], down.room(), across.room())
     }
 
-    invariant every i in 1..splits.size { splits[i - 1].merge < splits[i].merge }
     invariant every done in 0..merge {
       is_whole(@merges[done], rows, columns) == every split in splits { split.merge != done }
     }
 
-    prove is_uncut(rows, cells.rows) == (row_ends[cells.rows.start] >= cells.rows.end)
     prove is_uncut(columns, cells.columns)
       == (column_ends[cells.columns.start] >= cells.columns.end)
     if row_ends[cells.rows.start] < cells.rows.end
@@ -162,7 +160,6 @@ fn strip_ends(strips: [Strip]) -> List<Int> {
   var ends = List<Int>()
   for done, strip in strips {
     invariant ends.size == if done == 0 { 0 } else { strips[done - 1].body.end }
-    invariant every line, end in ends { is_next_end(strips, line, end) }
 
     ends.grow_to(strip.body.end, strip.body.end)
   }

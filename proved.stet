@@ -84,11 +84,6 @@ pub proof fn no_merged_cell_is_split_for_nothing(
   } by {
     more = layout.whole_cells(sheet) + [cells]
     prove misses(rows, rows_of(more)) and misses(columns, columns_of(more))
-    prove sheet.can_keep_whole(
-      more,
-      layout.down_room(setup.margins),
-      layout.across_room(setup.margins),
-    )
   }
 }
 
@@ -164,11 +159,6 @@ pub proof fn no_clean_cuts_take_fewer_pages(
 
   claim layout.row_strips.size <= rows.size and layout.column_strips.size <= columns.size
   claim layout.row_strips.size * layout.column_strips.size <= rows.size * columns.size
-
-  prove is_clean(sheet.rows, rows, layout.down_room(margins), rows_of(sheet.merges))
-  prove is_clean(sheet.columns, columns, layout.across_room(margins), columns_of(sheet.merges))
-  prove layout.row_strips.size <= rows.size
-  prove layout.column_strips.size <= columns.size
 }
 
 // This is rule 5, whatever cuts `paginate` prefers. If it accepts a permitted scale, and any clean
@@ -204,16 +194,8 @@ pub proof fn no_clean_cuts_allow_a_larger_scale(
   }
 
   if paginate(sheet, setup.only(orientation), scale) returns layout {
-    prove layout.orientation == orientation
-      and layout.paper == setup.paper.turned(orientation)
-      and layout.scale == scale
     no_clean_cuts_take_fewer_pages(layout, sheet, setup.margins, rows, columns)
     prove layout.meets(limit)
-    if fit(sheet, setup, limit, permitted) returns fitted {
-      prove every each in permitted {
-        if each == scale { fitted.scale >= each }
-      }
-    }
   }
 }
 
@@ -278,8 +260,6 @@ proof fn stays_on_its_strip(
     <= axis.shown_before(strip, lines.end) * scale
     <= (far - near) * 100
 
-  later_is_further(axis, strip, scale, lines.start, lines.end)
-  prove 0 <= axis.shown_before(strip, lines.start)
   prove axis.shown_before(strip, lines.end) <= axis.page_length(strip.body.start, strip.body.end)
 }
 

@@ -22,7 +22,6 @@ fn Measured.improve_on(self, draft: Layout, format: Format) -> List<Cells>? {
 
   whole = @cells_not_in(draft.splits)
   split = draft.splits.map(each => @merges[each.merge]).sorted_by(cells => cells.reading_order())
-  prove every cells in whole { @merges.has(cells) and draft.keeps_whole(cells) }
   prove every cells in @merges {
     if draft.keeps_whole(cells) { whole.has(cells) }
   }
@@ -73,8 +72,6 @@ fn Measured.keep_more(
   for done, cells in split {
     invariant rows.is_for(@rows.axis) and rows.merged == rows_of(kept)
     invariant columns.is_for(@columns.axis) and columns.merged == columns_of(kept)
-    invariant sheet.can_keep_whole(kept, down, across) and (old whole).is_prefix_of(kept)
-    invariant every each in kept { (old whole).has(each) or split.has(each) }
     invariant every i in 0..done { is_settled(sheet, kept, split[i], down, across) }
 
     prove rows_of(kept + [cells]) == rows.merged + [cells.rows]
@@ -116,12 +113,6 @@ fn Measured.cells_not_in(self, splits: [Split]) -> List<Cells> {
   var whole = List<Cells>()
   whole.reserve(@merges.size)
   for merge, cells in @merges {
-    invariant every each in whole {
-      any done in 0..merge { @merges[done] == each and not is_split[done] }
-    }
-
-    invariant every done in 0..merge { is_split[done] or whole.has(@merges[done]) }
-
     if not is_split[merge] { whole.push(cells) }
   }
 

@@ -23,9 +23,6 @@ proof fn kept_cells_are_whole(sheet: Sheet, margins: Margins, layout: Layout, ke
   require layout.cuts_least(sheet, margins, kept)
   require sheet.can_keep_whole(kept, layout.down_room(margins), layout.across_room(margins))
   claim every cells in kept { layout.keeps_whole(cells) }
-
-  prove misses(bodies(layout.row_strips), rows_of(kept))
-  prove misses(bodies(layout.column_strips), columns_of(kept))
 }
 
 proof fn fewer_can_be_whole(sheet: Sheet, fewer: [Cells], more: [Cells], down: Int, across: Int) {
@@ -67,27 +64,15 @@ proof fn kept_cells_are_keepable(sheet: Sheet, kept: [Cells], down: Int, across:
   require sheet.is_valid() and sheet.can_keep_whole(kept, down, across)
   require every cells in kept { sheet.merges.has(cells) }
   claim every cells in kept { sheet.keepable(down, across).has(cells) }
-
-  prove every i in 0..kept.size { sheet.keepable(down, across).has(kept[i]) } by {
-    missed_lines_fit(sheet.rows, rows_of(kept), down, i)
-    missed_lines_fit(sheet.columns, columns_of(kept), across, i)
-  }
 }
 
 proof fn missed_lines_fit(axis: Axis, merged: [Span], room: Int, position: Int) {
   require 0 <= position < merged.size and merged[position].end <= axis.sizes.size
   claim if axis.can_miss(merged, room) { axis.could_keep(merged[position], room) }
-
-  prove every spans: List<Span> {
-    if axis.can_be_cut(spans, room) and misses(spans, merged) {
-      axis.could_keep(merged[position], room)
-    }
-  } by {
-    uncut_lines_fit(axis, spans, room, merged[position])
-  }
 }
 
-// The layout keeps all that the draft does, and each of its other cells is settled.
+// Once the cells are settled, a layout that has the kept ones whole does all that's promised about
+// merged cells.
 proof fn settled_cells_are_spared(
   sheet: Sheet,
   margins: Margins,

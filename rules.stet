@@ -442,11 +442,6 @@ pub proof fn holds_fewer(
 pub proof fn uncut_lines_fit(axis: Axis, spans: [Span], room: Int, lines: Span) {
   require axis.can_be_cut(spans, room) and lines.end <= axis.sizes.size
   claim if is_uncut(spans, lines) { axis.could_keep(lines, room) }
-
-  start = max(lines.start, axis.titles)
-  prove every i in 0..spans.size {
-    if is_uncut(spans, lines) and start < spans[i].end { axis.could_keep(lines, room) }
-  }
 }
 
 // Harm can be added up for each merged cell, as well as for each cut.

@@ -50,15 +50,11 @@ pub fn pieces_to_keep(ruler: Ruler, room: Int, broken: [Span]) -> List<Span> {
 
   var pieces = List<Span>()
   for lines in broken {
-    invariant every piece in pieces { ruler.axis.is_piece(piece, broken, room) }
-
     first = Span { ..lines, end: min(lines.end, ruler.section_end(lines.start)) }
-    prove ruler.axis.is_part(first, lines)
     if can_keep(ruler, room, first) { pieces.push(first) }
     if first.end == lines.end { continue }
 
     last = Span { ..lines, start: ruler.section_start(lines.end - 1) }
-    prove ruler.axis.is_part(last, lines)
     if can_keep(ruler, room, last) { pieces.push(last) }
   }
 
@@ -147,5 +143,4 @@ proof fn more_harm_is_to_some_cell(spans: [Span], other: [Span], merged: [Span])
   }
 
   harm_by_cell(spans, merged)
-  harm_by_cell(other, merged)
 }

@@ -44,6 +44,8 @@ pub fn Runs.can_tie(edit self, ruler: Ruler, room: Int, lines: Span) -> Bool {
   claim result == ruler.axis.can_miss(@merged + [lines], room)
 
   proof can_miss_if_runs_fit(ruler.axis, @merged, room)
+
+  // So the answer comes down to whether each run still fits.
   proof can_miss_if_runs_fit(ruler.axis, @merged + [lines], room)
   proof inside_one_more(@merged, lines)
 
@@ -70,7 +72,6 @@ pub fn Runs.tie(edit self, lines: Span) {
       invariant are_runs(@earlier, @ends)
         and @earlier.size == before.size
         and @earlier[first] == first
-      invariant start < @ends[first]
       invariant every line in 0..before.size {
         (@earlier[line] != line)
           == (before[line] != line or start < line < min(@ends[first], lines.end))
@@ -96,8 +97,6 @@ fn Runs.first_in_run(edit self, line: Int) -> Int {
 
   var at = line
   while @earlier[at] != at {
-    invariant are_runs(@earlier, @ends) and have_same_runs(@earlier, old @earlier)
-    invariant 0 <= at <= line and are_tied(@earlier, at, line + 1)
     decreases at
 
     @earlier[at] = @earlier[@earlier[at]]

@@ -108,6 +108,8 @@ proof fn can_miss_if_runs_fit(axis: Axis, merged: [Span], room: Int) {
       }
     } by {
       prove every i in 1..other.size { not (start < other[i].start < end) }
+
+      // No cut goes through the run, so it's on one page.
       widesheets.uncut_lines_fit(axis, other, room, Span { start, end })
     }
   }
