@@ -1,5 +1,5 @@
-import widesheets { Axis, Limit, Setup, Sheet, fit, paginate, percents }
-import ./helpers { block, on_paper, tens }
+import widesheets { Axis, Limit, Setup, Sheet, SplitReason, fit, paginate, percents }
+import ./helpers { block, bodies, on_paper, tens }
 
 // At its own size this takes four pages down and two across, on paper that's 100 by 100.
 fn schedule() -> Sheet { Sheet { rows: tens(40), columns: tens(15) } }
@@ -80,4 +80,28 @@ test "the way with more pages is used if only it meets the limit" {
   setup = Setup { ..on_paper(100, 150), turning: :either }
   expect fit(narrow, setup, Limit { down: 3 }).page_count() == 6
   expect paginate(narrow, setup).page_count() == 5
+}
+
+// On paper that's 40 by 40, the columns have to be cut through the first merged cell. It's in rows
+// 3 and 4, so it's also in the way of the only cut that puts the rows on two pages.
+fn split_anyway(reason: SplitReason) -> Sheet {
+  (columns, merges) = match reason {
+    :too_large => (tens(6), [block(3, 5, 0, 6)].list())
+    :manual_break => (tens(6, breaks: [4]), [block(3, 5, 3, 5)].list())
+    :interlocked => (tens(6), [block(3, 5, 3, 6), block(0, 1, 0, 4), block(1, 2, 0, 4)].list())
+  }
+
+  Sheet { rows: tens(8), columns, merges }
+}
+
+test "a merged cell that's split anyway doesn't make the scale smaller" {
+  reason = each(SplitReason.all)
+  layout = fit(split_anyway(reason), on_paper(40, 40), Limit { pages: 4 })
+  expect layout.scale == 100 and bodies(layout.row_strips) == [(0, 4), (4, 8)]
+  expect layout.splits.map(split => (split.merge, split.reason)) == [(0, reason)]
+}
+
+test "a merged cell that's split anyway doesn't get a table refused" {
+  sheet = split_anyway(each(SplitReason.all))
+  expect fit(sheet, on_paper(40, 40), Limit { down: 2 }, percents(90, 100)).scale == 100
 }
