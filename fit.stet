@@ -52,6 +52,18 @@ pub fn fit(
     }
   }
 
+  // The same goes for any other cuts that meet the limit, if they split no cell that `paginate`
+  // keeps whole.
+  claim every scale in permitted {
+    every orientation: Orientation {
+      if setup.turning.allows(orientation)
+          and paginate(sheet, setup.only(orientation), scale) returns layout
+          and layout.could_meet(limit, sheet, setup.margins) {
+        succeeds and result.scale >= scale
+      }
+    }
+  }
+
   measured = measure(sheet)
 
   // This step makes the proof much quicker.

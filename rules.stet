@@ -469,3 +469,18 @@ pub spec fn Limit.is_met(self, down: Int, across: Int) -> Bool {
 pub spec fn Layout.meets(self, limit: Limit) -> Bool {
   limit.is_met(@row_strips.size, @column_strips.size)
 }
+
+// On this paper and at this scale, some cuts meet the limit and keep the whole merged cells whole.
+pub spec fn Layout.could_meet(self, limit: Limit, sheet: Sheet, margins: Margins) -> Bool {
+  opaque
+  whole = @whole_cells(sheet)
+  any rows: List<Span> {
+    any columns: List<Span> {
+      sheet.rows.can_be_cut(rows, @down_room(margins))
+        and sheet.columns.can_be_cut(columns, @across_room(margins))
+        and misses(rows, rows_of(whole))
+        and misses(columns, columns_of(whole))
+        and limit.is_met(rows.size, columns.size)
+    }
+  }
+}
