@@ -5,7 +5,7 @@
 - **A row or column that's larger than a page.** It can't be on exactly one page without being clipped, so that scale is refused, and the refusal names it. A search passes on to a smaller scale.
 - **Which rows are titles.** I take them to be the first few rows and columns. Titles from the middle of a table aren't offered.
 - **What makes one way of turning the paper better.** I take the larger fitted scale, then fewer pages, then fewer split merged cells, then upright. So "can't fit whole" is judged on the paper and at the scale that were chosen.
-- **Whether a cell that's split anyway is worth a page.** A banner that's too wide still has its rows kept together, and so does each piece of a cell that a manual break splits. That can take an extra page, and so make the fitted scale smaller. I take it to be worth that.
+- **Whether a cell that's split anyway is worth a page.** A banner that's too wide still has its rows kept together, and so does each piece of a cell that a manual break splits. I take that to be worth an extra page, but never a smaller scale, since the spec asks for the largest. So to meet a limit, `fit` may cut through such a cell again.
 
 ## Rules that must always hold
 1. Every body cell is on exactly one page.
@@ -26,4 +26,5 @@
 - A table with no body rows, or no body columns, still gets one row or column of pages, with just its titles. A table with no rows and no columns is one blank page.
 - "Upright" is the paper as it's given, even if it's wider than it's tall. The margins stay with the table when the paper turns.
 - Lengths are whole numbers below 2^32, and scales are whole percents below 2^16, so that every offset is exact.
+- `fit` gives `paginate`'s layout at the fitted scale if that meets the limit, with the paper turned in any permitted way. Otherwise it splits the same cells, but takes the fewest pages that it can across, or if that isn't enough down, or else both. Then `paginate` takes more pages at that scale than `fit` does.
 - If `fit` can't cut the table even at the smallest permitted scale, it reports why, and not just that the limit wasn't met.

@@ -46,6 +46,8 @@ Rows and columns are counted from 0, and pages from 1. A span includes its start
 
 Both calls fail with a `Problem` that says what's wrong, such as a column that's wider than the page. Nothing is clipped. With `turning: :either`, the larger fitted scale wins, then fewer pages, then fewer splits, and then upright paper. Draw on `layout.paper`, which is already turned.
 
+A merged cell that has to be split is still cut as little as it can be, even if that takes an extra page. `fit` gives such pages up sooner than shrink the table, so draw from the layout that it returns: `paginate` may take more pages at the same scale.
+
 demo/main.stet fits a staff rota on six pages, and draws them as SVG:
 
     stet build demo/main.stet -o tmp/demo && tmp/demo > tmp/rota.svg
@@ -61,16 +63,17 @@ These hold for every call of `paginate` or `fit` that returns a layout. rules.st
 - No merged cell is split for nothing: no other cuts keep whole all the merged cells that the layout does, and one more. So if all those that fit a page, and have no manual break through them, can be whole together, they are.
 - `splits` lists just the merged cells that are split, each with the right reason.
 - No page is wasted. Any cuts that take fewer pages, down or across, go more often through some merged cell, or part of one between manual breaks, that fits a page in that direction. So a table with no merged cells takes the fewest pages that it can.
-- The fitted scale is a permitted one, and meets the limit. At no larger permitted scale does `paginate` meet it, with the paper turned in any permitted way. Nor, at a scale that `paginate` accepts, do any other cuts that leave all such cells and parts alone.
+- The fitted scale is a permitted one, and meets the limit. No cuts meet it at a larger permitted scale, with the paper turned in any permitted way, unless they split a cell that `paginate` keeps whole there.
+- `fit` gives the same layout as `paginate` does on that paper and at that scale, unless that one misses the limit.
 - Pages are numbered in the chosen order, and each names the pages that adjoin it.
 
-It's also proved that both calls end, that `paginate` refuses a table only if it's invalid or if the titles and one row or column don't fit between the margins, that it turns the paper to a permitted way with the fewest pages, that `fit` refuses only if `paginate` meets the limit at no permitted scale, and that `percents` gives just its range, with both ends.
+It's also proved that both calls end, that `paginate` refuses a table only if it's invalid or if the titles and one row or column don't fit between the margins, that it turns the paper to a permitted way with the fewest pages, that `fit` refuses only if no such cuts meet the limit at a permitted scale that `paginate` accepts, and that `percents` gives just its range, with both ends.
 
 ### Where the proofs stop
 - What's said of merged cells and wasted pages is for the layout's own paper and scale. Turning the paper, or a smaller scale, might split fewer cells.
-- If merged cells interlock, the layout doesn't always split the fewest. Splitting one that it keeps might save two others, or a page. What's proved is that any cuts go through the cells that could be whole at least as many times as the layout splits such cells, and that no cuts which keep its whole cells whole go through them less often than its own do.
+- If merged cells interlock, the layout doesn't always split the fewest. Splitting one that it keeps might save two others, or a page. What's proved is that any cuts go through the cells that could be whole at least as many times as the layout splits such cells, and that no cuts which keep its whole cells whole go through them less often than `paginate`'s do.
 - A call that panics or runs out of memory isn't covered. Indexes and arithmetic that aren't proved safe are checked at run time.
 
 ## What's only tested
-- Which of some interlocked cells are split, and that their order in `merges` makes no difference. The rest of the choice between upright and sideways paper. The choice among cuts that keep the same cells whole: after the fewest crossings, they spare the pieces of cells that are split anyway, then make the fewest pages, and then fill the earlier pages first. Tables of up to eight lines each way are compared with a model that tries every way to cut them, and the choice among cuts is also compared with a plain search on tables of up to 120.
+- Which of some interlocked cells are split, and that their order in `merges` makes no difference. The rest of the choice between upright and sideways paper. The choice among cuts that keep the same cells whole: after the fewest crossings, they spare the pieces of cells that are split anyway, then make the fewest pages, and then fill the earlier pages first. Which direction gives up its extra pages when `fit` needs them. Tables of up to eight lines each way are compared with a model that tries every way to cut them, and the choice among cuts is also compared with a plain search on tables of up to 120.
 - The sizes of the named papers, the defaults (such as `fit`'s 10% to 100%), and which `Problem` is reported. These are tested by examples.

@@ -41,10 +41,10 @@ fn Measured.arrange(self, format: Format) -> Layout {
   check_room(@rows, format.down(), :rows)
   check_room(@columns, format.across(), :columns)
 
-  draft = @arrange_around(format, [])
+  draft = @arrange_around(format, [], :merges)
   kept = @improve_on(draft, format) else return draft
   proof kept_cells_are_keepable(@sheet(), kept, format.down().room(), format.across().room())
-  layout = @arrange_around(format, kept)
+  layout = @arrange_around(format, kept, :merges)
   proof kept_cells_are_whole(@sheet(), format.margins, layout, kept)
   proof settled_cells_are_spared(@sheet(), format.margins, draft, layout, kept)
   layout
@@ -59,7 +59,7 @@ spec fn Layout.has_format(self, sheet: Sheet, format: Format) -> Bool {
 }
 
 // Cuts each direction by itself, as cheaply as it can without going through the `kept` cells.
-fn Measured.arrange_around(self, format: Format, kept: [Cells]) -> Layout {
+fn Measured.arrange_around(self, format: Format, kept: [Cells], priority: Priority) -> Layout {
   spec sheet = @sheet()
   proved require sheet.fits(format.paper, format.margins, format.scale)
   proved require every cells in kept {
@@ -67,14 +67,19 @@ fn Measured.arrange_around(self, format: Format, kept: [Cells]) -> Layout {
   }
 
   claim result.has_format(sheet, format) and result.lists_splits(sheet, format.margins)
-  claim result.cuts_least(sheet, format.margins, kept)
-    and result.wastes_no_page(sheet, format.margins)
+  claim result.wastes_no_page(sheet, format.margins)
+  claim match priority {
+    :merges => result.cuts_least(sheet, format.margins, kept)
+    :pages => result.takes_fewest_pages(sheet, format.margins, kept)
+  }
 
   down = format.down()
   across = format.across()
   keepable = @merges.filter(cells => @can_keep(cells, down, across))
   prove keepable == @sheet().keepable(down.room(), across.room())
   broken = @merges.filter(cells => not @can_keep(cells, down, across))
+  proof keepable_cells_are_pieces(sheet, down.room(), across.room())
+  proof pieces_of_some_are_pieces(sheet, broken, down.room(), across.room())
   row_strips = cut_strips(
     @rows,
     down,
@@ -83,6 +88,7 @@ fn Measured.arrange_around(self, format: Format, kept: [Cells]) -> Layout {
       keepable: keepable.map(cells => cells.rows),
       pieces: merges.pieces_to_keep(@rows, down.room(), broken.map(cells => cells.rows)),
     },
+    priority,
     proof_only(rows_of(@merges)),
   )
 
@@ -94,6 +100,7 @@ fn Measured.arrange_around(self, format: Format, kept: [Cells]) -> Layout {
       keepable: keepable.map(cells => cells.columns),
       pieces: merges.pieces_to_keep(@columns, across.room(), broken.map(cells => cells.columns)),
     },
+    priority,
     proof_only(columns_of(@merges)),
   )
 
@@ -108,6 +115,29 @@ fn Measured.arrange_around(self, format: Format, kept: [Cells]) -> Layout {
     splits,
     row_offsets: @rows.offsets,
     column_offsets: @columns.offsets,
+  }
+}
+
+proof fn keepable_cells_are_pieces(sheet: Sheet, down: Int, across: Int) {
+  require sheet.is_valid()
+  claim every cells in sheet.keepable(down, across) {
+    sheet.rows.is_piece(cells.rows, rows_of(sheet.merges), down)
+      and sheet.columns.is_piece(cells.columns, columns_of(sheet.merges), across)
+  }
+}
+
+proof fn pieces_of_some_are_pieces(sheet: Sheet, some_cells: [Cells], down: Int, across: Int) {
+  require every cells in some_cells { sheet.merges.has(cells) }
+  claim every piece: Span {
+    if sheet.rows.is_piece(piece, rows_of(some_cells), down) {
+      sheet.rows.is_piece(piece, rows_of(sheet.merges), down)
+    }
+  }
+
+  claim every piece: Span {
+    if sheet.columns.is_piece(piece, columns_of(some_cells), across) {
+      sheet.columns.is_piece(piece, columns_of(sheet.merges), across)
+    }
   }
 }
 
@@ -203,6 +233,7 @@ fn cut_strips(
   ruler: Ruler,
   space: Space,
   merged: Merged,
+  priority: Priority,
   all_lines: ProofOnly<List<Span>>,
 ) -> List<Strip> {
   proved require space.length >= 0 and ruler.axis.has_room(space.room())
@@ -210,20 +241,27 @@ fn cut_strips(
   proved require every piece in merged.all() { ruler.axis.is_piece(piece, all_lines, space.room()) }
   claim ruler.axis.is_printed_by(result, space.margin, space.margin + space.length, space.scale)
   claim ruler.axis.can_be_cut(bodies(result), space.room()) and are_in_order(result)
-  claim ruler.axis.does_least_harm(bodies(result), space.room(), merged.keepable, merged.kept)
   claim ruler.axis.wastes_no_page(bodies(result), space.room(), all_lines)
+  claim match priority {
+    :merges =>
+      ruler.axis.does_least_harm(bodies(result), space.room(), merged.keepable, merged.kept)
+    :pages => ruler.axis.has_fewest_spans(bodies(result), space.room(), merged.kept)
+  }
 
   room = space.room()
   titles = ruler.titles_length()
-  costs = merges.cut_costs(ruler.axis.sizes.size, merged)
+  costs = merges.cut_costs(ruler.axis.sizes.size, merged, priority)
   spans = cuts.cheapest_spans(ruler, room, costs)
   prove every other: List<Span> {
     if ruler.axis.can_be_cut(other, room) and misses(other, merged.kept) {
-      misses(spans, merged.kept) and harm(spans, merged.keepable) <= harm(other, merged.keepable)
+      misses(spans, merged.kept) and match priority {
+        :merges => harm(spans, merged.keepable) <= harm(other, merged.keepable)
+        :pages => spans.size <= other.size
+      }
     }
   } by {
-    merges.cost_is_harm(ruler.axis, room, merged, costs, spans)
-    merges.cost_is_harm(ruler.axis, room, merged, costs, other)
+    merges.cost_is_harm(ruler.axis, room, merged, priority, costs, spans)
+    merges.cost_is_harm(ruler.axis, room, merged, priority, costs, other)
     harmless_cuts_miss(spans, merged.kept)
     harmless_cuts_miss(other, merged.kept)
   }
@@ -233,7 +271,7 @@ fn cut_strips(
       any lines in merged.all() { times_cut(other, lines) > times_cut(spans, lines) }
     }
   } by {
-    merges.fewer_pages_do_harm(ruler.axis, room, merged, costs, spans, other)
+    merges.fewer_pages_do_harm(ruler.axis, room, merged, priority, costs, spans, other)
   }
 
   strips = spans.map(body => Strip {

@@ -28,32 +28,14 @@ pub fn fit(
   permitted: List<Percent> = percents(10, 100),
 ) -> Layout fails Problem {
   claim terminates
-  claim if succeeds {
-    result.prints(sheet, setup) and result.spares_merges(sheet, setup.margins)
-  }
-
-  claim if succeeds { result.wastes_no_page(sheet, setup.margins) }
-
+  claim if succeeds { result.is_sound(sheet, setup) and result.meets(limit) }
   claim if succeeds {
     permitted.has(result.scale) and setup.turning.allows(result.orientation)
   }
 
-  claim if succeeds { result.meets(limit) }
-
-  // If `paginate` meets the limit at a permitted scale, on paper that's turned in a permitted way,
-  // then the search succeeds, and its scale is at least as large.
-  claim every scale in permitted {
-    every orientation: Orientation {
-      if setup.turning.allows(orientation)
-          and paginate(sheet, setup.only(orientation), scale) returns layout
-          and layout.meets(limit) {
-        succeeds and result.scale >= scale
-      }
-    }
-  }
-
-  // The same goes for any other cuts that meet the limit, if they split no cell that `paginate`
-  // keeps whole.
+  // Take a permitted scale, and paper that's turned in a permitted way. If any cuts meet the limit
+  // there, and split no cell that `paginate` keeps whole, then the search succeeds, and its scale
+  // is at least as large.
   claim every scale in permitted {
     every orientation: Orientation {
       if setup.turning.allows(orientation)
@@ -64,6 +46,13 @@ pub fn fit(
     }
   }
 
+  // The cuts differ from `paginate`'s only if those miss the limit.
+  claim if succeeds
+      and paginate(sheet, setup.only(result.orientation), result.scale) returns layout
+      and layout.meets(limit) {
+    identical(result, layout)
+  }
+
   measured = measure(sheet)
 
   // This step makes the proof much quicker.
@@ -71,7 +60,7 @@ pub fn fit(
     every orientation: Orientation {
       if setup.turning.allows(orientation)
           and paginate(sheet, setup.only(orientation), scale) returns layout
-          and layout.meets(limit) {
+          and layout.could_meet(limit, sheet, setup.margins) {
         not measured.misses(limit, setup, scale)
       }
     }
@@ -85,14 +74,10 @@ pub fn fit(
   for position, scale in reverse scales {
     invariant every i in position..scales.size { measured.misses(limit, setup, scales[i]) }
 
-    upright = measured.arrange_within(limit, setup, :upright, scale)
-    sideways = measured.arrange_within(limit, setup, :sideways, scale)
-
     // Every larger scale has been tried.
     prove every other in permitted { other <= scale or measured.misses(limit, setup, other) }
 
-    if upright is some(first) and sideways is some(second) { return better(first, second) }
-    if (upright else sideways) is some(layout) { return layout }
+    if measured.arrange_within(limit, setup, scale) is some(layout) { return layout }
   }
 
   _ = paginate(sheet, setup, smallest)
@@ -104,14 +89,51 @@ spec fn Measured.misses(self, limit: Limit, setup: Setup, scale: Percent) -> Boo
   opaque
   every orientation: Orientation {
     if @arrange(setup.format(orientation, scale)) returns layout {
-      not (setup.turning.allows(orientation) and layout.meets(limit))
+      not (setup.turning.allows(orientation) and layout.could_meet(limit, @sheet(), setup.margins))
     }
   }
 }
 
+// The best layout at this scale that meets the limit, if there is one.
+fn Measured.arrange_within(self, limit: Limit, setup: Setup, scale: Percent) -> Layout? {
+  claim if result is none { @misses(limit, setup, scale) }
+  claim if result is some(layout) { layout.is_sound(@sheet(), setup) and layout.meets(limit) }
+  claim if result is some(layout) {
+    layout.scale == scale and setup.turning.allows(layout.orientation)
+  }
+
+  claim if result is some(layout)
+      and @arrange(setup.format(layout.orientation, scale)) returns usual
+      and usual.meets(limit) {
+    identical(layout, usual)
+  }
+
+  upright = @arrange_unless_hopeless(limit, setup, :upright, scale)
+  sideways = @arrange_unless_hopeless(limit, setup, :sideways, scale)
+  if better_of(limit.accept(upright), limit.accept(sideways)) is some(layout) { return layout }
+
+  better_of(
+    if upright is some(layout) { @squeeze(layout, setup, limit) } else { none },
+    if sideways is some(layout) { @squeeze(layout, setup, limit) } else { none },
+  )
+}
+
+// Returns the layout if it meets this limit.
+fn Limit.accept(self, layout: Layout?) -> Layout? {
+  if layout is some(found) and @allows(found.pages_down(), found.pages_across()) {
+    found
+  } else {
+    none
+  }
+}
+
+fn better_of(take first: Layout?, take second: Layout?) -> Layout? {
+  if first is some(one) and second is some(other) { better(one, other) } else { first else second }
+}
+
 // Returns none if the paper may not be turned this way, or the table doesn't fit on it at this
-// scale, or takes too many pages.
-fn Measured.arrange_within(
+// scale, or would take too many pages even if it had no merged cells.
+fn Measured.arrange_unless_hopeless(
   self,
   limit: Limit,
   setup: Setup,
@@ -119,19 +141,21 @@ fn Measured.arrange_within(
   scale: Percent,
 ) -> Layout? {
   claim if result is some(layout) {
-    layout.prints(@sheet(), setup)
-      and layout.spares_merges(@sheet(), setup.margins)
-      and layout.wastes_no_page(@sheet(), setup.margins)
+    layout.is_sound(@sheet(), setup) and @sheet().fits(layout.paper, setup.margins, scale)
   }
 
   claim if result is some(layout) {
-    layout.scale == scale and setup.turning.allows(layout.orientation) and layout.meets(limit)
+    layout.scale == scale
+      and layout.orientation == orientation
+      and setup.turning.allows(orientation)
   }
 
-  claim if @arrange(setup.format(orientation, scale)) returns layout
-      and setup.turning.allows(orientation)
-      and layout.meets(limit) {
-    result is not none
+  claim if @arrange(setup.format(orientation, scale)) returns layout {
+    if result is some(found) {
+      identical(found, layout)
+    } else {
+      not (setup.turning.allows(orientation) and layout.could_meet(limit, @sheet(), setup.margins))
+    }
   }
 
   if not setup.turning.allows(orientation) { return none }
@@ -140,11 +164,24 @@ fn Measured.arrange_within(
   format = setup.format(orientation, scale)
   fewest_down = cuts.fewest_spans(@rows, format.down().room())
   fewest_across = cuts.fewest_spans(@columns, format.across().room())
-  prove if @arrange(format) returns layout { fewest_down <= layout.row_strips.size }
-  prove if @arrange(format) returns layout { fewest_across <= layout.column_strips.size }
+  prove if @arrange(format) returns layout and layout.could_meet(limit, @sheet(), setup.margins) {
+    limit.is_met(fewest_down, fewest_across)
+  } by {
+    fewer_pages_meet_the_limit(limit, fewest_down, fewest_across)
+  }
 
   if not limit.allows(fewest_down, fewest_across) { return none }
 
-  layout = @arrange(format) catch _ { return none }
-  if limit.allows(layout.pages_down(), layout.pages_across()) { layout } else { none }
+  @arrange(format) catch _ { none }
+}
+
+proof fn fewer_pages_meet_the_limit(limit: Limit, down: Int, across: Int) {
+  require down >= 0 and across >= 0
+  claim every rows: List<Span> {
+    every columns: List<Span> {
+      if down <= rows.size and across <= columns.size and limit.is_met(rows.size, columns.size) {
+        limit.is_met(down, across)
+      }
+    }
+  }
 }

@@ -68,7 +68,7 @@ pub proof fn no_merged_cell_is_split_for_nothing(
   rows: List<Span>,
   columns: List<Span>,
 ) {
-  require layout.spares_merges(sheet, setup.margins)
+  require layout.splits_sparingly(sheet, setup.margins)
   require sheet.rows.can_be_cut(rows, layout.down_room(setup.margins))
   require sheet.columns.can_be_cut(columns, layout.across_room(setup.margins))
   require every cells in sheet.merges {
@@ -87,7 +87,7 @@ pub proof fn no_merged_cell_is_split_for_nothing(
   }
 }
 
-// If the rows can be cut so that every keepable merged cell is whole, then the layout's cuts leave
+// If the rows can be cut so that every keepable merged cell is whole, then `paginate`'s cuts leave
 // them all whole. The same goes for the columns.
 pub proof fn no_direction_is_cut_needlessly(
   layout: Layout,
@@ -111,11 +111,7 @@ pub proof fn no_direction_is_cut_needlessly(
   }
 
   whole = layout.whole_cells(sheet)
-  prove every cells in whole { sheet.keepable(down, across).has(cells) } by {
-    uncut_lines_fit(sheet.rows, bodies(layout.row_strips), down, cells.rows)
-    uncut_lines_fit(sheet.columns, bodies(layout.column_strips), across, cells.columns)
-  }
-
+  whole_cells_are_keepable(layout, sheet, setup)
   prove if misses(other, rows) { misses(other, rows_of(whole)) }
   prove if misses(other, columns) { misses(other, columns_of(whole)) }
   harmless_cuts_miss(other, rows)
@@ -161,9 +157,55 @@ pub proof fn no_clean_cuts_take_fewer_pages(
   claim layout.row_strips.size * layout.column_strips.size <= rows.size * columns.size
 }
 
-// This is rule 5, whatever cuts `paginate` prefers. If it accepts a permitted scale, and any clean
+// If `paginate` meets the limit at a permitted scale, `fit` finds one that's at least as large.
+pub proof fn paginate_allows_no_larger_scale(
+  sheet: Sheet,
+  setup: Setup,
+  limit: Limit,
+  permitted: List<Percent>,
+  scale: Percent,
+  orientation: Orientation,
+) {
+  require permitted.has(scale) and setup.turning.allows(orientation)
+
+  claim if paginate(sheet, setup.only(orientation), scale) returns layout
+      and layout.meets(limit)
+      and fit(sheet, setup, limit, permitted) returns fitted {
+    fitted.scale >= scale
+  }
+
+  claim if paginate(sheet, setup.only(orientation), scale) returns layout and layout.meets(limit) {
+    not (fit(sheet, setup, limit, permitted) fails _)
+  }
+
+  if paginate(sheet, setup.only(orientation), scale) returns layout and layout.meets(limit) {
+    prove misses(bodies(layout.row_strips), rows_of(layout.whole_cells(sheet)))
+    prove misses(bodies(layout.column_strips), columns_of(layout.whole_cells(sheet)))
+    prove layout.could_meet(limit, sheet, setup.margins)
+  }
+}
+
+// These cuts print the table on this paper and at this scale. They split a merged cell only if a
+// manual break goes through it, or it's too large for a page.
+pub spec fn are_lawful_cuts(
+  rows: [Span],
+  columns: [Span],
+  sheet: Sheet,
+  paper: Paper,
+  margins: Margins,
+  scale: Percent,
+) -> Bool {
+  opaque
+  down = (paper.height - margins.top - margins.bottom) * 100 / scale
+  across = (paper.width - margins.left - margins.right) * 100 / scale
+  sheet.rows.can_be_cut(rows, down)
+    and sheet.columns.can_be_cut(columns, across)
+    and every cells in sheet.keepable(down, across) { is_whole(cells, rows, columns) }
+}
+
+// This is rule 5, whatever cuts `paginate` prefers. If it accepts a permitted scale, and any lawful
 // cuts meet the limit there, then `fit` finds a scale that's at least as large.
-pub proof fn no_clean_cuts_allow_a_larger_scale(
+pub proof fn no_lawful_cuts_allow_a_larger_scale(
   sheet: Sheet,
   setup: Setup,
   limit: Limit,
@@ -174,7 +216,7 @@ pub proof fn no_clean_cuts_allow_a_larger_scale(
   columns: List<Span>,
 ) {
   require permitted.has(scale) and setup.turning.allows(orientation)
-  require are_clean_cuts(
+  require are_lawful_cuts(
     rows,
     columns,
     sheet,
@@ -194,8 +236,22 @@ pub proof fn no_clean_cuts_allow_a_larger_scale(
   }
 
   if paginate(sheet, setup.only(orientation), scale) returns layout {
-    no_clean_cuts_take_fewer_pages(layout, sheet, setup.margins, rows, columns)
-    prove layout.meets(limit)
+    whole_cells_are_keepable(layout, sheet, setup)
+    whole = layout.whole_cells(sheet)
+    prove every cells in whole { is_whole(cells, rows, columns) }
+    prove misses(rows, rows_of(whole)) and misses(columns, columns_of(whole))
+    prove layout.could_meet(limit, sheet, setup.margins)
+  }
+}
+
+proof fn whole_cells_are_keepable(layout: Layout, sheet: Sheet, setup: Setup) {
+  require layout.prints(sheet, setup)
+
+  spec down = layout.down_room(setup.margins)
+  spec across = layout.across_room(setup.margins)
+  claim every cells in layout.whole_cells(sheet) { sheet.keepable(down, across).has(cells) } by {
+    uncut_lines_fit(sheet.rows, bodies(layout.row_strips), down, cells.rows)
+    uncut_lines_fit(sheet.columns, bodies(layout.column_strips), across, cells.columns)
   }
 }
 

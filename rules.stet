@@ -301,6 +301,16 @@ pub spec fn Axis.does_least_harm(
   }
 }
 
+// No other way to cut the body has fewer spans, if it misses the `kept` cells.
+pub spec fn Axis.has_fewest_spans(self, spans: [Span], room: Int, kept: [Span]) -> Bool {
+  opaque
+  every other: List<Span> {
+    if @can_be_cut(other, room) and misses(other, kept) {
+      misses(spans, kept) and spans.size <= other.size
+    }
+  }
+}
+
 // A piece is one of these merged cells, or a part of one that manual breaks mark off, that a page
 // has room for. It's the only thing that's worth an extra page.
 pub spec fn Axis.is_piece(self, piece: Span, merged: [Span], room: Int) -> Bool {
@@ -387,6 +397,16 @@ pub spec fn Layout.cuts_least(self, sheet: Sheet, margins: Margins, kept: [Cells
     )
 }
 
+// No cuts that miss the `kept` cells take fewer pages, down or across.
+pub spec fn Layout.takes_fewest_pages(self, sheet: Sheet, margins: Margins, kept: [Cells]) -> Bool {
+  sheet.rows.has_fewest_spans(bodies(@row_strips), @down_room(margins), rows_of(kept))
+    and sheet.columns.has_fewest_spans(
+      bodies(@column_strips),
+      @across_room(margins),
+      columns_of(kept),
+    )
+}
+
 // Any cuts at all go through the keepable merged cells at least as many times as this layout has
 // keepable cells that are split.
 pub spec fn Layout.splits_few(self, sheet: Sheet, margins: Margins) -> Bool {
@@ -404,13 +424,18 @@ pub spec fn Layout.splits_few(self, sheet: Sheet, margins: Margins) -> Bool {
   }
 }
 
-// All that's promised about merged cells.
-pub spec fn Layout.spares_merges(self, sheet: Sheet, margins: Margins) -> Bool {
+// All that's promised about which merged cells are split.
+pub spec fn Layout.splits_sparingly(self, sheet: Sheet, margins: Margins) -> Bool {
   opaque
   @splits_none_for_nothing(sheet, margins)
     and @splits_few(sheet, margins)
-    and @cuts_least(sheet, margins, @whole_cells(sheet))
     and @lists_splits(sheet, margins)
+}
+
+// As well as that, those that are split are cut as seldom as they can be.
+pub spec fn Layout.spares_merges(self, sheet: Sheet, margins: Margins) -> Bool {
+  opaque
+  @splits_sparingly(sheet, margins) and @cuts_least(sheet, margins, @whole_cells(sheet))
 }
 
 pub spec fn Layout.wastes_no_page(self, sheet: Sheet, margins: Margins) -> Bool {
@@ -421,6 +446,13 @@ pub spec fn Layout.wastes_no_page(self, sheet: Sheet, margins: Margins) -> Bool 
       @across_room(margins),
       columns_of(sheet.merges),
     )
+}
+
+// All that's promised of any layout, by `paginate` and `fit` alike.
+pub spec fn Layout.is_sound(self, sheet: Sheet, setup: Setup) -> Bool {
+  @prints(sheet, setup)
+    and @splits_sparingly(sheet, setup.margins)
+    and @wastes_no_page(sheet, setup.margins)
 }
 
 // A page that can hold some lines can hold fewer of them.

@@ -2,10 +2,21 @@
 
 pub module
 
-part sheet, setup, layout, problem, format, arrange, rescue, rescue_proof, fit, rules
+part sheet
+part setup
+part layout
+part problem
+part format
+part arrange
+part rescue
+part rescue_proof
+part fit
+part squeeze
+part squeeze_proof
+part rules
 
 import ./engine/cuts
-import ./engine/merges { Merged }
+import ./engine/merges { Merged, Priority }
 import ./engine/ruler { Ruler }
 import ./engine/runs { Runs }
 

@@ -9,6 +9,8 @@ import ./ruler { Ruler }
 pub data Cost {
   // Merged cells that are cut through, and have been chosen to stay whole.
   kept: Int = 0,
+  // Pages, if there have to be as few as the kept cells allow.
+  scarce_pages: Int = 0,
   // Merged cells that are cut through, and could otherwise have been whole.
   cells: Int = 0,
   // Pieces that are cut through, of merged cells that have to be split somewhere else anyway.
@@ -19,6 +21,7 @@ pub data Cost {
 pub fn Cost.plus(self, other: Cost) -> Cost {
   Cost {
     kept: @kept + other.kept,
+    scarce_pages: @scarce_pages + other.scarce_pages,
     cells: @cells + other.cells,
     pieces: @pieces + other.pieces,
     pages: @pages + other.pages,
@@ -27,6 +30,7 @@ pub fn Cost.plus(self, other: Cost) -> Cost {
 
 pub fn Cost.is_below(self, other: Cost) -> Bool {
   if @kept != other.kept { return @kept < other.kept }
+  if @scarce_pages != other.scarce_pages { return @scarce_pages < other.scarce_pages }
   if @cells != other.cells { return @cells < other.cells }
   if @pieces != other.pieces { return @pieces < other.pieces }
   @pages < other.pages

@@ -3,11 +3,12 @@
 part of cuts
 
 // A Cost whose arithmetic is exact.
-pub spec data Total { kept: Int, cells: Int, pieces: Int, pages: Int }
+pub spec data Total { kept: Int, scarce_pages: Int, cells: Int, pieces: Int, pages: Int }
 
 pub spec fn Total.plus(self, other: Total) -> Total {
   Total {
     kept: @kept + other.kept,
+    scarce_pages: @scarce_pages + other.scarce_pages,
     cells: @cells + other.cells,
     pieces: @pieces + other.pieces,
     pages: @pages + other.pages,
@@ -16,22 +17,29 @@ pub spec fn Total.plus(self, other: Total) -> Total {
 
 // The first field in which they differ decides.
 pub spec fn Total.is_at_most(self, other: Total) -> Bool {
-  @kept < other.kept
-    or (@kept == other.kept
-      and (@cells < other.cells
-        or (@cells == other.cells
-          and (@pieces < other.pieces or (@pieces == other.pieces and @pages <= other.pages)))))
+  if @kept != other.kept { return @kept < other.kept }
+  if @scarce_pages != other.scarce_pages { return @scarce_pages < other.scarce_pages }
+  if @cells != other.cells { return @cells < other.cells }
+  if @pieces != other.pieces { return @pieces < other.pieces }
+  @pages <= other.pages
 }
 
 pub spec fn cost_at(costs: [Cost], line: Int) -> Total {
   cost = costs.get(line) else Cost {}
-  Total { kept: cost.kept, cells: cost.cells, pieces: cost.pieces, pages: cost.pages }
+  Total {
+    kept: cost.kept,
+    scarce_pages: cost.scarce_pages,
+    cells: cost.cells,
+    pieces: cost.pieces,
+    pages: cost.pages,
+  }
 }
 
 // What it costs to start a page at each of the spans.
 pub spec fn cost_of(spans: [Span], costs: [Cost]) -> Total {
   Total {
     kept: spans.sum(span => cost_at(costs, span.start).kept),
+    scarce_pages: spans.sum(span => cost_at(costs, span.start).scarce_pages),
     cells: spans.sum(span => cost_at(costs, span.start).cells),
     pieces: spans.sum(span => cost_at(costs, span.start).pieces),
     pages: spans.sum(span => cost_at(costs, span.start).pages),

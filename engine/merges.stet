@@ -25,16 +25,20 @@ pub data Merged {
 
 pub spec fn Merged.all(self) -> [Span] { @kept + @keepable + @pieces }
 
+// What the cuts spare first, after the kept cells: the other merged cells, or pages.
+pub type Priority = merges | pages
+
 // The cost of starting a page at each of `count` lines.
-pub fn cut_costs(count: Size, merged: Merged) -> List<Cost> {
+pub fn cut_costs(count: Size, merged: Merged, priority: Priority) -> List<Cost> {
   proved require every lines in merged.all() { 0 <= lines.start < lines.end }
-  claim result.size == count and are_costs(result, merged)
+  claim result.size == count and are_costs(result, merged, priority)
 
   kept = crossings(merged.kept, count)
   cells = crossings(merged.keepable, count)
   pieces = crossings(merged.pieces, count)
   List.filled_by(count, line => Cost {
     kept: kept[line],
+    scarce_pages: Int(priority == :pages),
     cells: cells[line],
     pieces: pieces[line],
     pages: 1,
@@ -94,9 +98,10 @@ fn crossings(spans: [Span], count: Size) -> List<Int> {
   counts
 }
 
-pub spec fn are_costs(costs: [Cost], merged: Merged) -> Bool {
+pub spec fn are_costs(costs: [Cost], merged: Merged, priority: Priority) -> Bool {
   every line, cost in costs {
     cost.kept == crossed(merged.kept, line)
+      and cost.scarce_pages == Int(priority == :pages)
       and cost.cells == crossed(merged.keepable, line)
       and cost.pieces == crossed(merged.pieces, line)
       and cost.pages == 1
@@ -105,12 +110,21 @@ pub spec fn are_costs(costs: [Cost], merged: Merged) -> Bool {
 
 // The cost of a way to cut is its harm and its pages, plus what the first page costs, which is
 // always the same.
-pub proof fn cost_is_harm(axis: Axis, room: Int, merged: Merged, costs: [Cost], spans: [Span]) {
+pub proof fn cost_is_harm(
+  axis: Axis,
+  room: Int,
+  merged: Merged,
+  priority: Priority,
+  costs: [Cost],
+  spans: [Span],
+) {
   require axis.titles >= 0 and axis.can_be_cut(spans, room)
-  require costs.size == axis.sizes.size and are_costs(costs, merged)
+  require costs.size == axis.sizes.size and are_costs(costs, merged, priority)
 
   spec first = cost_at(costs, axis.titles)
   claim cost_of(spans, costs).kept == first.kept + harm(spans, merged.kept)
+  claim cost_of(spans, costs).scarce_pages
+    == first.scarce_pages + if priority == :pages { spans.size - 1 } else { 0 }
   claim cost_of(spans, costs).cells == first.cells + harm(spans, merged.keepable)
   claim cost_of(spans, costs).pieces == first.pieces + harm(spans, merged.pieces)
   claim cost_of(spans, costs).pages == first.pages + spans.size - 1
@@ -121,17 +135,18 @@ pub proof fn fewer_pages_do_harm(
   axis: Axis,
   room: Int,
   merged: Merged,
+  priority: Priority,
   costs: [Cost],
   spans: [Span],
   other: [Span],
 ) {
   require axis.titles >= 0 and axis.can_be_cut(spans, room) and axis.can_be_cut(other, room)
-  require costs.size == axis.sizes.size and are_costs(costs, merged)
+  require costs.size == axis.sizes.size and are_costs(costs, merged, priority)
   require cost_of(spans, costs).is_at_most(cost_of(other, costs)) and other.size < spans.size
   claim any lines in merged.all() { times_cut(other, lines) > times_cut(spans, lines) }
 
-  cost_is_harm(axis, room, merged, costs, spans)
-  cost_is_harm(axis, room, merged, costs, other)
+  cost_is_harm(axis, room, merged, priority, costs, spans)
+  cost_is_harm(axis, room, merged, priority, costs, other)
   more_harm_is_to_some_cell(spans, other, merged.kept)
   more_harm_is_to_some_cell(spans, other, merged.keepable)
   more_harm_is_to_some_cell(spans, other, merged.pieces)

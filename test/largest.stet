@@ -56,6 +56,15 @@ fn chain() -> Sheet {
   }
 }
 
+// Each banner is too wide for a page, and keeping its rows together would take extra pages.
+fn banners() -> Sheet {
+  Sheet {
+    rows: Axis { sizes: List.filled(row_count, Length(10)) },
+    columns: six_columns(),
+    merges: List.filled_by(row_count / 2, pair => block(pair * 2, pair * 2 + 2, 0, 6)),
+  }
+}
+
 data WrongAnswer { name: Text }
 
 // Prints how long a call takes, and fails unless it gives the expected scale, and the expected
@@ -104,4 +113,14 @@ fn main() {
 
   time_splitting("knots", knots(), row_count / 2 * 2, row_count / 4)
   time_splitting("chain", chain(), 2, row_count / 2 - 1)
+
+  bannered = banners()
+  down = (row_count + 2) / 3
+  time(
+    "fit, banners",
+    100,
+    down * 2,
+    row_count / 2,
+    () => widesheets.fit(bannered, small_page, Limit { down }),
+  )
 }

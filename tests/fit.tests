@@ -105,3 +105,34 @@ test "a merged cell that's split anyway doesn't get a table refused" {
   sheet = split_anyway(each(SplitReason.all))
   expect fit(sheet, on_paper(40, 40), Limit { down: 2 }, percents(90, 100)).scale == 100
 }
+
+// Two cells that are too large for paper that's 40 by 40. Each costs a page in its short direction.
+fn crossed_banners() -> Sheet {
+  Sheet { rows: tens(8), columns: tens(8), merges: [block(3, 5, 0, 8), block(0, 8, 3, 5)] }
+}
+
+fn pages_down_and_across(limit: Limit) -> (Int, Int) {
+  layout = fit(crossed_banners(), on_paper(40, 40), limit, [100])
+  (layout.pages_down(), layout.pages_across())
+}
+
+// Only a direction that has to give up its extra page does.
+test pages_down_and_across {
+  Limit {}            => (3, 3)
+  Limit { down: 2 }   => (2, 3)
+  Limit { across: 2 } => (3, 2)
+  Limit { pages: 6 }  => (3, 2)
+  Limit { pages: 5 }  => (2, 2)
+}
+
+test "a cell that's split anyway isn't cut again if turning the paper meets the limit" {
+  sheet = Sheet { rows: tens(8), columns: tens(6), merges: [block(3, 5, 0, 6)] }
+  layout = fit(sheet, Setup { ..on_paper(50, 40), turning: :either }, Limit { pages: 4 })
+  expect layout.orientation == :sideways and bodies(layout.row_strips) == [(0, 5), (5, 8)]
+}
+
+test "a cell that can be whole isn't split to meet a limit" {
+  sheet = Sheet { rows: tens(8), columns: tens(6), merges: [block(3, 5, 0, 1), block(0, 1, 0, 6)] }
+  layout = fit(sheet, on_paper(40, 40), Limit { down: 2 })
+  expect layout.scale == 80 and layout.splits.map(split => split.merge) == [1]
+}

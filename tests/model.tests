@@ -49,6 +49,29 @@ fn crowded_sheet(edit rng: random.Rng) -> Sheet {
   Sheet { rows, columns, merges }
 }
 
+// A table with merged cells that run its whole width or its whole length, and sometimes another.
+fn banner_sheet(edit rng: random.Rng) -> Sheet {
+  rows = Axis { sizes: List.filled(8, Length(3)), breaks: [rng.below(2) * rng.below(8)] }
+  columns = Axis { sizes: List.filled(8, Length(3)) }
+  all = Span { start: 0, end: 8 }
+  var merges = List<Cells>()
+  for _ in 0..=rng.below(2) {
+    merges.push(Cells { rows: middle_span(edit rng), columns: all })
+    merges.push(Cells { rows: all, columns: middle_span(edit rng) })
+  }
+
+  if rng.below(2) == 0 {
+    merges.push(Cells { rows: any_span(edit rng, 8), columns: any_span(edit rng, 8) })
+  }
+
+  Sheet { rows, columns, merges }
+}
+
+fn middle_span(edit rng: random.Rng) -> Span {
+  start = 1 + rng.below(4)
+  Span { start, end: start + 2 + rng.below(2) }
+}
+
 fn any_setup(edit rng: random.Rng) -> Setup {
   Setup {
     paper: Paper { width: 8 + rng.below(10), height: 8 + rng.below(10) },
@@ -147,6 +170,12 @@ fn Side.best_cuts(self, merges: [(Span, Bool)], kept: [Span]) -> List<Int>? {
   try cuttings.min_by(cuts => @rank(merges, cuts))
 }
 
+// The same, if the number of pages matters more than the harm.
+fn Side.fewest_cuts(self, merges: [(Span, Bool)], kept: [Span]) -> List<Int>? {
+  cuttings = @cuttings_around(kept)
+  try cuttings.min_by(cuts => (cuts.size, @rank(merges, cuts)))
+}
+
 fn Side.rank(self, merges: [(Span, Bool)], cuts: [Int]) -> (Int, Int, Int, List<Int>) {
   var cells = 0, pieces = 0
   for (lines, has_excuse) in merges {
@@ -159,7 +188,7 @@ fn Side.rank(self, merges: [(Span, Bool)], cuts: [Int]) -> (Int, Int, Int, List<
   (cells, pieces, cuts.size, cuts.map(cut => -cut))
 }
 
-// The same, for a table that's too long to try every way. It works back from the end, and tries
+// `best_cuts`, for a table that's too long to try every way. It works back from the end, and tries
 // each end for each page.
 fn Side.best_cuts_from_end(self, merges: [(Span, Bool)], kept: [Span]) -> List<Int>? {
   count = @axis.sizes.size
@@ -220,26 +249,50 @@ fn model(sheet: Sheet, setup: Setup, is_sideways: Bool, scale: Int) -> Answer? {
   Answer { scale, is_sideways, row_cuts, column_cuts, splits }
 }
 
+fn Answer.meets(self, limit: Limit) -> Bool {
+  @page_count() <= (limit.pages else 99)
+    and @row_cuts.size < (limit.down else 99)
+    and @column_cuts.size < (limit.across else 99)
+}
+
+// The same cells are split, with the fewest pages across, or else down, or else both.
+fn Answer.squeezed(self, sheet: Sheet, setup: Setup, limit: Limit) -> Answer? {
+  (down, across) = sides(sheet, setup, @is_sideways, @scale)
+  whole = sheet.merges.filter(cells => is_whole(cells, @row_cuts, @column_cuts))
+  rows = sheet.merges.map(cells => (cells.rows, excuse(down, across, cells) is not none))
+  columns = sheet.merges.map(cells => (cells.columns, excuse(down, across, cells) is not none))
+  row_cuts = try down.fewest_cuts(rows, whole.map(cells => cells.rows))
+  column_cuts = try across.fewest_cuts(columns, whole.map(cells => cells.columns))
+  answers = [
+    Answer { ..self, column_cuts },
+    Answer { ..self, row_cuts },
+    Answer { ..self, row_cuts, column_cuts },
+  ]
+
+  try answers.first_where(answer => answer.meets(limit))
+}
+
 fn best_answer(sheet: Sheet, setup: Setup, limit: Limit, scales: [Percent]) -> Answer? {
-  var answers = List<Answer>()
-  for scale in scales {
+  for scale in scales.sorted().reversed() {
+    var usual = List<Answer>()
     if setup.turning != :sideways and model(sheet, setup, false, scale) is some(answer) {
-      answers.push(answer)
+      usual.push(answer)
     }
 
     if setup.turning != :upright and model(sheet, setup, true, scale) is some(answer) {
-      answers.push(answer)
+      usual.push(answer)
     }
+
+    var answers = usual.filter(answer => answer.meets(limit))
+    if answers.is_empty() {
+      answers = usual.filter_map(answer => answer.squeezed(sheet, setup, limit))
+    }
+
+    best = answers.min_by(answer => (answer.page_count(), answer.splits.size, answer.is_sideways))
+    if best is some(answer) { return answer }
   }
 
-  answers.retain(
-    answer => answer.page_count() <= (limit.pages else 99)
-      and answer.row_cuts.size < (limit.down else 99)
-      and answer.column_cuts.size < (limit.across else 99)
-  )
-  try answers.min_by(
-    answer => (-answer.scale, answer.page_count(), answer.splits.size, answer.is_sideways)
-  )
+  none
 }
 
 fn cuts_of(strips: [Strip]) -> List<Int> { strips[1..].map(strip => strip.body.start) }
@@ -358,6 +411,27 @@ test "fit agrees with the model" (seed: u64) {
     }
 
     scales = List.filled_by(5, _ => Percent(30 + rng.below(120)))
+    answer = answer_of(fit(sheet, setup, limit, scales)) catch _ { none }
+    expect answer == best_answer(sheet, setup, limit, scales)
+  }
+}
+
+test "fit agrees with the model when paginate just misses the limit" (seed: u64) {
+  var rng = random.new(seed)
+  for _ in 0..tables_for_each_seed / 4 {
+    sheet = if rng.below(4) == 0 { crowded_sheet(edit rng) } else { banner_sheet(edit rng) }
+    setup = Setup { ..any_setup(edit rng), paper: Paper { width: 14, height: 14 + rng.below(4) } }
+    usual = fit(sheet, setup, Limit {})
+    down = usual.pages_down() - 1
+    across = usual.pages_across() - 1
+    limits = [
+      Limit { down },
+      Limit { across },
+      Limit { down, across },
+      Limit { pages: usual.page_count() - 1 },
+    ]
+    limit = limits[rng.below(limits.size)]
+    scales = [usual.scale, 70].list()
     answer = answer_of(fit(sheet, setup, limit, scales)) catch _ { none }
     expect answer == best_answer(sheet, setup, limit, scales)
   }

@@ -1,0 +1,121 @@
+// Shows that a squeezed layout splits the same cells, and meets the limit if any such cuts do. None
+// of this is compiled.
+
+part of widesheets
+
+// These are the merged cells that the layout keeps whole, in any order.
+spec fn are_the_whole_cells(whole: [Cells], sheet: Sheet, layout: Layout) -> Bool {
+  (every cells in whole { sheet.merges.has(cells) and layout.keeps_whole(cells) })
+    and every cells in sheet.merges {
+      if layout.keeps_whole(cells) { whole.has(cells) }
+    }
+}
+
+// With nothing split, every extra page keeps some cell whole.
+proof fn unsplit_layout_is_tight(sheet: Sheet, margins: Margins, layout: Layout, limit: Limit) {
+  require layout.lists_splits(sheet, margins) and layout.splits.is_empty()
+  require layout.wastes_no_page(sheet, margins)
+  claim if layout.could_meet(limit, sheet, margins) { layout.meets(limit) }
+
+  whole = layout.whole_cells(sheet)
+  prove every cells in sheet.merges { layout.keeps_whole(cells) }
+  prove whole == sheet.merges
+  prove every other: List<Span> {
+    if sheet.rows.can_be_cut(other, layout.down_room(margins)) and misses(other, rows_of(whole)) {
+      layout.row_strips.size <= other.size
+    }
+  } by {
+    missing_takes_no_fewer(
+      sheet.rows,
+      bodies(layout.row_strips),
+      other,
+      layout.down_room(margins),
+      rows_of(whole),
+    )
+  }
+
+  prove every other: List<Span> {
+    if sheet.columns.can_be_cut(other, layout.across_room(margins))
+        and misses(other, columns_of(whole)) {
+      layout.column_strips.size <= other.size
+    }
+  } by {
+    missing_takes_no_fewer(
+      sheet.columns,
+      bodies(layout.column_strips),
+      other,
+      layout.across_room(margins),
+      columns_of(whole),
+    )
+  }
+}
+
+proof fn missing_takes_no_fewer(
+  axis: Axis,
+  spans: [Span],
+  other: List<Span>,
+  room: Int,
+  merged: [Span],
+) {
+  require axis.wastes_no_page(spans, room, merged)
+  require axis.can_be_cut(other, room) and misses(other, merged)
+  claim spans.size <= other.size
+
+  prove every piece: Span {
+    if axis.is_piece(piece, merged, room) { times_cut(other, piece) == 0 }
+  }
+}
+
+proof fn tight_layout_meets_if_any_does(
+  sheet: Sheet,
+  margins: Margins,
+  layout: Layout,
+  tight: Layout,
+  whole: [Cells],
+  limit: Limit,
+) {
+  require tight.paper == layout.paper and tight.scale == layout.scale
+  require layout.is_cutting(sheet, margins) and are_the_whole_cells(whole, sheet, layout)
+  require tight.takes_fewest_pages(sheet, margins, whole)
+  claim every cells in whole { tight.keeps_whole(cells) }
+  claim if layout.could_meet(limit, sheet, margins) { tight.meets(limit) }
+
+  prove misses(bodies(layout.row_strips), rows_of(whole))
+  prove misses(bodies(layout.column_strips), columns_of(whole))
+  prove every cells in whole { layout.whole_cells(sheet).has(cells) }
+  prove every other: List<Span> {
+    if misses(other, rows_of(layout.whole_cells(sheet))) { misses(other, rows_of(whole)) }
+  }
+
+  prove every other: List<Span> {
+    if misses(other, columns_of(layout.whole_cells(sheet))) { misses(other, columns_of(whole)) }
+  }
+}
+
+// No cell is split for nothing, so cuts that keep the whole cells whole keep no others.
+proof fn same_cells_are_split(sheet: Sheet, margins: Margins, layout: Layout, other: Layout) {
+  require other.paper == layout.paper
+    and other.scale == layout.scale
+    and other.splits == layout.splits
+  require layout.splits_sparingly(sheet, margins) and other.is_cutting(sheet, margins)
+  require every cells in sheet.merges {
+    if layout.keeps_whole(cells) { other.keeps_whole(cells) }
+  }
+
+  claim other.splits_sparingly(sheet, margins)
+
+  prove every cells in sheet.merges { other.keeps_whole(cells) == layout.keeps_whole(cells) } by {
+    if other.keeps_whole(cells) {
+      whole_cells_can_be(sheet, margins, other, layout.whole_cells(sheet) + [cells])
+    }
+  }
+
+  prove other.whole_cells(sheet) == layout.whole_cells(sheet)
+  prove other.splits_none_for_nothing(sheet, margins)
+  prove other.lists_splits(sheet, margins)
+
+  keepable = sheet.keepable(layout.down_room(margins), layout.across_room(margins))
+  prove keepable.count(cells => not other.keeps_whole(cells))
+    == keepable.count(cells => not layout.keeps_whole(cells))
+  prove other.splits_few(sheet, margins)
+}
