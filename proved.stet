@@ -250,6 +250,7 @@ proof fn whole_cells_are_keepable(layout: Layout, sheet: Sheet, setup: Setup) {
   spec down = layout.down_room(setup.margins)
   spec across = layout.across_room(setup.margins)
   claim every cells in layout.whole_cells(sheet) { sheet.keepable(down, across).has(cells) } by {
+    // A whole cell is on one page in both directions, so it fits on one.
     uncut_lines_fit(sheet.rows, bodies(layout.row_strips), down, cells.rows)
     uncut_lines_fit(sheet.columns, bodies(layout.column_strips), across, cells.columns)
   }
@@ -315,8 +316,6 @@ proof fn stays_on_its_strip(
     <= axis.shown_before(strip, lines.start) * scale
     <= axis.shown_before(strip, lines.end) * scale
     <= (far - near) * 100
-
-  prove axis.shown_before(strip, lines.end) <= axis.page_length(strip.body.start, strip.body.end)
 }
 
 // No cell is drawn over one that's to its right, or below it.

@@ -70,6 +70,7 @@ fn Measured.keep_more(
 
   var kept = whole
   for done, cells in split {
+    // The runs, in both directions, are those of the cells that are kept so far.
     invariant rows.is_for(@rows.axis) and rows.merged == rows_of(kept)
     invariant columns.is_for(@columns.axis) and columns.merged == columns_of(kept)
     invariant every i in 0..done { is_settled(sheet, kept, split[i], down, across) }

@@ -18,7 +18,6 @@ proof fn unsplit_layout_is_tight(sheet: Sheet, margins: Margins, layout: Layout,
   claim if layout.could_meet(limit, sheet, margins) { layout.meets(limit) }
 
   whole = layout.whole_cells(sheet)
-  prove every cells in sheet.merges { layout.keeps_whole(cells) }
   prove whole == sheet.merges
   prove every other: List<Span> {
     if sheet.rows.can_be_cut(other, layout.down_room(margins)) and misses(other, rows_of(whole)) {
@@ -111,7 +110,6 @@ proof fn same_cells_are_split(sheet: Sheet, margins: Margins, layout: Layout, ot
   }
 
   prove other.whole_cells(sheet) == layout.whole_cells(sheet)
-  prove other.splits_none_for_nothing(sheet, margins)
   prove other.lists_splits(sheet, margins)
 
   keepable = sheet.keepable(layout.down_room(margins), layout.across_room(margins))

@@ -144,10 +144,6 @@ fn make_plan(ruler: Ruler, room: Int, costs: [Cost]) -> Plan {
     }
 
     prove every i in 0..candidates.size {
-      cost_at(totals, candidates[i]).is_at_most(cost_at(totals, candidates[candidates.size - 1]))
-    }
-
-    prove every i in 0..candidates.size {
       cost_at(totals, candidates[i]).is_at_most(cost_at(totals, nearest))
     }
 

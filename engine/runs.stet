@@ -63,7 +63,6 @@ pub fn Runs.tie(edit self, lines: Span) {
   claim @titles == old @titles and @earlier.size == old @earlier.size
   claim @merged == old @merged + [lines]
 
-  proof inside_one_more(@merged, lines)
   start = max(lines.start, @titles)
   if start < lines.end {
     first = @first_in_run(start)
