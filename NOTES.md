@@ -1,10 +1,11 @@
 # Notes
 
 ## Open questions about the spec
-- **Merged cells that interlock.** Cuts run straight across the table, so merged cells that are staggered like bricks can leave no clean cut within a page's length, though each would fit alone. I read "can't fit whole" as covering that case: such a run can't fit whole, so some of its cells are split, and the layout lists them. Each of those can't be whole together with the ones that are. That isn't always the smallest number of split cells, which would take a search of both directions at once. Does it need to be?
+- **Merged cells that interlock.** Cuts run straight across the table, so merged cells that are staggered like bricks can leave no clean cut within a page's length, though each would fit alone. I read "can't fit whole" as covering that case: such a run can't fit whole, so some of its cells are split, and the layout lists them. Each of those can't be whole together with the ones that are. That isn't always the smallest number of split cells, which would take a search of both directions at once. Does it need to be? Nor does `fit` split more of them, or other ones, to reach a larger scale.
 - **A row or column that's larger than a page.** It can't be on exactly one page without being clipped, so that scale is refused, and the refusal names it. A search passes on to a smaller scale.
 - **Which rows are titles.** I take them to be the first few rows and columns. Titles from the middle of a table aren't offered.
-- **What makes one way of turning the paper better.** I take the larger fitted scale, then fewer pages, then fewer split merged cells, then upright. So "can't fit whole" is judged on the paper and at the scale that were chosen.
+- **What makes one way of turning the paper better.** I take the larger fitted scale, then fewer pages, then fewer split merged cells, then upright. So "can't fit whole" is judged on the paper and at the scale that were chosen. With `turning: :either`, a heading that would be whole on sideways paper is split if upright paper takes one page fewer. Should fewer splits come before fewer pages?
+- **Merged cells that can't be seen.** A hidden line counts like any other. So a merged cell in a hidden column can cost a page, or be kept whole while a visible one that it interlocks with is split. And a cut through just the hidden end of a merged cell counts as splitting it. Should hidden lines be left out of merged cells? For now, a caller has to trim them off.
 - **Whether a cell that's split anyway is worth a page.** A banner that's too wide still has its rows kept together, and so does each piece of a cell that a manual break splits. I take that to be worth an extra page, but never a smaller scale, since the spec asks for the largest. So to meet a limit, `fit` may cut through such a cell again.
 
 ## Rules that must always hold
@@ -16,7 +17,7 @@
 6. Pages come in the order that I chose, and each one names the pages that really adjoin it.
 
 ## Other rules that a user would notice
-- Keeping a merged cell whole is worth any number of extra pages, even if a search then needs a smaller scale.
+- With the paper turned one way, keeping a merged cell whole is worth any number of extra pages, even if a search then needs a smaller scale.
 - If merged cells interlock, each direction is first cut through them as few times as it can be. Then each split cell that can be whole as well is made whole, from the top left. Their order in `merges` makes no difference.
 - A merged cell that's too long for a page is cut wherever suits the others, and isn't moved to the top of a page.
 - A merged cell may reach out of the titles into the body. It counts as whole if its body part is on one page.

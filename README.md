@@ -52,7 +52,7 @@ demo/main.stet fits a staff rota on six pages, and draws them as SVG:
 
     stet build demo/main.stet -o tmp/demo && tmp/demo > tmp/rota.svg
 
-On a table of a million rows, 16,384 columns and a million merged cells, `paginate` took 0.2 s and `fit` 0.6 s (test/largest.stet).
+On a table of a million rows, 16,384 columns and a million merged cells, `paginate` took 0.2 s and `fit` 0.6 s (test/largest.stet). `fit` is slower if merged cells are what makes it miss the limit, since it then cuts the table at each such scale. With a million of them, that took up to 11 s.
 
 ## What's proved
 These hold for every call of `paginate` or `fit` that returns a layout. rules.stet defines the terms, and proved.stet draws the conclusions.
@@ -71,7 +71,8 @@ It's also proved that both calls end, that `paginate` refuses a table only if it
 
 ### Where the proofs stop
 - What's said of merged cells and wasted pages is for the layout's own paper and scale. Turning the paper, or a smaller scale, might split fewer cells.
-- If merged cells interlock, the layout doesn't always split the fewest. Splitting one that it keeps might save two others, or a page. What's proved is that any cuts go through the cells that could be whole at least as many times as the layout splits such cells, and that no cuts which keep its whole cells whole go through them less often than `paginate`'s do.
+- Hidden rows and columns count like any others, so a merged cell that can't be seen may cost a page, or get a visible one split. Leave such cells out of `merges`.
+- If merged cells interlock, the layout doesn't always split the fewest. Splitting one that it keeps might save two others, or a page, or let `fit` use a larger scale. What's proved is that any cuts go through the cells that could be whole at least as many times as the layout splits such cells, and that no cuts which keep its whole cells whole go through them less often than `paginate`'s do.
 - A call that panics or runs out of memory isn't covered. Indexes and arithmetic that aren't proved safe are checked at run time.
 
 ## What's only tested
