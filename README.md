@@ -46,13 +46,13 @@ Rows and columns are counted from 0, and pages from 1. A span includes its start
 
 Both calls fail with a `Problem` that says what's wrong, such as a column that's wider than the page. Nothing is clipped. With `turning: :either`, the larger fitted scale wins, then fewer pages, then fewer splits, and then upright paper. Draw on `layout.paper`, which is already turned.
 
-A merged cell that has to be split is still cut as little as it can be, even if that takes an extra page. `fit` gives such pages up sooner than shrink the table, so draw from the layout that it returns: `paginate` may take more pages at the same scale.
+A banner that's too wide for a page still has its rows kept together, even if that takes an extra page, and so do other merged cells that have to be split, where they can. `fit` gives such pages up sooner than shrink the table, so draw from the layout that it returns: `paginate` may take more pages at the same scale.
 
 demo/main.stet fits a staff rota on six pages, and draws them as SVG:
 
     stet build demo/main.stet -o tmp/demo && tmp/demo > tmp/rota.svg
 
-On a table of a million rows, 16,384 columns and a million merged cells, `paginate` took 0.2 s and `fit` 0.6 s (test/largest.stet). `fit` is slower if merged cells are what makes it miss the limit, since it then cuts the table at each such scale. With a million of them, that took up to 11 s.
+On a table of a million rows, 16,384 columns and a million merged cells, `paginate` took 0.2 s and `fit` 0.6 s (test/largest.stet). `fit` is slower if merged cells are what makes it miss the limit, since it then cuts the table at each such scale. With a million of them, one such search took 11 s.
 
 ## What's proved
 These hold for every call of `paginate` or `fit` that returns a layout. rules.stet defines the terms, and proved.stet draws the conclusions.
@@ -67,7 +67,7 @@ These hold for every call of `paginate` or `fit` that returns a layout. rules.st
 - `fit` gives the same layout as `paginate` does on that paper and at that scale, unless that one misses the limit.
 - Pages are numbered in the chosen order, and each names the pages that adjoin it.
 
-It's also proved that both calls end, that `paginate` refuses a table only if it's invalid or if the titles and one row or column don't fit between the margins, that it turns the paper to a permitted way with the fewest pages, that `fit` refuses only if no such cuts meet the limit at a permitted scale that `paginate` accepts, and that `percents` gives just its range, with both ends.
+It's also proved that both calls end, that `paginate` refuses a table only if it's invalid or if the titles and one row or column don't fit between the margins, that it turns the paper to a permitted way with the fewest pages, that `fit` succeeds whenever some cuts meet the limit at a permitted scale and keep whole the cells that `paginate` does, and that `percents` gives just its range, with both ends.
 
 ### Where the proofs stop
 - What's said of merged cells and wasted pages is for the layout's own paper and scale. Turning the paper, or a smaller scale, might split fewer cells.
