@@ -18,8 +18,11 @@ fn block(top: Int, bottom: Int, left: Int, right: Int) -> Cells {
   Cells { rows: Span { start: top, end: bottom }, columns: Span { start: left, end: right } }
 }
 
-// A page has room for three rows and three columns of the next two tables.
+// A page has room for three rows and three columns of size 10.
 const small_page = Setup { paper: Paper { width: 30, height: 30 } }
+
+// A page has room for three such columns, and for all of the rows if they're of size 1.
+const long_page = Setup { paper: Paper { width: 30, height: row_count } }
 
 // The first six columns, where the merged cells are. The rest are hidden.
 fn six_columns() -> Axis {
@@ -45,12 +48,12 @@ fn knots() -> Sheet {
   }
 }
 
-// Half of the merged cells tie all of the rows, which are hidden, into one run, from the bottom up.
-// The other half are split, so it would take hours if each had to walk along that run.
+// Half of the merged cells tie all of the rows, which fit on a page, into one run, from the bottom
+// up. The other half are split, so it would take hours if each had to walk along that run.
 fn chain() -> Sheet {
   merges = List.filled_by(row_count - 2, row => block(row, row + 3, row % 2 * 2, row % 2 * 2 + 3))
   Sheet {
-    rows: Axis { sizes: List.filled(row_count, Length(0)) },
+    rows: Axis { sizes: List.filled(row_count, Length(1)) },
     columns: six_columns(),
     merges: merges.reversed(),
   }
@@ -91,8 +94,8 @@ fn time(
   }
 }
 
-fn time_splitting(name: Str, sheet: Sheet, pages: Int, splits: Int) {
-  time("paginate, {name}", 100, pages, splits, () => widesheets.paginate(sheet, small_page))
+fn time_splitting(name: Str, sheet: Sheet, setup: Setup, pages: Int, splits: Int) {
+  time("paginate, {name}", 100, pages, splits, () => widesheets.paginate(sheet, setup))
 }
 
 fn main() {
@@ -111,8 +114,8 @@ fn main() {
   time("fit", 11, 4003 * 154, 0, () => widesheets.fit(plain, setup, limit))
   time("fit, merged", 11, 2712 * 228, 2 * 2711, () => widesheets.fit(merged, setup, limit))
 
-  time_splitting("knots", knots(), row_count / 2 * 2, row_count / 4)
-  time_splitting("chain", chain(), 2, row_count / 2 - 1)
+  time_splitting("knots", knots(), small_page, row_count / 2 * 2, row_count / 4)
+  time_splitting("chain", chain(), long_page, 2, row_count / 2 - 1)
 
   bannered = banners()
   down = (row_count + 2) / 3
