@@ -36,7 +36,10 @@ fn Measured.arrange(self, format: Format) -> Layout {
     result.has_format(@sheet(), format) and result.spares_merges(@sheet(), format.margins)
   }
 
-  claim if succeeds { result.wastes_no_page(@sheet(), format.margins) }
+  claim if succeeds {
+    result.wastes_no_page(@sheet(), format.margins)
+      and result.lists_splits(@sheet(), format.margins)
+  }
 
   check_room(@rows, format.down(), :rows)
   check_room(@columns, format.across(), :columns)

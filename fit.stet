@@ -28,7 +28,14 @@ pub fn fit(
   permitted: List<Percent> = percents(10, 100),
 ) -> Layout fails Problem {
   claim terminates
-  claim if succeeds { result.is_sound(sheet, setup) and result.meets(limit) }
+  claim if succeeds {
+    result.prints(sheet, setup) and result.reports_splits(sheet, setup.margins)
+  }
+
+  claim if succeeds {
+    result.is_sound(sheet.visible(), setup) and result.meets(limit)
+  }
+
   claim if succeeds {
     permitted.has(result.scale) and setup.turning.allows(result.orientation)
   }
@@ -40,7 +47,7 @@ pub fn fit(
     every orientation: Orientation {
       if setup.turning.allows(orientation)
           and paginate(sheet, setup.only(orientation), scale) returns layout
-          and layout.could_meet(limit, sheet, setup.margins) {
+          and layout.could_meet(limit, sheet.visible(), setup.margins) {
         succeeds and result.scale >= scale
       }
     }
@@ -60,7 +67,7 @@ pub fn fit(
     every orientation: Orientation {
       if setup.turning.allows(orientation)
           and paginate(sheet, setup.only(orientation), scale) returns layout
-          and layout.could_meet(limit, sheet, setup.margins) {
+          and layout.could_meet(limit, sheet.visible(), setup.margins) {
         not measured.misses(limit, setup, scale)
       }
     }
@@ -98,6 +105,7 @@ spec fn Measured.misses(self, limit: Limit, setup: Setup, scale: Percent) -> Boo
 fn Measured.arrange_within(self, limit: Limit, setup: Setup, scale: Percent) -> Layout? {
   claim if result is none { @misses(limit, setup, scale) }
   claim if result is some(layout) { layout.is_sound(@sheet(), setup) and layout.meets(limit) }
+  claim if result is some(layout) { layout.lists_splits(@sheet(), setup.margins) }
   claim if result is some(layout) {
     layout.scale == scale and setup.turning.allows(layout.orientation)
   }
@@ -141,7 +149,9 @@ fn Measured.arrange_unless_hopeless(
   scale: Percent,
 ) -> Layout? {
   claim if result is some(layout) {
-    layout.is_sound(@sheet(), setup) and @sheet().fits(layout.paper, setup.margins, scale)
+    layout.is_sound(@sheet(), setup)
+      and layout.lists_splits(@sheet(), setup.margins)
+      and @sheet().fits(layout.paper, setup.margins, scale)
   }
 
   claim if result is some(layout) {

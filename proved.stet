@@ -1,5 +1,6 @@
 // What follows for a user from the claims of `paginate` and `fit`. This file is only here for its
-// proofs.
+// proofs. Where a law takes a layout and speaks of merged cells, give it `sheet.visible()`, as
+// those claims do.
 
 import ./widesheets { Axis, Cells, Layout, Limit, Margins, Orientation, Paper, PaperLength }
 import ./widesheets { Percent, Setup, Sheet }
@@ -179,9 +180,9 @@ pub proof fn paginate_allows_no_larger_scale(
   }
 
   if paginate(sheet, setup.only(orientation), scale) returns layout and layout.meets(limit) {
-    prove misses(bodies(layout.row_strips), rows_of(layout.whole_cells(sheet)))
-    prove misses(bodies(layout.column_strips), columns_of(layout.whole_cells(sheet)))
-    prove layout.could_meet(limit, sheet, setup.margins)
+    prove misses(bodies(layout.row_strips), rows_of(layout.whole_cells(sheet.visible())))
+    prove misses(bodies(layout.column_strips), columns_of(layout.whole_cells(sheet.visible())))
+    prove layout.could_meet(limit, sheet.visible(), setup.margins)
   }
 }
 
@@ -219,7 +220,7 @@ pub proof fn no_lawful_cuts_allow_a_larger_scale(
   require are_lawful_cuts(
     rows,
     columns,
-    sheet,
+    sheet.visible(),
     setup.paper.turned(orientation),
     setup.margins,
     scale,
@@ -236,11 +237,11 @@ pub proof fn no_lawful_cuts_allow_a_larger_scale(
   }
 
   if paginate(sheet, setup.only(orientation), scale) returns layout {
-    whole_cells_are_keepable(layout, sheet, setup)
-    whole = layout.whole_cells(sheet)
+    whole_cells_are_keepable(layout, sheet.visible(), setup)
+    whole = layout.whole_cells(sheet.visible())
     prove every cells in whole { is_whole(cells, rows, columns) }
     prove misses(rows, rows_of(whole)) and misses(columns, columns_of(whole))
-    prove layout.could_meet(limit, sheet, setup.margins)
+    prove layout.could_meet(limit, sheet.visible(), setup.margins)
   }
 }
 
@@ -254,6 +255,44 @@ proof fn whole_cells_are_keepable(layout: Layout, sheet: Sheet, setup: Setup) {
     uncut_lines_fit(sheet.rows, bodies(layout.row_strips), down, cells.rows)
     uncut_lines_fit(sheet.columns, bodies(layout.column_strips), across, cells.columns)
   }
+}
+
+// Two sheets that differ only in what's hidden of their merged cells get the same pages.
+pub proof fn hidden_parts_change_no_page(sheet: Sheet, other: Sheet, setup: Setup, scale: Percent) {
+  require sheet.is_valid() and other.is_valid() and sheet.visible() == other.visible()
+
+  claim if paginate(sheet, setup, scale) returns first
+      and paginate(other, setup, scale) returns second {
+    have_same_pages(first, second)
+  }
+
+  claim if paginate(sheet, setup, scale) returns _ { not (paginate(other, setup, scale) fails _) }
+}
+
+pub proof fn hidden_parts_change_no_fitted_page(
+  sheet: Sheet,
+  other: Sheet,
+  setup: Setup,
+  limit: Limit,
+  permitted: List<Percent>,
+) {
+  require sheet.is_valid() and other.is_valid() and sheet.visible() == other.visible()
+
+  claim if fit(sheet, setup, limit, permitted) returns first
+      and fit(other, setup, limit, permitted) returns second {
+    have_same_pages(first, second)
+  }
+
+  claim if fit(sheet, setup, limit, permitted) returns _ {
+    not (fit(other, setup, limit, permitted) fails _)
+  }
+}
+
+pub spec fn have_same_pages(first: Layout, second: Layout) -> Bool {
+  first.scale == second.scale
+    and first.orientation == second.orientation
+    and first.row_strips == second.row_strips
+    and first.column_strips == second.column_strips
 }
 
 // Given the choice, `paginate` turns the paper to a way that takes the fewest pages.

@@ -84,7 +84,7 @@ proof fn settled_cells_are_spared(
   spec across = layout.across_room(margins)
 
   require draft.paper == layout.paper and draft.scale == layout.scale
-  require draft.cuts_least(sheet, margins, []) and layout.lists_splits(sheet, margins)
+  require draft.cuts_least(sheet, margins, [])
   require layout.cuts_least(sheet, margins, []) or layout.cuts_least(sheet, margins, kept)
   require settles(sheet, margins, draft, kept) and every cells in kept { layout.keeps_whole(cells) }
 

@@ -101,6 +101,34 @@ pub spec fn Sheet.is_valid(self) -> Bool {
   }
 }
 
+pub spec fn Axis.hides(self, line: Int) -> Bool { 0 <= line < @sizes.size and @sizes[line] == 0 }
+
+// These lines without the hidden ones at either end, or none if that leaves no line.
+pub spec fn Axis.visible_part(self, lines: Span) -> Span? {
+  decreases max(lines.end - lines.start, 0)
+
+  if lines.start >= lines.end { return none }
+  if @hides(lines.start) {
+    return @visible_part(Span { ..lines, start: lines.start + 1 })
+  }
+
+  if @hides(lines.end - 1) { return @visible_part(Span { ..lines, end: lines.end - 1 }) }
+  lines
+}
+
+pub spec fn Sheet.visible_part(self, cells: Cells) -> Cells? {
+  Cells {
+    rows: try @rows.visible_part(cells.rows),
+    columns: try @columns.visible_part(cells.columns),
+  }
+}
+
+// The same table, with the hidden edges trimmed off its merged cells, and without those that can't
+// be seen. What's promised of merged cells is promised of these.
+pub spec fn Sheet.visible(self) -> Sheet {
+  Sheet { ..self, merges: @merges.filter_map(cells => @visible_part(cells)) }
+}
+
 // Between the margins there's room for the titles, and for any one body cell with them.
 pub spec fn Sheet.fits(self, paper: Paper, margins: Margins, scale: Percent) -> Bool {
   height = paper.height - margins.top - margins.bottom
@@ -361,6 +389,23 @@ pub spec fn Layout.lists_splits(self, sheet: Sheet, margins: Margins) -> Bool {
   )
 }
 
+// `splits` has just the merged cells whose visible parts are cut through, in order, each with its
+// position as it was given and with its visible part's reason.
+pub spec fn Layout.reports_splits(self, sheet: Sheet, margins: Margins) -> Bool {
+  opaque
+  (every split in @splits {
+    0 <= split.merge < sheet.merges.size
+      and sheet.visible_part(sheet.merges[split.merge]) is some(cells)
+      and split.reason == sheet.excuse(cells, @down_room(margins), @across_room(margins))
+  })
+    and (every i in 1..@splits.size { @splits[i - 1].merge < @splits[i].merge })
+    and every merge, given in sheet.merges {
+      if sheet.visible_part(given) is some(cells) {
+        @keeps_whole(cells) == every split in @splits { split.merge != merge }
+      }
+    }
+}
+
 pub spec fn Layout.keeps_whole(self, cells: Cells) -> Bool {
   is_whole(cells, bodies(@row_strips), bodies(@column_strips))
 }
@@ -427,9 +472,7 @@ pub spec fn Layout.splits_few(self, sheet: Sheet, margins: Margins) -> Bool {
 // All that's promised about which merged cells are split.
 pub spec fn Layout.splits_sparingly(self, sheet: Sheet, margins: Margins) -> Bool {
   opaque
-  @splits_none_for_nothing(sheet, margins)
-    and @splits_few(sheet, margins)
-    and @lists_splits(sheet, margins)
+  @splits_none_for_nothing(sheet, margins) and @splits_few(sheet, margins)
 }
 
 // As well as that, those that are split are cut as seldom as they can be.

@@ -8,10 +8,11 @@ fn Measured.squeeze(self, layout: Layout, setup: Setup, limit: Limit) -> Layout?
   spec sheet = @sheet()
   spec margins = setup.margins
   proved require layout.is_sound(sheet, setup) and sheet.fits(layout.paper, margins, layout.scale)
-  proved require not layout.meets(limit)
+  proved require layout.lists_splits(sheet, margins) and not layout.meets(limit)
   claim if layout.could_meet(limit, sheet, margins) { result is not none }
   claim if result is some(squeezed) {
     squeezed.is_sound(sheet, setup)
+      and squeezed.lists_splits(sheet, margins)
       and squeezed.meets(limit)
       and squeezed.scale == layout.scale
       and squeezed.orientation == layout.orientation

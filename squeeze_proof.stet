@@ -96,12 +96,13 @@ proof fn same_cells_are_split(sheet: Sheet, margins: Margins, layout: Layout, ot
   require other.paper == layout.paper
     and other.scale == layout.scale
     and other.splits == layout.splits
-  require layout.splits_sparingly(sheet, margins) and other.is_cutting(sheet, margins)
+  require layout.splits_sparingly(sheet, margins) and layout.lists_splits(sheet, margins)
+  require other.is_cutting(sheet, margins)
   require every cells in sheet.merges {
     if layout.keeps_whole(cells) { other.keeps_whole(cells) }
   }
 
-  claim other.splits_sparingly(sheet, margins)
+  claim other.splits_sparingly(sheet, margins) and other.lists_splits(sheet, margins)
 
   prove every cells in sheet.merges { other.keeps_whole(cells) == layout.keeps_whole(cells) } by {
     if other.keeps_whole(cells) {
@@ -110,7 +111,6 @@ proof fn same_cells_are_split(sheet: Sheet, margins: Margins, layout: Layout, ot
   }
 
   prove other.whole_cells(sheet) == layout.whole_cells(sheet)
-  prove other.lists_splits(sheet, margins)
 
   keepable = sheet.keepable(layout.down_room(margins), layout.across_room(margins))
   prove keepable.count(cells => not other.keeps_whole(cells))

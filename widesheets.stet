@@ -25,10 +25,11 @@ import ./engine/runs { Runs }
 pub fn paginate(sheet: Sheet, setup: Setup, scale: Percent = 100) -> Layout fails Problem {
   claim terminates
   claim if succeeds {
-    result.prints(sheet, setup) and result.spares_merges(sheet, setup.margins)
+    result.prints(sheet, setup) and result.reports_splits(sheet, setup.margins)
   }
 
-  claim if succeeds { result.wastes_no_page(sheet, setup.margins) }
+  claim if succeeds { result.spares_merges(sheet.visible(), setup.margins) }
+  claim if succeeds { result.wastes_no_page(sheet.visible(), setup.margins) }
 
   claim if succeeds {
     result.scale == scale and setup.turning.allows(result.orientation)

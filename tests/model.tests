@@ -72,6 +72,18 @@ fn middle_span(edit rng: random.Rng) -> Span {
   Span { start, end: start + 2 + rng.below(2) }
 }
 
+// A table with about a third of its lines hidden, as a filter would leave it.
+fn filtered_sheet(edit rng: random.Rng) -> Sheet {
+  var sheet = if rng.below(2) == 0 { any_sheet(edit rng) } else { crowded_sheet(edit rng) }
+  for edit size in sheet.rows.sizes { size = any_filtered_size(edit rng) }
+  for edit size in sheet.columns.sizes { size = any_filtered_size(edit rng) }
+  sheet
+}
+
+fn any_filtered_size(edit rng: random.Rng) -> Length {
+  if rng.below(3) == 0 { 0 } else { Length(3 + rng.below(3)) }
+}
+
 fn any_setup(edit rng: random.Rng) -> Setup {
   Setup {
     paper: Paper { width: 8 + rng.below(10), height: 8 + rng.below(10) },
@@ -84,6 +96,28 @@ fn any_setup(edit rng: random.Rng) -> Setup {
     turning: Turning.all[rng.below(3)],
     order: Order.all[rng.below(2)],
   }
+}
+
+// The lines from the first of these that's visible to the last.
+fn trimmed_lines(axis: Axis, lines: Span) -> Span? {
+  var visible = List<Int>()
+  for line in lines.start..lines.end {
+    if axis.sizes[line] > 0 { visible.push(line) }
+  }
+
+  Span { start: try visible.first(), end: (try visible.last()) + 1 }
+}
+
+fn trimmed(sheet: Sheet, cells: Cells) -> Cells? {
+  Cells {
+    rows: try trimmed_lines(sheet.rows, cells.rows),
+    columns: try trimmed_lines(sheet.columns, cells.columns),
+  }
+}
+
+// The merged cells as they count.
+fn seen_cells(sheet: Sheet) -> List<Cells> {
+  sheet.merges.filter_map(cells => trimmed(sheet, cells))
 }
 
 // One direction of a table, and the paper that it has between the margins.
@@ -222,15 +256,16 @@ fn Answer.page_count(self) -> Int { (@row_cuts.size + 1) * (@column_cuts.size + 
 
 fn model(sheet: Sheet, setup: Setup, is_sideways: Bool, scale: Int) -> Answer? {
   (down, across) = sides(sheet, setup, is_sideways, scale)
-  rows = sheet.merges.map(cells => (cells.rows, excuse(down, across, cells) is not none))
-  columns = sheet.merges.map(cells => (cells.columns, excuse(down, across, cells) is not none))
+  merges = seen_cells(sheet)
+  rows = merges.map(cells => (cells.rows, excuse(down, across, cells) is not none))
+  columns = merges.map(cells => (cells.columns, excuse(down, across, cells) is not none))
 
   // Each direction is cut by itself. Then every cell that can be whole as well is, in reading
   // order.
   draft_rows = try down.best_cuts(rows, [])
   draft_columns = try across.best_cuts(columns, [])
-  var kept = sheet.merges.filter(cells => is_whole(cells, draft_rows, draft_columns))
-  for cells in sheet.merges.sorted_by(
+  var kept = merges.filter(cells => is_whole(cells, draft_rows, draft_columns))
+  for cells in merges.sorted_by(
     each => (each.rows.start, each.columns.start, each.rows.end, each.columns.end)
   ) {
     if not kept.has(cells) and can_be_whole(down, across, kept + [cells]) { kept.push(cells) }
@@ -240,7 +275,8 @@ fn model(sheet: Sheet, setup: Setup, is_sideways: Bool, scale: Int) -> Answer? {
   column_cuts = try across.best_cuts(columns, kept.map(cells => cells.columns))
 
   var splits = List<Split>()
-  for merge, cells in sheet.merges {
+  for merge, given in sheet.merges {
+    cells = trimmed(sheet, given) else continue
     if not is_whole(cells, row_cuts, column_cuts) {
       splits.push(Split { merge, reason: excuse(down, across, cells) else :interlocked })
     }
@@ -258,9 +294,10 @@ fn Answer.meets(self, limit: Limit) -> Bool {
 // The same cells are split, with the fewest pages across, or else down, or else both.
 fn Answer.squeezed(self, sheet: Sheet, setup: Setup, limit: Limit) -> Answer? {
   (down, across) = sides(sheet, setup, @is_sideways, @scale)
-  whole = sheet.merges.filter(cells => is_whole(cells, @row_cuts, @column_cuts))
-  rows = sheet.merges.map(cells => (cells.rows, excuse(down, across, cells) is not none))
-  columns = sheet.merges.map(cells => (cells.columns, excuse(down, across, cells) is not none))
+  merges = seen_cells(sheet)
+  whole = merges.filter(cells => is_whole(cells, @row_cuts, @column_cuts))
+  rows = merges.map(cells => (cells.rows, excuse(down, across, cells) is not none))
+  columns = merges.map(cells => (cells.columns, excuse(down, across, cells) is not none))
   row_cuts = try down.fewest_cuts(rows, whole.map(cells => cells.rows))
   column_cuts = try across.fewest_cuts(columns, whole.map(cells => cells.columns))
   answers = [
@@ -387,11 +424,12 @@ test "a long table has the best cuts that keep its whole cells whole" (seed: u64
   (down, across) = sides(sheet, setup, layout.orientation == :sideways, layout.scale)
   row_cuts = cuts_of(layout.row_strips)
   column_cuts = cuts_of(layout.column_strips)
-  whole = sheet.merges.filter(cells => is_whole(cells, row_cuts, column_cuts))
+  merges = seen_cells(sheet)
+  whole = merges.filter(cells => is_whole(cells, row_cuts, column_cuts))
 
-  rows = sheet.merges.map(cells => (cells.rows, excuse(down, across, cells) is not none))
+  rows = merges.map(cells => (cells.rows, excuse(down, across, cells) is not none))
   expect down.best_cuts_from_end(rows, whole.map(cells => cells.rows)) == row_cuts
-  columns = sheet.merges.map(cells => (cells.columns, excuse(down, across, cells) is not none))
+  columns = merges.map(cells => (cells.columns, excuse(down, across, cells) is not none))
   expect across.best_cuts_from_end(columns, whole.map(cells => cells.columns)) == column_cuts
 }
 
@@ -434,6 +472,39 @@ test "fit agrees with the model when paginate just misses the limit" (seed: u64)
     scales = [usual.scale, 70].list()
     answer = answer_of(fit(sheet, setup, limit, scales)) catch _ { none }
     expect answer == best_answer(sheet, setup, limit, scales)
+  }
+}
+
+test "fit agrees with the model when many lines are hidden" (seed: u64) {
+  var rng = random.new(seed)
+  for _ in 0..tables_for_each_seed / 4 {
+    sheet = filtered_sheet(edit rng)
+    setup = any_setup(edit rng)
+    limit = Limit { pages: any_count(edit rng, 8) }
+    answer = answer_of(fit(sheet, setup, limit, [70, 100])) catch _ { none }
+    expect answer == best_answer(sheet, setup, limit, [70, 100])
+  }
+}
+
+test "trimming what's hidden off any of the merged cells changes no page" (seed: u64) {
+  var rng = random.new(seed)
+  for _ in 0..tables_for_each_seed {
+    sheet = filtered_sheet(edit rng)
+    var merges = List<Cells>()
+    for given in sheet.merges {
+      if rng.below(4) == 0 {
+        merges.push(given)
+      } else if trimmed(sheet, given) is some(cells) {
+        merges.push(cells)
+      }
+    }
+
+    setup = any_setup(edit rng)
+    limit = Limit { pages: 9 + rng.below(4), down: 3 }
+    first = fit(sheet, setup, limit)
+    second = fit(Sheet { ..sheet, merges }, setup, limit)
+    expect first.scale == second.scale and first.orientation == second.orientation
+    expect first.pages() == second.pages() and first.splits.size == second.splits.size
   }
 }
 
