@@ -46,6 +46,8 @@ Rows and columns are counted from 0, and pages from 1. A span includes its start
 
 Both calls fail with a `Problem` that says what's wrong, such as a column that's wider than the page. Nothing is clipped. With `turning: :either`, the larger fitted scale wins, then fewer pages, then fewer splits, and then upright paper. Draw on `layout.paper`, which is already turned.
 
+A hidden row or column has size 0. A merged cell counts as if the hidden lines at its edges were left out of it, so a cut or a manual break through just its hidden end doesn't split it. Hidden lines between its visible ones remain part of it. One with no visible row, or no visible column, moves no cut and is never in `splits`. Both `splits` and `bad_merge` give a cell's position in `merges` as you passed it.
+
 A banner that's too wide for a page still has its rows kept together, even if that takes an extra page, and so do other merged cells that have to be split, where they can. `fit` gives such pages up sooner than shrink the table, so draw from the layout that it returns: `paginate` may take more pages at the same scale.
 
 demo/main.stet fits a staff rota on six pages, and draws them as SVG:
@@ -55,13 +57,14 @@ demo/main.stet fits a staff rota on six pages, and draws them as SVG:
 On a table of a million rows, 16,384 columns and a million merged cells, `paginate` took 0.2 s and `fit` 0.6 s (test/largest.stet). `fit` is slower if merged cells are what makes it miss the limit, since it then cuts the table at each such scale. With a million of them, one such search took 11 s.
 
 ## What's proved
-These hold for every call of `paginate` or `fit` that returns a layout. rules.stet defines the terms, and proved.stet draws the conclusions.
+These hold for every call of `paginate` or `fit` that returns a layout. rules.stet defines the terms, and proved.stet draws the conclusions. Where they speak of keeping or splitting a merged cell, they mean its visible part.
 - Every body cell is on exactly one page, and `page_of` finds it.
 - Each manual break in the body begins a row or a column of pages.
 - Every page has the titles, its offsets are exact, and it stays within the margins.
 - `place` gives the exact frame of whatever part of the cells a page shows, and none if it shows no part. Frames stay within the margins, and those of separate cells don't overlap.
 - No merged cell is split for nothing: no other cuts keep whole all the merged cells that the layout does, and one more. So if all those that fit a page, and have no manual break through them, can be whole together, they are.
-- `splits` lists just the merged cells that are split, each with the right reason.
+- `splits` lists just the merged cells that are split, each with its position as you passed it and the right reason.
+- Two valid sheets whose merged cells have the same visible parts, in the same order, get the same cuts, scale and orientation, or are both refused.
 - No page is wasted. Any cuts that take fewer pages, down or across, go more often through some merged cell, or part of one between manual breaks, that fits a page in that direction. So a table with no merged cells takes the fewest pages that it can.
 - The fitted scale is a permitted one, and meets the limit. No cuts meet it at a larger permitted scale, with the paper turned in any permitted way, unless they split a cell that `paginate` keeps whole there.
 - `fit` gives the same layout as `paginate` does on that paper and at that scale, unless that one misses the limit.
@@ -71,7 +74,6 @@ It's also proved that both calls end, that `paginate` refuses a table only if it
 
 ### Where the proofs stop
 - What's said of merged cells and wasted pages is for the layout's own paper and scale. Turning the paper, or a smaller scale, might split fewer cells.
-- Hidden rows and columns count like any others, so a merged cell that can't be seen may cost a page, or get a visible one split. Leave such cells out of `merges`.
 - If merged cells interlock, the layout doesn't always split the fewest. Splitting one that it keeps might save two others, or a page, or let `fit` use a larger scale. What's proved is that any cuts go through the cells that could be whole at least as many times as the layout splits such cells, and that no cuts which keep its whole cells whole go through them less often than `paginate`'s do.
 - A call that panics or runs out of memory isn't covered. Indexes and arithmetic that aren't proved safe are checked at run time.
 

@@ -2,7 +2,7 @@
 
 part of widesheets
 
-// A sheet that has been checked and measured.
+// A sheet that has been checked and measured. It has just the visible parts of the merged cells.
 type Measured { rows: Ruler, columns: Ruler, merges: List<Cells> }
   claim every cells in @merges {
     @rows.axis.contains(cells.rows) and @columns.axis.contains(cells.columns)
@@ -12,9 +12,13 @@ spec fn Measured.sheet(self) -> Sheet {
   Sheet { rows: @rows.axis, columns: @columns.axis, merges: @merges }
 }
 
-fn measure(sheet: Sheet) -> Measured {
+// Also returns where in `sheet.merges` each of the measured cells came from.
+fn measure(sheet: Sheet) -> (Measured, List<Int>) {
   claim succeeds == sheet.is_valid()
-  claim if succeeds { result.sheet() == sheet }
+  claim if succeeds { result.0.sheet() == sheet.visible() }
+  claim if succeeds {
+    come_from(result.0.merges, result.1, sheet, sheet.merges.size)
+  }
 
   rows = Ruler.new(sheet.rows, :rows)
   columns = Ruler.new(sheet.columns, :columns)
@@ -24,7 +28,8 @@ fn measure(sheet: Sheet) -> Measured {
     }
   }
 
-  Measured { rows, columns, merges: sheet.merges }
+  (parts, positions) = visible_merges(rows, columns, sheet.merges)
+  (Measured { rows, columns, merges: parts }, positions)
 }
 
 // Whether a span has at least one line, and has only lines of this axis.

@@ -60,7 +60,7 @@ pub fn fit(
     identical(result, layout)
   }
 
-  measured = measure(sheet)
+  (measured, positions) = measure(sheet)
 
   // This step makes the proof much quicker.
   prove every scale in permitted {
@@ -71,24 +71,50 @@ pub fn fit(
         not measured.misses(limit, setup, scale)
       }
     }
+  } by {
+    if measured.arrange(setup.format(orientation, scale)) returns seen
+        and paginate(sheet, setup.only(orientation), scale) returns layout {
+      prove layout.has_pages_of(seen)
+      same_cuts_keep_promises(sheet.visible(), setup.margins, seen, layout)
+    }
+  }
+
+  measured.fit(setup, limit, permitted).with_positions(positions)
+}
+
+fn Measured.fit(self, setup: Setup, limit: Limit, permitted: [Percent]) -> Layout {
+  claim if succeeds { result.is_sound(@sheet(), setup) and result.meets(limit) }
+  claim if succeeds { result.lists_splits(@sheet(), setup.margins) }
+  claim if succeeds {
+    permitted.has(result.scale) and setup.turning.allows(result.orientation)
+  }
+
+  claim every scale in permitted {
+    @misses(limit, setup, scale) or (succeeds and result.scale >= scale)
+  }
+
+  claim if succeeds
+      and @arrange(setup.format(result.orientation, result.scale)) returns usual
+      and usual.meets(limit) {
+    identical(result, usual)
   }
 
   scales = permitted.sorted()
-  smallest = scales.first() else fail :no_scales
+  smallest = scales.first() else fail Problem.no_scales
 
   // A binary search would be wrong. A smaller scale can take more pages, since a merged cell that
   // was too large to keep whole may then fit, and push the cuts around it apart.
   for position, scale in reverse scales {
-    invariant every i in position..scales.size { measured.misses(limit, setup, scales[i]) }
+    invariant every i in position..scales.size { @misses(limit, setup, scales[i]) }
 
     // Every larger scale has been tried.
-    prove every other in permitted { other <= scale or measured.misses(limit, setup, other) }
+    prove every other in permitted { other <= scale or @misses(limit, setup, other) }
 
-    if measured.arrange_within(limit, setup, scale) is some(layout) { return layout }
+    if @arrange_within(limit, setup, scale) is some(layout) { return layout }
   }
 
-  _ = paginate(sheet, setup, smallest)
-  fail :limit_not_met
+  _ = @paginate(setup, smallest)
+  fail Problem.limit_not_met
 }
 
 // The limit can't be met at this scale, on paper that's turned in any permitted way.

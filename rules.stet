@@ -105,6 +105,16 @@ pub spec fn Axis.hides(self, line: Int) -> Bool { 0 <= line < @sizes.size and @s
 
 // These lines without the hidden ones at either end, or none if that leaves no line.
 pub spec fn Axis.visible_part(self, lines: Span) -> Span? {
+  claim if result is some(part) {
+    lines.start <= part.start < part.end <= lines.end
+      and not @hides(part.start)
+      and not @hides(part.end - 1)
+      and (every line in lines.start..part.start { @hides(line) })
+      and every line in part.end..lines.end { @hides(line) }
+  } else {
+    every line in lines.start..lines.end { @hides(line) }
+  }
+
   decreases max(lines.end - lines.start, 0)
 
   if lines.start >= lines.end { return none }

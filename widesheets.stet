@@ -7,6 +7,8 @@ part setup
 part layout
 part problem
 part format
+part hidden
+part hidden_proof
 part arrange
 part rescue
 part rescue_proof
@@ -42,16 +44,20 @@ pub fn paginate(sheet: Sheet, setup: Setup, scale: Percent = 100) -> Layout fail
     setup.turning != :upright and sheet.fits(setup.paper.turned(:sideways), setup.margins, scale)
   claim succeeds == (sheet.is_valid() and (fits_upright or fits_sideways))
 
-  measured = measure(sheet)
+  (measured, positions) = measure(sheet)
+  measured.paginate(setup, scale).with_positions(positions)
+}
+
+fn Measured.paginate(self, setup: Setup, scale: Percent) -> Layout {
   match setup.turning {
-    :upright => measured.arrange(setup.format(:upright, scale))
-    :sideways => measured.arrange(setup.format(:sideways, scale))
+    :upright => @arrange(setup.format(:upright, scale))
+    :sideways => @arrange(setup.format(:sideways, scale))
     :either => {
-      sideways = measured.arrange(setup.format(:sideways, scale)) catch _ {
-        return measured.arrange(setup.format(:upright, scale))
+      sideways = @arrange(setup.format(:sideways, scale)) catch _ {
+        return @arrange(setup.format(:upright, scale))
       }
 
-      upright = measured.arrange(setup.format(:upright, scale)) catch _ { return sideways }
+      upright = @arrange(setup.format(:upright, scale)) catch _ { return sideways }
       better(upright, sideways)
     }
   }

@@ -76,6 +76,37 @@ pub fn Ruler.body(self) -> Span { Span { start: @axis.titles, end: @axis.sizes.s
 
 pub fn Ruler.titles_length(self) -> Int { @offsets[@axis.titles] }
 
+// These lines without the hidden ones at either end, or none if they're all hidden. A hidden line
+// has the same offset as the next, so a binary search gets past any number of them.
+pub fn Ruler.visible_part(self, lines: Span) -> Span? {
+  require 0 <= lines.start <= lines.end <= @axis.sizes.size
+  claim result == @axis.visible_part(lines)
+
+  near = @offsets[lines.start]
+  far = @offsets[lines.end]
+  proof hidden_lines_have_no_length(@axis, lines.start, lines.end)
+  if near == far { return none }
+
+  inner = @offsets[lines.start + 1..lines.end]
+  start = lines.start + inner.partition_point(offset => offset <= near)
+  end = lines.start + 1 + inner.partition_point(offset => offset < far)
+  prove @axis.offset(start) == near and @axis.offset(start + 1) > near
+  prove @axis.offset(end) == far and @axis.offset(end - 1) < far
+  proof hidden_lines_have_no_length(@axis, lines.start, start)
+  proof hidden_lines_have_no_length(@axis, end, lines.end)
+  prove not @axis.hides(start) and not @axis.hides(end - 1)
+  Span { start, end }
+}
+
+proof fn hidden_lines_have_no_length(axis: Axis, start: Int, end: Int) {
+  require 0 <= start <= end <= axis.sizes.size
+  claim axis.offset(start) <= axis.offset(end)
+  claim (axis.offset(start) == axis.offset(end)) == every line in start..end { axis.hides(line) }
+  decreases end - start
+
+  if start < end { hidden_lines_have_no_length(axis, start, end - 1) }
+}
+
 // The first manual break after this line, or else the table's end.
 pub fn Ruler.section_end(self, line: Int) -> Int { @section_ends[line] }
 

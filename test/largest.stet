@@ -68,6 +68,24 @@ fn banners() -> Sheet {
   }
 }
 
+// Only the four rows in the middle are visible. Each merged cell has a long run of hidden rows at
+// both ends, or has no others, so it would take minutes to trim them a row at a time.
+fn filtered() -> Sheet {
+  middle = row_count / 2
+  sizes = List.filled_by(row_count, row => Length(if middle <= row < middle + 4 { 10 } else { 0 }))
+  var merges = List<Cells>()
+  for top in 0..row_count / 4 {
+    merges.extend([
+      block(top, row_count - top, 0, 1),
+      block(top, middle + 2, 1, 2),
+      block(middle + 2, row_count - top, 3, column_count),
+      block(top, middle, 2, 4),
+    ])
+  }
+
+  Sheet { rows: Axis { sizes }, columns: six_columns(), merges }
+}
+
 data WrongAnswer { name: Text }
 
 // Prints how long a call takes, and fails unless it gives the expected scale, and the expected
@@ -116,6 +134,7 @@ fn main() {
 
   time_splitting("knots", knots(), small_page, row_count / 2 * 2, row_count / 4)
   time_splitting("chain", chain(), long_page, 2, row_count / 2 - 1)
+  time_splitting("filtered", filtered(), small_page, 4, row_count / 4)
 
   bannered = banners()
   down = (row_count + 2) / 3
