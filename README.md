@@ -63,7 +63,7 @@ These hold for every call of `paginate` or `fit` that returns a layout. rules.st
 - Every page has the titles, its offsets are exact, and it stays within the margins.
 - `place` gives the exact frame of whatever part of the cells a page shows, and none if it shows no part. Frames stay within the margins, and those of separate cells don't overlap.
 - No merged cell is split for nothing: no other cuts keep whole all the merged cells that the layout does, and one more. So if all those that fit a page, and have no manual break through them, can be whole together, they are.
-- `splits` lists just the merged cells that are split, each with its position as you passed it and the right reason.
+- `splits` lists just the merged cells that are split, each with its position as you passed it and the right reason. So a cell is listed just when it has some area, and a cut leaves some of its height, or of its width, on each side.
 - Two valid sheets whose merged cells have the same visible parts, in the same order, get the same cuts, scale and orientation, or are both refused.
 - No page is wasted. Any cuts that take fewer pages, down or across, go more often through some merged cell, or part of one between manual breaks, that fits a page in that direction. So a table with no merged cells takes the fewest pages that it can.
 - The fitted scale is a permitted one, and meets the limit. No cuts meet it at a larger permitted scale, with the paper turned in any permitted way, unless they split a cell that `paginate` keeps whole there.

@@ -5,7 +5,9 @@
 import ./widesheets { Axis, Cells, Layout, Limit, Margins, Orientation, Paper, PaperLength }
 import ./widesheets { Percent, Setup, Sheet }
 import ./widesheets { Span, Strip, bodies, columns_of, fit, harmless_cuts_miss, is_whole, misses }
-import ./widesheets { paginate, rows_of, tiles, times_cut, uncut_lines_fit }
+import ./widesheets {
+  hidden_lines_have_no_length, is_uncut, paginate, rows_of, tiles, times_cut, uncut_lines_fit,
+}
 
 pub proof fn every_body_cell_is_on_one_page(
   layout: Layout,
@@ -255,6 +257,66 @@ proof fn whole_cells_are_keepable(layout: Layout, sheet: Sheet, setup: Setup) {
     uncut_lines_fit(sheet.rows, bodies(layout.row_strips), down, cells.rows)
     uncut_lines_fit(sheet.columns, bodies(layout.column_strips), across, cells.columns)
   }
+}
+
+// This says what a reader sees, by lengths alone. A merged cell is listed as split just when it has
+// some area, and a cut leaves some of its height, or of its width, on each side.
+pub proof fn a_listed_split_is_one_that_shows(
+  layout: Layout,
+  sheet: Sheet,
+  margins: Margins,
+  merge: Int,
+) {
+  require sheet.is_valid() and layout.reports_splits(sheet, margins)
+  require 0 <= merge < sheet.merges.size
+
+  spec cells = sheet.merges[merge]
+  claim (any split in layout.splits { split.merge == merge })
+    == (has_length(sheet.rows, cells.rows)
+      and has_length(sheet.columns, cells.columns)
+      and (shows_a_cut(sheet.rows, cells.rows, bodies(layout.row_strips))
+        or shows_a_cut(sheet.columns, cells.columns, bodies(layout.column_strips))))
+
+  cuts_in_the_visible_part_show(sheet.rows, cells.rows, bodies(layout.row_strips))
+  cuts_in_the_visible_part_show(sheet.columns, cells.columns, bodies(layout.column_strips))
+}
+
+pub spec fn has_length(axis: Axis, lines: Span) -> Bool {
+  axis.offset(lines.start) < axis.offset(lines.end)
+}
+
+pub spec fn shows_a_cut(axis: Axis, lines: Span, spans: [Span]) -> Bool {
+  any i in 1..spans.size {
+    axis.offset(lines.start) < axis.offset(spans[i].start) < axis.offset(lines.end)
+  }
+}
+
+proof fn cuts_in_the_visible_part_show(axis: Axis, lines: Span, spans: [Span]) {
+  require 0 <= lines.start < lines.end <= axis.sizes.size
+  claim has_length(axis, lines) == (axis.visible_part(lines) is not none)
+  claim if axis.visible_part(lines) is some(part) {
+    shows_a_cut(axis, lines, spans) == not is_uncut(spans, part)
+  }
+
+  hidden_lines_have_no_length(axis, lines.start, lines.end)
+  if axis.visible_part(lines) is some(part) {
+    hidden_lines_have_no_length(axis, lines.start, part.start)
+    hidden_lines_have_no_length(axis, part.end, lines.end)
+    prove axis.offset(part.start) < axis.offset(part.start + 1)
+    prove axis.offset(part.end - 1) < axis.offset(part.end)
+    prove every line: Int {
+      (axis.offset(lines.start) < axis.offset(line) < axis.offset(lines.end))
+        == (part.start < line < part.end)
+    }
+  }
+}
+
+// So the next two laws cover a sheet and the same one with all that's hidden trimmed off its cells.
+pub proof fn trimmed_sheet_looks_the_same(sheet: Sheet) {
+  require sheet.is_valid()
+  claim sheet.visible().is_valid() and sheet.visible().visible() == sheet.visible()
+
+  prove every cells in sheet.visible().merges { sheet.visible().visible_part(cells) == cells }
 }
 
 // Two sheets that differ only in what's hidden of their merged cells get the same pages.

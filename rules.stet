@@ -529,6 +529,15 @@ pub proof fn uncut_lines_fit(axis: Axis, spans: [Span], room: Int, lines: Span) 
   claim if is_uncut(spans, lines) { axis.could_keep(lines, room) }
 }
 
+pub proof fn hidden_lines_have_no_length(axis: Axis, start: Int, end: Int) {
+  require 0 <= start <= end <= axis.sizes.size
+  claim axis.offset(start) <= axis.offset(end)
+  claim (axis.offset(start) == axis.offset(end)) == every line in start..end { axis.hides(line) }
+  decreases end - start
+
+  if start < end { hidden_lines_have_no_length(axis, start, end - 1) }
+}
+
 // Harm can be added up for each merged cell, as well as for each cut.
 pub proof fn harm_by_cell(spans: [Span], merged: [Span]) {
   claim harm(spans, merged) == merged.sum(lines => times_cut(spans, lines))

@@ -1,7 +1,7 @@
 // Checks and measures one direction of a table, so that any run of lines can then be tried on a
 // page in constant time.
 
-import ../widesheets { Axis, Direction, Problem, Span }
+import ../widesheets { Axis, Direction, Problem, Span, hidden_lines_have_no_length }
 
 pub type Ruler {
   pub readonly axis: Axis,
@@ -96,15 +96,6 @@ pub fn Ruler.visible_part(self, lines: Span) -> Span? {
   proof hidden_lines_have_no_length(@axis, end, lines.end)
   prove not @axis.hides(start) and not @axis.hides(end - 1)
   Span { start, end }
-}
-
-proof fn hidden_lines_have_no_length(axis: Axis, start: Int, end: Int) {
-  require 0 <= start <= end <= axis.sizes.size
-  claim axis.offset(start) <= axis.offset(end)
-  claim (axis.offset(start) == axis.offset(end)) == every line in start..end { axis.hides(line) }
-  decreases end - start
-
-  if start < end { hidden_lines_have_no_length(axis, start, end - 1) }
 }
 
 // The first manual break after this line, or else the table's end.
