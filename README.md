@@ -44,7 +44,9 @@ Rows and columns are counted from 0, and pages from 1. A span includes its start
 | `layout.place(number, cells)` | Where to draw a cell or a merged cell on that page. |
 | `layout.splits` | The merged cells that had to be split, and why. |
 
-Both calls fail with a `Problem` that says what's wrong, such as a column that's wider than the page. Nothing is clipped. With `turning: :either`, the larger fitted scale wins, then fewer pages, then fewer splits, and then upright paper. Draw on `layout.paper`, which is already turned.
+Both calls fail with a `Problem` that says what's wrong, such as a column that's wider than the page. Nothing is clipped.
+
+With `turning: :either`, the larger fitted scale wins, and then fewer split merged cells, even if that takes more pages. Next `fit` prefers a way on which `paginate`'s own cuts meet the limit. Then come fewer pages, and then upright paper. Draw on `layout.paper`, which is already turned.
 
 A hidden row or column has size 0. A merged cell counts as if the hidden lines at its edges were left out of it, so a cut or a manual break through just its hidden end doesn't split it. Hidden lines between its visible ones remain part of it. One with no visible row, or no visible column, moves no cut and is never in `splits`. Both `splits` and `bad_merge` give a cell's position in `merges` as you passed it.
 
@@ -68,9 +70,10 @@ These hold for every call of `paginate` or `fit` that returns a layout. rules.st
 - No page is wasted. Any cuts that take fewer pages, down or across, go more often through some merged cell, or part of one between manual breaks, that fits a page in that direction. So a table with no merged cells takes the fewest pages that it can.
 - The fitted scale is a permitted one, and meets the limit. No cuts meet it at a larger permitted scale, with the paper turned in any permitted way, unless they split a cell that `paginate` keeps whole there.
 - `fit` gives the same layout as `paginate` does on that paper and at that scale, unless that one misses the limit.
+- Given the choice, `paginate` turns the paper to the way with the fewest merged cells split, then the fewest pages, and then upright.
 - Pages are numbered in the chosen order, and each names the pages that adjoin it.
 
-It's also proved that both calls end, that `paginate` refuses a table only if it's invalid or if the titles and one row or column don't fit between the margins, that it turns the paper to a permitted way with the fewest pages, that `fit` succeeds whenever some cuts meet the limit at a permitted scale and keep whole the cells that `paginate` does, and that `percents` gives just its range, with both ends.
+It's also proved that both calls end, that `paginate` refuses a table only if it's invalid or if the titles and one row or column don't fit between the margins, that `fit` succeeds whenever some cuts meet the limit at a permitted scale and keep whole the cells that `paginate` does, and that `percents` gives just its range, with both ends.
 
 ### Where the proofs stop
 - What's said of merged cells and wasted pages is for the layout's own paper and scale. Turning the paper, or a smaller scale, might split fewer cells.

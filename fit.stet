@@ -142,27 +142,23 @@ fn Measured.arrange_within(self, limit: Limit, setup: Setup, scale: Percent) -> 
     identical(layout, usual)
   }
 
-  upright = @arrange_unless_hopeless(limit, setup, :upright, scale)
-  sideways = @arrange_unless_hopeless(limit, setup, :sideways, scale)
-  if better_of(limit.accept(upright), limit.accept(sideways)) is some(layout) { return layout }
-
-  better_of(
-    if upright is some(layout) { @squeeze(layout, setup, limit) } else { none },
-    if sideways is some(layout) { @squeeze(layout, setup, limit) } else { none },
-  )
+  upright = @candidate(limit, setup, :upright, scale)
+  sideways = @candidate(limit, setup, :sideways, scale)
+  if upright is some(one) and sideways is some(other) { return better(one, other) }
+  (upright else sideways)?.layout
 }
 
-// Returns the layout if it meets this limit.
-fn Limit.accept(self, layout: Layout?) -> Layout? {
-  if layout is some(found) and @allows(found.pages_down(), found.pages_across()) {
-    found
-  } else {
-    none
-  }
-}
-
-fn better_of(take first: Layout?, take second: Layout?) -> Layout? {
-  if first is some(one) and second is some(other) { better(one, other) } else { first else second }
+// Meets the limit with the paper turned this way, if it can, and gives up pages only if it must.
+fn Measured.candidate(
+  self,
+  limit: Limit,
+  setup: Setup,
+  orientation: Orientation,
+  scale: Percent,
+) -> Candidate? {
+  layout = try @arrange_unless_hopeless(limit, setup, orientation, scale)
+  if limit.allows(layout.pages_down(), layout.pages_across()) { return Candidate { layout } }
+  Candidate { layout: try @squeeze(layout, setup, limit), is_squeezed: true }
 }
 
 // Returns none if the paper may not be turned this way, or the table doesn't fit on it at this

@@ -357,19 +357,29 @@ pub spec fn have_same_pages(first: Layout, second: Layout) -> Bool {
     and first.column_strips == second.column_strips
 }
 
-// Given the choice, `paginate` turns the paper to a way that takes the fewest pages.
-pub proof fn turning_wastes_no_page(
+// Given the choice, `paginate` turns the paper to a way that splits the fewest merged cells, then
+// to one that takes the fewest pages, and then upright.
+pub proof fn turning_splits_fewest_cells(
   sheet: Sheet,
   setup: Setup,
   scale: Percent,
   orientation: Orientation,
 ) {
-  claim if setup.turning.allows(orientation)
-      and paginate(sheet, setup.only(orientation), scale) returns other
+  require setup.turning.allows(orientation)
+
+  claim if paginate(sheet, setup.only(orientation), scale) returns other
       and paginate(sheet, setup, scale) returns chosen {
-    chosen.row_strips.size * chosen.column_strips.size
-      <= other.row_strips.size * other.column_strips.size
+    chosen.splits.size <= other.splits.size
+      and if chosen.splits.size == other.splits.size { saves_paper(chosen, other) }
   }
+}
+
+// The chosen way has fewer pages than the other, or else as many, and is upright if the other is.
+pub spec fn saves_paper(chosen: Layout, other: Layout) -> Bool {
+  pages = chosen.row_strips.size * chosen.column_strips.size
+  other_pages = other.row_strips.size * other.column_strips.size
+  pages <= other_pages
+    and if pages == other_pages and other.orientation == :upright { chosen.orientation == :upright }
 }
 
 // Nothing that's drawn in its frame runs into the margins.

@@ -58,17 +58,19 @@ fn Measured.paginate(self, setup: Setup, scale: Percent) -> Layout {
       }
 
       upright = @arrange(setup.format(:upright, scale)) catch _ { return sideways }
-      better(upright, sideways)
+      better(Candidate { layout: upright }, Candidate { layout: sideways })
     }
   }
 }
 
-// Of two layouts at one scale, the one with fewer pages, or else fewer splits, or else the first.
-fn better(take first: Layout, take second: Layout) -> Layout {
-  claim identical(result, old first) or identical(result, old second)
-  claim result.page_count() == min((old first).page_count(), (old second).page_count())
+// The layout for one way of turning the paper, and whether it gave up pages to meet a limit.
+data Candidate { layout: Layout, is_squeezed: Bool = false }
 
-  is_second_better =
-    (second.page_count(), second.splits.size) < (first.page_count(), first.splits.size)
-  if is_second_better { second } else { first }
+// Chooses between the two ways at one scale. A tie goes to upright.
+fn better(take upright: Candidate, take sideways: Candidate) -> Layout {
+  if sideways.rank() < upright.rank() { sideways.layout } else { upright.layout }
+}
+
+fn Candidate.rank(self) -> (Int, Bool, Int) {
+  (@layout.splits.size, @is_squeezed, @layout.page_count())
 }

@@ -5,7 +5,7 @@ import random
 import widesheets { Axis, Cells, Frame, Layout, Length, Limit, Margins, Order, Page, Paper }
 import widesheets { PaperLength, Percent, Setup, Sheet, Span, Split, SplitReason, Strip, Turning }
 import widesheets { fit, paginate, percents }
-import ./helpers { block }
+import ./helpers { block, tens }
 
 const tables_for_each_seed = 20
 
@@ -320,12 +320,15 @@ fn best_answer(sheet: Sheet, setup: Setup, limit: Limit, scales: [Percent]) -> A
       usual.push(answer)
     }
 
-    var answers = usual.filter(answer => answer.meets(limit))
-    if answers.is_empty() {
-      answers = usual.filter_map(answer => answer.squeezed(sheet, setup, limit))
-    }
+    answers = usual.filter(answer => answer.meets(limit))
+      + usual
+        .filter(answer => not answer.meets(limit))
+        .filter_map(answer => answer.squeezed(sheet, setup, limit))
+    best = answers.min_by(answer => {
+      gives_up_pages = not usual.has(answer)
+      (answer.splits.size, gives_up_pages, answer.page_count(), answer.is_sideways)
+    })
 
-    best = answers.min_by(answer => (answer.page_count(), answer.splits.size, answer.is_sideways))
     if best is some(answer) { return answer }
   }
 
@@ -472,6 +475,25 @@ test "fit agrees with the model when paginate just misses the limit" (seed: u64)
     scales = [usual.scale, 70].list()
     answer = answer_of(fit(sheet, setup, limit, scales)) catch _ { none }
     expect answer == best_answer(sheet, setup, limit, scales)
+  }
+}
+
+// A small table on paper that's far from square, so that the two ways often split different cells.
+test "fit turns the paper as the model does, when one way just misses the limit" (seed: u64) {
+  var rng = random.new(seed)
+  for _ in 0..tables_for_each_seed / 4 {
+    merges = List.filled_by(2 + rng.below(2), _ => Cells {
+      rows: any_span(edit rng, 6),
+      columns: any_span(edit rng, 6),
+    })
+
+    sheet = Sheet { rows: tens(6), columns: tens(6), merges }
+    setup = Setup { paper: Paper { width: 30, height: 40 }, turning: :either }
+    upright = fit(sheet, Setup { ..setup, turning: :upright }, Limit {})
+    sideways = fit(sheet, Setup { ..setup, turning: :sideways }, Limit {})
+    limit = Limit { pages: max(upright.page_count(), sideways.page_count()) - 1 }
+    answer = answer_of(fit(sheet, setup, limit, [100])) catch _ { none }
+    expect answer == best_answer(sheet, setup, limit, [100])
   }
 }
 
