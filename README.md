@@ -50,7 +50,7 @@ With `turning: :either`, the larger fitted scale wins, and then fewer split merg
 
 A hidden row or column has size 0. A merged cell counts as if the hidden lines at its edges were left out of it, so a cut or a manual break through just its hidden end doesn't split it. Hidden lines between its visible ones remain part of it. One with no visible row, or no visible column, moves no cut and is never in `splits`. Both `splits` and `bad_merge` give a cell's position in `merges` as you passed it.
 
-A banner that's too wide for a page still has its rows kept together, even if that takes an extra page, and so do other merged cells that have to be split, where they can. `fit` gives such pages up sooner than shrink the table, so draw from the layout that it returns: `paginate` may take more pages at the same scale.
+A banner that's too wide for a page still has its rows kept together, even if that takes an extra page, and so do other merged cells that have to be split, where they can. `fit` gives such pages up sooner than shrink the table or turn the paper to a way that splits more cells, so draw from the layout that it returns: `paginate` may take more pages at the same scale.
 
 demo/main.stet fits a staff rota on six pages, and draws them as SVG:
 
@@ -71,15 +71,16 @@ These hold for every call of `paginate` or `fit` that returns a layout. rules.st
 - The fitted scale is a permitted one, and meets the limit. No cuts meet it at a larger permitted scale, with the paper turned in any permitted way, unless they split a cell that `paginate` keeps whole there.
 - `fit` gives the same layout as `paginate` does on that paper and at that scale, unless that one misses the limit.
 - Given the choice, `paginate` turns the paper to the way with the fewest merged cells split, then the fewest pages, and then upright.
+- Given the choice, `fit` does no worse than with the paper turned just one way: it has a larger scale, or the same scale and no more merged cells split. The rest of the order above is proved too (fit_proof.stet).
 - Pages are numbered in the chosen order, and each names the pages that adjoin it.
 
 It's also proved that both calls end, that `paginate` refuses a table only if it's invalid or if the titles and one row or column don't fit between the margins, that `fit` succeeds whenever some cuts meet the limit at a permitted scale and keep whole the cells that `paginate` does, and that `percents` gives just its range, with both ends.
 
 ### Where the proofs stop
-- What's said of merged cells and wasted pages is for the layout's own paper and scale. Turning the paper, or a smaller scale, might split fewer cells.
+- What's said of merged cells and wasted pages is for the layout's own paper and scale. A smaller scale might split fewer cells, and so might paper that's turned in a way that isn't permitted, or that misses the limit. The two ways are compared by the layouts that this package gives them.
 - If merged cells interlock, the layout doesn't always split the fewest. Splitting one that it keeps might save two others, or a page, or let `fit` use a larger scale. What's proved is that any cuts go through the cells that could be whole at least as many times as the layout splits such cells, and that no cuts which keep its whole cells whole go through them less often than `paginate`'s do.
 - A call that panics or runs out of memory isn't covered. Indexes and arithmetic that aren't proved safe are checked at run time.
 
 ## What's only tested
-- Which of some interlocked cells are split, and that their order in `merges` makes no difference. The rest of the choice between upright and sideways paper. The choice among cuts that keep the same cells whole: after the fewest crossings, they spare the pieces of cells that are split anyway, then make the fewest pages, and then fill the earlier pages first. Which direction gives up its extra pages when `fit` needs them. Tables of up to eight lines each way are compared with a model that tries every way to cut them, and the choice among cuts is also compared with a plain search on tables of up to 120.
+- Which of some interlocked cells are split, and that their order in `merges` makes no difference. The choice among cuts that keep the same cells whole: after the fewest crossings, they spare the pieces of cells that are split anyway, then make the fewest pages, and then fill the earlier pages first. Which direction gives up its extra pages when `fit` needs them. Tables of up to eight lines each way are compared with a model that tries every way to cut them, and the choice among cuts is also compared with a plain search on tables of up to 120.
 - The sizes of the named papers, the defaults (such as `fit`'s 10% to 100%), and which `Problem` is reported. These are tested by examples.

@@ -66,6 +66,14 @@ spec fn Layout.has_format(self, sheet: Sheet, format: Format) -> Bool {
     and @is_cutting(sheet, format.margins)
 }
 
+// As well as that, it keeps the promises about merged cells and pages that every layout does.
+spec fn Measured.is_laid_out(self, layout: Layout, format: Format) -> Bool {
+  layout.has_format(@sheet(), format)
+    and layout.splits_sparingly(@sheet(), format.margins)
+    and layout.lists_splits(@sheet(), format.margins)
+    and layout.wastes_no_page(@sheet(), format.margins)
+}
+
 // Cuts each direction by itself, as cheaply as it can without going through the `kept` cells.
 fn Measured.arrange_around(self, format: Format, kept: [Cells], priority: Priority) -> Layout {
   spec sheet = @sheet()

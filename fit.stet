@@ -85,6 +85,7 @@ pub fn fit(
 fn Measured.fit(self, setup: Setup, limit: Limit, permitted: [Percent]) -> Layout {
   claim if succeeds { result.is_sound(@sheet(), setup) and result.meets(limit) }
   claim if succeeds { result.lists_splits(@sheet(), setup.margins) }
+  claim if succeeds { @is_best_way(result, limit, setup) }
   claim if succeeds {
     permitted.has(result.scale) and setup.turning.allows(result.orientation)
   }
@@ -121,8 +122,12 @@ fn Measured.fit(self, setup: Setup, limit: Limit, permitted: [Percent]) -> Layou
 spec fn Measured.misses(self, limit: Limit, setup: Setup, scale: Percent) -> Bool {
   opaque
   every orientation: Orientation {
-    if @arrange(setup.format(orientation, scale)) returns layout {
-      not (setup.turning.allows(orientation) and layout.could_meet(limit, @sheet(), setup.margins))
+    format = setup.format(orientation, scale)
+    if setup.turning.allows(orientation) {
+      @candidate(limit, format) is none
+        and if @arrange(format) returns layout {
+          not layout.could_meet(limit, @sheet(), setup.margins)
+        }
     }
   }
 }
@@ -142,61 +147,66 @@ fn Measured.arrange_within(self, limit: Limit, setup: Setup, scale: Percent) -> 
     identical(layout, usual)
   }
 
-  upright = @candidate(limit, setup, :upright, scale)
-  sideways = @candidate(limit, setup, :sideways, scale)
+  claim if result is some(layout) { @is_best_way(layout, limit, setup) }
+
+  upright = if setup.turning.allows(:upright) {
+    @candidate(limit, setup.format(:upright, scale))
+  } else {
+    none
+  }
+
+  sideways = if setup.turning.allows(:sideways) {
+    @candidate(limit, setup.format(:sideways, scale))
+  } else {
+    none
+  }
+
   if upright is some(one) and sideways is some(other) { return better(one, other) }
   (upright else sideways)?.layout
 }
 
-// Meets the limit with the paper turned this way, if it can, and gives up pages only if it must.
-fn Measured.candidate(
-  self,
-  limit: Limit,
-  setup: Setup,
-  orientation: Orientation,
-  scale: Percent,
-) -> Candidate? {
-  layout = try @arrange_unless_hopeless(limit, setup, orientation, scale)
-  if limit.allows(layout.pages_down(), layout.pages_across()) { return Candidate { layout } }
-  Candidate { layout: try @squeeze(layout, setup, limit), is_squeezed: true }
-}
-
-// Returns none if the paper may not be turned this way, or the table doesn't fit on it at this
-// scale, or would take too many pages even if it had no merged cells.
-fn Measured.arrange_unless_hopeless(
-  self,
-  limit: Limit,
-  setup: Setup,
-  orientation: Orientation,
-  scale: Percent,
-) -> Layout? {
-  claim if result is some(layout) {
-    layout.is_sound(@sheet(), setup)
-      and layout.lists_splits(@sheet(), setup.margins)
-      and @sheet().fits(layout.paper, setup.margins, scale)
+// Meets the limit on this paper and at this scale, if it can, and gives up pages only if it must.
+fn Measured.candidate(self, limit: Limit, format: Format) -> Candidate? {
+  claim if result is some(found) {
+    @is_laid_out(found.layout, format) and found.layout.meets(limit)
   }
 
-  claim if result is some(layout) {
-    layout.scale == scale
-      and layout.orientation == orientation
-      and setup.turning.allows(orientation)
-  }
-
-  claim if @arrange(setup.format(orientation, scale)) returns layout {
+  claim if @arrange(format) returns usual {
     if result is some(found) {
-      identical(found, layout)
+      if usual.meets(limit) {
+        identical(found.layout, usual) and not found.is_squeezed
+      } else {
+        found.is_squeezed
+      }
     } else {
-      not (setup.turning.allows(orientation) and layout.could_meet(limit, @sheet(), setup.margins))
+      not usual.could_meet(limit, @sheet(), format.margins)
     }
   }
 
-  if not setup.turning.allows(orientation) { return none }
+  layout = try @arrange_unless_hopeless(limit, format)
+  if limit.allows(layout.pages_down(), layout.pages_across()) { return Candidate { layout } }
+  Candidate { layout: try @squeeze(layout, format, limit), is_squeezed: true }
+}
+
+// Returns none if the table doesn't fit on this paper at this scale, or would take too many pages
+// even if it had no merged cells.
+fn Measured.arrange_unless_hopeless(self, limit: Limit, format: Format) -> Layout? {
+  claim if result is some(layout) {
+    @is_laid_out(layout, format) and @sheet().fits(format.paper, format.margins, format.scale)
+  }
+
+  claim if @arrange(format) returns layout {
+    if result is some(found) {
+      identical(found, layout)
+    } else {
+      not layout.could_meet(limit, @sheet(), format.margins)
+    }
+  }
 
   // Most scales can be ruled out without looking at the merged cells.
-  format = setup.format(orientation, scale)
   fewest_down = cuts.fewest_spans(@rows, format.down().room())
   fewest_across = cuts.fewest_spans(@columns, format.across().room())
-  prove if @arrange(format) returns layout and layout.could_meet(limit, @sheet(), setup.margins) {
+  prove if @arrange(format) returns layout and layout.could_meet(limit, @sheet(), format.margins) {
     limit.is_met(fewest_down, fewest_across)
   } by {
     fewer_pages_meet_the_limit(limit, fewest_down, fewest_across)

@@ -6,7 +6,8 @@ import ./widesheets { Axis, Cells, Layout, Limit, Margins, Orientation, Paper, P
 import ./widesheets { Percent, Setup, Sheet }
 import ./widesheets { Span, Strip, bodies, columns_of, fit, harmless_cuts_miss, is_whole, misses }
 import ./widesheets {
-  hidden_lines_have_no_length, is_uncut, paginate, rows_of, tiles, times_cut, uncut_lines_fit,
+  hidden_lines_have_no_length, is_uncut, paginate, rows_of, saves_paper, tiles, times_cut,
+  uncut_lines_fit,
 }
 
 pub proof fn every_body_cell_is_on_one_page(
@@ -358,7 +359,7 @@ pub spec fn have_same_pages(first: Layout, second: Layout) -> Bool {
 }
 
 // Given the choice, `paginate` turns the paper to a way that splits the fewest merged cells, then
-// to one that takes the fewest pages, and then upright.
+// to one that takes the fewest pages, and then upright. The law for `fit` is in fit_proof.stet.
 pub proof fn turning_splits_fewest_cells(
   sheet: Sheet,
   setup: Setup,
@@ -372,14 +373,6 @@ pub proof fn turning_splits_fewest_cells(
     chosen.splits.size <= other.splits.size
       and if chosen.splits.size == other.splits.size { saves_paper(chosen, other) }
   }
-}
-
-// The chosen way has fewer pages than the other, or else as many, and is upright if the other is.
-pub spec fn saves_paper(chosen: Layout, other: Layout) -> Bool {
-  pages = chosen.row_strips.size * chosen.column_strips.size
-  other_pages = other.row_strips.size * other.column_strips.size
-  pages <= other_pages
-    and if pages == other_pages and other.orientation == :upright { chosen.orientation == :upright }
 }
 
 // Nothing that's drawn in its frame runs into the margins.

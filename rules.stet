@@ -578,3 +578,11 @@ pub spec fn Layout.could_meet(self, limit: Limit, sheet: Sheet, margins: Margins
     }
   }
 }
+
+// The chosen way has fewer pages than the other, or else as many, and is upright if the other is.
+pub spec fn saves_paper(chosen: Layout, other: Layout) -> Bool {
+  pages = chosen.row_strips.size * chosen.column_strips.size
+  other_pages = other.row_strips.size * other.column_strips.size
+  pages <= other_pages
+    and if pages == other_pages and other.orientation == :upright { chosen.orientation == :upright }
+}

@@ -4,19 +4,13 @@
 part of widesheets
 
 // Returns a layout with the same splits that meets the limit, or none if there's no such layout.
-fn Measured.squeeze(self, layout: Layout, setup: Setup, limit: Limit) -> Layout? {
+fn Measured.squeeze(self, layout: Layout, format: Format, limit: Limit) -> Layout? {
   spec sheet = @sheet()
-  spec margins = setup.margins
-  proved require layout.is_sound(sheet, setup) and sheet.fits(layout.paper, margins, layout.scale)
-  proved require layout.lists_splits(sheet, margins) and not layout.meets(limit)
+  spec margins = format.margins
+  proved require @is_laid_out(layout, format) and sheet.fits(layout.paper, margins, layout.scale)
+  proved require not layout.meets(limit)
   claim if layout.could_meet(limit, sheet, margins) { result is not none }
-  claim if result is some(squeezed) {
-    squeezed.is_sound(sheet, setup)
-      and squeezed.lists_splits(sheet, margins)
-      and squeezed.meets(limit)
-      and squeezed.scale == layout.scale
-      and squeezed.orientation == layout.orientation
-  }
+  claim if result is some(squeezed) { @is_laid_out(squeezed, format) and squeezed.meets(limit) }
 
   if layout.splits.is_empty() {
     proof unsplit_layout_is_tight(sheet, margins, layout, limit)
@@ -32,7 +26,7 @@ fn Measured.squeeze(self, layout: Layout, setup: Setup, limit: Limit) -> Layout?
     layout.down_room(margins),
     layout.across_room(margins),
   )
-  tight = @arrange_around(setup.format(layout.orientation, layout.scale), whole, :pages)
+  tight = @arrange_around(format, whole, :pages)
   proof tight_layout_meets_if_any_does(sheet, margins, layout, tight, whole, limit)
   if not limit.allows(tight.pages_down(), tight.pages_across()) { return none }
 

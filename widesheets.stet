@@ -13,6 +13,7 @@ part arrange
 part rescue
 part rescue_proof
 part fit
+part fit_proof
 part squeeze
 part squeeze_proof
 part rules

@@ -1,0 +1,105 @@
+// Shows that `fit` turns the paper the better way. None of this is compiled.
+
+part of widesheets
+
+// The layout is its own way's candidate, and no permitted way has a better one at its scale.
+spec fn Measured.is_best_way(self, layout: Layout, limit: Limit, setup: Setup) -> Bool {
+  opaque
+  @candidate(limit, setup.format(layout.orientation, layout.scale)) is some(chosen)
+    and identical(chosen.layout, layout)
+    and (if @arrange(setup.format(layout.orientation, layout.scale)) returns usual {
+      chosen.is_squeezed == not usual.meets(limit)
+    })
+    and every orientation: Orientation {
+      if setup.turning.allows(orientation)
+          and @candidate(limit, setup.format(orientation, layout.scale)) is some(other) {
+        chosen.is_as_good_as(other)
+      }
+    }
+}
+
+spec fn Candidate.is_as_good_as(self, other: Candidate) -> Bool {
+  pages = @layout.row_strips.size * @layout.column_strips.size
+  other_pages = other.layout.row_strips.size * other.layout.column_strips.size
+  if @layout.splits.size != other.layout.splits.size {
+    return @layout.splits.size < other.layout.splits.size
+  }
+
+  if @is_squeezed != other.is_squeezed { return other.is_squeezed }
+  if pages != other_pages { return pages < other_pages }
+  @layout.orientation == :upright or other.layout.orientation == :sideways
+}
+
+// Given the choice, `fit` turns the paper to the way with the largest scale, and then the fewest
+// splits. Next it prefers one on which `paginate`'s own cuts meet the limit, and then saves paper.
+pub proof fn fitted_turning_splits_fewest_cells(
+  sheet: Sheet,
+  setup: Setup,
+  limit: Limit,
+  permitted: List<Percent>,
+  orientation: Orientation,
+) {
+  require setup.turning.allows(orientation)
+
+  claim if fit(sheet, setup.only(orientation), limit, permitted) returns other
+      and fit(sheet, setup, limit, permitted) returns chosen {
+    chosen.scale >= other.scale
+      and if chosen.scale == other.scale { chosen.splits.size <= other.splits.size }
+  }
+
+  claim if fit(sheet, setup.only(orientation), limit, permitted) returns other
+      and fit(sheet, setup, limit, permitted) returns chosen
+      and chosen.scale == other.scale
+      and chosen.splits.size == other.splits.size
+      and paginate(sheet, setup.only(orientation), other.scale) returns other_usual
+      and paginate(sheet, setup.only(chosen.orientation), chosen.scale) returns chosen_usual {
+    if chosen_usual.meets(limit) == other_usual.meets(limit) {
+      saves_paper(chosen, other)
+    } else {
+      chosen_usual.meets(limit)
+    }
+  }
+
+  if measure(sheet) returns (measured, _)
+      and measured.fit(setup.only(orientation), limit, permitted) returns other
+      and measured.fit(setup, limit, permitted) returns chosen {
+    one_way_is_no_better(measured, setup, limit, orientation, chosen, other)
+    if paginate(sheet, setup.only(orientation), other.scale) returns usual {
+      prove measured.arrange(setup.format(orientation, other.scale)) returns seen
+        and seen.meets(limit) == usual.meets(limit)
+    }
+
+    if paginate(sheet, setup.only(chosen.orientation), chosen.scale) returns usual {
+      prove measured.arrange(setup.format(chosen.orientation, chosen.scale)) returns seen
+        and seen.meets(limit) == usual.meets(limit)
+    }
+  }
+}
+
+proof fn one_way_is_no_better(
+  measured: Measured,
+  setup: Setup,
+  limit: Limit,
+  orientation: Orientation,
+  chosen: Layout,
+  other: Layout,
+) {
+  require setup.turning.allows(orientation) and other.orientation == orientation
+  require measured.is_best_way(chosen, limit, setup)
+  require measured.is_best_way(other, limit, setup.only(orientation))
+  claim not measured.misses(limit, setup, other.scale)
+  claim if chosen.scale == other.scale { chosen.splits.size <= other.splits.size }
+  claim if chosen.scale == other.scale
+      and chosen.splits.size == other.splits.size
+      and measured.arrange(setup.format(orientation, other.scale)) returns other_usual
+      and measured.arrange(setup.format(chosen.orientation, chosen.scale)) returns chosen_usual {
+    if chosen_usual.meets(limit) == other_usual.meets(limit) {
+      saves_paper(chosen, other)
+    } else {
+      chosen_usual.meets(limit)
+    }
+  }
+
+  prove setup.only(orientation).format(orientation, other.scale)
+    == setup.format(orientation, other.scale)
+}
