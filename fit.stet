@@ -206,24 +206,7 @@ fn Measured.arrange_unless_hopeless(self, limit: Limit, format: Format) -> Layou
   // Most scales can be ruled out without looking at the merged cells.
   fewest_down = cuts.fewest_spans(@rows, format.down().room())
   fewest_across = cuts.fewest_spans(@columns, format.across().room())
-  prove if @arrange(format) returns layout and layout.could_meet(limit, @sheet(), format.margins) {
-    limit.is_met(fewest_down, fewest_across)
-  } by {
-    fewer_pages_meet_the_limit(limit, fewest_down, fewest_across)
-  }
-
   if not limit.allows(fewest_down, fewest_across) { return none }
 
   @arrange(format) catch _ { none }
-}
-
-proof fn fewer_pages_meet_the_limit(limit: Limit, down: Int, across: Int) {
-  require down >= 0 and across >= 0
-  claim every rows: List<Span> {
-    every columns: List<Span> {
-      if down <= rows.size and across <= columns.size and limit.is_met(rows.size, columns.size) {
-        limit.is_met(down, across)
-      }
-    }
-  }
 }

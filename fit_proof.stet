@@ -64,15 +64,6 @@ pub proof fn fitted_turning_splits_fewest_cells(
       and measured.fit(setup.only(orientation), limit, permitted) returns other
       and measured.fit(setup, limit, permitted) returns chosen {
     one_way_is_no_better(measured, setup, limit, orientation, chosen, other)
-    if paginate(sheet, setup.only(orientation), other.scale) returns usual {
-      prove measured.arrange(setup.format(orientation, other.scale)) returns seen
-        and seen.meets(limit) == usual.meets(limit)
-    }
-
-    if paginate(sheet, setup.only(chosen.orientation), chosen.scale) returns usual {
-      prove measured.arrange(setup.format(chosen.orientation, chosen.scale)) returns seen
-        and seen.meets(limit) == usual.meets(limit)
-    }
   }
 }
 

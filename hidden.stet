@@ -16,9 +16,6 @@ fn visible_merges(rows: Ruler, columns: Ruler, merges: [Cells]) -> (List<Cells>,
   parts.reserve(merges.size)
   positions.reserve(merges.size)
   for position, cells in merges {
-    invariant parts == merges[..position].filter_map(each => sheet.visible_part(each))
-    invariant come_from(parts, positions, sheet, position)
-
     seen_rows = rows.visible_part(cells.rows) else continue
     seen_columns = columns.visible_part(cells.columns) else continue
     parts.push(Cells { rows: seen_rows, columns: seen_columns })

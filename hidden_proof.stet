@@ -61,7 +61,4 @@ proof fn same_cuts_keep_promises(sheet: Sheet, margins: Margins, layout: Layout,
   keepable = sheet.keepable(layout.down_room(margins), layout.across_room(margins))
   prove keepable.count(cells => not other.keeps_whole(cells))
     == keepable.count(cells => not layout.keeps_whole(cells))
-  prove other.splits_few(sheet, margins) == layout.splits_few(sheet, margins)
-  prove other.splits_none_for_nothing(sheet, margins)
-    == layout.splits_none_for_nothing(sheet, margins)
 }

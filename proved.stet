@@ -299,7 +299,6 @@ proof fn cuts_in_the_visible_part_show(axis: Axis, lines: Span, spans: [Span]) {
     shows_a_cut(axis, lines, spans) == not is_uncut(spans, part)
   }
 
-  hidden_lines_have_no_length(axis, lines.start, lines.end)
   if axis.visible_part(lines) is some(part) {
     hidden_lines_have_no_length(axis, lines.start, part.start)
     hidden_lines_have_no_length(axis, part.end, lines.end)

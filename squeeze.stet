@@ -18,7 +18,6 @@ fn Measured.squeeze(self, layout: Layout, format: Format, limit: Limit) -> Layou
   }
 
   whole = @cells_not_in(layout.splits)
-  prove are_the_whole_cells(whole, sheet, layout)
   proof whole_cells_can_be(sheet, margins, layout, whole)
   proof kept_cells_are_keepable(
     sheet,

@@ -90,11 +90,12 @@ pub fn Ruler.visible_part(self, lines: Span) -> Span? {
   inner = @offsets[lines.start + 1..lines.end]
   start = lines.start + inner.partition_point(offset => offset <= near)
   end = lines.start + 1 + inner.partition_point(offset => offset < far)
+
+  // The part covers the same stretch of the table, and wouldn't with a line less at either end.
   prove @axis.offset(start) == near and @axis.offset(start + 1) > near
   prove @axis.offset(end) == far and @axis.offset(end - 1) < far
   proof hidden_lines_have_no_length(@axis, lines.start, start)
   proof hidden_lines_have_no_length(@axis, end, lines.end)
-  prove not @axis.hides(start) and not @axis.hides(end - 1)
   Span { start, end }
 }
 

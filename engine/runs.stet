@@ -71,6 +71,8 @@ pub fn Runs.tie(edit self, lines: Span) {
       invariant are_runs(@earlier, @ends)
         and @earlier.size == before.size
         and @earlier[first] == first
+
+      // The only lines that have been tied since are those of the span that the run has reached.
       invariant every line in 0..before.size {
         (@earlier[line] != line)
           == (before[line] != line or start < line < min(@ends[first], lines.end))
