@@ -128,7 +128,9 @@ fn main() {
   // Only the smallest scales meet this limit, so the search has to go through nearly all of them.
   limit = Limit { pages: 700_000 }
   time("paginate", 100, 38_837 * 1639, 0, () => widesheets.paginate(plain, setup))
-  time("paginate, merged", 100, 38_837 * 1639, 2 * 38_836, () => widesheets.paginate(merged, setup))
+
+  // Each cut between rows splits two cells, and upright paper needs fewer of those cuts.
+  time("paginate, merged", 100, 25_827 * 2731, 2 * 25_826, () => widesheets.paginate(merged, setup))
   time("fit", 11, 4003 * 154, 0, () => widesheets.fit(plain, setup, limit))
   time("fit, merged", 11, 2712 * 228, 2 * 2711, () => widesheets.fit(merged, setup, limit))
 
