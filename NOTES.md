@@ -1,14 +1,19 @@
 # Notes
 
+## Open question
+- A bad print area is refused with a new case of `Problem`, `bad_area`. So a program that matches every case of `Problem`, with no `else`, needs one more arm even if it sets no area. Is that acceptable? The alternative is to report it as `bad_titles`, which would name the wrong mistake.
+
 ## Rules that must always hold
-1. Every body cell is on exactly one page.
-2. My manual breaks are always kept.
+1. Every cell of my print area that isn't in a title line is on exactly one page, and nothing outside the area is printed but titles.
+2. My manual breaks inside the print area are always kept.
 3. Nothing runs into the margins: the titles and the body fit on each page, at its scale.
 4. A merged cell is split only by a manual break, or when it can't fit whole.
 5. The fitted scale is the largest permitted one that meets my page limit.
 6. Pages come in the order that I chose, and each one names the pages that really adjoin it.
 7. Trimming the hidden edges off my merged cells, or leaving out those that can't be seen, changes no cut, scale or orientation.
 8. When I let it choose how to turn the paper, asking for just the other way never gives the same scale with fewer merged cells split.
+9. The titles are on every page that has a line after them, and never on a page that has only heading lines.
+10. The sizes of lines that aren't printed, and valid breaks and merged cells among them, change no cut, scale or orientation.
 
 ## Other rules that a user would notice
 - With `turning: :either`, the larger fitted scale wins. Then comes the way with fewer merged cells split, for whatever reason. Then, for `fit`, a way on which `paginate`'s own cuts meet the limit comes before one that has to give up pages. Then come fewer pages, and then upright.
@@ -19,13 +24,18 @@
 - If merged cells interlock, each direction is first cut through them as few times as it can be. Then each split cell that can be whole as well is made whole, from the top left. Their order in `merges` makes no difference.
 - A cell that's split anyway may cost a page, but never scale. To meet a limit, `fit` may cut it again, even if a manual break already splits it.
 - A merged cell that's too long for a page is cut wherever suits the others, and isn't moved to the top of a page.
-- A line that's larger than a page is refused, and the refusal names it. `fit` passes on to a smaller scale.
-- Titles are the leading rows and columns.
-- A merged cell may reach out of the titles into the body. It counts as whole if its body part is on one page.
+- A heading line has to fit a page by itself, and any other body line with the titles. One that doesn't is refused, and the refusal names it. `fit` passes on to a smaller scale. A line that isn't printed is never too large.
+- A print area that's empty or reaches outside the table is refused, with its direction. So are titles that reach outside the table, whatever the area.
+- With `titles: 0` there's no heading, wherever `titles_start` is. It's still refused if it's outside the table.
+- A page shows the titles just when it has a body line after them, even a hidden one. Titles that lie before the area, wholly or partly, are printed in full.
+- If the area has lines before the titles and none after them, it's cut as if there were no titles. All of its lines are then in `body`, and none in `heading`.
+- For merged cells, lines that aren't printed count as hidden. After that trimming, a cell that reaches from the heading into the titles counts as going on at least to the first line after them.
+- A merged cell that begins in the titles counts as whole if its body part is on one page.
 - Merged cells that overlap are accepted, and each is treated by itself. One that's empty or outside the table is refused. It's checked as it's given, hidden or not.
-- A manual break at either end of the table or of its body is accepted, and adds no page. One between two titles, or outside the table, is refused.
-- Hidden rows and columns have size 0. Each is still on exactly one page, and a manual break at one is kept. They get a page to themselves only if manual breaks leave no choice.
-- A table with no body rows, or no body columns, still gets one row or column of pages, with just its titles. A table with no rows and no columns is one blank page.
+- A manual break just before the titles, or just after them, means the same: the heading ends its page, and the titles begin the next.
+- A manual break outside the area, or at either end of it or of its body, is accepted, and adds no page. One between two titles, or outside the table, is refused, whatever the area.
+- Hidden rows and columns have size 0. Each one in the body is still on exactly one page, and a manual break at one is kept. They get a page to themselves only if manual breaks leave no choice, or if they come after titles that don't fit on the heading's page.
+- If the area is wholly within the title rows, or the title columns, it still gets one row or column of pages, with all of the titles and nothing else. A table with no rows and no columns is one blank page.
 - "Upright" is the paper as it's given, even if it's wider than it's tall. The margins stay with the table when the paper turns.
 - Lengths are whole numbers below 2^32, and scales are whole percents below 2^16, so that every offset is exact.
 - On the paper and at the scale that it chose, `fit` gives `paginate`'s layout if that meets the limit. Otherwise it splits the same cells, but takes the fewest pages that it can across, or if that isn't enough down, or else both. Then `paginate` takes more pages at that scale than `fit` does.
