@@ -2,10 +2,10 @@
 
 part of widesheets
 
-// A sheet that has been checked and measured. It has just the visible parts of the merged cells.
+// A sheet that has been checked and measured. It has just what can be seen on the paper.
 type Measured { rows: Ruler, columns: Ruler, merges: List<Cells> }
   claim every cells in @merges {
-    @rows.axis.contains(cells.rows) and @columns.axis.contains(cells.columns)
+    @rows.reaches(cells.rows) and @columns.reaches(cells.columns)
   }
 
 spec fn Measured.sheet(self) -> Sheet {
@@ -15,7 +15,7 @@ spec fn Measured.sheet(self) -> Sheet {
 // Also returns where in `sheet.merges` each of the measured cells came from.
 fn measure(sheet: Sheet) -> (Measured, List<Int>) {
   claim succeeds == sheet.is_valid()
-  claim if succeeds { result.0.sheet() == sheet.visible() }
+  claim if succeeds { result.0.sheet() == sheet.as_printed() }
   claim if succeeds {
     come_from(result.0.merges, result.1, sheet, sheet.merges.size)
   }
@@ -28,7 +28,7 @@ fn measure(sheet: Sheet) -> (Measured, List<Int>) {
     }
   }
 
-  (parts, positions) = visible_merges(rows, columns, sheet.merges)
+  (parts, positions) = visible_merges(rows, columns, sheet)
   (Measured { rows, columns, merges: parts }, positions)
 }
 
@@ -166,8 +166,8 @@ fn Measured.find_splits(
 ) -> List<Split> {
   spec rows = bodies(row_strips)
   spec columns = bodies(column_strips)
-  proved require tiles(rows, @rows.axis.titles, @rows.axis.sizes.size) and are_in_order(row_strips)
-  proved require tiles(columns, @columns.axis.titles, @columns.axis.sizes.size)
+  proved require tiles(rows, @rows.body.start, @rows.body.end) and are_in_order(row_strips)
+  proved require tiles(columns, @columns.body.start, @columns.body.end)
     and are_in_order(column_strips)
   claim @sheet().has_splits(result, rows, columns, down.room(), across.room())
 
@@ -197,7 +197,7 @@ fn Measured.find_splits(
   splits
 }
 
-// For each line, where its strip ends. The titles go with the first strip.
+// For each line, where its strip ends. The lines before the body go with the first strip.
 fn strip_ends(strips: [Strip]) -> List<Int> {
   proved require are_in_order(strips) and strips[0].body.start >= 0
   claim result.size == strips[strips.size - 1].body.end
@@ -221,7 +221,7 @@ spec fn is_next_end(strips: [Strip], line: Int, end: Int) -> Bool {
 }
 
 fn Measured.split_reason(self, cells: Cells, down: Space, across: Space) -> SplitReason {
-  proved require @rows.axis.contains(cells.rows) and @columns.axis.contains(cells.columns)
+  proved require @rows.reaches(cells.rows) and @columns.reaches(cells.columns)
   claim result == @sheet().excuse(cells, down.room(), across.room())
 
   if @rows.has_break_in(cells.rows) or @columns.has_break_in(cells.columns) { return :manual_break }
@@ -253,7 +253,7 @@ fn cut_strips(
   all_lines: ProofOnly<List<Span>>,
 ) -> List<Strip> {
   proved require space.length >= 0 and ruler.axis.has_room(space.room())
-  proved require every lines in all_lines { ruler.axis.contains(lines) }
+  proved require every lines in all_lines { ruler.reaches(lines) }
   proved require every piece in merged.all() { ruler.axis.is_piece(piece, all_lines, space.room()) }
   claim ruler.axis.is_printed_by(result, space.margin, space.margin + space.length, space.scale)
   claim ruler.axis.can_be_cut(bodies(result), space.room()) and are_in_order(result)
@@ -266,7 +266,7 @@ fn cut_strips(
 
   room = space.room()
   titles = ruler.titles_length()
-  costs = merges.cut_costs(ruler.axis.sizes.size, merged, priority)
+  costs = merges.cut_costs(ruler.body.end, merged, priority)
   spans = cuts.cheapest_spans(ruler, room, costs)
   prove every other: List<Span> {
     if ruler.axis.can_be_cut(other, room) and misses(other, merged.kept) {

@@ -79,7 +79,7 @@ pub fn fit(
     }
   }
 
-  measured.fit(setup, limit, permitted).with_positions(positions)
+  measured.fit(setup, limit, permitted).with_offsets(sheet).with_positions(positions)
 }
 
 fn Measured.fit(self, setup: Setup, limit: Limit, permitted: [Percent]) -> Layout {

@@ -1,21 +1,21 @@
-// Only what can be seen of the merged cells counts. So a table is cut with just those parts, and
-// then each split is given the position that its cell has in the caller's sheet.
+// Only what can be seen on the paper counts. So a table is cut with the lines that aren't printed
+// hidden, and with just the visible parts of its merged cells. Then the layout is given the
+// distances, and the positions of cells, that they have in the caller's sheet.
 
 part of widesheets
 
 // The visible parts of a sheet's merged cells, and the position in `merges` that each came from.
-fn visible_merges(rows: Ruler, columns: Ruler, merges: [Cells]) -> (List<Cells>, List<Int>) {
-  spec sheet = Sheet { rows: rows.axis, columns: columns.axis, merges }
+fn visible_merges(rows: Ruler, columns: Ruler, sheet: Sheet) -> (List<Cells>, List<Int>) {
   proved require sheet.is_valid()
-  claim result.0 == sheet.visible().merges and come_from(result.0, result.1, sheet, merges.size)
-  claim every cells in result.0 {
-    rows.axis.contains(cells.rows) and columns.axis.contains(cells.columns)
-  }
+  proved require rows.axis == sheet.rows.as_printed() and columns.axis == sheet.columns.as_printed()
+  claim result.0 == sheet.visible().merges
+  claim come_from(result.0, result.1, sheet, sheet.merges.size)
+  claim every cells in result.0 { rows.reaches(cells.rows) and columns.reaches(cells.columns) }
 
   var parts = List<Cells>(), positions = List<Int>()
-  parts.reserve(merges.size)
-  positions.reserve(merges.size)
-  for position, cells in merges {
+  parts.reserve(sheet.merges.size)
+  positions.reserve(sheet.merges.size)
+  for position, cells in sheet.merges {
     seen_rows = rows.visible_part(cells.rows) else continue
     seen_columns = columns.visible_part(cells.columns) else continue
     parts.push(Cells { rows: seen_rows, columns: seen_columns })
@@ -23,6 +23,23 @@ fn visible_merges(rows: Ruler, columns: Ruler, merges: [Cells]) -> (List<Cells>,
   }
 
   (parts, positions)
+}
+
+// Measures from the edges of the whole table, so that the lines that aren't printed count again.
+fn Layout.with_offsets(take self, sheet: Sheet) -> Layout {
+  row_offsets = Frozen.of(offsets_of(sheet.rows))
+  column_offsets = Frozen.of(offsets_of(sheet.columns))
+  Layout {
+    ..self,
+    row_strips: @row_strips.map(strip => strip.with_offsets(row_offsets)),
+    column_strips: @column_strips.map(strip => strip.with_offsets(column_offsets)),
+    row_offsets,
+    column_offsets,
+  }
+}
+
+fn Strip.with_offsets(self, offsets: [Int]) -> Strip {
+  Strip { ..self, table_offset: offsets[@body.start] }
 }
 
 fn Layout.with_positions(take self, positions: [Int]) -> Layout {

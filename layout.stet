@@ -92,7 +92,7 @@ pub fn Layout.page(self, number: Int) -> Page? {
   if 1 <= number <= @page_count() { @page_at_index(number - 1) } else { none }
 }
 
-// The number of the page that a body cell is on. Returns none for a title, or outside the table.
+// The number of the page that a body cell is on. Returns none for a title, or outside the area.
 pub fn Layout.page_of(self, row: Int, column: Int) -> Int? {
   claim every down, rows in @row_strips {
     every across, columns in @column_strips {

@@ -5,6 +5,8 @@ part of widesheets
 pub type Problem =
   // The number of titles is negative, or is more than there are lines.
   | bad_titles(Direction)
+  // The print area is empty, or reaches outside the table.
+  | bad_area(Direction)
   // This manual break is outside the table, or is between two titles, where it couldn't be kept.
   | bad_break(Direction, Int)
   // The merged cell at this position in `merges` is empty, or reaches outside the table.
@@ -23,6 +25,7 @@ Problem is Shown {
   fn text(self) -> Text {
     match self {
       :bad_titles(direction) => "the table doesn't have that many title {direction.name}"
+      :bad_area(direction) => "the area of {direction.name} is empty or reaches outside the table"
       :bad_break(direction, line) =>
         "the break before {line_noun(direction)} {line} is outside the table or among its titles"
       :bad_merge(position) => "merged cell {position} is empty or reaches outside the table"

@@ -59,7 +59,7 @@ fn Measured.keep_more(
   claim every cells in result { (old whole).has(cells) or split.has(cells) }
   claim every cells in split { is_settled(sheet, result, cells, down, across) }
 
-  var rows = Runs.new(@rows.axis), columns = Runs.new(@columns.axis)
+  var rows = Runs.new(@rows), columns = Runs.new(@columns)
   for done, cells in whole {
     invariant rows.is_for(@rows.axis) and rows.merged == rows_of(whole[..done])
     invariant columns.is_for(@columns.axis) and columns.merged == columns_of(whole[..done])

@@ -67,7 +67,7 @@ proof fn kept_cells_are_keepable(sheet: Sheet, kept: [Cells], down: Int, across:
 }
 
 proof fn missed_lines_fit(axis: Axis, merged: [Span], room: Int, position: Int) {
-  require 0 <= position < merged.size and merged[position].end <= axis.sizes.size
+  require 0 <= position < merged.size
   claim if axis.can_miss(merged, room) { axis.could_keep(merged[position], room) }
 }
 

@@ -2,10 +2,45 @@
 
 part of widesheets
 
-// The titles are lines of the table, and no manual break is among them or outside the table.
+// The titles and the area are lines of the table, and no manual break is among the titles or
+// outside the table.
 pub spec fn Axis.is_valid(self) -> Bool {
+  @has_its_lines() and every line in @breaks { line == 0 or @titles <= line <= @sizes.size }
+}
+
+pub spec fn Axis.has_its_lines(self) -> Bool {
   0 <= @titles <= @sizes.size
-    and every line in @breaks { line == 0 or @titles <= line <= @sizes.size }
+    and if @area is some(area) { 0 <= area.start < area.end <= @sizes.size }
+}
+
+pub spec fn Axis.print_area(self) -> Span { @area else Span { start: 0, end: @sizes.size } }
+
+// The area's lines that aren't titles.
+pub spec fn Axis.body(self) -> Span {
+  opaque
+
+  claim 0 <= result.start <= result.end <= @sizes.size
+  claim if @has_its_lines() { @titles <= result.start }
+
+  if not @has_its_lines() { return Span { start: 0, end: 0 } }
+  area = @print_area()
+  Span { start: max(area.start, @titles), end: max(area.end, @titles) }
+}
+
+pub spec fn Axis.prints(self, line: Int) -> Bool {
+  0 <= line < @titles or @body().start <= line < @body().end
+}
+
+// The lines at which a manual break begins a page that the body wouldn't have had anyway.
+pub spec fn Axis.page_breaks(self) -> [Int] {
+  opaque
+  @breaks.filter(line => @body().start < line < @body().end)
+}
+
+// The same lines, with those that aren't printed hidden, and without the breaks that add no page.
+pub spec fn Axis.as_printed(self) -> Axis {
+  sizes = range_list(0, @sizes.size).map(line => if @prints(line) { @sizes[line] } else { 0 })
+  Axis { ..self, sizes, breaks: @page_breaks() }
 }
 
 // The length of all the lines before this one.
@@ -21,7 +56,7 @@ pub spec fn Axis.page_length(self, start: Int, end: Int) -> Int {
 
 // A page with this much room could have the body lines from `start` up to `end`.
 pub spec fn Axis.holds(self, start: Int, end: Int, room: Int) -> Bool {
-  @page_length(start, end) <= room and every line in @breaks { not (start < line < end) }
+  @page_length(start, end) <= room and every line in @page_breaks() { not (start < line < end) }
 }
 
 // The spans follow one another from `start` to `end`. None is empty, unless there are no lines.
@@ -40,13 +75,14 @@ pub spec fn tiles(spans: [Span], start: Int, end: Int) -> Bool {
 
 // The spans are a way to cut the body that keeps the manual breaks, and overfills no page.
 pub spec fn Axis.can_be_cut(self, spans: [Span], room: Int) -> Bool {
-  tiles(spans, @titles, @sizes.size) and every span in spans { @holds(span.start, span.end, room) }
+  tiles(spans, @body().start, @body().end)
+    and every span in spans { @holds(span.start, span.end, room) }
 }
 
 // A page has room for the titles, and for any one body line with them.
 pub spec fn Axis.has_room(self, room: Int) -> Bool {
   @offset(@titles) <= room
-    and every line in @titles..@sizes.size { @page_length(line, line + 1) <= room }
+    and every line in @body().start..@body().end { @page_length(line, line + 1) <= room }
 }
 
 pub spec fn bodies(strips: [Strip]) -> [Span] { strips.map(strip => strip.body) }
@@ -54,7 +90,7 @@ pub spec fn bodies(strips: [Strip]) -> [Span] { strips.map(strip => strip.body) 
 // The strips have the whole body once, and each has the titles, passes over no manual break, and is
 // measured correctly. They keep between the margins, which are `near` and `far` from the same edge.
 pub spec fn Axis.is_printed_by(self, strips: [Strip], near: Int, far: Int, scale: Int) -> Bool {
-  tiles(bodies(strips), @titles, @sizes.size)
+  tiles(bodies(strips), @body().start, @body().end)
     and every strip in strips { @is_strip(strip, near, far, scale) }
 }
 
@@ -126,10 +162,11 @@ pub spec fn Axis.visible_part(self, lines: Span) -> Span? {
   lines
 }
 
+// Lines that aren't printed count as hidden.
 pub spec fn Sheet.visible_part(self, cells: Cells) -> Cells? {
   Cells {
-    rows: try @rows.visible_part(cells.rows),
-    columns: try @columns.visible_part(cells.columns),
+    rows: try @rows.as_printed().visible_part(cells.rows),
+    columns: try @columns.as_printed().visible_part(cells.columns),
   }
 }
 
@@ -137,6 +174,11 @@ pub spec fn Sheet.visible_part(self, cells: Cells) -> Cells? {
 // be seen. What's promised of merged cells is promised of these.
 pub spec fn Sheet.visible(self) -> Sheet {
   Sheet { ..self, merges: @merges.filter_map(cells => @visible_part(cells)) }
+}
+
+// All that's left of the table once everything that can't be seen on the paper is taken out.
+pub spec fn Sheet.as_printed(self) -> Sheet {
+  Sheet { rows: @rows.as_printed(), columns: @columns.as_printed(), merges: @visible().merges }
 }
 
 // Between the margins there's room for the titles, and for any one body cell with them.
@@ -234,12 +276,13 @@ pub spec fn Axis.places(
 
 // No manual break goes through the body lines of this span, and they fit on a page with the titles.
 pub spec fn Axis.could_keep(self, lines: Span, room: Int) -> Bool {
-  start = max(lines.start, @titles)
-  start >= lines.end or @holds(start, lines.end, room)
+  start = max(lines.start, @body().start)
+  end = min(lines.end, @body().end)
+  start >= end or @holds(start, end, room)
 }
 
 pub spec fn Axis.breaks_through(self, lines: Span) -> Bool {
-  any line in @breaks { max(lines.start, @titles) < line < lines.end }
+  any line in @page_breaks() { lines.start < line < lines.end }
 }
 
 // The reason to give if this merged cell is split.
@@ -357,8 +400,8 @@ pub spec fn Axis.is_piece(self, piece: Span, merged: [Span], room: Int) -> Bool 
 
 pub spec fn Axis.is_part(self, piece: Span, lines: Span) -> Bool {
   lines.start <= piece.start < piece.end <= lines.end
-    and (piece.start == lines.start or @breaks.has(piece.start))
-    and (piece.end == lines.end or @breaks.has(piece.end))
+    and (piece.start == lines.start or @page_breaks().has(piece.start))
+    and (piece.end == lines.end or @page_breaks().has(piece.end))
 }
 
 // Any way to cut the body into fewer spans goes through some piece more often than this one does.
@@ -525,7 +568,7 @@ pub proof fn holds_fewer(
 
 // Lines that some way of cutting doesn't go through are on one page, so they fit on one.
 pub proof fn uncut_lines_fit(axis: Axis, spans: [Span], room: Int, lines: Span) {
-  require axis.can_be_cut(spans, room) and lines.end <= axis.sizes.size
+  require axis.can_be_cut(spans, room)
   claim if is_uncut(spans, lines) { axis.could_keep(lines, room) }
 }
 

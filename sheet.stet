@@ -20,6 +20,8 @@ pub data Axis {
   titles: Int = 0,
   // A new page begins at each of these lines. They may come in any order.
   breaks: List<Int> = [],
+  // The only lines to print, apart from the titles. With none, it's all of them.
+  area: Span? = none,
 }
 
 // A rectangle of cells.

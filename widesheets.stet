@@ -20,7 +20,7 @@ part rules
 
 import ./engine/cuts
 import ./engine/merges { Merged, Priority }
-import ./engine/ruler { Ruler }
+import ./engine/ruler { Ruler, offsets_of }
 import ./engine/runs { Runs }
 
 // Cuts a table into pages at a scale of your choice. If the paper may be turned either way and
@@ -46,7 +46,7 @@ pub fn paginate(sheet: Sheet, setup: Setup, scale: Percent = 100) -> Layout fail
   claim succeeds == (sheet.is_valid() and (fits_upright or fits_sideways))
 
   (measured, positions) = measure(sheet)
-  measured.paginate(setup, scale).with_positions(positions)
+  measured.paginate(setup, scale).with_offsets(sheet).with_positions(positions)
 }
 
 fn Measured.paginate(self, setup: Setup, scale: Percent) -> Layout {

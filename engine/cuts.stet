@@ -48,7 +48,7 @@ pub fn cheapest_spans(ruler: Ruler, room: Int, costs: [Cost]) -> List<Span> {
     }
   }
 
-  body = ruler.body()
+  body = ruler.body
   if body.start == body.end { return [body] }
 
   Plan { ends, totals } = make_plan(ruler, room, costs)
@@ -86,7 +86,7 @@ pub fn fewest_spans(ruler: Ruler, room: Int) -> Int {
     if ruler.axis.can_be_cut(spans, room) { result <= spans.size }
   }
 
-  body = ruler.body()
+  body = ruler.body
   var count = 1, start = body.start
   for line in body.start..body.end {
     invariant every spans: List<Span> {
@@ -108,16 +108,16 @@ pub fn fewest_spans(ruler: Ruler, room: Int) -> Int {
 // to print everything from there on.
 data Plan { ends: List<Int>, totals: List<Cost> }
 
-// Works back from the table's end, and takes time in proportion to the number of lines.
+// Works back from the body's end, and takes time in proportion to the number of lines.
 fn make_plan(ruler: Ruler, room: Int, costs: [Cost]) -> Plan {
-  claim result.ends.size == ruler.axis.sizes.size and result.totals.size == result.ends.size + 1
+  claim result.ends.size == ruler.body.end and result.totals.size == result.ends.size + 1
   claim result.totals[result.ends.size] == Cost {}
-  claim every start in ruler.axis.titles..result.ends.size {
+  claim every start in ruler.body.start..result.ends.size {
     is_step(ruler.axis, room, costs, result.totals, start, result.ends[start])
       and is_lowest(ruler.axis, room, costs, result.totals, start)
   }
 
-  body = ruler.body()
+  body = ruler.body
   var ends = List.filled(body.end, body.end), totals = List.filled(body.end + 1, Cost {})
 
   // The ends that are still worth considering. The first is both the furthest and the cheapest.

@@ -55,14 +55,14 @@ spec fn is_step(
   start: Int,
   end: Int,
 ) -> Bool {
-  start < end <= axis.sizes.size
+  start < end <= axis.body().end
     and axis.holds(start, end, room)
     and cost_at(totals, start) == cost_at(costs, start).plus(cost_at(totals, end))
 }
 
 // No other end for a page from `start` would give a lower total.
 spec fn is_lowest(axis: Axis, room: Int, costs: [Cost], totals: [Cost], start: Int) -> Bool {
-  every end in start + 1..=axis.sizes.size {
+  every end in start + 1..=axis.body().end {
     if axis.holds(start, end, room) {
       cost_at(totals, start).is_at_most(cost_at(costs, start).plus(cost_at(totals, end)))
     }
@@ -84,16 +84,16 @@ spec fn are_candidates(candidates: Deque<Int>, totals: [Cost], nearest: Int, too
 }
 
 proof fn none_is_cheaper(axis: Axis, room: Int, costs: [Cost], totals: [Cost], spans: [Span]) {
-  require axis.titles < axis.sizes.size and axis.can_be_cut(spans, room)
-  require every start in axis.titles..axis.sizes.size {
+  require axis.body().start < axis.body().end and axis.can_be_cut(spans, room)
+  require every start in axis.body().start..axis.body().end {
     is_lowest(axis, room, costs, totals, start)
   }
 
-  claim cost_at(totals, axis.titles)
-    .is_at_most(cost_of(spans, costs).plus(cost_at(totals, axis.sizes.size)))
+  claim cost_at(totals, axis.body().start)
+    .is_at_most(cost_of(spans, costs).plus(cost_at(totals, axis.body().end)))
 
   prove every i in 0..spans.size {
-    cost_at(totals, axis.titles)
+    cost_at(totals, axis.body().start)
       .is_at_most(cost_of(spans[..i + 1], costs).plus(cost_at(totals, spans[i].end)))
   }
 }

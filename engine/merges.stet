@@ -7,9 +7,9 @@ import ./ruler { Ruler }
 // Whether no manual break goes through these lines, and a page has room for them. Titles are on
 // every page, so only the lines in the body matter.
 pub fn can_keep(ruler: Ruler, room: Int, lines: Span) -> Bool {
-  claim result == ruler.axis.could_keep(lines, room)
+  claim if lines.end <= ruler.body.end { result == ruler.axis.could_keep(lines, room) }
 
-  start = max(lines.start, ruler.axis.titles)
+  start = max(lines.start, ruler.body.start)
   start >= lines.end or ruler.can_hold(start, lines.end, room)
 }
 
@@ -49,7 +49,7 @@ pub fn cut_costs(count: Size, merged: Merged, priority: Priority) -> List<Cost> 
 // again for no reason. This lists its pieces between manual breaks that fit on a page. Only the
 // first and last are needed, since any other is a whole section, which isn't cut if it fits.
 pub fn pieces_to_keep(ruler: Ruler, room: Int, broken: [Span]) -> List<Span> {
-  proved require every lines in broken { 0 <= lines.start < lines.end <= ruler.axis.sizes.size }
+  proved require every lines in broken { 0 <= lines.start < lines.end <= ruler.body.end }
   claim every piece in result { ruler.axis.is_piece(piece, broken, room) }
 
   var pieces = List<Span>()
@@ -118,10 +118,10 @@ pub proof fn cost_is_harm(
   costs: [Cost],
   spans: [Span],
 ) {
-  require axis.titles >= 0 and axis.can_be_cut(spans, room)
-  require costs.size == axis.sizes.size and are_costs(costs, merged, priority)
+  require axis.can_be_cut(spans, room)
+  require costs.size == axis.body().end and are_costs(costs, merged, priority)
 
-  spec first = cost_at(costs, axis.titles)
+  spec first = cost_at(costs, axis.body().start)
   claim cost_of(spans, costs).kept == first.kept + harm(spans, merged.kept)
   claim cost_of(spans, costs).scarce_pages
     == first.scarce_pages + if priority == :pages { spans.size - 1 } else { 0 }
@@ -140,8 +140,8 @@ pub proof fn fewer_pages_do_harm(
   spans: [Span],
   other: [Span],
 ) {
-  require axis.titles >= 0 and axis.can_be_cut(spans, room) and axis.can_be_cut(other, room)
-  require costs.size == axis.sizes.size and are_costs(costs, merged, priority)
+  require axis.can_be_cut(spans, room) and axis.can_be_cut(other, room)
+  require costs.size == axis.body().end and are_costs(costs, merged, priority)
   require cost_of(spans, costs).is_at_most(cost_of(other, costs)) and other.size < spans.size
   claim any lines in merged.all() { times_cut(other, lines) > times_cut(spans, lines) }
 

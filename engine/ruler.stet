@@ -1,16 +1,18 @@
 // Checks and measures one direction of a table, so that any run of lines can then be tried on a
 // page in constant time.
 
-import ../widesheets { Axis, Direction, Problem, Span, hidden_lines_have_no_length }
+import ../widesheets { Axis, Direction, Length, Problem, Span, hidden_lines_have_no_length }
 
 pub type Ruler {
+  // The lines that aren't printed are hidden here, so they can't affect a cut.
   pub readonly axis: Axis,
+  pub readonly body: Span,
   // How far each line is from the table's edge, and lastly the table's whole length.
   pub readonly offsets: Frozen<List<Int>>,
   // Manual breaks divide the lines into sections. This is where each line's section ends.
   section_ends: List<Int>,
 }
-  claim @axis.is_valid()
+  claim @axis.is_valid() and @body == @axis.body() and @axis.breaks == @axis.page_breaks()
   claim @axis.has_offsets(@offsets)
   claim are_section_ends(@axis, @section_ends)
 
@@ -25,23 +27,47 @@ spec fn is_section_end(axis: Axis, line: Int, end: Int) -> Bool {
     and every other in axis.breaks { not (line < other < end) }
 }
 
-pub fn Ruler.new(axis: Axis, direction: Direction) -> Ruler {
+pub fn Ruler.new(given: Axis, direction: Direction) -> Ruler {
+  claim succeeds == given.is_valid()
+  claim if succeeds { result.axis == given.as_printed() }
+
+  check_lines(given, direction)
+  area = given.area else Span { start: 0, end: given.sizes.size }
+  body = Span { start: max(area.start, given.titles), end: max(area.end, given.titles) }
+  axis = as_printed(given, body)
+  Ruler { axis, body, offsets: Frozen.of(offsets_of(axis)), section_ends: section_ends_of(axis) }
+}
+
+fn check_lines(axis: Axis, direction: Direction) {
   claim succeeds == axis.is_valid()
-  claim if succeeds { result.axis == axis }
 
   count = axis.sizes.size
   if not (0 <= axis.titles <= count) { fail Problem.bad_titles(direction) }
+  if axis.area is some(area) and not (0 <= area.start < area.end <= count) {
+    fail Problem.bad_area(direction)
+  }
 
   // A break at either end of the table or of its body is harmless, since a page ends there anyway.
   if axis.breaks.first_where(line => line != 0 and not (axis.titles <= line <= count))
       is some(bad) {
     fail Problem.bad_break(direction, bad)
   }
-
-  Ruler { axis, offsets: Frozen.of(offsets_of(axis)), section_ends: section_ends_of(axis) }
 }
 
-fn offsets_of(axis: Axis) -> List<Int> {
+fn as_printed(axis: Axis, body: Span) -> Axis {
+  proved require axis.is_valid() and body == axis.body()
+  claim result == axis.as_printed()
+
+  sizes = List.filled_by(axis.sizes.size, line => if line < axis.titles or body.has(line) {
+    axis.sizes[line]
+  } else {
+    Length(0)
+  })
+
+  Axis { ..axis, sizes, breaks: axis.breaks.filter(line => body.start < line < body.end) }
+}
+
+pub fn offsets_of(axis: Axis) -> List<Int> {
   claim axis.has_offsets(result)
 
   var offsets = List.filled(axis.sizes.size + 1, 0)
@@ -72,7 +98,8 @@ fn section_ends_of(axis: Axis) -> List<Int> {
   ends
 }
 
-pub fn Ruler.body(self) -> Span { Span { start: @axis.titles, end: @axis.sizes.size } }
+// The span has at least one line, and ends no later than the body does.
+pub spec fn Ruler.reaches(self, lines: Span) -> Bool { 0 <= lines.start < lines.end <= @body.end }
 
 pub fn Ruler.titles_length(self) -> Int { @offsets[@axis.titles] }
 
@@ -113,10 +140,9 @@ pub fn Ruler.section_start(self, line: Int) -> Int {
 
 // Whether there's a manual break between any two of the body lines in a span.
 pub fn Ruler.has_break_in(self, lines: Span) -> Bool {
-  claim if lines.end <= @axis.sizes.size { result == @axis.breaks_through(lines) }
+  claim if @reaches(lines) { result == @axis.breaks_through(lines) }
 
-  start = max(lines.start, @axis.titles)
-  start < lines.end and @section_ends[start] < lines.end
+  @section_ends[lines.start] < lines.end
 }
 
 // Whether one page can take the titles and the body lines from `start` up to `end`, without passing
@@ -131,9 +157,9 @@ pub fn Ruler.can_hold(self, start: Int, end: Int, room: Int) -> Bool {
 // The first body line that doesn't fit on a page even when it's alone there with the titles.
 pub fn Ruler.first_too_large(self, room: Int) -> Int? {
   claim (result is none)
-    == every line in @axis.titles..@axis.sizes.size { @axis.page_length(line, line + 1) <= room }
+    == every line in @body.start..@body.end { @axis.page_length(line, line + 1) <= room }
 
-  for line in @axis.titles..@axis.sizes.size {
+  for line in @body.start..@body.end {
     if not @can_hold(line, line + 1, room) { return line }
   }
 

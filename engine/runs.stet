@@ -7,8 +7,8 @@ import ../widesheets { Axis, Span, misses, tiles }
 import ./ruler { Ruler }
 
 pub type Runs {
-  // Titles are on every page, so they're never tied.
-  pub readonly titles: Size,
+  // The body's first line. Those before it are on every page or on none, so they're never tied.
+  pub readonly start: Size,
   // For each line, an earlier one in its run, or the line itself if it's the first.
   earlier: List<Int>,
   // For the first line of each run, where that run ends.
@@ -18,20 +18,20 @@ pub type Runs {
 }
   claim are_runs(@earlier, @ends)
   claim every line in 0..@earlier.size {
-    (@earlier[line] != line) == (line > @titles and is_inside(@merged, line))
+    (@earlier[line] != line) == (line > @start and is_inside(@merged, line))
   }
 
 pub spec fn Runs.is_for(self, axis: Axis) -> Bool {
-  @titles == axis.titles and @earlier.size == axis.sizes.size
+  @start == axis.body().start and @earlier.size == axis.body().end
 }
 
 // At first, each line is a run by itself.
-pub fn Runs.new(axis: Axis) -> Runs {
-  claim result.is_for(axis) and result.merged.is_empty()
+pub fn Runs.new(ruler: Ruler) -> Runs {
+  claim result.is_for(ruler.axis) and result.merged.is_empty()
 
-  count = axis.sizes.size
+  count = ruler.body.end
   Runs {
-    titles: axis.titles,
+    start: ruler.body.start,
     earlier: List.filled_by(count, line => line),
     ends: List.filled_by(count, line => line + 1),
   }
@@ -49,7 +49,7 @@ pub fn Runs.can_tie(edit self, ruler: Ruler, room: Int, lines: Span) -> Bool {
   proof can_miss_if_runs_fit(ruler.axis, @merged + [lines], room)
   proof inside_one_more(@merged, lines)
 
-  start = max(lines.start, @titles)
+  start = max(lines.start, @start)
   if start >= lines.end { return true }
 
   first = @first_in_run(start)
@@ -60,10 +60,10 @@ pub fn Runs.can_tie(edit self, ruler: Ruler, room: Int, lines: Span) -> Bool {
 
 // Puts the body lines of a span in one run.
 pub fn Runs.tie(edit self, lines: Span) {
-  claim @titles == old @titles and @earlier.size == old @earlier.size
+  claim @start == old @start and @earlier.size == old @earlier.size
   claim @merged == old @merged + [lines]
 
-  start = max(lines.start, @titles)
+  start = max(lines.start, @start)
   if start < lines.end {
     first = @first_in_run(start)
     spec before = @earlier

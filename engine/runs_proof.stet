@@ -37,11 +37,12 @@ spec fn is_run(merged: [Span], start: Int, end: Int) -> Bool {
 }
 
 spec fn runs_fit(axis: Axis, merged: [Span], room: Int) -> Bool {
-  axis.holds(axis.titles, axis.titles, room) and every start in axis.titles..axis.sizes.size {
-    every end in start + 1..=axis.sizes.size {
-      if is_run(merged, start, end) { axis.holds(start, end, room) }
+  axis.holds(axis.body().start, axis.body().start, room)
+    and every start in axis.body().start..axis.body().end {
+      every end in start + 1..=axis.body().end {
+        if is_run(merged, start, end) { axis.holds(start, end, room) }
+      }
     }
-  }
 }
 
 proof fn inside_one_more(merged: [Span], lines: Span) {
@@ -61,14 +62,14 @@ proof fn only_the_new_run_matters(
 ) {
   require runs_fit(axis, merged, room) and is_run(merged + [lines], first, end)
   require 0
-    <= axis.titles
+    <= axis.body().start
     <= first
-    <= max(lines.start, axis.titles)
+    <= max(lines.start, axis.body().start)
     < lines.end
     <= end
-    <= axis.sizes.size
-  require first == axis.titles or not is_inside(merged, first)
-  require end == axis.sizes.size or not is_inside(merged, end)
+    <= axis.body().end
+  require first == axis.body().start or not is_inside(merged, first)
+  require end == axis.body().end or not is_inside(merged, end)
   claim runs_fit(axis, merged + [lines], room) == axis.holds(first, end, room)
 
   inside_one_more(merged, lines)
@@ -97,13 +98,13 @@ proof fn can_miss_if_runs_fit(axis: Axis, merged: [Span], room: Int) {
   require axis.is_valid()
   claim axis.can_miss(merged, room) == runs_fit(axis, merged, room)
 
-  spans = cut_between_runs(merged, axis.titles, axis.sizes.size)
+  spans = cut_between_runs(merged, axis.body().start, axis.body().end)
   prove if runs_fit(axis, merged, room) { axis.can_be_cut(spans, room) and misses(spans, merged) }
   prove every other: List<Span> {
     if axis.can_be_cut(other, room) and misses(other, merged) { runs_fit(axis, merged, room) }
   } by {
-    prove every start in axis.titles..axis.sizes.size {
-      every end in start + 1..=axis.sizes.size {
+    prove every start in axis.body().start..axis.body().end {
+      every end in start + 1..=axis.body().end {
         if is_run(merged, start, end) { axis.holds(start, end, room) }
       }
     } by {

@@ -5,6 +5,10 @@ pub fn tens(count: Size, titles: Int = 0, breaks: List<Int> = []) -> Axis {
   Axis { sizes: List.filled(count, Length(10)), titles, breaks }
 }
 
+pub fn cropped(take axis: Axis, start: Int, end: Int) -> Axis {
+  Axis { ..axis, area: Span { start, end } }
+}
+
 pub fn on_paper(width: Length, height: Length) -> Setup { Setup { paper: Paper { width, height } } }
 
 pub fn bodies(strips: [Strip]) -> List<(Int, Int)> {
