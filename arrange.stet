@@ -234,13 +234,13 @@ fn Measured.can_keep(self, cells: Cells, down: Space, across: Space) -> Bool {
     and merges.can_keep(@columns, across.room(), cells.columns)
 }
 
-// Fails unless the space can take the titles together with any one body line.
+// Fails unless the space can take any one heading line, and the titles with any one other line.
 fn check_room(ruler: Ruler, space: Space, direction: Direction) {
   claim succeeds == (space.length >= 0 and ruler.axis.has_room(space.room()))
 
   if space.length < 0 { fail Problem.margins_too_large }
   room = space.room()
-  if ruler.titles_length() > room { fail Problem.titles_too_large(direction) }
+  if ruler.length(ruler.titles) > room { fail Problem.titles_too_large(direction) }
   if ruler.first_too_large(room) is some(line) { fail Problem.line_too_large(direction, line) }
 }
 
@@ -265,7 +265,6 @@ fn cut_strips(
   }
 
   room = space.room()
-  titles = ruler.titles_length()
   costs = merges.cut_costs(ruler.body.end, merged, priority)
   spans = cuts.cheapest_spans(ruler, room, costs)
   prove every other: List<Span> {
@@ -290,15 +289,37 @@ fn cut_strips(
     merges.fewer_pages_do_harm(ruler.axis, room, merged, priority, costs, spans, other)
   }
 
-  strips = spans.map(body => Strip {
-    titles: Span { start: 0, end: ruler.axis.titles },
-    body,
-    table_offset: ruler.offsets[body.start],
-    titles_offset: space.position(0),
-    body_offset: space.position(titles),
-    end_offset: space.position(titles + ruler.offsets[body.end] - ruler.offsets[body.start]),
-  })
-
+  strips = spans.map(lines => strip_of(ruler, space, lines))
   prove bodies(strips) == spans
   strips
+}
+
+// The strip whose pages have these of the body's lines.
+fn strip_of(ruler: Ruler, space: Space, lines: Span) -> Strip {
+  heading = Span { ..lines, end: ruler.titles.start.clamp(lines.start, lines.end) }
+  titles = if lines.end >= ruler.titles.end {
+    ruler.titles
+  } else {
+    Span { start: lines.end, end: lines.end }
+  }
+
+  body = Span { ..lines, start: max(lines.start, titles.end) }
+  before_body = ruler.length(heading) + ruler.length(titles)
+  Strip {
+    heading: if heading.start < heading.end {
+      Heading {
+        lines: heading,
+        table_offset: ruler.offsets[heading.start],
+        offset: space.position(0),
+      }
+    } else {
+      none
+    },
+    titles,
+    body,
+    table_offset: ruler.offsets[body.start],
+    titles_offset: space.position(ruler.length(heading)),
+    body_offset: space.position(before_body),
+    end_offset: space.position(before_body + ruler.length(body)),
+  }
 }

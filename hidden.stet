@@ -39,7 +39,8 @@ fn Layout.with_offsets(take self, sheet: Sheet) -> Layout {
 }
 
 fn Strip.with_offsets(self, offsets: [Int]) -> Strip {
-  Strip { ..self, table_offset: offsets[@body.start] }
+  heading = @heading.map(each => Heading { ..each, table_offset: offsets[each.lines.start] })
+  Strip { ..self, heading, table_offset: offsets[@body.start] }
 }
 
 fn Layout.with_positions(take self, positions: [Int]) -> Layout {

@@ -5,16 +5,35 @@ part of widesheets
 // A distance on the paper, after scaling, in the table's unit. Two places make it exact.
 pub type PaperLength = Decimal(2)
 
-// The rows of one row of pages, or the columns of one column of pages.
+// The rows of one row of pages, or the columns of one column of pages. The pages show the heading,
+// the titles and the body in that order, with no gaps.
 pub data Strip {
+  heading: Heading? = none,
+  // The body here is the lines after the titles. If the strip has only heading lines, both of these
+  // are empty, and begin where those lines end.
   titles: Span,
   body: Span,
-  // How far the first body line is from the table's top or left edge, before scaling.
+  // How far the start of `body` is from the table's top or left edge, before scaling.
   table_offset: Int,
   // How far from the paper's top or left edge the titles begin, the body begins and the body ends.
   titles_offset: PaperLength,
   body_offset: PaperLength,
   end_offset: PaperLength,
+}
+
+// Those of a strip's lines that come before the titles. There's at least one.
+pub data Heading {
+  lines: Span,
+  // How far the first is from the table's top or left edge, before scaling, and from the paper's.
+  table_offset: Int,
+  offset: PaperLength,
+}
+
+// Whether a line is in the strip's heading or its body.
+fn Strip.has(self, line: Int) -> Bool {
+  claim result == @owns(line)
+
+  @body.has(line) or (@heading is some(heading) and heading.lines.has(line))
 }
 
 pub data Page {
@@ -32,13 +51,11 @@ pub data Page {
   right: Int?,
 }
 
-// Whether a cell is in this page's body.
+// Whether a cell is on this page, and isn't in a title line.
 pub fn Page.has(self, row: Int, column: Int) -> Bool {
-  claim result
-    == (@rows.body.start <= row < @rows.body.end
-      and @columns.body.start <= column < @columns.body.end)
+  claim result == (@rows.owns(row) and @columns.owns(column))
 
-  @rows.body.has(row) and @columns.body.has(column)
+  @rows.has(row) and @columns.has(column)
 }
 
 // A merged cell that isn't whole on any page. `merge` is its position in the sheet's `merges`.
@@ -92,11 +109,12 @@ pub fn Layout.page(self, number: Int) -> Page? {
   if 1 <= number <= @page_count() { @page_at_index(number - 1) } else { none }
 }
 
-// The number of the page that a body cell is on. Returns none for a title, or outside the area.
+// The number of the page that a heading or body cell is on. Returns none for a title, or outside
+// the area.
 pub fn Layout.page_of(self, row: Int, column: Int) -> Int? {
   claim every down, rows in @row_strips {
     every across, columns in @column_strips {
-      if rows.body.has(row) and columns.body.has(column) {
+      if rows.owns(row) and columns.owns(column) {
         result is some(number) and number == @number(down, across)
       }
     }
@@ -134,24 +152,38 @@ pub fn Layout.place(self, number: Int, cells: Cells) -> Frame? {
   Frame { x, y, width, height }
 }
 
-// Where the lines that this strip shows begin on the paper, and how long they are. The body adjoins
-// the titles, so lines that are in both still make one stretch.
+// Where the lines that this strip shows begin on the paper, and how long they are. Its runs adjoin
+// one another, so lines that are in several still make one stretch.
 fn Strip.place(self, lines: Span, offsets: [Int], scale: Percent) -> (PaperLength, PaperLength)? {
   claim (result is not none) == @shows_any(lines)
   claim every axis: Axis {
     if axis.has_offsets(offsets) and axis.has_strip(self) and result is some((start, length)) {
-      start.units == @titles_offset.units + axis.shown_before(self, lines.start) * scale
+      start.units == @start_offset().units + axis.shown_before(self, lines.start) * scale
         and start.units + length.units
-          == @titles_offset.units + axis.shown_before(self, lines.end) * scale
+          == @start_offset().units + axis.shown_before(self, lines.end) * scale
     }
   }
 
+  heading = @heading?.lines else Span { start: 0, end: 0 }
+  prove if heading.overlaps(lines) { @shows(max(heading.start, lines.start)) }
   prove if @titles.overlaps(lines) { @shows(max(@titles.start, lines.start)) }
   prove if @body.overlaps(lines) { @shows(max(@body.start, lines.start)) }
-  if not (@titles.overlaps(lines) or @body.overlaps(lines)) { return none }
-  start = @titles.length_before(lines.start, offsets) + @body.length_before(lines.start, offsets)
-  end = @titles.length_before(lines.end, offsets) + @body.length_before(lines.end, offsets)
-  (@titles_offset + PaperLength.units(start * scale), PaperLength.units((end - start) * scale))
+  if not (heading.overlaps(lines) or @titles.overlaps(lines) or @body.overlaps(lines)) {
+    return none
+  }
+
+  start = @length_before(lines.start, offsets)
+  end = @length_before(lines.end, offsets)
+  (@start_offset() + PaperLength.units(start * scale), PaperLength.units((end - start) * scale))
+}
+
+// Where on the paper the strip's first line begins.
+fn Strip.start_offset(self) -> PaperLength { @heading?.offset else @titles_offset }
+
+// The length of the lines that the strip shows before `line`.
+fn Strip.length_before(self, line: Int, offsets: [Int]) -> Int {
+  heading = if @heading is some(shown) { shown.lines.length_before(line, offsets) } else { 0 }
+  heading + @titles.length_before(line, offsets) + @body.length_before(line, offsets)
 }
 
 fn Span.overlaps(self, other: Span) -> Bool { max(@start, other.start) < min(@end, other.end) }
@@ -163,11 +195,11 @@ fn Span.length_before(self, line: Int, offsets: [Int]) -> Int {
 
 fn find_strip(strips: [Strip], line: Int) -> Int? {
   proved require are_in_order(strips)
-  claim every position, strip in strips { strip.body.has(line) == (result == position) }
+  claim every position, strip in strips { strip.owns(line) == (result == position) }
   claim if result is some(position) { 0 <= position < strips.size }
 
   position = strips.partition_point(strip => strip.body.end <= line)
-  if position < strips.size and strips[position].body.has(line) { position } else { none }
+  if position < strips.size and strips[position].has(line) { position } else { none }
 }
 
 fn Layout.page_at_index(self, index: Int) -> Page {

@@ -3,7 +3,7 @@
 part of widesheets
 
 pub type Problem =
-  // The number of titles is negative, or is more than there are lines.
+  // The number of titles is negative, or they reach outside the table.
   | bad_titles(Direction)
   // The print area is empty, or reaches outside the table.
   | bad_area(Direction)
@@ -14,7 +14,7 @@ pub type Problem =
   // Two opposite margins are together larger than the paper.
   | margins_too_large
   | titles_too_large(Direction)
-  // This line doesn't fit on a page with the titles, so some of it would be lost.
+  // This line doesn't fit on a page, with any titles that come before it, so some would be lost.
   | line_too_large(Direction, Int)
   // `fit` was given no scales to choose from.
   | no_scales

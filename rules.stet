@@ -5,36 +5,64 @@ part of widesheets
 // The titles and the area are lines of the table, and no manual break is among the titles or
 // outside the table.
 pub spec fn Axis.is_valid(self) -> Bool {
-  @has_its_lines() and every line in @breaks { line == 0 or @titles <= line <= @sizes.size }
+  @has_its_lines() and every line in @breaks {
+    0 <= line <= @sizes.size and not (@titles_start < line < @titles_start + @titles)
+  }
 }
 
 pub spec fn Axis.has_its_lines(self) -> Bool {
-  0 <= @titles <= @sizes.size
+  0 <= @titles_start <= @titles_start + @titles <= @sizes.size
     and if @area is some(area) { 0 <= area.start < area.end <= @sizes.size }
 }
 
 pub spec fn Axis.print_area(self) -> Span { @area else Span { start: 0, end: @sizes.size } }
 
-// The area's lines that aren't titles.
+// The titles, or an empty span if the area has lines before them and none after them.
+pub spec fn Axis.repeated(self) -> Span {
+  opaque
+
+  claim 0 <= result.start <= result.end <= @sizes.size
+  claim if result.start == result.end { result.end == 0 }
+
+  if not @has_its_lines() or @titles == 0 { return Span { start: 0, end: 0 } }
+  area = @print_area()
+  end = @titles_start + @titles
+  if area.start < @titles_start and area.end <= end { return Span { start: 0, end: 0 } }
+  Span { start: @titles_start, end }
+}
+
+// The lines from the body's first to its last. If there's a heading, the titles are among them.
 pub spec fn Axis.body(self) -> Span {
   opaque
 
   claim 0 <= result.start <= result.end <= @sizes.size
-  claim if @has_its_lines() { @titles <= result.start }
+  claim @repeated().end <= result.start
+    or (result.start < @repeated().start and @repeated().end < result.end)
 
   if not @has_its_lines() { return Span { start: 0, end: 0 } }
   area = @print_area()
-  Span { start: max(area.start, @titles), end: max(area.end, @titles) }
+  titles = @repeated()
+  if area.start < titles.start { return area }
+  Span { start: max(area.start, titles.end), end: max(area.end, titles.end) }
 }
 
 pub spec fn Axis.prints(self, line: Int) -> Bool {
-  0 <= line < @titles or @body().start <= line < @body().end
+  @repeated().start <= line < @repeated().end or @body().start <= line < @body().end
 }
 
-// The lines at which a manual break begins a page that the body wouldn't have had anyway.
+// The titles stay with the first line after them. A cut between the heading and that line is
+// written as one just before the titles.
+pub spec fn Axis.can_cut_before(self, line: Int) -> Bool {
+  not (@repeated().start < line <= @repeated().end)
+}
+
+// The cuts that the manual breaks make in the body. A break just after the titles means the same as
+// one just before them.
 pub spec fn Axis.page_breaks(self) -> [Int] {
   opaque
-  @breaks.filter(line => @body().start < line < @body().end)
+  @breaks
+    .filter(line => @body().start < line < @body().end)
+    .map(line => if line == @repeated().end { @repeated().start } else { line })
 }
 
 // The same lines, with those that aren't printed hidden, and without the breaks that add no page.
@@ -49,9 +77,17 @@ pub spec fn Axis.offset(self, line: Int) -> Int {
   @sizes[..min(max(line, 0), @sizes.size)].sum()
 }
 
-// The length of the titles together with the body lines from `start` up to `end`.
+pub spec fn Axis.length(self, lines: Span) -> Int { @offset(lines.end) - @offset(lines.start) }
+
+// The length of the lines from `start` up to `end`, with all of the titles unless those lines are
+// only the heading's.
 pub spec fn Axis.page_length(self, start: Int, end: Int) -> Int {
-  @offset(@titles) + @offset(end) - @offset(start)
+  titles = @repeated()
+  if end <= titles.start { return @offset(end) - @offset(start) }
+  @offset(titles.end)
+    - @offset(min(start, titles.start))
+    + @offset(max(end, titles.end))
+    - @offset(max(start, titles.end))
 }
 
 // A page with this much room could have the body lines from `start` up to `end`.
@@ -73,36 +109,61 @@ pub spec fn tiles(spans: [Span], start: Int, end: Int) -> Bool {
     }
 }
 
-// The spans are a way to cut the body that keeps the manual breaks, and overfills no page.
+// The spans are a way to cut the body that keeps the manual breaks, overfills no page, and doesn't
+// leave the titles at the foot of one.
 pub spec fn Axis.can_be_cut(self, spans: [Span], room: Int) -> Bool {
   tiles(spans, @body().start, @body().end)
-    and every span in spans { @holds(span.start, span.end, room) }
+    and (every span in spans { @holds(span.start, span.end, room) })
+    and every i in 1..spans.size { @can_cut_before(spans[i].start) }
 }
 
-// A page has room for the titles, and for any one body line with them.
+// A page has room for the titles, for any one heading line, and for the titles with any one other
+// body line.
 pub spec fn Axis.has_room(self, room: Int) -> Bool {
-  @offset(@titles) <= room
+  @length(@repeated()) <= room
     and every line in @body().start..@body().end { @page_length(line, line + 1) <= room }
 }
 
-pub spec fn bodies(strips: [Strip]) -> [Span] { strips.map(strip => strip.body) }
+// The stretch of the body that each strip has. After a heading, the titles belong to the stretch
+// that has the first line after them.
+pub spec fn bodies(strips: [Strip]) -> [Span] {
+  has_heading = strips.size > 0 and strips[0].heading is not none
+  strips.map(strip => strip.stretch(has_heading))
+}
 
-// The strips have the whole body once, and each has the titles, passes over no manual break, and is
-// measured correctly. They keep between the margins, which are `near` and `far` from the same edge.
+pub spec fn Strip.stretch(self, has_heading: Bool) -> Span {
+  start = if has_heading and @first_line() == @titles.end { @titles.start } else { @first_line() }
+  Span { start, end: @body.end }
+}
+
+// The strip's first line that isn't a title.
+pub spec fn Strip.first_line(self) -> Int { @heading?.lines.start else @body.start }
+
+// The line is in the strip's heading or its body.
+pub spec fn Strip.owns(self, line: Int) -> Bool {
+  @body.start <= line < @body.end
+    or (@heading is some(heading) and heading.lines.start <= line < heading.lines.end)
+}
+
+// The strips have the whole body once, and each has the right titles, passes over no manual break,
+// and is measured correctly. They keep between the margins, which are `near` and `far` from the
+// same edge.
 pub spec fn Axis.is_printed_by(self, strips: [Strip], near: Int, far: Int, scale: Int) -> Bool {
   tiles(bodies(strips), @body().start, @body().end)
     and every strip in strips { @is_strip(strip, near, far, scale) }
 }
 
 pub spec fn Axis.is_strip(self, strip: Strip, near: Int, far: Int, scale: Int) -> Bool {
-  strip.titles.start == 0
-    and strip.titles.end == @titles
-    and (every line in @breaks { not (strip.body.start < line < strip.body.end) })
+  heading_length = if strip.heading is some(heading) { @length(heading.lines) } else { 0 }
+  @has_strip(strip)
+    and (every line in @breaks { not (strip.first_line() < line < strip.body.end) })
+    and (if strip.heading is some(heading) {
+      heading.table_offset == @offset(heading.lines.start) and heading.offset.units == near * 100
+    })
     and strip.table_offset == @offset(strip.body.start)
-    and strip.titles_offset.units == near * 100
-    and strip.body_offset.units == near * 100 + @offset(@titles) * scale
-    and strip.end_offset.units
-      == near * 100 + @page_length(strip.body.start, strip.body.end) * scale
+    and strip.titles_offset.units == near * 100 + heading_length * scale
+    and strip.body_offset.units == strip.titles_offset.units + @length(strip.titles) * scale
+    and strip.end_offset.units == strip.body_offset.units + @length(strip.body) * scale
     and strip.end_offset.units <= far * 100
 }
 
@@ -194,9 +255,12 @@ pub spec fn Sheet.fits(self, paper: Paper, margins: Margins, scale: Percent) -> 
 // There's at least one strip, and each comes after all of those before it.
 pub spec fn are_in_order(strips: [Strip]) -> Bool {
   strips.size >= 1
-    and (every strip in strips { strip.body.start <= strip.body.end })
+    and (every strip in strips {
+      strip.first_line() <= strip.body.start <= strip.body.end
+        and if strip.heading is some(heading) { heading.lines.end <= strip.body.start }
+    })
     and every later in 0..strips.size {
-      every earlier in 0..later { strips[earlier].body.end <= strips[later].body.start }
+      every earlier in 0..later { strips[earlier].body.end <= strips[later].first_line() }
     }
 }
 
@@ -228,29 +292,48 @@ pub spec fn Layout.has_page(self, page: Page) -> Bool {
     and @is_at(page.right, page.down, page.across + 1)
 }
 
-// The strip's pages show this line, among their titles or in their body.
+// The strip's pages show this line, in their heading, among their titles or in their body.
 pub spec fn Strip.shows(self, line: Int) -> Bool {
-  @titles.start <= line < @titles.end or @body.start <= line < @body.end
+  @titles.start <= line < @titles.end or @owns(line)
 }
 
 pub spec fn Strip.shows_any(self, lines: Span) -> Bool {
   any line in lines.start..lines.end { @shows(line) }
 }
 
-// The strip has this axis's titles, and some of its body.
+// The strip has some of this axis's heading and nothing else. Or it has the titles and some of the
+// body after them, and perhaps the end of the heading too.
 pub spec fn Axis.has_strip(self, strip: Strip) -> Bool {
-  strip.titles.start == 0
-    and strip.titles.end == @titles
-    and 0 <= @titles <= strip.body.start <= strip.body.end <= @sizes.size
+  titles = @repeated()
+  body = @body()
+  if strip.heading is not some(heading) {
+    return strip.titles == titles
+      and max(titles.end, body.start) <= strip.body.start <= strip.body.end <= body.end
+  }
+
+  end = heading.lines.end
+  body.start <= heading.lines.start < end <= titles.start
+    and if strip.body.start == strip.body.end {
+      strip.titles == strip.body and strip.body.end == end
+    } else {
+      end == titles.start
+        and strip.titles == titles
+        and titles.end == strip.body.start < strip.body.end <= body.end
+    }
+}
+
+// The length of those of the span's lines that come before this one.
+pub spec fn Axis.length_before(self, lines: Span, line: Int) -> Int {
+  @offset(min(max(line, lines.start), lines.end)) - @offset(lines.start)
 }
 
 // The length of the lines that the strip shows before this one.
 pub spec fn Axis.shown_before(self, strip: Strip, line: Int) -> Int {
   claim if @has_strip(strip) {
     result
-      == @offset(min(line, @titles))
-        + @offset(min(max(line, strip.body.start), strip.body.end))
-        - @offset(strip.body.start)
+      == (if strip.heading is some(heading) { @length_before(heading.lines, line) } else { 0 })
+        + @length_before(strip.titles, line)
+        + @length_before(strip.body, line)
   }
 
   if line <= 0 { return 0 }

@@ -16,12 +16,15 @@ pub type Direction = rows | columns
 pub data Axis {
   // Each row's height, or each column's width. A hidden line's is 0.
   sizes: List<Length>,
-  // This many lines, from the first, are repeated on every page. The rest are the body.
+  // This many lines, from `titles_start`, are repeated on every page that has a line after them.
+  // The area's other lines are the body.
   titles: Int = 0,
   // A new page begins at each of these lines. They may come in any order.
   breaks: List<Int> = [],
   // The only lines to print, apart from the titles. With none, it's all of them.
   area: Span? = none,
+  // The first of the titles. The body lines before it are the heading, which is printed once.
+  titles_start: Int = 0,
 }
 
 // A rectangle of cells.

@@ -133,23 +133,26 @@ fn make_plan(ruler: Ruler, room: Int, costs: [Cost]) -> Plan {
     }
 
     invariant start < too_far <= body.end + 1
-    invariant are_candidates(candidates, totals, start + 1, too_far)
+    invariant are_candidates(ruler.axis, candidates, totals, start + 1, too_far)
 
     nearest = start + 1
-    while candidates.last() is some(end) and totals[nearest].is_below(totals[end]) {
-      invariant are_candidates(candidates, totals, nearest + 1, too_far)
-      invariant is_cheapest(totals, nearest, nearest, candidates.last() else too_far)
+    if ruler.can_cut_before(nearest) {
+      while candidates.last() is some(end) and totals[nearest].is_below(totals[end]) {
+        invariant are_candidates(ruler.axis, candidates, totals, nearest + 1, too_far)
+        invariant is_cheapest(ruler.axis, totals, nearest, nearest, candidates.last() else too_far)
 
-      candidates.pop_back()
+        candidates.pop_back()
+      }
+
+      prove every i in 0..candidates.size {
+        cost_at(totals, candidates[i]).is_at_most(cost_at(totals, nearest))
+      }
+
+      candidates.push_back(nearest)
     }
 
-    prove every i in 0..candidates.size {
-      cost_at(totals, candidates[i]).is_at_most(cost_at(totals, nearest))
-    }
-
-    candidates.push_back(nearest)
     while not ruler.can_hold(start, candidates[0], room) {
-      invariant are_candidates(candidates, totals, nearest, too_far)
+      invariant are_candidates(ruler.axis, candidates, totals, nearest, too_far)
       invariant candidates.is_empty() or candidates.last() == nearest
       invariant too_far > body.end or not ruler.axis.holds(start, too_far, room)
 

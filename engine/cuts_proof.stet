@@ -57,29 +57,39 @@ spec fn is_step(
 ) -> Bool {
   start < end <= axis.body().end
     and axis.holds(start, end, room)
+    and axis.can_cut_before(end)
     and cost_at(totals, start) == cost_at(costs, start).plus(cost_at(totals, end))
 }
 
 // No other end for a page from `start` would give a lower total.
 spec fn is_lowest(axis: Axis, room: Int, costs: [Cost], totals: [Cost], start: Int) -> Bool {
   every end in start + 1..=axis.body().end {
-    if axis.holds(start, end, room) {
+    if axis.holds(start, end, room) and axis.can_cut_before(end) {
       cost_at(totals, start).is_at_most(cost_at(costs, start).plus(cost_at(totals, end)))
     }
   }
 }
 
-spec fn is_cheapest(totals: [Cost], end: Int, low: Int, high: Int) -> Bool {
-  every other in low..high { cost_at(totals, end).is_at_most(cost_at(totals, other)) }
+spec fn is_cheapest(axis: Axis, totals: [Cost], end: Int, low: Int, high: Int) -> Bool {
+  every other in low..high {
+    if axis.can_cut_before(other) { cost_at(totals, end).is_at_most(cost_at(totals, other)) }
+  }
 }
 
 // Each candidate is nearer than the one before it, and is the cheapest end that is.
-spec fn are_candidates(candidates: Deque<Int>, totals: [Cost], nearest: Int, too_far: Int) -> Bool {
+spec fn are_candidates(
+  axis: Axis,
+  candidates: Deque<Int>,
+  totals: [Cost],
+  nearest: Int,
+  too_far: Int,
+) -> Bool {
   every i in 0..candidates.size {
     previous = if i == 0 { too_far } else { candidates[i - 1] }
     nearest <= candidates[i] < too_far
       and (every earlier in 0..i { candidates[i] < candidates[earlier] })
-      and is_cheapest(totals, candidates[i], nearest, previous)
+      and axis.can_cut_before(candidates[i])
+      and is_cheapest(axis, totals, candidates[i], nearest, previous)
   }
 }
 

@@ -6,13 +6,16 @@ import ../widesheets { Axis, Direction, Length, Problem, Span, hidden_lines_have
 pub type Ruler {
   // The lines that aren't printed are hidden here, so they can't affect a cut.
   pub readonly axis: Axis,
+  // The titles that are repeated, and the lines from the body's first to its last.
+  pub readonly titles: Span,
   pub readonly body: Span,
   // How far each line is from the table's edge, and lastly the table's whole length.
   pub readonly offsets: Frozen<List<Int>>,
   // Manual breaks divide the lines into sections. This is where each line's section ends.
   section_ends: List<Int>,
 }
-  claim @axis.is_valid() and @body == @axis.body() and @axis.breaks == @axis.page_breaks()
+  claim @axis.is_valid() and @axis.breaks == @axis.page_breaks()
+  claim @titles == @axis.repeated() and @body == @axis.body()
   claim @axis.has_offsets(@offsets)
   claim are_section_ends(@axis, @section_ends)
 
@@ -33,38 +36,67 @@ pub fn Ruler.new(given: Axis, direction: Direction) -> Ruler {
 
   check_lines(given, direction)
   area = given.area else Span { start: 0, end: given.sizes.size }
-  body = Span { start: max(area.start, given.titles), end: max(area.end, given.titles) }
-  axis = as_printed(given, body)
-  Ruler { axis, body, offsets: Frozen.of(offsets_of(axis)), section_ends: section_ends_of(axis) }
+  titles = titles_to_repeat(given, area)
+  body = Span {
+    start: if area.start < titles.start { area.start } else { max(area.start, titles.end) },
+    end: max(area.end, titles.end),
+  }
+
+  axis = as_printed(given, titles, body)
+  Ruler {
+    axis,
+    titles,
+    body,
+    offsets: Frozen.of(offsets_of(axis)),
+    section_ends: section_ends_of(axis),
+  }
 }
 
 fn check_lines(axis: Axis, direction: Direction) {
   claim succeeds == axis.is_valid()
 
   count = axis.sizes.size
-  if not (0 <= axis.titles <= count) { fail Problem.bad_titles(direction) }
+  if axis.titles < 0 or not (0 <= axis.titles_start <= count - axis.titles) {
+    fail Problem.bad_titles(direction)
+  }
+
   if axis.area is some(area) and not (0 <= area.start < area.end <= count) {
     fail Problem.bad_area(direction)
   }
 
   // A break at either end of the table or of its body is harmless, since a page ends there anyway.
-  if axis.breaks.first_where(line => line != 0 and not (axis.titles <= line <= count))
-      is some(bad) {
-    fail Problem.bad_break(direction, bad)
+  titles_end = axis.titles_start + axis.titles
+  for line in axis.breaks {
+    if not (0 <= line <= axis.titles_start or titles_end <= line <= count) {
+      fail Problem.bad_break(direction, line)
+    }
   }
 }
 
-fn as_printed(axis: Axis, body: Span) -> Axis {
-  proved require axis.is_valid() and body == axis.body()
+// There's nothing to repeat if the area has lines before the titles and none after them.
+fn titles_to_repeat(axis: Axis, area: Span) -> Span {
+  titles = Span { start: axis.titles_start, end: axis.titles_start + axis.titles }
+  if axis.titles == 0 or (area.start < titles.start and area.end <= titles.end) {
+    return Span { start: 0, end: 0 }
+  }
+
+  titles
+}
+
+fn as_printed(axis: Axis, titles: Span, body: Span) -> Axis {
+  proved require axis.is_valid() and titles == axis.repeated() and body == axis.body()
   claim result == axis.as_printed()
 
-  sizes = List.filled_by(axis.sizes.size, line => if line < axis.titles or body.has(line) {
+  sizes = List.filled_by(axis.sizes.size, line => if titles.has(line) or body.has(line) {
     axis.sizes[line]
   } else {
     Length(0)
   })
 
-  Axis { ..axis, sizes, breaks: axis.breaks.filter(line => body.start < line < body.end) }
+  breaks = axis.breaks
+    .filter(line => body.start < line < body.end)
+    .map(line => if line == titles.end { titles.start } else { line })
+  Axis { ..axis, sizes, breaks }
 }
 
 pub fn offsets_of(axis: Axis) -> List<Int> {
@@ -101,7 +133,11 @@ fn section_ends_of(axis: Axis) -> List<Int> {
 // The span has at least one line, and ends no later than the body does.
 pub spec fn Ruler.reaches(self, lines: Span) -> Bool { 0 <= lines.start < lines.end <= @body.end }
 
-pub fn Ruler.titles_length(self) -> Int { @offsets[@axis.titles] }
+pub fn Ruler.length(self, lines: Span) -> Int { @offsets[lines.end] - @offsets[lines.start] }
+
+// Titles that follow a heading are on the same page as the first line after them. So a page may
+// begin with them, but not among them or just after them.
+pub fn Ruler.can_cut_before(self, line: Int) -> Bool { not (@titles.start < line <= @titles.end) }
 
 // These lines without the hidden ones at either end, or none if they're all hidden. A hidden line
 // has the same offset as the next, so a binary search gets past any number of them.
@@ -145,16 +181,23 @@ pub fn Ruler.has_break_in(self, lines: Span) -> Bool {
   @section_ends[lines.start] < lines.end
 }
 
-// Whether one page can take the titles and the body lines from `start` up to `end`, without passing
-// over a manual break. `room` is how much of the table the page has room for, at its scale.
+// Whether one page can take the body lines from `start` up to `end`, and any titles that come
+// before `end`, without passing over a manual break. `room` is how much of the table the page has
+// room for, at its scale.
 pub fn Ruler.can_hold(self, start: Int, end: Int, room: Int) -> Bool {
   require 0 <= start < end <= @axis.sizes.size
   claim result == @axis.holds(start, end, room)
 
-  end <= @section_ends[start] and @titles_length() + @offsets[end] - @offsets[start] <= room
+  if end > @section_ends[start] { return false }
+  if end <= @titles.start { return @length(Span { start, end }) <= room }
+
+  // The page has the titles, and the lines on either side of them.
+  before = Span { start: min(start, @titles.start), end: @titles.start }
+  after = Span { start: max(start, @titles.end), end: max(end, @titles.end) }
+  @length(before) + @length(@titles) + @length(after) <= room
 }
 
-// The first body line that doesn't fit on a page even when it's alone there with the titles.
+// The first body line that doesn't fit on a page even when it's the only one there.
 pub fn Ruler.first_too_large(self, room: Int) -> Int? {
   claim (result is none)
     == every line in @body.start..@body.end { @axis.page_length(line, line + 1) <= room }

@@ -15,6 +15,25 @@ pub fn bodies(strips: [Strip]) -> List<(Int, Int)> {
   strips.map(strip => (strip.body.start, strip.body.end))
 }
 
+// Lines that are each 10 units long, of which those from `start` up to `end` are the titles.
+pub fn headed(count: Size, start: Int, end: Int, breaks: List<Int> = []) -> Axis {
+  Axis { ..tens(count, end - start, breaks), titles_start: start }
+}
+
+// The lines that each strip shows, in order, as in "[0 1 2] [2 3]".
+pub fn shown(strips: [Strip]) -> Text {
+  strips.map(strip => "[{lines_on(strip).map(line => "{line}").join(" ")}]").join(" ")
+}
+
+pub fn lines_on(strip: Strip) -> List<Int> {
+  var lines = List<Int>()
+  for run in [strip.heading?.lines else Span { start: 0, end: 0 }, strip.titles, strip.body] {
+    for line in run.start..run.end { lines.push(line) }
+  }
+
+  lines
+}
+
 // The cells in the rows from `top` up to `bottom`, and the columns from `left` up to `right`.
 pub fn block(top: Int, bottom: Int, left: Int, right: Int) -> Cells {
   Cells { rows: Span { start: top, end: bottom }, columns: Span { start: left, end: right } }
