@@ -357,10 +357,12 @@ pub spec fn Axis.places(
     and start.units + length.units == near * 100 + @shown_before(strip, lines.end) * scale
 }
 
-// No manual break goes through the body lines of this span, and they fit on a page with the titles.
+// No manual break goes through the body lines of this span, and they fit on a page. If they reach
+// from the heading into the titles, they go on at least to the first line after them.
 pub spec fn Axis.could_keep(self, lines: Span, room: Int) -> Bool {
   start = max(lines.start, @body().start)
   end = min(lines.end, @body().end)
+  if start < @repeated().start < end { return @holds(start, max(end, @repeated().end + 1), room) }
   start >= end or @holds(start, end, room)
 }
 

@@ -4,13 +4,20 @@ import ../widesheets { Axis, Span, crossed, harm, harm_by_cell, times_cut }
 import ./cuts { Cost, cost_at, cost_of }
 import ./ruler { Ruler }
 
-// Whether no manual break goes through these lines, and a page has room for them. Titles are on
-// every page, so only the lines in the body matter.
+// Whether no manual break goes through these lines, and a page has room for them. Titles are
+// repeated, so only the lines in the body matter. But titles that are merged with the heading have
+// to be on its page, and so does the first line after them.
 pub fn can_keep(ruler: Ruler, room: Int, lines: Span) -> Bool {
   claim if lines.end <= ruler.body.end { result == ruler.axis.could_keep(lines, room) }
 
   start = max(lines.start, ruler.body.start)
-  start >= lines.end or ruler.can_hold(start, lines.end, room)
+  end = if start < ruler.titles.start < lines.end {
+    max(lines.end, ruler.titles.end + 1)
+  } else {
+    lines.end
+  }
+
+  start >= end or ruler.can_hold(start, end, room)
 }
 
 // The lines of a table's merged cells, in one direction.

@@ -1,5 +1,5 @@
 import widesheets { Axis, Cells, Frame, Heading, Layout, Limit, Margins, Setup, Sheet, Span, Strip }
-import widesheets { fit, paginate }
+import widesheets { Split, fit, paginate }
 import ./helpers { block, cropped, headed, on_paper, shown, tens }
 
 // A page has room for four rows.
@@ -124,4 +124,44 @@ test "the titles and the area have to be inside the table" {
   expect cut(Axis { ..tens(8, titles), titles_start }) fails :bad_titles(:rows)
   expect cut(cropped(headed(8, 3, 5), 3, 3)) fails :bad_area(:rows)
   expect cut(cropped(headed(8, 3, 5), 0, 9)) fails :bad_area(:rows)
+}
+
+test "a merged cell that reaches from the heading into the titles goes on to the next line" {
+  layout = cut(headed(8, 3, 4), [block(2, 4, 0, 1)])
+  expect shown(layout.row_strips) == "[0 1] [2 3 4 5] [3 6 7]" and layout.splits.is_empty()
+
+  partly = cut(headed(6, 1, 3), [block(0, 2, 0, 1)])
+  expect shown(partly.row_strips) == "[0 1 2 3] [1 2 4 5]" and partly.splits.is_empty()
+}
+
+test "such a cell is too large if that line doesn't fit with it" {
+  layout = cut(headed(6, 3, 4), [block(0, 4, 0, 1)])
+  expect shown(layout.row_strips) == "[0 1 2] [3 4 5]"
+  expect layout.splits == [Split { merge: 0, reason: :too_large }]
+}
+
+test "a manual break on either side of the titles splits such a cell" {
+  layout = cut(headed(6, 1, 3, [each(1, 3)]), [block(0, 2, 0, 1)])
+  expect shown(layout.row_strips) == "[0] [1 2 3 4] [1 2 5]"
+  expect layout.splits == [Split { merge: 0, reason: :manual_break }]
+}
+
+test "a merged cell that begins in the titles is whole if its body part is on one page" {
+  expect cut(headed(6, 1, 3, [3]), [block(2, 5, 0, 1)]).splits.is_empty()
+
+  layout = cut(headed(7, 2, 3), [block(2, 5, 0, 1)])
+  expect shown(layout.row_strips) == "[0 1] [2 3 4 5] [2 6]" and layout.splits.is_empty()
+}
+
+test "a merged cell is trimmed before it's taken to reach into the titles" {
+  var rows = headed(7, 4, 5)
+  rows.sizes[4] = 0
+  layout = cut(rows, [block(3, 5, 0, 1), block(0, 4, 1, 2)])
+  expect shown(layout.row_strips) == "[0 1 2 3] [4 5 6]" and layout.splits.is_empty()
+}
+
+test "merged cells on either side of the titles interlock through them" {
+  layout = cut(headed(6, 1, 3), [block(0, 2, 0, 1), block(2, 5, 1, 2)])
+  expect shown(layout.row_strips) == "[0 1 2 3] [1 2 4 5]"
+  expect layout.splits == [Split { merge: 1, reason: :interlocked }]
 }
