@@ -5,7 +5,7 @@ import random
 import widesheets { Axis, Cells, Frame, Layout, Length, Limit, Margins, Order, Page, Paper }
 import widesheets { PaperLength, Percent, Setup, Sheet, Span, Split, SplitReason, Strip, Turning }
 import widesheets { fit, paginate, percents }
-import ./helpers { block, tens }
+import ./helpers { block, lines_on, tens }
 
 const tables_for_each_seed = 20
 
@@ -84,6 +84,43 @@ fn any_filtered_size(edit rng: random.Rng) -> Length {
   if rng.below(3) == 0 { 0 } else { Length(3 + rng.below(3)) }
 }
 
+// One of those tables with its titles moved anywhere, and often with a print area.
+fn report_sheet(edit rng: random.Rng) -> Sheet {
+  sheet = match rng.below(4) {
+    0 => any_sheet(edit rng)
+    1 => filtered_sheet(edit rng)
+    2 => banner_sheet(edit rng)
+    else => crowded_sheet(edit rng)
+  }
+
+  with_options(edit rng, sheet)
+}
+
+fn with_options(edit rng: random.Rng, sheet: Sheet) -> Sheet {
+  rows = axis_with_options(edit rng, sheet.rows)
+  Sheet { ..sheet, rows, columns: axis_with_options(edit rng, sheet.columns) }
+}
+
+fn axis_with_options(edit rng: random.Rng, axis: Axis) -> Axis {
+  count = axis.sizes.size
+  if count == 0 { return axis }
+
+  titles = min(count, (1 + rng.below(5)) / 2)
+  titles_start = rng.below(count - titles + 1)
+  (one, other) = (rng.below(count), rng.below(count))
+  Axis {
+    ..axis,
+    titles,
+    titles_start,
+    breaks: axis.breaks.filter(line => not (titles_start < line < titles_start + titles)),
+    area: if rng.below(3) > 0 {
+      none
+    } else {
+      Span { start: min(one, other), end: max(one, other) + 1 }
+    },
+  }
+}
+
 fn any_setup(edit rng: random.Rng) -> Setup {
   Setup {
     paper: Paper { width: 8 + rng.below(10), height: 8 + rng.below(10) },
@@ -98,11 +135,45 @@ fn any_setup(edit rng: random.Rng) -> Setup {
   }
 }
 
+fn area_of(axis: Axis) -> Span { axis.area else Span { start: 0, end: axis.sizes.size } }
+
+// The title lines, or none if the area has lines before them and none after them.
+fn titles_of(axis: Axis) -> Span? {
+  titles = Span { start: axis.titles_start, end: axis.titles_start + axis.titles }
+  area = area_of(axis)
+  if axis.titles == 0 or (area.start < titles.start and area.end <= titles.end) { return none }
+  titles
+}
+
+fn is_title(axis: Axis, line: Int) -> Bool { titles_of(axis) is some(titles) and titles.has(line) }
+
+fn is_body(axis: Axis, line: Int) -> Bool { area_of(axis).has(line) and not is_title(axis, line) }
+
+fn is_printed(axis: Axis, line: Int) -> Bool { is_body(axis, line) or is_title(axis, line) }
+
+fn body_lines(axis: Axis) -> List<Int> {
+  List.filled_by(axis.sizes.size, line => line).filter(line => is_body(axis, line))
+}
+
+// All that a page shows, if it has the body lines that are among these. It has the titles unless it
+// has only heading lines.
+fn page_lines(axis: Axis, lines: Span) -> List<Int> {
+  var shown = List<Int>()
+  for line in lines.start..lines.end {
+    if is_body(axis, line) { shown.push(line) }
+  }
+
+  titles = titles_of(axis) else return shown
+  if shown.last() is some(last) and last < titles.start { return shown }
+  for line in titles.start..titles.end { shown.push(line) }
+  shown.sorted()
+}
+
 // The lines from the first of these that's visible to the last.
 fn trimmed_lines(axis: Axis, lines: Span) -> Span? {
   var visible = List<Int>()
   for line in lines.start..lines.end {
-    if axis.sizes[line] > 0 { visible.push(line) }
+    if axis.sizes[line] > 0 and is_printed(axis, line) { visible.push(line) }
   }
 
   Span { start: try visible.first(), end: (try visible.last()) + 1 }
@@ -115,9 +186,31 @@ fn trimmed(sheet: Sheet, cells: Cells) -> Cells? {
   }
 }
 
-// The merged cells as they count.
+// Lines that reach from the heading into the titles go on to the first line after them. Of those
+// that begin in the titles, only the body part counts.
+fn counted_lines(axis: Axis, lines: Span) -> Span {
+  titles = titles_of(axis) else return lines
+  if lines.start < titles.start < lines.end {
+    return Span { ..lines, end: max(lines.end, titles.end + 1) }
+  }
+
+  if not titles.has(lines.start) { return lines }
+  Span { start: titles.end, end: max(lines.end, titles.end) }
+}
+
+fn counted(sheet: Sheet, cells: Cells) -> Cells {
+  Cells {
+    rows: counted_lines(sheet.rows, cells.rows),
+    columns: counted_lines(sheet.columns, cells.columns),
+  }
+}
+
+// The merged cells as they count, in reading order.
 fn seen_cells(sheet: Sheet) -> List<Cells> {
-  sheet.merges.filter_map(cells => trimmed(sheet, cells))
+  sheet.merges
+    .filter_map(cells => trimmed(sheet, cells))
+    .sorted_by(each => (each.rows.start, each.columns.start, each.rows.end, each.columns.end))
+    .map(cells => counted(sheet, cells))
 }
 
 // One direction of a table, and the paper that it has between the margins.
@@ -135,20 +228,23 @@ fn sides(sheet: Sheet, setup: Setup, is_sideways: Bool, scale: Int) -> (Side, Si
 }
 
 fn Side.fits(self, lines: Span) -> Bool {
-  var length = 0
-  for line, size in @axis.sizes {
-    if line < @axis.titles or lines.start <= line < lines.end { length += size }
-  }
-
-  length * @scale <= @printable * 100
+  page_lines(@axis, lines).sum(line => Int(@axis.sizes[line])) * @scale <= @printable * 100
 }
 
 fn goes_through(cuts: [Int], lines: Span) -> Int {
   cuts.count(cut => lines.start < cut < lines.end)
 }
 
+// A cut is written as the first body line after it. A manual break makes one if the body has lines
+// on both sides of it.
 fn Side.manual_cuts(self) -> List<Int> {
-  @axis.breaks.filter(line => @axis.titles < line < @axis.sizes.size)
+  body = body_lines(@axis)
+  var cuts = List<Int>()
+  for i in 1..body.size {
+    if @axis.breaks.any(line => body[i - 1] < line <= body[i]) { cuts.push(body[i]) }
+  }
+
+  cuts
 }
 
 // The parts that cuts, in any order, divide some lines into.
@@ -165,14 +261,15 @@ fn parts(lines: Span, cuts: [Int]) -> List<Span> {
 
 // Every set of cuts that keeps the manual breaks and leaves no page overfull.
 fn Side.all_cuttings(self) -> List<List<Int>> {
-  body = Span { start: @axis.titles, end: @axis.sizes.size }
+  manual = @manual_cuts()
   var cuttings: List<List<Int>> = [[]]
-  for line in body.start + 1..body.end {
+  for i, line in body_lines(@axis) {
+    if i == 0 { continue }
     with_cut = cuttings.map(cuts => cuts + [line])
-    cuttings = if @axis.breaks.has(line) { with_cut } else { cuttings + with_cut }
+    cuttings = if manual.has(line) { with_cut } else { cuttings + with_cut }
   }
 
-  cuttings.filter(cuts => parts(body, cuts).all(lines => @fits(lines)))
+  cuttings.filter(cuts => parts(area_of(@axis), cuts).all(lines => @fits(lines)))
 }
 
 // Why a merged cell would be split if it were the only one.
@@ -211,10 +308,11 @@ fn Side.fewest_cuts(self, merges: [(Span, Bool)], kept: [Span]) -> List<Int>? {
 }
 
 fn Side.rank(self, merges: [(Span, Bool)], cuts: [Int]) -> (Int, Int, Int, List<Int>) {
+  manual = @manual_cuts()
   var cells = 0, pieces = 0
   for (lines, has_excuse) in merges {
     if not has_excuse { cells += goes_through(cuts, lines) }
-    for piece in parts(lines, @manual_cuts()) {
+    for piece in parts(lines, manual) {
       if has_excuse and @fits(piece) { pieces += goes_through(cuts, piece) }
     }
   }
@@ -225,13 +323,16 @@ fn Side.rank(self, merges: [(Span, Bool)], cuts: [Int]) -> (Int, Int, Int, List<
 // `best_cuts`, for a table that's too long to try every way. It works back from the end, and tries
 // each end for each page.
 fn Side.best_cuts_from_end(self, merges: [(Span, Bool)], kept: [Span]) -> List<Int>? {
-  count = @axis.sizes.size
+  count = area_of(@axis).end
+  body = body_lines(@axis)
+  manual = @manual_cuts()
+  first = body.first() else return []
   var best = Map<Int, List<Int>>()
-  for start in reverse @axis.titles..count {
+  for start in body.reversed() {
     var cuttings = List<List<Int>>()
     for end in start + 1..=count {
       lines = Span { start, end }
-      if not @fits(lines) or goes_through(@manual_cuts(), lines) > 0 { break }
+      if not @fits(lines) or goes_through(manual, lines) > 0 { break }
       if end == count { cuttings.push([]) }
       if best.get(end) is some(rest) and kept.all(each => goes_through([end], each) == 0) {
         cuttings.push([end] + rest)
@@ -241,7 +342,7 @@ fn Side.best_cuts_from_end(self, merges: [(Span, Bool)], kept: [Span]) -> List<I
     if cuttings.min_by(cuts => @rank(merges, cuts)) is some(cuts) { best[start] = cuts }
   }
 
-  try best.get(@axis.titles)
+  try best.get(first)
 }
 
 data Answer {
@@ -265,9 +366,7 @@ fn model(sheet: Sheet, setup: Setup, is_sideways: Bool, scale: Int) -> Answer? {
   draft_rows = try down.best_cuts(rows, [])
   draft_columns = try across.best_cuts(columns, [])
   var kept = merges.filter(cells => is_whole(cells, draft_rows, draft_columns))
-  for cells in merges.sorted_by(
-    each => (each.rows.start, each.columns.start, each.rows.end, each.columns.end)
-  ) {
+  for cells in merges {
     if not kept.has(cells) and can_be_whole(down, across, kept + [cells]) { kept.push(cells) }
   }
 
@@ -276,7 +375,7 @@ fn model(sheet: Sheet, setup: Setup, is_sideways: Bool, scale: Int) -> Answer? {
 
   var splits = List<Split>()
   for merge, given in sheet.merges {
-    cells = trimmed(sheet, given) else continue
+    cells = counted(sheet, trimmed(sheet, given) else continue)
     if not is_whole(cells, row_cuts, column_cuts) {
       splits.push(Split { merge, reason: excuse(down, across, cells) else :interlocked })
     }
@@ -335,7 +434,9 @@ fn best_answer(sheet: Sheet, setup: Setup, limit: Limit, scales: [Percent]) -> A
   none
 }
 
-fn cuts_of(strips: [Strip]) -> List<Int> { strips[1..].map(strip => strip.body.start) }
+fn cuts_of(strips: [Strip]) -> List<Int> {
+  strips[1..].map(strip => strip.heading?.lines.start else strip.body.start)
+}
 
 fn answer_of(layout: Layout) -> Answer? {
   Answer {
@@ -422,6 +523,17 @@ fn long_axis(edit rng: random.Rng) -> Axis {
 test "a long table has the best cuts that keep its whole cells whole" (seed: u64) {
   var rng = random.new(seed)
   sheet = long_sheet(edit rng)
+  expect_best_cuts(edit rng, sheet)
+}
+
+test "so does a long table with a heading or an area" (seed: u64) {
+  var rng = random.new(seed)
+  sheet = long_sheet(edit rng)
+  report = with_options(edit rng, sheet)
+  expect_best_cuts(edit rng, report)
+}
+
+fn expect_best_cuts(edit rng: random.Rng, sheet: Sheet) {
   setup = any_setup(edit rng)
   layout = fit(sheet, setup, Limit {}, percents(10, 20 + rng.below(80)))
   (down, across) = sides(sheet, setup, layout.orientation == :sideways, layout.scale)
@@ -534,14 +646,15 @@ test "trimming what's hidden off any of the merged cells changes no page" (seed:
 // far it then goes among them.
 fn walk(
   axis: Axis,
-  body: Span,
+  strip: Strip,
   margin: Int,
   scale: Int,
   lines: Span,
 ) -> (PaperLength, PaperLength)? {
   var position = margin * 100, starts = List<Int>(), length = 0
-  for line, size in axis.sizes {
-    if line >= axis.titles and not body.has(line) { continue }
+  own = Span { start: strip.heading?.lines.start else strip.body.start, end: strip.body.end }
+  for line in page_lines(axis, own) {
+    size = axis.sizes[line]
     if lines.has(line) {
       starts.push(position)
       length += size * scale
@@ -554,8 +667,8 @@ fn walk(
 }
 
 fn frame_on(page: Page, sheet: Sheet, margins: Margins, scale: Int, cells: Cells) -> Frame? {
-  (x, width) = try walk(sheet.columns, page.columns.body, margins.left, scale, cells.columns)
-  (y, height) = try walk(sheet.rows, page.rows.body, margins.top, scale, cells.rows)
+  (x, width) = try walk(sheet.columns, page.columns, margins.left, scale, cells.columns)
+  (y, height) = try walk(sheet.rows, page.rows, margins.top, scale, cells.rows)
   Frame { x, y, width, height }
 }
 
@@ -563,13 +676,19 @@ test "cells are placed where a walk along the page finds them" (seed: u64) {
   var rng = random.new(seed)
   for _ in 0..tables_for_each_seed {
     sheet = any_sheet(edit rng)
-    setup = any_setup(edit rng)
-    layout = fit(sheet, setup, Limit {}, percents(20, 20 + rng.below(200)))
-    for page in layout.pages() {
-      for cells in sheet.merges {
-        expect layout.place(page.number, cells)
-          == frame_on(page, sheet, setup.margins, layout.scale, cells)
-      }
+    expect_frames(edit rng, sheet)
+    report = report_sheet(edit rng)
+    expect_frames(edit rng, report)
+  }
+}
+
+fn expect_frames(edit rng: random.Rng, sheet: Sheet) {
+  setup = any_setup(edit rng)
+  layout = fit(sheet, setup, Limit {}, percents(20, 20 + rng.below(200)))
+  for page in layout.pages() {
+    for cells in sheet.merges {
+      expect layout.place(page.number, cells)
+        == frame_on(page, sheet, setup.margins, layout.scale, cells)
     }
   }
 }
@@ -586,5 +705,89 @@ test "every body cell is on exactly one page" (seed: u64) {
         expect homes.size == 1 and layout.page_of(row, column) == homes[0].number
       }
     }
+  }
+}
+
+test "paginate agrees with the model when there's a heading or an area" (seed: u64) {
+  var rng = random.new(seed)
+  for _ in 0..tables_for_each_seed / 2 {
+    sheet = report_sheet(edit rng)
+    setup = any_setup(edit rng)
+    scale = Percent(50 + rng.below(80))
+    answer = answer_of(paginate(sheet, setup, scale)) catch _ { none }
+    expect answer == best_answer(sheet, setup, Limit {}, [scale])
+  }
+}
+
+test "fit agrees with the model when there's a heading or an area" (seed: u64) {
+  var rng = random.new(seed)
+  for _ in 0..tables_for_each_seed / 4 {
+    sheet = report_sheet(edit rng)
+    setup = any_setup(edit rng)
+    limit = Limit { pages: any_count(edit rng, 8), down: any_count(edit rng, 3) }
+    scales = List.filled_by(3, _ => Percent(40 + rng.below(80)))
+    answer = answer_of(fit(sheet, setup, limit, scales)) catch _ { none }
+    expect answer == best_answer(sheet, setup, limit, scales)
+  }
+}
+
+test "each page shows its share of the area, with the titles if a line comes after them" (
+  seed: u64,
+) {
+  var rng = random.new(seed)
+  for _ in 0..tables_for_each_seed {
+    sheet = report_sheet(edit rng)
+    layout = fit(sheet, any_setup(edit rng), Limit {})
+    for (axis, strips) in [(sheet.rows, layout.row_strips), (sheet.columns, layout.column_strips)] {
+      expect strips.map(lines_on)
+        == parts(area_of(axis), cuts_of(strips)).map(lines => page_lines(axis, lines))
+      for strip in strips {
+        expect strip.table_offset == axis.sizes[..strip.body.start].sum(size => Int(size))
+        heading = strip.heading else continue
+        expect heading.table_offset == axis.sizes[..heading.lines.start].sum(size => Int(size))
+      }
+    }
+
+    pages = layout.pages()
+    for row in 0..sheet.rows.sizes.size {
+      for column in 0..sheet.columns.sizes.size {
+        homes = pages.filter(page => page.has(row, column)).map(page => page.number)
+        expect homes.size == Int(is_body(sheet.rows, row) and is_body(sheet.columns, column))
+        expect layout.page_of(row, column) == homes.first()
+      }
+    }
+  }
+}
+
+// Gives the lines that aren't printed other sizes, and adds breaks before some of them.
+fn disturbed(edit rng: random.Rng, axis: Axis) -> Axis {
+  var other = copy axis
+  for line in 0..axis.sizes.size {
+    if is_printed(axis, line) { continue }
+    other.sizes[line] = Length(rng.below(3) * 50)
+    is_between_titles = axis.titles_start < line < axis.titles_start + axis.titles
+    if not is_between_titles and rng.below(2) == 0 { other.breaks.push(line) }
+  }
+
+  other
+}
+
+test "what isn't printed changes no cut, scale or orientation" (seed: u64) {
+  var rng = random.new(seed)
+  for _ in 0..tables_for_each_seed {
+    sheet = report_sheet(edit rng)
+    rows = disturbed(edit rng, sheet.rows)
+    var other = Sheet { ..sheet, rows, columns: disturbed(edit rng, sheet.columns) }
+    for row in 0..rows.sizes.size {
+      if is_printed(rows, row) or sheet.columns.sizes.is_empty() { continue }
+      other.merges.push(Cells {
+        rows: Span { start: row, end: row + 1 },
+        columns: any_span(edit rng, sheet.columns.sizes.size),
+      })
+    }
+
+    setup = any_setup(edit rng)
+    limit = Limit { pages: 9 + rng.below(4), down: 3 }
+    expect answer_of(fit(sheet, setup, limit)) == answer_of(fit(other, setup, limit))
   }
 }
