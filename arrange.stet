@@ -240,7 +240,7 @@ fn check_room(ruler: Ruler, space: Space, direction: Direction) {
 
   if space.length < 0 { fail Problem.margins_too_large }
   room = space.room()
-  if ruler.length(ruler.titles) > room { fail Problem.titles_too_large(direction) }
+  if ruler.titles_length > room { fail Problem.titles_too_large(direction) }
   if ruler.first_too_large(room) is some(line) { fail Problem.line_too_large(direction, line) }
 }
 

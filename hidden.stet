@@ -27,6 +27,8 @@ fn visible_merges(rows: Ruler, columns: Ruler, sheet: Sheet) -> (List<Cells>, Li
 
 // Measures from the edges of the whole table, so that the lines that aren't printed count again.
 fn Layout.with_offsets(take self, sheet: Sheet) -> Layout {
+  if sheet.rows.area is none and sheet.columns.area is none { return self }
+
   row_offsets = Frozen.of(offsets_of(sheet.rows))
   column_offsets = Frozen.of(offsets_of(sheet.columns))
   Layout {

@@ -9,6 +9,7 @@ pub type Ruler {
   // The titles that are repeated, and the lines from the body's first to its last.
   pub readonly titles: Span,
   pub readonly body: Span,
+  pub readonly titles_length: Int,
   // How far each line is from the table's edge, and lastly the table's whole length.
   pub readonly offsets: Frozen<List<Int>>,
   // Manual breaks divide the lines into sections. This is where each line's section ends.
@@ -16,7 +17,7 @@ pub type Ruler {
 }
   claim @axis.is_valid() and @axis.breaks == @axis.page_breaks()
   claim @titles == @axis.repeated() and @body == @axis.body()
-  claim @axis.has_offsets(@offsets)
+  claim @axis.has_offsets(@offsets) and @titles_length == @axis.length(@titles)
   claim are_section_ends(@axis, @section_ends)
 
 spec fn are_section_ends(axis: Axis, ends: [Int]) -> Bool {
@@ -43,11 +44,13 @@ pub fn Ruler.new(given: Axis, direction: Direction) -> Ruler {
   }
 
   axis = as_printed(given, titles, body)
+  offsets = offsets_of(axis)
   Ruler {
+    titles_length: offsets[titles.end] - offsets[titles.start],
     axis,
     titles,
     body,
-    offsets: Frozen.of(offsets_of(axis)),
+    offsets: Frozen.of(offsets),
     section_ends: section_ends_of(axis),
   }
 }
@@ -189,12 +192,12 @@ pub fn Ruler.can_hold(self, start: Int, end: Int, room: Int) -> Bool {
   claim result == @axis.holds(start, end, room)
 
   if end > @section_ends[start] { return false }
-  if end <= @titles.start { return @length(Span { start, end }) <= room }
+  if start >= @titles.end {
+    return @titles_length + @offsets[end] - @offsets[start] <= room
+  }
 
-  // The page has the titles, and the lines on either side of them.
-  before = Span { start: min(start, @titles.start), end: @titles.start }
-  after = Span { start: max(start, @titles.end), end: max(end, @titles.end) }
-  @length(before) + @length(@titles) + @length(after) <= room
+  if end <= @titles.start { return @offsets[end] - @offsets[start] <= room }
+  @offsets[max(end, @titles.end)] - @offsets[min(start, @titles.start)] <= room
 }
 
 // The first body line that doesn't fit on a page even when it's the only one there.
