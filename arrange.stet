@@ -199,7 +199,7 @@ fn Measured.find_splits(
 
 // For each line, where its strip ends. The lines before the body go with the first strip.
 fn strip_ends(strips: [Strip]) -> List<Int> {
-  proved require are_in_order(strips) and strips[0].body.start >= 0
+  proved require are_in_order(strips) and strips[0].body.end >= 0
   claim result.size == strips[strips.size - 1].body.end
   claim every line, end in result { is_next_end(strips, line, end) }
 

@@ -61,6 +61,7 @@ pub fn fit(
   }
 
   (measured, positions) = measure(sheet)
+  proof printed_sheet_fits_the_same(sheet)
 
   // This step makes the proof much quicker.
   prove every scale in permitted {
@@ -72,10 +73,13 @@ pub fn fit(
       }
     }
   } by {
+    prove paginate(sheet, setup.only(orientation), scale) returns _
+    prove measured.arrange(setup.format(orientation, scale)) returns _
     if measured.arrange(setup.format(orientation, scale)) returns seen
         and paginate(sheet, setup.only(orientation), scale) returns layout {
-      prove layout.has_pages_of(seen)
-      same_cuts_keep_promises(sheet.visible(), setup.margins, seen, layout)
+      prove layout.has_cuts_of(seen)
+      printed_promises_are_the_tables(sheet, setup.margins, seen, layout)
+      prove seen.could_meet(limit, sheet.as_printed(), setup.margins)
     }
   }
 

@@ -42,6 +42,14 @@ spec fn Layout.has_pages_of(self, other: Layout) -> Bool {
   identical(self, Layout { ..other, splits: @splits })
 }
 
+// The layouts may differ in their `splits`, and in how far their lines are from the table's edge.
+spec fn Layout.has_cuts_of(self, other: Layout) -> Bool {
+  (@orientation, @paper, @scale, @order)
+      == (other.orientation, other.paper, other.scale, other.order)
+    and bodies(@row_strips) == bodies(other.row_strips)
+    and bodies(@column_strips) == bodies(other.column_strips)
+}
+
 // These promises are about the cuts alone, whatever `splits` says.
 spec fn Layout.cuts_as_well_as(self, other: Layout, sheet: Sheet, margins: Margins) -> Bool {
   @splits_sparingly(sheet, margins) == other.splits_sparingly(sheet, margins)
@@ -53,7 +61,7 @@ spec fn Layout.cuts_as_well_as(self, other: Layout, sheet: Sheet, margins: Margi
 }
 
 proof fn same_cuts_keep_promises(sheet: Sheet, margins: Margins, layout: Layout, other: Layout) {
-  require other.has_pages_of(layout)
+  require other.has_cuts_of(layout)
   claim other.cuts_as_well_as(layout, sheet, margins)
 
   prove other.whole_cells(sheet) == layout.whole_cells(sheet)

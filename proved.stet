@@ -6,8 +6,26 @@ import ./widesheets { Axis, Cells, Layout, Limit, Margins, Orientation, Paper, P
 import ./widesheets { Percent, Setup, Sheet }
 import ./widesheets { Span, Strip, bodies, columns_of, fit, harmless_cuts_miss, is_whole, misses }
 import ./widesheets {
-  hidden_lines_have_no_length, is_uncut, paginate, rows_of, saves_paper, tiles, times_cut,
-  uncut_lines_fit,
+  hidden_lines_have_no_length, is_uncut, paginate, rows_of, same_print_is_measured_the_same,
+  saves_paper, tiles, times_cut, uncut_lines_fit,
+}
+
+// These terms use just what the caller gave, and none of those by which the table is cut.
+pub spec fn is_in_area(axis: Axis, line: Int) -> Bool {
+  if axis.area is some(area) { area.start <= line < area.end } else { 0 <= line < axis.sizes.size }
+}
+
+pub spec fn titles_end(axis: Axis) -> Int { axis.titles_start + axis.titles }
+
+// There's nothing to repeat if the area has lines before the titles and none after them.
+pub spec fn is_title(axis: Axis, line: Int) -> Bool {
+  area = axis.area else Span { start: 0, end: axis.sizes.size }
+  axis.titles_start <= line < titles_end(axis)
+    and not (area.start < axis.titles_start and area.end <= titles_end(axis))
+}
+
+pub spec fn is_body(axis: Axis, line: Int) -> Bool {
+  is_in_area(axis, line) and not is_title(axis, line)
 }
 
 pub proof fn every_body_cell_is_on_one_page(
@@ -18,8 +36,7 @@ pub proof fn every_body_cell_is_on_one_page(
   column: Int,
 ) {
   require layout.prints(sheet, setup)
-  require sheet.rows.titles <= row < sheet.rows.sizes.size
-  require sheet.columns.titles <= column < sheet.columns.sizes.size
+  require is_body(sheet.rows, row) and is_body(sheet.columns, column)
 
   claim layout.page_of(row, column) is some(home)
     and layout.page(home) is some(page)
@@ -30,36 +47,62 @@ pub proof fn every_body_cell_is_on_one_page(
     }
   }
 
-  is_in_a_strip(layout.row_strips, sheet.rows.titles, sheet.rows.sizes.size, row)
-  is_in_a_strip(layout.column_strips, sheet.columns.titles, sheet.columns.sizes.size, column)
+  is_in_a_strip(sheet.rows, layout.row_strips, row)
+  is_in_a_strip(sheet.columns, layout.column_strips, column)
 }
 
 pub proof fn manual_breaks_are_kept(layout: Layout, sheet: Sheet, setup: Setup, line: Int) {
   require layout.prints(sheet, setup)
 
-  claim if sheet.rows.breaks.has(line) and sheet.rows.titles <= line < sheet.rows.sizes.size {
-    any strip in layout.row_strips { strip.body.start == line }
+  claim if sheet.rows.breaks.has(line) { begins_a_page(sheet.rows, layout.row_strips, line) }
+  claim if sheet.columns.breaks.has(line) {
+    begins_a_page(sheet.columns, layout.column_strips, line)
   }
 
-  claim if sheet.columns.breaks.has(line)
-      and sheet.columns.titles <= line < sheet.columns.sizes.size {
-    any strip in layout.column_strips { strip.body.start == line }
-  }
-
-  is_in_a_strip(layout.row_strips, sheet.rows.titles, sheet.rows.sizes.size, line)
-  is_in_a_strip(layout.column_strips, sheet.columns.titles, sheet.columns.sizes.size, line)
+  is_in_a_strip(sheet.rows, layout.row_strips, line)
+  is_in_a_strip(sheet.rows, layout.row_strips, titles_end(sheet.rows))
+  is_in_a_strip(sheet.columns, layout.column_strips, line)
+  is_in_a_strip(sheet.columns, layout.column_strips, titles_end(sheet.columns))
 }
 
-proof fn is_in_a_strip(strips: [Strip], start: Int, end: Int, line: Int) {
-  require tiles(bodies(strips), start, end)
+// A strip begins with this line if it's in the body. For a title, that goes for the line after
+// them.
+pub spec fn begins_a_page(axis: Axis, strips: [Strip], line: Int) -> Bool {
+  first = if is_title(axis, line) { titles_end(axis) } else { line }
+  if is_body(axis, first) {
+    any strip in strips { strip.first_line() == first }
+  }
+}
 
-  claim if start <= line < end {
-    any strip in strips { strip.body.start <= line < strip.body.end }
+proof fn is_in_a_strip(axis: Axis, strips: [Strip], line: Int) {
+  require axis.is_valid() and tiles(bodies(strips), axis.body().start, axis.body().end)
+  require every strip in strips { axis.has_strip(strip) }
+
+  claim if is_body(axis, line) {
+    any strip in strips { strip.owns(line) }
   }
 
+  spans = bodies(strips)
+  prove if is_body(axis, line) {
+    axis.body().start <= line < axis.body().end and not axis.repeated().has(line)
+  }
+
+  is_in_a_span(spans, axis.body().start, axis.body().end, line)
   prove every i in 0..strips.size {
-    if start <= line < strips[i].body.end {
-      any strip in strips { strip.body.start <= line < strip.body.end }
+    if is_body(axis, line) and spans[i].start <= line < spans[i].end { strips[i].owns(line) }
+  }
+}
+
+proof fn is_in_a_span(spans: [Span], start: Int, end: Int, line: Int) {
+  require tiles(spans, start, end)
+
+  claim if start <= line < end {
+    any span in spans { span.start <= line < span.end }
+  }
+
+  prove every i in 0..spans.size {
+    if start <= line < spans[i].end {
+      any span in spans { span.start <= line < span.end }
     }
   }
 }
@@ -261,7 +304,7 @@ proof fn whole_cells_are_keepable(layout: Layout, sheet: Sheet, setup: Setup) {
 }
 
 // This says what a reader sees, by lengths alone. A merged cell is listed as split just when it has
-// some area, and a cut leaves some of its height, or of its width, on each side.
+// some printed area, and a cut leaves some of its height, or of its width, on each side.
 pub proof fn a_listed_split_is_one_that_shows(
   layout: Layout,
   sheet: Sheet,
@@ -272,14 +315,20 @@ pub proof fn a_listed_split_is_one_that_shows(
   require 0 <= merge < sheet.merges.size
 
   spec cells = sheet.merges[merge]
+  spec rows = sheet.rows.as_printed()
+  spec columns = sheet.columns.as_printed()
   claim (any split in layout.splits { split.merge == merge })
-    == (has_length(sheet.rows, cells.rows)
-      and has_length(sheet.columns, cells.columns)
-      and (shows_a_cut(sheet.rows, cells.rows, bodies(layout.row_strips))
-        or shows_a_cut(sheet.columns, cells.columns, bodies(layout.column_strips))))
+    == (has_length(rows, cells.rows)
+      and has_length(columns, cells.columns)
+      and (shows_a_cut(rows, cells.rows, bodies(layout.row_strips))
+        or shows_a_cut(columns, cells.columns, bodies(layout.column_strips))))
 
-  cuts_in_the_visible_part_show(sheet.rows, cells.rows, bodies(layout.row_strips))
-  cuts_in_the_visible_part_show(sheet.columns, cells.columns, bodies(layout.column_strips))
+  cuts_in_the_visible_part_show(sheet.rows.as_printed(), cells.rows, bodies(layout.row_strips))
+  cuts_in_the_visible_part_show(
+    sheet.columns.as_printed(),
+    cells.columns,
+    bodies(layout.column_strips),
+  )
 }
 
 pub spec fn has_length(axis: Axis, lines: Span) -> Bool {
@@ -329,6 +378,8 @@ pub proof fn hidden_parts_change_no_page(sheet: Sheet, other: Sheet, setup: Setu
   }
 
   claim if paginate(sheet, setup, scale) returns _ { not (paginate(other, setup, scale) fails _) }
+
+  same_print_is_measured_the_same(sheet, other)
 }
 
 pub proof fn hidden_parts_change_no_fitted_page(
@@ -348,6 +399,8 @@ pub proof fn hidden_parts_change_no_fitted_page(
   claim if fit(sheet, setup, limit, permitted) returns _ {
     not (fit(other, setup, limit, permitted) fails _)
   }
+
+  same_print_is_measured_the_same(sheet, other)
 }
 
 pub spec fn have_same_pages(first: Layout, second: Layout) -> Bool {
@@ -419,6 +472,11 @@ proof fn stays_on_its_strip(
     <= axis.shown_before(strip, lines.start) * scale
     <= axis.shown_before(strip, lines.end) * scale
     <= (far - near) * 100
+
+  later_is_further(axis, strip, scale, lines.start, lines.end)
+  later_is_further(axis, strip, scale, lines.end, max(lines.end, strip.body.end))
+  prove near * 100 + axis.shown_before(strip, max(lines.end, strip.body.end)) * scale
+    == strip.end_offset.units
 }
 
 // No cell is drawn over one that's to its right, or below it.

@@ -9,6 +9,7 @@ part problem
 part format
 part hidden
 part hidden_proof
+part area_proof
 part arrange
 part rescue
 part rescue_proof
@@ -20,7 +21,7 @@ part rules
 
 import ./engine/cuts
 import ./engine/merges { Merged, Priority }
-import ./engine/ruler { Ruler, offsets_of }
+import ./engine/ruler { Ruler, offsets_of, same_axis_same_ruler }
 import ./engine/runs { Runs }
 
 // Cuts a table into pages at a scale of your choice. If the paper may be turned either way and
@@ -46,6 +47,7 @@ pub fn paginate(sheet: Sheet, setup: Setup, scale: Percent = 100) -> Layout fail
   claim succeeds == (sheet.is_valid() and (fits_upright or fits_sideways))
 
   (measured, positions) = measure(sheet)
+  proof printed_sheet_fits_the_same(sheet)
   measured.paginate(setup, scale).with_offsets(sheet).with_positions(positions)
 }
 

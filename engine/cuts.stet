@@ -134,6 +134,7 @@ fn make_plan(ruler: Ruler, room: Int, costs: [Cost]) -> Plan {
 
     invariant start < too_far <= body.end + 1
     invariant are_candidates(ruler.axis, candidates, totals, start + 1, too_far)
+    invariant is_nearest_cut(ruler.axis, candidates.last() else too_far, start + 1)
 
     nearest = start + 1
     if ruler.can_cut_before(nearest) {
@@ -153,7 +154,7 @@ fn make_plan(ruler: Ruler, room: Int, costs: [Cost]) -> Plan {
 
     while not ruler.can_hold(start, candidates[0], room) {
       invariant are_candidates(ruler.axis, candidates, totals, nearest, too_far)
-      invariant candidates.is_empty() or candidates.last() == nearest
+      invariant is_nearest_cut(ruler.axis, candidates.last() else too_far, nearest)
       invariant too_far > body.end or not ruler.axis.holds(start, too_far, room)
 
       spec too_far = candidates[0]

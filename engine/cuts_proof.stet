@@ -76,6 +76,11 @@ spec fn is_cheapest(axis: Axis, totals: [Cost], end: Int, low: Int, high: Int) -
   }
 }
 
+// No page may end from `nearest` up to `end`.
+spec fn is_nearest_cut(axis: Axis, end: Int, nearest: Int) -> Bool {
+  every other in nearest..end { not axis.can_cut_before(other) }
+}
+
 // Each candidate is nearer than the one before it, and is the cheapest end that is.
 spec fn are_candidates(
   axis: Axis,

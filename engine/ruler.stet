@@ -211,3 +211,16 @@ pub fn Ruler.first_too_large(self, room: Int) -> Int? {
 
   none
 }
+
+// A ruler has nothing that its axis doesn't decide.
+pub proof fn same_axis_same_ruler(ruler: Ruler, other: Ruler) {
+  require ruler.axis == other.axis
+  claim identical(ruler, other)
+
+  prove every line in 0..ruler.section_ends.size {
+    ruler.section_ends[line] == other.section_ends[line]
+  }
+
+  prove ruler.section_ends == other.section_ends
+  prove ruler.offsets[..] == other.offsets[..]
+}
