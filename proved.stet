@@ -28,6 +28,10 @@ pub spec fn is_body(axis: Axis, line: Int) -> Bool {
   is_in_area(axis, line) and not is_title(axis, line)
 }
 
+pub spec fn is_printed(axis: Axis, line: Int) -> Bool {
+  is_in_area(axis, line) or is_title(axis, line)
+}
+
 pub proof fn every_body_cell_is_on_one_page(
   layout: Layout,
   sheet: Sheet,
@@ -49,6 +53,91 @@ pub proof fn every_body_cell_is_on_one_page(
 
   is_in_a_strip(sheet.rows, layout.row_strips, row)
   is_in_a_strip(sheet.columns, layout.column_strips, column)
+}
+
+// Only a body cell has a page number, and only the area and the titles are shown or get a frame.
+pub proof fn nothing_else_is_printed(
+  layout: Layout,
+  sheet: Sheet,
+  setup: Setup,
+  row: Int,
+  column: Int,
+) {
+  require layout.prints(sheet, setup)
+
+  claim if layout.page_of(row, column) is not none {
+    is_body(sheet.rows, row) and is_body(sheet.columns, column)
+  }
+
+  claim every strip in layout.row_strips {
+    if strip.shows(row) { is_printed(sheet.rows, row) }
+  }
+
+  claim every strip in layout.column_strips {
+    if strip.shows(column) { is_printed(sheet.columns, column) }
+  }
+}
+
+pub proof fn only_what_is_printed_has_a_frame(
+  layout: Layout,
+  sheet: Sheet,
+  setup: Setup,
+  number: Int,
+  cells: Cells,
+) {
+  require layout.prints(sheet, setup)
+  claim if layout.place(number, cells) is not none { has_printed_cell(sheet, cells) }
+
+  if layout.page(number) is some(page) {
+    shown_lines_are_printed(sheet.rows, page.rows)
+    shown_lines_are_printed(sheet.columns, page.columns)
+  }
+}
+
+pub spec fn has_printed_cell(sheet: Sheet, cells: Cells) -> Bool {
+  (any row in cells.rows.start..cells.rows.end { is_printed(sheet.rows, row) })
+    and any column in cells.columns.start..cells.columns.end { is_printed(sheet.columns, column) }
+}
+
+proof fn shown_lines_are_printed(axis: Axis, strip: Strip) {
+  require axis.is_valid() and axis.has_strip(strip)
+  claim every line: Int {
+    if strip.shows(line) { is_printed(axis, line) }
+  }
+}
+
+pub proof fn titles_are_on_the_right_pages(layout: Layout, sheet: Sheet, setup: Setup, title: Int) {
+  require layout.prints(sheet, setup)
+
+  claim every strip in layout.row_strips { shows_title_rightly(sheet.rows, strip, title) } by {
+    strip_shows_title_rightly(sheet.rows, strip, title)
+  }
+
+  claim every strip in layout.column_strips {
+    shows_title_rightly(sheet.columns, strip, title)
+  } by {
+    strip_shows_title_rightly(sheet.columns, strip, title)
+  }
+}
+
+proof fn strip_shows_title_rightly(axis: Axis, strip: Strip, title: Int) {
+  require axis.is_valid() and axis.has_strip(strip)
+  claim shows_title_rightly(axis, strip, title)
+
+  prove if is_title(axis, title) {
+    axis.repeated().start == axis.titles_start and axis.repeated().end == titles_end(axis)
+  }
+
+  prove if strip.heading is some(heading) { strip.owns(heading.lines.start) }
+  prove if strip.body.start < strip.body.end { strip.owns(strip.body.start) }
+}
+
+// The strip shows a title if it has a line after the titles, or no line of its own. It doesn't if
+// it has just lines before them.
+pub spec fn shows_title_rightly(axis: Axis, strip: Strip, title: Int) -> Bool {
+  has_a_line = any line in 0..axis.sizes.size { strip.owns(line) }
+  has_a_later_line = any line in axis.titles_start..axis.sizes.size { strip.owns(line) }
+  if is_title(axis, title) { strip.shows(title) == (has_a_later_line or not has_a_line) }
 }
 
 pub proof fn manual_breaks_are_kept(layout: Layout, sheet: Sheet, setup: Setup, line: Int) {
@@ -408,6 +497,142 @@ pub spec fn have_same_pages(first: Layout, second: Layout) -> Bool {
     and first.orientation == second.orientation
     and first.row_strips == second.row_strips
     and first.column_strips == second.column_strips
+}
+
+// The two differ only in the sizes of lines that aren't printed, and in breaks that are outside the
+// area or at its ends.
+pub spec fn agree_where_printed(axis: Axis, other: Axis) -> Bool {
+  (axis.sizes.size, axis.titles, axis.titles_start, axis.area)
+      == (other.sizes.size, other.titles, other.titles_start, other.area)
+    and (every line, size in axis.sizes {
+      if is_printed(axis, line) { size == other.sizes[line] }
+    })
+    and breaks_in_area(axis) == breaks_in_area(other)
+}
+
+pub spec fn breaks_in_area(axis: Axis) -> [Int] {
+  axis.breaks.filter(line => is_in_area(axis, line - 1) and is_in_area(axis, line))
+}
+
+// As well as that, they may differ in merged cells of which nothing is printed.
+pub spec fn print_the_same(sheet: Sheet, other: Sheet) -> Bool {
+  opaque
+  sheet.is_valid()
+    and other.is_valid()
+    and agree_where_printed(sheet.rows, other.rows)
+    and agree_where_printed(sheet.columns, other.columns)
+    and sheet.merges.filter(cells => has_printed_cell(sheet, cells))
+      == other.merges.filter(cells => has_printed_cell(other, cells))
+}
+
+pub proof fn unprinted_lines_change_no_cut(
+  sheet: Sheet,
+  other: Sheet,
+  setup: Setup,
+  scale: Percent,
+) {
+  require print_the_same(sheet, other)
+
+  claim if paginate(sheet, setup, scale) returns first
+      and paginate(other, setup, scale) returns second {
+    have_same_cuts(first, second)
+  }
+
+  claim if paginate(sheet, setup, scale) returns _ { not (paginate(other, setup, scale) fails _) }
+
+  same_sheet_is_printed(sheet, other)
+  same_print_is_measured_the_same(sheet, other)
+}
+
+pub proof fn unprinted_lines_change_no_fitted_cut(
+  sheet: Sheet,
+  other: Sheet,
+  setup: Setup,
+  limit: Limit,
+  permitted: List<Percent>,
+) {
+  require print_the_same(sheet, other)
+
+  claim if fit(sheet, setup, limit, permitted) returns first
+      and fit(other, setup, limit, permitted) returns second {
+    have_same_cuts(first, second)
+  }
+
+  claim if fit(sheet, setup, limit, permitted) returns _ {
+    not (fit(other, setup, limit, permitted) fails _)
+  }
+
+  same_sheet_is_printed(sheet, other)
+  same_print_is_measured_the_same(sheet, other)
+}
+
+pub spec fn have_same_cuts(first: Layout, second: Layout) -> Bool {
+  first.scale == second.scale
+    and first.orientation == second.orientation
+    and bodies(first.row_strips) == bodies(second.row_strips)
+    and bodies(first.column_strips) == bodies(second.column_strips)
+}
+
+proof fn same_sheet_is_printed(sheet: Sheet, other: Sheet) {
+  require print_the_same(sheet, other)
+  claim sheet.is_valid() and other.is_valid() and sheet.as_printed() == other.as_printed()
+
+  same_axis_is_printed(sheet.rows, other.rows)
+  same_axis_is_printed(sheet.columns, other.columns)
+  unprinted_cells_are_not_seen(sheet, sheet.merges)
+  unprinted_cells_are_not_seen(other, other.merges)
+  prove every cells: Cells { sheet.visible_part(cells) == other.visible_part(cells) }
+}
+
+proof fn same_axis_is_printed(axis: Axis, other: Axis) {
+  require axis.is_valid() and other.is_valid() and agree_where_printed(axis, other)
+  claim axis.as_printed() == other.as_printed()
+
+  prove axis.repeated() == other.repeated() and axis.body() == other.body()
+  prove every line in 0..axis.sizes.size { axis.prints(line) == is_printed(axis, line) }
+  prove axis.as_printed().sizes == other.as_printed().sizes
+
+  only_breaks_in_the_area_count(axis, axis.breaks)
+  only_breaks_in_the_area_count(other, other.breaks)
+}
+
+proof fn only_breaks_in_the_area_count(axis: Axis, breaks: [Int]) {
+  require axis.is_valid()
+
+  spec body = axis.body()
+  claim breaks.filter(line => body.start < line < body.end)
+    == breaks
+      .filter(line => is_in_area(axis, line - 1) and is_in_area(axis, line))
+      .filter(line => body.start < line < body.end)
+
+  decreases breaks.size
+
+  if breaks.last() is some(last) {
+    prove if axis.body().start < last < axis.body().end {
+      is_in_area(axis, last - 1) and is_in_area(axis, last)
+    }
+
+    only_breaks_in_the_area_count(axis, breaks[..breaks.size - 1])
+  }
+}
+
+proof fn unprinted_cells_are_not_seen(sheet: Sheet, merges: [Cells]) {
+  require sheet.is_valid() and every cells in merges { sheet.merges.has(cells) }
+  claim merges.filter_map(cells => sheet.visible_part(cells))
+    == merges
+      .filter(cells => has_printed_cell(sheet, cells))
+      .filter_map(cells => sheet.visible_part(cells))
+  decreases merges.size
+
+  if merges.last() is some(last) {
+    if sheet.visible_part(last) is some(part) {
+      prove is_printed(sheet.rows, part.rows.start)
+        and is_printed(sheet.columns, part.columns.start)
+      prove has_printed_cell(sheet, last)
+    }
+
+    unprinted_cells_are_not_seen(sheet, merges[..merges.size - 1])
+  }
 }
 
 // Given the choice, `paginate` turns the paper to a way that splits the fewest merged cells, then
