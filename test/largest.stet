@@ -86,6 +86,25 @@ fn filtered() -> Sheet {
   Sheet { rows: Axis { sizes }, columns: six_columns(), merges }
 }
 
+// The bricks again, with a thousand titles halfway down, of which only the first is visible. The
+// area leaves out the first quarter of the rows, so the second is a heading.
+fn report() -> Sheet {
+  middle = row_count / 2
+  Sheet {
+    rows: Axis {
+      sizes: List.filled_by(
+        row_count,
+        row => Length(if middle < row < middle + 1000 { 0 } else { 300 }),
+      ),
+      titles: 1000,
+      titles_start: middle,
+      area: Span { start: row_count / 4, end: row_count },
+    },
+    columns: Axis { sizes: List.filled(column_count, Length(1280)), titles: 2, titles_start: 2 },
+    merges: bricks(),
+  }
+}
+
 data WrongAnswer { name: Text }
 
 // Prints how long a call takes, and fails unless it gives the expected scale, and the expected
@@ -133,6 +152,10 @@ fn main() {
   time("paginate, merged", 100, 25_827 * 2731, 2 * 25_826, () => widesheets.paginate(merged, setup))
   time("fit", 11, 4003 * 154, 0, () => widesheets.fit(plain, setup, limit))
   time("fit, merged", 11, 2712 * 228, 2 * 2711, () => widesheets.fit(merged, setup, limit))
+
+  headed = report()
+  time("paginate, report", 100, 15_606 * 2731, 2 * 15_605, () => widesheets.paginate(headed, setup))
+  time("fit, report", 14, 2150 * 293, 2 * 2149, () => widesheets.fit(headed, setup, limit))
 
   time_splitting("knots", knots(), small_page, row_count / 2 * 2, row_count / 4)
   time_splitting("chain", chain(), long_page, 2, row_count / 2 - 1)
