@@ -27,7 +27,7 @@
 - A heading line has to fit a page by itself, and any other body line with the titles. One that doesn't is refused, and the refusal names it. `fit` passes on to a smaller scale. A line that isn't printed is never too large.
 - A print area that's empty or reaches outside the table is refused, with its direction. So are titles that reach outside the table, whatever the area.
 - With `titles: 0` there's no heading, wherever `titles_start` is. It's still refused if it's outside the table.
-- A page shows the titles just when it has a body line after them, even a hidden one. Titles that lie before the area, wholly or partly, are printed in full.
+- A page shows the titles just when it has a body line after them, even a hidden one. So if that line is hidden, the titles can be the last thing seen on the heading's page. Titles that lie before the area, wholly or partly, are printed in full.
 - If the area has lines before the titles and none after them, it's cut as if there were no titles. All of its lines are then in `body`, and none in `heading`.
 - For merged cells, lines that aren't printed count as hidden. After that trimming, a cell that reaches from the heading into the titles counts as going on at least to the first line after them.
 - A merged cell that begins in the titles counts as whole if its body part is on one page.

@@ -40,7 +40,7 @@ Rows and columns are counted from 0, and pages from 1. A span includes its start
 | `paginate(sheet, setup, scale = 100)` | Cuts the table at that scale, in percent. |
 | `fit(sheet, setup, limit, permitted = percents(10, 100))` | Cuts it at the largest permitted scale that meets the limit. A `Limit` can set `pages`, `across` and `down`, so `Limit { across: 1 }` is one page wide. |
 | `layout.pages()`, `layout.page(number)` | The pages, in the setup's `order`. Each has its `rows` and `columns`, with their ranges and offsets, and the numbers of the pages `above`, `below`, `left` and `right`. |
-| `layout.page_of(row, column)` | The number of the page that a body cell is on. |
+| `layout.page_of(row, column)` | The number of the page that a cell is on, unless it's in a title line or isn't printed. |
 | `layout.place(number, cells)` | Where to draw a cell or a merged cell on that page. |
 | `layout.splits` | The merged cells that had to be split, and why. |
 
@@ -58,15 +58,66 @@ demo/main.stet fits a staff rota on six pages, and draws them as SVG:
 
 On a table of a million rows, 16,384 columns and a million merged cells, `paginate` took 0.2 s and `fit` 0.6 s (test/largest.stet). `fit` is slower if merged cells are what makes it miss the limit, since it then cuts the table at each such scale. With a million of them, one such search took 11 s.
 
+## A heading and a print area
+Rows and columns each have two more options, for `paginate` and `fit` alike. `area` is the one run of lines to print, and `titles_start` is where the titles begin. The area's lines before the titles are the *heading*, which is printed once.
+
+```stet
+import print/widesheets { Axis, Length, Margins, PaperLength, Setup, Sheet, Span }
+
+fn main() {
+  // Rows 0 and 1 are a heading, and row 2 names the columns. Column 0 has the names, and then
+  // there's a column for each day of the year, of which February's are printed.
+  sheet = Sheet {
+    rows: Axis { sizes: List.filled(80, Length(300)), titles: 1, titles_start: 2 },
+    columns: Axis {
+      sizes: List.filled(366, Length(350)),
+      titles: 1,
+      area: Span { start: 32, end: 60 },
+    },
+  }
+
+  setup = Setup { paper: widesheets.a4, margins: Margins.all(720) }
+  for page in widesheets.paginate(sheet, setup).pages() {
+    rows = page.rows
+    Console.print("Page {page.number}, columns {page.columns.body.start}..{page.columns.body.end}")
+    if rows.heading is some(heading) { show("heading", heading.lines, heading.offset) }
+    show("titles", rows.titles, rows.titles_offset)
+    show("body", rows.body, rows.body_offset)
+  }
+}
+
+fn show(name: Str, rows: Span, offset: PaperLength) {
+  Console.print("  {name} {rows.start}..{rows.end} at {offset}")
+}
+```
+It prints:
+```
+Page 1, columns 32..60
+  heading 0..2 at 720.00
+  titles 2..3 at 1320.00
+  body 3..51 at 1620.00
+Page 2, columns 32..60
+  titles 2..3 at 720.00
+  body 51..80 at 1020.00
+```
+- A page shows its `heading`, `titles` and `body` in that order, with no gaps. It has the titles just when it has a line after them, even a hidden one. On a page with only heading lines, `titles` and `body` are both empty.
+- Line numbers, and each `table_offset`, are those of the whole table. A cell that isn't printed has no page and no frame.
+- Titles that lie before the area are still printed in full, and an area that's wholly within them gets just the titles. If the area has lines before the titles and none after them, it's cut as if there were no titles, so its lines are all in `body`.
+- A manual break just before the titles, or just after them, ends the heading's page. One outside the area, or at either end of it, adds no page.
+- For merged cells, lines that aren't printed count as hidden. A cell that then reaches from the heading into the titles counts as going on at least to the first line after them. One that begins in the titles is whole if its body part is on one page.
+- An area that's empty or reaches outside the table fails with `bad_area`. A line that isn't printed is never too large.
+
 ## What's proved
-These hold for every call of `paginate` or `fit` that returns a layout. rules.stet defines the terms, and proved.stet draws the conclusions. Where they speak of keeping or splitting a merged cell, they mean its visible part.
-- Every body cell is on exactly one page, and `page_of` finds it.
-- Each manual break in the body begins a row or a column of pages.
-- Every page has the titles, its offsets are exact, and it stays within the margins.
+These hold for every call of `paginate` or `fit` that returns a layout, with or without a heading or a print area. rules.stet defines the terms, and proved.stet draws the conclusions. Where they speak of keeping or splitting a merged cell, they mean its visible part.
+- Every cell of the area that isn't in a title line is on exactly one page, and `page_of` finds it. No other cell has a page number, and nothing outside the area is shown or has a frame but titles.
+- Each manual break in the body begins a row or a column of pages. After one that's just before the titles, the first line after them does.
+- The titles are on every page that has a line after them, and on none that has only heading lines.
+- Every page's offsets are exact, and it stays within the margins.
 - `place` gives the exact frame of whatever part of the cells a page shows, and none if it shows no part. Frames stay within the margins, and those of separate cells don't overlap.
 - No merged cell is split for nothing: no other cuts keep whole all the merged cells that the layout does, and one more. So if all those that fit a page, and have no manual break through them, can be whole together, they are.
-- `splits` lists just the merged cells that are split, each with its position as you passed it and the right reason. So a cell is listed just when it has some area, and a cut leaves some of its height, or of its width, on each side.
+- `splits` lists just the merged cells that are split, each with its position as you passed it and the right reason. So a cell is listed just when some of its area is printed, and a cut leaves some of its printed height, or of its width, on each side.
 - Two valid sheets whose merged cells have the same visible parts, in the same order, get the same cuts, scale and orientation, or are both refused.
+- So do two valid sheets that differ only in the sizes of lines that aren't printed, in breaks outside the area or at its ends, and in merged cells of which nothing is printed.
 - No page is wasted. Any cuts that take fewer pages, down or across, go more often through some merged cell, or part of one between manual breaks, that fits a page in that direction. So a table with no merged cells takes the fewest pages that it can.
 - The fitted scale is a permitted one, and meets the limit. No cuts meet it at a larger permitted scale, with the paper turned in any permitted way, unless they split a cell that `paginate` keeps whole there.
 - `fit` gives the same layout as `paginate` does on that paper and at that scale, unless that one misses the limit.
@@ -74,7 +125,7 @@ These hold for every call of `paginate` or `fit` that returns a layout. rules.st
 - Given the choice, `fit` does no worse than with the paper turned just one way: it has a larger scale, or the same scale and no more merged cells split. The rest of the order above is proved too (fit_proof.stet).
 - Pages are numbered in the chosen order, and each names the pages that adjoin it.
 
-It's also proved that both calls end, that `paginate` refuses a table only if it's invalid or if the titles and one row or column don't fit between the margins, that `fit` succeeds whenever some cuts meet the limit at a permitted scale and keep whole the cells that `paginate` does, and that `percents` gives just its range, with both ends.
+It's also proved that both calls end, that `paginate` refuses a table only if it's invalid or if the margins leave no room for the titles, for one heading line, or for the titles and one other body line, that `fit` succeeds whenever some cuts meet the limit at a permitted scale and keep whole the cells that `paginate` does, and that `percents` gives just its range, with both ends.
 
 ### Where the proofs stop
 - What's said of merged cells and wasted pages is for the layout's own paper and scale. A smaller scale might split fewer cells, and so might paper that's turned in a way that isn't permitted, or that misses the limit. The two ways are compared by the layouts that this package gives them.

@@ -55,6 +55,7 @@ fn Layout.with_offsets(take self, sheet: Sheet) -> Layout {
     printed_promises_are_the_tables(sheet, margins, before, result)
   }
 
+  // With no area, every line is printed, so the distances are right already.
   if sheet.rows.area is none and sheet.columns.area is none {
     proof whole_axis_is_printed(sheet.rows)
     proof whole_axis_is_printed(sheet.columns)

@@ -63,7 +63,7 @@ pub data Split { merge: Int, reason: SplitReason }
 
 pub type SplitReason =
   | manual_break
-  // It doesn't fit on a page with the titles.
+  // It doesn't fit on a page, with any titles that the page would need.
   | too_large
   // It would fit, but it's staggered with other merged cells in a run that doesn't.
   | interlocked

@@ -46,10 +46,10 @@ pub fn Ruler.new(given: Axis, direction: Direction) -> Ruler {
   axis = as_printed(given, titles, body)
   offsets = offsets_of(axis)
   Ruler {
-    titles_length: offsets[titles.end] - offsets[titles.start],
     axis,
     titles,
     body,
+    titles_length: offsets[titles.end] - offsets[titles.start],
     offsets: Frozen.of(offsets),
     section_ends: section_ends_of(axis),
   }
@@ -67,7 +67,7 @@ fn check_lines(axis: Axis, direction: Direction) {
     fail Problem.bad_area(direction)
   }
 
-  // A break at either end of the table or of its body is harmless, since a page ends there anyway.
+  // A break outside the body, or at either end of it, is harmless, since it adds no page.
   titles_end = axis.titles_start + axis.titles
   for line in axis.breaks {
     if not (0 <= line <= axis.titles_start or titles_end <= line <= count) {

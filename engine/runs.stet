@@ -27,7 +27,7 @@ pub spec fn Runs.is_for(self, axis: Axis) -> Bool {
   @titles == axis.repeated() and @start == axis.body().start and @earlier.size == axis.body().end
 }
 
-// At first, each other line is a run by itself.
+// At first, each line is a run by itself, unless the titles tie it.
 pub fn Runs.new(ruler: Ruler) -> Runs {
   claim result.is_for(ruler.axis) and result.merged.is_empty()
 

@@ -1,6 +1,6 @@
 import widesheets { Axis, Cells, Frame, Heading, Layout, Limit, Margins, Setup, Sheet, Span, Strip }
-import widesheets { Split, fit, paginate }
-import ./helpers { block, cropped, headed, on_paper, shown, tens }
+import widesheets { Length, Split, fit, paginate }
+import ./helpers { block, bodies, cropped, headed, on_paper, shown, tens }
 
 // A page has room for four rows.
 fn cut(rows: Axis, merges: List<Cells> = []) -> Layout {
@@ -164,4 +164,16 @@ test "merged cells on either side of the titles interlock through them" {
   layout = cut(headed(6, 1, 3), [block(0, 2, 0, 1), block(2, 5, 1, 2)])
   expect shown(layout.row_strips) == "[0 1 2 3] [1 2 4 5]"
   expect layout.splits == [Split { merge: 1, reason: :interlocked }]
+}
+
+test "the report in README.md has the pages that it says" {
+  rows = Axis { sizes: List.filled(80, Length(300)), titles: 1, titles_start: 2 }
+  columns = cropped(Axis { sizes: List.filled(366, Length(350)), titles: 1 }, 32, 60)
+  layout =
+    paginate(Sheet { rows, columns }, Setup { paper: widesheets.a4, margins: Margins.all(720) })
+  expect bodies(layout.column_strips) == [(32, 60)]
+    and bodies(layout.row_strips) == [(3, 51), (51, 80)]
+  expect layout.row_strips.map(
+    strip => (strip.heading?.offset, strip.titles_offset, strip.body_offset)
+  ) == [(720, 1320, 1620), (none, 720, 1020)]
 }
