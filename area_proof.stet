@@ -17,9 +17,6 @@ proof fn printed_lengths_are_the_same(axis: Axis, start: Int, end: Int) {
 proof fn whole_axis_is_printed(axis: Axis) {
   require axis.is_valid() and axis.area is none
   claim every line: Int { axis.as_printed().offset(line) == axis.offset(line) }
-
-  prove every line in 0..axis.sizes.size { axis.prints(line) }
-  prove axis.as_printed().sizes == axis.sizes
 }
 
 // The two axes differ in nothing that's on the paper.
@@ -40,7 +37,6 @@ proof fn printed_axis_looks_the_same(axis: Axis) {
   claim axis.looks_like(axis.as_printed())
 
   body = axis.body()
-  printed_lengths_are_the_same(axis, axis.repeated().start, axis.repeated().end)
   prove every line in body.start..=body.end {
     axis.offset(line) - axis.offset(body.start)
       == axis.as_printed().offset(line) - axis.as_printed().offset(body.start)
@@ -140,7 +136,6 @@ proof fn like_sheets_spare_the_same(sheet: Sheet, other: Sheet, margins: Margins
   whole = layout.whole_cells(sheet)
   prove whole == layout.whole_cells(other)
   prove sheet.keepable(down, across) == other.keepable(down, across)
-  prove if layout.splits_few(other, margins) { layout.splits_few(sheet, margins) }
   prove if layout.splits_none_for_nothing(other, margins) {
     layout.splits_none_for_nothing(sheet, margins)
   }
@@ -205,6 +200,7 @@ pub proof fn same_print_is_measured_the_same(sheet: Sheet, other: Sheet) {
     identical(first, second)
   }
 
+  // All the rest of what's measured follows from the printed axes.
   if measure(sheet) returns (first, _) and measure(other) returns (second, _) {
     same_axis_same_ruler(first.rows, second.rows)
     same_axis_same_ruler(first.columns, second.columns)

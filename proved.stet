@@ -113,6 +113,7 @@ pub proof fn titles_are_on_the_right_pages(layout: Layout, sheet: Sheet, setup: 
     strip_shows_title_rightly(sheet.rows, strip, title)
   }
 
+  // The same goes for the columns.
   claim every strip in layout.column_strips {
     shows_title_rightly(sheet.columns, strip, title)
   } by {
@@ -123,10 +124,6 @@ pub proof fn titles_are_on_the_right_pages(layout: Layout, sheet: Sheet, setup: 
 proof fn strip_shows_title_rightly(axis: Axis, strip: Strip, title: Int) {
   require axis.is_valid() and axis.has_strip(strip)
   claim shows_title_rightly(axis, strip, title)
-
-  prove if is_title(axis, title) {
-    axis.repeated().start == axis.titles_start and axis.repeated().end == titles_end(axis)
-  }
 
   prove if strip.heading is some(heading) { strip.owns(heading.lines.start) }
   prove if strip.body.start < strip.body.end { strip.owns(strip.body.start) }
@@ -171,15 +168,7 @@ proof fn is_in_a_strip(axis: Axis, strips: [Strip], line: Int) {
     any strip in strips { strip.owns(line) }
   }
 
-  spans = bodies(strips)
-  prove if is_body(axis, line) {
-    axis.body().start <= line < axis.body().end and not axis.repeated().has(line)
-  }
-
-  is_in_a_span(spans, axis.body().start, axis.body().end, line)
-  prove every i in 0..strips.size {
-    if is_body(axis, line) and spans[i].start <= line < spans[i].end { strips[i].owns(line) }
-  }
+  is_in_a_span(bodies(strips), axis.body().start, axis.body().end, line)
 }
 
 proof fn is_in_a_span(spans: [Span], start: Int, end: Int, line: Int) {
@@ -187,12 +176,6 @@ proof fn is_in_a_span(spans: [Span], start: Int, end: Int, line: Int) {
 
   claim if start <= line < end {
     any span in spans { span.start <= line < span.end }
-  }
-
-  prove every i in 0..spans.size {
-    if start <= line < spans[i].end {
-      any span in spans { span.start <= line < span.end }
-    }
   }
 }
 
@@ -589,7 +572,6 @@ proof fn same_axis_is_printed(axis: Axis, other: Axis) {
   claim axis.as_printed() == other.as_printed()
 
   prove axis.repeated() == other.repeated() and axis.body() == other.body()
-  prove every line in 0..axis.sizes.size { axis.prints(line) == is_printed(axis, line) }
   prove axis.as_printed().sizes == other.as_printed().sizes
 
   only_breaks_in_the_area_count(axis, axis.breaks)
@@ -607,11 +589,7 @@ proof fn only_breaks_in_the_area_count(axis: Axis, breaks: [Int]) {
 
   decreases breaks.size
 
-  if breaks.last() is some(last) {
-    prove if axis.body().start < last < axis.body().end {
-      is_in_area(axis, last - 1) and is_in_area(axis, last)
-    }
-
+  if not breaks.is_empty() {
     only_breaks_in_the_area_count(axis, breaks[..breaks.size - 1])
   }
 }
@@ -628,7 +606,6 @@ proof fn unprinted_cells_are_not_seen(sheet: Sheet, merges: [Cells]) {
     if sheet.visible_part(last) is some(part) {
       prove is_printed(sheet.rows, part.rows.start)
         and is_printed(sheet.columns, part.columns.start)
-      prove has_printed_cell(sheet, last)
     }
 
     unprinted_cells_are_not_seen(sheet, merges[..merges.size - 1])
@@ -700,8 +677,6 @@ proof fn stays_on_its_strip(
 
   later_is_further(axis, strip, scale, lines.start, lines.end)
   later_is_further(axis, strip, scale, lines.end, max(lines.end, strip.body.end))
-  prove near * 100 + axis.shown_before(strip, max(lines.end, strip.body.end)) * scale
-    == strip.end_offset.units
 }
 
 // No cell is drawn over one that's to its right, or below it.

@@ -115,5 +115,4 @@ proof fn same_cells_are_split(sheet: Sheet, margins: Margins, layout: Layout, ot
   keepable = sheet.keepable(layout.down_room(margins), layout.across_room(margins))
   prove keepable.count(cells => not other.keeps_whole(cells))
     == keepable.count(cells => not layout.keeps_whole(cells))
-  prove other.splits_few(sheet, margins)
 }

@@ -161,7 +161,6 @@ pub fn Ruler.visible_part(self, lines: Span) -> Span? {
   prove @axis.offset(start) == near and @axis.offset(start + 1) > near
   prove @axis.offset(end) == far and @axis.offset(end - 1) < far
   proof hidden_lines_have_no_length(@axis, lines.start, start)
-  proof hidden_lines_have_no_length(@axis, end, lines.end)
   Span { start, end }
 }
 
@@ -216,11 +215,4 @@ pub fn Ruler.first_too_large(self, room: Int) -> Int? {
 pub proof fn same_axis_same_ruler(ruler: Ruler, other: Ruler) {
   require ruler.axis == other.axis
   claim identical(ruler, other)
-
-  prove every line in 0..ruler.section_ends.size {
-    ruler.section_ends[line] == other.section_ends[line]
-  }
-
-  prove ruler.section_ends == other.section_ends
-  prove ruler.offsets[..] == other.offsets[..]
 }
