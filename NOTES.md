@@ -1,7 +1,7 @@
 # Notes
 
 ## Open question
-- A bad print area is refused with a new case of `Problem`, `bad_area`. So a program that matches every case of `Problem`, with no `else`, needs one more arm even if it sets no area. Is that acceptable? The alternative is to report it as `bad_titles`, which would name the wrong mistake.
+- The ticket for the last page's minimum doesn't say what happens when the cut that gives just that many lines would go through a merged cell. Rule 4 forbids that cut, so it goes further back, to the nearest line that's clear, and the last page gets more than the minimum. Is that what you want? The alternative is to leave the cut where it was, and the last page short.
 
 ## Rules that must always hold
 1. Every cell of my print area that isn't in a title line is on exactly one page, and nothing outside the area is printed but titles.
@@ -14,6 +14,8 @@
 8. When I let it choose how to turn the paper, asking for just the other way never gives the same scale with fewer merged cells split.
 9. The titles are on every page that has a line after them, and never on a page that has only heading lines.
 10. The sizes of lines that aren't printed, and valid breaks and merged cells among them, change no cut, scale or orientation.
+11. Asking for a minimum on the last page never changes the number of pages, the scale, or how the paper is turned.
+12. A minimum moves no cut but the last one in its own direction.
 
 ## Other rules that a user would notice
 - With `turning: :either`, the larger fitted scale wins. Then comes the way with fewer merged cells split, for whatever reason. Then, for `fit`, a way on which `paginate`'s own cuts meet the limit comes before one that has to give up pages. Then come fewer pages, and then upright.
@@ -40,3 +42,5 @@
 - Lengths are whole numbers below 2^32, and scales are whole percents below 2^16, so that every offset is exact.
 - On the paper and at the scale that it chose, `fit` gives `paginate`'s layout if that meets the limit. Otherwise it splits the same cells, but takes the fewest pages that it can across, or if that isn't enough down, or else both. Then `paginate` takes more pages at that scale than `fit` does.
 - If `fit` can't cut the table even at the smallest permitted scale, it reports why, and not just that the limit wasn't met.
+- A minimum gives way to rules 2 and 3. The last cut stays where it was if it's a manual break, or if the last page has no room for the lines that it would gain. It never moves just part of the way.
+- A minimum never changes which merged cells are split. Nor does it make a new cut through one that's split anyway, if its lines in that direction, or those after its last manual break, fit a page. So a banner's rows stay together. The cut passes over such cells, if the last page has room and the one before keeps the minimum, and otherwise stays. It may move into a cell that's too long for a page, or along one that it already goes through.
