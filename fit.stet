@@ -83,7 +83,8 @@ pub fn fit(
     }
   }
 
-  measured.fit(setup, limit, permitted).with_offsets(sheet).with_positions(positions)
+  chosen = measured.fit(setup, limit, permitted)
+  measured.fill_last_pages(chosen, sheet, setup).with_offsets(sheet).with_positions(positions)
 }
 
 fn Measured.fit(self, setup: Setup, limit: Limit, permitted: [Percent]) -> Layout {

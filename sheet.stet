@@ -25,6 +25,9 @@ pub data Axis {
   area: Span? = none,
   // The first of the titles. The body lines before it are the heading, which is printed once.
   titles_start: Int = 0,
+  // The fewest visible body lines that are wanted on the last row, or column, of pages. The last
+  // cut moves back to give it that many, if it can. 0 or less asks for nothing.
+  last_page_minimum: Int = 0,
 }
 
 // A rectangle of cells.

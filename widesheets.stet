@@ -17,6 +17,7 @@ part fit
 part fit_proof
 part squeeze
 part squeeze_proof
+part minimum
 part rules
 
 import ./engine/cuts
@@ -48,7 +49,8 @@ pub fn paginate(sheet: Sheet, setup: Setup, scale: Percent = 100) -> Layout fail
 
   (measured, positions) = measure(sheet)
   proof printed_sheet_fits_the_same(sheet)
-  measured.paginate(setup, scale).with_offsets(sheet).with_positions(positions)
+  chosen = measured.paginate(setup, scale)
+  measured.fill_last_pages(chosen, sheet, setup).with_offsets(sheet).with_positions(positions)
 }
 
 fn Measured.paginate(self, setup: Setup, scale: Percent) -> Layout {

@@ -142,6 +142,11 @@ pub fn Ruler.length(self, lines: Span) -> Int { @offsets[lines.end] - @offsets[l
 // begin with them, but not among them or just after them.
 pub fn Ruler.can_cut_before(self, line: Int) -> Bool { not (@titles.start < line <= @titles.end) }
 
+// Whether a line is in the heading or the rest of the body, and isn't hidden.
+pub fn Ruler.is_visible_body(self, line: Int) -> Bool {
+  @axis.sizes[line] > 0 and not @titles.has(line)
+}
+
 // These lines without the hidden ones at either end, or none if they're all hidden. A hidden line
 // has the same offset as the next, so a binary search gets past any number of them.
 pub fn Ruler.visible_part(self, lines: Span) -> Span? {

@@ -9,6 +9,10 @@ pub fn cropped(take axis: Axis, start: Int, end: Int) -> Axis {
   Axis { ..axis, area: Span { start, end } }
 }
 
+pub fn at_least(take axis: Axis, minimum: Int) -> Axis {
+  Axis { ..axis, last_page_minimum: minimum }
+}
+
 pub fn on_paper(width: Length, height: Length) -> Setup { Setup { paper: Paper { width, height } } }
 
 pub fn bodies(strips: [Strip]) -> List<(Int, Int)> {
