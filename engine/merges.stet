@@ -72,6 +72,13 @@ pub fn pieces_to_keep(ruler: Ruler, room: Int, broken: [Span]) -> List<Span> {
   pieces
 }
 
+// For each line before the last cut, how many pieces that cut would begin to go through if it moved
+// back to there. A merged cell that's whole is one piece.
+pub fn new_crossings(ruler: Ruler, room: Int, merged: [Span], last_cut: Size) -> List<Int> {
+  pieces = pieces_to_keep(ruler, room, merged.filter(lines => lines.end <= last_cut))
+  crossings(pieces, last_cut)
+}
+
 // For each of `count` lines, how many of the spans a cut just before it would go through.
 fn crossings(spans: [Span], count: Size) -> List<Int> {
   claim if every span in spans { 0 <= span.start < span.end } {

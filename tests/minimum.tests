@@ -1,13 +1,16 @@
-import widesheets { Axis, Cells, Frame, Limit, Margins, Setup, Sheet, fit, paginate }
+import widesheets { Axis, Cells, Frame, Limit, Setup, Sheet, fit, paginate }
 import ./helpers { at_least, block, cropped, headed, on_paper, shown, tens }
 
-// The lines that each page shows, on paper with room for four. They have to be the same whether
-// they're rows or columns.
-fn pages(axis: Axis, minimum: Int) -> Text {
+// The rows that each page shows, on paper with room for four, of a table with six columns. With
+// rows and columns swapped it has to be the same, and no minimum may change which cells are split.
+fn pages(axis: Axis, minimum: Int, merges: List<Cells> = []) -> Text {
+  paper = on_paper(40, 40)
   lines = at_least(axis, minimum)
-  down = paginate(Sheet { rows: lines, columns: tens(2) }, on_paper(40, 40))
-  across = paginate(Sheet { rows: tens(2), columns: lines }, on_paper(40, 40))
+  swapped = merges.map(cells => Cells { rows: cells.columns, columns: cells.rows })
+  down = paginate(Sheet { rows: lines, columns: tens(6), merges }, paper)
+  across = paginate(Sheet { rows: tens(6), columns: lines, merges: swapped }, paper)
   expect down.row_strips == across.column_strips
+  expect down.splits == paginate(Sheet { rows: axis, columns: tens(6), merges }, paper).splits
   shown(down.row_strips)
 }
 
@@ -88,4 +91,49 @@ test "the cut stays if the last page has no room for the minimum" {
 
   // There's room for a second line, but not for a third.
   expect pages(Axis { sizes: [5, 5, 5, 10, 10, 30] }, 3) == "[0 1 2 3 4] [5]"
+}
+
+test "the cut goes further back sooner than split a merged cell" {
+  expect pages(tens(9), 2, [block(6, 8, 0, 1)]) == "[0 1 2 3] [4 5] [6 7 8]"
+  expect pages(tens(9), 2, [block(5, 7, 0, 1)]) == "[0 1 2 3] [4 5 6] [7 8]"
+}
+
+test "the cut stays if passing a merged cell would take too many lines, or too much room" {
+  expect pages(tens(9), 2, [block(each(4, 5), 8, 0, 1)]) == "[0 1 2 3] [4 5 6 7] [8]"
+  expect pages(tens(9), 2, [block(6, 8, 0, 1), block(5, 7, 1, 2)]) == "[0 1 2 3] [4 5 6 7] [8]"
+  expect pages(Axis { sizes: [10, 10, 10, 10, 30] }, 2, [block(2, 4, 0, 1)]) == "[0 1 2 3] [4]"
+}
+
+test "what's hidden of a merged cell doesn't hold the cut up" {
+  expect pages(hiding(tens(6), [3]), 2, [block(3, 5, 0, 1)]) == "[0 1 2 3] [4 5]"
+}
+
+test "a cell that's merged from the heading into the titles stays with the line after them" {
+  expect pages(headed(5, 2, 3), 2, [block(1, 3, 0, 1)]) == "[0 1 2 3] [2 4]"
+  expect pages(headed(5, 2, 3), 2, [block(2, 4, 0, 1)]) == "[0 1] [2 3 4]"
+}
+
+test "the rows of a cell that's split anyway stay together if they fit a page" {
+  expect pages(tens(9), 2, [block(6, 8, 0, 6)]) == "[0 1 2 3] [4 5] [6 7 8]"
+  expect pages(tens(9, breaks: [4]), 2, [block(2, 8, 0, 1)]) == "[0 1 2 3] [4 5 6 7] [8]"
+}
+
+test "the cut may move into a cell that's too long for a page, or along one that it splits" {
+  expect pages(tens(9), 2, [block(2, each(8, 9), 0, 1)]) == "[0 1 2 3] [4 5 6] [7 8]"
+
+  // The cells interlock, and the last cut goes through the one in rows 4 to 7.
+  bricks = [block(3, 5, 0, 1), block(3, 5, 1, 2), block(4, 8, 2, 3)]
+  expect pages(tens(8), 0, bricks) == "[0 1 2] [3 4 5 6] [7]"
+  expect pages(tens(8), 2, bricks) == "[0 1 2] [3 4 5] [6 7]"
+}
+
+test "the paper isn't turned, nor the table shrunk, to meet a minimum" {
+  sheet = Sheet { rows: at_least(Axis { sizes: [10, 10, 10, 10, 35] }, 2), columns: tens(2) }
+  setup = Setup { ..on_paper(50, 40), turning: :either }
+  expect shown(paginate(sheet, Setup { ..setup, turning: :sideways }).row_strips) == "[0 1 2] [3 4]"
+  expect shown(paginate(sheet, setup, 80).row_strips) == "[0 1 2] [3 4]"
+
+  layout = each(paginate(sheet, setup), fit(sheet, setup, Limit { pages: 2 }))
+  expect layout.orientation == :upright and layout.scale == 100
+  expect shown(layout.row_strips) == "[0 1 2 3] [4]"
 }
