@@ -5,7 +5,7 @@ import random
 import widesheets { Axis, Cells, Frame, Layout, Length, Limit, Margins, Order, Page, Paper }
 import widesheets { PaperLength, Percent, Setup, Sheet, Span, Split, SplitReason, Strip, Turning }
 import widesheets { fit, paginate, percents }
-import ./helpers { block, lines_on, tens }
+import ./helpers { at_least, block, lines_on, tens }
 
 const tables_for_each_seed = 20
 
@@ -428,10 +428,41 @@ fn best_answer(sheet: Sheet, setup: Setup, limit: Limit, scales: [Percent]) -> A
       (answer.splits.size, gives_up_pages, answer.page_count(), answer.is_sideways)
     })
 
-    if best is some(answer) { return answer }
+    if best is some(answer) { return answer.with_minimums(sheet, setup) }
   }
 
   none
+}
+
+fn Answer.with_minimums(self, sheet: Sheet, setup: Setup) -> Answer {
+  (down, across) = sides(sheet, setup, @is_sideways, @scale)
+  merges = seen_cells(sheet)
+  Answer {
+    ..self,
+    row_cuts: down.with_minimum(@row_cuts, merges.map(cells => cells.rows)),
+    column_cuts: across.with_minimum(@column_cuts, merges.map(cells => cells.columns)),
+  }
+}
+
+// How many body lines can be seen on each page, from the last page to the first.
+fn Side.counts_from_end(self, cuts: [Int]) -> List<Int> {
+  parts(area_of(@axis), cuts)
+    .map(lines => body_lines(@axis).count(line => lines.has(line) and @axis.sizes[line] > 0))
+    .reversed()
+}
+
+// If the last page is short, this tries every way to cut that differs just in an earlier last cut.
+fn Side.with_minimum(self, cuts: List<Int>, merges: [Span]) -> List<Int> {
+  minimum = @axis.last_page_minimum
+  if cuts.is_empty() or @counts_from_end(cuts)[0] >= minimum { return cuts }
+
+  last = cuts.size - 1
+  pieces = merges.flat_map(lines => parts(lines, @manual_cuts())).filter(piece => @fits(piece))
+  choices = @all_cuttings()
+    .filter(other => other.size == cuts.size and other[..last] == cuts[..last])
+    .filter(other => @counts_from_end(other)[..2].all(count => count >= minimum))
+    .filter(other => pieces.all(piece => goes_through(other, piece) <= goes_through(cuts, piece)))
+  choices.max_by(other => other[last]) else cuts
 }
 
 fn cuts_of(strips: [Strip]) -> List<Int> {
@@ -789,5 +820,64 @@ test "what isn't printed changes no cut, scale or orientation" (seed: u64) {
     setup = any_setup(edit rng)
     limit = Limit { pages: 9 + rng.below(4), down: 3 }
     expect answer_of(fit(sheet, setup, limit)) == answer_of(fit(other, setup, limit))
+  }
+}
+
+// A table of any kind, with a minimum each way. It keeps just some of its merged cells, since the
+// last cut can seldom move in a crowd of them.
+fn sheet_with_minimums(edit rng: random.Rng) -> Sheet {
+  sheet = match rng.below(4) {
+    0 => filtered_sheet(edit rng)
+    1 => banner_sheet(edit rng)
+    2 => crowded_sheet(edit rng)
+    else => report_sheet(edit rng)
+  }
+
+  Sheet {
+    rows: at_least(sheet.rows, 1 + rng.below(3)),
+    columns: at_least(sheet.columns, rng.below(5)),
+    merges: sheet.merges.filter(_ => rng.below(2) == 0),
+  }
+}
+
+test "paginate agrees with the model when the last pages have minimums" (seed: u64) {
+  var rng = random.new(seed)
+  for _ in 0..tables_for_each_seed / 2 {
+    sheet = sheet_with_minimums(edit rng)
+    setup = any_setup(edit rng)
+    scale = Percent(50 + rng.below(80))
+    answer = answer_of(paginate(sheet, setup, scale)) catch _ { none }
+    expect answer == best_answer(sheet, setup, Limit {}, [scale])
+  }
+}
+
+test "fit agrees with the model when the last pages have minimums" (seed: u64) {
+  var rng = random.new(seed)
+  for _ in 0..tables_for_each_seed / 4 {
+    sheet = sheet_with_minimums(edit rng)
+    setup = any_setup(edit rng)
+    limit = Limit { pages: any_count(edit rng, 8), down: any_count(edit rng, 3) }
+    scales = List.filled_by(3, _ => Percent(40 + rng.below(80)))
+    answer = answer_of(fit(sheet, setup, limit, scales)) catch _ { none }
+    expect answer == best_answer(sheet, setup, limit, scales)
+  }
+}
+
+test "a minimum for the rows of a long table changes nothing but their last cut" (seed: u64) {
+  var rng = random.new(seed)
+  for _ in 0..tables_for_each_seed / 4 {
+    long = long_sheet(edit rng)
+    sheet = with_options(edit rng, long)
+    asking = Sheet { ..sheet, rows: at_least(sheet.rows, 2 + rng.below(4)) }
+    setup = any_setup(edit rng)
+    limit = Limit { down: 10 + rng.below(20) }
+    usual = fit(sheet, setup, limit)
+    layout = fit(asking, setup, limit)
+    expect layout.scale == usual.scale and layout.orientation == usual.orientation
+    expect layout.column_strips == usual.column_strips and layout.splits == usual.splits
+    expect layout.pages_down() == usual.pages_down()
+
+    earlier = max(usual.pages_down() - 2, 0)
+    expect layout.row_strips[..earlier] == usual.row_strips[..earlier]
   }
 }
