@@ -105,6 +105,20 @@ fn report() -> Sheet {
   }
 }
 
+// The last row is alone on the second page, which asks for a quarter of the rows. Merged cells tie
+// together those from the middle on, so the cut has to pass over half a million of them.
+fn lopsided() -> Sheet {
+  middle = row_count / 2
+  Sheet {
+    rows: Axis {
+      sizes: List.filled_by(row_count, row => Length(if row == 0 { 2 } else { 1 })),
+      last_page_minimum: row_count / 4,
+    },
+    columns: six_columns(),
+    merges: List.filled_by(middle - 2, row => block(middle + row, middle + row + 2, 0, 1)),
+  }
+}
+
 data WrongAnswer { name: Text }
 
 // Prints how long a call takes, and fails unless it gives the expected scale, and the expected
@@ -160,6 +174,12 @@ fn main() {
   time_splitting("knots", knots(), small_page, row_count / 2 * 2, row_count / 4)
   time_splitting("chain", chain(), long_page, 2, row_count / 2 - 1)
   time_splitting("filtered", filtered(), small_page, 4, row_count / 4)
+
+  uneven = lopsided()
+  time_splitting("minimum", uneven, long_page, 4, 0)
+  if widesheets.fit(uneven, long_page, Limit {}).row_strips[1].body.start != row_count / 2 {
+    fail WrongAnswer { name: "fit, minimum" }
+  }
 
   bannered = banners()
   down = (row_count + 2) / 3
