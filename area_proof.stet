@@ -206,3 +206,22 @@ pub proof fn same_print_is_measured_the_same(sheet: Sheet, other: Sheet) {
     same_axis_same_ruler(first.columns, second.columns)
   }
 }
+
+pub proof fn same_print_is_cut_the_same(sheet: Sheet, other: Sheet, setup: Setup, scale: Percent) {
+  require sheet.as_printed() == other.as_printed()
+  require sheet.rows.last_page_minimum == other.rows.last_page_minimum
+  require sheet.columns.last_page_minimum == other.columns.last_page_minimum
+  claim if paginate(sheet, setup, scale) returns first
+      and paginate(other, setup, scale) returns second {
+    bodies(first.row_strips) == bodies(second.row_strips)
+      and bodies(first.column_strips) == bodies(second.column_strips)
+  }
+
+  same_print_is_measured_the_same(sheet, other)
+  if measure(sheet) returns (measured, _)
+      and measured.paginate(setup, scale) returns chosen
+      and measured.fill_last_pages(chosen, setup.margins, sheet.minimums()) returns filled {
+    prove if paginate(sheet, setup, scale) returns first { first.has_cuts_of(filled) }
+    prove if paginate(other, setup, scale) returns second { second.has_cuts_of(filled) }
+  }
+}

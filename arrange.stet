@@ -294,8 +294,18 @@ fn cut_strips(
   strips
 }
 
+spec fn Axis.can_be_page(self, lines: Span, room: Int) -> Bool {
+  @body().start <= lines.start < lines.end <= @body().end
+    and @can_cut_before(lines.end)
+    and @holds(lines.start, lines.end, room)
+}
+
 // The strip whose pages have these of the body's lines.
 fn strip_of(ruler: Ruler, space: Space, lines: Span) -> Strip {
+  claim if space.length >= 0 and ruler.axis.can_be_page(lines, space.room()) {
+    ruler.axis.is_strip(result, space.margin, space.margin + space.length, space.scale)
+  }
+
   heading = Span { ..lines, end: ruler.titles.start.clamp(lines.start, lines.end) }
   titles = if lines.end >= ruler.titles.end {
     ruler.titles

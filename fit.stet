@@ -75,16 +75,20 @@ pub fn fit(
   } by {
     prove paginate(sheet, setup.only(orientation), scale) returns _
     prove measured.arrange(setup.format(orientation, scale)) returns _
-    if measured.arrange(setup.format(orientation, scale)) returns seen
+    if measured.arrange(setup.format(orientation, scale)) returns usual
+        and measured.fill_last_pages(usual, setup.margins, sheet.minimums()) returns seen
         and paginate(sheet, setup.only(orientation), scale) returns layout {
       prove layout.has_cuts_of(seen)
       printed_promises_are_the_tables(sheet, setup.margins, seen, layout)
       prove seen.could_meet(limit, sheet.as_printed(), setup.margins)
+      prove usual.could_meet(limit, sheet.as_printed(), setup.margins)
     }
   }
 
   chosen = measured.fit(setup, limit, permitted)
-  measured.fill_last_pages(chosen, sheet, setup).with_offsets(sheet).with_positions(positions)
+  measured.fill_last_pages(chosen, setup.margins, sheet.minimums())
+    .with_offsets(sheet)
+    .with_positions(positions)
 }
 
 fn Measured.fit(self, setup: Setup, limit: Limit, permitted: [Percent]) -> Layout {

@@ -64,6 +64,37 @@ pub proof fn fitted_turning_splits_fewest_cells(
       and measured.fit(setup.only(orientation), limit, permitted) returns other
       and measured.fit(setup, limit, permitted) returns chosen {
     one_way_is_no_better(measured, setup, limit, orientation, chosen, other)
+    fit_keeps_its_grid(sheet, setup, limit, permitted)
+    fit_keeps_its_grid(sheet, setup.only(orientation), limit, permitted)
+    paginate_keeps_its_grid(sheet, setup, orientation, other.scale)
+    paginate_keeps_its_grid(sheet, setup, chosen.orientation, chosen.scale)
+  }
+}
+
+// The layouts agree in all that the two ways of turning the paper are compared by.
+spec fn Layout.has_grid_of(self, other: Layout) -> Bool {
+  (@orientation, @scale, @splits.size) == (other.orientation, other.scale, other.splits.size)
+    and @row_strips.size == other.row_strips.size
+    and @column_strips.size == other.column_strips.size
+}
+
+proof fn fit_keeps_its_grid(sheet: Sheet, setup: Setup, limit: Limit, permitted: List<Percent>) {
+  claim if measure(sheet) returns (measured, _)
+      and measured.fit(setup, limit, permitted) returns chosen
+      and fit(sheet, setup, limit, permitted) returns layout {
+    layout.has_grid_of(chosen)
+  }
+}
+
+proof fn paginate_keeps_its_grid(
+  sheet: Sheet,
+  setup: Setup,
+  orientation: Orientation,
+  scale: Percent,
+) {
+  claim if measure(sheet) returns (measured, _)
+      and paginate(sheet, setup.only(orientation), scale) returns layout {
+    measured.arrange(setup.format(orientation, scale)) returns usual and layout.has_grid_of(usual)
   }
 }
 

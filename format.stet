@@ -14,6 +14,10 @@ fn Setup.format(self, orientation: Orientation, scale: Percent) -> Format {
   Format { orientation, paper: @paper.turned(orientation), margins: @margins, scale, order: @order }
 }
 
+fn Layout.format(self, margins: Margins) -> Format {
+  Format { orientation: @orientation, paper: @paper, margins, scale: @scale, order: @order }
+}
+
 fn Format.down(self) -> Space {
   Space {
     margin: @margins.top,

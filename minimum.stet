@@ -3,25 +3,45 @@
 
 part of widesheets
 
-fn Measured.fill_last_pages(self, take layout: Layout, sheet: Sheet, setup: Setup) -> Layout {
-  if sheet.rows.last_page_minimum <= 0 and sheet.columns.last_page_minimum <= 0 { return layout }
+data Minimums { rows: Int, columns: Int }
 
-  format = setup.format(layout.orientation, layout.scale)
-  row_strips = fill_last_strip(
-    @rows,
-    format.down(),
-    layout.row_strips,
-    sheet.rows.last_page_minimum,
-    @merges.map(cells => cells.rows),
-  )
+fn Sheet.minimums(self) -> Minimums {
+  Minimums { rows: @rows.last_page_minimum, columns: @columns.last_page_minimum }
+}
+
+fn Measured.fill_last_pages(
+  self,
+  take layout: Layout,
+  margins: Margins,
+  minimums: Minimums,
+) -> Layout {
+  spec sheet = @sheet()
+  spec usual = old layout
+  proved require @is_laid_out(layout, layout.format(margins))
+  claim @is_laid_out(result, usual.format(margins)) and result.splits == usual.splits
+  claim result.row_strips.size == usual.row_strips.size
+    and result.column_strips.size == usual.column_strips.size
+  claim if usual.spares_merges(sheet, margins) { result.spares_merges(sheet, margins) }
+  claim every limit: Limit {
+    result.could_meet(limit, sheet, margins) == usual.could_meet(limit, sheet, margins)
+  }
+
+  if minimums.rows <= 0 and minimums.columns <= 0 { return layout }
+
+  format = layout.format(margins)
+  merged_rows = @merges.map(cells => cells.rows)
+  merged_columns = @merges.map(cells => cells.columns)
+  row_strips = fill_last_strip(@rows, format.down(), layout.row_strips, minimums.rows, merged_rows)
   column_strips = fill_last_strip(
     @columns,
     format.across(),
     layout.column_strips,
-    sheet.columns.last_page_minimum,
-    @merges.map(cells => cells.columns),
+    minimums.columns,
+    merged_columns,
   )
-  Layout { ..layout, row_strips, column_strips }
+  filled = Layout { ..layout, row_strips, column_strips }
+  proof harmless_move_keeps_promises(sheet, margins, usual, filled)
+  filled
 }
 
 // `merged` has the lines of all of the table's merged cells.
@@ -32,20 +52,47 @@ fn fill_last_strip(
   minimum: Int,
   merged: [Span],
 ) -> List<Strip> {
+  spec axis = ruler.axis
+  spec usual = bodies(old strips)
+  proved require space.has_strips(axis, strips)
+  proved require every lines in merged { ruler.reaches(lines) }
+  claim space.has_strips(axis, result)
+  claim axis.cuts_no_worse(bodies(result), usual, space.room(), merged)
+
   last = strips.size - 1
   if minimum <= 0 or last == 0 { return strips }
 
   start = if last == 1 { ruler.body.start } else { strips[last - 2].body.end }
   before = Span { start, end: strips[last - 1].body.end }
   cut = earlier_cut(ruler, space.room(), before, minimum, merged) else return strips
+  proof strip_lies_between_margins(
+    axis,
+    strips[0],
+    space.margin,
+    space.margin + space.length,
+    space.scale,
+  )
+  spec spans = with_last_cut(usual, cut)
+  proof moved_cut_does_no_harm(axis, usual, cut, space.room(), merged)
   strips[last - 1] = strip_of(ruler, space, Span { start, end: cut })
   strips[last] = strip_of(ruler, space, Span { start: cut, end: ruler.body.end })
+  prove axis.is_strip(strips[last - 1], space.margin, space.margin + space.length, space.scale)
+  prove axis.is_strip(strips[last], space.margin, space.margin + space.length, space.scale)
+  prove every strip in strips {
+    axis.is_strip(strip, space.margin, space.margin + space.length, space.scale)
+  }
+
+  prove bodies(strips) == spans
   strips
 }
 
 // Where the last page should begin, among the lines of the page `before` it. Returns none if it has
 // enough lines already, or can't be given enough.
 fn earlier_cut(ruler: Ruler, room: Int, before: Span, minimum: Int, merged: [Span]) -> Int? {
+  proved require ruler.body.start <= before.start < before.end < ruler.body.end
+  proved require every lines in merged { ruler.reaches(lines) }
+  claim if result is some(cut) { ruler.axis.can_move_last_cut(before, cut, room, merged) }
+
   var on_last = count_visible(ruler, Span { start: before.end, end: ruler.body.end })
   if on_last >= minimum { return none }
 

@@ -6,8 +6,8 @@ import ./widesheets { Axis, Cells, Layout, Limit, Margins, Orientation, Paper, P
 import ./widesheets { Percent, Setup, Sheet }
 import ./widesheets { Span, Strip, bodies, columns_of, fit, harmless_cuts_miss, is_whole, misses }
 import ./widesheets {
-  hidden_lines_have_no_length, is_uncut, paginate, rows_of, same_print_is_measured_the_same,
-  saves_paper, tiles, times_cut, uncut_lines_fit,
+  hidden_lines_have_no_length, is_uncut, paginate, rows_of, same_print_is_cut_the_same,
+  same_print_is_measured_the_same, saves_paper, tiles, times_cut, uncut_lines_fit,
 }
 
 // These terms use just what the caller gave, and none of those by which the table is cut.
@@ -487,6 +487,7 @@ pub spec fn have_same_pages(first: Layout, second: Layout) -> Bool {
 pub spec fn agree_where_printed(axis: Axis, other: Axis) -> Bool {
   (axis.sizes.size, axis.titles, axis.titles_start, axis.area)
       == (other.sizes.size, other.titles, other.titles_start, other.area)
+    and axis.last_page_minimum == other.last_page_minimum
     and (every line, size in axis.sizes {
       if is_printed(axis, line) { size == other.sizes[line] }
     })
@@ -525,6 +526,7 @@ pub proof fn unprinted_lines_change_no_cut(
 
   same_sheet_is_printed(sheet, other)
   same_print_is_measured_the_same(sheet, other)
+  same_print_is_cut_the_same(sheet, other, setup, scale)
 }
 
 pub proof fn unprinted_lines_change_no_fitted_cut(
@@ -559,6 +561,8 @@ pub spec fn have_same_cuts(first: Layout, second: Layout) -> Bool {
 proof fn same_sheet_is_printed(sheet: Sheet, other: Sheet) {
   require print_the_same(sheet, other)
   claim sheet.is_valid() and other.is_valid() and sheet.as_printed() == other.as_printed()
+  claim sheet.rows.last_page_minimum == other.rows.last_page_minimum
+  claim sheet.columns.last_page_minimum == other.columns.last_page_minimum
 
   same_axis_is_printed(sheet.rows, other.rows)
   same_axis_is_printed(sheet.columns, other.columns)

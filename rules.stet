@@ -66,9 +66,10 @@ pub spec fn Axis.page_breaks(self) -> [Int] {
 }
 
 // The same lines, with those that aren't printed hidden, and without the breaks that add no page.
+// The minimum is left out too, since the table is first cut without it.
 pub spec fn Axis.as_printed(self) -> Axis {
   sizes = range_list(0, @sizes.size).map(line => if @prints(line) { @sizes[line] } else { 0 })
-  Axis { ..self, sizes, breaks: @page_breaks() }
+  Axis { ..self, sizes, breaks: @page_breaks(), last_page_minimum: 0 }
 }
 
 // The length of all the lines before this one.
@@ -498,6 +499,34 @@ pub spec fn Axis.wastes_no_page(self, spans: [Span], room: Int, merged: [Span]) 
         @is_piece(piece, merged, room) and times_cut(other, piece) > times_cut(spans, piece)
       }
     }
+  }
+}
+
+// The last page could begin at `cut`, among the lines of the page `before` it. It wouldn't be
+// overfull or pass over a manual break, and the cut would go through no piece that it doesn't now.
+pub spec fn Axis.can_move_last_cut(
+  self,
+  before: Span,
+  cut: Int,
+  room: Int,
+  merged: [Span],
+) -> Bool {
+  before.start < cut < before.end
+    and @can_cut_before(cut)
+    and @holds(cut, @body().end, room)
+    and @cuts_no_new_piece(before.end, cut, room, merged)
+}
+
+pub spec fn Axis.cuts_no_new_piece(
+  self,
+  last_cut: Int,
+  cut: Int,
+  room: Int,
+  merged: [Span],
+) -> Bool {
+  opaque
+  every piece: Span {
+    if @is_piece(piece, merged, room) { not (piece.start < cut < piece.end <= last_cut) }
   }
 }
 

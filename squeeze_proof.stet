@@ -103,6 +103,7 @@ proof fn same_cells_are_split(sheet: Sheet, margins: Margins, layout: Layout, ot
   }
 
   claim other.splits_sparingly(sheet, margins) and other.lists_splits(sheet, margins)
+  claim other.whole_cells(sheet) == layout.whole_cells(sheet)
 
   prove every cells in sheet.merges { other.keeps_whole(cells) == layout.keeps_whole(cells) } by {
     if other.keeps_whole(cells) {

@@ -18,6 +18,7 @@ part fit_proof
 part squeeze
 part squeeze_proof
 part minimum
+part minimum_proof
 part rules
 
 import ./engine/cuts
@@ -50,7 +51,9 @@ pub fn paginate(sheet: Sheet, setup: Setup, scale: Percent = 100) -> Layout fail
   (measured, positions) = measure(sheet)
   proof printed_sheet_fits_the_same(sheet)
   chosen = measured.paginate(setup, scale)
-  measured.fill_last_pages(chosen, sheet, setup).with_offsets(sheet).with_positions(positions)
+  measured.fill_last_pages(chosen, setup.margins, sheet.minimums())
+    .with_offsets(sheet)
+    .with_positions(positions)
 }
 
 fn Measured.paginate(self, setup: Setup, scale: Percent) -> Layout {

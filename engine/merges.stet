@@ -58,9 +58,12 @@ pub fn cut_costs(count: Size, merged: Merged, priority: Priority) -> List<Cost> 
 pub fn pieces_to_keep(ruler: Ruler, room: Int, broken: [Span]) -> List<Span> {
   proved require every lines in broken { 0 <= lines.start < lines.end <= ruler.body.end }
   claim every piece in result { ruler.axis.is_piece(piece, broken, room) }
+  claim every lines in broken { has_last_piece(ruler.axis, room, result, lines) }
 
   var pieces = List<Span>()
-  for lines in broken {
+  for done, lines in broken {
+    invariant every i in 0..done { has_last_piece(ruler.axis, room, pieces, broken[i]) }
+
     first = Span { ..lines, end: min(lines.end, ruler.section_end(lines.start)) }
     if can_keep(ruler, room, first) { pieces.push(first) }
     if first.end == lines.end { continue }
@@ -72,10 +75,49 @@ pub fn pieces_to_keep(ruler: Ruler, room: Int, broken: [Span]) -> List<Span> {
   pieces
 }
 
+// If the lines after a merged cell's last manual break fit on a page, they're among the pieces.
+spec fn has_last_piece(axis: Axis, room: Int, pieces: [Span], lines: Span) -> Bool {
+  every piece: Span {
+    if axis.is_part(piece, lines) and piece.end == lines.end and axis.could_keep(piece, room) {
+      pieces.has(piece)
+    }
+  }
+}
+
 // For each line before the last cut, how many pieces that cut would begin to go through if it moved
 // back to there. A merged cell that's whole is one piece.
 pub fn new_crossings(ruler: Ruler, room: Int, merged: [Span], last_cut: Size) -> List<Int> {
-  pieces = pieces_to_keep(ruler, room, merged.filter(lines => lines.end <= last_cut))
+  proved require every lines in merged { ruler.reaches(lines) }
+  claim every cut in 0..last_cut {
+    if ruler.axis.holds(cut, ruler.body.end, room) {
+      (result[cut] == 0) == ruler.axis.cuts_no_new_piece(last_cut, cut, room, merged)
+    }
+  }
+
+  earlier = merged.filter(lines => lines.end <= last_cut)
+  pieces = pieces_to_keep(ruler, room, earlier)
+  prove every piece in pieces {
+    ruler.axis.is_piece(piece, merged, room) and piece.end <= last_cut
+  }
+
+  prove every lines in merged {
+    if lines.end <= last_cut { has_last_piece(ruler.axis, room, pieces, lines) }
+  }
+
+  prove every cut in 0..last_cut {
+    if ruler.axis.holds(cut, ruler.body.end, room) {
+      (crossed(pieces, cut) == 0) == ruler.axis.cuts_no_new_piece(last_cut, cut, room, merged)
+    }
+  } by {
+    prove (crossed(pieces, cut) == 0)
+      == every piece in pieces { not (piece.start < cut < piece.end) }
+    prove every piece: Span {
+      if ruler.axis.is_piece(piece, merged, room) and piece.start < cut < piece.end <= last_cut {
+        pieces.has(piece)
+      }
+    }
+  }
+
   crossings(pieces, last_cut)
 }
 

@@ -99,7 +99,7 @@ fn as_printed(axis: Axis, titles: Span, body: Span) -> Axis {
   breaks = axis.breaks
     .filter(line => body.start < line < body.end)
     .map(line => if line == titles.end { titles.start } else { line })
-  Axis { ..axis, sizes, breaks }
+  Axis { ..axis, sizes, breaks, last_page_minimum: 0 }
 }
 
 pub fn offsets_of(axis: Axis) -> List<Int> {

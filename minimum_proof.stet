@@ -1,0 +1,108 @@
+// Shows that moving the last cut breaks no promise that the layout kept. None of this is compiled.
+
+part of widesheets
+
+// The strips are a way to print the axis in this space.
+spec fn Space.has_strips(self, axis: Axis, strips: [Strip]) -> Bool {
+  axis.is_printed_by(strips, @margin, @margin + @length, @scale)
+    and axis.can_be_cut(bodies(strips), @room())
+    and are_in_order(strips)
+}
+
+proof fn strip_lies_between_margins(axis: Axis, strip: Strip, near: Int, far: Int, scale: Percent) {
+  require axis.is_strip(strip, near, far, scale)
+  claim near <= far
+}
+
+spec fn with_last_cut(spans: [Span], cut: Size) -> [Span] {
+  if spans.size < 2 { return spans }
+  last = spans.size - 1
+  spans[..last - 1] + [Span { ..spans[last - 1], end: cut }, Span { ..spans[last], start: cut }]
+}
+
+// There are as many spans as usual, and they go through no piece more often.
+spec fn Axis.cuts_no_worse(self, spans: [Span], usual: [Span], room: Int, merged: [Span]) -> Bool {
+  spans.size == usual.size and every piece: Span {
+    if @is_piece(piece, merged, room) { times_cut(spans, piece) <= times_cut(usual, piece) }
+  }
+}
+
+proof fn moved_cut_does_no_harm(axis: Axis, usual: [Span], cut: Size, room: Int, merged: [Span]) {
+  require usual.size >= 2 and axis.can_be_cut(usual, room)
+  require axis.can_move_last_cut(usual[usual.size - 2], cut, room, merged)
+  claim axis.can_be_cut(with_last_cut(usual, cut), room)
+  claim axis.cuts_no_worse(with_last_cut(usual, cut), usual, room, merged)
+}
+
+// In one direction, cuts that are no worse waste no page, and do no more harm to any of the pieces.
+proof fn no_worse_cuts_are_as_good(
+  axis: Axis,
+  spans: [Span],
+  usual: [Span],
+  room: Int,
+  merged: [Span],
+  pieces: [Span],
+) {
+  require axis.cuts_no_worse(spans, usual, room, merged)
+  require every piece in pieces { axis.is_piece(piece, merged, room) }
+  claim if axis.wastes_no_page(usual, room, merged) { axis.wastes_no_page(spans, room, merged) }
+  claim harm(spans, pieces) <= harm(usual, pieces)
+  claim every piece in pieces {
+    if is_uncut(usual, piece) { is_uncut(spans, piece) }
+  }
+
+  harm_by_cell(spans, pieces)
+  harm_by_cell(usual, pieces)
+}
+
+proof fn harmless_move_keeps_promises(
+  sheet: Sheet,
+  margins: Margins,
+  usual: Layout,
+  moved: Layout,
+) {
+  spec down = usual.down_room(margins)
+  spec across = usual.across_room(margins)
+  spec rows = bodies(moved.row_strips)
+  spec columns = bodies(moved.column_strips)
+  spec usual_rows = bodies(usual.row_strips)
+  spec usual_columns = bodies(usual.column_strips)
+
+  require sheet.is_valid() and usual.is_cutting(sheet, margins) and moved.is_cutting(sheet, margins)
+  require moved.paper == usual.paper and moved.scale == usual.scale and moved.splits == usual.splits
+  require usual.splits_sparingly(sheet, margins) and usual.lists_splits(sheet, margins)
+  require sheet.rows.cuts_no_worse(rows, usual_rows, down, rows_of(sheet.merges))
+  require sheet.columns.cuts_no_worse(columns, usual_columns, across, columns_of(sheet.merges))
+
+  claim moved.splits_sparingly(sheet, margins) and moved.lists_splits(sheet, margins)
+  claim if usual.wastes_no_page(sheet, margins) { moved.wastes_no_page(sheet, margins) }
+  claim if usual.spares_merges(sheet, margins) { moved.spares_merges(sheet, margins) }
+  claim every limit: Limit {
+    moved.could_meet(limit, sheet, margins) == usual.could_meet(limit, sheet, margins)
+  }
+
+  keepable = sheet.keepable(down, across)
+  keepable_cells_are_pieces(sheet, down, across)
+  no_worse_cuts_are_as_good(
+    sheet.rows,
+    rows,
+    usual_rows,
+    down,
+    rows_of(sheet.merges),
+    rows_of(keepable),
+  )
+  no_worse_cuts_are_as_good(
+    sheet.columns,
+    columns,
+    usual_columns,
+    across,
+    columns_of(sheet.merges),
+    columns_of(keepable),
+  )
+
+  whole = usual.whole_cells(sheet)
+  whole_cells_can_be(sheet, margins, usual, whole)
+  kept_cells_are_keepable(sheet, whole, down, across)
+  prove every cells in whole { moved.keeps_whole(cells) }
+  same_cells_are_split(sheet, margins, usual, moved)
+}
