@@ -21,6 +21,7 @@ fn Measured.fill_last_pages(
   claim @is_laid_out(result, usual.format(margins)) and result.splits == usual.splits
   claim result.row_strips.size == usual.row_strips.size
     and result.column_strips.size == usual.column_strips.size
+  claim result.fills_last_pages(usual, sheet, margins, minimums.rows, minimums.columns)
   claim if usual.spares_merges(sheet, margins) { result.spares_merges(sheet, margins) }
   claim every limit: Limit {
     result.could_meet(limit, sheet, margins) == usual.could_meet(limit, sheet, margins)
@@ -57,6 +58,7 @@ fn fill_last_strip(
   proved require space.has_strips(axis, strips)
   proved require every lines in merged { ruler.reaches(lines) }
   claim space.has_strips(axis, result)
+  claim axis.fills_last_page(bodies(result), usual, minimum, space.room(), merged)
   claim axis.cuts_no_worse(bodies(result), usual, space.room(), merged)
 
   last = strips.size - 1
@@ -91,6 +93,7 @@ fn fill_last_strip(
 fn earlier_cut(ruler: Ruler, room: Int, before: Span, minimum: Int, merged: [Span]) -> Int? {
   proved require ruler.body.start <= before.start < before.end < ruler.body.end
   proved require every lines in merged { ruler.reaches(lines) }
+  claim ruler.axis.is_last_cut(before, result else before.end, minimum, room, merged)
   claim if result is some(cut) { ruler.axis.can_move_last_cut(before, cut, room, merged) }
 
   var on_last = count_visible(ruler, Span { start: before.end, end: ruler.body.end })
@@ -99,6 +102,13 @@ fn earlier_cut(ruler: Ruler, room: Int, before: Span, minimum: Int, merged: [Spa
   on_both = count_visible(ruler, before) + on_last
   crossings = merges.new_crossings(ruler, room, merged, before.end)
   for cut in reverse before.start + 1..before.end {
+    invariant on_last == ruler.axis.visible_lines(cut, ruler.body.end)
+    invariant every later in cut..before.end {
+      not ruler.axis.gives_minimum(before, later, minimum, room, merged)
+    }
+
+    proof visible_lines_add_up(ruler.axis, before.start, before.end, ruler.body.end)
+    proof visible_lines_add_up(ruler.axis, before.start, cut, ruler.body.end)
     if ruler.is_visible_body(cut) { on_last += 1 }
     if minimum <= on_last <= on_both - minimum
         and crossings[cut] == 0
@@ -112,8 +122,12 @@ fn earlier_cut(ruler: Ruler, room: Int, before: Span, minimum: Int, merged: [Spa
 }
 
 fn count_visible(ruler: Ruler, lines: Span) -> Int {
+  claim result == ruler.axis.visible_lines(lines.start, lines.end)
+
   var count = 0
-  for line in lines.start..lines.end {
+  for line in reverse lines.start..lines.end {
+    invariant count == ruler.axis.visible_lines(line, lines.end)
+
     if ruler.is_visible_body(line) { count += 1 }
   }
 

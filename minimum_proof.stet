@@ -1,4 +1,5 @@
-// Shows that moving the last cut breaks no promise that the layout kept. None of this is compiled.
+// Shows that moving the last cut breaks no promise that the layout kept, and that it's all that a
+// minimum does. None of this is compiled.
 
 part of widesheets
 
@@ -75,6 +76,7 @@ proof fn harmless_move_keeps_promises(
   require sheet.columns.cuts_no_worse(columns, usual_columns, across, columns_of(sheet.merges))
 
   claim moved.splits_sparingly(sheet, margins) and moved.lists_splits(sheet, margins)
+  claim every cells in sheet.merges { moved.keeps_whole(cells) == usual.keeps_whole(cells) }
   claim if usual.wastes_no_page(sheet, margins) { moved.wastes_no_page(sheet, margins) }
   claim if usual.spares_merges(sheet, margins) { moved.spares_merges(sheet, margins) }
   claim every limit: Limit {
@@ -105,4 +107,112 @@ proof fn harmless_move_keeps_promises(
   kept_cells_are_keepable(sheet, whole, down, across)
   prove every cells in whole { moved.keeps_whole(cells) }
   same_cells_are_split(sheet, margins, usual, moved)
+}
+
+proof fn visible_lines_add_up(axis: Axis, start: Int, middle: Int, end: Int) {
+  require start <= middle <= end
+  claim axis.visible_lines(start, middle) + axis.visible_lines(middle, end)
+    == axis.visible_lines(start, end)
+  decreases middle - start
+
+  if start < middle { visible_lines_add_up(axis, start + 1, middle, end) }
+}
+
+// The layout is what the sheet's own minimums make of the `usual` one.
+pub spec fn Layout.has_minimums(self, usual: Layout, sheet: Sheet, margins: Margins) -> Bool {
+  @fills_last_pages(
+    usual,
+    sheet.as_printed(),
+    margins,
+    sheet.rows.last_page_minimum,
+    sheet.columns.last_page_minimum,
+  )
+}
+
+// This says exactly what the minimums do to the layout that a sheet would have without them.
+pub proof fn minimums_fill_the_last_pages(sheet: Sheet, setup: Setup, scale: Percent) {
+  spec plain = sheet.without_minimums()
+  claim if paginate(plain, setup, scale) returns usual
+      and paginate(sheet, setup, scale) returns layout {
+    layout.has_minimums(usual, sheet, setup.margins)
+  }
+
+  claim if paginate(plain, setup, scale) returns _ { not (paginate(sheet, setup, scale) fails _) }
+
+  minimums_are_not_measured(sheet)
+  if measure(sheet) returns (measured, _)
+      and measured.paginate(setup, scale) returns chosen
+      and measured.fill_last_pages(chosen, setup.margins, sheet.minimums()) returns filled
+      and paginate(plain, setup, scale) returns usual
+      and paginate(sheet, setup, scale) returns layout {
+    same_cuts_have_minimums(sheet, setup.margins, chosen, filled, usual, layout)
+  }
+}
+
+pub proof fn minimums_fill_the_last_fitted_pages(
+  sheet: Sheet,
+  setup: Setup,
+  limit: Limit,
+  permitted: List<Percent>,
+) {
+  spec plain = sheet.without_minimums()
+  claim if fit(plain, setup, limit, permitted) returns usual
+      and fit(sheet, setup, limit, permitted) returns layout {
+    layout.has_minimums(usual, sheet, setup.margins)
+  }
+
+  claim if fit(plain, setup, limit, permitted) returns _ {
+    not (fit(sheet, setup, limit, permitted) fails _)
+  }
+
+  minimums_are_not_measured(sheet)
+  fit_fills_what_it_chose(plain, setup, limit, permitted)
+  fit_fills_what_it_chose(sheet, setup, limit, permitted)
+  if measure(sheet) returns (measured, _)
+      and measured.fit(setup, limit, permitted) returns chosen
+      and measured.fill_last_pages(chosen, setup.margins, sheet.minimums()) returns filled
+      and fit(plain, setup, limit, permitted) returns usual
+      and fit(sheet, setup, limit, permitted) returns layout {
+    same_cuts_have_minimums(sheet, setup.margins, chosen, filled, usual, layout)
+  }
+}
+
+proof fn fit_fills_what_it_chose(
+  sheet: Sheet,
+  setup: Setup,
+  limit: Limit,
+  permitted: List<Percent>,
+) {
+  claim if measure(sheet) returns (measured, _)
+      and measured.fit(setup, limit, permitted) returns chosen
+      and measured.fill_last_pages(chosen, setup.margins, sheet.minimums()) returns filled
+      and fit(sheet, setup, limit, permitted) returns layout {
+    layout.has_cuts_of(filled)
+  }
+}
+
+proof fn minimums_are_not_measured(sheet: Sheet) {
+  spec plain = sheet.without_minimums()
+  claim plain.is_valid() == sheet.is_valid()
+  claim if measure(sheet) returns (first, _) and measure(plain) returns (second, _) {
+    identical(first, second)
+  }
+
+  prove plain.rows.as_printed() == sheet.rows.as_printed()
+  prove plain.columns.as_printed() == sheet.columns.as_printed()
+  prove every cells: Cells { sheet.visible_part(cells) == plain.visible_part(cells) }
+  same_print_is_measured_the_same(sheet, plain)
+}
+
+proof fn same_cuts_have_minimums(
+  sheet: Sheet,
+  margins: Margins,
+  chosen: Layout,
+  filled: Layout,
+  usual: Layout,
+  layout: Layout,
+) {
+  require usual.has_cuts_of(chosen) and layout.has_cuts_of(filled)
+  require filled.has_minimums(chosen, sheet, margins)
+  claim layout.has_minimums(usual, sheet, margins)
 }

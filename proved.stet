@@ -633,6 +633,34 @@ pub proof fn turning_splits_fewest_cells(
   }
 }
 
+// These are rules 11 and 12. By the laws in minimum_proof.stet, they hold of the layouts that
+// `paginate` or `fit` gives a sheet with its minimums and without them.
+pub proof fn minimums_move_only_their_last_cuts(
+  layout: Layout,
+  usual: Layout,
+  sheet: Sheet,
+  setup: Setup,
+) {
+  require usual.prints(sheet.without_minimums(), setup)
+  require layout.has_minimums(usual, sheet, setup.margins)
+
+  claim layout.scale == usual.scale and layout.orientation == usual.orientation
+  claim moves_only_the_last_cut(sheet.rows, bodies(layout.row_strips), bodies(usual.row_strips))
+  claim moves_only_the_last_cut(
+    sheet.columns,
+    bodies(layout.column_strips),
+    bodies(usual.column_strips),
+  )
+}
+
+// There are as many pages as usual. Only the last may begin earlier, and only if there's a minimum.
+pub spec fn moves_only_the_last_cut(axis: Axis, spans: [Span], usual: [Span]) -> Bool {
+  spans.size == usual.size and every i in 1..spans.size {
+    spans[i].start == usual[i].start
+      or (axis.last_page_minimum > 0 and i == spans.size - 1 and spans[i].start < usual[i].start)
+  }
+}
+
 // Nothing that's drawn in its frame runs into the margins.
 pub proof fn frames_are_within_the_margins(
   layout: Layout,

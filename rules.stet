@@ -530,6 +530,101 @@ pub spec fn Axis.cuts_no_new_piece(
   }
 }
 
+// How many of the lines from `start` up to `end` are neither hidden nor titles.
+pub spec fn Axis.visible_lines(self, start: Int, end: Int) -> Int {
+  claim result >= 0
+  decreases max(end - start, 0)
+
+  if start >= end { return 0 }
+  Int(not @hides(start) and not (@repeated().start <= start < @repeated().end))
+    + @visible_lines(start + 1, end)
+}
+
+// The last cut could move back to `cut`, and both of the last two pages would have the minimum.
+pub spec fn Axis.gives_minimum(
+  self,
+  before: Span,
+  cut: Int,
+  minimum: Int,
+  room: Int,
+  merged: [Span],
+) -> Bool {
+  @can_move_last_cut(before, cut, room, merged)
+    and @visible_lines(before.start, cut) >= minimum
+    and @visible_lines(cut, @body().end) >= minimum
+}
+
+// If the last page is short, `cut` is the latest that gives the minimum. If it isn't, or there's no
+// such cut, it's still at the end of the page `before`.
+pub spec fn Axis.is_last_cut(
+  self,
+  before: Span,
+  cut: Int,
+  minimum: Int,
+  room: Int,
+  merged: [Span],
+) -> Bool {
+  opaque
+  if @visible_lines(before.end, @body().end) >= minimum { return cut == before.end }
+  (cut == before.end or @gives_minimum(before, cut, minimum, room, merged)) and every other: Int {
+    if @gives_minimum(before, other, minimum, room, merged) { other <= cut < before.end }
+  }
+}
+
+// The spans are what a minimum makes of the `usual` ones.
+pub spec fn Axis.fills_last_page(
+  self,
+  spans: [Span],
+  usual: [Span],
+  minimum: Int,
+  room: Int,
+  merged: [Span],
+) -> Bool {
+  opaque
+  last = usual.size - 1
+  spans.size == usual.size
+    and (every i in 1..last { spans[i].start == usual[i].start })
+    and if last >= 1 {
+      @is_last_cut(usual[last - 1], spans[last].start, minimum, room, merged)
+    }
+}
+
+pub spec fn Sheet.without_minimums(self) -> Sheet {
+  Sheet {
+    ..self,
+    rows: Axis { ..@rows, last_page_minimum: 0 },
+    columns: Axis { ..@columns, last_page_minimum: 0 },
+  }
+}
+
+// The layout is what minimums of so many `rows` and `columns` make of the `usual` one.
+pub spec fn Layout.fills_last_pages(
+  self,
+  usual: Layout,
+  sheet: Sheet,
+  margins: Margins,
+  rows: Int,
+  columns: Int,
+) -> Bool {
+  opaque
+  (@orientation, @paper, @scale) == (usual.orientation, usual.paper, usual.scale)
+    and (every cells in sheet.merges { @keeps_whole(cells) == usual.keeps_whole(cells) })
+    and sheet.rows.fills_last_page(
+      bodies(@row_strips),
+      bodies(usual.row_strips),
+      rows,
+      @down_room(margins),
+      rows_of(sheet.merges),
+    )
+    and sheet.columns.fills_last_page(
+      bodies(@column_strips),
+      bodies(usual.column_strips),
+      columns,
+      @across_room(margins),
+      columns_of(sheet.merges),
+    )
+}
+
 // How much of the table, before scaling, fits between the margins down the page and across it.
 pub spec fn Layout.down_room(self, margins: Margins) -> Int {
   (@paper.height - margins.top - margins.bottom) * 100 / @scale
