@@ -107,8 +107,39 @@ Page 2, columns 32..60
 - For merged cells, lines that aren't printed count as hidden. A cell that then reaches from the heading into the titles counts as going on at least to the first line after them. One that begins in the titles is whole if its body part is on one page.
 - An area that's empty or reaches outside the table fails with `bad_area`. A line that isn't printed is never too large.
 
+## A minimum for the last page
+Set `last_page_minimum` on the rows or the columns, so that a line isn't left alone on the last row, or column, of pages. It's the fewest lines that you want there, for `paginate` and `fit` alike. It's 0 by default, and 0 or less asks for nothing.
+
+```stet
+import print/widesheets { Axis, Length, Margins, Setup, Sheet }
+
+fn main() {
+  // Column 0 has the names, and the others are the days of December. A page has room for ten days.
+  sheet = Sheet {
+    rows: Axis { sizes: List.filled(40, Length(300)), titles: 1 },
+    columns: Axis { sizes: List.filled(32, Length(900)), titles: 1, last_page_minimum: 3 },
+  }
+
+  setup = Setup { paper: widesheets.a4, margins: Margins.all(720) }
+  for days in widesheets.paginate(sheet, setup).column_strips {
+    Console.print("December {days.body.start} to {days.body.end - 1}")
+  }
+}
+```
+Without the minimum, the 31st would have a page to itself. With it, this prints:
+```
+December 1 to 10
+December 11 to 20
+December 21 to 28
+December 29 to 31
+```
+- Only body lines that can be seen count. So heading lines do, and titles and hidden lines don't.
+- If the last page has too few, the last cut moves back just far enough. The ranges, offsets, `page_of` and `place` all follow it. No other cut moves, and the number of pages, the scale, the way that the paper is turned and `splits` don't change.
+- The cut goes further back if it would split a merged cell, or newly cut one that's split anyway but whose lines fit a page, such as a banner's rows. The last page then gets more than the minimum.
+- The cut stays where it was if it's a manual break, if the page before would be left with fewer than the minimum, or if the last page has no room for the lines. A direction that takes one page is left alone. Nothing is refused, so the last page may still be short.
+
 ## What's proved
-These hold for every call of `paginate` or `fit` that returns a layout, with or without a heading or a print area. rules.stet defines the terms, and proved.stet draws the conclusions. Where they speak of keeping or splitting a merged cell, they mean its visible part.
+These hold for every call of `paginate` or `fit` that returns a layout, with or without a heading, a print area or a minimum. rules.stet defines the terms, and proved.stet draws the conclusions. Where they speak of keeping or splitting a merged cell, they mean its visible part.
 - Every cell of the area that isn't in a title line is on exactly one page, and `page_of` finds it. No other cell has a page number, and nothing outside the area is shown or has a frame but titles.
 - Each manual break in the body begins a row or a column of pages. After one that's just before the titles, the first line after them does.
 - The titles are on every page that has a line after them, and on none that has only heading lines.
@@ -123,6 +154,8 @@ These hold for every call of `paginate` or `fit` that returns a layout, with or 
 - `fit` gives the same layout as `paginate` does on that paper and at that scale, unless that one misses the limit.
 - Given the choice, `paginate` turns the paper to the way with the fewest merged cells split, then the fewest pages, and then upright.
 - Given the choice, `fit` does no worse than with the paper turned just one way: it has a larger scale, or the same scale and no more merged cells split. The rest of the order above is proved too (fit_proof.stet).
+- Asking for a minimum changes neither the number of pages, the scale, the way that the paper is turned, nor which merged cells are whole, and gets no table refused. It moves no cut but the last one in its own direction.
+- That cut moves only if the last page is short. It goes to the latest line that gives both of the last two pages the minimum, keeps the manual breaks and the margins, and makes no new cut through a merged cell, or part of one between manual breaks, that fits a page in that direction. It stays only if there's no such line (minimum_proof.stet).
 - Pages are numbered in the chosen order, and each names the pages that adjoin it.
 
 It's also proved that both calls end, that `paginate` refuses a table only if it's invalid or if the margins leave no room for the titles, for one heading line, or for the titles and one other body line, that `fit` succeeds whenever some cuts meet the limit at a permitted scale and keep whole the cells that `paginate` does, and that `percents` gives just its range, with both ends.
@@ -133,5 +166,5 @@ It's also proved that both calls end, that `paginate` refuses a table only if it
 - A call that panics or runs out of memory isn't covered. Indexes and arithmetic that aren't proved safe are checked at run time.
 
 ## What's only tested
-- Which of some interlocked cells are split, and that their order in `merges` makes no difference. The choice among cuts that keep the same cells whole: after the fewest crossings, they spare the pieces of cells that are split anyway, then make the fewest pages, and then fill the earlier pages first. Which direction gives up its extra pages when `fit` needs them. Tables of up to eight lines each way are compared with a model that tries every way to cut them, and the choice among cuts is also compared with a plain search on tables of up to 120.
+- Which of some interlocked cells are split, and that their order in `merges` makes no difference. The choice among cuts that keep the same cells whole: after the fewest crossings, they spare the pieces of cells that are split anyway, then make the fewest pages, and then fill the earlier pages first, before any minimum moves the last one. Which direction gives up its extra pages when `fit` needs them. Tables of up to eight lines each way are compared with a model that tries every way to cut them, and the choice among cuts is also compared with a plain search on tables of up to 120.
 - The sizes of the named papers, the defaults (such as `fit`'s 10% to 100%), and which `Problem` is reported. These are tested by examples.
