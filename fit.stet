@@ -86,6 +86,9 @@ pub fn fit(
   }
 
   chosen = measured.fit(setup, limit, permitted)
+
+  // A minimum adds no page, so `paginate` meets the limit just when its first cuts do.
+  proof paginate_keeps_its_grid(sheet, setup, chosen.orientation, chosen.scale)
   measured.fill_last_pages(chosen, setup.margins, sheet.minimums())
     .with_offsets(sheet)
     .with_positions(positions)

@@ -126,8 +126,6 @@ fn count_visible(ruler: Ruler, lines: Span) -> Int {
 
   var count = 0
   for line in reverse lines.start..lines.end {
-    invariant count == ruler.axis.visible_lines(line, lines.end)
-
     if ruler.is_visible_body(line) { count += 1 }
   }
 

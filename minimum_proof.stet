@@ -197,11 +197,6 @@ proof fn minimums_are_not_measured(sheet: Sheet) {
   claim if measure(sheet) returns (first, _) and measure(plain) returns (second, _) {
     identical(first, second)
   }
-
-  prove plain.rows.as_printed() == sheet.rows.as_printed()
-  prove plain.columns.as_printed() == sheet.columns.as_printed()
-  prove every cells: Cells { sheet.visible_part(cells) == plain.visible_part(cells) }
-  same_print_is_measured_the_same(sheet, plain)
 }
 
 proof fn same_cuts_have_minimums(

@@ -96,10 +96,14 @@ pub fn new_crossings(ruler: Ruler, room: Int, merged: [Span], last_cut: Size) ->
 
   earlier = merged.filter(lines => lines.end <= last_cut)
   pieces = pieces_to_keep(ruler, room, earlier)
+
+  // No manual break comes after the cut, so a cell's last piece is the only one that it could
+  // cross.
   prove every piece in pieces {
     ruler.axis.is_piece(piece, merged, room) and piece.end <= last_cut
   }
 
+  // None of those is missing.
   prove every lines in merged {
     if lines.end <= last_cut { has_last_piece(ruler.axis, room, pieces, lines) }
   }
