@@ -139,32 +139,65 @@ December 29 to 31
 - The cut stays where it was if it's a manual break, if the page before would be left with fewer than the minimum, or if the last page has no room for the lines. A direction that takes one page is left alone. Nothing is refused, so the last page may still be short.
 
 ## What's proved
-These hold for every call of `paginate` or `fit` that returns a layout, with or without a heading, a print area or a minimum. rules.stet defines the terms, and proved.stet draws the conclusions. Where they speak of keeping or splitting a merged cell, they mean its visible part.
-- Every cell of the area that isn't in a title line is on exactly one page, and `page_of` finds it. No other cell has a page number, and nothing outside the area is shown or has a frame but titles.
-- Each manual break in the body begins a row or a column of pages. After one that's just before the titles, the first line after them does.
+These hold of every layout that `paginate` or `fit` returns, with any options. rules.stet defines the terms, and proved.stet, fit_proof.stet and minimum_proof.stet draw the conclusions.
+
+Below, a merged cell means its visible part. "Other cuts" are ones that also keep your manual breaks and margins, and keep the titles with the line after them.
+
+**Pages**
+- Every cell of the area that isn't in a title line is on exactly one page, and `page_of` finds it. No other cell has a page number.
+- Nothing outside the area is shown, or has a frame, but titles.
+- Each manual break in the body begins a row or a column of pages. A break just before the titles puts the first line after them on a new page.
 - The titles are on every page that has a line after them, and on none that has only heading lines.
 - Every page's offsets are exact, and it stays within the margins.
-- `place` gives the exact frame of whatever part of the cells a page shows, and none if it shows no part. Frames stay within the margins, and those of separate cells don't overlap.
-- No merged cell is split for nothing: no other cuts keep whole all the merged cells that the layout does, and one more. So if all those that fit a page, and have no manual break through them, can be whole together, they are.
-- `splits` lists just the merged cells that are split, each with its position as you passed it and the right reason. So a cell is listed just when some of its area is printed, and a cut leaves some of its printed height, or of its width, on each side.
-- Two valid sheets whose merged cells have the same visible parts, in the same order, get the same cuts, scale and orientation, or are both refused.
-- So do two valid sheets that differ only in the sizes of lines that aren't printed, in breaks outside the area or at its ends, and in merged cells of which nothing is printed.
-- No page is wasted. Any cuts that take fewer pages, down or across, go more often through some merged cell, or part of one between manual breaks, that fits a page in that direction. So a table with no merged cells takes the fewest pages that it can.
-- The fitted scale is a permitted one, and meets the limit. No cuts meet it at a larger permitted scale, with the paper turned in any permitted way, unless they split a cell that `paginate` keeps whole there.
-- `fit` gives the same layout as `paginate` does on that paper and at that scale, unless that one misses the limit.
-- Given the choice, `paginate` turns the paper to the way with the fewest merged cells split, then the fewest pages, and then upright.
-- Given the choice, `fit` does no worse than with the paper turned just one way: it has a larger scale, or the same scale and no more merged cells split. The rest of the order above is proved too (fit_proof.stet).
-- Asking for a minimum changes neither the number of pages, the scale, the way that the paper is turned, nor which merged cells are whole, and gets no table refused. It moves no cut but the last one in its own direction.
-- That cut moves only if the last page is short. It goes to the latest line that gives both of the last two pages the minimum, keeps the manual breaks and the margins, and makes no new cut through a merged cell, or part of one between manual breaks, that fits a page in that direction. It stays only if there's no such line (minimum_proof.stet).
-- Pages are numbered in the chosen order, and each names the pages that adjoin it.
+- `place` gives the exact frame of the part of a cell that a page shows, and none if it shows no part. Frames stay within the margins, and those of separate cells don't overlap.
+- Pages are numbered in the order that you chose, and each names the pages that adjoin it.
+- A table with no merged cells takes the fewest pages that it can. An extra page is only ever spent on a merged cell: other cuts that take fewer pages, down or across, go through some cell more often.
 
-It's also proved that both calls end, that `paginate` refuses a table only if it's invalid or if the margins leave no room for the titles, for one heading line, or for the titles and one other body line, that `fit` succeeds whenever some cuts meet the limit at a permitted scale and keep whole the cells that `paginate` does, and that `percents` gives just its range, with both ends.
+**Merged cells**
+- No merged cell is split for nothing. Other cuts can't make a split cell whole without splitting one that's whole now.
+- So if all the cells that fit a page, and have no manual break through them, can be whole together, they are.
+- `splits` lists just the cells that have a cut through them, each with its position as you passed it and the right reason.
+
+**The fitted scale**
+- It's a permitted one, and meets the limit.
+- No larger permitted scale can meet the limit, with the paper turned in any permitted way, except by splitting a cell that `paginate` keeps whole there.
+- `fit` gives the same layout as `paginate` does on that paper and at that scale, unless that one misses the limit.
+
+**Turning the paper, with `:either`**
+- `paginate` chooses the way with fewer merged cells split, then fewer pages, and then upright.
+- `fit` chooses the larger scale, then fewer merged cells split, then a way on which `paginate`'s own cuts meet the limit, then fewer pages, and then upright.
+
+**What can't be seen**
+
+None of these changes a cut, the scale or how the paper is turned, or gets a valid table refused:
+- Trimming the hidden edges off merged cells, or leaving out those that can't be seen.
+- Resizing lines that aren't printed.
+- Adding or removing valid breaks outside the area or at its ends, or valid merged cells of which nothing is printed.
+
+**A minimum for the last page**
+- It never changes the number of pages, the scale, how the paper is turned or which merged cells are whole, and gets no table refused.
+- It moves only the last cut in its own direction, and only if the last page is short.
+- That cut goes back to the nearest line that gives both of the last two pages the minimum, and keeps the manual breaks and the margins. It passes over a line where it would newly cut a merged cell that fits a page in that direction. If no line will do, it stays.
+
+In the rules on extra pages and on the minimum, each part of a merged cell between manual breaks counts as a cell.
+
+**Getting an answer**
+- Both calls always end.
+- `paginate` refuses a table only if it's invalid, or if the margins leave no room for the titles, for one heading line, or for the titles and one other body line.
+- `fit` succeeds if, at some permitted scale, any cuts meet the limit and keep whole the cells that `paginate` does there.
+- `percents` gives just its range, with both ends.
 
 ### Where the proofs stop
-- What's said of merged cells and wasted pages is for the layout's own paper and scale. A smaller scale might split fewer cells, and so might paper that's turned in a way that isn't permitted, or that misses the limit. The two ways are compared by the layouts that this package gives them.
-- If merged cells interlock, the layout doesn't always split the fewest. Splitting one that it keeps might save two others, or a page, or let `fit` use a larger scale. What's proved is that any cuts go through the cells that could be whole at least as many times as the layout splits such cells, and that no cuts which keep its whole cells whole go through them less often than `paginate`'s do.
+- Hidden lines count as a page's lines, so a page may have nothing to read. If all the lines between two manual breaks are hidden, they still get a page, and it counts against the limit. A hidden line just after the titles can leave them at the foot of a page, or alone on one.
+- What's said of merged cells and extra pages is for the layout's own paper and scale. A smaller scale, or paper that's turned the other way, might split fewer cells.
+- If merged cells interlock, the layout doesn't always split the fewest. Splitting one that it keeps might save two others, or a page, or let `fit` use a larger scale. Of the cells that could each be whole, it's only proved to split no more than the number of times that any other cuts go through them.
 - A call that panics or runs out of memory isn't covered. Indexes and arithmetic that aren't proved safe are checked at run time.
 
 ## What's only tested
-- Which of some interlocked cells are split, and that their order in `merges` makes no difference. The choice among cuts that keep the same cells whole: after the fewest crossings, they spare the pieces of cells that are split anyway, then make the fewest pages, and then fill the earlier pages first, before any minimum moves the last one. Which direction gives up its extra pages when `fit` needs them. Tables of up to eight lines each way are compared with a model that tries every way to cut them, and the choice among cuts is also compared with a plain search on tables of up to 120.
-- The sizes of the named papers, the defaults (such as `fit`'s 10% to 100%), and which `Problem` is reported. These are tested by examples.
+- That a banner's rows are kept together, and likewise the lines of other merged cells that are split anyway.
+- Which of some interlocked cells are split, and that their order in `merges` makes no difference.
+- That earlier pages are filled first, when several ways to cut are as good.
+- What `fit` does when it gives up extra pages to meet a limit: which direction gives them up, and that it splits the same interlocked cells as `paginate`.
+- The sizes of the named papers, the defaults (such as `fit`'s 10% to 100%), and which `Problem` is reported.
+
+The last of these is tested by examples. For the rest, tables of up to eight lines each way are compared with a model that tries every way to cut them. The choice among cuts is also compared with a plain search, on tables of up to 120 lines.
