@@ -151,7 +151,7 @@ Below, a merged cell means its visible part. "Other cuts" are ones that also kee
 - Every page's offsets are exact, and it stays within the margins.
 - `place` gives the exact frame of the part of a cell that a page shows, and none if it shows no part. Frames stay within the margins, and those of separate cells don't overlap.
 - Pages are numbered in the order that you chose, and each names the pages that adjoin it.
-- A table with no merged cells takes the fewest pages that it can. An extra page is only ever spent on a merged cell: other cuts that take fewer pages, down or across, go through some cell more often.
+- A table with no merged cells takes the fewest pages that it can. An extra page is only ever spent on a merged cell: other cuts that take fewer pages, down or across, go more often through some cell, or part of one between manual breaks.
 
 **Merged cells**
 - No merged cell is split for nothing. Other cuts can't make a split cell whole without splitting one that's whole now.
@@ -177,9 +177,7 @@ None of these changes a cut, the scale or how the paper is turned, or gets a val
 **A minimum for the last page**
 - It never changes the number of pages, the scale, how the paper is turned or which merged cells are whole, and gets no table refused.
 - It moves only the last cut in its own direction, and only if the last page is short.
-- That cut goes back to the nearest line that gives both of the last two pages the minimum, and keeps the manual breaks and the margins. It passes over a line where it would newly cut a merged cell that fits a page in that direction. If no line will do, it stays.
-
-In the rules on extra pages and on the minimum, each part of a merged cell between manual breaks counts as a cell.
+- That cut goes back to the nearest line that gives both of the last two pages the minimum, and keeps the manual breaks and the margins. It passes over a line where it would newly cut a merged cell, or part of one between manual breaks, that fits a page in that direction. If no line will do, it stays.
 
 **Getting an answer**
 - Both calls always end.
@@ -190,7 +188,7 @@ In the rules on extra pages and on the minimum, each part of a merged cell betwe
 ### Where the proofs stop
 - Hidden lines count as a page's lines, so a page may have nothing to read. If all the lines between two manual breaks are hidden, they still get a page, and it counts against the limit. A hidden line just after the titles can leave them at the foot of a page, or alone on one.
 - What's said of merged cells and extra pages is for the layout's own paper and scale. A smaller scale, or paper that's turned the other way, might split fewer cells.
-- If merged cells interlock, the layout doesn't always split the fewest. Splitting one that it keeps might save two others, or a page, or let `fit` use a larger scale. Of the cells that could each be whole, it's only proved to split no more than the number of times that any other cuts go through them.
+- If merged cells interlock, the layout doesn't always split the fewest. Splitting one that it keeps might save two others, or a page, or let `fit` use a larger scale. There is a bound, for the cells that could each be whole: if other cuts go through them three times in all, the layout splits at most three of them, and so on.
 - A call that panics or runs out of memory isn't covered. Indexes and arithmetic that aren't proved safe are checked at run time.
 
 ## What's only tested
