@@ -9,6 +9,11 @@ pub fn cropped(take axis: Axis, start: Int, end: Int) -> Axis {
   Axis { ..axis, area: Span { start, end } }
 }
 
+pub fn hiding(take axis: Axis, lines: [Int]) -> Axis {
+  for line in lines { axis.sizes[line] = 0 }
+  axis
+}
+
 pub fn at_least(take axis: Axis, minimum: Int) -> Axis {
   Axis { ..axis, last_page_minimum: minimum }
 }

@@ -1,5 +1,5 @@
 import widesheets { Axis, Cells, Frame, Limit, Setup, Sheet, fit, paginate }
-import ./helpers { at_least, block, cropped, headed, on_paper, shown, tens }
+import ./helpers { at_least, block, cropped, headed, hiding, on_paper, shown, tens }
 
 // The rows that each page shows, on paper with room for four, of a table with six columns. With
 // rows and columns swapped it has to be the same, and no minimum may change which cells are split.
@@ -12,11 +12,6 @@ fn pages(axis: Axis, minimum: Int, merges: List<Cells> = []) -> Text {
   expect down.row_strips == across.column_strips
   expect down.splits == paginate(Sheet { rows: axis, columns: tens(6), merges }, paper).splits
   shown(down.row_strips)
-}
-
-fn hiding(take axis: Axis, lines: [Int]) -> Axis {
-  for line in lines { axis.sizes[line] = 0 }
-  axis
 }
 
 test "the last cut moves back just far enough to give the last page its minimum" {
