@@ -881,3 +881,49 @@ test "a minimum for the rows of a long table changes nothing but their last cut"
     expect layout.row_strips[..earlier] == usual.row_strips[..earlier]
   }
 }
+
+// A table of any kind with its titles anywhere, up to three more breaks each way, and anything from
+// none of its lines hidden to most of them. It sometimes has minimums.
+fn filtered_report(edit rng: random.Rng) -> Sheet {
+  sheet = report_sheet(edit rng)
+  Sheet {
+    rows: filtered_axis(edit rng, sheet.rows),
+    columns: filtered_axis(edit rng, sheet.columns),
+    merges: sheet.merges.filter(_ => rng.below(3) > 0),
+  }
+}
+
+fn filtered_axis(edit rng: random.Rng, axis: Axis) -> Axis {
+  fifths_hidden = rng.below(5)
+  breaks = List
+    .filled_by(rng.below(4), _ => rng.below(axis.sizes.size + 1))
+    .filter(line => not (axis.titles_start < line < axis.titles_start + axis.titles))
+  Axis {
+    ..axis,
+    sizes: axis.sizes.map(
+      _ => Length(if rng.below(5) < fifths_hidden { 0 } else { 2 + rng.below(4) })
+    ),
+    breaks: axis.breaks + breaks,
+    last_page_minimum: rng.below(2) * rng.below(4),
+  }
+}
+
+fn is_visible_body(axis: Axis, line: Int) -> Bool { is_body(axis, line) and axis.sizes[line] > 0 }
+
+fn first_visible_after(axis: Axis, titles: Span) -> Int? {
+  try body_lines(axis).first_where(line => line >= titles.end and axis.sizes[line] > 0)
+}
+
+test "the first page with the titles has the first visible line after them" (seed: u64) {
+  var rng = random.new(seed)
+  for _ in 0..tables_for_each_seed {
+    sheet = filtered_report(edit rng)
+    layout = fit(sheet, any_setup(edit rng), Limit {})
+    for (axis, strips) in [(sheet.rows, layout.row_strips), (sheet.columns, layout.column_strips)] {
+      titles = titles_of(axis) else continue
+      line = first_visible_after(axis, titles) else continue
+      expect strips.first_where(strip => strip.titles == titles) is some(first)
+        and first.body.has(line)
+    }
+  }
+}
