@@ -29,12 +29,13 @@
 - A heading line has to fit a page by itself, and any other body line with the titles. One that doesn't is refused, and the refusal names it. `fit` passes on to a smaller scale. A line that isn't printed is never too large.
 - A print area that's empty or reaches outside the table is refused, with its direction. So are titles that reach outside the table, whatever the area.
 - With `titles: 0` there's no heading, wherever `titles_start` is. It's still refused if it's outside the table.
-- A page shows the titles just when it has a body line after them, even a hidden one. So if that line is hidden, the titles can be the last thing seen on the heading's page. Titles that lie before the area, wholly or partly, are printed in full.
+- A page shows the titles just when it has a body line after them, even a hidden one. Titles that lie before the area, wholly or partly, are printed in full.
+- The titles stay with the first visible line after them, and so do the hidden lines between. No cut parts them, even to meet a minimum.
 - If the area has lines before the titles and none after them, it's cut as if there were no titles. All of its lines are then in `body`, and none in `heading`.
-- For merged cells, lines that aren't printed count as hidden. After that trimming, a cell that reaches from the heading into the titles counts as going on at least to the first line after them.
+- For merged cells, lines that aren't printed count as hidden. After that trimming, a cell that reaches from the heading into the titles counts as going on at least to the first visible line after them.
 - A merged cell that begins in the titles counts as whole if its body part is on one page.
 - Merged cells that overlap are accepted, and each is treated by itself. One that's empty or outside the table is refused. It's checked as it's given, hidden or not.
-- A manual break just before the titles, or just after them, means the same: the heading ends its page, and the titles begin the next.
+- A manual break just before the titles, or just after them, means the same: the heading ends its page, and the titles begin the next. So does one at the first visible line after them, or at a hidden line on the way to it.
 - A manual break outside the area, or at either end of it or of its body, is accepted, and adds no page. One between two titles, or outside the table, is refused, whatever the area.
 - Hidden rows and columns have size 0. Each one in the body is still on exactly one page, and a manual break at one is kept. They get a page to themselves only if manual breaks leave no choice, or if they come after titles that don't fit on the heading's page.
 - If the area is wholly within the title rows, or the title columns, it still gets one row or column of pages, with all of the titles and nothing else. A table with no rows and no columns is one blank page.

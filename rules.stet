@@ -50,26 +50,39 @@ pub spec fn Axis.prints(self, line: Int) -> Bool {
   @repeated().start <= line < @repeated().end or @body().start <= line < @body().end
 }
 
-// The titles stay with the first line after them. A cut between the heading and that line is
-// written as one just before the titles.
-pub spec fn Axis.can_cut_before(self, line: Int) -> Bool {
-  not (@repeated().start < line <= @repeated().end)
+// The titles, and the hidden lines between them and the first visible body line after them. If
+// there's no such line, it's just the titles.
+pub spec fn Axis.lead(self) -> Span {
+  opaque
+
+  titles = @repeated()
+  if titles.start == titles.end { return titles }
+  rest = Span { start: max(titles.end, @body().start), end: @body().end }
+  Span { ..titles, end: @visible_part(rest)?.start else titles.end }
 }
 
-// The cuts that the manual breaks make in the body. A break just after the titles means the same as
-// one just before them.
+// The titles stay with the first visible line after them. A cut between the heading and that line
+// is written as one just before the titles.
+pub spec fn Axis.can_cut_before(self, line: Int) -> Bool {
+  not (@lead().start < line <= @lead().end)
+}
+
+pub spec fn Axis.breaks_in_body(self) -> [Int] {
+  @breaks.filter(line => @body().start < line < @body().end)
+}
+
+// The cuts that the manual breaks make in the body. A break anywhere from the titles to the first
+// visible line after them means the same as one just before them.
 pub spec fn Axis.page_breaks(self) -> [Int] {
   opaque
-  @breaks
-    .filter(line => @body().start < line < @body().end)
-    .map(line => if line == @repeated().end { @repeated().start } else { line })
+  @breaks_in_body().map(line => if @can_cut_before(line) { line } else { @lead().start })
 }
 
-// The same lines, with those that aren't printed hidden, and without the breaks that add no page.
+// The same lines, with those that aren't printed hidden, and with just the breaks inside the body.
 // The minimum is left out too, since the table is first cut without it.
 pub spec fn Axis.as_printed(self) -> Axis {
   sizes = range_list(0, @sizes.size).map(line => if @prints(line) { @sizes[line] } else { 0 })
-  Axis { ..self, sizes, breaks: @page_breaks(), last_page_minimum: 0 }
+  Axis { ..self, sizes, breaks: @breaks_in_body(), last_page_minimum: 0 }
 }
 
 // The length of all the lines before this one.
@@ -157,7 +170,7 @@ pub spec fn Axis.is_printed_by(self, strips: [Strip], near: Int, far: Int, scale
 pub spec fn Axis.is_strip(self, strip: Strip, near: Int, far: Int, scale: Int) -> Bool {
   heading_length = if strip.heading is some(heading) { @length(heading.lines) } else { 0 }
   @has_strip(strip)
-    and (every line in @breaks { not (strip.first_line() < line < strip.body.end) })
+    and (every line in @page_breaks() { not (strip.first_line() < line < strip.body.end) })
     and (if strip.heading is some(heading) {
       heading.table_offset == @offset(heading.lines.start) and heading.offset.units == near * 100
     })
@@ -359,11 +372,11 @@ pub spec fn Axis.places(
 }
 
 // No manual break goes through the body lines of this span, and they fit on a page. If they reach
-// from the heading into the titles, they go on at least to the first line after them.
+// from the heading into the titles, they go on at least to the first visible line after them.
 pub spec fn Axis.could_keep(self, lines: Span, room: Int) -> Bool {
   start = max(lines.start, @body().start)
   end = min(lines.end, @body().end)
-  if start < @repeated().start < end { return @holds(start, max(end, @repeated().end + 1), room) }
+  if start < @repeated().start < end { return @holds(start, max(end, @lead().end + 1), room) }
   start >= end or @holds(start, end, room)
 }
 

@@ -6,13 +6,13 @@ import ./ruler { Ruler }
 
 // Whether no manual break goes through these lines, and a page has room for them. Titles are
 // repeated, so only the lines in the body matter. But titles that are merged with the heading have
-// to be on its page, and so does the first line after them.
+// to be on its page, and so does the first visible line after them.
 pub fn can_keep(ruler: Ruler, room: Int, lines: Span) -> Bool {
   claim if lines.end <= ruler.body.end { result == ruler.axis.could_keep(lines, room) }
 
   start = max(lines.start, ruler.body.start)
   end = if start < ruler.titles.start < lines.end {
-    max(lines.end, ruler.titles.end + 1)
+    max(lines.end, ruler.lead.end + 1)
   } else {
     lines.end
   }

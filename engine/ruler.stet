@@ -9,26 +9,27 @@ pub type Ruler {
   // The titles that are repeated, and the lines from the body's first to its last.
   pub readonly titles: Span,
   pub readonly body: Span,
+  // The titles, and the hidden lines between them and the first visible line after them.
+  pub readonly lead: Span,
   pub readonly titles_length: Int,
   // How far each line is from the table's edge, and lastly the table's whole length.
   pub readonly offsets: Frozen<List<Int>>,
   // Manual breaks divide the lines into sections. This is where each line's section ends.
   section_ends: List<Int>,
 }
-  claim @axis.is_valid() and @axis.breaks == @axis.page_breaks()
-  claim @titles == @axis.repeated() and @body == @axis.body()
+  claim @axis.is_valid()
+  claim @titles == @axis.repeated() and @body == @axis.body() and @lead == @axis.lead()
   claim @axis.has_offsets(@offsets) and @titles_length == @axis.length(@titles)
-  claim are_section_ends(@axis, @section_ends)
+  claim are_section_ends(@axis.sizes.size, @axis.page_breaks(), @section_ends)
 
-spec fn are_section_ends(axis: Axis, ends: [Int]) -> Bool {
-  ends.size == axis.sizes.size
-    and every line in 0..ends.size { is_section_end(axis, line, ends[line]) }
+spec fn are_section_ends(count: Int, breaks: [Int], ends: [Int]) -> Bool {
+  ends.size == count and every line in 0..count { is_section_end(count, breaks, line, ends[line]) }
 }
 
-spec fn is_section_end(axis: Axis, line: Int, end: Int) -> Bool {
-  line < end <= axis.sizes.size
-    and (end == axis.sizes.size or axis.breaks.has(end))
-    and every other in axis.breaks { not (line < other < end) }
+spec fn is_section_end(count: Int, breaks: [Int], line: Int, end: Int) -> Bool {
+  line < end <= count
+    and (end == count or breaks.has(end))
+    and every other in breaks { not (line < other < end) }
 }
 
 pub fn Ruler.new(given: Axis, direction: Direction) -> Ruler {
@@ -45,13 +46,15 @@ pub fn Ruler.new(given: Axis, direction: Direction) -> Ruler {
 
   axis = as_printed(given, titles, body)
   offsets = offsets_of(axis)
+  lead = lead_of(axis, titles)
   Ruler {
     axis,
     titles,
     body,
+    lead,
     titles_length: offsets[titles.end] - offsets[titles.start],
     offsets: Frozen.of(offsets),
-    section_ends: section_ends_of(axis),
+    section_ends: section_ends_of(axis.sizes.size, page_breaks(axis, lead)),
   }
 }
 
@@ -96,10 +99,19 @@ fn as_printed(axis: Axis, titles: Span, body: Span) -> Axis {
     Length(0)
   })
 
-  breaks = axis.breaks
-    .filter(line => body.start < line < body.end)
-    .map(line => if line == titles.end { titles.start } else { line })
+  breaks = axis.breaks.filter(line => body.start < line < body.end)
   Axis { ..axis, sizes, breaks, last_page_minimum: 0 }
+}
+
+fn lead_of(printed: Axis, titles: Span) -> Span {
+  if titles.start == titles.end { return titles }
+  hidden = printed.sizes[titles.end..].find_where(size => size > 0) else return titles
+  Span { ..titles, end: titles.end + hidden }
+}
+
+// A break anywhere from the titles to the first visible line after them is one just before them.
+fn page_breaks(printed: Axis, lead: Span) -> List<Int> {
+  printed.breaks.map(line => if lead.start < line <= lead.end { lead.start } else { line })
 }
 
 pub fn offsets_of(axis: Axis) -> List<Int> {
@@ -111,20 +123,19 @@ pub fn offsets_of(axis: Axis) -> List<Int> {
   offsets
 }
 
-fn section_ends_of(axis: Axis) -> List<Int> {
-  claim are_section_ends(axis, result)
+fn section_ends_of(count: Size, breaks: [Int]) -> List<Int> {
+  claim are_section_ends(count, breaks, result)
 
-  count = axis.sizes.size
   var is_break = List.filled(count + 1, false)
-  for done, line in axis.breaks {
-    invariant every other in 0..=count { is_break[other] == axis.breaks[..done].has(other) }
+  for done, line in breaks {
+    invariant every other in 0..=count { is_break[other] == breaks[..done].has(other) }
 
     is_break[line] = true
   }
 
   var ends = List.filled(count, count), end = count
   for line in reverse 0..count {
-    invariant if line == count { end == count } else { is_section_end(axis, line, end) }
+    invariant if line == count { end == count } else { is_section_end(count, breaks, line, end) }
 
     if is_break[line + 1] { end = line + 1 }
     ends[line] = end
@@ -138,9 +149,9 @@ pub spec fn Ruler.reaches(self, lines: Span) -> Bool { 0 <= lines.start < lines.
 
 pub fn Ruler.length(self, lines: Span) -> Int { @offsets[lines.end] - @offsets[lines.start] }
 
-// Titles that follow a heading are on the same page as the first line after them. So a page may
-// begin with them, but not among them or just after them.
-pub fn Ruler.can_cut_before(self, line: Int) -> Bool { not (@titles.start < line <= @titles.end) }
+// The titles are on the same page as the first visible line after them. So a page may begin with
+// them, but not among them, at that line, or at a hidden one between.
+pub fn Ruler.can_cut_before(self, line: Int) -> Bool { not (@lead.start < line <= @lead.end) }
 
 // Whether a line is in the heading or the rest of the body, and isn't hidden.
 pub fn Ruler.is_visible_body(self, line: Int) -> Bool {
@@ -175,8 +186,8 @@ pub fn Ruler.section_end(self, line: Int) -> Int { @section_ends[line] }
 // The last manual break at or before this line, or else 0.
 pub fn Ruler.section_start(self, line: Int) -> Int {
   require 0 <= line < @axis.sizes.size
-  claim 0 <= result <= line and (result == 0 or @axis.breaks.has(result))
-  claim every other in @axis.breaks { not (result < other <= line) }
+  claim 0 <= result <= line and (result == 0 or @axis.page_breaks().has(result))
+  claim every other in @axis.page_breaks() { not (result < other <= line) }
 
   @section_ends.partition_point(end => end <= line)
 }

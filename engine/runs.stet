@@ -9,8 +9,8 @@ import ./ruler { Ruler }
 pub type Runs {
   // The body's first line. Those before it are on every page or on none, so they're never tied.
   pub readonly start: Size,
-  // Titles that follow a heading are always tied to one another, and to the first line after them.
-  pub readonly titles: ProofOnly<Span>,
+  // The titles, and the hidden lines after them, are always tied to the next line.
+  pub readonly lead: ProofOnly<Span>,
   // For each line, an earlier one in its run, or the line itself if it's the first.
   earlier: List<Int>,
   // For the first line of each run, where that run ends.
@@ -20,11 +20,11 @@ pub type Runs {
 }
   claim are_runs(@earlier, @ends)
   claim every line in 0..@earlier.size {
-    (@earlier[line] != line) == (line > @start and is_inside(@titles, @merged, line))
+    (@earlier[line] != line) == (line > @start and is_inside(@lead, @merged, line))
   }
 
 pub spec fn Runs.is_for(self, axis: Axis) -> Bool {
-  @titles == axis.repeated() and @start == axis.body().start and @earlier.size == axis.body().end
+  @lead == axis.lead() and @start == axis.body().start and @earlier.size == axis.body().end
 }
 
 // At first, each line is a run by itself, unless the titles tie it.
@@ -32,21 +32,13 @@ pub fn Runs.new(ruler: Ruler) -> Runs {
   claim result.is_for(ruler.axis) and result.merged.is_empty()
 
   count = ruler.body.end
-  titles = ruler.titles
-  has_heading = ruler.body.start < titles.start
+  first = max(ruler.lead.start, ruler.body.start)
+  last = max(ruler.lead.end, first)
   Runs {
     start: ruler.body.start,
-    titles: proof_only(titles),
-    earlier: List.filled_by(count, line => if has_heading and not ruler.can_cut_before(line) {
-      titles.start
-    } else {
-      line
-    }),
-    ends: List.filled_by(count, line => if has_heading and line == titles.start {
-      titles.end + 1
-    } else {
-      line + 1
-    }),
+    lead: proof_only(ruler.lead),
+    earlier: List.filled_by(count, line => if first < line <= last { first } else { line }),
+    ends: List.filled_by(count, line => if line == first { last + 1 } else { line + 1 }),
   }
 }
 
@@ -60,7 +52,7 @@ pub fn Runs.can_tie(edit self, ruler: Ruler, room: Int, lines: Span) -> Bool {
 
   // So the answer comes down to whether each run still fits.
   proof can_miss_if_runs_fit(ruler.axis, @merged + [lines], room)
-  proof inside_one_more(@titles, @merged, lines)
+  proof inside_one_more(@lead, @merged, lines)
 
   start = max(lines.start, @start)
   if start >= lines.end { return true }
@@ -73,7 +65,7 @@ pub fn Runs.can_tie(edit self, ruler: Ruler, room: Int, lines: Span) -> Bool {
 
 // Puts the body lines of a span in one run.
 pub fn Runs.tie(edit self, lines: Span) {
-  claim @start == old @start and @titles == old @titles and @earlier.size == old @earlier.size
+  claim @start == old @start and @lead == old @lead and @earlier.size == old @earlier.size
   claim @merged == old @merged + [lines]
 
   start = max(lines.start, @start)

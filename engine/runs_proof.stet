@@ -27,29 +27,29 @@ spec fn have_same_runs(first: [Int], second: [Int]) -> Bool {
 }
 
 // A cut just before this line would go through one of the merged cells, or part the titles from the
-// first line after them.
-spec fn is_inside(titles: Span, merged: [Span], line: Int) -> Bool {
+// first visible line after them.
+spec fn is_inside(lead: Span, merged: [Span], line: Int) -> Bool {
   opaque
-  titles.start < line <= titles.end or any lines in merged { lines.start < line < lines.end }
+  lead.start < line <= lead.end or any lines in merged { lines.start < line < lines.end }
 }
 
-spec fn is_run(titles: Span, merged: [Span], start: Int, end: Int) -> Bool {
-  every line in start + 1..end { is_inside(titles, merged, line) }
+spec fn is_run(lead: Span, merged: [Span], start: Int, end: Int) -> Bool {
+  every line in start + 1..end { is_inside(lead, merged, line) }
 }
 
 spec fn runs_fit(axis: Axis, merged: [Span], room: Int) -> Bool {
   axis.holds(axis.body().start, axis.body().start, room)
     and every start in axis.body().start..axis.body().end {
       every end in start + 1..=axis.body().end {
-        if is_run(axis.repeated(), merged, start, end) { axis.holds(start, end, room) }
+        if is_run(axis.lead(), merged, start, end) { axis.holds(start, end, room) }
       }
     }
 }
 
-proof fn inside_one_more(titles: Span, merged: [Span], lines: Span) {
+proof fn inside_one_more(lead: Span, merged: [Span], lines: Span) {
   claim every line: Int {
-    is_inside(titles, merged + [lines], line)
-      == (is_inside(titles, merged, line) or lines.start < line < lines.end)
+    is_inside(lead, merged + [lines], line)
+      == (is_inside(lead, merged, line) or lines.start < line < lines.end)
   }
 }
 
@@ -62,7 +62,7 @@ proof fn only_the_new_run_matters(
   end: Int,
   room: Int,
 ) {
-  require runs_fit(axis, merged, room) and is_run(axis.repeated(), merged + [lines], first, end)
+  require runs_fit(axis, merged, room) and is_run(axis.lead(), merged + [lines], first, end)
   require 0
     <= axis.body().start
     <= first
@@ -70,26 +70,26 @@ proof fn only_the_new_run_matters(
     < lines.end
     <= end
     <= axis.body().end
-  require first == axis.body().start or not is_inside(axis.repeated(), merged, first)
-  require end == axis.body().end or not is_inside(axis.repeated(), merged, end)
+  require first == axis.body().start or not is_inside(axis.lead(), merged, first)
+  require end == axis.body().end or not is_inside(axis.lead(), merged, end)
   claim runs_fit(axis, merged + [lines], room) == axis.holds(first, end, room)
 
-  inside_one_more(axis.repeated(), merged, lines)
+  inside_one_more(axis.lead(), merged, lines)
 }
 
 // Cuts the lines from `start` up to `end` wherever no merged cell is in the way.
-spec fn cut_between_runs(titles: Span, merged: [Span], start: Size, end: Size) -> [Span] {
+spec fn cut_between_runs(lead: Span, merged: [Span], start: Size, end: Size) -> [Span] {
   claim if start <= end {
     tiles(result, start, end)
       and result.size <= max(end - start, 1)
-      and (every span in result { is_run(titles, merged, span.start, span.end) })
-      and every i in 1..result.size { not is_inside(titles, merged, result[i].start) }
+      and (every span in result { is_run(lead, merged, span.start, span.end) })
+      and every i in 1..result.size { not is_inside(lead, merged, result[i].start) }
   }
 
   if end <= start + 1 { return [Span { start, end }] }
-  before = cut_between_runs(titles, merged, start, end - 1)
+  before = cut_between_runs(lead, merged, start, end - 1)
   last = before.size - 1
-  if is_inside(titles, merged, end - 1) {
+  if is_inside(lead, merged, end - 1) {
     before.with_item_at(last, Span { ..before[last], end })
   } else {
     before + [Span { start: end - 1, end }]
@@ -100,14 +100,14 @@ proof fn can_miss_if_runs_fit(axis: Axis, merged: [Span], room: Int) {
   require axis.is_valid()
   claim axis.can_miss(merged, room) == runs_fit(axis, merged, room)
 
-  spans = cut_between_runs(axis.repeated(), merged, axis.body().start, axis.body().end)
+  spans = cut_between_runs(axis.lead(), merged, axis.body().start, axis.body().end)
   prove if runs_fit(axis, merged, room) { axis.can_be_cut(spans, room) and misses(spans, merged) }
   prove every other: List<Span> {
     if axis.can_be_cut(other, room) and misses(other, merged) { runs_fit(axis, merged, room) }
   } by {
     prove every start in axis.body().start..axis.body().end {
       every end in start + 1..=axis.body().end {
-        if is_run(axis.repeated(), merged, start, end) { axis.holds(start, end, room) }
+        if is_run(axis.lead(), merged, start, end) { axis.holds(start, end, room) }
       }
     } by {
       prove every i in 1..other.size { not (start < other[i].start < end) }

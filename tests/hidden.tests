@@ -55,7 +55,7 @@ test "a manual break through a hidden end isn't the reason why a long cell is sp
 
 test "a merged cell that's seen only among the titles isn't split in the body" {
   layout = cut(hiding(5, [1, 2], titles: 1, breaks: [2]), tens(1), [block(0, 3, 0, 1)])
-  expect bodies(layout.row_strips) == [(1, 2), (2, 5)] and layout.splits.is_empty()
+  expect bodies(layout.row_strips) == [(1, 5)] and layout.splits.is_empty()
 }
 
 test "the hidden end of a merged cell still has a frame on its page" {

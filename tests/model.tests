@@ -155,6 +155,22 @@ fn body_lines(axis: Axis) -> List<Int> {
   List.filled_by(axis.sizes.size, line => line).filter(line => is_body(axis, line))
 }
 
+fn first_visible_after(axis: Axis, titles: Span) -> Int? {
+  try body_lines(axis).first_where(line => line >= titles.end and axis.sizes[line] > 0)
+}
+
+// The line is the first visible one after the titles, or a hidden one between.
+fn stays_with_titles(axis: Axis, line: Int) -> Bool {
+  titles_of(axis) is some(titles)
+    and first_visible_after(axis, titles) is some(last)
+    and titles.end <= line <= last
+}
+
+// No cut comes between two lines that both stay with the titles.
+fn can_begin_page(axis: Axis, line: Int) -> Bool {
+  not (stays_with_titles(axis, line - 1) and stays_with_titles(axis, line))
+}
+
 // All that a page shows, if it has the body lines that are among these. It has the titles unless it
 // has only heading lines.
 fn page_lines(axis: Axis, lines: Span) -> List<Int> {
@@ -186,12 +202,13 @@ fn trimmed(sheet: Sheet, cells: Cells) -> Cells? {
   }
 }
 
-// Lines that reach from the heading into the titles go on to the first line after them. Of those
-// that begin in the titles, only the body part counts.
+// Lines that reach from the heading into the titles go on to the first visible line after them.
+// Of those that begin in the titles, only the body part counts.
 fn counted_lines(axis: Axis, lines: Span) -> Span {
   titles = titles_of(axis) else return lines
   if lines.start < titles.start < lines.end {
-    return Span { ..lines, end: max(lines.end, titles.end + 1) }
+    last = first_visible_after(axis, titles) else titles.end
+    return Span { ..lines, end: max(lines.end, last + 1) }
   }
 
   if not titles.has(lines.start) { return lines }
@@ -239,9 +256,12 @@ fn goes_through(cuts: [Int], lines: Span) -> Int {
 // on both sides of it.
 fn Side.manual_cuts(self) -> List<Int> {
   body = body_lines(@axis)
+  after_titles = @axis.titles_start + @axis.titles
+  breaks =
+    @axis.breaks.map(line => if stays_with_titles(@axis, line) { after_titles } else { line })
   var cuts = List<Int>()
   for i in 1..body.size {
-    if @axis.breaks.any(line => body[i - 1] < line <= body[i]) { cuts.push(body[i]) }
+    if breaks.any(line => body[i - 1] < line <= body[i]) { cuts.push(body[i]) }
   }
 
   cuts
@@ -264,7 +284,7 @@ fn Side.all_cuttings(self) -> List<List<Int>> {
   manual = @manual_cuts()
   var cuttings: List<List<Int>> = [[]]
   for i, line in body_lines(@axis) {
-    if i == 0 { continue }
+    if i == 0 or not can_begin_page(@axis, line) { continue }
     with_cut = cuttings.map(cuts => cuts + [line])
     cuttings = if manual.has(line) { with_cut } else { cuttings + with_cut }
   }
@@ -329,6 +349,7 @@ fn Side.best_cuts_from_end(self, merges: [(Span, Bool)], kept: [Span]) -> List<I
   first = body.first() else return []
   var best = Map<Int, List<Int>>()
   for start in body.reversed() {
+    if start > first and not can_begin_page(@axis, start) { continue }
     var cuttings = List<List<Int>>()
     for end in start + 1..=count {
       lines = Span { start, end }
@@ -906,12 +927,6 @@ fn filtered_axis(edit rng: random.Rng, axis: Axis) -> Axis {
     breaks: axis.breaks + breaks,
     last_page_minimum: rng.below(2) * rng.below(4),
   }
-}
-
-fn is_visible_body(axis: Axis, line: Int) -> Bool { is_body(axis, line) and axis.sizes[line] > 0 }
-
-fn first_visible_after(axis: Axis, titles: Span) -> Int? {
-  try body_lines(axis).first_where(line => line >= titles.end and axis.sizes[line] > 0)
 }
 
 test "the first page with the titles has the first visible line after them" (seed: u64) {
