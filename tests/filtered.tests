@@ -1,6 +1,6 @@
 // Where the titles and the manual breaks go when a filter hides the lines around them.
 
-import widesheets { Axis, Cells, Layout, Sheet, Split, paginate }
+import widesheets { Axis, Cells, Layout, Limit, Sheet, Split, fit, paginate }
 import ./helpers { at_least, block, headed, hiding, on_paper, shown, tens }
 
 // A page has room for four visible rows. With rows and columns swapped, it has to be the same.
@@ -38,4 +38,48 @@ test "a break anywhere from the titles to that line ends the heading's page" {
 
 test "titles with nothing visible after them are still printed" {
   expect pages(hiding(headed(7, 4, 5), [5, 6])) == "[0 1 2 3] [4 5 6]"
+}
+
+// A title, and four departments of two rows each.
+fn departments() -> Axis { tens(9, titles: 1, breaks: [3, 5, 7]) }
+
+test "breaks with nothing visible between them count as one, at the last of them" {
+  expect pages(hiding(departments(), [3, 4, 5, 6])) == "[0 1 2 3 4 5 6] [0 7 8]"
+}
+
+test "departments that are filtered out don't count against a limit" {
+  sheet = Sheet { rows: hiding(departments(), [3, 4, 5, 6]), columns: tens(2) }
+  layout = fit(sheet, on_paper(40, 40), Limit { pages: 2 })
+  expect layout.scale == 100 and shown(layout.row_strips) == "[0 1 2 3 4 5 6] [0 7 8]"
+}
+
+test "a break with nothing visible before it, or after it, adds no page" {
+  expect pages(hiding(departments(), [1, 2, 7, 8])) == "[0 1 2 3 4] [0 5 6 7 8]"
+  expect pages(hiding(departments(), [1, 2, 3, 4, 5, 6, 7, 8])) == "[0 1 2 3 4 5 6 7 8]"
+}
+
+test "such a break splits no cell" {
+  rows = each(
+    hiding(headed(4, 0, 1, [2]), [1]),
+    hiding(headed(4, 1, 2, [3]), [2, 3]),
+    hiding(headed(4, 2, 3, [1]), [1, 3]),
+  )
+  layout = cut(rows, [block(0, 4, 0, 1)])
+  expect shown(layout.row_strips) == "[0 1 2 3]" and layout.splits.is_empty()
+}
+
+test "a break among hidden lines stays where it is, if there are visible ones on both sides" {
+  expect pages(hiding(headed(5, 0, 1, [3]), [2, 3])) == "[0 1 2] [0 3 4]"
+}
+
+test "visible titles count as a line after a break that's next to them, and after no other" {
+  expect pages(hiding(headed(7, 2, 3, [5]), [3, 4, 5, 6])) == "[0 1 2 3 4 5 6]"
+
+  rows = hiding(headed(7, 2, 3, [each(2, 3), 5]), [3, 4, 5, 6])
+  expect pages(rows) == "[0 1] [2 3 4 5 6]"
+  expect pages(hiding(rows, [2])) == "[0 1 2 3 4 5 6]"
+}
+
+test "a break is moved to the titles before it's counted as one with another" {
+  expect pages(hiding(headed(5, 2, 3, [1, 4]), [1, 3])) == "[0 1] [2 3 4]"
 }
