@@ -942,3 +942,111 @@ test "the first page with the titles has the first visible line after them" (see
     }
   }
 }
+
+fn is_visible_body(axis: Axis, line: Int) -> Bool { is_body(axis, line) and axis.sizes[line] > 0 }
+
+test "every page has a visible body line, unless it's the only one, or the only one with the titles" (
+  seed: u64,
+) {
+  var rng = random.new(seed)
+  for _ in 0..tables_for_each_seed {
+    sheet = filtered_report(edit rng)
+    layout = fit(sheet, any_setup(edit rng), Limit {})
+    for (axis, strips) in [(sheet.rows, layout.row_strips), (sheet.columns, layout.column_strips)] {
+      with_titles = strips.filter(strip => strip.titles == titles_of(axis))
+      for strip in strips {
+        expect lines_on(strip).any(line => is_visible_body(axis, line))
+          or strips == [strip]
+          or with_titles == [strip]
+      }
+    }
+  }
+}
+
+// The lines that are left when the hidden body lines are deleted.
+fn remaining_lines(axis: Axis) -> List<Int> {
+  List
+    .filled_by(axis.sizes.size, line => line)
+    .filter(line => axis.sizes[line] > 0 or not is_body(axis, line))
+}
+
+// The number that a line then has. A deleted one gives its place to the next.
+fn new_number(axis: Axis, line: Int) -> Int { remaining_lines(axis).count(other => other < line) }
+
+fn new_span(axis: Axis, lines: Span) -> Span {
+  Span { start: new_number(axis, lines.start), end: new_number(axis, lines.end) }
+}
+
+// Returns none if no visible line follows the titles, or if nothing would be left of the area.
+fn axis_after_deleting(axis: Axis) -> Axis? {
+  titles = Span { start: axis.titles_start, end: axis.titles_start + axis.titles }
+  if axis.titles > 0 and first_visible_after(axis, titles) is none { return none }
+
+  area = axis.area.map(lines => new_span(axis, lines))
+  if area is some(lines) and lines.start == lines.end { return none }
+  Axis {
+    ..axis,
+    sizes: remaining_lines(axis).map(line => axis.sizes[line]),
+    titles_start: new_number(axis, axis.titles_start),
+    breaks: axis.breaks.map(line => new_number(axis, line)),
+    area,
+  }
+}
+
+fn after_deleting(sheet: Sheet) -> Sheet? {
+  merges = sheet.merges
+    .map(cells => Cells {
+      rows: new_span(sheet.rows, cells.rows),
+      columns: new_span(sheet.columns, cells.columns),
+    })
+    .filter(cells => cells.rows.start < cells.rows.end and cells.columns.start < cells.columns.end)
+  Sheet {
+    rows: try axis_after_deleting(sheet.rows),
+    columns: try axis_after_deleting(sheet.columns),
+    merges,
+  }
+}
+
+// The visible lines of each strip, by the numbers that they have after deleting.
+fn lines_seen(axis: Axis, strips: [Strip]) -> List<List<Int>> {
+  strips.map(
+    strip => lines_on(strip)
+      .filter(line => axis.sizes[line] > 0)
+      .map(line => new_number(axis, line))
+  )
+}
+
+data Seen {
+  scale: Int,
+  paper: Paper,
+  rows: List<List<Int>>,
+  columns: List<List<Int>>,
+  splits: List<(Span, Span, SplitReason)>,
+}
+
+fn seen_when_fitted(sheet: Sheet, setup: Setup, limit: Limit) -> Seen? {
+  layout = fit(sheet, setup, limit, [40, 70, 100]) catch _ { return none }
+  Seen {
+    scale: layout.scale,
+    paper: layout.paper,
+    rows: lines_seen(sheet.rows, layout.row_strips),
+    columns: lines_seen(sheet.columns, layout.column_strips),
+    splits: layout.splits.map(split => {
+      cells = sheet.merges[split.merge]
+      (new_span(sheet.rows, cells.rows), new_span(sheet.columns, cells.columns), split.reason)
+    }),
+  }
+}
+
+test "hiding body lines puts the same things on paper as deleting them" (seed: u64) {
+  var rng = random.new(seed)
+  for _ in 0..tables_for_each_seed {
+    sheet = filtered_report(edit rng)
+    shorter = after_deleting(sheet) else continue
+    setup = any_setup(edit rng)
+    one_fewer = fit(sheet, setup, Limit {}).page_count() - 1
+    for limit in [Limit {}, Limit { pages: one_fewer }] {
+      expect seen_when_fitted(sheet, setup, limit) == seen_when_fitted(shorter, setup, limit)
+    }
+  }
+}
