@@ -5,7 +5,7 @@
 
 ## Rules that must always hold
 1. Every cell of my print area that isn't in a title line is on exactly one page, and nothing outside the area is printed but titles.
-2. My manual breaks inside the print area are always kept.
+2. My manual breaks inside the print area are always kept: the visible body lines on the two sides of one never share a page.
 3. Nothing runs into the margins: the titles and the body fit on each page, at its scale.
 4. A merged cell is split only by a manual break, or when it can't fit whole.
 5. The fitted scale is the largest permitted one that meets my page limit.
@@ -16,6 +16,8 @@
 10. The sizes of lines that aren't printed, and valid breaks and merged cells among them, change no cut, scale or orientation.
 11. Asking for a minimum on the last page never changes the number of pages, the scale, or how the paper is turned.
 12. A minimum moves no cut but the last one in its own direction.
+13. No row or column of pages is without a visible body line, unless it's the only one that shows the titles, or the only one of all.
+14. So long as a visible body line follows any titles, hiding body lines puts the same things on paper as deleting them would.
 
 ## Other rules that a user would notice
 - With `turning: :either`, the larger fitted scale wins. Then comes the way with fewer merged cells split, for whatever reason. Then, for `fit`, a way on which `paginate`'s own cuts meet the limit comes before one that has to give up pages. Then come fewer pages, and then upright.
@@ -30,14 +32,15 @@
 - A print area that's empty or reaches outside the table is refused, with its direction. So are titles that reach outside the table, whatever the area.
 - With `titles: 0` there's no heading, wherever `titles_start` is. It's still refused if it's outside the table.
 - A page shows the titles just when it has a body line after them, even a hidden one. Titles that lie before the area, wholly or partly, are printed in full.
-- The titles stay with the first visible line after them, and so do the hidden lines between. No cut parts them, even to meet a minimum.
+- The titles stay with the first visible line after them, and so do the hidden lines between. No cut parts them, even to meet a minimum. If nothing visible follows the titles, they're printed once.
 - If the area has lines before the titles and none after them, it's cut as if there were no titles. All of its lines are then in `body`, and none in `heading`.
 - For merged cells, lines that aren't printed count as hidden. After that trimming, a cell that reaches from the heading into the titles counts as going on at least to the first visible line after them.
 - A merged cell that begins in the titles counts as whole if its body part is on one page.
 - Merged cells that overlap are accepted, and each is treated by itself. One that's empty or outside the table is refused. It's checked as it's given, hidden or not.
 - A manual break just before the titles, or just after them, means the same: the heading ends its page, and the titles begin the next. So does one at the first visible line after them, or at a hidden line on the way to it.
 - A manual break outside the area, or at either end of it or of its body, is accepted, and adds no page. One between two titles, or outside the table, is refused, whatever the area.
-- Hidden rows and columns have size 0. Each one in the body is still on exactly one page, and a manual break at one is kept. They get a page to themselves only if manual breaks leave no choice, or if they come after titles that don't fit on the heading's page.
+- Hidden rows and columns have size 0. Each one in the body is still on exactly one page.
+- A manual break with no visible body line before it, or none after it, adds no page and splits no cell. For one just before or just after the titles, visible titles count as a line after it. Of the other breaks, those with no visible body line between them count as one, at the last of them.
 - If the area is wholly within the title rows, or the title columns, it still gets one row or column of pages, with all of the titles and nothing else. A table with no rows and no columns is one blank page.
 - "Upright" is the paper as it's given, even if it's wider than it's tall. The margins stay with the table when the paper turns.
 - Lengths are whole numbers below 2^32, and scales are whole percents below 2^16, so that every offset is exact.

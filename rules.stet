@@ -71,11 +71,32 @@ pub spec fn Axis.breaks_in_body(self) -> [Int] {
   @breaks.filter(line => @body().start < line < @body().end)
 }
 
-// The cuts that the manual breaks make in the body. A break anywhere from the titles to the first
-// visible line after them means the same as one just before them.
+// The cuts that the manual breaks ask for. A break anywhere from the titles to the first visible
+// line after them means the same as one just before them.
+pub spec fn Axis.asked_cuts(self) -> [Int] {
+  @breaks_in_body().map(line => if @can_cut_before(line) { line } else { @lead().start })
+}
+
+// The lines from `start` up to `end` have some length before the titles, or after them.
+pub spec fn Axis.has_visible_body(self, start: Int, end: Int) -> Bool {
+  @offset(start) < @offset(min(end, @repeated().start))
+    or @offset(max(start, @repeated().end)) < @offset(end)
+}
+
+// There's a visible body line before this cut, and one after it that comes before any later cut.
+// Visible titles will do for the second, if they're just after it.
+pub spec fn Axis.adds_page(self, cut: Int) -> Bool {
+  begins_titles = cut == @repeated().start and @length(@repeated()) > 0
+  begins_lines = @has_visible_body(cut, @body().end)
+    and every other in @asked_cuts() { other <= cut or @has_visible_body(cut, other) }
+
+  @has_visible_body(@body().start, cut) and (begins_titles or begins_lines)
+}
+
+// The cuts that the manual breaks make in the body.
 pub spec fn Axis.page_breaks(self) -> [Int] {
   opaque
-  @breaks_in_body().map(line => if @can_cut_before(line) { line } else { @lead().start })
+  @asked_cuts().filter(cut => @adds_page(cut))
 }
 
 // The same lines, with those that aren't printed hidden, and with just the breaks inside the body.

@@ -54,7 +54,7 @@ pub fn Ruler.new(given: Axis, direction: Direction) -> Ruler {
     lead,
     titles_length: offsets[titles.end] - offsets[titles.start],
     offsets: Frozen.of(offsets),
-    section_ends: section_ends_of(axis.sizes.size, page_breaks(axis, lead)),
+    section_ends: section_ends_of(axis.sizes.size, page_breaks(axis, offsets, titles, lead, body)),
   }
 }
 
@@ -109,9 +109,23 @@ fn lead_of(printed: Axis, titles: Span) -> Span {
   Span { ..titles, end: titles.end + hidden }
 }
 
-// A break anywhere from the titles to the first visible line after them is one just before them.
-fn page_breaks(printed: Axis, lead: Span) -> List<Int> {
-  printed.breaks.map(line => if lead.start < line <= lead.end { lead.start } else { line })
+// The cuts that the manual breaks make. A break anywhere from the titles to the first visible line
+// after them is one just before them. It adds a page only if there's something to read before it,
+// and between it and the next.
+fn page_breaks(printed: Axis, offsets: [Int], titles: Span, lead: Span, body: Span) -> List<Int> {
+  cuts = printed.breaks.map(line => if lead.start < line <= lead.end { lead.start } else { line })
+  ends = section_ends_of(printed.sizes.size, cuts)
+  are_titles_visible = offsets[titles.start] < offsets[titles.end]
+  cuts.filter(
+    cut => has_visible_body(offsets, titles, body.start, cut)
+      and (has_visible_body(offsets, titles, cut, min(ends[cut], body.end))
+        or (cut == titles.start and are_titles_visible))
+  )
+}
+
+// Whether the lines from `start` up to `end` have any length, apart from the titles among them.
+fn has_visible_body(offsets: [Int], titles: Span, start: Int, end: Int) -> Bool {
+  offsets[start] < offsets[min(end, titles.start)] or offsets[max(start, titles.end)] < offsets[end]
 }
 
 pub fn offsets_of(axis: Axis) -> List<Int> {

@@ -149,6 +149,8 @@ fn is_title(axis: Axis, line: Int) -> Bool { titles_of(axis) is some(titles) and
 
 fn is_body(axis: Axis, line: Int) -> Bool { area_of(axis).has(line) and not is_title(axis, line) }
 
+fn is_visible_body(axis: Axis, line: Int) -> Bool { is_body(axis, line) and axis.sizes[line] > 0 }
+
 fn is_printed(axis: Axis, line: Int) -> Bool { is_body(axis, line) or is_title(axis, line) }
 
 fn body_lines(axis: Axis) -> List<Int> {
@@ -252,19 +254,23 @@ fn goes_through(cuts: [Int], lines: Span) -> Int {
   cuts.count(cut => lines.start < cut < lines.end)
 }
 
-// A cut is written as the first body line after it. A manual break makes one if the body has lines
-// on both sides of it.
+// A cut is written as the first body line after it. A manual break makes one if there are visible
+// body lines on both sides of it, and it's the last such break before the next of those lines.
 fn Side.manual_cuts(self) -> List<Int> {
-  body = body_lines(@axis)
-  after_titles = @axis.titles_start + @axis.titles
-  breaks =
-    @axis.breaks.map(line => if stays_with_titles(@axis, line) { after_titles } else { line })
-  var cuts = List<Int>()
-  for i in 1..body.size {
-    if breaks.any(line => body[i - 1] < line <= body[i]) { cuts.push(body[i]) }
-  }
-
-  cuts
+  visible = body_lines(@axis).filter(line => is_visible_body(@axis, line))
+  titles = titles_of(@axis) else Span { start: 0, end: 0 }
+  are_titles_visible = @axis.sizes[titles.start..titles.end].any(size => size > 0)
+  breaks = @axis.breaks
+    .map(line => if line == titles.start or stays_with_titles(@axis, line) {
+      titles.end
+    } else {
+      line
+    })
+    .filter(cut => visible.any(line => line < cut))
+    .filter(cut => visible.any(line => line >= cut) or (cut == titles.end and are_titles_visible))
+  breaks.filter(
+    cut => breaks.all(later => later <= cut or visible.any(line => cut <= line < later))
+  )
 }
 
 // The parts that cuts, in any order, divide some lines into.
@@ -942,8 +948,6 @@ test "the first page with the titles has the first visible line after them" (see
     }
   }
 }
-
-fn is_visible_body(axis: Axis, line: Int) -> Bool { is_body(axis, line) and axis.sizes[line] > 0 }
 
 test "every page has a visible body line, unless it's the only one, or the only one with the titles" (
   seed: u64,
