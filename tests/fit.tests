@@ -1,4 +1,4 @@
-import widesheets { Axis, Limit, Setup, Sheet, SplitReason, fit, paginate, percents }
+import widesheets { Axis, Limit, Setup, Sheet, SplitReason, Strip, fit, paginate, percents }
 import ./helpers { block, bodies, on_paper, tens }
 
 // At its own size this takes four pages down and two across, on paper that's 100 by 100.
@@ -135,4 +135,41 @@ test "a cell that can be whole isn't split to meet a limit" {
   sheet = Sheet { rows: tens(8), columns: tens(6), merges: [block(3, 5, 0, 1), block(0, 1, 0, 6)] }
   layout = fit(sheet, on_paper(40, 40), Limit { down: 2 })
   expect layout.scale == 80 and layout.splits.map(split => split.merge) == [1]
+}
+
+// Every three rows are merged across the whole width, which is too wide for paper that's 40 by 40.
+fn banners(count: Size, width: Size) -> Sheet {
+  merges = List.filled_by(count, banner => block(banner * 3, banner * 3 + 3, 0, width))
+  Sheet { rows: tens(count * 3), columns: tens(width), merges }
+}
+
+fn starts(strips: [Strip]) -> List<Int> { strips.map(strip => strip.body.start) }
+
+fn multiples(step: Int, count: Size) -> List<Int> { List.filled_by(count, i => i * step) }
+
+test "a direction gives up no more pages than it needs to" {
+  (down, rows) = each(
+    (40, multiples(3, 40)),
+    (39, multiples(4, 3) + multiples(3, 40)[4..]),
+    (30, multiples(4, 30)),
+  )
+  layout = fit(banners(40, 6), on_paper(40, 40), Limit { down })
+  expect layout.scale == 100 and starts(layout.row_strips) == rows
+}
+
+test "across gives pages up first, or else down, or else the rows are chosen and then the columns" {
+  var sheet = banners(8, 24)
+  for left in multiples(3, 8) { sheet.merges.push(block(0, 24, left, left + 3)) }
+  seven: List<Int> = [0, 4, 8, 12, 15, 18, 21]
+  (limit, rows, columns) = each(
+    (Limit { pages: 56 }, multiples(3, 8), seven),
+    (Limit { pages: 56, down: 7 }, seven, multiples(3, 8)),
+    (Limit { pages: 49, down: 7 }, multiples(4, 6), multiples(3, 8)),
+    (Limit { pages: 42 }, seven, multiples(4, 6)),
+    (Limit { down: 7, across: 7 }, seven, seven),
+    (Limit { pages: 42, down: 6 }, multiples(4, 6), seven),
+  )
+  layout = fit(sheet, on_paper(40, 40), limit)
+  expect layout.scale == 100
+  expect starts(layout.row_strips) == rows and starts(layout.column_strips) == columns
 }

@@ -93,3 +93,12 @@ test "a cell that can't be seen doesn't turn the paper" {
   sheet = Sheet { ..rota(4), columns: Axis { sizes: [0, 10, 10, 10, 10] } }
   expect paginate(sheet, either_way).orientation == :sideways
 }
+
+test "two ways that both give up pages are compared by the pages that they're left with" {
+  // Upright, the rows can take from 6 to 8 pages, and the columns take 3. Sideways, the rows can
+  // take from 5 to 8, and the columns take 4.
+  merges = List.filled_by(8, banner => block(banner * 3, banner * 3 + 3, 0, 13))
+  sheet = Sheet { rows: tens(24), columns: tens(13), merges }
+  layout = fit(sheet, Setup { ..on_paper(50, 40), turning: :either }, Limit { pages: 21 })
+  expect layout.orientation == :sideways and layout.scale == 100 and layout.page_count() == 20
+}
