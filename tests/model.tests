@@ -5,9 +5,10 @@ import random
 import widesheets { Axis, Cells, Frame, Layout, Length, Limit, Margins, Order, Page, Paper }
 import widesheets { PaperLength, Percent, Setup, Sheet, Span, Split, SplitReason, Strip, Turning }
 import widesheets { fit, paginate, percents }
-import ./helpers { at_least, block, lines_on, tens }
+import ./helpers { at_least, block, lines_on, on_paper, tens }
 
 const tables_for_each_seed = 20
+const limits_for_each_table = 10
 
 fn any_axis(edit rng: random.Rng) -> Axis {
   count = rng.below(9)
@@ -412,9 +413,9 @@ fn model(sheet: Sheet, setup: Setup, is_sideways: Bool, scale: Int) -> Answer? {
 }
 
 fn Answer.meets(self, limit: Limit) -> Bool {
-  @page_count() <= (limit.pages else 99)
-    and @row_cuts.size < (limit.down else 99)
-    and @column_cuts.size < (limit.across else 99)
+  @page_count() <= (limit.pages else Int.max_value())
+    and @row_cuts.size < (limit.down else Int.max_value())
+    and @column_cuts.size < (limit.across else Int.max_value())
 }
 
 // The same cells are split, with the fewest pages across, or else down, or else both.
@@ -1052,5 +1053,114 @@ test "hiding body lines puts the same things on paper as deleting them" (seed: u
     for limit in [Limit {}, Limit { pages: one_fewer }] {
       expect seen_when_fitted(sheet, setup, limit) == seen_when_fitted(shorter, setup, limit)
     }
+  }
+}
+
+// A table of 16 to 27 lines each way, with banners one after another in both directions, so that
+// each has several pages to give up. Some banners are cut in two, and count twice. A few small
+// cells may interlock.
+fn striped_sheet(edit rng: random.Rng) -> Sheet {
+  rows = striped_axis(edit rng)
+  columns = striped_axis(edit rng)
+  (height, width) = (rows.sizes.size, columns.sizes.size)
+  var merges = List.filled_by(rng.below(4), _ => Cells {
+    rows: any_span(edit rng, height),
+    columns: any_span(edit rng, 8),
+  })
+
+  for (lines, length) in stripes(edit rng, height, width) {
+    merges.push(Cells { rows: lines, columns: length })
+  }
+
+  for (lines, length) in stripes(edit rng, width, height) {
+    merges.push(Cells { rows: length, columns: lines })
+  }
+
+  sheet = Sheet { rows, columns, merges }
+  if rng.below(4) == 0 { with_options(edit rng, sheet) } else { sheet }
+}
+
+fn striped_axis(edit rng: random.Rng) -> Axis {
+  count = 16 + rng.below(12)
+  Axis {
+    sizes: List.filled_by(count, _ => Length(if rng.below(12) == 0 { 0 } else { 10 })),
+    breaks: [rng.below(2) * rng.below(count)],
+  }
+}
+
+// The lines of each banner, among `count`, and those that it runs along in the other direction.
+fn stripes(edit rng: random.Rng, count: Int, length: Int) -> List<(Span, Span)> {
+  var banners = List<(Span, Span)>()
+  for start in 0..count - 2 by 3 {
+    for part in parts(Span { start: 0, end: length }, [rng.below(2) * length / 2]) {
+      banners.push((Span { start, end: start + 3 }, part))
+    }
+  }
+
+  banners
+}
+
+// For each number of pages that there can be, the best cuts that miss the `kept` cells. The best of
+// all come first. Like `best_cuts_from_end`, it tries each end for each page.
+fn Side.best_cuts_of_each_size(self, merges: [(Span, Bool)], kept: [Span]) -> List<List<Int>> {
+  count = area_of(@axis).end
+  body = body_lines(@axis)
+  manual = @manual_cuts()
+  first = body.first() else return [[]]
+  var best = Map<Int, List<List<Int>>>()
+  for start in body.reversed() {
+    if start > first and not can_begin_page(@axis, start) { continue }
+    var cuttings = List<List<Int>>()
+    for end in start + 1..=count {
+      lines = Span { start, end }
+      if not @fits(lines) or goes_through(manual, lines) > 0 { break }
+      if end == count { cuttings.push([]) }
+      if best.get(end) is some(rests) and kept.all(each => goes_through([end], each) == 0) {
+        for rest in rests { cuttings.push([end] + rest) }
+      }
+    }
+
+    var chosen = List<List<Int>>()
+    for cuts in cuttings.sorted_by(each => @rank(merges, each)) {
+      if chosen.all(better => better.size != cuts.size) { chosen.push(cuts) }
+    }
+
+    best[start] = chosen
+  }
+
+  best.get(first) else []
+}
+
+test "no better cuts meet the limit, given those of the other direction" (seed: u64) {
+  var rng = random.new(seed)
+  sheet = striped_sheet(edit rng)
+  setup = on_paper(40, 40)
+  usual = paginate(sheet, setup)
+  (down, across) = sides(sheet, setup, false, 100)
+  merges = seen_cells(sheet)
+  whole =
+    merges.filter(cells => is_whole(cells, cuts_of(usual.row_strips), cuts_of(usual.column_strips)))
+  rows = down.best_cuts_of_each_size(
+    merges.map(cells => (cells.rows, excuse(down, across, cells) is not none)),
+    whole.map(cells => cells.rows),
+  )
+  columns = across.best_cuts_of_each_size(
+    merges.map(cells => (cells.columns, excuse(down, across, cells) is not none)),
+    whole.map(cells => cells.columns),
+  )
+
+  for _ in 0..limits_for_each_table {
+    limit = Limit {
+      pages: usual.page_count() - rng.below(usual.page_count() / 3 + 1),
+      down: usual.pages_down() - rng.below(2) * rng.below(3),
+      across: usual.pages_across() - rng.below(2) * rng.below(3),
+    }
+
+    answer =
+      (answer_of(fit(sheet, setup, limit, [100])) catch :limit_not_met { none }) else continue
+    expect rows.first_where(row_cuts => Answer { ..answer, row_cuts }.meets(limit))
+      == answer.row_cuts
+    expect columns.first_where(column_cuts => Answer { ..answer, column_cuts }.meets(limit))
+      == answer.column_cuts
   }
 }
