@@ -18,6 +18,7 @@
 12. A minimum moves no cut but the last one in its own direction.
 13. No row or column of pages is without a visible body line, unless it's the only one that shows the titles, or the only one of all.
 14. So long as a visible body line follows any titles, hiding body lines puts the same things on paper as deleting them would.
+15. When fitting gives up pages, no cuts that are better by the usual preferences meet the limit, given the other direction's cuts.
 
 ## Other rules that a user would notice
 - With `turning: :either`, the larger fitted scale wins. Then comes the way with fewer merged cells split, for whatever reason. Then, for `fit`, a way on which `paginate`'s own cuts meet the limit comes before one that has to give up pages. Then come fewer pages, and then upright.
@@ -44,7 +45,8 @@
 - If the area is wholly within the title rows, or the title columns, it still gets one row or column of pages, with all of the titles and nothing else. A table with no rows and no columns is one blank page.
 - "Upright" is the paper as it's given, even if it's wider than it's tall. The margins stay with the table when the paper turns.
 - Lengths are whole numbers below 2^32, and scales are whole percents below 2^16, so that every offset is exact.
-- On the paper and at the scale that it chose, `fit` gives `paginate`'s layout if that meets the limit. Otherwise it splits the same cells, but takes the fewest pages that it can across, or if that isn't enough down, or else both. Then `paginate` takes more pages at that scale than `fit` does.
+- On the paper and at the scale that it chose, `fit` gives `paginate`'s layout if that meets the limit. Otherwise it splits the same cells, but gives up pages across, or if that isn't enough down, or else both. If it's both, the rows are chosen first, as if the columns took their fewest pages, and the columns then use what the limit leaves. `paginate` then takes more pages at that scale than `fit` does.
+- A direction that gives up pages takes the best cuts that meet the limit, by the usual preferences: fewer cuts through cells that could be whole, then fewer through the parts of other cells that fit a page, then fewer pages, and then fuller earlier pages. So it may take fewer pages than the limit allows, if one more would spare nothing.
 - If `fit` can't cut the table even at the smallest permitted scale, it reports why, and not just that the limit wasn't met.
 - A minimum gives way to rules 2 and 3. The last cut stays where it was if it's a manual break, or if the last page has no room for the lines that it would gain. It never moves just part of the way.
 - A minimum never changes which merged cells are split. Nor does it make a new cut through one that's split anyway, if its lines in that direction, or those after its last manual break, fit a page. So a banner's rows stay together. The cut passes over such cells, if the last page has room and the one before keeps the minimum, and otherwise stays. It may move into a cell that's too long for a page, or along one that it already goes through.

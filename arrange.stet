@@ -91,35 +91,9 @@ fn Measured.arrange_around(self, format: Format, kept: [Cells], priority: Priori
 
   down = format.down()
   across = format.across()
-  keepable = @merges.filter(cells => @can_keep(cells, down, across))
-  prove keepable == @sheet().keepable(down.room(), across.room())
-  broken = @merges.filter(cells => not @can_keep(cells, down, across))
-  proof keepable_cells_are_pieces(sheet, down.room(), across.room())
-  proof pieces_of_some_are_pieces(sheet, broken, down.room(), across.room())
-  row_strips = cut_strips(
-    @rows,
-    down,
-    Merged {
-      kept: kept.map(cells => cells.rows),
-      keepable: keepable.map(cells => cells.rows),
-      pieces: merges.pieces_to_keep(@rows, down.room(), broken.map(cells => cells.rows)),
-    },
-    priority,
-    proof_only(rows_of(@merges)),
-  )
-
-  column_strips = cut_strips(
-    @columns,
-    across,
-    Merged {
-      kept: kept.map(cells => cells.columns),
-      keepable: keepable.map(cells => cells.columns),
-      pieces: merges.pieces_to_keep(@columns, across.room(), broken.map(cells => cells.columns)),
-    },
-    priority,
-    proof_only(columns_of(@merges)),
-  )
-
+  (rows, columns) = @merged_lines(format, kept)
+  row_strips = cut_strips(@rows, down, rows, priority, proof_only(rows_of(@merges)))
+  column_strips = cut_strips(@columns, across, columns, priority, proof_only(columns_of(@merges)))
   splits = @find_splits(row_strips, column_strips, down, across)
   Layout {
     orientation: format.orientation,
@@ -132,6 +106,32 @@ fn Measured.arrange_around(self, format: Format, kept: [Cells], priority: Priori
     row_offsets: @rows.offsets,
     column_offsets: @columns.offsets,
   }
+}
+
+// What the cuts between the rows should spare, and what those between the columns should.
+fn Measured.merged_lines(self, format: Format, kept: [Cells]) -> (Merged, Merged) {
+  spec sheet = @sheet()
+
+  down = format.down()
+  across = format.across()
+  keepable = @merges.filter(cells => @can_keep(cells, down, across))
+  prove keepable == @sheet().keepable(down.room(), across.room())
+  broken = @merges.filter(cells => not @can_keep(cells, down, across))
+  proof keepable_cells_are_pieces(sheet, down.room(), across.room())
+  proof pieces_of_some_are_pieces(sheet, broken, down.room(), across.room())
+  rows = Merged {
+    kept: kept.map(cells => cells.rows),
+    keepable: keepable.map(cells => cells.rows),
+    pieces: merges.pieces_to_keep(@rows, down.room(), broken.map(cells => cells.rows)),
+  }
+
+  columns = Merged {
+    kept: kept.map(cells => cells.columns),
+    keepable: keepable.map(cells => cells.columns),
+    pieces: merges.pieces_to_keep(@columns, across.room(), broken.map(cells => cells.columns)),
+  }
+
+  (rows, columns)
 }
 
 proof fn keepable_cells_are_pieces(sheet: Sheet, down: Int, across: Int) {

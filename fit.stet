@@ -11,6 +11,16 @@ fn Limit.allows(self, down: Int, across: Int) -> Bool {
 
 fn is_at_most(count: Int, most: Int?) -> Bool { most is not some(limit) or count <= limit }
 
+// The most pages that there may be down, if there are so many across.
+fn Limit.most_down(self, across: Int) -> Int { most_one_way(@down, @pages, across) }
+
+fn Limit.most_across(self, down: Int) -> Int { most_one_way(@across, @pages, down) }
+
+fn most_one_way(own_limit: Int?, pages: Int?, other_way: Int) -> Int {
+  most = own_limit else Int.max_value()
+  if pages is some(total) { min(most, total / other_way) } else { most }
+}
+
 // Every whole percent from `smallest` to `largest`.
 pub fn percents(smallest: Percent, largest: Percent) -> List<Percent> {
   claim every scale in result { smallest <= scale <= largest }

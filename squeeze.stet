@@ -1,5 +1,5 @@
 // A layout may spend pages on cutting less often through merged cells that are split anyway. That
-// mustn't cost a smaller scale, so this takes those pages back when a limit needs them.
+// mustn't cost a smaller scale, so this takes back as many of those pages as a limit needs.
 
 part of widesheets
 
@@ -29,20 +29,25 @@ fn Measured.squeeze(self, layout: Layout, format: Format, limit: Limit) -> Layou
   proof tight_layout_meets_if_any_does(sheet, margins, layout, tight, whole, limit)
   if not limit.allows(tight.pages_down(), tight.pages_across()) { return none }
 
-  // A direction keeps the cuts that it had, if the limit allows.
-  row_strips = if limit.allows(layout.pages_down(), tight.pages_across()) {
-    layout.row_strips
-  } else {
-    tight.row_strips
-  }
+  // The rows are chosen as if the columns took their fewest pages, unless the rows have to give
+  // some up even then, and can give up enough for the columns to keep theirs.
+  is_down_only = not limit.allows(layout.pages_down(), tight.pages_across())
+    and limit.allows(tight.pages_down(), layout.pages_across())
+  across = if is_down_only { layout.pages_across() } else { tight.pages_across() }
 
-  column_strips = if limit.allows(row_strips.size, layout.pages_across()) {
-    layout.column_strips
-  } else {
-    tight.column_strips
-  }
-
+  (rows, columns) = @merged_lines(format, whole)
+  row_strips = cut_within(@rows, format.down(), rows, limit.most_down(across))
+  column_strips = cut_within(@columns, format.across(), columns, limit.most_across(row_strips.size))
   squeezed = Layout { ..layout, row_strips, column_strips }
   proof same_cells_are_split(sheet, margins, layout, squeezed)
   squeezed
+}
+
+// The best strips that keep the kept cells whole, of which there may be at most `most`.
+fn cut_within(ruler: Ruler, space: Space, merged: Merged, most: Int) -> List<Strip> {
+  room = space.room()
+  fewest = cuts.cheapest_spans(ruler, room, merges.cut_costs(ruler.body.end, merged, :pages))
+  costs = merges.cut_costs(ruler.body.end, merged, :merges)
+  spans = budget.cheapest_within(ruler, room, costs, fewest, most)
+  spans.map(lines => strip_of(ruler, space, lines))
 }

@@ -21,6 +21,7 @@ part minimum
 part minimum_proof
 part rules
 
+import ./engine/budget
 import ./engine/cuts
 import ./engine/merges { Merged, Priority }
 import ./engine/ruler { Ruler, offsets_of, same_axis_same_ruler }

@@ -28,6 +28,16 @@ pub fn Cost.plus(self, other: Cost) -> Cost {
   }
 }
 
+pub fn Cost.times(self, factor: Int) -> Cost {
+  Cost {
+    kept: @kept * factor,
+    scarce_pages: @scarce_pages * factor,
+    cells: @cells * factor,
+    pieces: @pieces * factor,
+    pages: @pages * factor,
+  }
+}
+
 pub fn Cost.is_below(self, other: Cost) -> Bool {
   if @kept != other.kept { return @kept < other.kept }
   if @scarce_pages != other.scarce_pages { return @scarce_pages < other.scarce_pages }

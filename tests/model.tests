@@ -328,10 +328,9 @@ fn Side.best_cuts(self, merges: [(Span, Bool)], kept: [Span]) -> List<Int>? {
   try cuttings.min_by(cuts => @rank(merges, cuts))
 }
 
-// The same, if the number of pages matters more than the harm.
-fn Side.fewest_cuts(self, merges: [(Span, Bool)], kept: [Span]) -> List<Int>? {
-  cuttings = @cuttings_around(kept)
-  try cuttings.min_by(cuts => (cuts.size, @rank(merges, cuts)))
+// All of those cuts, with the best first.
+fn Side.ranked_cuts(self, merges: [(Span, Bool)], kept: [Span]) -> List<List<Int>> {
+  @cuttings_around(kept).sorted_by(cuts => @rank(merges, cuts))
 }
 
 fn Side.rank(self, merges: [(Span, Bool)], cuts: [Int]) -> (Int, Int, Int, List<Int>) {
@@ -418,21 +417,38 @@ fn Answer.meets(self, limit: Limit) -> Bool {
     and @column_cuts.size < (limit.across else Int.max_value())
 }
 
-// The same cells are split, with the fewest pages across, or else down, or else both.
+// The same cells are split, on few enough pages.
 fn Answer.squeezed(self, sheet: Sheet, setup: Setup, limit: Limit) -> Answer? {
   (down, across) = sides(sheet, setup, @is_sideways, @scale)
   merges = seen_cells(sheet)
   whole = merges.filter(cells => is_whole(cells, @row_cuts, @column_cuts))
   rows = merges.map(cells => (cells.rows, excuse(down, across, cells) is not none))
   columns = merges.map(cells => (cells.columns, excuse(down, across, cells) is not none))
-  row_cuts = try down.fewest_cuts(rows, whole.map(cells => cells.rows))
-  column_cuts = try across.fewest_cuts(columns, whole.map(cells => cells.columns))
-  answers = [
-    Answer { ..self, column_cuts },
-    Answer { ..self, row_cuts },
-    Answer { ..self, row_cuts, column_cuts },
-  ]
+  @within(
+    limit,
+    down.ranked_cuts(rows, whole.map(cells => cells.rows)),
+    across.ranked_cuts(columns, whole.map(cells => cells.columns)),
+  )
+}
 
+// Across gives up pages, or else down, or else both. Then the rows are chosen as if the columns
+// took their fewest, and the columns use what's left. The choices of cuts come with the best first.
+fn Answer.within(self, limit: Limit, rows: [List<Int>], columns: [List<Int>]) -> Answer? {
+  if @with_columns(limit, columns) is some(answer) { return answer }
+  if @with_rows(limit, rows) is some(answer) { return answer }
+
+  narrowest = Answer { ..self, column_cuts: try columns.min_by(cuts => cuts.size) }
+  (try narrowest.with_rows(limit, rows)).with_columns(limit, columns)
+}
+
+// The same, with the first of these cuts between the rows that meets the limit.
+fn Answer.with_rows(self, limit: Limit, choices: [List<Int>]) -> Answer? {
+  answers = choices.map(row_cuts => Answer { ..self, row_cuts })
+  try answers.first_where(answer => answer.meets(limit))
+}
+
+fn Answer.with_columns(self, limit: Limit, choices: [List<Int>]) -> Answer? {
+  answers = choices.map(column_cuts => Answer { ..self, column_cuts })
   try answers.first_where(answer => answer.meets(limit))
 }
 
@@ -1156,11 +1172,9 @@ test "no better cuts meet the limit, given those of the other direction" (seed: 
       across: usual.pages_across() - rng.below(2) * rng.below(3),
     }
 
-    answer =
-      (answer_of(fit(sheet, setup, limit, [100])) catch :limit_not_met { none }) else continue
-    expect rows.first_where(row_cuts => Answer { ..answer, row_cuts }.meets(limit))
-      == answer.row_cuts
-    expect columns.first_where(column_cuts => Answer { ..answer, column_cuts }.meets(limit))
-      == answer.column_cuts
+    fitted = answer_of(fit(sheet, setup, limit, [100])) catch :limit_not_met { none }
+    expect answer_of(usual) is some(first) and fitted == first.within(limit, rows, columns)
+    answer = fitted else continue
+    expect answer.with_rows(limit, rows) == answer and answer.with_columns(limit, columns) == answer
   }
 }
