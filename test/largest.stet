@@ -68,6 +68,31 @@ fn banners() -> Sheet {
   }
 }
 
+// The same banners, of which some are listed up to 500 more times. So the pages that can be given
+// up have hundreds of different costs, which the search has to tell apart.
+fn uneven_banners() -> Sheet {
+  var sheet = banners()
+  for pair in 0..1500 {
+    for _ in 0..pair / 3 { sheet.merges.push(block(pair * 2, pair * 2 + 2, 0, 6)) }
+  }
+
+  sheet
+}
+
+// There's a manual break before every row. After the title, the first half of the rows are hidden,
+// and then all but one in 1,024.
+fn departments() -> Sheet {
+  sizes = List.filled_by(row_count, row => {
+    is_visible = row == 0 or (row >= row_count / 2 and row % 1024 == 0)
+    Length(if is_visible { 10 } else { 0 })
+  })
+
+  Sheet {
+    rows: Axis { sizes, titles: 1, breaks: List.filled_by(row_count, row => row) },
+    columns: six_columns(),
+  }
+}
+
 // Only the four rows in the middle are visible. Each merged cell has a long run of hidden rows at
 // both ends, or has no others, so it would take minutes to trim them a row at a time.
 fn filtered() -> Sheet {
@@ -149,6 +174,17 @@ fn time_splitting(name: Str, sheet: Sheet, setup: Setup, pages: Int, splits: Int
   time("paginate, {name}", 100, pages, splits, () => widesheets.paginate(sheet, setup))
 }
 
+// Every banner is split between two pages across, and each page down spares some from another cut.
+fn time_banners(name: Str, sheet: Sheet, down: Int) {
+  time(
+    "fit, {name}",
+    100,
+    down * 2,
+    sheet.merges.size,
+    () => widesheets.fit(sheet, small_page, Limit { down }),
+  )
+}
+
 fn main() {
   plain = Sheet {
     rows: Axis { sizes: List.filled_by(row_count, row => Length(300 + row % 7 * 20)), titles: 2 },
@@ -174,6 +210,7 @@ fn main() {
   time_splitting("knots", knots(), small_page, row_count / 2 * 2, row_count / 4)
   time_splitting("chain", chain(), long_page, 2, row_count / 2 - 1)
   time_splitting("filtered", filtered(), small_page, 4, row_count / 4)
+  time_splitting("departments", departments(), small_page, 512 * 2, 0)
 
   uneven = lopsided()
   time_splitting("minimum", uneven, long_page, 4, 0)
@@ -181,13 +218,8 @@ fn main() {
     fail WrongAnswer { name: "fit, minimum" }
   }
 
-  bannered = banners()
-  down = (row_count + 2) / 3
-  time(
-    "fit, banners",
-    100,
-    down * 2,
-    row_count / 2,
-    () => widesheets.fit(bannered, small_page, Limit { down }),
-  )
+  fewest = (row_count + 2) / 3
+  time_banners("banners", banners(), fewest)
+  time_banners("banners, one page fewer", banners(), row_count / 2 - 1)
+  time_banners("uneven banners", uneven_banners(), fewest + 333)
 }
