@@ -58,6 +58,29 @@ demo/main.stet fits a staff rota on six pages, and draws them as SVG:
 
 On a table of a million rows, 16,384 columns and a million merged cells, `paginate` took 0.2 s and `fit` 0.6 s (test/largest.stet). `fit` is slower if merged cells are what makes it miss the limit, since it then cuts the table at each such scale. With a million of them, one such search took 11 s.
 
+## Drawing a merged cell
+`place` gives a frame on every page that has any line of a cell, even a hidden line or a repeated title. So a cell that isn't in `splits` can still have several frames, and the page of its top left cell may be the wrong one for its text.
+- Skip a frame that has no width or no height. Draw the cell's fill and border in all the others.
+- Draw its text in its largest frame, and in any others of that size. Unless the cell is in `splits`, each of those has all of it that can be seen, and there are several only if it repeats with the titles. A smaller frame is then just a stub in the titles.
+- For a cell that's in `splits`, this puts the text in its largest part or parts.
+
+```stet
+import print/widesheets { Cells, Frame, Layout }
+
+// The numbers of the pages to draw a merged cell's text on, each with its frame.
+fn text_frames(layout: Layout, cells: Cells) -> List<(Int, Frame)> {
+  var frames = List<(Int, Frame)>()
+  for number in 1..=layout.page_count() {
+    frame = layout.place(number, cells) else continue
+    if frame.width > 0 and frame.height > 0 { frames.push((number, frame)) }
+  }
+
+  largest = frames.map(((_, frame)) => (frame.width, frame.height)).max()
+  frames.filter(((_, frame)) => (frame.width, frame.height) == largest)
+}
+```
+With many pages, you needn't try them all. If a cell isn't in `splits`, and has a visible row and a visible column in the body, `page_of` that row and column is the one page for its text.
+
 ## A heading and a print area
 Rows and columns each have two more options, for `paginate` and `fit` alike. `area` is the one run of lines to print, and `titles_start` is where the titles begin. The area's lines before the titles are the *heading*, which is printed once.
 

@@ -7,7 +7,7 @@ import widesheets { PaperLength, Percent, Setup, Sheet, Span, Split, SplitReason
 import widesheets { fit, paginate, percents }
 import ./helpers { at_least, block, lines_on, on_paper, tens }
 
-const tables_for_each_seed = 20
+pub const tables_for_each_seed = 20
 const limits_for_each_table = 10
 
 fn any_axis(edit rng: random.Rng) -> Axis {
@@ -122,7 +122,7 @@ fn axis_with_options(edit rng: random.Rng, axis: Axis) -> Axis {
   }
 }
 
-fn any_setup(edit rng: random.Rng) -> Setup {
+pub fn any_setup(edit rng: random.Rng) -> Setup {
   Setup {
     paper: Paper { width: 8 + rng.below(10), height: 8 + rng.below(10) },
     margins: Margins {
@@ -188,13 +188,18 @@ fn page_lines(axis: Axis, lines: Span) -> List<Int> {
   shown.sorted()
 }
 
-// The lines from the first of these that's visible to the last.
-fn trimmed_lines(axis: Axis, lines: Span) -> Span? {
+pub fn visible_lines(axis: Axis, lines: Span) -> List<Int> {
   var visible = List<Int>()
   for line in lines.start..lines.end {
     if axis.sizes[line] > 0 and is_printed(axis, line) { visible.push(line) }
   }
 
+  visible
+}
+
+// The lines from the first of these that's visible to the last.
+fn trimmed_lines(axis: Axis, lines: Span) -> Span? {
+  visible = visible_lines(axis, lines)
   Span { start: try visible.first(), end: (try visible.last()) + 1 }
 }
 
@@ -928,7 +933,7 @@ test "a minimum for the rows of a long table changes nothing but their last cut"
 
 // A table of any kind with its titles anywhere, up to three more breaks each way, and anything from
 // none of its lines hidden to most of them. It sometimes has minimums.
-fn filtered_report(edit rng: random.Rng) -> Sheet {
+pub fn filtered_report(edit rng: random.Rng) -> Sheet {
   sheet = report_sheet(edit rng)
   Sheet {
     rows: filtered_axis(edit rng, sheet.rows),
