@@ -111,6 +111,17 @@ fn Measured.arrange_around(self, format: Format, kept: [Cells], priority: Priori
 // What the cuts between the rows should spare, and what those between the columns should.
 fn Measured.merged_lines(self, format: Format, kept: [Cells]) -> (Merged, Merged) {
   spec sheet = @sheet()
+  spec cells_to_spare = sheet.keepable(format.down().room(), format.across().room())
+  claim result.0.kept == rows_of(kept) and result.0.keepable == rows_of(cells_to_spare)
+  claim result.1.kept == columns_of(kept) and result.1.keepable == columns_of(cells_to_spare)
+  claim if every cells in kept { cells_to_spare.has(cells) } {
+    (every piece in result.0.all() {
+      sheet.rows.is_piece(piece, rows_of(@merges), format.down().room())
+    })
+      and every piece in result.1.all() {
+        sheet.columns.is_piece(piece, columns_of(@merges), format.across().room())
+      }
+  }
 
   down = format.down()
   across = format.across()

@@ -12,13 +12,27 @@ fn Limit.allows(self, down: Int, across: Int) -> Bool {
 fn is_at_most(count: Int, most: Int?) -> Bool { most is not some(limit) or count <= limit }
 
 // The most pages that there may be down, if there are so many across.
-fn Limit.most_down(self, across: Int) -> Int { most_one_way(@down, @pages, across) }
+fn Limit.most_down(self, across: Int) -> Int {
+  claim every down: Size {
+    @is_met(down, across) == (down <= result and is_at_most(across, @across))
+  }
 
-fn Limit.most_across(self, down: Int) -> Int { most_one_way(@across, @pages, down) }
+  most_one_way(@down, @pages, across)
+}
+
+fn Limit.most_across(self, down: Int) -> Int {
+  claim every across: Size {
+    @is_met(down, across) == (across <= result and is_at_most(down, @down))
+  }
+
+  most_one_way(@across, @pages, down)
+}
 
 fn most_one_way(own_limit: Int?, pages: Int?, other_way: Int) -> Int {
+  require other_way > 0
+
   most = own_limit else Int.max_value()
-  if pages is some(total) { min(most, total / other_way) } else { most }
+  if pages is some(total) { min(most, total.floor_div(other_way)) } else { most }
 }
 
 // Every whole percent from `smallest` to `largest`.

@@ -11,6 +11,10 @@ fn Measured.squeeze(self, layout: Layout, format: Format, limit: Limit) -> Layou
   proved require not layout.meets(limit)
   claim if layout.could_meet(limit, sheet, margins) { result is not none }
   claim if result is some(squeezed) { @is_laid_out(squeezed, format) and squeezed.meets(limit) }
+  claim if result is some(squeezed)
+      and @merged_lines(format, @cells_not_in(layout.splits)) returns (rows, columns) {
+    squeezed.has_best_cuts(sheet, margins, limit, rows, columns)
+  }
 
   if layout.splits.is_empty() {
     proof unsplit_layout_is_tight(sheet, margins, layout, limit)
@@ -29,25 +33,55 @@ fn Measured.squeeze(self, layout: Layout, format: Format, limit: Limit) -> Layou
   proof tight_layout_meets_if_any_does(sheet, margins, layout, tight, whole, limit)
   if not limit.allows(tight.pages_down(), tight.pages_across()) { return none }
 
-  // The rows are chosen as if the columns took their fewest pages, unless the rows have to give
-  // some up even then, and can give up enough for the columns to keep theirs.
-  is_down_only = not limit.allows(layout.pages_down(), tight.pages_across())
-    and limit.allows(tight.pages_down(), layout.pages_across())
-  across = if is_down_only { layout.pages_across() } else { tight.pages_across() }
-
   (rows, columns) = @merged_lines(format, whole)
-  row_strips = cut_within(@rows, format.down(), rows, limit.most_down(across))
-  column_strips = cut_within(@columns, format.across(), columns, limit.most_across(row_strips.size))
+  (down, across) = (format.down(), format.across())
+  prove rows.allows(sheet.rows, down.room(), bodies(tight.row_strips))
+  prove columns.allows(sheet.columns, across.room(), bodies(tight.column_strips))
+
+  // One direction chooses as if the other took its fewest pages, and the other uses what's left.
+  // The rows go first, unless they have to give up pages anyway, and the columns then needn't.
+  do_columns_go_first = not limit.allows(layout.pages_down(), tight.pages_across())
+    and limit.allows(tight.pages_down(), layout.pages_across())
+  (row_strips, column_strips) = if do_columns_go_first {
+    first = cut_within(@columns, across, columns, limit.most_across(tight.pages_down()))
+    (cut_within(@rows, down, rows, limit.most_down(first.size)), first)
+  } else {
+    first = cut_within(@rows, down, rows, limit.most_down(tight.pages_across()))
+    (first, cut_within(@columns, across, columns, limit.most_across(first.size)))
+  }
+
+  prove tight.row_strips.size <= row_strips.size and tight.column_strips.size <= column_strips.size
+  proof smaller_grids_meet(limit, tight.row_strips.size, row_strips.size)
+  proof smaller_grids_meet(limit, tight.column_strips.size, column_strips.size)
   squeezed = Layout { ..layout, row_strips, column_strips }
+  prove squeezed.meets(limit)
+  prove squeezed.has_best_cuts(sheet, margins, limit, rows, columns)
+  proof needed_pages_are_not_wasted(sheet.rows, down.room(), rows, rows_of(@merges))
+  proof needed_pages_are_not_wasted(sheet.columns, across.room(), columns, columns_of(@merges))
+  prove every cells in whole { squeezed.keeps_whole(cells) }
   proof same_cells_are_split(sheet, margins, layout, squeezed)
   squeezed
 }
 
-// The best strips that keep the kept cells whole, of which there may be at most `most`.
+// The best strips that miss the kept cells, if there may be no more than `most`.
 fn cut_within(ruler: Ruler, space: Space, merged: Merged, most: Int) -> List<Strip> {
+  spec axis = ruler.axis
+  proved require space.length >= 0 and axis.has_room(space.room())
+  proved require every lines in merged.all() { 0 <= lines.start < lines.end }
+  proved require merged.can_take(axis, space.room(), most)
+  claim space.has_strips(axis, result)
+  claim merged.is_best(axis, space.room(), bodies(result), most)
+  claim merged.needs_every_page(axis, space.room(), bodies(result))
+
   room = space.room()
-  fewest = cuts.cheapest_spans(ruler, room, merges.cut_costs(ruler.body.end, merged, :pages))
+  scarce = merges.cut_costs(ruler.body.end, merged, :pages)
+  fewest = cuts.cheapest_spans(ruler, room, scarce)
   costs = merges.cut_costs(ruler.body.end, merged, :merges)
+  proof fewest_spans_are_cheapest(axis, room, merged, scarce, costs, fewest, most)
   spans = budget.cheapest_within(ruler, room, costs, fewest, most)
-  spans.map(lines => strip_of(ruler, space, lines))
+  proof cheapest_spans_are_best(axis, room, merged, costs, spans, most)
+
+  strips = spans.map(lines => strip_of(ruler, space, lines))
+  prove bodies(strips) == spans
+  strips
 }

@@ -22,7 +22,7 @@ part minimum_proof
 part rules
 
 import ./engine/budget
-import ./engine/cuts
+import ./engine/cuts { Cost }
 import ./engine/merges { Merged, Priority }
 import ./engine/ruler { Ruler, offsets_of, same_axis_same_ruler }
 import ./engine/runs { Runs }

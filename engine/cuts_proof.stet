@@ -15,6 +15,16 @@ pub spec fn Total.plus(self, other: Total) -> Total {
   }
 }
 
+pub spec fn Total.times(self, factor: Int) -> Total {
+  Total {
+    kept: @kept * factor,
+    scarce_pages: @scarce_pages * factor,
+    cells: @cells * factor,
+    pieces: @pieces * factor,
+    pages: @pages * factor,
+  }
+}
+
 // The first field in which they differ decides.
 pub spec fn Total.is_at_most(self, other: Total) -> Bool {
   if @kept != other.kept { return @kept < other.kept }
@@ -24,16 +34,11 @@ pub spec fn Total.is_at_most(self, other: Total) -> Bool {
   @pages <= other.pages
 }
 
-pub spec fn cost_at(costs: [Cost], line: Int) -> Total {
-  cost = costs.get(line) else Cost {}
-  Total {
-    kept: cost.kept,
-    scarce_pages: cost.scarce_pages,
-    cells: cost.cells,
-    pieces: cost.pieces,
-    pages: cost.pages,
-  }
+pub spec fn Cost.exact(self) -> Total {
+  Total { kept: @kept, scarce_pages: @scarce_pages, cells: @cells, pieces: @pieces, pages: @pages }
 }
+
+pub spec fn cost_at(costs: [Cost], line: Int) -> Total { (costs.get(line) else Cost {}).exact() }
 
 // What it costs to start a page at each of the spans.
 pub spec fn cost_of(spans: [Span], costs: [Cost]) -> Total {

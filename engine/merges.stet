@@ -1,6 +1,6 @@
 // Works out which merged cells can be kept whole, and what each cut would do to them.
 
-import ../widesheets { Axis, Span, crossed, harm, harm_by_cell, times_cut }
+import ../widesheets { Axis, Span, crossed, harm, harm_by_cell, misses, times_cut }
 import ./cuts { Cost, cost_at, cost_of }
 import ./ruler { Ruler }
 
@@ -31,6 +31,45 @@ pub data Merged {
 }
 
 pub spec fn Merged.all(self) -> [Span] { @kept + @keepable + @pieces }
+
+// The spans are a way to cut the body that misses the kept cells.
+pub spec fn Merged.allows(self, axis: Axis, room: Int, spans: [Span]) -> Bool {
+  axis.can_be_cut(spans, room) and misses(spans, @kept)
+}
+
+pub spec fn Merged.can_take(self, axis: Axis, room: Int, most: Int) -> Bool {
+  any spans: List<Span> { @allows(axis, room, spans) and spans.size <= most }
+}
+
+// The usual preferences: fewer cuts through keepable cells, then through pieces, then fewer pages.
+pub spec fn Merged.prefers(self, spans: [Span], other: [Span]) -> Bool {
+  if harm(spans, @keepable) != harm(other, @keepable) {
+    return harm(spans, @keepable) < harm(other, @keepable)
+  }
+
+  if harm(spans, @pieces) != harm(other, @pieces) {
+    return harm(spans, @pieces) < harm(other, @pieces)
+  }
+
+  spans.size < other.size
+}
+
+// Of the ways that are allowed and have at most `most` spans, none is preferred to this one.
+pub spec fn Merged.is_best(self, axis: Axis, room: Int, spans: [Span], most: Int) -> Bool {
+  @allows(axis, room, spans) and spans.size <= most and every other: List<Span> {
+    if @allows(axis, room, other) and other.size <= most { not @prefers(other, spans) }
+  }
+}
+
+// Any way with fewer spans goes through some of these lines more often.
+pub spec fn Merged.needs_every_page(self, axis: Axis, room: Int, spans: [Span]) -> Bool {
+  opaque
+  every other: List<Span> {
+    if axis.can_be_cut(other, room) and other.size < spans.size {
+      any lines in @all() { times_cut(other, lines) > times_cut(spans, lines) }
+    }
+  }
+}
 
 // What the cuts spare first, after the kept cells: the other merged cells, or pages.
 pub type Priority = merges | pages
