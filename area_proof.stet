@@ -25,7 +25,8 @@ spec fn Axis.looks_like(self, other: Axis) -> Bool {
   body = @body()
   titles == other.repeated()
     and body == other.body()
-    and @page_breaks() == other.page_breaks()
+    and @lead() == other.lead()
+    and @breaks_in_body() == other.breaks_in_body()
     and @length(titles) == other.length(titles)
     and every line in body.start..=body.end {
       @offset(line) - @offset(body.start) == other.offset(line) - other.offset(body.start)
@@ -34,7 +35,7 @@ spec fn Axis.looks_like(self, other: Axis) -> Bool {
 
 proof fn printed_axis_looks_the_same(axis: Axis) {
   require axis.is_valid()
-  claim axis.looks_like(axis.as_printed())
+  claim axis.looks_like(axis.as_printed()) and axis.page_breaks() == axis.as_printed().page_breaks()
 
   body = axis.body()
   prove every line in body.start..=body.end {
@@ -43,6 +44,26 @@ proof fn printed_axis_looks_the_same(axis: Axis) {
   } by {
     printed_lengths_are_the_same(axis, body.start, line)
   }
+
+  prove axis.lead() == axis.as_printed().lead()
+  like_axes_break_the_same(axis, axis.as_printed())
+}
+
+proof fn like_axes_break_the_same(axis: Axis, other: Axis) {
+  require axis.looks_like(other)
+  claim axis.page_breaks() == other.page_breaks()
+
+  prove axis.asked_cuts() == other.asked_cuts()
+  prove every cut in axis.asked_cuts() { cut < axis.body().end }
+  prove every start in axis.body().start..=axis.body().end {
+    every end in 0..=axis.body().end {
+      axis.has_visible_body(start, end) == other.has_visible_body(start, end)
+    }
+  }
+
+  prove every cut in axis.asked_cuts() { axis.adds_page(cut) == other.adds_page(cut) }
+
+  filter_same(axis.asked_cuts(), cut => axis.adds_page(cut), cut => other.adds_page(cut))
 }
 
 // The two axes can be cut in the same ways, and the same lines are worth keeping together.

@@ -28,6 +28,14 @@ pub spec fn is_body(axis: Axis, line: Int) -> Bool {
   is_in_area(axis, line) and not is_title(axis, line)
 }
 
+pub spec fn is_visible_body(axis: Axis, line: Int) -> Bool {
+  is_body(axis, line) and axis.sizes.get(line) is some(size) and size > 0
+}
+
+pub spec fn any_visible_body(axis: Axis, start: Int, end: Int) -> Bool {
+  any line in start..end { is_visible_body(axis, line) }
+}
+
 pub spec fn is_printed(axis: Axis, line: Int) -> Bool {
   is_in_area(axis, line) or is_title(axis, line)
 }
@@ -140,23 +148,171 @@ pub spec fn shows_title_rightly(axis: Axis, strip: Strip, title: Int) -> Bool {
 pub proof fn manual_breaks_are_kept(layout: Layout, sheet: Sheet, setup: Setup, line: Int) {
   require layout.prints(sheet, setup)
 
-  claim if sheet.rows.breaks.has(line) { begins_a_page(sheet.rows, layout.row_strips, line) }
-  claim if sheet.columns.breaks.has(line) {
-    begins_a_page(sheet.columns, layout.column_strips, line)
+  claim if sheet.rows.breaks.has(line) {
+    parts_its_sides(sheet.rows, layout.row_strips, line)
+      and begins_a_page(sheet.rows, layout.row_strips, line)
+  } by {
+    break_parts_its_sides(sheet.rows, layout.row_strips, line)
+    break_begins_a_page(sheet.rows, layout.row_strips, line)
   }
 
-  is_in_a_strip(sheet.rows, layout.row_strips, line)
-  is_in_a_strip(sheet.rows, layout.row_strips, titles_end(sheet.rows))
-  is_in_a_strip(sheet.columns, layout.column_strips, line)
-  is_in_a_strip(sheet.columns, layout.column_strips, titles_end(sheet.columns))
+  claim if sheet.columns.breaks.has(line) {
+    parts_its_sides(sheet.columns, layout.column_strips, line)
+      and begins_a_page(sheet.columns, layout.column_strips, line)
+  } by {
+    break_parts_its_sides(sheet.columns, layout.column_strips, line)
+    break_begins_a_page(sheet.columns, layout.column_strips, line)
+  }
 }
 
-// A strip begins with this line if it's in the body. For a title, that goes for the line after
-// them.
+// No strip has visible body lines on both sides of a break before this line.
+pub spec fn parts_its_sides(axis: Axis, strips: [Strip], line: Int) -> Bool {
+  opaque
+  every strip in strips {
+    not (any_visible_body(axis, strip.first_line(), line)
+      and any_visible_body(axis, line, strip.body.end))
+  }
+}
+
+// A strip begins at a break that has a visible body line before it, and one before the next break.
+// If nothing visible is between the titles and the break, it begins just after the titles. For a
+// break next to the titles, a visible title will do for the second line.
 pub spec fn begins_a_page(axis: Axis, strips: [Strip], line: Int) -> Bool {
-  first = if is_title(axis, line) { titles_end(axis) } else { line }
-  if is_body(axis, first) {
-    any strip in strips { strip.first_line() == first }
+  opaque
+  if any_visible_body(axis, 0, line)
+      and (begins_visible_lines(axis, line) or adjoins_visible_titles(axis, line)) {
+    any strip in strips { strip.first_line() == first_line_after_break(axis, line) }
+  }
+}
+
+pub spec fn begins_visible_lines(axis: Axis, line: Int) -> Bool {
+  any next in line..axis.sizes.size {
+    is_visible_body(axis, next) and every other in axis.breaks { not (line < other <= next) }
+  }
+}
+
+pub spec fn adjoins_visible_titles(axis: Axis, line: Int) -> Bool {
+  axis.titles_start <= line <= titles_end(axis)
+    and any title, size in axis.sizes { is_title(axis, title) and size > 0 }
+}
+
+pub spec fn first_line_after_break(axis: Axis, line: Int) -> Int {
+  is_at_titles = is_title(axis, axis.titles_start)
+    and axis.titles_start <= line
+    and not any_visible_body(axis, titles_end(axis), line)
+  if is_at_titles { titles_end(axis) } else { line }
+}
+
+// The strips have the whole body once, and pass over no break that adds a page.
+spec fn keep_page_breaks(axis: Axis, strips: [Strip]) -> Bool {
+  tiles(bodies(strips), axis.body().start, axis.body().end) and every strip in strips {
+    axis.has_strip(strip)
+      and every cut in axis.page_breaks() { not (strip.first_line() < cut < strip.body.end) }
+  }
+}
+
+proof fn break_parts_its_sides(axis: Axis, strips: [Strip], line: Int) {
+  require axis.is_valid() and keep_page_breaks(axis, strips) and axis.breaks.has(line)
+  claim parts_its_sides(axis, strips, line)
+
+  prove every before: Int {
+    every after: Int {
+      if before < line <= after and is_visible_body(axis, before) and is_visible_body(axis, after) {
+        any cut in axis.page_breaks() { before < cut <= after }
+      }
+    }
+  } by {
+    if before < line <= after and is_visible_body(axis, before) and is_visible_body(axis, after) {
+      lead_ends_at_a_visible_line(axis)
+      last_asked_cut_is_made(
+        axis,
+        before,
+        if axis.can_cut_before(line) { line } else { axis.lead().start },
+        after,
+      )
+    }
+  }
+}
+
+// Of the cuts that are asked for between two visible lines, the last adds a page.
+proof fn last_asked_cut_is_made(axis: Axis, before: Int, cut: Int, after: Int) {
+  require axis.is_valid() and is_visible_body(axis, before) and is_visible_body(axis, after)
+  require axis.asked_cuts().has(cut) and before < cut <= after
+  claim any made in axis.page_breaks() { cut <= made <= after }
+  decreases after - cut
+
+  if axis.asked_cuts().find_where(other => cut < other <= after) is some(later) {
+    last_asked_cut_is_made(axis, before, axis.asked_cuts()[later], after)
+  } else {
+    prove axis.offset(before) < axis.offset(before + 1)
+      and axis.offset(after) < axis.offset(after + 1)
+    prove axis.adds_page(cut)
+    prove axis.page_breaks().has(cut)
+  }
+}
+
+proof fn break_begins_a_page(axis: Axis, strips: [Strip], line: Int) {
+  require axis.is_valid() and keep_page_breaks(axis, strips) and axis.breaks.has(line)
+  claim begins_a_page(axis, strips, line)
+
+  if any_visible_body(axis, 0, line)
+      and (begins_visible_lines(axis, line) or adjoins_visible_titles(axis, line)) {
+    break_makes_a_cut(axis, line)
+    is_in_a_strip(axis, strips, first_line_after_break(axis, line))
+  }
+}
+
+proof fn break_makes_a_cut(axis: Axis, line: Int) {
+  require axis.is_valid() and axis.breaks.has(line) and any_visible_body(axis, 0, line)
+  require begins_visible_lines(axis, line) or adjoins_visible_titles(axis, line)
+
+  spec cut = if axis.can_cut_before(line) { line } else { axis.lead().start }
+  spec first = first_line_after_break(axis, line)
+  claim axis.page_breaks().has(cut) and is_body(axis, first)
+  claim first == if cut == axis.repeated().start { axis.repeated().end } else { cut }
+
+  lead_ends_at_a_visible_line(axis)
+  prove axis.body().start < line < axis.body().end
+  prove axis.asked_cuts().has(cut)
+  prove any_visible_body(axis, axis.body().start, cut)
+  visible_lines_have_length(axis, axis.body().start, cut)
+  hidden_lines_have_no_length(axis, axis.repeated().start, axis.repeated().end)
+  prove every next in line..axis.sizes.size {
+    if is_visible_body(axis, next) and every other in axis.breaks { not (line < other <= next) } {
+      axis.adds_page(cut)
+    }
+  } by {
+    prove axis.offset(next) < axis.offset(next + 1)
+    prove every other in axis.asked_cuts() { not (cut < other <= next) }
+  }
+
+  prove axis.adds_page(cut)
+}
+
+proof fn visible_lines_have_length(axis: Axis, start: Int, end: Int) {
+  require axis.is_valid() and axis.body().start <= start <= end <= axis.body().end
+  claim axis.has_visible_body(start, end) == any_visible_body(axis, start, end)
+
+  titles = axis.repeated()
+  if start < titles.start {
+    hidden_lines_have_no_length(axis, start, min(end, titles.start))
+  }
+
+  if titles.end < end {
+    hidden_lines_have_no_length(axis, max(start, titles.end), end)
+  }
+}
+
+proof fn lead_ends_at_a_visible_line(axis: Axis) {
+  require axis.is_valid()
+
+  spec titles = axis.repeated()
+  spec end = axis.lead().end
+  claim not any_visible_body(axis, titles.end, end)
+  claim if titles.start < titles.end and any_visible_body(axis, titles.end, axis.sizes.size) {
+    is_visible_body(axis, end)
+  } else {
+    end == titles.end
   }
 }
 

@@ -55,6 +55,9 @@ pub spec fn Axis.prints(self, line: Int) -> Bool {
 pub spec fn Axis.lead(self) -> Span {
   opaque
 
+  claim result.start == @repeated().start and @repeated().end <= result.end
+  claim result.end == @repeated().end or @body().start <= result.end < @body().end
+
   titles = @repeated()
   if titles.start == titles.end { return titles }
   rest = Span { start: max(titles.end, @body().start), end: @body().end }
@@ -96,6 +99,9 @@ pub spec fn Axis.adds_page(self, cut: Int) -> Bool {
 // The cuts that the manual breaks make in the body.
 pub spec fn Axis.page_breaks(self) -> [Int] {
   opaque
+
+  claim every cut in result { @body().start < cut < @body().end and @can_cut_before(cut) }
+
   @asked_cuts().filter(cut => @adds_page(cut))
 }
 

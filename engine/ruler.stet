@@ -104,6 +104,10 @@ fn as_printed(axis: Axis, titles: Span, body: Span) -> Axis {
 }
 
 fn lead_of(printed: Axis, titles: Span) -> Span {
+  proved require titles == printed.repeated()
+  proved require every line in 0..printed.sizes.size { printed.prints(line) or printed.hides(line) }
+  claim result == printed.lead()
+
   if titles.start == titles.end { return titles }
   hidden = printed.sizes[titles.end..].find_where(size => size > 0) else return titles
   Span { ..titles, end: titles.end + hidden }
@@ -113,9 +117,20 @@ fn lead_of(printed: Axis, titles: Span) -> Span {
 // after them is one just before them. It adds a page only if there's something to read before it,
 // and between it and the next.
 fn page_breaks(printed: Axis, offsets: [Int], titles: Span, lead: Span, body: Span) -> List<Int> {
+  proved require titles == printed.repeated() and lead == printed.lead() and body == printed.body()
+  proved require printed.has_offsets(offsets) and printed.breaks == printed.breaks_in_body()
+  claim result == printed.page_breaks()
+
   cuts = printed.breaks.map(line => if lead.start < line <= lead.end { lead.start } else { line })
   ends = section_ends_of(printed.sizes.size, cuts)
   are_titles_visible = offsets[titles.start] < offsets[titles.end]
+  prove cuts == printed.asked_cuts()
+  prove every cut in cuts {
+    printed.has_visible_body(cut, min(ends[cut], body.end))
+      == (printed.has_visible_body(cut, body.end)
+        and every other in cuts { other <= cut or printed.has_visible_body(cut, other) })
+  }
+
   cuts.filter(
     cut => has_visible_body(offsets, titles, body.start, cut)
       and (has_visible_body(offsets, titles, cut, min(ends[cut], body.end))
