@@ -125,3 +125,52 @@ proof fn one_way_is_no_better(
   prove setup.only(orientation).format(orientation, other.scale)
     == setup.format(orientation, other.scale)
 }
+
+// This is rule 15, for the cuts as they are before any minimum moves the last one. The lines to
+// spare are those that `merged_lines` lists, with the cells kept that the usual layout has whole.
+pub proof fn no_better_cuts_meet_the_limit(
+  sheet: Sheet,
+  setup: Setup,
+  limit: Limit,
+  permitted: List<Percent>,
+) {
+  require sheet == sheet.without_minimums()
+
+  claim if fit(sheet, setup, limit, permitted) returns layout
+      and measure(sheet) returns (measured, _)
+      and measured.arrange(setup.format(layout.orientation, layout.scale)) returns usual
+      and not usual.meets(limit)
+      and measured.cells_not_in(usual.splits) returns whole
+      and measured.merged_lines(setup.format(layout.orientation, layout.scale), whole) returns (
+        rows,
+        columns,
+      ) {
+    layout.has_best_cuts(measured.sheet(), setup.margins, limit, rows, columns)
+  }
+
+  fit_fills_what_it_chose(sheet, setup, limit, permitted)
+  if fit(sheet, setup, limit, permitted) returns layout
+      and measure(sheet) returns (measured, _)
+      and measured.fit(setup, limit, permitted) returns chosen {
+    prove layout.has_cuts_of(chosen)
+    best_way_has_best_cuts(measured, setup, limit, chosen, layout)
+  }
+}
+
+proof fn best_way_has_best_cuts(
+  measured: Measured,
+  setup: Setup,
+  limit: Limit,
+  chosen: Layout,
+  layout: Layout,
+) {
+  require measured.is_best_way(chosen, limit, setup) and layout.has_cuts_of(chosen)
+
+  spec format = setup.format(layout.orientation, layout.scale)
+  claim if measured.arrange(format) returns usual
+      and not usual.meets(limit)
+      and measured.cells_not_in(usual.splits) returns whole
+      and measured.merged_lines(format, whole) returns (rows, columns) {
+    layout.has_best_cuts(measured.sheet(), setup.margins, limit, rows, columns)
+  }
+}

@@ -6,8 +6,9 @@ import ./widesheets { Axis, Cells, Layout, Limit, Margins, Orientation, Paper, P
 import ./widesheets { Percent, Setup, Sheet }
 import ./widesheets { Span, Strip, bodies, columns_of, fit, harmless_cuts_miss, is_whole, misses }
 import ./widesheets {
-  hidden_lines_have_no_length, is_uncut, paginate, rows_of, same_print_is_cut_the_same,
-  same_print_is_measured_the_same, saves_paper, tiles, times_cut, uncut_lines_fit,
+  are_in_order, hidden_lines_have_no_length, is_uncut, paginate, rows_of,
+  same_print_is_cut_the_same, same_print_is_measured_the_same, saves_paper, tiles, times_cut,
+  uncut_lines_fit,
 }
 
 // These terms use just what the caller gave, and none of those by which the table is cut.
@@ -143,6 +144,158 @@ pub spec fn shows_title_rightly(axis: Axis, strip: Strip, title: Int) -> Bool {
   has_a_line = any line in 0..axis.sizes.size { strip.owns(line) }
   has_a_later_line = any line in axis.titles_start..axis.sizes.size { strip.owns(line) }
   if is_title(axis, title) { strip.shows(title) == (has_a_later_line or not has_a_line) }
+}
+
+pub proof fn titles_are_not_stranded(layout: Layout, sheet: Sheet, setup: Setup, line: Int) {
+  require layout.prints(sheet, setup)
+
+  claim stays_with_titles(sheet.rows, layout.row_strips, line)
+  claim stays_with_titles(sheet.columns, layout.column_strips, line)
+
+  lead_is_on_one_strip(sheet.rows, layout.row_strips, layout.down_room(setup.margins), line)
+  lead_is_on_one_strip(sheet.columns, layout.column_strips, layout.across_room(setup.margins), line)
+}
+
+// If this is the first visible line after the titles, no strip that shows them ends before it. So
+// the first such strip has it, and the hidden lines on the way.
+pub spec fn stays_with_titles(axis: Axis, strips: [Strip], line: Int) -> Bool {
+  opaque
+  is_first = titles_end(axis) <= line
+    and is_visible_body(axis, line)
+    and not any_visible_body(axis, titles_end(axis), line)
+  every strip in strips {
+    if is_first and shows_titles(axis, strip) { line < strip.body.end }
+  }
+}
+
+pub spec fn shows_titles(axis: Axis, strip: Strip) -> Bool {
+  is_title(axis, axis.titles_start) and strip.shows(axis.titles_start)
+}
+
+proof fn lead_is_on_one_strip(axis: Axis, strips: [Strip], room: Int, line: Int) {
+  require axis.is_valid() and axis.can_be_cut(bodies(strips), room)
+  require every strip in strips { axis.has_strip(strip) }
+  claim stays_with_titles(axis, strips, line)
+
+  lead_ends_at_a_visible_line(axis)
+  prove every i, strip in strips {
+    strip.body.end
+      == if i + 1 < strips.size { bodies(strips)[i + 1].start } else { axis.body().end }
+  }
+}
+
+// This is rule 13.
+pub proof fn no_page_is_empty(layout: Layout, sheet: Sheet, setup: Setup) {
+  require layout.prints(sheet, setup) and layout.wastes_no_page(sheet, setup.margins)
+
+  claim every i in 0..layout.row_strips.size {
+    is_worth_printing(sheet.rows, layout.row_strips, i)
+  } by {
+    strip_is_worth_printing(
+      sheet.rows,
+      layout.row_strips,
+      layout.down_room(setup.margins),
+      rows_of(sheet.merges),
+      i,
+    )
+  }
+
+  claim every i in 0..layout.column_strips.size {
+    is_worth_printing(sheet.columns, layout.column_strips, i)
+  } by {
+    strip_is_worth_printing(
+      sheet.columns,
+      layout.column_strips,
+      layout.across_room(setup.margins),
+      columns_of(sheet.merges),
+      i,
+    )
+  }
+}
+
+// The strip at this position has a visible body line, or is the only one that shows the titles, or
+// is the only one of all.
+pub spec fn is_worth_printing(axis: Axis, strips: [Strip], position: Int) -> Bool {
+  opaque
+  strip = strips.get(position) else return false
+  (any line in 0..axis.sizes.size { strip.owns(line) and is_visible_body(axis, line) })
+    or (every i, other in strips { shows_titles(axis, other) == (i == position) })
+    or strips.size == 1
+}
+
+proof fn strip_is_worth_printing(
+  axis: Axis,
+  strips: [Strip],
+  room: Int,
+  merged: [Span],
+  position: Int,
+) {
+  spec spans = bodies(strips)
+
+  require axis.is_valid()
+    and axis.can_be_cut(spans, room)
+    and axis.wastes_no_page(spans, room, merged)
+  require are_in_order(strips) and every strip in strips { axis.has_strip(strip) }
+  require 0 <= position < strips.size
+
+  claim is_worth_printing(axis, strips, position)
+
+  span = spans[position]
+  visible_lines_have_length(axis, span.start, span.end)
+  if strips.size > 1 and not axis.has_visible_body(span.start, span.end) {
+    empty_span_is_for_titles(axis, spans, room, merged, position)
+    prove every i, other in strips { shows_titles(axis, other) == (i == position) }
+  }
+}
+
+// Any other span with nothing visible could be joined to the one before it or the one after.
+proof fn empty_span_is_for_titles(
+  axis: Axis,
+  spans: [Span],
+  room: Int,
+  merged: [Span],
+  position: Int,
+) {
+  require axis.is_valid()
+    and axis.can_be_cut(spans, room)
+    and axis.wastes_no_page(spans, room, merged)
+  require 0 <= position < spans.size and 1 < spans.size
+  require not axis.has_visible_body(spans[position].start, spans[position].end)
+  claim position == spans.size - 1 and spans[position].has(axis.repeated().start)
+
+  Span { start, end } = spans[position]
+  if position + 1 < spans.size {
+    no_cut_is_needless(axis, spans, room, merged, position + 1)
+    prove axis.page_length(start, spans[position + 1].end) <= room
+    prove axis.page_breaks().has(end)
+    prove axis.asked_cuts().has(end) and axis.adds_page(end)
+    lead_ends_at_a_visible_line(axis)
+    visible_lines_have_length(axis, start, end)
+    visible_lines_have_length(axis, end, axis.body().end)
+    prove position > 0 and not spans[position].has(axis.repeated().start)
+  }
+
+  if not spans[position].has(axis.repeated().start) {
+    no_cut_is_needless(axis, spans, room, merged, position)
+    prove axis.page_length(spans[position - 1].start, end) <= room
+    prove axis.page_breaks().has(start)
+    prove axis.adds_page(start)
+  }
+}
+
+// If two spans fit one page together, joining them would save a page and harm no merged cell.
+proof fn no_cut_is_needless(axis: Axis, spans: [Span], room: Int, merged: [Span], position: Int) {
+  require axis.can_be_cut(spans, room) and axis.wastes_no_page(spans, room, merged)
+  require 0 < position < spans.size
+
+  spec both = Span { start: spans[position - 1].start, end: spans[position].end }
+  claim not axis.holds(both.start, both.end, room)
+
+  prove every i, span in spans { i <= span.start }
+  prove spans.size <= axis.sizes.size
+  joined = spans.without(position).with_item_at(position - 1, both)
+  prove if axis.holds(both.start, both.end, room) { axis.can_be_cut(joined, room) }
+  prove every piece: Span { times_cut(joined, piece) <= times_cut(spans, piece) }
 }
 
 pub proof fn manual_breaks_are_kept(layout: Layout, sheet: Sheet, setup: Setup, line: Int) {

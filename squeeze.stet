@@ -12,7 +12,8 @@ fn Measured.squeeze(self, layout: Layout, format: Format, limit: Limit) -> Layou
   claim if layout.could_meet(limit, sheet, margins) { result is not none }
   claim if result is some(squeezed) { @is_laid_out(squeezed, format) and squeezed.meets(limit) }
   claim if result is some(squeezed)
-      and @merged_lines(format, @cells_not_in(layout.splits)) returns (rows, columns) {
+      and @cells_not_in(layout.splits) returns whole
+      and @merged_lines(format, whole) returns (rows, columns) {
     squeezed.has_best_cuts(sheet, margins, limit, rows, columns)
   }
 
