@@ -178,10 +178,6 @@ proof fn lead_is_on_one_strip(axis: Axis, strips: [Strip], room: Int, line: Int)
   claim stays_with_titles(axis, strips, line)
 
   lead_ends_at_a_visible_line(axis)
-  prove every i, strip in strips {
-    strip.body.end
-      == if i + 1 < strips.size { bodies(strips)[i + 1].start } else { axis.body().end }
-  }
 }
 
 // This is rule 13.
@@ -264,20 +260,21 @@ proof fn empty_span_is_for_titles(
   claim position == spans.size - 1 and spans[position].has(axis.repeated().start)
 
   Span { start, end } = spans[position]
+
+  // Only a manual break can keep it from the next, and only the titles or a break from the one
+  // before. But breaks that add pages have something visible before them, between them and after
+  // them.
   if position + 1 < spans.size {
     no_cut_is_needless(axis, spans, room, merged, position + 1)
-    prove axis.page_length(start, spans[position + 1].end) <= room
     prove axis.page_breaks().has(end)
     prove axis.asked_cuts().has(end) and axis.adds_page(end)
     lead_ends_at_a_visible_line(axis)
     visible_lines_have_length(axis, start, end)
     visible_lines_have_length(axis, end, axis.body().end)
-    prove position > 0 and not spans[position].has(axis.repeated().start)
   }
 
   if not spans[position].has(axis.repeated().start) {
     no_cut_is_needless(axis, spans, room, merged, position)
-    prove axis.page_length(spans[position - 1].start, end) <= room
     prove axis.page_breaks().has(start)
     prove axis.adds_page(start)
   }
@@ -292,9 +289,7 @@ proof fn no_cut_is_needless(axis: Axis, spans: [Span], room: Int, merged: [Span]
   claim not axis.holds(both.start, both.end, room)
 
   prove every i, span in spans { i <= span.start }
-  prove spans.size <= axis.sizes.size
   joined = spans.without(position).with_item_at(position - 1, both)
-  prove if axis.holds(both.start, both.end, room) { axis.can_be_cut(joined, room) }
   prove every piece: Span { times_cut(joined, piece) <= times_cut(spans, piece) }
 }
 
@@ -305,10 +300,12 @@ pub proof fn manual_breaks_are_kept(layout: Layout, sheet: Sheet, setup: Setup, 
     parts_its_sides(sheet.rows, layout.row_strips, line)
       and begins_a_page(sheet.rows, layout.row_strips, line)
   } by {
+    // The first holds of every break, and the second says where those that add a page put it.
     break_parts_its_sides(sheet.rows, layout.row_strips, line)
     break_begins_a_page(sheet.rows, layout.row_strips, line)
   }
 
+  // The same goes for the columns.
   claim if sheet.columns.breaks.has(line) {
     parts_its_sides(sheet.columns, layout.column_strips, line)
       and begins_a_page(sheet.columns, layout.column_strips, line)
@@ -376,7 +373,6 @@ proof fn break_parts_its_sides(axis: Axis, strips: [Strip], line: Int) {
     }
   } by {
     if before < line <= after and is_visible_body(axis, before) and is_visible_body(axis, after) {
-      lead_ends_at_a_visible_line(axis)
       last_asked_cut_is_made(
         axis,
         before,
@@ -451,6 +447,7 @@ proof fn visible_lines_have_length(axis: Axis, start: Int, end: Int) {
     hidden_lines_have_no_length(axis, start, min(end, titles.start))
   }
 
+  // The same goes for the lines after the titles.
   if titles.end < end {
     hidden_lines_have_no_length(axis, max(start, titles.end), end)
   }

@@ -150,7 +150,6 @@ proof fn fewest_spans_are_cheapest(
   claim every other: List<Span> {
     if merged.allows(axis, room, other) and other.size <= most { spans.size <= most }
   } by {
-    merges.cost_is_harm(axis, room, merged, :pages, scarce, other)
     harmless_cuts_miss(spans, merged.kept)
     harmless_cuts_miss(other, merged.kept)
   }

@@ -76,20 +76,6 @@ proof fn less_is_charged_less(
   claim if tariff.charge(other, other_pages).is_at_most(tariff.charge(cost, pages)) {
     other.is_at_most(cost)
   }
-
-  order_is_kept(cost, other, tariff.weight)
-  order_is_kept(other, cost, tariff.weight)
-  more_pages_pay_more(tariff.toll, pages, other_pages)
-}
-
-proof fn order_is_kept(cost: Total, other: Total, factor: Int) {
-  require factor > 0
-  claim cost.times(factor).is_at_most(other.times(factor)) == cost.is_at_most(other)
-}
-
-proof fn more_pages_pay_more(toll: Total, pages: Int, other_pages: Int) {
-  require toll.times(0).is_at_most(toll) and pages <= other_pages
-  claim toll.times(pages).is_at_most(toll.times(other_pages))
 }
 
 proof fn tolled_cost_is_price(tariff: Tariff, tolled: [Cost], costs: [Cost], spans: [Span]) {
@@ -100,8 +86,6 @@ proof fn tolled_cost_is_price(tariff: Tariff, tolled: [Cost], costs: [Cost], spa
   if spans.last() is some(last) {
     rest = spans[..spans.size - 1]
     tolled_cost_is_price(tariff, tolled, costs, rest)
-    one_more_span(spans, costs, rest.size)
-    one_more_span(spans, tolled, rest.size)
     charges_add_up(tariff, cost_of(rest, costs), rest.size, cost_at(costs, last.start), 1)
   }
 }
@@ -135,8 +119,6 @@ proof fn tolled_way_is_cheapest(
     if axis.can_be_cut(other, room) {
       tariff.price(spans, costs).is_at_most(tariff.price(other, costs))
     }
-  } by {
-    tolled_cost_is_price(tariff, tolled, costs, other)
   }
 
   prove every other: List<Span> {
@@ -212,8 +194,6 @@ spec fn leftover(few: [Span], many: [Span], count: Int) -> [Span] {
 proof fn blend_can_be_cut(axis: Axis, room: Int, few: [Span], many: [Span], spans: [Span]) {
   require axis.can_be_cut(few, room) and axis.can_be_cut(many, room) and is_blend(spans, few, many)
   claim axis.can_be_cut(spans, room)
-
-  prove tiles(spans, axis.body().start, axis.body().end)
 }
 
 proof fn leftover_can_be_cut(axis: Axis, room: Int, few: [Span], many: [Span], spans: [Span]) {
@@ -221,8 +201,6 @@ proof fn leftover_can_be_cut(axis: Axis, room: Int, few: [Span], many: [Span], s
     and axis.can_be_cut(many, room)
     and is_leftover(spans, few, many)
   claim axis.can_be_cut(spans, room)
-
-  prove tiles(spans, axis.body().start, axis.body().end)
 }
 
 // Up to any of `many`'s cuts, the blend and its leftover have just the cuts that the two ways do.
@@ -297,7 +275,6 @@ proof fn further_is_dearer(
   rest = leftover(few, many, few.size + many.size - spans.size)
   blend_shares_the_price(axis, room, costs, tariff, few, many, spans)
   prove tariff.price(favored, costs).is_at_most(tariff.price(rest, costs))
-  prove cost_of(near, costs).is_at_most(cost_of(spans, costs))
   less_is_charged_less(tariff, cost_of(near, costs), near.size, cost_of(spans, costs), spans.size)
 }
 
