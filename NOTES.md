@@ -1,8 +1,5 @@
 # Notes
 
-## Open question
-- The ticket for the last page's minimum doesn't say what happens when the cut that gives just that many lines would go through a merged cell. Rule 4 forbids that cut, so it goes further back, to the nearest line that's clear, and the last page gets more than the minimum. Is that what you want? The alternative is to leave the cut where it was, and the last page short.
-
 ## Rules that must always hold
 1. Every cell of my print area that isn't in a title line is on exactly one page, and nothing outside the area is printed but titles.
 2. My manual breaks inside the print area are always kept: the visible body lines on the two sides of one never share a page.

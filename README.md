@@ -50,13 +50,20 @@ With `turning: :either`, the larger fitted scale wins, and then fewer split merg
 
 A hidden row or column has size 0. A merged cell counts as if the hidden lines at its edges were left out of it, so a cut or a manual break through just its hidden end doesn't split it. Hidden lines between its visible ones remain part of it. One with no visible row, or no visible column, moves no cut and is never in `splits`. Both `splits` and `bad_merge` give a cell's position in `merges` as you passed it.
 
+A filter leaves no empty pages. So long as a visible body line follows any titles, hiding body lines puts the same things on paper as deleting them would. Each hidden body line is still on exactly one page.
+- The titles stay with the first visible line after them, and so do the hidden lines between. A manual break at any of those lines means the same as one just after the titles. If nothing visible follows the titles, they're printed once.
+- A manual break with no visible body line before it, or none after it, adds no page and splits no cell. For one just before or just after the titles, visible titles count as a line after it.
+- Of the other breaks, those with no visible body line between them count as one, at the last of them.
+
 A banner that's too wide for a page still has its rows kept together, even if that takes an extra page, and so do other merged cells that have to be split, where they can. `fit` gives such pages up sooner than shrink the table or turn the paper to a way that splits more cells, so draw from the layout that it returns: `paginate` may take more pages at the same scale.
+
+`fit` gives up no more of those pages than it needs to. Of the cuts that meet the limit and keep the same cells whole, it takes the best by the usual preferences: fewer cuts through cells that could each be whole, then fewer through banners and the like, then fewer pages, and then fuller earlier pages. Across gives pages up first, or else down, or else both. If it's both, the rows are chosen as if the columns took their fewest pages, and the columns then use what the limit leaves.
 
 demo/main.stet fits a staff rota on six pages, and draws them as SVG:
 
     stet build demo/main.stet -o tmp/demo && tmp/demo > tmp/rota.svg
 
-On a table of a million rows, 16,384 columns and a million merged cells, `paginate` took 0.2 s and `fit` 0.6 s (test/largest.stet). `fit` is slower if merged cells are what makes it miss the limit, since it then cuts the table at each such scale. With a million of them, one such search took 11 s.
+On a table of a million rows, 16,384 columns and a million merged cells, `paginate` took 0.2 s and `fit` 0.6 s (test/largest.stet). `fit` is slower if merged cells are what makes it miss the limit, since it then cuts the table at each such scale. With a million of them, one such search took 11 s. One that was built to be slow took 44 s: 1,048,576 rows with a two-row cell beginning at each, and 120 columns under headers merged in tens, fitted to 11 pages across from `percents(10, 400)`. With 20,000 rows it took 0.3 s (REVIEWS.md has the sizes). Permitting fewer scales shortens such a search. Giving up just some of the pages of a million rows of banners took 0.5 s.
 
 ## Drawing a merged cell
 `place` gives a frame on every page that has any line of a cell, even a hidden line or a repeated title. So a cell that isn't in `splits` can still have several frames, and the page of its top left cell may be the wrong one for its text.
@@ -127,7 +134,7 @@ Page 2, columns 32..60
 - Line numbers, and each `table_offset`, are those of the whole table. A cell that isn't printed has no page and no frame.
 - Titles that lie before the area are still printed in full, and an area that's wholly within them gets just the titles. If the area has lines before the titles and none after them, it's cut as if there were no titles, so its lines are all in `body`.
 - A manual break just before the titles, or just after them, ends the heading's page. One outside the area, or at either end of it, adds no page.
-- For merged cells, lines that aren't printed count as hidden. A cell that then reaches from the heading into the titles counts as going on at least to the first line after them. One that begins in the titles is whole if its body part is on one page.
+- For merged cells, lines that aren't printed count as hidden. A cell that then reaches from the heading into the titles counts as going on at least to the first visible line after them. One that begins in the titles is whole if its body part is on one page.
 - An area that's empty or reaches outside the table fails with `bad_area`. A line that isn't printed is never too large.
 
 ## A minimum for the last page
@@ -159,17 +166,20 @@ December 29 to 31
 - Only body lines that can be seen count. So heading lines do, and titles and hidden lines don't.
 - If the last page has too few, the last cut moves back just far enough. The ranges, offsets, `page_of` and `place` all follow it. No other cut moves, and the number of pages, the scale, the way that the paper is turned and `splits` don't change.
 - The cut goes further back if it would split a merged cell, or newly cut one that's split anyway but whose lines fit a page, such as a banner's rows. The last page then gets more than the minimum.
-- The cut stays where it was if it's a manual break, if the page before would be left with fewer than the minimum, or if the last page has no room for the lines. A direction that takes one page is left alone. Nothing is refused, so the last page may still be short.
+- The cut stays where it was if it's a manual break, if the page before would be left with fewer than the minimum, or if the last page has no room for the lines. It never parts the titles from the first visible line after them. A direction that takes one page is left alone. Nothing is refused, so the last page may still be short.
 
 ## What's proved
 These hold of every layout that `paginate` or `fit` returns, with any options. rules.stet defines the terms, and proved.stet, fit_proof.stet and minimum_proof.stet draw the conclusions.
 
-Below, a merged cell means its visible part. "Other cuts" are ones that also keep your manual breaks and margins, and keep the titles with the line after them.
+Below, a merged cell means its visible part. "Other cuts" are ones that also keep your margins and the manual breaks that add a page, and keep the titles with the first visible line after them.
 
 **Pages**
 - Every cell of the area that isn't in a title line is on exactly one page, and `page_of` finds it. No other cell has a page number.
 - Nothing outside the area is shown, or has a frame, but titles.
-- Each manual break in the body begins a row or a column of pages. A break just before the titles puts the first line after them on a new page.
+- The visible body lines on the two sides of a manual break never share a page.
+- A manual break begins a row or a column of pages if there's a visible body line before it, and another between it and the next break or the area's end. Visible titles will do for the second, if the break is next to them. For a break anywhere from the titles to the first visible line after them, that page begins with the titles and the line just after them.
+- No row or column of pages is without a visible body line, unless it's the only one that shows the titles, or the only one of all.
+- The first row or column of pages that shows the titles has the first visible line after them, if there is one.
 - The titles are on every page that has a line after them, and on none that has only heading lines.
 - Every page's offsets are exact, and it stays within the margins.
 - `place` gives the exact frame of the part of a cell that a page shows, and none if it shows no part. Frames stay within the margins, and those of separate cells don't overlap.
@@ -185,6 +195,7 @@ Below, a merged cell means its visible part. "Other cuts" are ones that also kee
 - It's a permitted one, and meets the limit.
 - No larger permitted scale can meet the limit, with the paper turned in any permitted way, except by splitting a cell that `paginate` keeps whole there.
 - `fit` gives the same layout as `paginate` does on that paper and at that scale, unless that one misses the limit.
+- When it gives up pages, no other cuts in one direction meet the limit, keep the same cells whole, and are better, given the other direction's cuts. Better means fewer cuts through cells that could each be whole, then through the listed parts of other cells, and then fewer pages. Listing those parts, such as a banner's rows, is only tested. This is proved of the cuts before any minimum moves the last one.
 
 **Turning the paper, with `:either`**
 - `paginate` chooses the way with fewer merged cells split, then fewer pages, and then upright.
@@ -209,16 +220,17 @@ None of these changes a cut, the scale or how the paper is turned, or gets a val
 - `percents` gives just its range, with both ends.
 
 ### Where the proofs stop
-- Hidden lines count as a page's lines, so a page may have nothing to read. If all the lines between two manual breaks are hidden, they still get a page, and it counts against the limit. A hidden line just after the titles can leave them at the foot of a page, or alone on one.
 - What's said of merged cells and extra pages is for the layout's own paper and scale. A smaller scale, or paper that's turned the other way, might split fewer cells.
 - If merged cells interlock, the layout doesn't always split the fewest. Splitting one that it keeps might save two others, or a page, or let `fit` use a larger scale. There is a bound, for the cells that could each be whole: if other cuts go through them three times in all, the layout splits at most three of them, and so on.
 - A call that panics or runs out of memory isn't covered. Indexes and arithmetic that aren't proved safe are checked at run time.
 
 ## What's only tested
+- That hiding body lines puts the same things on paper as deleting them. Random tables are printed both ways.
+- The advice on drawing a merged cell, which tests/drawing.tests follows on examples and random tables.
 - That a banner's rows are kept together, and likewise the lines of other merged cells that are split anyway.
 - Which of some interlocked cells are split, and that their order in `merges` makes no difference.
 - That earlier pages are filled first, when several ways to cut are as good.
-- What `fit` does when it gives up extra pages to meet a limit: which direction gives them up, and that it splits the same interlocked cells as `paginate`.
+- What `fit` does when it gives up extra pages to meet a limit: which direction gives them up, how two directions share the limit, and that it splits the same interlocked cells as `paginate`.
 - The sizes of the named papers, the defaults (such as `fit`'s 10% to 100%), and which `Problem` is reported.
 
-The last of these is tested by examples. For the rest, tables of up to eight lines each way are compared with a model that tries every way to cut them. The choice among cuts is also compared with a plain search, on tables of up to 120 lines.
+The last of these is tested by examples. For the four before it, tables of up to eight lines each way are compared with a model that tries every way to cut them. The choice among cuts is also compared with a plain search, on tables of up to 120 lines, or 27 each way if pages are given up.

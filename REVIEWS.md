@@ -1,4 +1,5 @@
 # Reviews
+The owner has settled every question below. The first review's 1 and 2, and the second's 1 and 4, were faults and are mended. README.md now covers the second's 3 and 6. The rest stand as they are.
 
 ## 2027-01-07, at 5230e4d
 No bug found.

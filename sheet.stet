@@ -19,7 +19,8 @@ pub data Axis {
   // This many lines, from `titles_start`, are repeated on every page that has a line after them.
   // The area's other lines are the body.
   titles: Int = 0,
-  // A new page begins at each of these lines. They may come in any order.
+  // A new page begins at each of these lines, unless hidden lines would leave a page with nothing
+  // to read. They may come in any order.
   breaks: List<Int> = [],
   // The only lines to print, apart from the titles. With none, it's all of them.
   area: Span? = none,
