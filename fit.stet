@@ -220,12 +220,6 @@ fn Measured.candidate(self, limit: Limit, format: Format) -> Candidate? {
   }
 
   layout = try @arrange_unless_hopeless(limit, format)
-
-  // This step makes the proof much quicker.
-  prove if @arrange(format) returns usual {
-    identical(layout, usual) and usual.meets(limit) == layout.meets(limit)
-  }
-
   if limit.allows(layout.pages_down(), layout.pages_across()) { return Candidate { layout } }
   Candidate { layout: try @squeeze(layout, format, limit), is_squeezed: true }
 }
