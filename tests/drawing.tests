@@ -1,7 +1,7 @@
 // Follows README.md's advice on drawing a merged cell. `text_frames` is the same as it is there.
 
 import random
-import widesheets { Cells, Frame, Layout, Limit, PaperLength, Sheet, fit, paginate }
+import widesheets { Cells, Frame, Layout, Limit, PaperLength, Sheet, Split, fit, paginate }
 import ./helpers { block, hiding, on_paper, shown, tens }
 import ./model { any_setup, filtered_report, tables_for_each_seed, visible_lines }
 
@@ -46,6 +46,19 @@ test "a cell that's within the titles has its text on every page that repeats it
   )
   frame = Frame { x: 0, y: 0, width: 20, height: 10 }
   expect text_frames(layout, cells) == [(1, frame), (2, frame)]
+}
+
+test "a split cell has its text in its largest part, or in each of those that tie" {
+  setup = on_paper(40, 40)
+  uneven = block(2, 7, 0, 1)
+  short = paginate(Sheet { rows: tens(7), columns: tens(2), merges: [uneven] }, setup)
+  expect short.splits == [Split { merge: 0, reason: :too_large }]
+  expect text_frames(short, uneven) == [(2, Frame { x: 0, y: 0, width: 10, height: 30 })]
+
+  even = block(0, 8, 0, 1)
+  long = paginate(Sheet { rows: tens(8), columns: tens(2), merges: [even] }, setup)
+  half = Frame { x: 0, y: 0, width: 10, height: 40 }
+  expect text_frames(long, even) == [(1, half), (2, half)]
 }
 
 test "no visible cell's text is lost, and a whole cell's is in a frame of its full size" (

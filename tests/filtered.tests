@@ -1,7 +1,7 @@
 // Where the titles and the manual breaks go when a filter hides the lines around them.
 
 import widesheets { Axis, Cells, Layout, Limit, Sheet, Split, fit, paginate }
-import ./helpers { at_least, block, headed, hiding, on_paper, shown, tens }
+import ./helpers { at_least, block, cropped, headed, hiding, on_paper, shown, tens }
 
 // A page has room for four visible rows. With rows and columns swapped, it has to be the same.
 fn cut(axis: Axis, merges: List<Cells> = []) -> Layout {
@@ -82,4 +82,13 @@ test "visible titles count as a line after a break that's next to them, and afte
 
 test "a break is moved to the titles before it's counted as one with another" {
   expect pages(hiding(headed(5, 2, 3, [1, 4]), [1, 3])) == "[0 1] [2 3 4]"
+}
+
+test "a break at a hidden line just before visible titles ends the heading's page" {
+  expect pages(hiding(headed(4, 2, 3, [1]), [1])) == "[0] [1 2 3]"
+}
+
+test "a break with only hidden lines of the area before it adds no page" {
+  rows = cropped(hiding(tens(12, titles: 1, breaks: [3, 6, 9]), [5, 6]), 5, 11)
+  expect pages(rows) == "[0 5 6 7 8] [0 9 10]"
 }

@@ -1,5 +1,5 @@
-import widesheets { Axis, Limit, Setup, Sheet, SplitReason, Strip, fit, paginate, percents }
-import ./helpers { block, bodies, on_paper, tens }
+import widesheets { Axis, Limit, Setup, Sheet, Split, SplitReason, Strip, fit, paginate, percents }
+import ./helpers { block, bodies, on_paper, shown, tens }
 
 // At its own size this takes four pages down and two across, on paper that's 100 by 100.
 fn schedule() -> Sheet { Sheet { rows: tens(40), columns: tens(15) } }
@@ -54,6 +54,21 @@ test "a larger scale can meet a limit that a smaller one misses" {
   paper = on_paper(100, 100)
   expect paginate(sheet, paper, scale: 90).page_count() == 3
   expect fit(sheet, paper, Limit { pages: 2 }, percents(80, 120)).scale == 111
+}
+
+test "a looser limit can allow a scale at which merged cells are too large" {
+  sheet = Sheet {
+    rows: tens(10),
+    columns: tens(2),
+    merges: [block(0, 5, 0, 1), block(5, 10, 0, 1)],
+  }
+
+  tight = fit(sheet, on_paper(40, 49), Limit { pages: 2 })
+  expect tight.scale == 98 and tight.splits.is_empty()
+
+  loose = fit(sheet, on_paper(40, 49), Limit { pages: 3 })
+  expect loose.scale == 100 and shown(loose.row_strips) == "[0 1 2 3] [4 5 6 7] [8 9]"
+  expect loose.splits == List.filled_by(2, merge => Split { merge, reason: :too_large })
 }
 
 test "with no limit, it shrinks a table until its widest column fits" {
@@ -155,6 +170,18 @@ test "a direction gives up no more pages than it needs to" {
   )
   layout = fit(banners(40, 6), on_paper(40, 40), Limit { down })
   expect layout.scale == 100 and starts(layout.row_strips) == rows
+}
+
+test "banners under a title give up just one page, and are split the same either way" {
+  merges = List.filled_by(6, banner => block(1 + banner * 2, 3 + banner * 2, 0, 6))
+  sheet = Sheet { rows: tens(13, titles: 1), columns: tens(6), merges }
+  usual = paginate(sheet, on_paper(40, 40))
+  expect shown(usual.row_strips) == "[0 1 2] [0 3 4] [0 5 6] [0 7 8] [0 9 10] [0 11 12]"
+  expect usual.splits == List.filled_by(6, merge => Split { merge, reason: :too_large })
+
+  fitted = fit(sheet, on_paper(40, 40), Limit { down: 5 })
+  expect fitted.scale == 100 and fitted.splits == usual.splits
+  expect shown(fitted.row_strips) == "[0 1 2 3] [0 4 5 6] [0 7 8] [0 9 10] [0 11 12]"
 }
 
 test "across gives pages up first, or else down, or else the rows are chosen and then the columns" {

@@ -1,5 +1,5 @@
 import widesheets { Axis, Cells, Layout, Sheet, Split, paginate }
-import ./helpers { block, bodies, on_paper, tens }
+import ./helpers { block, bodies, on_paper, shown, tens }
 
 // A page has room for four rows, and for four of the six columns.
 fn cut(rows: Axis, merges: List<Cells>) -> Layout {
@@ -51,6 +51,18 @@ test "a cut goes through a cell that's split anyway, sooner than one that could 
 test "cells that interlock are cut where the fewest are" {
   bricks = [block(0, 3, 0, 1), block(2, 6, 1, 2), block(2, 6, 2, 3)]
   expect bodies(cut(tens(6), bricks).row_strips) == [(0, 2), (2, 6)]
+}
+
+test "a merged cell that's listed twice counts twice" {
+  (first, second) = (block(0, 4, 0, 1), block(2, 6, 1, 2))
+  sheet = Sheet { rows: tens(6), columns: tens(2), merges: [first, second] }
+  once = paginate(sheet, on_paper(40, 40))
+  expect shown(once.row_strips) == "[0 1 2 3] [4 5]"
+  expect once.splits == [Split { merge: 1, reason: :interlocked }]
+
+  twice = paginate(Sheet { ..sheet, merges: [first, second, second] }, on_paper(40, 40))
+  expect shown(twice.row_strips) == "[0 1] [2 3 4 5]"
+  expect twice.splits == [Split { merge: 0, reason: :interlocked }]
 }
 
 test "if one cell interlocks with others in both directions, it's the only one that's split" {

@@ -1,5 +1,5 @@
 import widesheets { Axis, Direction, Limit, Problem, Sheet, fit, paginate }
-import ./helpers { on_paper, tens }
+import ./helpers { block, on_paper, tens }
 
 // A table with these lines in one direction, and nothing wrong in the other.
 fn sheet_with(direction: Direction, lines: Axis) -> Sheet {
@@ -33,4 +33,21 @@ test "fit reports what's wrong at the smallest permitted scale" {
   paper = on_paper(100, 100)
   expect fit(sheet, paper, Limit { pages: 1 }, [100, 50]) fails :line_too_large(:columns, 1)
   expect fit(sheet, paper, Limit { pages: 1 }, [100, 30, 50]) fails :limit_not_met
+}
+
+test "the rows are checked first, then the columns, the merged cells and the scales" {
+  (paper, limit) = (on_paper(40, 40), Limit { pages: 1 })
+  var sheet = Sheet {
+    rows: tens(3, breaks: [4]),
+    columns: tens(2, titles: 3),
+    merges: [block(0, 9, 0, 1)],
+  }
+
+  expect fit(sheet, paper, limit, []) fails :bad_break(:rows, 4)
+  sheet.rows.breaks = []
+  expect fit(sheet, paper, limit, []) fails :bad_titles(:columns)
+  sheet.columns.titles = 0
+  expect fit(sheet, paper, limit, []) fails :bad_merge(0)
+  sheet.merges = []
+  expect fit(sheet, paper, limit, []) fails :no_scales
 }
