@@ -2,39 +2,6 @@
 
 part of widesheets
 
-// A sheet that has been checked and measured. It has just what can be seen on the paper.
-type Measured { rows: Ruler, columns: Ruler, merges: List<Cells> }
-  claim every cells in @merges {
-    @rows.reaches(cells.rows) and @columns.reaches(cells.columns)
-  }
-
-spec fn Measured.sheet(self) -> Sheet {
-  Sheet { rows: @rows.axis, columns: @columns.axis, merges: @merges }
-}
-
-// Also returns where in `sheet.merges` each of the measured cells came from.
-fn measure(sheet: Sheet) -> (Measured, List<Int>) {
-  claim succeeds == sheet.is_valid()
-  claim if succeeds { result.0.sheet() == sheet.as_printed() }
-  claim if succeeds {
-    come_from(result.0.merges, result.1, sheet, sheet.merges.size)
-  }
-
-  rows = Ruler.new(sheet.rows, :rows)
-  columns = Ruler.new(sheet.columns, :columns)
-  for position, cells in sheet.merges {
-    if not (sheet.rows.contains(cells.rows) and sheet.columns.contains(cells.columns)) {
-      fail Problem.bad_merge(position)
-    }
-  }
-
-  (parts, positions) = visible_merges(rows, columns, sheet)
-  (Measured { rows, columns, merges: parts }, positions)
-}
-
-// Whether a span has at least one line, and has only lines of this axis.
-fn Axis.contains(self, span: Span) -> Bool { 0 <= span.start < span.end <= @sizes.size }
-
 fn Measured.arrange(self, format: Format) -> Layout {
   claim succeeds == @sheet().fits(format.paper, format.margins, format.scale)
   claim if succeeds {
@@ -145,116 +112,6 @@ fn Measured.merged_lines(self, format: Format, kept: [Cells]) -> (Merged, Merged
   (rows, columns)
 }
 
-proof fn keepable_cells_are_pieces(sheet: Sheet, down: Int, across: Int) {
-  require sheet.is_valid()
-  claim every cells in sheet.keepable(down, across) {
-    sheet.rows.is_piece(cells.rows, rows_of(sheet.merges), down)
-      and sheet.columns.is_piece(cells.columns, columns_of(sheet.merges), across)
-  }
-}
-
-proof fn pieces_of_some_are_pieces(sheet: Sheet, some_cells: [Cells], down: Int, across: Int) {
-  require every cells in some_cells { sheet.merges.has(cells) }
-  claim every piece: Span {
-    if sheet.rows.is_piece(piece, rows_of(some_cells), down) {
-      sheet.rows.is_piece(piece, rows_of(sheet.merges), down)
-    }
-  }
-
-  claim every piece: Span {
-    if sheet.columns.is_piece(piece, columns_of(some_cells), across) {
-      sheet.columns.is_piece(piece, columns_of(sheet.merges), across)
-    }
-  }
-}
-
-fn Measured.find_splits(
-  self,
-  row_strips: [Strip],
-  column_strips: [Strip],
-  down: Space,
-  across: Space,
-) -> List<Split> {
-  spec rows = bodies(row_strips)
-  spec columns = bodies(column_strips)
-  proved require tiles(rows, @rows.body.start, @rows.body.end) and are_in_order(row_strips)
-  proved require tiles(columns, @columns.body.start, @columns.body.end)
-    and are_in_order(column_strips)
-  claim @sheet().has_splits(result, rows, columns, down.room(), across.room())
-
-  if @merges.is_empty() { return [] }
-
-  row_ends = strip_ends(row_strips)
-  column_ends = strip_ends(column_strips)
-  var splits = List<Split>()
-  for merge, cells in @merges {
-    invariant every split in splits {
-      0 <= split.merge < merge
-        and split.reason == @sheet().excuse(@merges[split.merge], down.room(), across.room())
-    }
-
-    invariant every done in 0..merge {
-      is_whole(@merges[done], rows, columns) == every split in splits { split.merge != done }
-    }
-
-    prove is_uncut(columns, cells.columns)
-      == (column_ends[cells.columns.start] >= cells.columns.end)
-    if row_ends[cells.rows.start] < cells.rows.end
-        or column_ends[cells.columns.start] < cells.columns.end {
-      splits.push(Split { merge, reason: @split_reason(cells, down, across) })
-    }
-  }
-
-  splits
-}
-
-// For each line, where its strip ends. The lines before the body go with the first strip.
-fn strip_ends(strips: [Strip]) -> List<Int> {
-  proved require are_in_order(strips) and strips[0].body.end >= 0
-  claim result.size == strips[strips.size - 1].body.end
-  claim every line, end in result { is_next_end(strips, line, end) }
-
-  var ends = List<Int>()
-  for done, strip in strips {
-    invariant ends.size == if done == 0 { 0 } else { strips[done - 1].body.end }
-
-    ends.grow_to(strip.body.end, strip.body.end)
-  }
-
-  ends
-}
-
-// `end` is the first end of a strip that comes after this line.
-spec fn is_next_end(strips: [Strip], line: Int, end: Int) -> Bool {
-  line < end
-    and (any strip in strips { strip.body.end == end })
-    and every strip in strips { not (line < strip.body.end < end) }
-}
-
-fn Measured.split_reason(self, cells: Cells, down: Space, across: Space) -> SplitReason {
-  proved require @rows.reaches(cells.rows) and @columns.reaches(cells.columns)
-  claim result == @sheet().excuse(cells, down.room(), across.room())
-
-  if @rows.has_break_in(cells.rows) or @columns.has_break_in(cells.columns) { return :manual_break }
-  if @can_keep(cells, down, across) { :interlocked } else { :too_large }
-}
-
-// Whether a merged cell could be whole on some page, if no others were in the way.
-fn Measured.can_keep(self, cells: Cells, down: Space, across: Space) -> Bool {
-  merges.can_keep(@rows, down.room(), cells.rows)
-    and merges.can_keep(@columns, across.room(), cells.columns)
-}
-
-// Fails unless the space can take any one heading line, and the titles with any one other line.
-fn check_room(ruler: Ruler, space: Space, direction: Direction) {
-  claim succeeds == (space.length >= 0 and ruler.axis.has_room(space.room()))
-
-  if space.length < 0 { fail Problem.margins_too_large }
-  room = space.room()
-  if ruler.titles_length > room { fail Problem.titles_too_large(direction) }
-  if ruler.first_too_large(room) is some(line) { fail Problem.line_too_large(direction, line) }
-}
-
 // `all_lines` has the lines of all of the table's merged cells.
 fn cut_strips(
   ruler: Ruler,
@@ -303,44 +160,4 @@ fn cut_strips(
   strips = spans.map(lines => strip_of(ruler, space, lines))
   prove bodies(strips) == spans
   strips
-}
-
-spec fn Axis.can_be_page(self, lines: Span, room: Int) -> Bool {
-  @body().start <= lines.start < lines.end <= @body().end
-    and @can_cut_before(lines.end)
-    and @holds(lines.start, lines.end, room)
-}
-
-// The strip whose pages have these of the body's lines.
-fn strip_of(ruler: Ruler, space: Space, lines: Span) -> Strip {
-  claim if space.length >= 0 and ruler.axis.can_be_page(lines, space.room()) {
-    ruler.axis.is_strip(result, space.margin, space.margin + space.length, space.scale)
-  }
-
-  heading = Span { ..lines, end: ruler.titles.start.clamp(lines.start, lines.end) }
-  titles = if lines.end >= ruler.titles.end {
-    ruler.titles
-  } else {
-    Span { start: lines.end, end: lines.end }
-  }
-
-  body = Span { ..lines, start: max(lines.start, titles.end) }
-  before_body = ruler.length(heading) + ruler.length(titles)
-  Strip {
-    heading: if heading.start < heading.end {
-      Heading {
-        lines: heading,
-        table_offset: ruler.offsets[heading.start],
-        offset: space.position(0),
-      }
-    } else {
-      none
-    },
-    titles,
-    body,
-    table_offset: ruler.offsets[body.start],
-    titles_offset: space.position(ruler.length(heading)),
-    body_offset: space.position(before_body),
-    end_offset: space.position(before_body + ruler.length(body)),
-  }
 }

@@ -91,35 +91,6 @@ fn Measured.keep_more(
   kept
 }
 
-fn Measured.cells_not_in(self, splits: [Split]) -> List<Cells> {
-  claim every cells in result {
-    any merge in 0..@merges.size {
-      @merges[merge] == cells and every split in splits { split.merge != merge }
-    }
-  }
-
-  claim every merge, cells in @merges {
-    result.has(cells) or any split in splits { split.merge == merge }
-  }
-
-  var is_split = List.filled(@merges.size, false)
-  for done, split in splits {
-    invariant every merge in 0..@merges.size {
-      is_split[merge] == any i in 0..done { splits[i].merge == merge }
-    }
-
-    is_split[split.merge] = true
-  }
-
-  var whole = List<Cells>()
-  whole.reserve(@merges.size)
-  for merge, cells in @merges {
-    if not is_split[merge] { whole.push(cells) }
-  }
-
-  whole
-}
-
 // Cells are given their chance in this order, so that the order of `merges` makes no difference.
 fn Cells.reading_order(self) -> (Int, Int, Int, Int) {
   (@rows.start, @columns.start, @rows.end, @columns.end)

@@ -7,10 +7,15 @@ part setup
 part layout
 part problem
 part format
+part measure
 part hidden
 part hidden_proof
+part area
 part area_proof
 part arrange
+part arrange_proof
+part strips
+part splits
 part rescue
 part rescue_proof
 part fit
