@@ -16,10 +16,10 @@ fn Measured.arrange(self, format: Format) -> Layout {
   check_room(@rows, format.down(), :rows)
   check_room(@columns, format.across(), :columns)
 
-  draft = @arrange_around(format, [], :merges)
+  draft = @arrange_around(format, [])
   kept = @improve_on(draft, format) else return draft
   proof kept_cells_are_keepable(@sheet(), kept, format.down().room(), format.across().room())
-  layout = @arrange_around(format, kept, :merges)
+  layout = @arrange_around(format, kept)
   proof kept_cells_are_whole(@sheet(), format.margins, layout, kept)
   proof settled_cells_are_spared(@sheet(), format.margins, draft, layout, kept)
   layout
@@ -42,7 +42,7 @@ spec fn Measured.is_laid_out(self, layout: Layout, format: Format) -> Bool {
 }
 
 // Cuts each direction by itself, as cheaply as it can without going through the `kept` cells.
-fn Measured.arrange_around(self, format: Format, kept: [Cells], priority: Priority) -> Layout {
+fn Measured.arrange_around(self, format: Format, kept: [Cells]) -> Layout {
   spec sheet = @sheet()
   proved require sheet.fits(format.paper, format.margins, format.scale)
   proved require every cells in kept {
@@ -51,16 +51,13 @@ fn Measured.arrange_around(self, format: Format, kept: [Cells], priority: Priori
 
   claim result.has_format(sheet, format) and result.lists_splits(sheet, format.margins)
   claim result.wastes_no_page(sheet, format.margins)
-  claim match priority {
-    :merges => result.cuts_least(sheet, format.margins, kept)
-    :pages => result.takes_fewest_pages(sheet, format.margins, kept)
-  }
+  claim result.cuts_least(sheet, format.margins, kept)
 
   down = format.down()
   across = format.across()
   (rows, columns) = @merged_lines(format, kept)
-  row_strips = cut_strips(@rows, down, rows, priority, proof_only(rows_of(@merges)))
-  column_strips = cut_strips(@columns, across, columns, priority, proof_only(columns_of(@merges)))
+  row_strips = strips_of(@rows, down, choice.best_spans(@rows, down.room(), rows))
+  column_strips = strips_of(@columns, across, choice.best_spans(@columns, across.room(), columns))
   splits = @find_splits(row_strips, column_strips, down, across)
   Layout {
     orientation: format.orientation,
@@ -81,13 +78,10 @@ fn Measured.merged_lines(self, format: Format, kept: [Cells]) -> (Merged, Merged
   spec cells_to_spare = sheet.keepable(format.down().room(), format.across().room())
   claim result.0.kept == rows_of(kept) and result.0.keepable == rows_of(cells_to_spare)
   claim result.1.kept == columns_of(kept) and result.1.keepable == columns_of(cells_to_spare)
+  claim result.0.cell_lines == rows_of(@merges) and result.1.cell_lines == columns_of(@merges)
   claim if every cells in kept { cells_to_spare.has(cells) } {
-    (every piece in result.0.all() {
-      sheet.rows.is_piece(piece, rows_of(@merges), format.down().room())
-    })
-      and every piece in result.1.all() {
-        sheet.columns.is_piece(piece, columns_of(@merges), format.across().room())
-      }
+    result.0.is_for(@rows, format.down().room())
+      and result.1.is_for(@columns, format.across().room())
   }
 
   down = format.down()
@@ -101,63 +95,15 @@ fn Measured.merged_lines(self, format: Format, kept: [Cells]) -> (Merged, Merged
     kept: kept.map(cells => cells.rows),
     keepable: keepable.map(cells => cells.rows),
     pieces: merges.pieces_to_keep(@rows, down.room(), broken.map(cells => cells.rows)),
+    cell_lines: proof_only(rows_of(@merges)),
   }
 
   columns = Merged {
     kept: kept.map(cells => cells.columns),
     keepable: keepable.map(cells => cells.columns),
     pieces: merges.pieces_to_keep(@columns, across.room(), broken.map(cells => cells.columns)),
+    cell_lines: proof_only(columns_of(@merges)),
   }
 
   (rows, columns)
-}
-
-// `all_lines` has the lines of all of the table's merged cells.
-fn cut_strips(
-  ruler: Ruler,
-  space: Space,
-  merged: Merged,
-  priority: Priority,
-  all_lines: ProofOnly<List<Span>>,
-) -> List<Strip> {
-  proved require space.length >= 0 and ruler.axis.has_room(space.room())
-  proved require every lines in all_lines { ruler.reaches(lines) }
-  proved require every piece in merged.all() { ruler.axis.is_piece(piece, all_lines, space.room()) }
-  claim ruler.axis.is_printed_by(result, space.margin, space.margin + space.length, space.scale)
-  claim ruler.axis.can_be_cut(bodies(result), space.room()) and are_in_order(result)
-  claim ruler.axis.wastes_no_page(bodies(result), space.room(), all_lines)
-  claim match priority {
-    :merges =>
-      ruler.axis.does_least_harm(bodies(result), space.room(), merged.keepable, merged.kept)
-    :pages => ruler.axis.has_fewest_spans(bodies(result), space.room(), merged.kept)
-  }
-
-  room = space.room()
-  costs = merges.cut_costs(ruler.body.end, merged, priority)
-  spans = cuts.cheapest_spans(ruler, room, costs)
-  prove every other: List<Span> {
-    if ruler.axis.can_be_cut(other, room) and misses(other, merged.kept) {
-      misses(spans, merged.kept) and match priority {
-        :merges => harm(spans, merged.keepable) <= harm(other, merged.keepable)
-        :pages => spans.size <= other.size
-      }
-    }
-  } by {
-    merges.cost_is_harm(ruler.axis, room, merged, priority, costs, spans)
-    merges.cost_is_harm(ruler.axis, room, merged, priority, costs, other)
-    harmless_cuts_miss(spans, merged.kept)
-    harmless_cuts_miss(other, merged.kept)
-  }
-
-  prove every other: List<Span> {
-    if ruler.axis.can_be_cut(other, room) and other.size < spans.size {
-      any lines in merged.all() { times_cut(other, lines) > times_cut(spans, lines) }
-    }
-  } by {
-    merges.fewer_pages_do_harm(ruler.axis, room, merged, priority, costs, spans, other)
-  }
-
-  strips = spans.map(lines => strip_of(ruler, space, lines))
-  prove bodies(strips) == spans
-  strips
 }

@@ -3,13 +3,6 @@
 
 part of widesheets
 
-// The strips are a way to print the axis in this space.
-spec fn Space.has_strips(self, axis: Axis, strips: [Strip]) -> Bool {
-  axis.is_printed_by(strips, @margin, @margin + @length, @scale)
-    and axis.can_be_cut(bodies(strips), @room())
-    and are_in_order(strips)
-}
-
 proof fn strip_lies_between_margins(axis: Axis, strip: Strip, near: Int, far: Int, scale: Percent) {
   require axis.is_strip(strip, near, far, scale)
   claim near <= far

@@ -30,59 +30,44 @@ fn Measured.squeeze(self, layout: Layout, format: Format, limit: Limit) -> Layou
     layout.down_room(margins),
     layout.across_room(margins),
   )
-  tight = @arrange_around(format, whole, :pages)
-  proof tight_layout_meets_if_any_does(sheet, margins, layout, tight, whole, limit)
-  if not limit.allows(tight.pages_down(), tight.pages_across()) { return none }
-
   (rows, columns) = @merged_lines(format, whole)
   (down, across) = (format.down(), format.across())
-  prove rows.allows(sheet.rows, down.room(), bodies(tight.row_strips))
-  prove columns.allows(sheet.columns, across.room(), bodies(tight.column_strips))
+  tight_rows = choice.tightest_spans(@rows, down.room(), rows)
+  tight_columns = choice.tightest_spans(@columns, across.room(), columns)
+  (fewest_down, fewest_across) = (tight_rows.size, tight_columns.size)
+  proof tightest_cuts_meet_if_any_do(
+    sheet, margins, layout, whole, tight_rows, tight_columns, limit,
+  )
+  if not limit.allows(fewest_down, fewest_across) { return none }
 
   // One direction chooses as if the other took its fewest pages, and the other uses what's left.
   // The rows go first, unless they have to give up pages anyway, and the columns then needn't.
-  do_columns_go_first = not limit.allows(layout.pages_down(), tight.pages_across())
-    and limit.allows(tight.pages_down(), layout.pages_across())
-  (row_strips, column_strips) = if do_columns_go_first {
-    first = cut_within(@columns, across, columns, limit.most_across(tight.pages_down()))
-    (cut_within(@rows, down, rows, limit.most_down(first.size)), first)
+  do_columns_go_first = not limit.allows(layout.pages_down(), fewest_across)
+    and limit.allows(fewest_down, layout.pages_across())
+  (row_spans, column_spans) = if do_columns_go_first {
+    most_across = limit.most_across(fewest_down)
+    first = choice.best_spans_within(@columns, across.room(), columns, tight_columns, most_across)
+    most_down = limit.most_down(first.size)
+    (choice.best_spans_within(@rows, down.room(), rows, tight_rows, most_down), first)
   } else {
-    first = cut_within(@rows, down, rows, limit.most_down(tight.pages_across()))
-    (first, cut_within(@columns, across, columns, limit.most_across(first.size)))
+    most_down = limit.most_down(fewest_across)
+    first = choice.best_spans_within(@rows, down.room(), rows, tight_rows, most_down)
+    most_across = limit.most_across(first.size)
+    (first, choice.best_spans_within(@columns, across.room(), columns, tight_columns, most_across))
   }
 
-  prove tight.row_strips.size <= row_strips.size and tight.column_strips.size <= column_strips.size
-  proof smaller_grids_meet(limit, tight.row_strips.size, row_strips.size)
-  proof smaller_grids_meet(limit, tight.column_strips.size, column_strips.size)
-  squeezed = Layout { ..layout, row_strips, column_strips }
+  prove fewest_down <= row_spans.size and fewest_across <= column_spans.size
+  proof smaller_grids_meet(limit, fewest_down, row_spans.size)
+  proof smaller_grids_meet(limit, fewest_across, column_spans.size)
+  squeezed = Layout {
+    ..layout,
+    row_strips: strips_of(@rows, down, row_spans),
+    column_strips: strips_of(@columns, across, column_spans),
+  }
+
   prove squeezed.meets(limit)
   prove squeezed.has_best_cuts(sheet, margins, limit, rows, columns)
-  proof needed_pages_are_not_wasted(sheet.rows, down.room(), rows, rows_of(@merges))
-  proof needed_pages_are_not_wasted(sheet.columns, across.room(), columns, columns_of(@merges))
   prove every cells in whole { squeezed.keeps_whole(cells) }
   proof same_cells_are_split(sheet, margins, layout, squeezed)
   squeezed
-}
-
-// The best strips that miss the kept cells, if there may be no more than `most`.
-fn cut_within(ruler: Ruler, space: Space, merged: Merged, most: Int) -> List<Strip> {
-  spec axis = ruler.axis
-  proved require space.length >= 0 and axis.has_room(space.room())
-  proved require every lines in merged.all() { 0 <= lines.start < lines.end }
-  proved require merged.can_take(axis, space.room(), most)
-  claim space.has_strips(axis, result)
-  claim merged.is_best(axis, space.room(), bodies(result), most)
-  claim merged.needs_every_page(axis, space.room(), bodies(result))
-
-  room = space.room()
-  scarce = merges.cut_costs(ruler.body.end, merged, :pages)
-  fewest = cuts.cheapest_spans(ruler, room, scarce)
-  costs = merges.cut_costs(ruler.body.end, merged, :merges)
-  proof fewest_spans_are_cheapest(axis, room, merged, scarce, costs, fewest, most)
-  spans = budget.cheapest_within(ruler, room, costs, fewest, most)
-  proof cheapest_spans_are_best(axis, room, merged, costs, spans, most)
-
-  strips = spans.map(lines => strip_of(ruler, space, lines))
-  prove bodies(strips) == spans
-  strips
 }

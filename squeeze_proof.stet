@@ -1,5 +1,5 @@
-// Shows that a squeezed layout splits the same cells, and meets the limit if any such cuts do. None
-// of this is compiled.
+// Shows that a squeezed layout splits the same cells, meets the limit if any such cuts do, and has
+// the best cuts in each direction, given those in the other. None of this is compiled.
 
 part of widesheets
 
@@ -65,22 +65,20 @@ proof fn missing_takes_no_fewer(
   }
 }
 
-proof fn tight_layout_meets_if_any_does(
+proof fn tightest_cuts_meet_if_any_do(
   sheet: Sheet,
   margins: Margins,
   layout: Layout,
-  tight: Layout,
   whole: [Cells],
+  rows: [Span],
+  columns: [Span],
   limit: Limit,
 ) {
-  require tight.paper == layout.paper and tight.scale == layout.scale
-  require layout.is_cutting(sheet, margins) and are_the_whole_cells(whole, sheet, layout)
-  require tight.takes_fewest_pages(sheet, margins, whole)
-  claim every cells in whole { tight.keeps_whole(cells) }
-  claim if layout.could_meet(limit, sheet, margins) { tight.meets(limit) }
+  require are_the_whole_cells(whole, sheet, layout)
+  require sheet.rows.has_fewest_spans(rows, layout.down_room(margins), rows_of(whole))
+  require sheet.columns.has_fewest_spans(columns, layout.across_room(margins), columns_of(whole))
+  claim if layout.could_meet(limit, sheet, margins) { limit.is_met(rows.size, columns.size) }
 
-  prove misses(bodies(layout.row_strips), rows_of(whole))
-  prove misses(bodies(layout.column_strips), columns_of(whole))
   prove every cells in whole { layout.whole_cells(sheet).has(cells) }
   prove every other: List<Span> {
     if misses(other, rows_of(layout.whole_cells(sheet))) { misses(other, rows_of(whole)) }
@@ -124,88 +122,6 @@ proof fn smaller_grids_meet(limit: Limit, fewer: Int, more: Int) {
 
   claim every across: Size {
     if limit.is_met(more, across) { limit.is_met(fewer, across) }
-  }
-}
-
-// The spans that are cheapest when// The spans that are cheapest when pages are scarce are the
-// fewest, and the cheapest of that size.
-proof fn fewest_spans_are_cheapest(
-  axis: Axis,
-  room: Int,
-  merged: Merged,
-  scarce: [Cost],
-  costs: [Cost],
-  spans: [Span],
-  most: Int,
-) {
-  require scarce.size == axis.body().end and merges.are_costs(scarce, merged, :pages)
-  require costs.size == axis.body().end and merges.are_costs(costs, merged, :merges)
-  require axis.can_be_cut(spans, room) and every other: List<Span> {
-    if axis.can_be_cut(other, room) {
-      cuts.cost_of(spans, scarce).is_at_most(cuts.cost_of(other, scarce))
-    }
-  }
-
-  claim budget.is_cheapest_within(axis, room, costs, spans, spans.size)
-  claim every other: List<Span> {
-    if merged.allows(axis, room, other) and other.size <= most { spans.size <= most }
-  } by {
-    harmless_cuts_miss(spans, merged.kept)
-    harmless_cuts_miss(other, merged.kept)
-  }
-
-  merges.cost_is_harm(axis, room, merged, :pages, scarce, spans)
-  merges.cost_is_harm(axis, room, merged, :merges, costs, spans)
-  prove every other: List<Span> {
-    if axis.can_be_cut(other, room) and other.size <= spans.size {
-      cuts.cost_of(spans, costs).is_at_most(cuts.cost_of(other, costs))
-    }
-  } by {
-    merges.cost_is_harm(axis, room, merged, :pages, scarce, other)
-    merges.cost_is_harm(axis, room, merged, :merges, costs, other)
-  }
-}
-
-proof fn cheapest_spans_are_best(
-  axis: Axis,
-  room: Int,
-  merged: Merged,
-  costs: [Cost],
-  spans: [Span],
-  most: Int,
-) {
-  require costs.size == axis.body().end and merges.are_costs(costs, merged, :merges)
-  require budget.is_cheapest_within(axis, room, costs, spans, most)
-  require merged.can_take(axis, room, most)
-  claim merged.is_best(axis, room, spans, most)
-  claim merged.needs_every_page(axis, room, spans)
-
-  prove every other: List<Span> {
-    if merged.allows(axis, room, other) and other.size <= most {
-      misses(spans, merged.kept) and not merged.prefers(other, spans)
-    }
-  } by {
-    merges.cost_is_harm(axis, room, merged, :merges, costs, spans)
-    merges.cost_is_harm(axis, room, merged, :merges, costs, other)
-    harmless_cuts_miss(spans, merged.kept)
-    harmless_cuts_miss(other, merged.kept)
-  }
-
-  prove every other: List<Span> {
-    if axis.can_be_cut(other, room) and other.size < spans.size {
-      any lines in merged.all() { times_cut(other, lines) > times_cut(spans, lines) }
-    }
-  } by {
-    merges.fewer_pages_do_harm(axis, room, merged, :merges, costs, spans, other)
-  }
-}
-
-proof fn needed_pages_are_not_wasted(axis: Axis, room: Int, merged: Merged, all_lines: [Span]) {
-  require every piece in merged.all() { axis.is_piece(piece, all_lines, room) }
-  claim every strips: List<Strip> {
-    if merged.needs_every_page(axis, room, bodies(strips)) {
-      axis.wastes_no_page(bodies(strips), room, all_lines)
-    }
   }
 }
 

@@ -2,6 +2,22 @@
 
 part of widesheets
 
+// The strips are a way to print the axis in this space.
+spec fn Space.has_strips(self, axis: Axis, strips: [Strip]) -> Bool {
+  axis.is_printed_by(strips, @margin, @margin + @length, @scale)
+    and axis.can_be_cut(bodies(strips), @room())
+    and are_in_order(strips)
+}
+
+fn strips_of(ruler: Ruler, space: Space, spans: [Span]) -> List<Strip> {
+  proved require space.length >= 0 and ruler.axis.can_be_cut(spans, space.room())
+  claim space.has_strips(ruler.axis, result) and bodies(result) == spans
+
+  strips = spans.map(lines => strip_of(ruler, space, lines))
+  prove bodies(strips) == spans
+  strips
+}
+
 spec fn Axis.can_be_page(self, lines: Span, room: Int) -> Bool {
   @body().start <= lines.start < lines.end <= @body().end
     and @can_cut_before(lines.end)

@@ -26,9 +26,9 @@ part minimum
 part minimum_proof
 part rules
 
-import ./engine/budget
-import ./engine/cuts { Cost }
-import ./engine/merges { Merged, Priority }
+import ./engine/choice
+import ./engine/cuts
+import ./engine/merges { Merged }
 import ./engine/ruler { Ruler, offsets_of, same_axis_same_ruler }
 import ./engine/runs { Runs }
 

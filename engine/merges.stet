@@ -28,9 +28,17 @@ pub data Merged {
   keepable: List<Span>,
   // The pieces to keep of the other cells, which are too large or have a manual break through them.
   pieces: List<Span>,
+  // The lines of every merged cell, whether or not they're worth sparing.
+  cell_lines: ProofOnly<List<Span>>,
 }
 
 pub spec fn Merged.all(self) -> [Span] { @kept + @keepable + @pieces }
+
+// The cells are among the ruler's lines, and all that's to be spared is a piece of one of them.
+pub spec fn Merged.is_for(self, ruler: Ruler, room: Int) -> Bool {
+  (every lines in @cell_lines { ruler.reaches(lines) })
+    and every piece in @all() { ruler.axis.is_piece(piece, @cell_lines, room) }
+}
 
 // The spans are a way to cut the body that misses the kept cells.
 pub spec fn Merged.allows(self, axis: Axis, room: Int, spans: [Span]) -> Bool {
@@ -58,16 +66,6 @@ pub spec fn Merged.prefers(self, spans: [Span], other: [Span]) -> Bool {
 pub spec fn Merged.is_best(self, axis: Axis, room: Int, spans: [Span], most: Int) -> Bool {
   @allows(axis, room, spans) and spans.size <= most and every other: List<Span> {
     if @allows(axis, room, other) and other.size <= most { not @prefers(other, spans) }
-  }
-}
-
-// Any way with fewer spans goes through some of these lines more often.
-pub spec fn Merged.needs_every_page(self, axis: Axis, room: Int, spans: [Span]) -> Bool {
-  opaque
-  every other: List<Span> {
-    if axis.can_be_cut(other, room) and other.size < spans.size {
-      any lines in @all() { times_cut(other, lines) > times_cut(spans, lines) }
-    }
   }
 }
 
@@ -234,18 +232,17 @@ pub proof fn fewer_pages_do_harm(
   axis: Axis,
   room: Int,
   merged: Merged,
-  priority: Priority,
   costs: [Cost],
   spans: [Span],
   other: [Span],
 ) {
   require axis.can_be_cut(spans, room) and axis.can_be_cut(other, room)
-  require costs.size == axis.body().end and are_costs(costs, merged, priority)
+  require costs.size == axis.body().end and are_costs(costs, merged, :merges)
   require cost_of(spans, costs).is_at_most(cost_of(other, costs)) and other.size < spans.size
   claim any lines in merged.all() { times_cut(other, lines) > times_cut(spans, lines) }
 
-  cost_is_harm(axis, room, merged, priority, costs, spans)
-  cost_is_harm(axis, room, merged, priority, costs, other)
+  cost_is_harm(axis, room, merged, :merges, costs, spans)
+  cost_is_harm(axis, room, merged, :merges, costs, other)
   more_harm_is_to_some_cell(spans, other, merged.kept)
   more_harm_is_to_some_cell(spans, other, merged.keepable)
   more_harm_is_to_some_cell(spans, other, merged.pieces)
