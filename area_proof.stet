@@ -3,7 +3,7 @@
 
 part of widesheets
 
-// Hiding the lines that aren't printed changes no length within the titles, or within the body.
+// Hiding the lines that aren't printed changes no length within the titles, or within the extent.
 proof fn printed_lengths_are_the_same(axis: Axis, start: Int, end: Int) {
   require 0 <= start <= end <= axis.sizes.size
   require every line in start..end { axis.prints(line) }
@@ -22,14 +22,14 @@ proof fn whole_axis_is_printed(axis: Axis) {
 // The two axes differ in nothing that's on the paper.
 spec fn Axis.looks_like(self, other: Axis) -> Bool {
   titles = @repeated()
-  body = @body()
+  extent = @extent()
   titles == other.repeated()
-    and body == other.body()
+    and extent == other.extent()
     and @lead() == other.lead()
     and @breaks_in_body() == other.breaks_in_body()
     and @length(titles) == other.length(titles)
-    and every line in body.start..=body.end {
-      @offset(line) - @offset(body.start) == other.offset(line) - other.offset(body.start)
+    and every line in extent.start..=extent.end {
+      @offset(line) - @offset(extent.start) == other.offset(line) - other.offset(extent.start)
     }
 }
 
@@ -37,12 +37,12 @@ proof fn printed_axis_looks_the_same(axis: Axis) {
   require axis.is_valid()
   claim axis.looks_like(axis.as_printed()) and axis.page_breaks() == axis.as_printed().page_breaks()
 
-  body = axis.body()
-  prove every line in body.start..=body.end {
-    axis.offset(line) - axis.offset(body.start)
-      == axis.as_printed().offset(line) - axis.as_printed().offset(body.start)
+  extent = axis.extent()
+  prove every line in extent.start..=extent.end {
+    axis.offset(line) - axis.offset(extent.start)
+      == axis.as_printed().offset(line) - axis.as_printed().offset(extent.start)
   } by {
-    printed_lengths_are_the_same(axis, body.start, line)
+    printed_lengths_are_the_same(axis, extent.start, line)
   }
 
   prove axis.lead() == axis.as_printed().lead()
@@ -54,9 +54,9 @@ proof fn like_axes_break_the_same(axis: Axis, other: Axis) {
   claim axis.page_breaks() == other.page_breaks()
 
   prove axis.asked_cuts() == other.asked_cuts()
-  prove every cut in axis.asked_cuts() { cut < axis.body().end }
-  prove every start in axis.body().start..=axis.body().end {
-    every end in 0..=axis.body().end {
+  prove every cut in axis.asked_cuts() { cut < axis.extent().end }
+  prove every start in axis.extent().start..=axis.extent().end {
+    every end in 0..=axis.extent().end {
       axis.has_visible_body(start, end) == other.has_visible_body(start, end)
     }
   }
@@ -79,10 +79,10 @@ proof fn printed_axis_cuts_the_same(axis: Axis, room: Int) {
   claim axis.cuts_like(axis.as_printed(), room)
 
   printed = axis.as_printed()
-  body = axis.body()
+  extent = axis.extent()
   printed_axis_looks_the_same(axis)
-  prove every start in body.start..=body.end {
-    every end in start..=body.end {
+  prove every start in extent.start..=extent.end {
+    every end in start..=extent.end {
       axis.page_length(start, end) == printed.page_length(start, end)
     }
   }
@@ -234,8 +234,8 @@ pub proof fn same_print_is_cut_the_same(sheet: Sheet, other: Sheet, setup: Setup
   require sheet.columns.last_page_minimum == other.columns.last_page_minimum
   claim if paginate(sheet, setup, scale) returns first
       and paginate(other, setup, scale) returns second {
-    bodies(first.row_strips) == bodies(second.row_strips)
-      and bodies(first.column_strips) == bodies(second.column_strips)
+    stretches(first.row_strips) == stretches(second.row_strips)
+      and stretches(first.column_strips) == stretches(second.column_strips)
   }
 
   same_print_is_measured_the_same(sheet, other)

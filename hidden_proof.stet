@@ -46,8 +46,8 @@ spec fn Layout.has_pages_of(self, other: Layout) -> Bool {
 spec fn Layout.has_cuts_of(self, other: Layout) -> Bool {
   (@orientation, @paper, @scale, @order)
       == (other.orientation, other.paper, other.scale, other.order)
-    and bodies(@row_strips) == bodies(other.row_strips)
-    and bodies(@column_strips) == bodies(other.column_strips)
+    and stretches(@row_strips) == stretches(other.row_strips)
+    and stretches(@column_strips) == stretches(other.column_strips)
 }
 
 // These promises are about the cuts alone, whatever `splits` says.

@@ -5,17 +5,17 @@ part of widesheets
 // A distance on the paper, after scaling, in the table's unit. Two places make it exact.
 pub type PaperLength = Decimal(2)
 
-// The rows of one row of pages, or the columns of one column of pages. The pages show the heading,
-// the titles and the body in that order, with no gaps.
+// The rows of one row of pages, or the columns of one column of pages. The pages show `heading`,
+// `titles` and `body` in that order, with no gaps.
 pub data Strip {
   heading: Heading? = none,
-  // The body here is the lines after the titles. If the strip has only heading lines, both of these
-  // are empty, and begin where those lines end.
+  // `body` has the strip's body lines that aren't in the heading. If it has only heading lines,
+  // both of these are empty, and begin where those lines end.
   titles: Span,
   body: Span,
   // How far the start of `body` is from the table's top or left edge, before scaling.
   table_offset: Int,
-  // How far from the paper's top or left edge the titles begin, the body begins and the body ends.
+  // How far from the paper's top or left edge `titles` begins, `body` begins and `body` ends.
   titles_offset: PaperLength,
   body_offset: PaperLength,
   end_offset: PaperLength,
@@ -29,7 +29,7 @@ pub data Heading {
   offset: PaperLength,
 }
 
-// Whether a line is in the strip's heading or its body.
+// Whether a line is in the strip's `heading` or its `body`.
 fn Strip.has(self, line: Int) -> Bool {
   claim result == @owns(line)
 
@@ -109,8 +109,7 @@ pub fn Layout.page(self, number: Int) -> Page? {
   if 1 <= number <= @page_count() { @page_at_index(number - 1) } else { none }
 }
 
-// The number of the page that a heading or body cell is on. Returns none for a title, or outside
-// the area.
+// The number of the page that a cell is on. Returns none for a title, or outside the area.
 pub fn Layout.page_of(self, row: Int, column: Int) -> Int? {
   claim every down, rows in @row_strips {
     every across, columns in @column_strips {

@@ -54,17 +54,17 @@ fn fill_last_strip(
   merged: [Span],
 ) -> List<Strip> {
   spec axis = ruler.axis
-  spec usual = bodies(old strips)
+  spec usual = stretches(old strips)
   proved require space.has_strips(axis, strips)
   proved require every lines in merged { ruler.reaches(lines) }
   claim space.has_strips(axis, result)
-  claim axis.fills_last_page(bodies(result), usual, minimum, space.room(), merged)
-  claim axis.cuts_no_worse(bodies(result), usual, space.room(), merged)
+  claim axis.fills_last_page(stretches(result), usual, minimum, space.room(), merged)
+  claim axis.cuts_no_worse(stretches(result), usual, space.room(), merged)
 
   last = strips.size - 1
   if minimum <= 0 or last == 0 { return strips }
 
-  start = if last == 1 { ruler.body.start } else { strips[last - 2].body.end }
+  start = if last == 1 { ruler.extent.start } else { strips[last - 2].body.end }
   before = Span { start, end: strips[last - 1].body.end }
   cut = earlier_cut(ruler, space.room(), before, minimum, merged) else return strips
   proof strip_lies_between_margins(
@@ -77,43 +77,43 @@ fn fill_last_strip(
   spec spans = with_last_cut(usual, cut)
   proof moved_cut_does_no_harm(axis, usual, cut, space.room(), merged)
   strips[last - 1] = strip_of(ruler, space, Span { start, end: cut })
-  strips[last] = strip_of(ruler, space, Span { start: cut, end: ruler.body.end })
+  strips[last] = strip_of(ruler, space, Span { start: cut, end: ruler.extent.end })
   prove axis.is_strip(strips[last - 1], space.margin, space.margin + space.length, space.scale)
   prove axis.is_strip(strips[last], space.margin, space.margin + space.length, space.scale)
   prove every strip in strips {
     axis.is_strip(strip, space.margin, space.margin + space.length, space.scale)
   }
 
-  prove bodies(strips) == spans
+  prove stretches(strips) == spans
   strips
 }
 
 // Where the last page should begin, among the lines of the page `before` it. Returns none if it has
 // enough lines already, or can't be given enough.
 fn earlier_cut(ruler: Ruler, room: Int, before: Span, minimum: Int, merged: [Span]) -> Int? {
-  proved require ruler.body.start <= before.start < before.end < ruler.body.end
+  proved require ruler.extent.start <= before.start < before.end < ruler.extent.end
   proved require every lines in merged { ruler.reaches(lines) }
   claim ruler.axis.is_last_cut(before, result else before.end, minimum, room, merged)
   claim if result is some(cut) { ruler.axis.can_move_last_cut(before, cut, room, merged) }
 
-  var on_last = count_visible(ruler, Span { start: before.end, end: ruler.body.end })
+  var on_last = count_visible(ruler, Span { start: before.end, end: ruler.extent.end })
   if on_last >= minimum { return none }
 
   on_both = count_visible(ruler, before) + on_last
   crossings = merges.new_crossings(ruler, room, merged, before.end)
   for cut in reverse before.start + 1..before.end {
-    invariant on_last == ruler.axis.visible_lines(cut, ruler.body.end)
+    invariant on_last == ruler.axis.visible_lines(cut, ruler.extent.end)
     invariant every later in cut..before.end {
       not ruler.axis.gives_minimum(before, later, minimum, room, merged)
     }
 
-    proof visible_lines_add_up(ruler.axis, before.start, before.end, ruler.body.end)
-    proof visible_lines_add_up(ruler.axis, before.start, cut, ruler.body.end)
+    proof visible_lines_add_up(ruler.axis, before.start, before.end, ruler.extent.end)
+    proof visible_lines_add_up(ruler.axis, before.start, cut, ruler.extent.end)
     if ruler.is_visible_body(cut) { on_last += 1 }
     if minimum <= on_last <= on_both - minimum
         and crossings[cut] == 0
         and ruler.can_cut_before(cut)
-        and ruler.can_hold(cut, ruler.body.end, room) {
+        and ruler.can_hold(cut, ruler.extent.end, room) {
       return cut
     }
   }

@@ -57,10 +57,10 @@ proof fn harmless_move_keeps_promises(
 ) {
   spec down = usual.down_room(margins)
   spec across = usual.across_room(margins)
-  spec rows = bodies(moved.row_strips)
-  spec columns = bodies(moved.column_strips)
-  spec usual_rows = bodies(usual.row_strips)
-  spec usual_columns = bodies(usual.column_strips)
+  spec rows = stretches(moved.row_strips)
+  spec columns = stretches(moved.column_strips)
+  spec usual_rows = stretches(usual.row_strips)
+  spec usual_columns = stretches(usual.column_strips)
 
   require sheet.is_valid() and usual.is_cutting(sheet, margins) and moved.is_cutting(sheet, margins)
   require moved.paper == usual.paper and moved.scale == usual.scale and moved.splits == usual.splits

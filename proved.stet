@@ -4,7 +4,9 @@
 
 import ./widesheets { Axis, Cells, Layout, Limit, Margins, Orientation, Paper, PaperLength }
 import ./widesheets { Percent, Setup, Sheet }
-import ./widesheets { Span, Strip, bodies, columns_of, fit, harmless_cuts_miss, is_whole, misses }
+import ./widesheets {
+  Span, Strip, stretches, columns_of, fit, harmless_cuts_miss, is_whole, misses,
+}
 import ./widesheets {
   are_in_order, hidden_lines_have_no_length, is_uncut, paginate, rows_of,
   same_print_is_cut_the_same, same_print_is_measured_the_same, saves_paper, tiles, times_cut,
@@ -173,7 +175,7 @@ pub spec fn shows_titles(axis: Axis, strip: Strip) -> Bool {
 }
 
 proof fn lead_is_on_one_strip(axis: Axis, strips: [Strip], room: Int, line: Int) {
-  require axis.is_valid() and axis.can_be_cut(bodies(strips), room)
+  require axis.is_valid() and axis.can_be_cut(stretches(strips), room)
   require every strip in strips { axis.has_strip(strip) }
   claim stays_with_titles(axis, strips, line)
 
@@ -226,7 +228,7 @@ proof fn strip_is_worth_printing(
   merged: [Span],
   position: Int,
 ) {
-  spec spans = bodies(strips)
+  spec spans = stretches(strips)
 
   require axis.is_valid()
     and axis.can_be_cut(spans, room)
@@ -270,7 +272,7 @@ proof fn empty_span_is_for_titles(
     prove axis.asked_cuts().has(end) and axis.adds_page(end)
     lead_ends_at_a_visible_line(axis)
     visible_lines_have_length(axis, start, end)
-    visible_lines_have_length(axis, end, axis.body().end)
+    visible_lines_have_length(axis, end, axis.extent().end)
   }
 
   if not spans[position].has(axis.repeated().start) {
@@ -353,9 +355,9 @@ pub spec fn first_line_after_break(axis: Axis, line: Int) -> Int {
   if is_at_titles { titles_end(axis) } else { line }
 }
 
-// The strips have the whole body once, and pass over no break that adds a page.
+// The strips have the whole extent once, and pass over no break that adds a page.
 spec fn keep_page_breaks(axis: Axis, strips: [Strip]) -> Bool {
-  tiles(bodies(strips), axis.body().start, axis.body().end) and every strip in strips {
+  tiles(stretches(strips), axis.extent().start, axis.extent().end) and every strip in strips {
     axis.has_strip(strip)
       and every cut in axis.page_breaks() { not (strip.first_line() < cut < strip.body.end) }
   }
@@ -421,10 +423,10 @@ proof fn break_makes_a_cut(axis: Axis, line: Int) {
   claim first == if cut == axis.repeated().start { axis.repeated().end } else { cut }
 
   lead_ends_at_a_visible_line(axis)
-  prove axis.body().start < line < axis.body().end
+  prove axis.extent().start < line < axis.extent().end
   prove axis.asked_cuts().has(cut)
-  prove any_visible_body(axis, axis.body().start, cut)
-  visible_lines_have_length(axis, axis.body().start, cut)
+  prove any_visible_body(axis, axis.extent().start, cut)
+  visible_lines_have_length(axis, axis.extent().start, cut)
   hidden_lines_have_no_length(axis, axis.repeated().start, axis.repeated().end)
   prove every next in line..axis.sizes.size {
     if is_visible_body(axis, next) and every other in axis.breaks { not (line < other <= next) } {
@@ -439,7 +441,7 @@ proof fn break_makes_a_cut(axis: Axis, line: Int) {
 }
 
 proof fn visible_lines_have_length(axis: Axis, start: Int, end: Int) {
-  require axis.is_valid() and axis.body().start <= start <= end <= axis.body().end
+  require axis.is_valid() and axis.extent().start <= start <= end <= axis.extent().end
   claim axis.has_visible_body(start, end) == any_visible_body(axis, start, end)
 
   titles = axis.repeated()
@@ -467,14 +469,14 @@ proof fn lead_ends_at_a_visible_line(axis: Axis) {
 }
 
 proof fn is_in_a_strip(axis: Axis, strips: [Strip], line: Int) {
-  require axis.is_valid() and tiles(bodies(strips), axis.body().start, axis.body().end)
+  require axis.is_valid() and tiles(stretches(strips), axis.extent().start, axis.extent().end)
   require every strip in strips { axis.has_strip(strip) }
 
   claim if is_body(axis, line) {
     any strip in strips { strip.owns(line) }
   }
 
-  is_in_a_span(bodies(strips), axis.body().start, axis.body().end, line)
+  is_in_a_span(stretches(strips), axis.extent().start, axis.extent().end, line)
 }
 
 proof fn is_in_a_span(spans: [Span], start: Int, end: Int, line: Int) {
@@ -528,11 +530,11 @@ pub proof fn no_direction_is_cut_needlessly(
   spec columns = columns_of(sheet.keepable(down, across))
 
   claim if sheet.rows.can_be_cut(other, down) and misses(other, rows) {
-    misses(bodies(layout.row_strips), rows)
+    misses(stretches(layout.row_strips), rows)
   }
 
   claim if sheet.columns.can_be_cut(other, across) and misses(other, columns) {
-    misses(bodies(layout.column_strips), columns)
+    misses(stretches(layout.column_strips), columns)
   }
 
   whole = layout.whole_cells(sheet)
@@ -540,9 +542,9 @@ pub proof fn no_direction_is_cut_needlessly(
   prove if misses(other, rows) { misses(other, rows_of(whole)) }
   prove if misses(other, columns) { misses(other, columns_of(whole)) }
   harmless_cuts_miss(other, rows)
-  harmless_cuts_miss(bodies(layout.row_strips), rows)
+  harmless_cuts_miss(stretches(layout.row_strips), rows)
   harmless_cuts_miss(other, columns)
-  harmless_cuts_miss(bodies(layout.column_strips), columns)
+  harmless_cuts_miss(stretches(layout.column_strips), columns)
 }
 
 // These cuts print the table on this paper and at this scale, and go through no piece.
@@ -604,8 +606,8 @@ pub proof fn paginate_allows_no_larger_scale(
   }
 
   if paginate(sheet, setup.only(orientation), scale) returns layout and layout.meets(limit) {
-    prove misses(bodies(layout.row_strips), rows_of(layout.whole_cells(sheet.visible())))
-    prove misses(bodies(layout.column_strips), columns_of(layout.whole_cells(sheet.visible())))
+    prove misses(stretches(layout.row_strips), rows_of(layout.whole_cells(sheet.visible())))
+    prove misses(stretches(layout.column_strips), columns_of(layout.whole_cells(sheet.visible())))
     prove layout.could_meet(limit, sheet.visible(), setup.margins)
   }
 }
@@ -676,8 +678,8 @@ proof fn whole_cells_are_keepable(layout: Layout, sheet: Sheet, setup: Setup) {
   spec across = layout.across_room(setup.margins)
   claim every cells in layout.whole_cells(sheet) { sheet.keepable(down, across).has(cells) } by {
     // A whole cell is on one page in both directions, so it fits on one.
-    uncut_lines_fit(sheet.rows, bodies(layout.row_strips), down, cells.rows)
-    uncut_lines_fit(sheet.columns, bodies(layout.column_strips), across, cells.columns)
+    uncut_lines_fit(sheet.rows, stretches(layout.row_strips), down, cells.rows)
+    uncut_lines_fit(sheet.columns, stretches(layout.column_strips), across, cells.columns)
   }
 }
 
@@ -698,14 +700,14 @@ pub proof fn a_listed_split_is_one_that_shows(
   claim (any split in layout.splits { split.merge == merge })
     == (has_length(rows, cells.rows)
       and has_length(columns, cells.columns)
-      and (shows_a_cut(rows, cells.rows, bodies(layout.row_strips))
-        or shows_a_cut(columns, cells.columns, bodies(layout.column_strips))))
+      and (shows_a_cut(rows, cells.rows, stretches(layout.row_strips))
+        or shows_a_cut(columns, cells.columns, stretches(layout.column_strips))))
 
-  cuts_in_the_visible_part_show(sheet.rows.as_printed(), cells.rows, bodies(layout.row_strips))
+  cuts_in_the_visible_part_show(sheet.rows.as_printed(), cells.rows, stretches(layout.row_strips))
   cuts_in_the_visible_part_show(
     sheet.columns.as_printed(),
     cells.columns,
-    bodies(layout.column_strips),
+    stretches(layout.column_strips),
   )
 }
 
@@ -860,8 +862,8 @@ pub proof fn unprinted_lines_change_no_fitted_cut(
 pub spec fn have_same_cuts(first: Layout, second: Layout) -> Bool {
   first.scale == second.scale
     and first.orientation == second.orientation
-    and bodies(first.row_strips) == bodies(second.row_strips)
-    and bodies(first.column_strips) == bodies(second.column_strips)
+    and stretches(first.row_strips) == stretches(second.row_strips)
+    and stretches(first.column_strips) == stretches(second.column_strips)
 }
 
 proof fn same_sheet_is_printed(sheet: Sheet, other: Sheet) {
@@ -881,7 +883,7 @@ proof fn same_axis_is_printed(axis: Axis, other: Axis) {
   require axis.is_valid() and other.is_valid() and agree_where_printed(axis, other)
   claim axis.as_printed() == other.as_printed()
 
-  prove axis.repeated() == other.repeated() and axis.body() == other.body()
+  prove axis.repeated() == other.repeated() and axis.extent() == other.extent()
   prove axis.as_printed().sizes == other.as_printed().sizes
 
   only_breaks_in_the_area_count(axis, axis.breaks)
@@ -891,11 +893,11 @@ proof fn same_axis_is_printed(axis: Axis, other: Axis) {
 proof fn only_breaks_in_the_area_count(axis: Axis, breaks: [Int]) {
   require axis.is_valid()
 
-  spec body = axis.body()
-  claim breaks.filter(line => body.start < line < body.end)
+  spec extent = axis.extent()
+  claim breaks.filter(line => extent.start < line < extent.end)
     == breaks
       .filter(line => is_in_area(axis, line - 1) and is_in_area(axis, line))
-      .filter(line => body.start < line < body.end)
+      .filter(line => extent.start < line < extent.end)
 
   decreases breaks.size
 
@@ -951,11 +953,15 @@ pub proof fn minimums_move_only_their_last_cuts(
   require layout.has_minimums(usual, sheet, setup.margins)
 
   claim layout.scale == usual.scale and layout.orientation == usual.orientation
-  claim moves_only_the_last_cut(sheet.rows, bodies(layout.row_strips), bodies(usual.row_strips))
+  claim moves_only_the_last_cut(
+    sheet.rows,
+    stretches(layout.row_strips),
+    stretches(usual.row_strips),
+  )
   claim moves_only_the_last_cut(
     sheet.columns,
-    bodies(layout.column_strips),
-    bodies(usual.column_strips),
+    stretches(layout.column_strips),
+    stretches(usual.column_strips),
   )
 }
 

@@ -34,8 +34,8 @@ proof fn whole_cells_can_be(sheet: Sheet, margins: Margins, layout: Layout, whol
   require layout.is_cutting(sheet, margins) and every cells in whole { layout.keeps_whole(cells) }
   claim sheet.can_keep_whole(whole, layout.down_room(margins), layout.across_room(margins))
 
-  prove misses(bodies(layout.row_strips), rows_of(whole))
-  prove misses(bodies(layout.column_strips), columns_of(whole))
+  prove misses(stretches(layout.row_strips), rows_of(whole))
+  prove misses(stretches(layout.column_strips), columns_of(whole))
 }
 
 // If each cell that the draft splits has an excuse, none of them can be whole.
@@ -107,13 +107,13 @@ proof fn settled_cells_are_spared(
     if misses(other, columns_of(whole)) { misses(other, columns_of(kept)) }
   }
 
-  prove misses(bodies(layout.row_strips), rows_of(whole))
-  prove misses(bodies(layout.column_strips), columns_of(whole))
+  prove misses(stretches(layout.row_strips), rows_of(whole))
+  prove misses(stretches(layout.column_strips), columns_of(whole))
   prove layout.cuts_least(sheet, margins, whole)
 
   prove keepable.count(cells => not layout.keeps_whole(cells))
     <= keepable.count(cells => not draft.keeps_whole(cells))
-  each_split_is_harm(keepable, bodies(draft.row_strips), bodies(draft.column_strips))
+  each_split_is_harm(keepable, stretches(draft.row_strips), stretches(draft.column_strips))
   prove layout.splits_few(sheet, margins)
 }
 

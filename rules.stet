@@ -1,4 +1,6 @@
 // The terms in which the package's claims are written. None of this is compiled.
+//
+// A body line is a line of the area that isn't a title, so the heading's lines are body lines too.
 
 part of widesheets
 
@@ -31,8 +33,9 @@ pub spec fn Axis.repeated(self) -> Span {
   Span { start: @titles_start, end }
 }
 
-// The lines from the body's first to its last. If there's a heading, the titles are among them.
-pub spec fn Axis.body(self) -> Span {
+// The lines that are cut into pages, from the first body line to the last. If there's a heading,
+// the titles are among them.
+pub spec fn Axis.extent(self) -> Span {
   opaque
 
   claim 0 <= result.start <= result.end <= @sizes.size
@@ -47,7 +50,7 @@ pub spec fn Axis.body(self) -> Span {
 }
 
 pub spec fn Axis.prints(self, line: Int) -> Bool {
-  @repeated().start <= line < @repeated().end or @body().start <= line < @body().end
+  @repeated().start <= line < @repeated().end or @extent().start <= line < @extent().end
 }
 
 // The titles, and the hidden lines between them and the first visible body line after them. If
@@ -56,11 +59,11 @@ pub spec fn Axis.lead(self) -> Span {
   opaque
 
   claim result.start == @repeated().start and @repeated().end <= result.end
-  claim result.end == @repeated().end or @body().start <= result.end < @body().end
+  claim result.end == @repeated().end or @extent().start <= result.end < @extent().end
 
   titles = @repeated()
   if titles.start == titles.end { return titles }
-  rest = Span { start: max(titles.end, @body().start), end: @body().end }
+  rest = Span { start: max(titles.end, @extent().start), end: @extent().end }
   Span { ..titles, end: @visible_part(rest)?.start else titles.end }
 }
 
@@ -71,7 +74,7 @@ pub spec fn Axis.can_cut_before(self, line: Int) -> Bool {
 }
 
 pub spec fn Axis.breaks_in_body(self) -> [Int] {
-  @breaks.filter(line => @body().start < line < @body().end)
+  @breaks.filter(line => @extent().start < line < @extent().end)
 }
 
 // The cuts that the manual breaks ask for. A break anywhere from the titles to the first visible
@@ -90,23 +93,25 @@ pub spec fn Axis.has_visible_body(self, start: Int, end: Int) -> Bool {
 // Visible titles will do for the second, if they're just after it.
 pub spec fn Axis.adds_page(self, cut: Int) -> Bool {
   begins_titles = cut == @repeated().start and @length(@repeated()) > 0
-  begins_lines = @has_visible_body(cut, @body().end)
+  begins_lines = @has_visible_body(cut, @extent().end)
     and every other in @asked_cuts() { other <= cut or @has_visible_body(cut, other) }
 
-  @has_visible_body(@body().start, cut) and (begins_titles or begins_lines)
+  @has_visible_body(@extent().start, cut) and (begins_titles or begins_lines)
 }
 
-// The cuts that the manual breaks make in the body.
+// The cuts that the manual breaks make in the extent.
 pub spec fn Axis.page_breaks(self) -> [Int] {
   opaque
 
-  claim every cut in result { @body().start < cut < @body().end and @can_cut_before(cut) }
+  claim every cut in result {
+    @extent().start < cut < @extent().end and @can_cut_before(cut)
+  }
 
   @asked_cuts().filter(cut => @adds_page(cut))
 }
 
-// The same lines, with those that aren't printed hidden, and with just the breaks inside the body.
-// The minimum is left out too, since the table is first cut without it.
+// The same lines, with those that aren't printed hidden, and with just the breaks inside the
+// extent. The minimum is left out too, since the table is first cut without it.
 pub spec fn Axis.as_printed(self) -> Axis {
   sizes = range_list(0, @sizes.size).map(line => if @prints(line) { @sizes[line] } else { 0 })
   Axis { ..self, sizes, breaks: @breaks_in_body(), last_page_minimum: 0 }
@@ -150,10 +155,10 @@ pub spec fn tiles(spans: [Span], start: Int, end: Int) -> Bool {
     }
 }
 
-// The spans are a way to cut the body that keeps the manual breaks, overfills no page, and doesn't
-// leave the titles at the foot of one.
+// The spans are a way to cut the extent that keeps the manual breaks, overfills no page, and
+// doesn't leave the titles at the foot of one.
 pub spec fn Axis.can_be_cut(self, spans: [Span], room: Int) -> Bool {
-  tiles(spans, @body().start, @body().end)
+  tiles(spans, @extent().start, @extent().end)
     and (every span in spans { @holds(span.start, span.end, room) })
     and every i in 1..spans.size { @can_cut_before(spans[i].start) }
 }
@@ -162,12 +167,12 @@ pub spec fn Axis.can_be_cut(self, spans: [Span], room: Int) -> Bool {
 // body line.
 pub spec fn Axis.has_room(self, room: Int) -> Bool {
   @length(@repeated()) <= room
-    and every line in @body().start..@body().end { @page_length(line, line + 1) <= room }
+    and every line in @extent().start..@extent().end { @page_length(line, line + 1) <= room }
 }
 
-// The stretch of the body that each strip has. After a heading, the titles belong to the stretch
+// The stretch of the extent that each strip has. After a heading, the titles belong to the stretch
 // that has the first line after them.
-pub spec fn bodies(strips: [Strip]) -> [Span] {
+pub spec fn stretches(strips: [Strip]) -> [Span] {
   has_heading = strips.size > 0 and strips[0].heading is not none
   strips.map(strip => strip.stretch(has_heading))
 }
@@ -180,17 +185,17 @@ pub spec fn Strip.stretch(self, has_heading: Bool) -> Span {
 // The strip's first line that isn't a title.
 pub spec fn Strip.first_line(self) -> Int { @heading?.lines.start else @body.start }
 
-// The line is in the strip's heading or its body.
+// The line is one of the strip's body lines, so it's in `heading` or in `body`.
 pub spec fn Strip.owns(self, line: Int) -> Bool {
   @body.start <= line < @body.end
     or (@heading is some(heading) and heading.lines.start <= line < heading.lines.end)
 }
 
-// The strips have the whole body once, and each has the right titles, passes over no manual break,
-// and is measured correctly. They keep between the margins, which are `near` and `far` from the
-// same edge.
+// The strips have the whole extent once, and each has the right titles, passes over no manual
+// break, and is measured correctly. They keep between the margins, which are `near` and `far` from
+// the same edge.
 pub spec fn Axis.is_printed_by(self, strips: [Strip], near: Int, far: Int, scale: Int) -> Bool {
-  tiles(bodies(strips), @body().start, @body().end)
+  tiles(stretches(strips), @extent().start, @extent().end)
     and every strip in strips { @is_strip(strip, near, far, scale) }
 }
 
@@ -333,7 +338,7 @@ pub spec fn Layout.has_page(self, page: Page) -> Bool {
     and @is_at(page.right, page.down, page.across + 1)
 }
 
-// The strip's pages show this line, in their heading, among their titles or in their body.
+// The strip's pages show this line, in `heading`, `titles` or `body`.
 pub spec fn Strip.shows(self, line: Int) -> Bool {
   @titles.start <= line < @titles.end or @owns(line)
 }
@@ -343,23 +348,23 @@ pub spec fn Strip.shows_any(self, lines: Span) -> Bool {
 }
 
 // The strip has some of this axis's heading and nothing else. Or it has the titles and some of the
-// body after them, and perhaps the end of the heading too.
+// lines after them, and perhaps the end of the heading too.
 pub spec fn Axis.has_strip(self, strip: Strip) -> Bool {
   titles = @repeated()
-  body = @body()
+  extent = @extent()
   if strip.heading is not some(heading) {
     return strip.titles == titles
-      and max(titles.end, body.start) <= strip.body.start <= strip.body.end <= body.end
+      and max(titles.end, extent.start) <= strip.body.start <= strip.body.end <= extent.end
   }
 
   end = heading.lines.end
-  body.start <= heading.lines.start < end <= titles.start
+  extent.start <= heading.lines.start < end <= titles.start
     and if strip.body.start == strip.body.end {
       strip.titles == strip.body and strip.body.end == end
     } else {
       end == titles.start
         and strip.titles == titles
-        and titles.end == strip.body.start < strip.body.end <= body.end
+        and titles.end == strip.body.start < strip.body.end <= extent.end
     }
 }
 
@@ -401,8 +406,8 @@ pub spec fn Axis.places(
 // No manual break goes through the body lines of this span, and they fit on a page. If they reach
 // from the heading into the titles, they go on at least to the first visible line after them.
 pub spec fn Axis.could_keep(self, lines: Span, room: Int) -> Bool {
-  start = max(lines.start, @body().start)
-  end = min(lines.end, @body().end)
+  start = max(lines.start, @extent().start)
+  end = min(lines.end, @extent().end)
   if start < @repeated().start < end { return @holds(start, max(end, @lead().end + 1), room) }
   start >= end or @holds(start, end, room)
 }
@@ -466,7 +471,7 @@ pub spec fn Sheet.has_splits(
     }
 }
 
-// There's a way to cut the body that goes through none of these merged cells.
+// There's a way to cut the extent that goes through none of these merged cells.
 pub spec fn Axis.can_miss(self, merged: [Span], room: Int) -> Bool {
   opaque
   any spans: List<Span> { @can_be_cut(spans, room) and misses(spans, merged) }
@@ -492,7 +497,8 @@ pub spec fn times_cut(spans: [Span], lines: Span) -> Int {
   spans[min(1, spans.size)..].count(span => lines.start < span.start < lines.end)
 }
 
-// No other way to cut the body does less harm to these merged cells, if it misses the `kept` ones.
+// No other way to cut the extent does less harm to these merged cells, if it misses the `kept`
+// ones.
 pub spec fn Axis.does_least_harm(
   self,
   spans: [Span],
@@ -508,7 +514,7 @@ pub spec fn Axis.does_least_harm(
   }
 }
 
-// No other way to cut the body has fewer spans, if it misses the `kept` cells.
+// No other way to cut the extent has fewer spans, if it misses the `kept` cells.
 pub spec fn Axis.has_fewest_spans(self, spans: [Span], room: Int, kept: [Span]) -> Bool {
   opaque
   every other: List<Span> {
@@ -530,7 +536,7 @@ pub spec fn Axis.is_part(self, piece: Span, lines: Span) -> Bool {
     and (piece.end == lines.end or @page_breaks().has(piece.end))
 }
 
-// Any way to cut the body into fewer spans goes through some piece more often than this one does.
+// Any way to cut the extent into fewer spans goes through some piece more often than this one does.
 pub spec fn Axis.wastes_no_page(self, spans: [Span], room: Int, merged: [Span]) -> Bool {
   opaque
   every other: List<Span> {
@@ -553,7 +559,7 @@ pub spec fn Axis.can_move_last_cut(
 ) -> Bool {
   before.start < cut < before.end
     and @can_cut_before(cut)
-    and @holds(cut, @body().end, room)
+    and @holds(cut, @extent().end, room)
     and @cuts_no_new_piece(before.end, cut, room, merged)
 }
 
@@ -591,7 +597,7 @@ pub spec fn Axis.gives_minimum(
 ) -> Bool {
   @can_move_last_cut(before, cut, room, merged)
     and @visible_lines(before.start, cut) >= minimum
-    and @visible_lines(cut, @body().end) >= minimum
+    and @visible_lines(cut, @extent().end) >= minimum
 }
 
 // If the last page is short, `cut` is the latest that gives the minimum. If it isn't, or there's no
@@ -605,7 +611,7 @@ pub spec fn Axis.is_last_cut(
   merged: [Span],
 ) -> Bool {
   opaque
-  if @visible_lines(before.end, @body().end) >= minimum { return cut == before.end }
+  if @visible_lines(before.end, @extent().end) >= minimum { return cut == before.end }
   (cut == before.end or @gives_minimum(before, cut, minimum, room, merged)) and every other: Int {
     if @gives_minimum(before, other, minimum, room, merged) { other <= cut < before.end }
   }
@@ -650,15 +656,15 @@ pub spec fn Layout.fills_last_pages(
   (@orientation, @paper, @scale) == (usual.orientation, usual.paper, usual.scale)
     and (every cells in sheet.merges { @keeps_whole(cells) == usual.keeps_whole(cells) })
     and sheet.rows.fills_last_page(
-      bodies(@row_strips),
-      bodies(usual.row_strips),
+      stretches(@row_strips),
+      stretches(usual.row_strips),
       rows,
       @down_room(margins),
       rows_of(sheet.merges),
     )
     and sheet.columns.fills_last_page(
-      bodies(@column_strips),
-      bodies(usual.column_strips),
+      stretches(@column_strips),
+      stretches(usual.column_strips),
       columns,
       @across_room(margins),
       columns_of(sheet.merges),
@@ -676,16 +682,16 @@ pub spec fn Layout.across_room(self, margins: Margins) -> Int {
 
 // The strips keep the manual breaks, and overfill no page.
 pub spec fn Layout.is_cutting(self, sheet: Sheet, margins: Margins) -> Bool {
-  sheet.rows.can_be_cut(bodies(@row_strips), @down_room(margins))
-    and sheet.columns.can_be_cut(bodies(@column_strips), @across_room(margins))
+  sheet.rows.can_be_cut(stretches(@row_strips), @down_room(margins))
+    and sheet.columns.can_be_cut(stretches(@column_strips), @across_room(margins))
 }
 
 pub spec fn Layout.lists_splits(self, sheet: Sheet, margins: Margins) -> Bool {
   opaque
   sheet.has_splits(
     @splits,
-    bodies(@row_strips),
-    bodies(@column_strips),
+    stretches(@row_strips),
+    stretches(@column_strips),
     @down_room(margins),
     @across_room(margins),
   )
@@ -709,7 +715,7 @@ pub spec fn Layout.reports_splits(self, sheet: Sheet, margins: Margins) -> Bool 
 }
 
 pub spec fn Layout.keeps_whole(self, cells: Cells) -> Bool {
-  is_whole(cells, bodies(@row_strips), bodies(@column_strips))
+  is_whole(cells, stretches(@row_strips), stretches(@column_strips))
 }
 
 pub spec fn Layout.whole_cells(self, sheet: Sheet) -> [Cells] {
@@ -735,21 +741,11 @@ pub spec fn Layout.cuts_least(self, sheet: Sheet, margins: Margins, kept: [Cells
   down = @down_room(margins)
   across = @across_room(margins)
   keepable = sheet.keepable(down, across)
-  sheet.rows.does_least_harm(bodies(@row_strips), down, rows_of(keepable), rows_of(kept))
+  sheet.rows.does_least_harm(stretches(@row_strips), down, rows_of(keepable), rows_of(kept))
     and sheet.columns.does_least_harm(
-      bodies(@column_strips),
+      stretches(@column_strips),
       across,
       columns_of(keepable),
-      columns_of(kept),
-    )
-}
-
-// No cuts that miss the `kept` cells take fewer pages, down or across.
-pub spec fn Layout.takes_fewest_pages(self, sheet: Sheet, margins: Margins, kept: [Cells]) -> Bool {
-  sheet.rows.has_fewest_spans(bodies(@row_strips), @down_room(margins), rows_of(kept))
-    and sheet.columns.has_fewest_spans(
-      bodies(@column_strips),
-      @across_room(margins),
       columns_of(kept),
     )
 }
@@ -785,9 +781,9 @@ pub spec fn Layout.spares_merges(self, sheet: Sheet, margins: Margins) -> Bool {
 
 pub spec fn Layout.wastes_no_page(self, sheet: Sheet, margins: Margins) -> Bool {
   opaque
-  sheet.rows.wastes_no_page(bodies(@row_strips), @down_room(margins), rows_of(sheet.merges))
+  sheet.rows.wastes_no_page(stretches(@row_strips), @down_room(margins), rows_of(sheet.merges))
     and sheet.columns.wastes_no_page(
-      bodies(@column_strips),
+      stretches(@column_strips),
       @across_room(margins),
       columns_of(sheet.merges),
     )

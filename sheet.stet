@@ -17,7 +17,7 @@ pub data Axis {
   // Each row's height, or each column's width. A hidden line's is 0.
   sizes: List<Length>,
   // This many lines, from `titles_start`, are repeated on every page that has a line after them.
-  // The area's other lines are the body.
+  // The area's other lines are called body lines.
   titles: Int = 0,
   // A new page begins at each of these lines, unless hidden lines would leave a page with nothing
   // to read. They may come in any order.

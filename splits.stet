@@ -9,10 +9,10 @@ fn Measured.find_splits(
   down: Space,
   across: Space,
 ) -> List<Split> {
-  spec rows = bodies(row_strips)
-  spec columns = bodies(column_strips)
-  proved require tiles(rows, @rows.body.start, @rows.body.end) and are_in_order(row_strips)
-  proved require tiles(columns, @columns.body.start, @columns.body.end)
+  spec rows = stretches(row_strips)
+  spec columns = stretches(column_strips)
+  proved require tiles(rows, @rows.extent.start, @rows.extent.end) and are_in_order(row_strips)
+  proved require tiles(columns, @columns.extent.start, @columns.extent.end)
     and are_in_order(column_strips)
   claim @sheet().has_splits(result, rows, columns, down.room(), across.room())
 
@@ -42,7 +42,7 @@ fn Measured.find_splits(
   splits
 }
 
-// For each line, where its strip ends. The lines before the body go with the first strip.
+// For each line, where its strip ends. The lines before the extent go with the first strip.
 fn strip_ends(strips: [Strip]) -> List<Int> {
   proved require are_in_order(strips) and strips[0].body.end >= 0
   claim result.size == strips[strips.size - 1].body.end

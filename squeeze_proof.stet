@@ -26,7 +26,7 @@ proof fn unsplit_layout_is_tight(sheet: Sheet, margins: Margins, layout: Layout,
   } by {
     missing_takes_no_fewer(
       sheet.rows,
-      bodies(layout.row_strips),
+      stretches(layout.row_strips),
       other,
       layout.down_room(margins),
       rows_of(whole),
@@ -41,7 +41,7 @@ proof fn unsplit_layout_is_tight(sheet: Sheet, margins: Margins, layout: Layout,
   } by {
     missing_takes_no_fewer(
       sheet.columns,
-      bodies(layout.column_strips),
+      stretches(layout.column_strips),
       other,
       layout.across_room(margins),
       columns_of(whole),
@@ -103,13 +103,13 @@ spec fn Layout.has_best_cuts(
   (every other: List<Span> {
     if rows.allows(sheet.rows, @down_room(margins), other)
         and limit.is_met(other.size, @column_strips.size) {
-      not rows.prefers(other, bodies(@row_strips))
+      not rows.prefers(other, stretches(@row_strips))
     }
   })
     and every other: List<Span> {
       if columns.allows(sheet.columns, @across_room(margins), other)
           and limit.is_met(@row_strips.size, other.size) {
-        not columns.prefers(other, bodies(@column_strips))
+        not columns.prefers(other, stretches(@column_strips))
       }
     }
 }

@@ -5,26 +5,26 @@ part of widesheets
 // The strips are a way to print the axis in this space.
 spec fn Space.has_strips(self, axis: Axis, strips: [Strip]) -> Bool {
   axis.is_printed_by(strips, @margin, @margin + @length, @scale)
-    and axis.can_be_cut(bodies(strips), @room())
+    and axis.can_be_cut(stretches(strips), @room())
     and are_in_order(strips)
 }
 
 fn strips_of(ruler: Ruler, space: Space, spans: [Span]) -> List<Strip> {
   proved require space.length >= 0 and ruler.axis.can_be_cut(spans, space.room())
-  claim space.has_strips(ruler.axis, result) and bodies(result) == spans
+  claim space.has_strips(ruler.axis, result) and stretches(result) == spans
 
   strips = spans.map(lines => strip_of(ruler, space, lines))
-  prove bodies(strips) == spans
+  prove stretches(strips) == spans
   strips
 }
 
 spec fn Axis.can_be_page(self, lines: Span, room: Int) -> Bool {
-  @body().start <= lines.start < lines.end <= @body().end
+  @extent().start <= lines.start < lines.end <= @extent().end
     and @can_cut_before(lines.end)
     and @holds(lines.start, lines.end, room)
 }
 
-// The strip whose pages have these of the body's lines.
+// The strip whose pages have these of the extent's lines.
 fn strip_of(ruler: Ruler, space: Space, lines: Span) -> Strip {
   claim if space.length >= 0 and ruler.axis.can_be_page(lines, space.room()) {
     ruler.axis.is_strip(result, space.margin, space.margin + space.length, space.scale)

@@ -25,6 +25,7 @@ part squeeze_proof
 part minimum
 part minimum_proof
 part rules
+part former_names
 
 import ./engine/choice
 import ./engine/cuts

@@ -10,7 +10,7 @@ import ../widesheets { Axis, Span, tiles }
 import ./cuts { Cost, Total, cheapest_spans, cost_at, cost_of }
 import ./ruler { Ruler }
 
-// The cheapest way to cut the body into at most `budget` spans. If several tie, the earlier pages
+// The cheapest way to cut the extent into at most `budget` spans. If several tie, the earlier pages
 // are the fuller ones. `fewest` is the answer for a budget that's no larger.
 pub fn cheapest_within(
   ruler: Ruler,
@@ -20,7 +20,7 @@ pub fn cheapest_within(
   budget: Int,
 ) -> List<Span> {
   spec axis = ruler.axis
-  proved require axis.has_room(room) and costs.size == ruler.body.end
+  proved require axis.has_room(room) and costs.size == ruler.extent.end
   proved require fewest.size <= budget
     and is_cheapest_within(axis, room, costs, fewest, fewest.size)
   claim is_cheapest_within(axis, room, costs, result, budget)

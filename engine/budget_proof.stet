@@ -2,7 +2,7 @@
 
 part of budget
 
-// The spans are a way to cut the body within the budget, and no other such way costs less.
+// The spans are a way to cut the extent within the budget, and no other such way costs less.
 pub spec fn is_cheapest_within(
   axis: Axis,
   room: Int,
@@ -43,7 +43,7 @@ spec fn Tariff.gives(self, tolled: [Cost], costs: [Cost]) -> Bool {
     and every line in 0..costs.size { cost_at(tolled, line) == @charge(cost_at(costs, line), 1) }
 }
 
-// No way to cut the body has a lower price.
+// No way to cut the extent has a lower price.
 spec fn Tariff.favors(self, axis: Axis, room: Int, costs: [Cost], spans: [Span]) -> Bool {
   axis.can_be_cut(spans, room) and every other: List<Span> {
     if axis.can_be_cut(other, room) { @price(spans, costs).is_at_most(@price(other, costs)) }
@@ -105,7 +105,7 @@ proof fn tolled_way_is_cheapest(
   tolled: [Cost],
   spans: [Span],
 ) {
-  require axis.body().start < axis.body().end and costs.size == axis.body().end
+  require axis.extent().start < axis.extent().end and costs.size == axis.extent().end
   require tariff.is_fair() and tariff.gives(tolled, costs) and axis.can_be_cut(spans, room)
   require every other: List<Span> {
     if axis.can_be_cut(other, room) { cost_of(spans, tolled).is_at_most(cost_of(other, tolled)) }

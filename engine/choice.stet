@@ -16,7 +16,7 @@ pub fn best_spans(ruler: Ruler, room: Int, merged: Merged) -> List<Span> {
   claim axis.can_be_cut(result, room) and axis.wastes_no_page(result, room, merged.cell_lines)
   claim axis.does_least_harm(result, room, merged.keepable, merged.kept)
 
-  costs = cut_costs(ruler.body.end, merged, :merges)
+  costs = cut_costs(ruler.extent.end, merged, :merges)
   spans = cheapest_spans(ruler, room, costs)
   proof cheapest_spans_do_least_harm(axis, room, merged, costs, spans)
   proof cheapest_spans_waste_no_page(ruler, room, merged, costs, spans)
@@ -31,7 +31,7 @@ pub fn tightest_spans(ruler: Ruler, room: Int, merged: Merged) -> List<Span> {
   claim axis.has_fewest_spans(result, room, merged.kept)
   claim merged.is_best(axis, room, result, result.size)
 
-  costs = cut_costs(ruler.body.end, merged, :pages)
+  costs = cut_costs(ruler.extent.end, merged, :pages)
   spans = cheapest_spans(ruler, room, costs)
   proof scarce_pages_give_tightest_spans(axis, room, merged, costs, spans)
   spans
@@ -52,7 +52,7 @@ pub fn best_spans_within(
   claim axis.can_be_cut(result, room) and axis.wastes_no_page(result, room, merged.cell_lines)
   claim merged.is_best(axis, room, result, most)
 
-  costs = cut_costs(ruler.body.end, merged, :merges)
+  costs = cut_costs(ruler.extent.end, merged, :merges)
   proof best_spans_are_cheapest(axis, room, merged, costs, tightest)
   spans = cheapest_within(ruler, room, costs, tightest, most)
   proof cheapest_spans_are_best(axis, room, merged, costs, spans, most)

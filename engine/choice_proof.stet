@@ -16,7 +16,7 @@ proof fn cheapest_spans_do_least_harm(
   costs: [Cost],
   spans: [Span],
 ) {
-  require costs.size == axis.body().end and are_costs(costs, merged, :merges)
+  require costs.size == axis.extent().end and are_costs(costs, merged, :merges)
   require is_cheapest(axis, room, costs, spans)
   claim axis.does_least_harm(spans, room, merged.keepable, merged.kept)
 
@@ -41,7 +41,7 @@ proof fn cheapest_spans_waste_no_page(
 ) {
   spec axis = ruler.axis
 
-  require costs.size == axis.body().end and are_costs(costs, merged, :merges)
+  require costs.size == axis.extent().end and are_costs(costs, merged, :merges)
   require merged.is_for(ruler, room) and is_cheapest_within(axis, room, costs, spans, spans.size)
 
   claim axis.wastes_no_page(spans, room, merged.cell_lines)
@@ -64,7 +64,7 @@ proof fn scarce_pages_give_tightest_spans(
   costs: [Cost],
   spans: [Span],
 ) {
-  require costs.size == axis.body().end and are_costs(costs, merged, :pages)
+  require costs.size == axis.extent().end and are_costs(costs, merged, :pages)
   require is_cheapest(axis, room, costs, spans) and axis.can_miss(merged.kept, room)
   claim axis.has_fewest_spans(spans, room, merged.kept)
   claim merged.is_best(axis, room, spans, spans.size)
@@ -90,7 +90,7 @@ proof fn best_spans_are_cheapest(
   costs: [Cost],
   spans: [Span],
 ) {
-  require costs.size == axis.body().end and are_costs(costs, merged, :merges)
+  require costs.size == axis.extent().end and are_costs(costs, merged, :merges)
   require merged.is_best(axis, room, spans, spans.size)
   claim is_cheapest_within(axis, room, costs, spans, spans.size)
 
@@ -114,7 +114,7 @@ proof fn cheapest_spans_are_best(
   spans: [Span],
   most: Int,
 ) {
-  require costs.size == axis.body().end and are_costs(costs, merged, :merges)
+  require costs.size == axis.extent().end and are_costs(costs, merged, :merges)
   require is_cheapest_within(axis, room, costs, spans, most)
   require merged.can_take(axis, room, most)
   claim merged.is_best(axis, room, spans, most)

@@ -46,9 +46,9 @@ pub fn Cost.is_below(self, other: Cost) -> Bool {
   @pages < other.pages
 }
 
-// Cuts the body into the spans that cost least in all, where `costs[line]` is the cost of starting
-// a page at that line. If several ways tie, the earlier pages are the fuller ones. An empty body
-// gives one empty span. Each body line has to fit on a page by itself.
+// Cuts the extent into the spans that cost least in all, where `costs[line]` is the cost of
+// starting a page at that line. If several ways tie, the earlier pages are the fuller ones. An
+// empty extent gives one empty span. Each body line has to fit on a page by itself.
 pub fn cheapest_spans(ruler: Ruler, room: Int, costs: [Cost]) -> List<Span> {
   proved require ruler.axis.has_room(room)
   claim ruler.axis.can_be_cut(result, room)
@@ -58,20 +58,20 @@ pub fn cheapest_spans(ruler: Ruler, room: Int, costs: [Cost]) -> List<Span> {
     }
   }
 
-  body = ruler.body
-  if body.start == body.end { return [body] }
+  extent = ruler.extent
+  if extent.start == extent.end { return [extent] }
 
   Plan { ends, totals } = make_plan(ruler, room, costs)
-  var spans = List<Span>(), start = body.start
-  while start < body.end {
+  var spans = List<Span>(), start = extent.start
+  while start < extent.end {
     invariant if spans.is_empty() {
-      start == body.start
+      start == extent.start
     } else {
-      start > body.start and tiles(spans, body.start, start)
+      start > extent.start and tiles(spans, extent.start, start)
     }
 
-    invariant cost_of(spans, costs).plus(cost_at(totals, start)) == cost_at(totals, body.start)
-    decreases body.end - start
+    invariant cost_of(spans, costs).plus(cost_at(totals, start)) == cost_at(totals, extent.start)
+    decreases extent.end - start
 
     spans.push(Span { start, end: ends[start] })
     start = ends[start]
@@ -79,7 +79,7 @@ pub fn cheapest_spans(ruler: Ruler, room: Int, costs: [Cost]) -> List<Span> {
 
   prove every other: List<Span> {
     if ruler.axis.can_be_cut(other, room) {
-      cost_at(totals, body.start).is_at_most(cost_of(other, costs))
+      cost_at(totals, extent.start).is_at_most(cost_of(other, costs))
     }
   } by {
     none_is_cheaper(ruler.axis, room, costs, totals, other)
@@ -88,7 +88,7 @@ pub fn cheapest_spans(ruler: Ruler, room: Int, costs: [Cost]) -> List<Span> {
   spans
 }
 
-// No way of cutting the body has fewer spans than this. It fills each page in turn without regard
+// No way of cutting the extent has fewer spans than this. It fills each page in turn without regard
 // to merged cells, which is much quicker than finding the cheapest cuts.
 pub fn fewest_spans(ruler: Ruler, room: Int) -> Int {
   claim result >= 1
@@ -96,9 +96,9 @@ pub fn fewest_spans(ruler: Ruler, room: Int) -> Int {
     if ruler.axis.can_be_cut(spans, room) { result <= spans.size }
   }
 
-  body = ruler.body
-  var count = 1, start = body.start
-  for line in body.start..body.end {
+  extent = ruler.extent
+  var count = 1, start = extent.start
+  for line in extent.start..extent.end {
     invariant every spans: List<Span> {
       if ruler.axis.can_be_cut(spans, room) {
         count <= spans.size and spans[count - 1].start <= start
@@ -118,31 +118,31 @@ pub fn fewest_spans(ruler: Ruler, room: Int) -> Int {
 // to print everything from there on.
 data Plan { ends: List<Int>, totals: List<Cost> }
 
-// Works back from the body's end, and takes time in proportion to the number of lines.
+// Works back from the extent's end, and takes time in proportion to the number of lines.
 fn make_plan(ruler: Ruler, room: Int, costs: [Cost]) -> Plan {
-  claim result.ends.size == ruler.body.end and result.totals.size == result.ends.size + 1
+  claim result.ends.size == ruler.extent.end and result.totals.size == result.ends.size + 1
   claim result.totals[result.ends.size] == Cost {}
-  claim every start in ruler.body.start..result.ends.size {
+  claim every start in ruler.extent.start..result.ends.size {
     is_step(ruler.axis, room, costs, result.totals, start, result.ends[start])
       and is_lowest(ruler.axis, room, costs, result.totals, start)
   }
 
-  body = ruler.body
-  var ends = List.filled(body.end, body.end), totals = List.filled(body.end + 1, Cost {})
+  extent = ruler.extent
+  var ends = List.filled(extent.end, extent.end), totals = List.filled(extent.end + 1, Cost {})
 
   // The ends that are still worth considering. The first is both the furthest and the cheapest.
   var candidates = Deque<Int>()
 
   // The nearest end that has been found to be out of reach.
-  spec var too_far = body.end + 1
-  for start in reverse body.start..body.end {
+  spec var too_far = extent.end + 1
+  for start in reverse extent.start..extent.end {
     // Each line that's done has a page that fits, and no other page from there would be cheaper.
-    invariant every done in start..body.end {
+    invariant every done in start..extent.end {
       is_step(ruler.axis, room, costs, totals, done, ends[done])
         and is_lowest(ruler.axis, room, costs, totals, done)
     }
 
-    invariant start < too_far <= body.end + 1
+    invariant start < too_far <= extent.end + 1
     invariant are_candidates(ruler.axis, candidates, totals, start + 1, too_far)
     invariant is_nearest_cut(ruler.axis, candidates.last() else too_far, start + 1)
 
@@ -165,7 +165,7 @@ fn make_plan(ruler: Ruler, room: Int, costs: [Cost]) -> Plan {
     while not ruler.can_hold(start, candidates[0], room) {
       invariant are_candidates(ruler.axis, candidates, totals, nearest, too_far)
       invariant is_nearest_cut(ruler.axis, candidates.last() else too_far, nearest)
-      invariant too_far > body.end or not ruler.axis.holds(start, too_far, room)
+      invariant too_far > extent.end or not ruler.axis.holds(start, too_far, room)
 
       spec too_far = candidates[0]
       candidates.pop_front()

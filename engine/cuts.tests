@@ -23,7 +23,7 @@ test "a cheap cut is passed over if it would lead to dearer ones" {
   expect ends_for([0, 1, 2, 2, 2, 2], 3) == [3, 6]
 }
 
-test "an empty body has one empty span" {
+test "an empty extent has one empty span" {
   ruler = Ruler.new(Axis { sizes: [4, 4], titles: 2 }, :rows)
   expect cheapest_spans(ruler, 8, [Cost {}, Cost {}]) == [Span { start: 2, end: 2 }]
 }

@@ -60,7 +60,7 @@ spec fn is_step(
   start: Int,
   end: Int,
 ) -> Bool {
-  start < end <= axis.body().end
+  start < end <= axis.extent().end
     and axis.holds(start, end, room)
     and axis.can_cut_before(end)
     and cost_at(totals, start) == cost_at(costs, start).plus(cost_at(totals, end))
@@ -68,7 +68,7 @@ spec fn is_step(
 
 // No other end for a page from `start` would give a lower total.
 spec fn is_lowest(axis: Axis, room: Int, costs: [Cost], totals: [Cost], start: Int) -> Bool {
-  every end in start + 1..=axis.body().end {
+  every end in start + 1..=axis.extent().end {
     if axis.holds(start, end, room) and axis.can_cut_before(end) {
       cost_at(totals, start).is_at_most(cost_at(costs, start).plus(cost_at(totals, end)))
     }
@@ -104,16 +104,16 @@ spec fn are_candidates(
 }
 
 proof fn none_is_cheaper(axis: Axis, room: Int, costs: [Cost], totals: [Cost], spans: [Span]) {
-  require axis.body().start < axis.body().end and axis.can_be_cut(spans, room)
-  require every start in axis.body().start..axis.body().end {
+  require axis.extent().start < axis.extent().end and axis.can_be_cut(spans, room)
+  require every start in axis.extent().start..axis.extent().end {
     is_lowest(axis, room, costs, totals, start)
   }
 
-  claim cost_at(totals, axis.body().start)
-    .is_at_most(cost_of(spans, costs).plus(cost_at(totals, axis.body().end)))
+  claim cost_at(totals, axis.extent().start)
+    .is_at_most(cost_of(spans, costs).plus(cost_at(totals, axis.extent().end)))
 
   prove every i in 0..spans.size {
-    cost_at(totals, axis.body().start)
+    cost_at(totals, axis.extent().start)
       .is_at_most(cost_of(spans[..i + 1], costs).plus(cost_at(totals, spans[i].end)))
   }
 }

@@ -5,12 +5,12 @@ import ./cuts { Cost, cost_at, cost_of }
 import ./ruler { Ruler }
 
 // Whether no manual break goes through these lines, and a page has room for them. Titles are
-// repeated, so only the lines in the body matter. But titles that are merged with the heading have
+// repeated, so only the body lines matter. But titles that are merged with the heading have
 // to be on its page, and so does the first visible line after them.
 pub fn can_keep(ruler: Ruler, room: Int, lines: Span) -> Bool {
-  claim if lines.end <= ruler.body.end { result == ruler.axis.could_keep(lines, room) }
+  claim if lines.end <= ruler.extent.end { result == ruler.axis.could_keep(lines, room) }
 
-  start = max(lines.start, ruler.body.start)
+  start = max(lines.start, ruler.extent.start)
   end = if start < ruler.titles.start < lines.end {
     max(lines.end, ruler.lead.end + 1)
   } else {
@@ -40,7 +40,7 @@ pub spec fn Merged.is_for(self, ruler: Ruler, room: Int) -> Bool {
     and every piece in @all() { ruler.axis.is_piece(piece, @cell_lines, room) }
 }
 
-// The spans are a way to cut the body that misses the kept cells.
+// The spans are a way to cut the extent that misses the kept cells.
 pub spec fn Merged.allows(self, axis: Axis, room: Int, spans: [Span]) -> Bool {
   axis.can_be_cut(spans, room) and misses(spans, @kept)
 }
@@ -93,7 +93,7 @@ pub fn cut_costs(count: Size, merged: Merged, priority: Priority) -> List<Cost> 
 // again for no reason. This lists its pieces between manual breaks that fit on a page. Only the
 // first and last are needed, since any other is a whole section, which isn't cut if it fits.
 pub fn pieces_to_keep(ruler: Ruler, room: Int, broken: [Span]) -> List<Span> {
-  proved require every lines in broken { 0 <= lines.start < lines.end <= ruler.body.end }
+  proved require every lines in broken { 0 <= lines.start < lines.end <= ruler.extent.end }
   claim every piece in result { ruler.axis.is_piece(piece, broken, room) }
   claim every lines in broken { has_last_piece(ruler.axis, room, result, lines) }
 
@@ -126,7 +126,7 @@ spec fn has_last_piece(axis: Axis, room: Int, pieces: [Span], lines: Span) -> Bo
 pub fn new_crossings(ruler: Ruler, room: Int, merged: [Span], last_cut: Size) -> List<Int> {
   proved require every lines in merged { ruler.reaches(lines) }
   claim every cut in 0..last_cut {
-    if ruler.axis.holds(cut, ruler.body.end, room) {
+    if ruler.axis.holds(cut, ruler.extent.end, room) {
       (result[cut] == 0) == ruler.axis.cuts_no_new_piece(last_cut, cut, room, merged)
     }
   }
@@ -146,7 +146,7 @@ pub fn new_crossings(ruler: Ruler, room: Int, merged: [Span], last_cut: Size) ->
   }
 
   prove every cut in 0..last_cut {
-    if ruler.axis.holds(cut, ruler.body.end, room) {
+    if ruler.axis.holds(cut, ruler.extent.end, room) {
       (crossed(pieces, cut) == 0) == ruler.axis.cuts_no_new_piece(last_cut, cut, room, merged)
     }
   } by {
@@ -216,9 +216,9 @@ pub proof fn cost_is_harm(
   spans: [Span],
 ) {
   require axis.can_be_cut(spans, room)
-  require costs.size == axis.body().end and are_costs(costs, merged, priority)
+  require costs.size == axis.extent().end and are_costs(costs, merged, priority)
 
-  spec first = cost_at(costs, axis.body().start)
+  spec first = cost_at(costs, axis.extent().start)
   claim cost_of(spans, costs).kept == first.kept + harm(spans, merged.kept)
   claim cost_of(spans, costs).scarce_pages
     == first.scarce_pages + if priority == :pages { spans.size - 1 } else { 0 }
@@ -237,7 +237,7 @@ pub proof fn fewer_pages_do_harm(
   other: [Span],
 ) {
   require axis.can_be_cut(spans, room) and axis.can_be_cut(other, room)
-  require costs.size == axis.body().end and are_costs(costs, merged, :merges)
+  require costs.size == axis.extent().end and are_costs(costs, merged, :merges)
   require cost_of(spans, costs).is_at_most(cost_of(other, costs)) and other.size < spans.size
   claim any lines in merged.all() { times_cut(other, lines) > times_cut(spans, lines) }
 

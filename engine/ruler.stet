@@ -6,9 +6,9 @@ import ../widesheets { Axis, Direction, Length, Problem, Span, hidden_lines_have
 pub type Ruler {
   // The lines that aren't printed are hidden here, so they can't affect a cut.
   pub readonly axis: Axis,
-  // The titles that are repeated, and the lines from the body's first to its last.
+  // The titles that are repeated, and the lines from the first body line to the last.
   pub readonly titles: Span,
-  pub readonly body: Span,
+  pub readonly extent: Span,
   // The titles, and the hidden lines between them and the first visible line after them.
   pub readonly lead: Span,
   pub readonly titles_length: Int,
@@ -18,7 +18,7 @@ pub type Ruler {
   section_ends: List<Int>,
 }
   claim @axis.is_valid()
-  claim @titles == @axis.repeated() and @body == @axis.body() and @lead == @axis.lead()
+  claim @titles == @axis.repeated() and @extent == @axis.extent() and @lead == @axis.lead()
   claim @axis.has_offsets(@offsets) and @titles_length == @axis.length(@titles)
   claim are_section_ends(@axis.sizes.size, @axis.page_breaks(), @section_ends)
 
@@ -39,22 +39,25 @@ pub fn Ruler.new(given: Axis, direction: Direction) -> Ruler {
   check_lines(given, direction)
   area = given.area else Span { start: 0, end: given.sizes.size }
   titles = titles_to_repeat(given, area)
-  body = Span {
+  extent = Span {
     start: if area.start < titles.start { area.start } else { max(area.start, titles.end) },
     end: max(area.end, titles.end),
   }
 
-  axis = as_printed(given, titles, body)
+  axis = as_printed(given, titles, extent)
   offsets = offsets_of(axis)
   lead = lead_of(axis, titles)
   Ruler {
     axis,
     titles,
-    body,
+    extent,
     lead,
     titles_length: offsets[titles.end] - offsets[titles.start],
     offsets: Frozen.of(offsets),
-    section_ends: section_ends_of(axis.sizes.size, page_breaks(axis, offsets, titles, lead, body)),
+    section_ends: section_ends_of(
+      axis.sizes.size,
+      page_breaks(axis, offsets, titles, lead, extent),
+    ),
   }
 }
 
@@ -70,7 +73,7 @@ fn check_lines(axis: Axis, direction: Direction) {
     fail Problem.bad_area(direction)
   }
 
-  // A break outside the body, or at either end of it, is harmless, since it adds no page.
+  // A break outside the extent, or at either end of it, is harmless, since it adds no page.
   titles_end = axis.titles_start + axis.titles
   for line in axis.breaks {
     if not (0 <= line <= axis.titles_start or titles_end <= line <= count) {
@@ -89,17 +92,17 @@ fn titles_to_repeat(axis: Axis, area: Span) -> Span {
   titles
 }
 
-fn as_printed(axis: Axis, titles: Span, body: Span) -> Axis {
-  proved require axis.is_valid() and titles == axis.repeated() and body == axis.body()
+fn as_printed(axis: Axis, titles: Span, extent: Span) -> Axis {
+  proved require axis.is_valid() and titles == axis.repeated() and extent == axis.extent()
   claim result == axis.as_printed()
 
-  sizes = List.filled_by(axis.sizes.size, line => if titles.has(line) or body.has(line) {
+  sizes = List.filled_by(axis.sizes.size, line => if titles.has(line) or extent.has(line) {
     axis.sizes[line]
   } else {
     Length(0)
   })
 
-  breaks = axis.breaks.filter(line => body.start < line < body.end)
+  breaks = axis.breaks.filter(line => extent.start < line < extent.end)
   Axis { ..axis, sizes, breaks, last_page_minimum: 0 }
 }
 
@@ -116,8 +119,10 @@ fn lead_of(printed: Axis, titles: Span) -> Span {
 // The cuts that the manual breaks make. A break anywhere from the titles to the first visible line
 // after them is one just before them. It adds a page only if there's something to read before it,
 // and between it and the next.
-fn page_breaks(printed: Axis, offsets: [Int], titles: Span, lead: Span, body: Span) -> List<Int> {
-  proved require titles == printed.repeated() and lead == printed.lead() and body == printed.body()
+fn page_breaks(printed: Axis, offsets: [Int], titles: Span, lead: Span, extent: Span) -> List<Int> {
+  proved require titles == printed.repeated()
+    and lead == printed.lead()
+    and extent == printed.extent()
   proved require printed.has_offsets(offsets) and printed.breaks == printed.breaks_in_body()
   claim result == printed.page_breaks()
 
@@ -126,14 +131,14 @@ fn page_breaks(printed: Axis, offsets: [Int], titles: Span, lead: Span, body: Sp
   are_titles_visible = offsets[titles.start] < offsets[titles.end]
   prove cuts == printed.asked_cuts()
   prove every cut in cuts {
-    printed.has_visible_body(cut, min(ends[cut], body.end))
-      == (printed.has_visible_body(cut, body.end)
+    printed.has_visible_body(cut, min(ends[cut], extent.end))
+      == (printed.has_visible_body(cut, extent.end)
         and every other in cuts { other <= cut or printed.has_visible_body(cut, other) })
   }
 
   cuts.filter(
-    cut => has_visible_body(offsets, titles, body.start, cut)
-      and (has_visible_body(offsets, titles, cut, min(ends[cut], body.end))
+    cut => has_visible_body(offsets, titles, extent.start, cut)
+      and (has_visible_body(offsets, titles, cut, min(ends[cut], extent.end))
         or (cut == titles.start and are_titles_visible))
   )
 }
@@ -173,8 +178,8 @@ fn section_ends_of(count: Size, breaks: [Int]) -> List<Int> {
   ends
 }
 
-// The span has at least one line, and ends no later than the body does.
-pub spec fn Ruler.reaches(self, lines: Span) -> Bool { 0 <= lines.start < lines.end <= @body.end }
+// The span has at least one line, and ends no later than the extent does.
+pub spec fn Ruler.reaches(self, lines: Span) -> Bool { 0 <= lines.start < lines.end <= @extent.end }
 
 pub fn Ruler.length(self, lines: Span) -> Int { @offsets[lines.end] - @offsets[lines.start] }
 
@@ -182,7 +187,7 @@ pub fn Ruler.length(self, lines: Span) -> Int { @offsets[lines.end] - @offsets[l
 // them, but not among them, at that line, or at a hidden one between.
 pub fn Ruler.can_cut_before(self, line: Int) -> Bool { not (@lead.start < line <= @lead.end) }
 
-// Whether a line is in the heading or the rest of the body, and isn't hidden.
+// Whether a printed line is neither a title nor hidden.
 pub fn Ruler.is_visible_body(self, line: Int) -> Bool {
   @axis.sizes[line] > 0 and not @titles.has(line)
 }
@@ -247,9 +252,9 @@ pub fn Ruler.can_hold(self, start: Int, end: Int, room: Int) -> Bool {
 // The first body line that doesn't fit on a page even when it's the only one there.
 pub fn Ruler.first_too_large(self, room: Int) -> Int? {
   claim (result is none)
-    == every line in @body.start..@body.end { @axis.page_length(line, line + 1) <= room }
+    == every line in @extent.start..@extent.end { @axis.page_length(line, line + 1) <= room }
 
-  for line in @body.start..@body.end {
+  for line in @extent.start..@extent.end {
     if not @can_hold(line, line + 1, room) { return line }
   }
 

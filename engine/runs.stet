@@ -7,7 +7,7 @@ import ../widesheets { Axis, Span, misses, tiles }
 import ./ruler { Ruler }
 
 pub type Runs {
-  // The body's first line. Those before it are on every page or on none, so they're never tied.
+  // The extent's first line. Those before it are on every page or on none, so they're never tied.
   pub readonly start: Size,
   // The titles, and the hidden lines after them, are always tied to the next line.
   pub readonly lead: ProofOnly<Span>,
@@ -24,18 +24,18 @@ pub type Runs {
   }
 
 pub spec fn Runs.is_for(self, axis: Axis) -> Bool {
-  @lead == axis.lead() and @start == axis.body().start and @earlier.size == axis.body().end
+  @lead == axis.lead() and @start == axis.extent().start and @earlier.size == axis.extent().end
 }
 
 // At first, each line is a run by itself, unless the titles tie it.
 pub fn Runs.new(ruler: Ruler) -> Runs {
   claim result.is_for(ruler.axis) and result.merged.is_empty()
 
-  count = ruler.body.end
-  first = max(ruler.lead.start, ruler.body.start)
+  count = ruler.extent.end
+  first = max(ruler.lead.start, ruler.extent.start)
   last = max(ruler.lead.end, first)
   Runs {
-    start: ruler.body.start,
+    start: ruler.extent.start,
     lead: proof_only(ruler.lead),
     earlier: List.filled_by(count, line => if first < line <= last { first } else { line }),
     ends: List.filled_by(count, line => if line == first { last + 1 } else { line + 1 }),

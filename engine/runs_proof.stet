@@ -38,9 +38,9 @@ spec fn is_run(lead: Span, merged: [Span], start: Int, end: Int) -> Bool {
 }
 
 spec fn runs_fit(axis: Axis, merged: [Span], room: Int) -> Bool {
-  axis.holds(axis.body().start, axis.body().start, room)
-    and every start in axis.body().start..axis.body().end {
-      every end in start + 1..=axis.body().end {
+  axis.holds(axis.extent().start, axis.extent().start, room)
+    and every start in axis.extent().start..axis.extent().end {
+      every end in start + 1..=axis.extent().end {
         if is_run(axis.lead(), merged, start, end) { axis.holds(start, end, room) }
       }
     }
@@ -64,14 +64,14 @@ proof fn only_the_new_run_matters(
 ) {
   require runs_fit(axis, merged, room) and is_run(axis.lead(), merged + [lines], first, end)
   require 0
-    <= axis.body().start
+    <= axis.extent().start
     <= first
-    <= max(lines.start, axis.body().start)
+    <= max(lines.start, axis.extent().start)
     < lines.end
     <= end
-    <= axis.body().end
-  require first == axis.body().start or not is_inside(axis.lead(), merged, first)
-  require end == axis.body().end or not is_inside(axis.lead(), merged, end)
+    <= axis.extent().end
+  require first == axis.extent().start or not is_inside(axis.lead(), merged, first)
+  require end == axis.extent().end or not is_inside(axis.lead(), merged, end)
   claim runs_fit(axis, merged + [lines], room) == axis.holds(first, end, room)
 
   inside_one_more(axis.lead(), merged, lines)
@@ -100,13 +100,13 @@ proof fn can_miss_if_runs_fit(axis: Axis, merged: [Span], room: Int) {
   require axis.is_valid()
   claim axis.can_miss(merged, room) == runs_fit(axis, merged, room)
 
-  spans = cut_between_runs(axis.lead(), merged, axis.body().start, axis.body().end)
+  spans = cut_between_runs(axis.lead(), merged, axis.extent().start, axis.extent().end)
   prove if runs_fit(axis, merged, room) { axis.can_be_cut(spans, room) and misses(spans, merged) }
   prove every other: List<Span> {
     if axis.can_be_cut(other, room) and misses(other, merged) { runs_fit(axis, merged, room) }
   } by {
-    prove every start in axis.body().start..axis.body().end {
-      every end in start + 1..=axis.body().end {
+    prove every start in axis.extent().start..axis.extent().end {
+      every end in start + 1..=axis.extent().end {
         if is_run(axis.lead(), merged, start, end) { axis.holds(start, end, room) }
       }
     } by {
