@@ -55,7 +55,7 @@ fn Measured.arrange_around(self, format: Format, kept: [Cells]) -> Layout {
 
   down = format.down()
   across = format.across()
-  (rows, columns) = @merged_lines(format, kept)
+  (rows, columns) = @lines_to_spare(format, kept)
   row_strips = strips_of(@rows, down, choice.best_spans(@rows, down.room(), rows))
   column_strips = strips_of(@columns, across, choice.best_spans(@columns, across.room(), columns))
   splits = @find_splits(row_strips, column_strips, down, across)
@@ -73,7 +73,7 @@ fn Measured.arrange_around(self, format: Format, kept: [Cells]) -> Layout {
 }
 
 // What the cuts between the rows should spare, and what those between the columns should.
-fn Measured.merged_lines(self, format: Format, kept: [Cells]) -> (Merged, Merged) {
+fn Measured.lines_to_spare(self, format: Format, kept: [Cells]) -> (LinesToSpare, LinesToSpare) {
   spec sheet = @sheet()
   spec cells_to_spare = sheet.keepable(format.down().room(), format.across().room())
   claim result.0.kept == rows_of(kept) and result.0.keepable == rows_of(cells_to_spare)
@@ -91,14 +91,14 @@ fn Measured.merged_lines(self, format: Format, kept: [Cells]) -> (Merged, Merged
   broken = @merges.filter(cells => not @can_keep(cells, down, across))
   proof keepable_cells_are_pieces(sheet, down.room(), across.room())
   proof pieces_of_some_are_pieces(sheet, broken, down.room(), across.room())
-  rows = Merged {
+  rows = LinesToSpare {
     kept: kept.map(cells => cells.rows),
     keepable: keepable.map(cells => cells.rows),
     pieces: merges.pieces_to_keep(@rows, down.room(), broken.map(cells => cells.rows)),
     cell_lines: proof_only(rows_of(@merges)),
   }
 
-  columns = Merged {
+  columns = LinesToSpare {
     kept: kept.map(cells => cells.columns),
     keepable: keepable.map(cells => cells.columns),
     pieces: merges.pieces_to_keep(@columns, across.room(), broken.map(cells => cells.columns)),

@@ -127,7 +127,7 @@ proof fn one_way_is_no_better(
 }
 
 // This is rule 15, for the cuts as they are before any minimum moves the last one. The lines to
-// spare are those that `merged_lines` lists, with the cells kept that the usual layout has whole.
+// spare are those that `lines_to_spare` lists, with the cells kept that the usual layout has whole.
 pub proof fn no_better_cuts_meet_the_limit(
   sheet: Sheet,
   setup: Setup,
@@ -141,7 +141,7 @@ pub proof fn no_better_cuts_meet_the_limit(
       and measured.arrange(setup.format(layout.orientation, layout.scale)) returns usual
       and not usual.meets(limit)
       and measured.cells_not_in(usual.splits) returns whole
-      and measured.merged_lines(setup.format(layout.orientation, layout.scale), whole) returns (
+      and measured.lines_to_spare(setup.format(layout.orientation, layout.scale), whole) returns (
         rows,
         columns,
       ) {
@@ -170,7 +170,7 @@ proof fn best_way_has_best_cuts(
   claim if measured.arrange(format) returns usual
       and not usual.meets(limit)
       and measured.cells_not_in(usual.splits) returns whole
-      and measured.merged_lines(format, whole) returns (rows, columns) {
+      and measured.lines_to_spare(format, whole) returns (rows, columns) {
     layout.has_best_cuts(measured.sheet(), setup.margins, limit, rows, columns)
   }
 }

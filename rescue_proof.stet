@@ -117,13 +117,13 @@ proof fn settled_cells_are_spared(
   prove layout.splits_few(sheet, margins)
 }
 
-proof fn each_split_is_harm(merged: [Cells], rows: [Span], columns: [Span]) {
-  claim merged.count(cells => not is_whole(cells, rows, columns))
-    <= harm(rows, rows_of(merged)) + harm(columns, columns_of(merged))
+proof fn each_split_is_harm(merges: [Cells], rows: [Span], columns: [Span]) {
+  claim merges.count(cells => not is_whole(cells, rows, columns))
+    <= harm(rows, rows_of(merges)) + harm(columns, columns_of(merges))
 
-  harm_by_cell(rows, rows_of(merged))
-  harm_by_cell(columns, columns_of(merged))
-  prove every cells in merged {
+  harm_by_cell(rows, rows_of(merges))
+  harm_by_cell(columns, columns_of(merges))
+  prove every cells in merges {
     Int(not is_whole(cells, rows, columns))
       <= times_cut(rows, cells.rows) + times_cut(columns, cells.columns)
   }

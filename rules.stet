@@ -1,6 +1,9 @@
 // The terms in which the package's claims are written. None of this is compiled.
 //
 // A body line is a line of the area that isn't a title, so the heading's lines are body lines too.
+// `merges` is a list of merged cells, and `merged` is the lines that they have in one direction.
+// Only `rows_of`, `columns_of` and `can_keep_whole` take cells as `merged`, since a caller may pass
+// them by that label.
 
 part of widesheets
 

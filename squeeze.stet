@@ -13,7 +13,7 @@ fn Measured.squeeze(self, layout: Layout, format: Format, limit: Limit) -> Layou
   claim if result is some(squeezed) { @is_laid_out(squeezed, format) and squeezed.meets(limit) }
   claim if result is some(squeezed)
       and @cells_not_in(layout.splits) returns whole
-      and @merged_lines(format, whole) returns (rows, columns) {
+      and @lines_to_spare(format, whole) returns (rows, columns) {
     squeezed.has_best_cuts(sheet, margins, limit, rows, columns)
   }
 
@@ -30,7 +30,7 @@ fn Measured.squeeze(self, layout: Layout, format: Format, limit: Limit) -> Layou
     layout.down_room(margins),
     layout.across_room(margins),
   )
-  (rows, columns) = @merged_lines(format, whole)
+  (rows, columns) = @lines_to_spare(format, whole)
   (down, across) = (format.down(), format.across())
   tight_rows = choice.tightest_spans(@rows, down.room(), rows)
   tight_columns = choice.tightest_spans(@columns, across.room(), columns)

@@ -96,8 +96,8 @@ spec fn Layout.has_best_cuts(
   sheet: Sheet,
   margins: Margins,
   limit: Limit,
-  rows: Merged,
-  columns: Merged,
+  rows: LinesToSpare,
+  columns: LinesToSpare,
 ) -> Bool {
   opaque
   (every other: List<Span> {

@@ -29,7 +29,7 @@ part former_names
 
 import ./engine/choice
 import ./engine/cuts
-import ./engine/merges { Merged }
+import ./engine/merges { LinesToSpare }
 import ./engine/ruler { Ruler, offsets_of, same_axis_same_ruler }
 import ./engine/runs { Runs }
 

@@ -12,46 +12,47 @@ spec fn is_cheapest(axis: Axis, room: Int, costs: [Cost], spans: [Span]) -> Bool
 proof fn cheapest_spans_do_least_harm(
   axis: Axis,
   room: Int,
-  merged: Merged,
+  to_spare: LinesToSpare,
   costs: [Cost],
   spans: [Span],
 ) {
-  require costs.size == axis.extent().end and are_costs(costs, merged, :merges)
+  require costs.size == axis.extent().end and are_costs(costs, to_spare, :merges)
   require is_cheapest(axis, room, costs, spans)
-  claim axis.does_least_harm(spans, room, merged.keepable, merged.kept)
+  claim axis.does_least_harm(spans, room, to_spare.keepable, to_spare.kept)
 
   prove every other: List<Span> {
-    if axis.can_be_cut(other, room) and misses(other, merged.kept) {
-      misses(spans, merged.kept) and harm(spans, merged.keepable) <= harm(other, merged.keepable)
+    if axis.can_be_cut(other, room) and misses(other, to_spare.kept) {
+      misses(spans, to_spare.kept)
+        and harm(spans, to_spare.keepable) <= harm(other, to_spare.keepable)
     }
   } by {
-    cost_is_harm(axis, room, merged, :merges, costs, spans)
-    cost_is_harm(axis, room, merged, :merges, costs, other)
-    harmless_cuts_miss(spans, merged.kept)
-    harmless_cuts_miss(other, merged.kept)
+    cost_is_harm(axis, room, to_spare, :merges, costs, spans)
+    cost_is_harm(axis, room, to_spare, :merges, costs, other)
+    harmless_cuts_miss(spans, to_spare.kept)
+    harmless_cuts_miss(other, to_spare.kept)
   }
 }
 
 proof fn cheapest_spans_waste_no_page(
   ruler: Ruler,
   room: Int,
-  merged: Merged,
+  to_spare: LinesToSpare,
   costs: [Cost],
   spans: [Span],
 ) {
   spec axis = ruler.axis
 
-  require costs.size == axis.extent().end and are_costs(costs, merged, :merges)
-  require merged.is_for(ruler, room) and is_cheapest_within(axis, room, costs, spans, spans.size)
+  require costs.size == axis.extent().end and are_costs(costs, to_spare, :merges)
+  require to_spare.is_for(ruler, room) and is_cheapest_within(axis, room, costs, spans, spans.size)
 
-  claim axis.wastes_no_page(spans, room, merged.cell_lines)
+  claim axis.wastes_no_page(spans, room, to_spare.cell_lines)
 
   prove every other: List<Span> {
     if axis.can_be_cut(other, room) and other.size < spans.size {
-      any lines in merged.all() { times_cut(other, lines) > times_cut(spans, lines) }
+      any lines in to_spare.all() { times_cut(other, lines) > times_cut(spans, lines) }
     }
   } by {
-    fewer_pages_do_harm(axis, room, merged, costs, spans, other)
+    fewer_pages_do_harm(axis, room, to_spare, costs, spans, other)
   }
 }
 
@@ -60,38 +61,38 @@ proof fn cheapest_spans_waste_no_page(
 proof fn scarce_pages_give_tightest_spans(
   axis: Axis,
   room: Int,
-  merged: Merged,
+  to_spare: LinesToSpare,
   costs: [Cost],
   spans: [Span],
 ) {
-  require costs.size == axis.extent().end and are_costs(costs, merged, :pages)
-  require is_cheapest(axis, room, costs, spans) and axis.can_miss(merged.kept, room)
-  claim axis.has_fewest_spans(spans, room, merged.kept)
-  claim merged.is_best(axis, room, spans, spans.size)
+  require costs.size == axis.extent().end and are_costs(costs, to_spare, :pages)
+  require is_cheapest(axis, room, costs, spans) and axis.can_miss(to_spare.kept, room)
+  claim axis.has_fewest_spans(spans, room, to_spare.kept)
+  claim to_spare.is_best(axis, room, spans, spans.size)
 
   prove every other: List<Span> {
-    if merged.allows(axis, room, other) {
-      misses(spans, merged.kept)
+    if to_spare.allows(axis, room, other) {
+      misses(spans, to_spare.kept)
         and spans.size <= other.size
-        and (spans.size < other.size or not merged.prefers(other, spans))
+        and (spans.size < other.size or not to_spare.prefers(other, spans))
     }
   } by {
-    cost_is_harm(axis, room, merged, :pages, costs, spans)
-    cost_is_harm(axis, room, merged, :pages, costs, other)
-    harmless_cuts_miss(spans, merged.kept)
-    harmless_cuts_miss(other, merged.kept)
+    cost_is_harm(axis, room, to_spare, :pages, costs, spans)
+    cost_is_harm(axis, room, to_spare, :pages, costs, other)
+    harmless_cuts_miss(spans, to_spare.kept)
+    harmless_cuts_miss(other, to_spare.kept)
   }
 }
 
 proof fn best_spans_are_cheapest(
   axis: Axis,
   room: Int,
-  merged: Merged,
+  to_spare: LinesToSpare,
   costs: [Cost],
   spans: [Span],
 ) {
-  require costs.size == axis.extent().end and are_costs(costs, merged, :merges)
-  require merged.is_best(axis, room, spans, spans.size)
+  require costs.size == axis.extent().end and are_costs(costs, to_spare, :merges)
+  require to_spare.is_best(axis, room, spans, spans.size)
   claim is_cheapest_within(axis, room, costs, spans, spans.size)
 
   prove every other: List<Span> {
@@ -99,34 +100,34 @@ proof fn best_spans_are_cheapest(
       cost_of(spans, costs).is_at_most(cost_of(other, costs))
     }
   } by {
-    cost_is_harm(axis, room, merged, :merges, costs, spans)
-    cost_is_harm(axis, room, merged, :merges, costs, other)
-    harmless_cuts_miss(spans, merged.kept)
-    harmless_cuts_miss(other, merged.kept)
+    cost_is_harm(axis, room, to_spare, :merges, costs, spans)
+    cost_is_harm(axis, room, to_spare, :merges, costs, other)
+    harmless_cuts_miss(spans, to_spare.kept)
+    harmless_cuts_miss(other, to_spare.kept)
   }
 }
 
 proof fn cheapest_spans_are_best(
   axis: Axis,
   room: Int,
-  merged: Merged,
+  to_spare: LinesToSpare,
   costs: [Cost],
   spans: [Span],
   most: Int,
 ) {
-  require costs.size == axis.extent().end and are_costs(costs, merged, :merges)
+  require costs.size == axis.extent().end and are_costs(costs, to_spare, :merges)
   require is_cheapest_within(axis, room, costs, spans, most)
-  require merged.can_take(axis, room, most)
-  claim merged.is_best(axis, room, spans, most)
+  require to_spare.can_take(axis, room, most)
+  claim to_spare.is_best(axis, room, spans, most)
 
   prove every other: List<Span> {
-    if merged.allows(axis, room, other) and other.size <= most {
-      misses(spans, merged.kept) and not merged.prefers(other, spans)
+    if to_spare.allows(axis, room, other) and other.size <= most {
+      misses(spans, to_spare.kept) and not to_spare.prefers(other, spans)
     }
   } by {
-    cost_is_harm(axis, room, merged, :merges, costs, spans)
-    cost_is_harm(axis, room, merged, :merges, costs, other)
-    harmless_cuts_miss(spans, merged.kept)
-    harmless_cuts_miss(other, merged.kept)
+    cost_is_harm(axis, room, to_spare, :merges, costs, spans)
+    cost_is_harm(axis, room, to_spare, :merges, costs, other)
+    harmless_cuts_miss(spans, to_spare.kept)
+    harmless_cuts_miss(other, to_spare.kept)
   }
 }

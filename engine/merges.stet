@@ -20,8 +20,8 @@ pub fn can_keep(ruler: Ruler, room: Int, lines: Span) -> Bool {
   start >= end or ruler.can_hold(start, end, room)
 }
 
-// The lines of a table's merged cells, in one direction.
-pub data Merged {
+// The lines of a table's merged cells that the cuts in one direction should spare.
+pub data LinesToSpare {
   // The cells that have been chosen to stay whole. They're among the keepable ones too.
   kept: List<Span>,
   // The cells that could each be whole, if no others were in the way.
@@ -32,25 +32,25 @@ pub data Merged {
   cell_lines: ProofOnly<List<Span>>,
 }
 
-pub spec fn Merged.all(self) -> [Span] { @kept + @keepable + @pieces }
+pub spec fn LinesToSpare.all(self) -> [Span] { @kept + @keepable + @pieces }
 
 // The cells are among the ruler's lines, and all that's to be spared is a piece of one of them.
-pub spec fn Merged.is_for(self, ruler: Ruler, room: Int) -> Bool {
+pub spec fn LinesToSpare.is_for(self, ruler: Ruler, room: Int) -> Bool {
   (every lines in @cell_lines { ruler.reaches(lines) })
     and every piece in @all() { ruler.axis.is_piece(piece, @cell_lines, room) }
 }
 
 // The spans are a way to cut the extent that misses the kept cells.
-pub spec fn Merged.allows(self, axis: Axis, room: Int, spans: [Span]) -> Bool {
+pub spec fn LinesToSpare.allows(self, axis: Axis, room: Int, spans: [Span]) -> Bool {
   axis.can_be_cut(spans, room) and misses(spans, @kept)
 }
 
-pub spec fn Merged.can_take(self, axis: Axis, room: Int, most: Int) -> Bool {
+pub spec fn LinesToSpare.can_take(self, axis: Axis, room: Int, most: Int) -> Bool {
   any spans: List<Span> { @allows(axis, room, spans) and spans.size <= most }
 }
 
 // The usual preferences: fewer cuts through keepable cells, then through pieces, then fewer pages.
-pub spec fn Merged.prefers(self, spans: [Span], other: [Span]) -> Bool {
+pub spec fn LinesToSpare.prefers(self, spans: [Span], other: [Span]) -> Bool {
   if harm(spans, @keepable) != harm(other, @keepable) {
     return harm(spans, @keepable) < harm(other, @keepable)
   }
@@ -63,7 +63,7 @@ pub spec fn Merged.prefers(self, spans: [Span], other: [Span]) -> Bool {
 }
 
 // Of the ways that are allowed and have at most `most` spans, none is preferred to this one.
-pub spec fn Merged.is_best(self, axis: Axis, room: Int, spans: [Span], most: Int) -> Bool {
+pub spec fn LinesToSpare.is_best(self, axis: Axis, room: Int, spans: [Span], most: Int) -> Bool {
   @allows(axis, room, spans) and spans.size <= most and every other: List<Span> {
     if @allows(axis, room, other) and other.size <= most { not @prefers(other, spans) }
   }
@@ -73,13 +73,13 @@ pub spec fn Merged.is_best(self, axis: Axis, room: Int, spans: [Span], most: Int
 pub type Priority = merges | pages
 
 // The cost of starting a page at each of `count` lines.
-pub fn cut_costs(count: Size, merged: Merged, priority: Priority) -> List<Cost> {
-  proved require every lines in merged.all() { 0 <= lines.start < lines.end }
-  claim result.size == count and are_costs(result, merged, priority)
+pub fn cut_costs(count: Size, to_spare: LinesToSpare, priority: Priority) -> List<Cost> {
+  proved require every lines in to_spare.all() { 0 <= lines.start < lines.end }
+  claim result.size == count and are_costs(result, to_spare, priority)
 
-  kept = crossings(merged.kept, count)
-  cells = crossings(merged.keepable, count)
-  pieces = crossings(merged.pieces, count)
+  kept = crossings(to_spare.kept, count)
+  cells = crossings(to_spare.keepable, count)
+  pieces = crossings(to_spare.pieces, count)
   List.filled_by(count, line => Cost {
     kept: kept[line],
     scarce_pages: Int(priority == :pages),
@@ -195,12 +195,12 @@ fn crossings(spans: [Span], count: Size) -> List<Int> {
   counts
 }
 
-pub spec fn are_costs(costs: [Cost], merged: Merged, priority: Priority) -> Bool {
+pub spec fn are_costs(costs: [Cost], to_spare: LinesToSpare, priority: Priority) -> Bool {
   every line, cost in costs {
-    cost.kept == crossed(merged.kept, line)
+    cost.kept == crossed(to_spare.kept, line)
       and cost.scarce_pages == Int(priority == :pages)
-      and cost.cells == crossed(merged.keepable, line)
-      and cost.pieces == crossed(merged.pieces, line)
+      and cost.cells == crossed(to_spare.keepable, line)
+      and cost.pieces == crossed(to_spare.pieces, line)
       and cost.pages == 1
   }
 }
@@ -210,20 +210,20 @@ pub spec fn are_costs(costs: [Cost], merged: Merged, priority: Priority) -> Bool
 pub proof fn cost_is_harm(
   axis: Axis,
   room: Int,
-  merged: Merged,
+  to_spare: LinesToSpare,
   priority: Priority,
   costs: [Cost],
   spans: [Span],
 ) {
   require axis.can_be_cut(spans, room)
-  require costs.size == axis.extent().end and are_costs(costs, merged, priority)
+  require costs.size == axis.extent().end and are_costs(costs, to_spare, priority)
 
   spec first = cost_at(costs, axis.extent().start)
-  claim cost_of(spans, costs).kept == first.kept + harm(spans, merged.kept)
+  claim cost_of(spans, costs).kept == first.kept + harm(spans, to_spare.kept)
   claim cost_of(spans, costs).scarce_pages
     == first.scarce_pages + if priority == :pages { spans.size - 1 } else { 0 }
-  claim cost_of(spans, costs).cells == first.cells + harm(spans, merged.keepable)
-  claim cost_of(spans, costs).pieces == first.pieces + harm(spans, merged.pieces)
+  claim cost_of(spans, costs).cells == first.cells + harm(spans, to_spare.keepable)
+  claim cost_of(spans, costs).pieces == first.pieces + harm(spans, to_spare.pieces)
   claim cost_of(spans, costs).pages == first.pages + spans.size - 1
 }
 
@@ -231,21 +231,21 @@ pub proof fn cost_is_harm(
 pub proof fn fewer_pages_do_harm(
   axis: Axis,
   room: Int,
-  merged: Merged,
+  to_spare: LinesToSpare,
   costs: [Cost],
   spans: [Span],
   other: [Span],
 ) {
   require axis.can_be_cut(spans, room) and axis.can_be_cut(other, room)
-  require costs.size == axis.extent().end and are_costs(costs, merged, :merges)
+  require costs.size == axis.extent().end and are_costs(costs, to_spare, :merges)
   require cost_of(spans, costs).is_at_most(cost_of(other, costs)) and other.size < spans.size
-  claim any lines in merged.all() { times_cut(other, lines) > times_cut(spans, lines) }
+  claim any lines in to_spare.all() { times_cut(other, lines) > times_cut(spans, lines) }
 
-  cost_is_harm(axis, room, merged, :merges, costs, spans)
-  cost_is_harm(axis, room, merged, :merges, costs, other)
-  more_harm_is_to_some_cell(spans, other, merged.kept)
-  more_harm_is_to_some_cell(spans, other, merged.keepable)
-  more_harm_is_to_some_cell(spans, other, merged.pieces)
+  cost_is_harm(axis, room, to_spare, :merges, costs, spans)
+  cost_is_harm(axis, room, to_spare, :merges, costs, other)
+  more_harm_is_to_some_cell(spans, other, to_spare.kept)
+  more_harm_is_to_some_cell(spans, other, to_spare.keepable)
+  more_harm_is_to_some_cell(spans, other, to_spare.pieces)
 }
 
 proof fn more_harm_is_to_some_cell(spans: [Span], other: [Span], merged: [Span]) {

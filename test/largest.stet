@@ -191,7 +191,7 @@ fn main() {
     columns: Axis { sizes: List.filled(column_count, Length(1280)), titles: 2 },
   }
 
-  merged = Sheet { ..plain, merges: bricks() }
+  bricked = Sheet { ..plain, merges: bricks() }
   setup = Setup { paper: widesheets.a4, margins: Margins.all(720), turning: :either }
 
   // Only the smallest scales meet this limit, so the search has to go through nearly all of them.
@@ -199,9 +199,15 @@ fn main() {
   time("paginate", 100, 38_837 * 1639, 0, () => widesheets.paginate(plain, setup))
 
   // Each cut between rows splits two cells, and upright paper needs fewer of those cuts.
-  time("paginate, merged", 100, 25_827 * 2731, 2 * 25_826, () => widesheets.paginate(merged, setup))
+  time(
+    "paginate, merged",
+    100,
+    25_827 * 2731,
+    2 * 25_826,
+    () => widesheets.paginate(bricked, setup),
+  )
   time("fit", 11, 4003 * 154, 0, () => widesheets.fit(plain, setup, limit))
-  time("fit, merged", 11, 2712 * 228, 2 * 2711, () => widesheets.fit(merged, setup, limit))
+  time("fit, merged", 11, 2712 * 228, 2 * 2711, () => widesheets.fit(bricked, setup, limit))
 
   headed = report()
   time("paginate, report", 100, 15_606 * 2731, 2 * 15_605, () => widesheets.paginate(headed, setup))
