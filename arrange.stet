@@ -2,15 +2,20 @@
 
 part of widesheets
 
+// What each step from here on keeps true of a layout, until it's handed to the caller.
+spec fn Measured.is_laid_out(self, layout: Layout, format: Format) -> Bool {
+  layout.has_format(format)
+    and layout.covers(@sheet(), format.margins)
+    and layout.is_cutting(@sheet(), format.margins)
+    and layout.splits_sparingly(@sheet(), format.margins)
+    and layout.lists_splits(@sheet(), format.margins)
+    and layout.wastes_no_page(@sheet(), format.margins)
+}
+
 fn Measured.arrange(self, format: Format) -> Layout {
   claim succeeds == @sheet().fits(format.paper, format.margins, format.scale)
   claim if succeeds {
-    result.has_format(@sheet(), format) and result.spares_merges(@sheet(), format.margins)
-  }
-
-  claim if succeeds {
-    result.wastes_no_page(@sheet(), format.margins)
-      and result.lists_splits(@sheet(), format.margins)
+    @is_laid_out(result, format) and result.spares_merges(@sheet(), format.margins)
   }
 
   check_room(@rows, format.down(), :rows)
@@ -25,22 +30,6 @@ fn Measured.arrange(self, format: Format) -> Layout {
   layout
 }
 
-// The layout is a way to cut this sheet, on this paper and at this scale.
-spec fn Layout.has_format(self, sheet: Sheet, format: Format) -> Bool {
-  (@orientation, @paper, @scale, @order)
-      == (format.orientation, format.paper, format.scale, format.order)
-    and @covers(sheet, format.margins)
-    and @is_cutting(sheet, format.margins)
-}
-
-// As well as that, it keeps the promises about merged cells and pages that every layout does.
-spec fn Measured.is_laid_out(self, layout: Layout, format: Format) -> Bool {
-  layout.has_format(@sheet(), format)
-    and layout.splits_sparingly(@sheet(), format.margins)
-    and layout.lists_splits(@sheet(), format.margins)
-    and layout.wastes_no_page(@sheet(), format.margins)
-}
-
 // Cuts each direction by itself, as cheaply as it can without going through the `kept` cells.
 fn Measured.arrange_around(self, format: Format, kept: [Cells]) -> Layout {
   spec sheet = @sheet()
@@ -49,8 +38,9 @@ fn Measured.arrange_around(self, format: Format, kept: [Cells]) -> Layout {
     sheet.keepable(format.down().room(), format.across().room()).has(cells)
   }
 
-  claim result.has_format(sheet, format) and result.lists_splits(sheet, format.margins)
-  claim result.wastes_no_page(sheet, format.margins)
+  claim result.has_format(format)
+  claim result.covers(sheet, format.margins) and result.is_cutting(sheet, format.margins)
+  claim result.lists_splits(sheet, format.margins) and result.wastes_no_page(sheet, format.margins)
   claim result.cuts_least(sheet, format.margins, kept)
 
   down = format.down()

@@ -57,8 +57,11 @@ pub fn fit(
   }
 
   claim if succeeds {
-    result.is_sound(sheet.visible(), setup) and result.meets(limit)
+    result.prints(sheet.visible(), setup) and result.meets(limit)
   }
+
+  claim if succeeds { result.splits_sparingly(sheet.visible(), setup.margins) }
+  claim if succeeds { result.wastes_no_page(sheet.visible(), setup.margins) }
 
   claim if succeeds {
     permitted.has(result.scale) and setup.turning.allows(result.orientation)
@@ -119,9 +122,11 @@ pub fn fit(
 }
 
 fn Measured.fit(self, setup: Setup, limit: Limit, permitted: [Percent]) -> Layout {
-  claim if succeeds { result.is_sound(@sheet(), setup) and result.meets(limit) }
-  claim if succeeds { result.lists_splits(@sheet(), setup.margins) }
-  claim if succeeds { @is_best_way(result, limit, setup) }
+  claim if succeeds {
+    @is_laid_out(result, setup.format(result.orientation, result.scale))
+  }
+
+  claim if succeeds { result.meets(limit) and @is_best_way(result, limit, setup) }
   claim if succeeds {
     permitted.has(result.scale) and setup.turning.allows(result.orientation)
   }
@@ -171,8 +176,10 @@ spec fn Measured.misses(self, limit: Limit, setup: Setup, scale: Percent) -> Boo
 // The best layout at this scale that meets the limit, if there is one.
 fn Measured.arrange_within(self, limit: Limit, setup: Setup, scale: Percent) -> Layout? {
   claim if result is none { @misses(limit, setup, scale) }
-  claim if result is some(layout) { layout.is_sound(@sheet(), setup) and layout.meets(limit) }
-  claim if result is some(layout) { layout.lists_splits(@sheet(), setup.margins) }
+  claim if result is some(layout) {
+    @is_laid_out(layout, setup.format(layout.orientation, scale)) and layout.meets(limit)
+  }
+
   claim if result is some(layout) {
     layout.scale == scale and setup.turning.allows(layout.orientation)
   }

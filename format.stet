@@ -18,6 +18,11 @@ fn Layout.format(self, margins: Margins) -> Format {
   Format { orientation: @orientation, paper: @paper, margins, scale: @scale, order: @order }
 }
 
+spec fn Layout.has_format(self, format: Format) -> Bool {
+  (@orientation, @paper, @scale, @order)
+    == (format.orientation, format.paper, format.scale, format.order)
+}
+
 fn Format.down(self) -> Space {
   Space {
     margin: @margins.top,

@@ -16,3 +16,10 @@ pub spec fn Layout.takes_fewest_pages(self, sheet: Sheet, margins: Margins, kept
       columns_of(kept),
     )
 }
+
+// Three of the things that `paginate` and `fit` both promise. It says nothing of `splits`.
+pub spec fn Layout.is_sound(self, sheet: Sheet, setup: Setup) -> Bool {
+  @prints(sheet, setup)
+    and @splits_sparingly(sheet, setup.margins)
+    and @wastes_no_page(sheet, setup.margins)
+}

@@ -7,8 +7,8 @@ part of widesheets
 fn Measured.improve_on(self, draft: Layout, format: Format) -> List<Cells>? {
   spec sheet = @sheet()
   spec margins = format.margins
-  proved require draft.has_format(sheet, format) and draft.lists_splits(sheet, margins)
-  proved require draft.cuts_least(sheet, margins, [])
+  proved require draft.has_format(format) and draft.is_cutting(sheet, margins)
+  proved require draft.lists_splits(sheet, margins) and draft.cuts_least(sheet, margins, [])
   claim if result is some(kept) {
     settles(sheet, margins, draft, kept)
   } else {

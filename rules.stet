@@ -231,7 +231,8 @@ pub spec fn Layout.covers(self, sheet: Sheet, margins: Margins) -> Bool {
     and sheet.columns.has_offsets(@column_offsets)
 }
 
-// The layout is of this sheet, and has the setup's paper, margins and order.
+// The layout is of this sheet, and has the setup's paper, margins and order. This covers its pages,
+// and says nothing of merged cells.
 pub spec fn Layout.prints(self, sheet: Sheet, setup: Setup) -> Bool {
   sheet.is_valid()
     and @order == setup.order
@@ -790,13 +791,6 @@ pub spec fn Layout.wastes_no_page(self, sheet: Sheet, margins: Margins) -> Bool 
       @across_room(margins),
       columns_of(sheet.merges),
     )
-}
-
-// All that's promised of any layout, by `paginate` and `fit` alike.
-pub spec fn Layout.is_sound(self, sheet: Sheet, setup: Setup) -> Bool {
-  @prints(sheet, setup)
-    and @splits_sparingly(sheet, setup.margins)
-    and @wastes_no_page(sheet, setup.margins)
 }
 
 // A page that can hold some lines can hold fewer of them.
