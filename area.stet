@@ -7,7 +7,7 @@ part of widesheets
 fn Layout.with_offsets(take self, sheet: Sheet) -> Layout {
   spec before = old self
   proved require sheet.is_valid()
-  claim result.has_cuts_of(before) and result.splits == before.splits
+  claim result.is_cut_like(before) and result.splits == before.splits
   claim every margins: Margins {
     if before.covers(sheet.as_printed(), margins) { result.covers(sheet, margins) }
   } by {

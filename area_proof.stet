@@ -130,7 +130,7 @@ proof fn printed_promises_are_the_tables(
   layout: Layout,
   other: Layout,
 ) {
-  require sheet.is_valid() and other.has_cuts_of(layout)
+  require sheet.is_valid() and other.is_cut_like(layout)
   claim other.cuts_table_as_well_as(layout, sheet, margins)
 
   printed_axis_cuts_the_same(sheet.rows, layout.down_room(margins))
@@ -242,7 +242,7 @@ pub proof fn same_print_is_cut_the_same(sheet: Sheet, other: Sheet, setup: Setup
   if measure(sheet) returns (measured, _)
       and measured.paginate(setup, scale) returns chosen
       and measured.fill_last_pages(chosen, setup.margins, sheet.minimums()) returns filled {
-    prove if paginate(sheet, setup, scale) returns first { first.has_cuts_of(filled) }
-    prove if paginate(other, setup, scale) returns second { second.has_cuts_of(filled) }
+    prove if paginate(sheet, setup, scale) returns first { first.is_cut_like(filled) }
+    prove if paginate(other, setup, scale) returns second { second.is_cut_like(filled) }
   }
 }

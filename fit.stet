@@ -105,7 +105,7 @@ pub fn fit(
     if measured.arrange(setup.format(orientation, scale)) returns usual
         and measured.fill_last_pages(usual, setup.margins, sheet.minimums()) returns seen
         and paginate(sheet, setup.only(orientation), scale) returns layout {
-      prove layout.has_cuts_of(seen)
+      prove layout.is_cut_like(seen)
       printed_promises_are_the_tables(sheet, setup.margins, seen, layout)
       prove seen.could_meet(limit, sheet.as_printed(), setup.margins)
       prove usual.could_meet(limit, sheet.as_printed(), setup.margins)
@@ -115,7 +115,7 @@ pub fn fit(
   chosen = measured.fit(setup, limit, permitted)
 
   // A minimum adds no page, so `paginate` meets the limit just when its first cuts do.
-  proof paginate_keeps_its_grid(sheet, setup, chosen.orientation, chosen.scale)
+  proof paginate_keeps_its_rank(sheet, setup, chosen.orientation, chosen.scale)
   measured.fill_last_pages(chosen, setup.margins, sheet.minimums())
     .with_offsets(sheet)
     .with_positions(positions)

@@ -64,29 +64,29 @@ pub proof fn fitted_turning_splits_fewest_cells(
       and measured.fit(setup.only(orientation), limit, permitted) returns other
       and measured.fit(setup, limit, permitted) returns chosen {
     one_way_is_no_better(measured, setup, limit, orientation, chosen, other)
-    fit_keeps_its_grid(sheet, setup, limit, permitted)
-    fit_keeps_its_grid(sheet, setup.only(orientation), limit, permitted)
-    paginate_keeps_its_grid(sheet, setup, orientation, other.scale)
-    paginate_keeps_its_grid(sheet, setup, chosen.orientation, chosen.scale)
+    fit_keeps_its_rank(sheet, setup, limit, permitted)
+    fit_keeps_its_rank(sheet, setup.only(orientation), limit, permitted)
+    paginate_keeps_its_rank(sheet, setup, orientation, other.scale)
+    paginate_keeps_its_rank(sheet, setup, chosen.orientation, chosen.scale)
   }
 }
 
 // The layouts agree in all that the two ways of turning the paper are compared by.
-spec fn Layout.has_grid_of(self, other: Layout) -> Bool {
+spec fn Layout.ranks_like(self, other: Layout) -> Bool {
   (@orientation, @scale, @splits.size) == (other.orientation, other.scale, other.splits.size)
     and @row_strips.size == other.row_strips.size
     and @column_strips.size == other.column_strips.size
 }
 
-proof fn fit_keeps_its_grid(sheet: Sheet, setup: Setup, limit: Limit, permitted: List<Percent>) {
+proof fn fit_keeps_its_rank(sheet: Sheet, setup: Setup, limit: Limit, permitted: List<Percent>) {
   claim if measure(sheet) returns (measured, _)
       and measured.fit(setup, limit, permitted) returns chosen
       and fit(sheet, setup, limit, permitted) returns layout {
-    layout.has_grid_of(chosen)
+    layout.ranks_like(chosen)
   }
 }
 
-proof fn paginate_keeps_its_grid(
+proof fn paginate_keeps_its_rank(
   sheet: Sheet,
   setup: Setup,
   orientation: Orientation,
@@ -94,7 +94,7 @@ proof fn paginate_keeps_its_grid(
 ) {
   claim if measure(sheet) returns (measured, _)
       and paginate(sheet, setup.only(orientation), scale) returns layout {
-    measured.arrange(setup.format(orientation, scale)) returns usual and layout.has_grid_of(usual)
+    measured.arrange(setup.format(orientation, scale)) returns usual and layout.ranks_like(usual)
   }
 }
 
@@ -152,7 +152,7 @@ pub proof fn no_better_cuts_meet_the_limit(
   if fit(sheet, setup, limit, permitted) returns layout
       and measure(sheet) returns (measured, _)
       and measured.fit(setup, limit, permitted) returns chosen {
-    prove layout.has_cuts_of(chosen)
+    prove layout.is_cut_like(chosen)
     best_way_has_best_cuts(measured, setup, limit, chosen, layout)
   }
 }
@@ -164,7 +164,7 @@ proof fn best_way_has_best_cuts(
   chosen: Layout,
   layout: Layout,
 ) {
-  require measured.is_best_way(chosen, limit, setup) and layout.has_cuts_of(chosen)
+  require measured.is_best_way(chosen, limit, setup) and layout.is_cut_like(chosen)
 
   spec format = setup.format(layout.orientation, layout.scale)
   claim if measured.arrange(format) returns usual

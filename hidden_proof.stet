@@ -30,24 +30,15 @@ proof fn splits_are_reported(
   claim other.reports_splits(sheet, margins)
 }
 
+// The layouts differ only in that this one gives each split cell its place among the `positions`.
 spec fn Layout.renumbers(self, layout: Layout, positions: [Int]) -> Bool {
-  @has_pages_of(layout) and @splits.size == layout.splits.size and every i, split in layout.splits {
-    0 <= split.merge < positions.size
-      and @splits[i].merge == positions[split.merge]
-      and @splits[i].reason == split.reason
-  }
-}
-
-spec fn Layout.has_pages_of(self, other: Layout) -> Bool {
-  identical(self, Layout { ..other, splits: @splits })
-}
-
-// The layouts may differ in their `splits`, and in how far their lines are from the table's edge.
-spec fn Layout.has_cuts_of(self, other: Layout) -> Bool {
-  (@orientation, @paper, @scale, @order)
-      == (other.orientation, other.paper, other.scale, other.order)
-    and stretches(@row_strips) == stretches(other.row_strips)
-    and stretches(@column_strips) == stretches(other.column_strips)
+  identical(self, Layout { ..layout, splits: @splits })
+    and @splits.size == layout.splits.size
+    and every i, split in layout.splits {
+      0 <= split.merge < positions.size
+        and @splits[i].merge == positions[split.merge]
+        and @splits[i].reason == split.reason
+    }
 }
 
 // These promises are about the cuts alone, whatever `splits` says.
@@ -61,7 +52,7 @@ spec fn Layout.cuts_as_well_as(self, other: Layout, sheet: Sheet, margins: Margi
 }
 
 proof fn same_cuts_keep_promises(sheet: Sheet, margins: Margins, layout: Layout, other: Layout) {
-  require other.has_cuts_of(layout)
+  require other.is_cut_like(layout)
   claim other.cuts_as_well_as(layout, sheet, margins)
 
   prove other.whole_cells(sheet) == layout.whole_cells(sheet)

@@ -180,7 +180,7 @@ proof fn fit_fills_what_it_chose(
       and measured.fit(setup, limit, permitted) returns chosen
       and measured.fill_last_pages(chosen, setup.margins, sheet.minimums()) returns filled
       and fit(sheet, setup, limit, permitted) returns layout {
-    layout.has_cuts_of(filled)
+    layout.is_cut_like(filled)
   }
 }
 
@@ -200,7 +200,7 @@ proof fn same_cuts_have_minimums(
   usual: Layout,
   layout: Layout,
 ) {
-  require usual.has_cuts_of(chosen) and layout.has_cuts_of(filled)
+  require usual.is_cut_like(chosen) and layout.is_cut_like(filled)
   require filled.has_minimums(chosen, sheet, margins)
   claim layout.has_minimums(usual, sheet, margins)
 }

@@ -754,7 +754,9 @@ pub proof fn hidden_parts_change_no_page(sheet: Sheet, other: Sheet, setup: Setu
 
   claim if paginate(sheet, setup, scale) returns first
       and paginate(other, setup, scale) returns second {
-    have_same_pages(first, second)
+    first.is_cut_like(second)
+      and first.row_strips == second.row_strips
+      and first.column_strips == second.column_strips
   }
 
   claim if paginate(sheet, setup, scale) returns _ { not (paginate(other, setup, scale) fails _) }
@@ -773,7 +775,9 @@ pub proof fn hidden_parts_change_no_fitted_page(
 
   claim if fit(sheet, setup, limit, permitted) returns first
       and fit(other, setup, limit, permitted) returns second {
-    have_same_pages(first, second)
+    first.is_cut_like(second)
+      and first.row_strips == second.row_strips
+      and first.column_strips == second.column_strips
   }
 
   claim if fit(sheet, setup, limit, permitted) returns _ {
@@ -781,13 +785,6 @@ pub proof fn hidden_parts_change_no_fitted_page(
   }
 
   same_print_is_measured_the_same(sheet, other)
-}
-
-pub spec fn have_same_pages(first: Layout, second: Layout) -> Bool {
-  first.scale == second.scale
-    and first.orientation == second.orientation
-    and first.row_strips == second.row_strips
-    and first.column_strips == second.column_strips
 }
 
 // The two differ only in the sizes of lines that aren't printed, and in breaks that are outside the
@@ -827,7 +824,7 @@ pub proof fn unprinted_lines_change_no_cut(
 
   claim if paginate(sheet, setup, scale) returns first
       and paginate(other, setup, scale) returns second {
-    have_same_cuts(first, second)
+    first.is_cut_like(second)
   }
 
   claim if paginate(sheet, setup, scale) returns _ { not (paginate(other, setup, scale) fails _) }
@@ -848,7 +845,7 @@ pub proof fn unprinted_lines_change_no_fitted_cut(
 
   claim if fit(sheet, setup, limit, permitted) returns first
       and fit(other, setup, limit, permitted) returns second {
-    have_same_cuts(first, second)
+    first.is_cut_like(second)
   }
 
   claim if fit(sheet, setup, limit, permitted) returns _ {
@@ -857,13 +854,6 @@ pub proof fn unprinted_lines_change_no_fitted_cut(
 
   same_sheet_is_printed(sheet, other)
   same_print_is_measured_the_same(sheet, other)
-}
-
-pub spec fn have_same_cuts(first: Layout, second: Layout) -> Bool {
-  first.scale == second.scale
-    and first.orientation == second.orientation
-    and stretches(first.row_strips) == stretches(second.row_strips)
-    and stretches(first.column_strips) == stretches(second.column_strips)
 }
 
 proof fn same_sheet_is_printed(sheet: Sheet, other: Sheet) {

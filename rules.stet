@@ -864,6 +864,15 @@ pub spec fn Layout.could_meet(self, limit: Limit, sheet: Sheet, margins: Margins
   }
 }
 
+// The layouts have the same paper, scale, order and cuts. They may differ in their `splits`, and in
+// how far their lines are from the table's edge.
+internal spec fn Layout.is_cut_like(self, other: Layout) -> Bool {
+  (@orientation, @paper, @scale, @order)
+      == (other.orientation, other.paper, other.scale, other.order)
+    and stretches(@row_strips) == stretches(other.row_strips)
+    and stretches(@column_strips) == stretches(other.column_strips)
+}
+
 // The chosen way has fewer pages than the other, or else as many, and is upright if the other is.
 pub spec fn saves_paper(chosen: Layout, other: Layout) -> Bool {
   pages = chosen.row_strips.size * chosen.column_strips.size
