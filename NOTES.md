@@ -7,15 +7,13 @@
 4. A merged cell is split only by a manual break, or when it can't fit whole.
 5. The fitted scale is the largest permitted one that meets my page limit.
 6. Pages come in the order that I chose, and each one names the pages that really adjoin it.
-7. Trimming the hidden edges off my merged cells, or leaving out those that can't be seen, changes no cut, scale or orientation.
+7. What can't be seen changes no cut, scale or orientation. That covers the hidden edges of my merged cells, cells that can't be seen at all, the sizes of lines that aren't printed, and valid breaks and merged cells among those lines.
 8. When I let it choose how to turn the paper, asking for just the other way never gives the same scale with fewer merged cells split.
 9. The titles are on every page that has a line after them, and never on a page that has only heading lines.
-10. The sizes of lines that aren't printed, and valid breaks and merged cells among them, change no cut, scale or orientation.
-11. Asking for a minimum on the last page never changes the number of pages, the scale, or how the paper is turned.
-12. A minimum moves no cut but the last one in its own direction.
-13. No row or column of pages is without a visible body line, unless it's the only one that shows the titles, or the only one of all.
-14. So long as a visible body line follows any titles, hiding body lines puts the same things on paper as deleting them would.
-15. When fitting gives up pages, no cuts that are better by the usual preferences meet the limit, given the other direction's cuts.
+10. A minimum for the last page moves no cut but the last one in its own direction, and never changes the number of pages, the scale, or how the paper is turned.
+11. No row or column of pages is without a visible body line, unless it's the only one that shows the titles, or the only one of all.
+12. So long as a visible body line follows any titles, hiding body lines puts the same things on paper as deleting them would.
+13. When fitting gives up pages, no cuts that are better by the usual preferences meet the limit, given the other direction's cuts.
 
 ## Other rules that a user would notice
 - With `turning: :either`, the larger fitted scale wins. Then comes the way with fewer merged cells split, for whatever reason. Then, for `fit`, a way on which `paginate`'s own cuts meet the limit comes before one that has to give up pages. Then come fewer pages, and then upright.

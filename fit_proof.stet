@@ -126,7 +126,7 @@ proof fn one_way_is_no_better(
     == setup.format(orientation, other.scale)
 }
 
-// This is rule 15, for the cuts as they are before any minimum moves the last one. The lines to
+// This is rule 13, for the cuts as they are before any minimum moves the last one. The lines to
 // spare are those that `lines_to_spare` lists, with the cells kept that the usual layout has whole.
 pub proof fn no_better_cuts_meet_the_limit(
   sheet: Sheet,

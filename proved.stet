@@ -182,7 +182,7 @@ proof fn lead_is_on_one_strip(axis: Axis, strips: [Strip], room: Int, line: Int)
   lead_ends_at_a_visible_line(axis)
 }
 
-// This is rule 13.
+// This is rule 11.
 pub proof fn no_page_is_empty(layout: Layout, sheet: Sheet, setup: Setup) {
   require layout.prints(sheet, setup) and layout.wastes_no_page(sheet, setup.margins)
 
@@ -931,7 +931,7 @@ pub proof fn turning_splits_fewest_cells(
   }
 }
 
-// These are rules 11 and 12. By the laws in minimum_proof.stet, they hold of the layouts that
+// This is rule 10. By the laws in minimum_proof.stet, it holds of the layouts that
 // `paginate` or `fit` gives a sheet with its minimums and without them.
 pub proof fn minimums_move_only_their_last_cuts(
   layout: Layout,
