@@ -2,6 +2,12 @@
 // proofs. Where a law takes a layout and speaks of merged cells, give it `sheet.visible()`, as
 // those claims do.
 
+part laws/terms
+part laws/pages, laws/lemmas/pages
+part laws/titles, laws/lemmas/titles
+part laws/breaks, laws/lemmas/breaks
+part laws/lemmas/lines
+
 import ./widesheets { Axis, Cells, Layout, Limit, Margins, Orientation, Paper, PaperLength }
 import ./widesheets { Percent, Setup, Sheet }
 import ./widesheets {
@@ -11,175 +17,6 @@ import ./widesheets {
   are_in_order, hidden_lines_have_no_length, is_uncut, paginate, rows_of,
   same_print_is_cut_the_same, same_print_is_measured_the_same, saves_paper, tiles, times_cut,
   uncut_lines_fit,
-}
-
-// These terms use just what the caller gave, and none of those by which the table is cut.
-pub spec fn is_in_area(axis: Axis, line: Int) -> Bool {
-  if axis.area is some(area) { area.start <= line < area.end } else { 0 <= line < axis.sizes.size }
-}
-
-pub spec fn titles_end(axis: Axis) -> Int { axis.titles_start + axis.titles }
-
-// There's nothing to repeat if the area has lines before the titles and none after them.
-pub spec fn is_title(axis: Axis, line: Int) -> Bool {
-  area = axis.area else Span { start: 0, end: axis.sizes.size }
-  axis.titles_start <= line < titles_end(axis)
-    and not (area.start < axis.titles_start and area.end <= titles_end(axis))
-}
-
-pub spec fn is_body(axis: Axis, line: Int) -> Bool {
-  is_in_area(axis, line) and not is_title(axis, line)
-}
-
-pub spec fn is_visible_body(axis: Axis, line: Int) -> Bool {
-  is_body(axis, line) and axis.sizes.get(line) is some(size) and size > 0
-}
-
-pub spec fn any_visible_body(axis: Axis, start: Int, end: Int) -> Bool {
-  any line in start..end { is_visible_body(axis, line) }
-}
-
-pub spec fn is_printed(axis: Axis, line: Int) -> Bool {
-  is_in_area(axis, line) or is_title(axis, line)
-}
-
-pub proof fn every_body_cell_is_on_one_page(
-  layout: Layout,
-  sheet: Sheet,
-  setup: Setup,
-  row: Int,
-  column: Int,
-) {
-  require layout.prints(sheet, setup)
-  require is_body(sheet.rows, row) and is_body(sheet.columns, column)
-
-  claim layout.page_of(row, column) is some(home)
-    and layout.page(home) is some(page)
-    and page.has(row, column)
-  claim every number: Int {
-    if layout.page(number) is some(page) and page.has(row, column) {
-      layout.page_of(row, column) == number
-    }
-  }
-
-  is_in_a_strip(sheet.rows, layout.row_strips, row)
-  is_in_a_strip(sheet.columns, layout.column_strips, column)
-}
-
-// Only a body cell has a page number, and only the area and the titles are shown or get a frame.
-pub proof fn nothing_else_is_printed(
-  layout: Layout,
-  sheet: Sheet,
-  setup: Setup,
-  row: Int,
-  column: Int,
-) {
-  require layout.prints(sheet, setup)
-
-  claim if layout.page_of(row, column) is not none {
-    is_body(sheet.rows, row) and is_body(sheet.columns, column)
-  }
-
-  claim every strip in layout.row_strips {
-    if strip.shows(row) { is_printed(sheet.rows, row) }
-  }
-
-  claim every strip in layout.column_strips {
-    if strip.shows(column) { is_printed(sheet.columns, column) }
-  }
-}
-
-pub proof fn only_what_is_printed_has_a_frame(
-  layout: Layout,
-  sheet: Sheet,
-  setup: Setup,
-  number: Int,
-  cells: Cells,
-) {
-  require layout.prints(sheet, setup)
-  claim if layout.place(number, cells) is not none { has_printed_cell(sheet, cells) }
-
-  if layout.page(number) is some(page) {
-    shown_lines_are_printed(sheet.rows, page.rows)
-    shown_lines_are_printed(sheet.columns, page.columns)
-  }
-}
-
-pub spec fn has_printed_cell(sheet: Sheet, cells: Cells) -> Bool {
-  (any row in cells.rows.start..cells.rows.end { is_printed(sheet.rows, row) })
-    and any column in cells.columns.start..cells.columns.end { is_printed(sheet.columns, column) }
-}
-
-proof fn shown_lines_are_printed(axis: Axis, strip: Strip) {
-  require axis.is_valid() and axis.has_strip(strip)
-  claim every line: Int {
-    if strip.shows(line) { is_printed(axis, line) }
-  }
-}
-
-pub proof fn titles_are_on_the_right_pages(layout: Layout, sheet: Sheet, setup: Setup, title: Int) {
-  require layout.prints(sheet, setup)
-
-  claim every strip in layout.row_strips { shows_title_rightly(sheet.rows, strip, title) } by {
-    strip_shows_title_rightly(sheet.rows, strip, title)
-  }
-
-  // The same goes for the columns.
-  claim every strip in layout.column_strips {
-    shows_title_rightly(sheet.columns, strip, title)
-  } by {
-    strip_shows_title_rightly(sheet.columns, strip, title)
-  }
-}
-
-proof fn strip_shows_title_rightly(axis: Axis, strip: Strip, title: Int) {
-  require axis.is_valid() and axis.has_strip(strip)
-  claim shows_title_rightly(axis, strip, title)
-
-  prove if strip.heading is some(heading) { strip.owns(heading.lines.start) }
-  prove if strip.body.start < strip.body.end { strip.owns(strip.body.start) }
-}
-
-// The strip shows a title if it has a line after the titles, or no line of its own. It doesn't if
-// it has just lines before them.
-pub spec fn shows_title_rightly(axis: Axis, strip: Strip, title: Int) -> Bool {
-  has_a_line = any line in 0..axis.sizes.size { strip.owns(line) }
-  has_a_later_line = any line in axis.titles_start..axis.sizes.size { strip.owns(line) }
-  if is_title(axis, title) { strip.shows(title) == (has_a_later_line or not has_a_line) }
-}
-
-pub proof fn titles_are_not_stranded(layout: Layout, sheet: Sheet, setup: Setup, line: Int) {
-  require layout.prints(sheet, setup)
-
-  claim stays_with_titles(sheet.rows, layout.row_strips, line)
-  claim stays_with_titles(sheet.columns, layout.column_strips, line)
-
-  lead_is_on_one_strip(sheet.rows, layout.row_strips, layout.down_room(setup.margins), line)
-  lead_is_on_one_strip(sheet.columns, layout.column_strips, layout.across_room(setup.margins), line)
-}
-
-// If this is the first visible line after the titles, no strip that shows them ends before it. So
-// the first such strip has it, and the hidden lines on the way.
-pub spec fn stays_with_titles(axis: Axis, strips: [Strip], line: Int) -> Bool {
-  opaque
-  is_first = titles_end(axis) <= line
-    and is_visible_body(axis, line)
-    and not any_visible_body(axis, titles_end(axis), line)
-  every strip in strips {
-    if is_first and shows_titles(axis, strip) { line < strip.body.end }
-  }
-}
-
-pub spec fn shows_titles(axis: Axis, strip: Strip) -> Bool {
-  is_title(axis, axis.titles_start) and strip.shows(axis.titles_start)
-}
-
-proof fn lead_is_on_one_strip(axis: Axis, strips: [Strip], room: Int, line: Int) {
-  require axis.is_valid() and axis.can_be_cut(stretches(strips), room)
-  require every strip in strips { axis.has_strip(strip) }
-  claim stays_with_titles(axis, strips, line)
-
-  lead_ends_at_a_visible_line(axis)
 }
 
 // This is rule 11.
@@ -293,198 +130,6 @@ proof fn no_cut_is_needless(axis: Axis, spans: [Span], room: Int, merged: [Span]
   prove every i, span in spans { i <= span.start }
   joined = spans.without(position).with_item_at(position - 1, both)
   prove every piece: Span { times_cut(joined, piece) <= times_cut(spans, piece) }
-}
-
-pub proof fn manual_breaks_are_kept(layout: Layout, sheet: Sheet, setup: Setup, line: Int) {
-  require layout.prints(sheet, setup)
-
-  claim if sheet.rows.breaks.has(line) {
-    parts_its_sides(sheet.rows, layout.row_strips, line)
-      and begins_a_page(sheet.rows, layout.row_strips, line)
-  } by {
-    // The first holds of every break, and the second says where those that add a page put it.
-    break_parts_its_sides(sheet.rows, layout.row_strips, line)
-    break_begins_a_page(sheet.rows, layout.row_strips, line)
-  }
-
-  // The same goes for the columns.
-  claim if sheet.columns.breaks.has(line) {
-    parts_its_sides(sheet.columns, layout.column_strips, line)
-      and begins_a_page(sheet.columns, layout.column_strips, line)
-  } by {
-    break_parts_its_sides(sheet.columns, layout.column_strips, line)
-    break_begins_a_page(sheet.columns, layout.column_strips, line)
-  }
-}
-
-// No strip has visible body lines on both sides of a break before this line.
-pub spec fn parts_its_sides(axis: Axis, strips: [Strip], line: Int) -> Bool {
-  opaque
-  every strip in strips {
-    not (any_visible_body(axis, strip.first_line(), line)
-      and any_visible_body(axis, line, strip.body.end))
-  }
-}
-
-// A strip begins at a break that has a visible body line before it, and one before the next break.
-// If nothing visible is between the titles and the break, it begins just after the titles. For a
-// break next to the titles, a visible title will do for the second line.
-pub spec fn begins_a_page(axis: Axis, strips: [Strip], line: Int) -> Bool {
-  opaque
-  if any_visible_body(axis, 0, line)
-      and (begins_visible_lines(axis, line) or adjoins_visible_titles(axis, line)) {
-    any strip in strips { strip.first_line() == first_line_after_break(axis, line) }
-  }
-}
-
-pub spec fn begins_visible_lines(axis: Axis, line: Int) -> Bool {
-  any next in line..axis.sizes.size {
-    is_visible_body(axis, next) and every other in axis.breaks { not (line < other <= next) }
-  }
-}
-
-pub spec fn adjoins_visible_titles(axis: Axis, line: Int) -> Bool {
-  axis.titles_start <= line <= titles_end(axis)
-    and any title, size in axis.sizes { is_title(axis, title) and size > 0 }
-}
-
-pub spec fn first_line_after_break(axis: Axis, line: Int) -> Int {
-  is_at_titles = is_title(axis, axis.titles_start)
-    and axis.titles_start <= line
-    and not any_visible_body(axis, titles_end(axis), line)
-  if is_at_titles { titles_end(axis) } else { line }
-}
-
-// The strips have the whole extent once, and pass over no break that adds a page.
-spec fn keep_page_breaks(axis: Axis, strips: [Strip]) -> Bool {
-  tiles(stretches(strips), axis.extent().start, axis.extent().end) and every strip in strips {
-    axis.has_strip(strip)
-      and every cut in axis.page_breaks() { not (strip.first_line() < cut < strip.body.end) }
-  }
-}
-
-proof fn break_parts_its_sides(axis: Axis, strips: [Strip], line: Int) {
-  require axis.is_valid() and keep_page_breaks(axis, strips) and axis.breaks.has(line)
-  claim parts_its_sides(axis, strips, line)
-
-  prove every before: Int {
-    every after: Int {
-      if before < line <= after and is_visible_body(axis, before) and is_visible_body(axis, after) {
-        any cut in axis.page_breaks() { before < cut <= after }
-      }
-    }
-  } by {
-    if before < line <= after and is_visible_body(axis, before) and is_visible_body(axis, after) {
-      last_asked_cut_is_made(
-        axis,
-        before,
-        if axis.can_cut_before(line) { line } else { axis.lead().start },
-        after,
-      )
-    }
-  }
-}
-
-// Of the cuts that are asked for between two visible lines, the last adds a page.
-proof fn last_asked_cut_is_made(axis: Axis, before: Int, cut: Int, after: Int) {
-  require axis.is_valid() and is_visible_body(axis, before) and is_visible_body(axis, after)
-  require axis.asked_cuts().has(cut) and before < cut <= after
-  claim any made in axis.page_breaks() { cut <= made <= after }
-  decreases after - cut
-
-  if axis.asked_cuts().find_where(other => cut < other <= after) is some(later) {
-    last_asked_cut_is_made(axis, before, axis.asked_cuts()[later], after)
-  } else {
-    prove axis.offset(before) < axis.offset(before + 1)
-      and axis.offset(after) < axis.offset(after + 1)
-    prove axis.adds_page(cut)
-    prove axis.page_breaks().has(cut)
-  }
-}
-
-proof fn break_begins_a_page(axis: Axis, strips: [Strip], line: Int) {
-  require axis.is_valid() and keep_page_breaks(axis, strips) and axis.breaks.has(line)
-  claim begins_a_page(axis, strips, line)
-
-  if any_visible_body(axis, 0, line)
-      and (begins_visible_lines(axis, line) or adjoins_visible_titles(axis, line)) {
-    break_makes_a_cut(axis, line)
-    is_in_a_strip(axis, strips, first_line_after_break(axis, line))
-  }
-}
-
-proof fn break_makes_a_cut(axis: Axis, line: Int) {
-  require axis.is_valid() and axis.breaks.has(line) and any_visible_body(axis, 0, line)
-  require begins_visible_lines(axis, line) or adjoins_visible_titles(axis, line)
-
-  spec cut = if axis.can_cut_before(line) { line } else { axis.lead().start }
-  spec first = first_line_after_break(axis, line)
-  claim axis.page_breaks().has(cut) and is_body(axis, first)
-  claim first == if cut == axis.repeated().start { axis.repeated().end } else { cut }
-
-  lead_ends_at_a_visible_line(axis)
-  prove axis.extent().start < line < axis.extent().end
-  prove axis.asked_cuts().has(cut)
-  prove any_visible_body(axis, axis.extent().start, cut)
-  visible_lines_have_length(axis, axis.extent().start, cut)
-  hidden_lines_have_no_length(axis, axis.repeated().start, axis.repeated().end)
-  prove every next in line..axis.sizes.size {
-    if is_visible_body(axis, next) and every other in axis.breaks { not (line < other <= next) } {
-      axis.adds_page(cut)
-    }
-  } by {
-    prove axis.offset(next) < axis.offset(next + 1)
-    prove every other in axis.asked_cuts() { not (cut < other <= next) }
-  }
-
-  prove axis.adds_page(cut)
-}
-
-proof fn visible_lines_have_length(axis: Axis, start: Int, end: Int) {
-  require axis.is_valid() and axis.extent().start <= start <= end <= axis.extent().end
-  claim axis.has_visible_body(start, end) == any_visible_body(axis, start, end)
-
-  titles = axis.repeated()
-  if start < titles.start {
-    hidden_lines_have_no_length(axis, start, min(end, titles.start))
-  }
-
-  // The same goes for the lines after the titles.
-  if titles.end < end {
-    hidden_lines_have_no_length(axis, max(start, titles.end), end)
-  }
-}
-
-proof fn lead_ends_at_a_visible_line(axis: Axis) {
-  require axis.is_valid()
-
-  spec titles = axis.repeated()
-  spec end = axis.lead().end
-  claim not any_visible_body(axis, titles.end, end)
-  claim if titles.start < titles.end and any_visible_body(axis, titles.end, axis.sizes.size) {
-    is_visible_body(axis, end)
-  } else {
-    end == titles.end
-  }
-}
-
-proof fn is_in_a_strip(axis: Axis, strips: [Strip], line: Int) {
-  require axis.is_valid() and tiles(stretches(strips), axis.extent().start, axis.extent().end)
-  require every strip in strips { axis.has_strip(strip) }
-
-  claim if is_body(axis, line) {
-    any strip in strips { strip.owns(line) }
-  }
-
-  is_in_a_span(stretches(strips), axis.extent().start, axis.extent().end, line)
-}
-
-proof fn is_in_a_span(spans: [Span], start: Int, end: Int, line: Int) {
-  require tiles(spans, start, end)
-
-  claim if start <= line < end {
-    any span in spans { span.start <= line < span.end }
-  }
 }
 
 // If other cuts keep whole all the merged cells that the layout does, they keep no more than those.
@@ -961,90 +606,4 @@ pub spec fn moves_only_the_last_cut(axis: Axis, spans: [Span], usual: [Span]) ->
     spans[i].start == usual[i].start
       or (axis.last_page_minimum > 0 and i == spans.size - 1 and spans[i].start < usual[i].start)
   }
-}
-
-// Nothing that's drawn in its frame runs into the margins.
-pub proof fn frames_are_within_the_margins(
-  layout: Layout,
-  sheet: Sheet,
-  setup: Setup,
-  number: Int,
-  cells: Cells,
-) {
-  require layout.prints(sheet, setup)
-
-  spec margins = setup.margins
-  claim if layout.place(number, cells) is some(frame) {
-    is_between(frame.x, frame.width, margins.left, layout.paper.width - margins.right)
-      and is_between(frame.y, frame.height, margins.top, layout.paper.height - margins.bottom)
-  }
-
-  if layout.page(number) is some(page) and layout.place(number, cells) is some(frame) {
-    right = layout.paper.width - margins.right
-    bottom = layout.paper.height - margins.bottom
-    stays_on_its_strip(
-      sheet.columns, page.columns, margins.left, right, layout.scale, cells.columns,
-    )
-    stays_on_its_strip(sheet.rows, page.rows, margins.top, bottom, layout.scale, cells.rows)
-  }
-}
-
-pub spec fn is_between(start: PaperLength, length: PaperLength, near: Int, far: Int) -> Bool {
-  near * 100 <= start.units <= start.units + length.units <= far * 100
-}
-
-proof fn stays_on_its_strip(
-  axis: Axis,
-  strip: Strip,
-  near: Int,
-  far: Int,
-  scale: Percent,
-  lines: Span,
-) {
-  require axis.has_strip(strip)
-    and axis.is_strip(strip, near, far, scale)
-    and strip.shows_any(lines)
-  claim 0
-    <= axis.shown_before(strip, lines.start) * scale
-    <= axis.shown_before(strip, lines.end) * scale
-    <= (far - near) * 100
-
-  later_is_further(axis, strip, scale, lines.start, lines.end)
-  later_is_further(axis, strip, scale, lines.end, max(lines.end, strip.body.end))
-}
-
-// No cell is drawn over one that's to its right, or below it.
-pub proof fn frames_do_not_overlap(
-  layout: Layout,
-  sheet: Sheet,
-  setup: Setup,
-  number: Int,
-  first: Cells,
-  second: Cells,
-) {
-  require layout.prints(sheet, setup)
-
-  claim if layout.place(number, first) is some(near) and layout.place(number, second) is some(far) {
-    (if first.columns.end <= second.columns.start {
-      near.x.units + near.width.units <= far.x.units
-    })
-      and if first.rows.end <= second.rows.start { near.y.units + near.height.units <= far.y.units }
-  }
-
-  if layout.page(number) is some(page) {
-    later_is_further(
-      sheet.columns, page.columns, layout.scale, first.columns.end, second.columns.start,
-    )
-    later_is_further(sheet.rows, page.rows, layout.scale, first.rows.end, second.rows.start)
-  }
-}
-
-proof fn later_is_further(axis: Axis, strip: Strip, scale: Percent, earlier: Int, later: Int) {
-  claim if earlier <= later {
-    axis.shown_before(strip, earlier) * scale <= axis.shown_before(strip, later) * scale
-  }
-
-  decreases max(later - earlier, 0)
-
-  if earlier < later { later_is_further(axis, strip, scale, earlier, later - 1) }
 }
