@@ -1,4 +1,6 @@
-// Shows that `fit` turns the paper the better way. None of this is compiled.
+// Shows that `fit` turns the paper the better way, and that the layout which it returns has the
+// best cuts if it gave up pages. These are the lemmas for laws/turning.stet and laws/squeeze.stet.
+// None of this is compiled.
 
 part of widesheets
 
@@ -28,47 +30,6 @@ spec fn Candidate.is_as_good_as(self, other: Candidate) -> Bool {
   if @is_squeezed != other.is_squeezed { return other.is_squeezed }
   if pages != other_pages { return pages < other_pages }
   @layout.orientation == :upright or other.layout.orientation == :sideways
-}
-
-// Given the choice, `fit` turns the paper to the way with the largest scale, and then the fewest
-// splits. Next it prefers one on which `paginate`'s own cuts meet the limit, and then saves paper.
-pub proof fn fitted_turning_splits_fewest_cells(
-  sheet: Sheet,
-  setup: Setup,
-  limit: Limit,
-  permitted: List<Percent>,
-  orientation: Orientation,
-) {
-  require setup.turning.allows(orientation)
-
-  claim if fit(sheet, setup.only(orientation), limit, permitted) returns other
-      and fit(sheet, setup, limit, permitted) returns chosen {
-    chosen.scale >= other.scale
-      and if chosen.scale == other.scale { chosen.splits.size <= other.splits.size }
-  }
-
-  claim if fit(sheet, setup.only(orientation), limit, permitted) returns other
-      and fit(sheet, setup, limit, permitted) returns chosen
-      and chosen.scale == other.scale
-      and chosen.splits.size == other.splits.size
-      and paginate(sheet, setup.only(orientation), other.scale) returns other_usual
-      and paginate(sheet, setup.only(chosen.orientation), chosen.scale) returns chosen_usual {
-    if chosen_usual.meets(limit) == other_usual.meets(limit) {
-      saves_paper(chosen, other)
-    } else {
-      chosen_usual.meets(limit)
-    }
-  }
-
-  if measure(sheet) returns (measured, _)
-      and measured.fit(setup.only(orientation), limit, permitted) returns other
-      and measured.fit(setup, limit, permitted) returns chosen {
-    one_way_is_no_better(measured, setup, limit, orientation, chosen, other)
-    fit_keeps_its_rank(sheet, setup, limit, permitted)
-    fit_keeps_its_rank(sheet, setup.only(orientation), limit, permitted)
-    paginate_keeps_its_rank(sheet, setup, orientation, other.scale)
-    paginate_keeps_its_rank(sheet, setup, chosen.orientation, chosen.scale)
-  }
 }
 
 // The layouts agree in all that the two ways of turning the paper are compared by.
@@ -124,37 +85,6 @@ proof fn one_way_is_no_better(
 
   prove setup.only(orientation).format(orientation, other.scale)
     == setup.format(orientation, other.scale)
-}
-
-// This is rule 13, for the cuts as they are before any minimum moves the last one. The lines to
-// spare are those that `lines_to_spare` lists, with the cells kept that the usual layout has whole.
-pub proof fn no_better_cuts_meet_the_limit(
-  sheet: Sheet,
-  setup: Setup,
-  limit: Limit,
-  permitted: List<Percent>,
-) {
-  require sheet == sheet.without_minimums()
-
-  claim if fit(sheet, setup, limit, permitted) returns layout
-      and measure(sheet) returns (measured, _)
-      and measured.arrange(setup.format(layout.orientation, layout.scale)) returns usual
-      and not usual.meets(limit)
-      and measured.cells_not_in(usual.splits) returns whole
-      and measured.lines_to_spare(setup.format(layout.orientation, layout.scale), whole) returns (
-        rows,
-        columns,
-      ) {
-    layout.has_best_cuts(measured.sheet(), setup.margins, limit, rows, columns)
-  }
-
-  fit_fills_what_it_chose(sheet, setup, limit, permitted)
-  if fit(sheet, setup, limit, permitted) returns layout
-      and measure(sheet) returns (measured, _)
-      and measured.fit(setup, limit, permitted) returns chosen {
-    prove layout.is_cut_like(chosen)
-    best_way_has_best_cuts(measured, setup, limit, chosen, layout)
-  }
 }
 
 proof fn best_way_has_best_cuts(

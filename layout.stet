@@ -104,6 +104,8 @@ pub fn Layout.pages(self) -> List<Page> {
 // Returns none unless the number is from 1 to `page_count()`.
 pub fn Layout.page(self, number: Int) -> Page? {
   claim (result is not none) == (1 <= number <= @page_count())
+
+  // Rule 6. The page has the number and the neighbors that go with its place in the chosen order.
   claim if result is some(page) { page.number == number and @has_page(page) }
 
   if 1 <= number <= @page_count() { @page_at_index(number - 1) } else { none }

@@ -1,5 +1,5 @@
-// Shows that moving the last cut breaks no promise that the layout kept, and that it's all that a
-// minimum does. None of this is compiled.
+// Shows that moving the last cut breaks no promise that the layout kept, and has the lemmas for
+// laws/minimum.stet. None of this is compiled.
 
 part of widesheets
 
@@ -109,65 +109,6 @@ proof fn visible_lines_add_up(axis: Axis, start: Int, middle: Int, end: Int) {
   decreases middle - start
 
   if start < middle { visible_lines_add_up(axis, start + 1, middle, end) }
-}
-
-// The layout is what the sheet's own minimums make of the `usual` one.
-pub spec fn Layout.has_minimums(self, usual: Layout, sheet: Sheet, margins: Margins) -> Bool {
-  @fills_last_pages(
-    usual,
-    sheet.as_printed(),
-    margins,
-    sheet.rows.last_page_minimum,
-    sheet.columns.last_page_minimum,
-  )
-}
-
-// This says exactly what the minimums do to the layout that a sheet would have without them.
-pub proof fn minimums_fill_the_last_pages(sheet: Sheet, setup: Setup, scale: Percent) {
-  spec plain = sheet.without_minimums()
-  claim if paginate(plain, setup, scale) returns usual
-      and paginate(sheet, setup, scale) returns layout {
-    layout.has_minimums(usual, sheet, setup.margins)
-  }
-
-  claim if paginate(plain, setup, scale) returns _ { not (paginate(sheet, setup, scale) fails _) }
-
-  minimums_are_not_measured(sheet)
-  if measure(sheet) returns (measured, _)
-      and measured.paginate(setup, scale) returns chosen
-      and measured.fill_last_pages(chosen, setup.margins, sheet.minimums()) returns filled
-      and paginate(plain, setup, scale) returns usual
-      and paginate(sheet, setup, scale) returns layout {
-    same_cuts_have_minimums(sheet, setup.margins, chosen, filled, usual, layout)
-  }
-}
-
-pub proof fn minimums_fill_the_last_fitted_pages(
-  sheet: Sheet,
-  setup: Setup,
-  limit: Limit,
-  permitted: List<Percent>,
-) {
-  spec plain = sheet.without_minimums()
-  claim if fit(plain, setup, limit, permitted) returns usual
-      and fit(sheet, setup, limit, permitted) returns layout {
-    layout.has_minimums(usual, sheet, setup.margins)
-  }
-
-  claim if fit(plain, setup, limit, permitted) returns _ {
-    not (fit(sheet, setup, limit, permitted) fails _)
-  }
-
-  minimums_are_not_measured(sheet)
-  fit_fills_what_it_chose(plain, setup, limit, permitted)
-  fit_fills_what_it_chose(sheet, setup, limit, permitted)
-  if measure(sheet) returns (measured, _)
-      and measured.fit(setup, limit, permitted) returns chosen
-      and measured.fill_last_pages(chosen, setup.margins, sheet.minimums()) returns filled
-      and fit(plain, setup, limit, permitted) returns usual
-      and fit(sheet, setup, limit, permitted) returns layout {
-    same_cuts_have_minimums(sheet, setup.margins, chosen, filled, usual, layout)
-  }
 }
 
 proof fn fit_fills_what_it_chose(

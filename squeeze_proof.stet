@@ -89,31 +89,6 @@ proof fn tightest_cuts_meet_if_any_do(
   }
 }
 
-// In each direction, no cuts that are preferred to the layout's meet the limit, given its cuts in
-// the other direction.
-spec fn Layout.has_best_cuts(
-  self,
-  sheet: Sheet,
-  margins: Margins,
-  limit: Limit,
-  rows: LinesToSpare,
-  columns: LinesToSpare,
-) -> Bool {
-  opaque
-  (every other: List<Span> {
-    if rows.allows(sheet.rows, @down_room(margins), other)
-        and limit.is_met(other.size, @column_strips.size) {
-      not rows.prefers(other, stretches(@row_strips))
-    }
-  })
-    and every other: List<Span> {
-      if columns.allows(sheet.columns, @across_room(margins), other)
-          and limit.is_met(@row_strips.size, other.size) {
-        not columns.prefers(other, stretches(@column_strips))
-      }
-    }
-}
-
 proof fn smaller_grids_meet(limit: Limit, fewer: Int, more: Int) {
   require fewer <= more
   claim every down: Size {

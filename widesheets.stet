@@ -26,6 +26,7 @@ part minimum
 part minimum_proof
 part rules
 part former_names
+part laws/turning, laws/minimum, laws/squeeze
 
 import ./engine/choice
 import ./engine/cuts
