@@ -1,4 +1,4 @@
-import widesheets { Axis, Frame, Length, Limit, Problem, Sheet, Span, Split, fit, paginate }
+import widesheets { Axis, Frame, Limit, Problem, Sheet, Span, Split, fit, paginate }
 import ./helpers { block, bodies, cropped, on_paper, tens }
 
 test "only the area is printed, with the line numbers and distances of the whole table" {

@@ -3,7 +3,8 @@
 import random
 import widesheets { Cells, Frame, Layout, Limit, PaperLength, Sheet, Split, fit, paginate }
 import ./helpers { block, hiding, on_paper, shown, tens }
-import ./model { any_setup, filtered_report, tables_for_each_seed, visible_lines }
+import ./model/lines { visible_lines }
+import ./tables { any_setup, filtered_report, tables_for_each_seed }
 
 // The numbers of the pages to draw a merged cell's text on, each with its frame.
 fn text_frames(layout: Layout, cells: Cells) -> List<(Int, Frame)> {

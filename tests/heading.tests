@@ -1,5 +1,7 @@
-import widesheets { Axis, Cells, Frame, Heading, Layout, Limit, Margins, Setup, Sheet, Span, Strip }
-import widesheets { Length, Split, fit, paginate }
+import widesheets {
+  Axis, Cells, Frame, Heading, Layout, Length, Limit, Margins, Setup, Sheet, Span, Split, Strip,
+  fit, paginate,
+}
 import ./helpers { block, bodies, cropped, headed, on_paper, shown, tens }
 
 // A page has room for four rows.

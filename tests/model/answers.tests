@@ -1,0 +1,131 @@
+// The answer that the model gives for a whole table.
+
+import widesheets { Layout, Limit, Percent, Setup, Sheet, Split }
+import ./lines { counted, cuts_of, is_whole, seen_cells, trimmed }
+import ./sides { can_be_whole, excuse, sides }
+
+pub data Answer {
+  scale: Int,
+  is_sideways: Bool,
+  row_cuts: List<Int>,
+  column_cuts: List<Int>,
+  splits: List<Split>,
+}
+
+pub fn answer_of(layout: Layout) -> Answer? {
+  Answer {
+    scale: layout.scale,
+    is_sideways: layout.orientation == :sideways,
+    row_cuts: cuts_of(layout.row_strips),
+    column_cuts: cuts_of(layout.column_strips),
+    splits: layout.splits,
+  }
+}
+
+fn Answer.page_count(self) -> Int { (@row_cuts.size + 1) * (@column_cuts.size + 1) }
+
+fn Answer.meets(self, limit: Limit) -> Bool {
+  @page_count() <= (limit.pages else Int.max_value())
+    and @row_cuts.size < (limit.down else Int.max_value())
+    and @column_cuts.size < (limit.across else Int.max_value())
+}
+
+pub fn best_answer(sheet: Sheet, setup: Setup, limit: Limit, scales: [Percent]) -> Answer? {
+  for scale in scales.sorted().reversed() {
+    var usual = List<Answer>()
+    if setup.turning != :sideways and model(sheet, setup, false, scale) is some(answer) {
+      usual.push(answer)
+    }
+
+    if setup.turning != :upright and model(sheet, setup, true, scale) is some(answer) {
+      usual.push(answer)
+    }
+
+    answers = usual.filter(answer => answer.meets(limit))
+      + usual
+        .filter(answer => not answer.meets(limit))
+        .filter_map(answer => answer.squeezed(sheet, setup, limit))
+    best = answers.min_by(answer => {
+      gives_up_pages = not usual.has(answer)
+      (answer.splits.size, gives_up_pages, answer.page_count(), answer.is_sideways)
+    })
+
+    if best is some(answer) { return answer.with_minimums(sheet, setup) }
+  }
+
+  none
+}
+
+fn model(sheet: Sheet, setup: Setup, is_sideways: Bool, scale: Int) -> Answer? {
+  (down, across) = sides(sheet, setup, is_sideways, scale)
+  merges = seen_cells(sheet)
+  rows = merges.map(cells => (cells.rows, excuse(down, across, cells) is not none))
+  columns = merges.map(cells => (cells.columns, excuse(down, across, cells) is not none))
+
+  // Each direction is cut by itself. Then every cell that can be whole as well is, in reading
+  // order.
+  draft_rows = try down.best_cuts(rows, [])
+  draft_columns = try across.best_cuts(columns, [])
+  var kept = merges.filter(cells => is_whole(cells, draft_rows, draft_columns))
+  for cells in merges {
+    if not kept.has(cells) and can_be_whole(down, across, kept + [cells]) { kept.push(cells) }
+  }
+
+  row_cuts = try down.best_cuts(rows, kept.map(cells => cells.rows))
+  column_cuts = try across.best_cuts(columns, kept.map(cells => cells.columns))
+
+  var splits = List<Split>()
+  for merge, given in sheet.merges {
+    cells = counted(sheet, trimmed(sheet, given) else continue)
+    if not is_whole(cells, row_cuts, column_cuts) {
+      splits.push(Split { merge, reason: excuse(down, across, cells) else :interlocked })
+    }
+  }
+
+  Answer { scale, is_sideways, row_cuts, column_cuts, splits }
+}
+
+// The same cells are split, on few enough pages.
+fn Answer.squeezed(self, sheet: Sheet, setup: Setup, limit: Limit) -> Answer? {
+  (down, across) = sides(sheet, setup, @is_sideways, @scale)
+  merges = seen_cells(sheet)
+  whole = merges.filter(cells => is_whole(cells, @row_cuts, @column_cuts))
+  rows = merges.map(cells => (cells.rows, excuse(down, across, cells) is not none))
+  columns = merges.map(cells => (cells.columns, excuse(down, across, cells) is not none))
+  @within(
+    limit,
+    down.ranked_cuts(rows, whole.map(cells => cells.rows)),
+    across.ranked_cuts(columns, whole.map(cells => cells.columns)),
+  )
+}
+
+// Across gives up pages, or else down, or else both. Then the rows are chosen as if the columns
+// took their fewest, and the columns use what's left. The choices of cuts come with the best first.
+pub fn Answer.within(self, limit: Limit, rows: [List<Int>], columns: [List<Int>]) -> Answer? {
+  if @with_columns(limit, columns) is some(answer) { return answer }
+  if @with_rows(limit, rows) is some(answer) { return answer }
+
+  narrowest = Answer { ..self, column_cuts: try columns.min_by(cuts => cuts.size) }
+  (try narrowest.with_rows(limit, rows)).with_columns(limit, columns)
+}
+
+// The same, with the first of these cuts between the rows that meets the limit.
+pub fn Answer.with_rows(self, limit: Limit, choices: [List<Int>]) -> Answer? {
+  answers = choices.map(row_cuts => Answer { ..self, row_cuts })
+  try answers.first_where(answer => answer.meets(limit))
+}
+
+pub fn Answer.with_columns(self, limit: Limit, choices: [List<Int>]) -> Answer? {
+  answers = choices.map(column_cuts => Answer { ..self, column_cuts })
+  try answers.first_where(answer => answer.meets(limit))
+}
+
+fn Answer.with_minimums(self, sheet: Sheet, setup: Setup) -> Answer {
+  (down, across) = sides(sheet, setup, @is_sideways, @scale)
+  merges = seen_cells(sheet)
+  Answer {
+    ..self,
+    row_cuts: down.with_minimum(@row_cuts, merges.map(cells => cells.rows)),
+    column_cuts: across.with_minimum(@column_cuts, merges.map(cells => cells.columns)),
+  }
+}
