@@ -5,8 +5,8 @@ import random
 import widesheets { Cells, Limit, Paper, Percent, Setup, Sheet, fit, paginate, percents }
 import ./helpers { on_paper, tens }
 import ./model/answers { answer_of, best_answer }
-import ./model/lines { cuts_of, is_whole, seen_cells }
-import ./model/sides { can_be_whole, excuse, sides }
+import ./model/lines { columns_in, cuts_of, is_whole, rows_in }
+import ./model/sides { Sides }
 import ./tables {
   any_count, any_setup, any_sheet, any_span, banner_sheet, crowded_sheet, filtered_sheet,
   long_sheet, report_sheet, sheet_with_minimums, striped_sheet, tables_for_each_seed, with_options,
@@ -156,13 +156,13 @@ test "no cuts would keep another merged cell whole as well as those that are" (s
     sheet = crowded_sheet(edit rng)
     setup = any_setup(edit rng)
     layout = fit(sheet, setup, Limit {}, percents(10, 150))
-    (down, across) = sides(sheet, setup, layout.orientation == :sideways, layout.scale)
+    sides = Sides(sheet, setup, layout.orientation == :sideways, layout.scale)
     whole = sheet.merges.filter(
       cells => is_whole(cells, cuts_of(layout.row_strips), cuts_of(layout.column_strips))
     )
     expect whole.size + layout.splits.size == sheet.merges.size
     for split in layout.splits {
-      expect not can_be_whole(down, across, whole + [sheet.merges[split.merge]])
+      expect not sides.can_be_whole(whole + [sheet.merges[split.merge]])
     }
   }
 }
@@ -170,16 +170,12 @@ test "no cuts would keep another merged cell whole as well as those that are" (s
 fn expect_best_cuts(edit rng: random.Rng, sheet: Sheet) {
   setup = any_setup(edit rng)
   layout = fit(sheet, setup, Limit {}, percents(10, 20 + rng.below(80)))
-  (down, across) = sides(sheet, setup, layout.orientation == :sideways, layout.scale)
+  sides = Sides(sheet, setup, layout.orientation == :sideways, layout.scale)
   row_cuts = cuts_of(layout.row_strips)
   column_cuts = cuts_of(layout.column_strips)
-  merges = seen_cells(sheet)
-  whole = merges.filter(cells => is_whole(cells, row_cuts, column_cuts))
-
-  rows = merges.map(cells => (cells.rows, excuse(down, across, cells) is not none))
-  expect down.best_cuts_from_end(rows, whole.map(cells => cells.rows)) == row_cuts
-  columns = merges.map(cells => (cells.columns, excuse(down, across, cells) is not none))
-  expect across.best_cuts_from_end(columns, whole.map(cells => cells.columns)) == column_cuts
+  whole = sides.whole_cells(row_cuts, column_cuts)
+  expect sides.down.best_cuts_of_each_size(rows_in(whole), sizes: 1) == [row_cuts]
+  expect sides.across.best_cuts_of_each_size(columns_in(whole), sizes: 1) == [column_cuts]
 }
 
 test "a long table has the best cuts that keep its whole cells whole" (seed: u64) {
@@ -200,18 +196,10 @@ test "no better cuts meet the limit, given those of the other direction" (seed: 
   sheet = striped_sheet(edit rng)
   setup = on_paper(40, 40)
   usual = paginate(sheet, setup)
-  (down, across) = sides(sheet, setup, false, 100)
-  merges = seen_cells(sheet)
-  whole =
-    merges.filter(cells => is_whole(cells, cuts_of(usual.row_strips), cuts_of(usual.column_strips)))
-  rows = down.best_cuts_of_each_size(
-    merges.map(cells => (cells.rows, excuse(down, across, cells) is not none)),
-    whole.map(cells => cells.rows),
-  )
-  columns = across.best_cuts_of_each_size(
-    merges.map(cells => (cells.columns, excuse(down, across, cells) is not none)),
-    whole.map(cells => cells.columns),
-  )
+  sides = Sides(sheet, setup, false, 100)
+  whole = sides.whole_cells(cuts_of(usual.row_strips), cuts_of(usual.column_strips))
+  rows = sides.down.best_cuts_of_each_size(rows_in(whole))
+  columns = sides.across.best_cuts_of_each_size(columns_in(whole))
 
   for _ in 0..limits_for_each_table {
     limit = Limit {

@@ -1,8 +1,8 @@
 // The answer that the model gives for a whole table.
 
 import widesheets { Layout, Limit, Percent, Setup, Sheet, Split }
-import ./lines { counted, cuts_of, is_whole, seen_cells, trimmed }
-import ./sides { can_be_whole, excuse, sides }
+import ./lines { columns_in, counted, cuts_of, is_whole, rows_in, trimmed }
+import ./sides { Sides }
 
 pub data Answer {
   scale: Int,
@@ -30,14 +30,16 @@ fn Answer.meets(self, limit: Limit) -> Bool {
     and @column_cuts.size < (limit.across else Int.max_value())
 }
 
+// What `fit` should give, or none if it should fail. With one scale and no limit, so should
+// `paginate`.
 pub fn best_answer(sheet: Sheet, setup: Setup, limit: Limit, scales: [Percent]) -> Answer? {
   for scale in scales.sorted().reversed() {
     var usual = List<Answer>()
-    if setup.turning != :sideways and model(sheet, setup, false, scale) is some(answer) {
+    if setup.turning != :sideways and usual_answer(sheet, setup, false, scale) is some(answer) {
       usual.push(answer)
     }
 
-    if setup.turning != :upright and model(sheet, setup, true, scale) is some(answer) {
+    if setup.turning != :upright and usual_answer(sheet, setup, true, scale) is some(answer) {
       usual.push(answer)
     }
 
@@ -56,29 +58,27 @@ pub fn best_answer(sheet: Sheet, setup: Setup, limit: Limit, scales: [Percent]) 
   none
 }
 
-fn model(sheet: Sheet, setup: Setup, is_sideways: Bool, scale: Int) -> Answer? {
-  (down, across) = sides(sheet, setup, is_sideways, scale)
-  merges = seen_cells(sheet)
-  rows = merges.map(cells => (cells.rows, excuse(down, across, cells) is not none))
-  columns = merges.map(cells => (cells.columns, excuse(down, across, cells) is not none))
+// The answer on one paper at one scale, with no limit and no minimums.
+fn usual_answer(sheet: Sheet, setup: Setup, is_sideways: Bool, scale: Int) -> Answer? {
+  sides = Sides(sheet, setup, is_sideways, scale)
 
   // Each direction is cut by itself. Then every cell that can be whole as well is, in reading
   // order.
-  draft_rows = try down.best_cuts(rows, [])
-  draft_columns = try across.best_cuts(columns, [])
-  var kept = merges.filter(cells => is_whole(cells, draft_rows, draft_columns))
-  for cells in merges {
-    if not kept.has(cells) and can_be_whole(down, across, kept + [cells]) { kept.push(cells) }
+  draft_rows = try sides.down.ranked_cuts([]).first()
+  draft_columns = try sides.across.ranked_cuts([]).first()
+  var kept = sides.whole_cells(draft_rows, draft_columns)
+  for cells in sides.merges {
+    if not kept.has(cells) and sides.can_be_whole(kept + [cells]) { kept.push(cells) }
   }
 
-  row_cuts = try down.best_cuts(rows, kept.map(cells => cells.rows))
-  column_cuts = try across.best_cuts(columns, kept.map(cells => cells.columns))
+  row_cuts = try sides.down.ranked_cuts(rows_in(kept)).first()
+  column_cuts = try sides.across.ranked_cuts(columns_in(kept)).first()
 
   var splits = List<Split>()
   for merge, given in sheet.merges {
     cells = counted(sheet, trimmed(sheet, given) else continue)
     if not is_whole(cells, row_cuts, column_cuts) {
-      splits.push(Split { merge, reason: excuse(down, across, cells) else :interlocked })
+      splits.push(Split { merge, reason: sides.excuse(cells) else :interlocked })
     }
   }
 
@@ -87,15 +87,12 @@ fn model(sheet: Sheet, setup: Setup, is_sideways: Bool, scale: Int) -> Answer? {
 
 // The same cells are split, on few enough pages.
 fn Answer.squeezed(self, sheet: Sheet, setup: Setup, limit: Limit) -> Answer? {
-  (down, across) = sides(sheet, setup, @is_sideways, @scale)
-  merges = seen_cells(sheet)
-  whole = merges.filter(cells => is_whole(cells, @row_cuts, @column_cuts))
-  rows = merges.map(cells => (cells.rows, excuse(down, across, cells) is not none))
-  columns = merges.map(cells => (cells.columns, excuse(down, across, cells) is not none))
+  sides = Sides(sheet, setup, @is_sideways, @scale)
+  whole = sides.whole_cells(@row_cuts, @column_cuts)
   @within(
     limit,
-    down.ranked_cuts(rows, whole.map(cells => cells.rows)),
-    across.ranked_cuts(columns, whole.map(cells => cells.columns)),
+    sides.down.ranked_cuts(rows_in(whole)),
+    sides.across.ranked_cuts(columns_in(whole)),
   )
 }
 
@@ -121,11 +118,10 @@ pub fn Answer.with_columns(self, limit: Limit, choices: [List<Int>]) -> Answer? 
 }
 
 fn Answer.with_minimums(self, sheet: Sheet, setup: Setup) -> Answer {
-  (down, across) = sides(sheet, setup, @is_sideways, @scale)
-  merges = seen_cells(sheet)
+  sides = Sides(sheet, setup, @is_sideways, @scale)
   Answer {
     ..self,
-    row_cuts: down.with_minimum(@row_cuts, merges.map(cells => cells.rows)),
-    column_cuts: across.with_minimum(@column_cuts, merges.map(cells => cells.columns)),
+    row_cuts: sides.down.with_minimum(@row_cuts),
+    column_cuts: sides.across.with_minimum(@column_cuts),
   }
 }

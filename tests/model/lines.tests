@@ -109,6 +109,10 @@ pub fn seen_cells(sheet: Sheet) -> List<Cells> {
     .map(cells => counted(sheet, cells))
 }
 
+pub fn rows_in(merges: [Cells]) -> List<Span> { merges.map(cells => cells.rows) }
+
+pub fn columns_in(merges: [Cells]) -> List<Span> { merges.map(cells => cells.columns) }
+
 pub fn goes_through(cuts: [Int], lines: Span) -> Int {
   cuts.count(cut => lines.start < cut < lines.end)
 }

@@ -2,35 +2,60 @@
 
 import widesheets { Axis, Cells, Margins, Paper, Setup, Sheet, Span, SplitReason }
 import ./lines {
-  area_of, body_lines, can_begin_page, goes_through, is_visible_body, page_lines, parts,
-  stays_with_titles, titles_of,
+  area_of, body_lines, can_begin_page, columns_in, goes_through, is_visible_body, is_whole,
+  page_lines, parts, rows_in, seen_cells, stays_with_titles, titles_of,
 }
 
 // One direction of a table, and the paper that it has between the margins.
-pub data Side { axis: Axis, printable: Int, scale: Int }
+pub data Side {
+  axis: Axis,
+  printable: Int,
+  scale: Int,
+  // The lines of the merged cells that could each be whole, and of those with an excuse not to be.
+  keepable: List<Span> = [],
+  excused: List<Span> = [],
+}
 
-pub fn sides(sheet: Sheet, setup: Setup, is_sideways: Bool, scale: Int) -> (Side, Side) {
+// Both directions, on one paper at one scale, and the merged cells as they count.
+pub data Sides { down: Side, across: Side, merges: List<Cells> }
+
+pub fn Sides.new(sheet: Sheet, setup: Setup, is_sideways: Bool, scale: Int) -> Sides {
   Paper { width, height } = setup.paper
   Margins { top, right, bottom, left } = setup.margins
-  down = if is_sideways { width } else { height }
-  across = if is_sideways { height } else { width }
-  (
-    Side { axis: sheet.rows, printable: down - top - bottom, scale },
-    Side { axis: sheet.columns, printable: across - left - right, scale },
-  )
+  (down, across) = if is_sideways { (width, height) } else { (height, width) }
+  merges = seen_cells(sheet)
+  var sides = Sides {
+    down: Side { axis: sheet.rows, printable: down - top - bottom, scale },
+    across: Side { axis: sheet.columns, printable: across - left - right, scale },
+    merges,
+  }
+
+  for cells in merges {
+    if sides.excuse(cells) is none {
+      sides.down.keepable.push(cells.rows)
+      sides.across.keepable.push(cells.columns)
+    } else {
+      sides.down.excused.push(cells.rows)
+      sides.across.excused.push(cells.columns)
+    }
+  }
+
+  sides
 }
 
 // Why a merged cell would be split if it were the only one.
-pub fn excuse(down: Side, across: Side, cells: Cells) -> SplitReason? {
-  breaks =
-    goes_through(down.manual_cuts(), cells.rows) + goes_through(across.manual_cuts(), cells.columns)
-  if breaks > 0 { return :manual_break }
-  if down.fits(cells.rows) and across.fits(cells.columns) { none } else { :too_large }
+pub fn Sides.excuse(self, cells: Cells) -> SplitReason? {
+  if not is_whole(cells, @down.manual_cuts(), @across.manual_cuts()) { return :manual_break }
+  if @down.fits(cells.rows) and @across.fits(cells.columns) { none } else { :too_large }
 }
 
-pub fn can_be_whole(down: Side, across: Side, kept: [Cells]) -> Bool {
-  not down.cuttings_around(kept.map(cells => cells.rows)).is_empty()
-    and not across.cuttings_around(kept.map(cells => cells.columns)).is_empty()
+pub fn Sides.whole_cells(self, row_cuts: [Int], column_cuts: [Int]) -> List<Cells> {
+  @merges.filter(cells => is_whole(cells, row_cuts, column_cuts))
+}
+
+pub fn Sides.can_be_whole(self, kept: [Cells]) -> Bool {
+  not @down.cuttings_around(rows_in(kept)).is_empty()
+    and not @across.cuttings_around(columns_in(kept)).is_empty()
 }
 
 fn Side.fits(self, lines: Span) -> Bool {
@@ -74,60 +99,34 @@ fn Side.cuttings_around(self, kept: [Span]) -> List<List<Int>> {
   @all_cuttings().filter(cuts => kept.all(lines => goes_through(cuts, lines) == 0))
 }
 
-fn Side.rank(self, merges: [(Span, Bool)], cuts: [Int]) -> (Int, Int, Int, List<Int>) {
+// The parts between manual breaks of these merged cells that fit a page.
+fn Side.pieces_of(self, merged: [Span]) -> List<Span> {
   manual = @manual_cuts()
-  var cells = 0, pieces = 0
-  for (lines, has_excuse) in merges {
-    if not has_excuse { cells += goes_through(cuts, lines) }
-    for piece in parts(lines, manual) {
-      if has_excuse and @fits(piece) { pieces += goes_through(cuts, piece) }
-    }
-  }
-
-  (cells, pieces, cuts.size, cuts.map(cut => -cut))
+  merged.flat_map(lines => parts(lines, manual)).filter(piece => @fits(piece))
 }
 
-// Of the cuts that miss the `kept` cells, those that do least harm, then make the fewest pages, and
-// then come latest. Each merged cell comes with whether it has an excuse for being split.
-pub fn Side.best_cuts(self, merges: [(Span, Bool)], kept: [Span]) -> List<Int>? {
-  cuttings = @cuttings_around(kept)
-  try cuttings.min_by(cuts => @rank(merges, cuts))
+// The cuts that do least harm come first, then those that make the fewest pages, and then those
+// that come latest.
+fn Side.ranked(self, cuttings: [List<Int>]) -> List<List<Int>> {
+  pieces = @pieces_of(@excused)
+  cuttings.sorted_by(
+    cuts => (harm(cuts, @keepable), harm(cuts, pieces), cuts.size, cuts.map(cut => -cut))
+  )
 }
 
-// All of those cuts, with the best first.
-pub fn Side.ranked_cuts(self, merges: [(Span, Bool)], kept: [Span]) -> List<List<Int>> {
-  @cuttings_around(kept).sorted_by(cuts => @rank(merges, cuts))
-}
+fn harm(cuts: [Int], merged: [Span]) -> Int { merged.sum(lines => goes_through(cuts, lines)) }
 
-// `best_cuts`, for a table that's too long to try every way. It works back from the end, and tries
-// each end for each page.
-pub fn Side.best_cuts_from_end(self, merges: [(Span, Bool)], kept: [Span]) -> List<Int>? {
-  count = area_of(@axis).end
-  body = body_lines(@axis)
-  manual = @manual_cuts()
-  first = body.first() else return []
-  var best = Map<Int, List<Int>>()
-  for start in body.reversed() {
-    if start > first and not can_begin_page(@axis, start) { continue }
-    var cuttings = List<List<Int>>()
-    for end in start + 1..=count {
-      lines = Span { start, end }
-      if not @fits(lines) or goes_through(manual, lines) > 0 { break }
-      if end == count { cuttings.push([]) }
-      if best.get(end) is some(rest) and kept.all(each => goes_through([end], each) == 0) {
-        cuttings.push([end] + rest)
-      }
-    }
-
-    if cuttings.min_by(cuts => @rank(merges, cuts)) is some(cuts) { best[start] = cuts }
-  }
-
-  try best.get(first)
-}
+// Every way to cut that misses the `kept` cells, with the best first.
+pub fn Side.ranked_cuts(self, kept: [Span]) -> List<List<Int>> { @ranked(@cuttings_around(kept)) }
 
 // For each number of pages that there can be, the best cuts that miss the `kept` cells. The best of
-// all come first. Like `best_cuts_from_end`, it tries each end for each page.
-pub fn Side.best_cuts_of_each_size(self, merges: [(Span, Bool)], kept: [Span]) -> List<List<Int>> {
+// all come first, and just the first `sizes` of them are returned. This is for a table that's too
+// long to try every way. It works back from the end, and tries each end for each page.
+pub fn Side.best_cuts_of_each_size(
+  self,
+  kept: [Span],
+  sizes: Int = Int.max_value(),
+) -> List<List<Int>> {
   count = area_of(@axis).end
   body = body_lines(@axis)
   manual = @manual_cuts()
@@ -146,8 +145,10 @@ pub fn Side.best_cuts_of_each_size(self, merges: [(Span, Bool)], kept: [Span]) -
     }
 
     var chosen = List<List<Int>>()
-    for cuts in cuttings.sorted_by(each => @rank(merges, each)) {
-      if chosen.all(better => better.size != cuts.size) { chosen.push(cuts) }
+    for cuts in @ranked(cuttings) {
+      if chosen.size < sizes and chosen.all(better => better.size != cuts.size) {
+        chosen.push(cuts)
+      }
     }
 
     best[start] = chosen
@@ -157,12 +158,12 @@ pub fn Side.best_cuts_of_each_size(self, merges: [(Span, Bool)], kept: [Span]) -
 }
 
 // If the last page is short, this tries every way to cut that differs just in an earlier last cut.
-pub fn Side.with_minimum(self, cuts: List<Int>, merges: [Span]) -> List<Int> {
+pub fn Side.with_minimum(self, cuts: List<Int>) -> List<Int> {
   minimum = @axis.last_page_minimum
   if cuts.is_empty() or @counts_from_end(cuts)[0] >= minimum { return cuts }
 
   last = cuts.size - 1
-  pieces = merges.flat_map(lines => parts(lines, @manual_cuts())).filter(piece => @fits(piece))
+  pieces = @pieces_of(@keepable + @excused)
   choices = @all_cuttings()
     .filter(other => other.size == cuts.size and other[..last] == cuts[..last])
     .filter(other => @counts_from_end(other)[..2].all(count => count >= minimum))
