@@ -8,52 +8,48 @@ import ./model/answers { answer_of, best_answer }
 import ./model/lines { columns_in, cuts_of, is_whole, rows_in }
 import ./model/sides { Sides }
 import ./tables {
-  any_count, any_setup, any_sheet, any_span, banner_sheet, crowded_sheet, filtered_sheet,
-  long_sheet, report_sheet, sheet_with_minimums, striped_sheet, tables_for_each_seed, with_options,
+  any_count, any_limit, any_scale, any_setup, any_sheet, any_span, banner_sheet, crowded_sheet,
+  filtered_sheet, long_sheet, report_sheet, sheet_with_minimums, striped_sheet,
+  tables_for_each_seed, three_scales, with_options,
 }
 
 const limits_for_each_table = 10
 
+fn expect_paginate_agrees(sheet: Sheet, setup: Setup, scale: Percent) {
+  answer = answer_of(paginate(sheet, setup, scale)) catch _ { none }
+  expect answer == best_answer(sheet, setup, Limit {}, [scale])
+}
+
+fn expect_fit_agrees(sheet: Sheet, setup: Setup, limit: Limit, scales: List<Percent>) {
+  answer = answer_of(fit(sheet, setup, limit, scales)) catch _ { none }
+  expect answer == best_answer(sheet, setup, limit, scales)
+}
+
 test "paginate agrees with the model" (seed: u64) {
   var rng = random.new(seed)
   for _ in 0..tables_for_each_seed {
-    sheet = any_sheet(edit rng)
-    setup = any_setup(edit rng)
-    scale = Percent(50 + rng.below(80))
-    answer = answer_of(paginate(sheet, setup, scale)) catch _ { none }
-    expect answer == best_answer(sheet, setup, Limit {}, [scale])
+    expect_paginate_agrees(any_sheet(edit rng), any_setup(edit rng), any_scale(edit rng))
   }
 }
 
 test "paginate agrees with the model when merged cells interlock" (seed: u64) {
   var rng = random.new(seed)
   for _ in 0..tables_for_each_seed / 4 {
-    sheet = crowded_sheet(edit rng)
-    setup = any_setup(edit rng)
-    answer = answer_of(paginate(sheet, setup)) catch _ { none }
-    expect answer == best_answer(sheet, setup, Limit {}, [100])
+    expect_paginate_agrees(crowded_sheet(edit rng), any_setup(edit rng), 100)
   }
 }
 
 test "paginate agrees with the model when there's a heading or an area" (seed: u64) {
   var rng = random.new(seed)
   for _ in 0..tables_for_each_seed / 2 {
-    sheet = report_sheet(edit rng)
-    setup = any_setup(edit rng)
-    scale = Percent(50 + rng.below(80))
-    answer = answer_of(paginate(sheet, setup, scale)) catch _ { none }
-    expect answer == best_answer(sheet, setup, Limit {}, [scale])
+    expect_paginate_agrees(report_sheet(edit rng), any_setup(edit rng), any_scale(edit rng))
   }
 }
 
 test "paginate agrees with the model when the last pages have minimums" (seed: u64) {
   var rng = random.new(seed)
   for _ in 0..tables_for_each_seed / 2 {
-    sheet = sheet_with_minimums(edit rng)
-    setup = any_setup(edit rng)
-    scale = Percent(50 + rng.below(80))
-    answer = answer_of(paginate(sheet, setup, scale)) catch _ { none }
-    expect answer == best_answer(sheet, setup, Limit {}, [scale])
+    expect_paginate_agrees(sheet_with_minimums(edit rng), any_setup(edit rng), any_scale(edit rng))
   }
 }
 
@@ -69,8 +65,7 @@ test "fit agrees with the model" (seed: u64) {
     }
 
     scales = List.filled_by(5, _ => Percent(30 + rng.below(120)))
-    answer = answer_of(fit(sheet, setup, limit, scales)) catch _ { none }
-    expect answer == best_answer(sheet, setup, limit, scales)
+    expect_fit_agrees(sheet, setup, limit, scales)
   }
 }
 
@@ -80,8 +75,7 @@ test "fit agrees with the model when many lines are hidden" (seed: u64) {
     sheet = filtered_sheet(edit rng)
     setup = any_setup(edit rng)
     limit = Limit { pages: any_count(edit rng, 8) }
-    answer = answer_of(fit(sheet, setup, limit, [70, 100])) catch _ { none }
-    expect answer == best_answer(sheet, setup, limit, [70, 100])
+    expect_fit_agrees(sheet, setup, limit, [70, 100])
   }
 }
 
@@ -89,11 +83,7 @@ test "fit agrees with the model when there's a heading or an area" (seed: u64) {
   var rng = random.new(seed)
   for _ in 0..tables_for_each_seed / 4 {
     sheet = report_sheet(edit rng)
-    setup = any_setup(edit rng)
-    limit = Limit { pages: any_count(edit rng, 8), down: any_count(edit rng, 3) }
-    scales = List.filled_by(3, _ => Percent(40 + rng.below(80)))
-    answer = answer_of(fit(sheet, setup, limit, scales)) catch _ { none }
-    expect answer == best_answer(sheet, setup, limit, scales)
+    expect_fit_agrees(sheet, any_setup(edit rng), any_limit(edit rng), three_scales(edit rng))
   }
 }
 
@@ -101,11 +91,7 @@ test "fit agrees with the model when the last pages have minimums" (seed: u64) {
   var rng = random.new(seed)
   for _ in 0..tables_for_each_seed / 4 {
     sheet = sheet_with_minimums(edit rng)
-    setup = any_setup(edit rng)
-    limit = Limit { pages: any_count(edit rng, 8), down: any_count(edit rng, 3) }
-    scales = List.filled_by(3, _ => Percent(40 + rng.below(80)))
-    answer = answer_of(fit(sheet, setup, limit, scales)) catch _ { none }
-    expect answer == best_answer(sheet, setup, limit, scales)
+    expect_fit_agrees(sheet, any_setup(edit rng), any_limit(edit rng), three_scales(edit rng))
   }
 }
 
@@ -125,8 +111,7 @@ test "fit agrees with the model when paginate just misses the limit" (seed: u64)
     ]
     limit = limits[rng.below(limits.size)]
     scales = [usual.scale, 70].list()
-    answer = answer_of(fit(sheet, setup, limit, scales)) catch _ { none }
-    expect answer == best_answer(sheet, setup, limit, scales)
+    expect_fit_agrees(sheet, setup, limit, scales)
   }
 }
 
@@ -144,8 +129,7 @@ test "fit turns the paper as the model does, when one way just misses the limit"
     upright = fit(sheet, Setup { ..setup, turning: :upright }, Limit {})
     sideways = fit(sheet, Setup { ..setup, turning: :sideways }, Limit {})
     limit = Limit { pages: max(upright.page_count(), sideways.page_count()) - 1 }
-    answer = answer_of(fit(sheet, setup, limit, [100])) catch _ { none }
-    expect answer == best_answer(sheet, setup, limit, [100])
+    expect_fit_agrees(sheet, setup, limit, [100])
   }
 }
 
@@ -184,7 +168,9 @@ test "a long table has the best cuts that keep its whole cells whole" (seed: u64
   expect_best_cuts(edit rng, sheet)
 }
 
-test "so does a long table with a heading or an area" (seed: u64) {
+test "a long table with a heading or an area has the best cuts that keep its whole cells whole" (
+  seed: u64,
+) {
   var rng = random.new(seed)
   sheet = long_sheet(edit rng)
   report = with_options(edit rng, sheet)

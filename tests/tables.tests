@@ -1,7 +1,9 @@
-// Makes the random tables and setups that the tests with a seed use.
+// Makes the random tables, setups and limits that the tests with a seed use.
 
 import random
-import widesheets { Axis, Cells, Length, Margins, Order, Paper, Setup, Sheet, Span, Turning }
+import widesheets {
+  Axis, Cells, Length, Limit, Margins, Order, Paper, Percent, Setup, Sheet, Span, Turning,
+}
 import ./helpers { at_least, block }
 import ./model/lines { parts }
 
@@ -24,6 +26,16 @@ pub fn any_setup(edit rng: random.Rng) -> Setup {
 // One of a limit's counts, which half of the time is left out.
 pub fn any_count(edit rng: random.Rng, most: Int) -> Int? {
   if rng.below(2) == 0 { none } else { 1 + rng.below(most) }
+}
+
+pub fn any_limit(edit rng: random.Rng) -> Limit {
+  Limit { pages: any_count(edit rng, 8), down: any_count(edit rng, 3) }
+}
+
+pub fn any_scale(edit rng: random.Rng) -> Percent { Percent(50 + rng.below(80)) }
+
+pub fn three_scales(edit rng: random.Rng) -> List<Percent> {
+  List.filled_by(3, _ => Percent(40 + rng.below(80)))
 }
 
 pub fn any_span(edit rng: random.Rng, count: Int) -> Span {
