@@ -1,18 +1,9 @@
 // Where the titles and the manual breaks go when a filter hides the lines around them.
 
-import widesheets { Axis, Cells, Layout, Limit, Sheet, Split, fit, paginate }
-import ./helpers { at_least, block, cropped, headed, hiding, on_paper, shown, tens }
+import widesheets { Axis, Limit, Sheet, Split, fit }
+import ./helpers { at_least, block, cropped, cut_both_ways, headed, hiding, on_paper, shown, tens }
 
-// A page has room for four visible rows. With rows and columns swapped, it has to be the same.
-fn cut(axis: Axis, merges: List<Cells> = []) -> Layout {
-  swapped = merges.map(cells => Cells { rows: cells.columns, columns: cells.rows })
-  down = paginate(Sheet { rows: axis, columns: tens(2), merges }, on_paper(40, 40))
-  across = paginate(Sheet { rows: tens(2), columns: axis, merges: swapped }, on_paper(40, 40))
-  expect down.row_strips == across.column_strips and down.splits == across.splits
-  down
-}
-
-fn pages(axis: Axis) -> Text { shown(cut(axis).row_strips) }
+fn pages(axis: Axis) -> Text { shown(cut_both_ways(axis).row_strips) }
 
 test "the titles stay with the first visible line after them" {
   expect pages(hiding(headed(7, 3, 4), [4])) == "[0 1 2] [3 4 5 6]"
@@ -20,11 +11,11 @@ test "the titles stay with the first visible line after them" {
 
 test "a merged cell from the heading into the titles goes on to that line" {
   rows = hiding(headed(7, 3, 4), [4])
-  long = cut(rows, [block(0, 4, 0, 1)])
+  long = cut_both_ways(rows, [block(0, 4, 0, 1)])
   expect shown(long.row_strips) == "[0 1 2] [3 4 5 6]"
   expect long.splits == [Split { merge: 0, reason: :too_large }]
 
-  short = cut(rows, [block(1, 4, 0, 1)])
+  short = cut_both_ways(rows, [block(1, 4, 0, 1)])
   expect shown(short.row_strips) == "[0] [1 2 3 4 5] [3 6]" and short.splits.is_empty()
 }
 
@@ -64,7 +55,7 @@ test "such a break splits no cell" {
     hiding(headed(4, 1, 2, [3]), [2, 3]),
     hiding(headed(4, 2, 3, [1]), [1, 3]),
   )
-  layout = cut(rows, [block(0, 4, 0, 1)])
+  layout = cut_both_ways(rows, [block(0, 4, 0, 1)])
   expect shown(layout.row_strips) == "[0 1 2 3]" and layout.splits.is_empty()
 }
 

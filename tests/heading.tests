@@ -1,13 +1,8 @@
 import widesheets {
-  Axis, Cells, Frame, Heading, Layout, Length, Limit, Margins, Setup, Sheet, Span, Split, Strip,
-  fit, paginate,
+  Axis, Cells, Frame, Heading, Length, Limit, Margins, Setup, Sheet, Span, Split, Strip, fit,
+  paginate,
 }
-import ./helpers { block, bodies, cropped, headed, on_paper, shown, tens }
-
-// A page has room for four rows.
-fn cut(rows: Axis, merges: List<Cells> = []) -> Layout {
-  paginate(Sheet { rows, columns: tens(2), merges }, on_paper(40, 40))
-}
+import ./helpers { block, bodies, cropped, cut, headed, on_paper, shown, tens }
 
 fn cell(row: Int, column: Int = 0) -> Cells { block(row, row + 1, column, column + 1) }
 

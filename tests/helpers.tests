@@ -1,4 +1,4 @@
-import widesheets { Axis, Cells, Length, Paper, Setup, Span, Strip }
+import widesheets { Axis, Cells, Layout, Length, Paper, Setup, Sheet, Span, Strip, paginate }
 
 // Lines that are each 10 units long.
 pub fn tens(count: Size, titles: Int = 0, breaks: List<Int> = []) -> Axis {
@@ -19,6 +19,20 @@ pub fn at_least(take axis: Axis, minimum: Int) -> Axis {
 }
 
 pub fn on_paper(width: Length, height: Length) -> Setup { Setup { paper: Paper { width, height } } }
+
+// Cuts a table on paper that has room for four visible rows, and for four visible columns.
+pub fn cut(rows: Axis, merges: List<Cells> = [], columns: Axis = tens(2)) -> Layout {
+  paginate(Sheet { rows, columns, merges }, on_paper(40, 40))
+}
+
+// The same, and checks that the table is cut alike with its rows and columns swapped.
+pub fn cut_both_ways(rows: Axis, merges: List<Cells> = [], columns: Axis = tens(2)) -> Layout {
+  layout = cut(rows, merges, columns)
+  swapped =
+    cut(columns, merges.map(cells => Cells { rows: cells.columns, columns: cells.rows }), rows)
+  expect layout.row_strips == swapped.column_strips and layout.splits == swapped.splits
+  layout
+}
 
 pub fn bodies(strips: [Strip]) -> List<(Int, Int)> {
   strips.map(strip => (strip.body.start, strip.body.end))

@@ -1,56 +1,54 @@
 import widesheets { Axis, Cells, Layout, Sheet, Split, paginate }
-import ./helpers { block, bodies, on_paper, shown, tens }
+import ./helpers { block, bodies, cut, on_paper, shown, tens }
 
-// A page has room for four rows, and for four of the six columns.
-fn cut(rows: Axis, merges: List<Cells>) -> Layout {
-  paginate(Sheet { rows, columns: tens(6), merges }, on_paper(40, 40))
-}
+// The table has six columns, so it takes two pages across.
+fn cut_wide(rows: Axis, merges: List<Cells>) -> Layout { cut(rows, merges, tens(6)) }
 
 test "cuts move back to avoid a merged cell" {
-  layout = cut(tens(8), [block(3, 5, 2, 5)])
+  layout = cut_wide(tens(8), [block(3, 5, 2, 5)])
   expect bodies(layout.row_strips) == [(0, 3), (3, 7), (7, 8)]
   expect bodies(layout.column_strips) == [(0, 2), (2, 6)]
 }
 
 test "a merged cell that's too long doesn't take the small ones beside it along" {
-  layout = cut(tens(8), [block(0, 8, 0, 1), block(3, 5, 1, 2)])
+  layout = cut_wide(tens(8), [block(0, 8, 0, 1), block(3, 5, 1, 2)])
   expect bodies(layout.row_strips) == [(0, 3), (3, 7), (7, 8)]
 }
 
 test "a merged cell that's too long costs no extra page" {
-  expect bodies(cut(tens(8), [block(2, 7, 0, 1)]).row_strips) == [(0, 4), (4, 8)]
+  expect bodies(cut_wide(tens(8), [block(2, 7, 0, 1)]).row_strips) == [(0, 4), (4, 8)]
 }
 
 test "a merged cell has to fit beside the titles" {
-  expect bodies(cut(tens(7, titles: 1), [block(2, 6, 0, 1)]).row_strips) == [(1, 4), (4, 7)]
+  expect bodies(cut_wide(tens(7, titles: 1), [block(2, 6, 0, 1)]).row_strips) == [(1, 4), (4, 7)]
 }
 
 test "a merged heading keeps its columns together" {
-  expect bodies(cut(tens(3, titles: 1), [block(0, 1, 3, 6)]).column_strips) == [(0, 3), (3, 6)]
+  expect bodies(cut_wide(tens(3, titles: 1), [block(0, 1, 3, 6)]).column_strips) == [(0, 3), (3, 6)]
 }
 
 test "a manual break splits a merged cell, and its pieces aren't cut again" {
-  layout = cut(tens(11, breaks: [6]), [block(3, 9, 0, 1), block(9, 11, 1, 2)])
+  layout = cut_wide(tens(11, breaks: [6]), [block(3, 9, 0, 1), block(9, 11, 1, 2)])
   expect bodies(layout.row_strips) == [(0, 3), (3, 6), (6, 9), (9, 11)]
 }
 
 test "the piece after a manual break counts when a cut has to go through something" {
-  layout = cut(tens(8, breaks: [1]), [block(0, 4, 0, 1), block(3, 6, 1, 6)])
+  layout = cut_wide(tens(8, breaks: [1]), [block(0, 4, 0, 1), block(3, 6, 1, 6)])
   expect bodies(layout.row_strips) == [(0, 1), (1, 5), (5, 8)]
 }
 
 test "a banner that's too wide still keeps its rows together" {
-  expect bodies(cut(tens(6), [block(3, 5, 0, 6)]).row_strips) == [(0, 3), (3, 6)]
+  expect bodies(cut_wide(tens(6), [block(3, 5, 0, 6)]).row_strips) == [(0, 3), (3, 6)]
 }
 
 test "a cut goes through a cell that's split anyway, sooner than one that could be whole" {
-  layout = cut(tens(6), [block(0, 3, 0, 5), block(2, 6, 5, 6)])
+  layout = cut_wide(tens(6), [block(0, 3, 0, 5), block(2, 6, 5, 6)])
   expect bodies(layout.row_strips) == [(0, 2), (2, 6)]
 }
 
 test "cells that interlock are cut where the fewest are" {
   bricks = [block(0, 3, 0, 1), block(2, 6, 1, 2), block(2, 6, 2, 3)]
-  expect bodies(cut(tens(6), bricks).row_strips) == [(0, 2), (2, 6)]
+  expect bodies(cut_wide(tens(6), bricks).row_strips) == [(0, 2), (2, 6)]
 }
 
 test "a merged cell that's listed twice counts twice" {
@@ -82,7 +80,7 @@ test "each merged cell that's split is listed, with the reason" {
     block(9, 11, 0, 2),
   ]
 
-  expect cut(tens(11, breaks: [8]), merges).splits == [
+  expect cut_wide(tens(11, breaks: [8]), merges).splits == [
     Split { merge: 1, reason: :interlocked },
     Split { merge: 2, reason: :too_large },
     Split { merge: 3, reason: :manual_break },
@@ -90,11 +88,11 @@ test "each merged cell that's split is listed, with the reason" {
 }
 
 test "a merged cell that reaches out of the titles is whole on the first page" {
-  layout = cut(tens(9, titles: 1, breaks: [1]), [block(0, 4, 0, 1)])
+  layout = cut_wide(tens(9, titles: 1, breaks: [1]), [block(0, 4, 0, 1)])
   expect bodies(layout.row_strips)[0] == (1, 4) and layout.splits.is_empty()
 }
 
 test "a merged cell has to be inside the table, and have a cell" {
   bad = each(block(-1, 1, 0, 1), block(0, 5, 0, 1), block(0, 1, 5, 7), block(2, 2, 0, 1))
-  expect cut(tens(4), [block(0, 4, 0, 6), bad]) fails :bad_merge(1)
+  expect cut_wide(tens(4), [block(0, 4, 0, 6), bad]) fails :bad_merge(1)
 }

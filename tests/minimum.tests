@@ -1,17 +1,14 @@
 import widesheets { Axis, Cells, Frame, Limit, Setup, Sheet, fit, paginate }
-import ./helpers { at_least, block, cropped, headed, hiding, on_paper, shown, tens }
+import ./helpers {
+  at_least, block, cropped, cut, cut_both_ways, headed, hiding, on_paper, shown, tens,
+}
 
-// The rows that each page shows, on paper with room for four, of a table with six columns. With
-// rows and columns swapped it has to be the same, and no minimum may change which cells are split.
-fn pages(axis: Axis, minimum: Int, merges: List<Cells> = []) -> Text {
-  paper = on_paper(40, 40)
-  lines = at_least(axis, minimum)
-  swapped = merges.map(cells => Cells { rows: cells.columns, columns: cells.rows })
-  down = paginate(Sheet { rows: lines, columns: tens(6), merges }, paper)
-  across = paginate(Sheet { rows: tens(6), columns: lines, merges: swapped }, paper)
-  expect down.row_strips == across.column_strips
-  expect down.splits == paginate(Sheet { rows: axis, columns: tens(6), merges }, paper).splits
-  shown(down.row_strips)
+// The rows that each page shows, of a table with six columns. No minimum may change which cells are
+// split.
+fn pages(rows: Axis, minimum: Int, merges: List<Cells> = []) -> Text {
+  layout = cut_both_ways(at_least(rows, minimum), merges, tens(6))
+  expect layout.splits == cut(rows, merges, tens(6)).splits
+  shown(layout.row_strips)
 }
 
 test "the last cut moves back just far enough to give the last page its minimum" {
