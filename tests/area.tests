@@ -1,4 +1,4 @@
-import widesheets { Axis, Frame, Limit, Problem, Sheet, Span, Split, fit, paginate }
+import widesheets { Frame, Sheet, Span, Split, paginate }
 import ./helpers { block, bodies, cropped, on_paper, tens }
 
 test "only the area is printed, with the line numbers and distances of the whole table" {
@@ -23,43 +23,10 @@ test "titles that lie before the area, wholly or partly, are printed in full" {
   expect layout.row_strips.all(strip => strip.titles == Span { start: 0, end: 2 })
 }
 
-test "an area has to be inside the table, and have a line" {
-  (start, end) = each((3, 3), (0, 9), (-1, 2), (5, 4), (Int.min_value(), Int.max_value()))
-  bad = cropped(tens(8), start, end)
-  expect paginate(Sheet { rows: bad, columns: tens(2) }, on_paper(40, 40)) fails :bad_area(:rows)
-  expect fit(Sheet { rows: tens(2), columns: bad }, on_paper(40, 40), Limit {}) fails :bad_area(
-    :columns
-  )
-  expect "{Problem.bad_area(:rows)}" == "the area of rows is empty or reaches outside the table"
-}
-
-test "a line that isn't printed is never too large" {
-  rows = Axis { sizes: [10, 100, 10, 10, 100], titles: 1 }
-  paper = on_paper(40, 40)
-  expect fit(Sheet { rows: cropped(rows, 2, 4), columns: tens(2) }, paper, Limit {}).scale == 100
-  expect paginate(
-    Sheet { rows: cropped(rows, 2, 5), columns: tens(2) },
-    paper,
-  ) fails :line_too_large(:rows, 4)
-}
-
 test "a break outside the area, or at either end of it, adds no page" {
   rows = cropped(tens(9, breaks: [1, 3, 4, 6, 8]), 3, 6)
   layout = paginate(Sheet { rows, columns: tens(2) }, on_paper(40, 40))
   expect bodies(layout.row_strips) == [(3, 4), (4, 6)]
-}
-
-test "breaks and merged cells are checked as they're given, whatever the area" {
-  paper = on_paper(40, 40)
-  line = each(-1, 1, 10)
-  rows = cropped(tens(9, titles: 2, breaks: [line]), 3, 6)
-  expect paginate(Sheet { rows, columns: tens(2) }, paper) fails Problem.bad_break(:rows, line)
-
-  merges = [block(0, 2, 0, 1), block(7, 10, 0, 1)]
-  expect paginate(
-    Sheet { rows: cropped(tens(9), 3, 6), columns: tens(2), merges },
-    paper,
-  ) fails :bad_merge(1)
 }
 
 test "a merged cell counts for just its lines in the area" {

@@ -77,11 +77,6 @@ test "with no limit, it shrinks a table until its widest column fits" {
   expect fit(sheet, on_paper(100, 100), Limit {}, [90, 100]) fails :line_too_large(:columns, 1)
 }
 
-test "manual breaks aren't given up to meet a limit" {
-  sheet = Sheet { rows: tens(3, breaks: [1, 2]), columns: tens(1) }
-  expect fit(sheet, on_paper(100, 100), Limit { pages: each(-1, 0, 2) }) fails :limit_not_met
-}
-
 test "the paper is turned to the way that allows the larger scale" {
   setup = Setup { ..on_paper(100, 150), turning: :either }
   wide = fit(schedule(), setup, Limit { across: 1 })

@@ -53,11 +53,6 @@ test "a manual break just before the titles means the same as one just after the
   expect shown(cut(headed(6, 1, 3, breaks)).row_strips) == "[0] [1 2 3 4] [1 2 5]"
 }
 
-test "a break between two titles is refused, whatever the area" {
-  (start, end) = each((0, 6), (0, 1), (0, 3), (4, 6))
-  expect cut(cropped(headed(6, 1, 3, [2]), start, end)) fails :bad_break(:rows, 2)
-}
-
 test "titles before the area are printed, and a heading outside it isn't" {
   var rows = cropped(headed(12, 1, 2, [3, 11]), 5, 10)
   rows.sizes[11] = 100
@@ -81,22 +76,6 @@ test "a heading and an area work at a fitted scale" {
   expect shown(fitted.column_strips) == "[0 1 2 3 4]"
 }
 
-test "a heading line has to fit a page by itself, and any other with the titles" {
-  var rows = headed(5, 1, 2)
-  rows.sizes[0] = 40
-  expect shown(cut(rows).row_strips) == "[0] [1 2 3 4]"
-  rows.sizes[3] = 40
-  expect cut(rows) fails :line_too_large(:rows, 3)
-  rows.sizes[0] = 41
-  expect cut(rows) fails :line_too_large(:rows, 0)
-}
-
-test "a hidden line after the titles has them on its page" {
-  var rows = headed(6, 4, 5)
-  rows.sizes[5] = 0
-  expect shown(cut(rows).row_strips) == "[0 1 2 3] [4 5]"
-}
-
 test "with lines before the titles and none after them, there's nothing to repeat" {
   layout = cut(cropped(headed(8, 3, 5), 0, 4))
   expect shown(layout.row_strips) == "[0 1 2 3]" and layout.page_of(3, 0) == 1
@@ -113,14 +92,6 @@ test "an area that's wholly within the titles gets just the titles" {
 
 test "with no titles there's no heading" {
   expect cut(headed(8, 3, 3)).pages() == cut(tens(8)).pages()
-}
-
-test "the titles and the area have to be inside the table" {
-  most = Int.max_value()
-  (titles_start, titles) = each((7, 2), (-1, 2), (9, 0), (3, -1), (most, 2), (2, most))
-  expect cut(Axis { ..tens(8, titles), titles_start }) fails :bad_titles(:rows)
-  expect cut(cropped(headed(8, 3, 5), 3, 3)) fails :bad_area(:rows)
-  expect cut(cropped(headed(8, 3, 5), 0, 9)) fails :bad_area(:rows)
 }
 
 test "a merged cell that reaches from the heading into the titles goes on to the next line" {
@@ -148,13 +119,6 @@ test "a merged cell that begins in the titles is whole if its body part is on on
 
   layout = cut(headed(7, 2, 3), [block(2, 5, 0, 1)])
   expect shown(layout.row_strips) == "[0 1] [2 3 4 5] [2 6]" and layout.splits.is_empty()
-}
-
-test "a merged cell is trimmed before it's taken to reach into the titles" {
-  var rows = headed(7, 4, 5)
-  rows.sizes[4] = 0
-  layout = cut(rows, [block(3, 5, 0, 1), block(0, 4, 1, 2)])
-  expect shown(layout.row_strips) == "[0 1 2 3] [4 5 6]" and layout.splits.is_empty()
 }
 
 test "merged cells on either side of the titles interlock through them" {

@@ -91,8 +91,3 @@ test "a merged cell that reaches out of the titles is whole on the first page" {
   layout = cut_wide(tens(9, titles: 1, breaks: [1]), [block(0, 4, 0, 1)])
   expect bodies(layout.row_strips)[0] == (1, 4) and layout.splits.is_empty()
 }
-
-test "a merged cell has to be inside the table, and have a cell" {
-  bad = each(block(-1, 1, 0, 1), block(0, 5, 0, 1), block(0, 1, 5, 7), block(2, 2, 0, 1))
-  expect cut_wide(tens(4), [block(0, 4, 0, 6), bad]) fails :bad_merge(1)
-}

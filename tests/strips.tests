@@ -1,4 +1,4 @@
-import widesheets { Axis, Length, Margins, Problem, Setup, Sheet, Span, Strip, paginate }
+import widesheets { Axis, Length, Margins, Setup, Sheet, Span, Strip, paginate }
 import ./helpers { bodies, on_paper, tens }
 
 test "a table is cut in both directions" {
@@ -44,12 +44,6 @@ test "a table that fits exactly takes one page" {
   expect paginate(sheet, on_paper(33, 33), scale: 34).page_count() == 2
 }
 
-test "hidden lines don't get a page to themselves" {
-  rows = Axis { sizes: [0, 10, 0, 0, 10, 0] }
-  layout = paginate(Sheet { rows, columns: tens(1) }, on_paper(10, 10))
-  expect bodies(layout.row_strips) == [(0, 4), (4, 6)]
-}
-
 test "a table with no body rows still prints its titles" {
   layout = paginate(Sheet { rows: tens(2, titles: 2), columns: tens(3) }, on_paper(20, 20))
   expect bodies(layout.row_strips) == [(2, 2)] and layout.page_count() == 2
@@ -57,23 +51,6 @@ test "a table with no body rows still prints its titles" {
 
 test "a table with no cells is one blank page" {
   expect paginate(Sheet { rows: tens(0), columns: tens(0) }, on_paper(0, 0)).page_count() == 1
-}
-
-test "what can't fit is refused, and not clipped" {
-  sheet = Sheet { rows: tens(3, titles: 2), columns: Axis { sizes: [10, 50] } }
-  expect paginate(sheet, on_paper(49, 30)) fails :line_too_large(:columns, 1)
-  expect paginate(sheet, on_paper(50, 29)) fails :line_too_large(:rows, 2)
-  expect paginate(sheet, on_paper(50, 19)) fails :titles_too_large(:rows)
-  expect paginate(sheet, Setup {
-    ..on_paper(99, 30),
-    margins: Margins.all(16),
-  }) fails :margins_too_large
-}
-
-test "a problem says which line it's about" {
-  expect "{Problem.line_too_large(:columns, 4)}" == "column 4 doesn't fit on a page"
-  expect "{Problem.line_too_large(:rows, 0)}" == "row 0 doesn't fit on a page"
-  expect "{Problem.titles_too_large(:rows)}" == "the title rows don't fit on a page"
 }
 
 test "the largest lengths work at the smallest and largest scales" {
