@@ -1,7 +1,10 @@
 # widesheets
-Cuts a table that's too wide and too long for one sheet of paper into a grid of pages, with repeated titles, unbroken merged cells and a fitted scale. It works out what goes where, and leaves the drawing to you.
+This package is for programs that print a large spreadsheet or schedule. It cuts a table that's too wide and too long for one sheet of paper into a grid of pages. It repeats the titles, keeps merged cells whole where it can, and finds the largest scale that meets a page limit. It works out what goes where, and leaves the drawing to you.
 
-Add it to a Stet program with `stet add DIR print/widesheets`, where DIR is this folder.
+It's proved that no cell is lost or runs into the margins, that manual breaks are kept, and that no merged cell is split for nothing. It's also proved that no larger permitted scale meets the limit, short of splitting a cell that would be kept whole at that scale. Some of the choices among good cuts are only tested. [What's proved](#whats-proved) and [What's only tested](#whats-only-tested) give the exact promises.
+
+## Fitting a table on a few pages
+Add the package to a Stet program with `stet add DIR print/widesheets`, where DIR is this folder. Then put this in the program's src/main.stet, and run it with `stet run`. It fits 70 rows and 25 columns on four sheets of A4.
 
 ```stet
 import print/widesheets { Axis, Cells, Length, Limit, Margins, Setup, Sheet, Span }
@@ -33,37 +36,33 @@ sideways at 78%
 3: rows 1..30, columns 12..25
 4: rows 30..70, columns 12..25
 ```
-Rows and columns are counted from 0, and pages from 1. A span includes its start but not its end. `titles: 1` repeats the first row or column on every page, and `breaks: [30]` starts a page at row 30.
+Rows and columns are counted from 0, and pages from 1. A span includes its start but not its end. `titles: 1` repeats the first row or column on every page, and a page's `body` is the rows or columns that follow its titles. `breaks: [30]` is a manual break, which starts a page at row 30. `turning: :either` lets the package choose between upright and sideways paper.
 
 | Call | What it does |
 |-|-|
-| `paginate(sheet, setup, scale = 100)` | Cuts the table at that scale, in percent. |
-| `fit(sheet, setup, limit, permitted = percents(10, 100))` | Cuts it at the largest permitted scale that meets the limit. A `Limit` can set `pages`, `across` and `down`, so `Limit { across: 1 }` is one page wide. |
-| `layout.pages()`, `layout.page(number)` | The pages, in the setup's `order`. Each has its `rows` and `columns`, with their ranges and offsets, and the numbers of the pages `above`, `below`, `left` and `right`. |
-| `layout.page_of(row, column)` | The number of the page that a cell is on, unless it's in a title line or isn't printed. |
-| `layout.place(number, cells)` | Where to draw a cell or a merged cell on that page. |
-| `layout.splits` | The merged cells that had to be split, and why. |
+| `fit(sheet, setup, limit, permitted = percents(10, 100))` | It cuts the table at the largest permitted scale that meets the limit. A `Limit` can set `pages`, `across` and `down`, so `Limit { across: 1 }` is one page wide. |
+| `paginate(sheet, setup, scale = 100)` | It cuts the table at a scale that you choose, in percent. |
+| `layout.pages()`, `layout.page(number)` | These give the pages, in the setup's `order`. Each has its `rows` and `columns`, with their ranges and offsets, and the numbers of the pages `above`, `below`, `left` and `right`. |
+| `layout.page_of(row, column)` | It gives the number of the page that a cell is on, unless the cell is in the titles or isn't printed. |
+| `layout.place(number, cells)` | It says where to draw a cell or a merged cell on that page. |
+| `layout.paper` | This is the paper to draw on, which is already turned. |
+| `layout.splits` | This lists the merged cells that had to be split, by their positions in `merges`, and says why. |
 
-Both calls fail with a `Problem` that says what's wrong, such as a column that's wider than the page. Nothing is clipped.
-
-With `turning: :either`, the larger fitted scale wins, and then fewer split merged cells, even if that takes more pages. Next `fit` prefers a way on which `paginate`'s own cuts meet the limit. Then come fewer pages, and then upright paper. Draw on `layout.paper`, which is already turned.
-
-A hidden row or column has size 0. A merged cell counts as if the hidden lines at its edges were left out of it, so a cut or a manual break through just its hidden end doesn't split it. Hidden lines between its visible ones remain part of it. One with no visible row, or no visible column, moves no cut and is never in `splits`. Both `splits` and `bad_merge` give a cell's position in `merges` as you passed it.
-
-A filter leaves no empty pages. So long as a visible body line follows any titles, hiding body lines puts the same things on paper as deleting them would. Each hidden body line is still on exactly one page.
-- The titles stay with the first visible line after them, and so do the hidden lines between. A manual break at any of those lines means the same as one just after the titles. If nothing visible follows the titles, they're printed once.
-- A manual break with no visible body line before it, or none after it, adds no page and splits no cell. For one just before or just after the titles, visible titles count as a line after it.
-- Of the other breaks, those with no visible body line between them count as one, at the last of them.
-
-A banner that's too wide for a page still has its rows kept together, even if that takes an extra page, and so do other merged cells that have to be split, where they can. `fit` gives such pages up sooner than shrink the table or turn the paper to a way that splits more cells, so draw from the layout that it returns: `paginate` may take more pages at the same scale.
-
-`fit` gives up no more of those pages than it needs to. Of the cuts that meet the limit and keep the same cells whole, it takes the best by the usual preferences: fewer cuts through cells that could each be whole, then fewer through banners and the like, then fewer pages, and then fuller earlier pages. Across gives pages up first, or else down, or else both. If it's both, the rows are chosen as if the columns took their fewest pages, and the columns then use what the limit leaves.
-
-demo/main.stet fits a staff rota on six pages, and draws them as SVG:
+For a whole program, see demo/main.stet. It fits a staff rota on six pages, and draws them as SVG:
 
     stet build demo/main.stet -o tmp/demo && tmp/demo > tmp/rota.svg
 
-On a table of a million rows, 16,384 columns and a million merged cells, `paginate` took 0.2 s and `fit` 0.6 s (test/largest.stet). `fit` is slower if merged cells are what makes it miss the limit, since it then cuts the table at each such scale. With a million of them, one such search took 11 s. One that was built to be slow took 44 s: 1,048,576 rows with a two-row cell beginning at each, and 120 columns under headers merged in tens, fitted to 11 pages across from `percents(10, 400)`. With 20,000 rows it took 0.3 s (REVIEWS.md has the sizes). Permitting fewer scales shortens such a search. Giving up just some of the pages of a million rows of banners took 0.5 s.
+## Where to look things up
+- To draw the pages, read [Drawing a merged cell](#drawing-a-merged-cell).
+- The other options are [a heading and a print area](#a-heading-and-a-print-area), [a minimum for the last page](#a-minimum-for-the-last-page) and [hidden lines](#hidden-lines).
+- If an answer surprises you, see [How the cuts are chosen](#how-the-cuts-are-chosen), [What's refused](#whats-refused) and [Speed](#speed).
+- To change the package, start with [Where the code is](#where-the-code-is).
+
+Those sections use these words:
+- A *line* is a row or a column. A line of size 0 is *hidden*, and any other is *visible*.
+- The *titles* are the lines that are repeated. The table's other lines are *body lines*, unless they're outside a print area.
+- A *cut* is where one row, or column, of pages ends and the next begins.
+- A *banner* is a merged cell that's too wide for a page.
 
 ## Drawing a merged cell
 `place` gives a frame on every page that has any line of a cell, even a hidden line or a repeated title. So a cell that isn't in `splits` can still have several frames, and the page of its top left cell may be the wrong one for its text.
@@ -86,10 +85,10 @@ fn text_frames(layout: Layout, cells: Cells) -> List<(Int, Frame)> {
   frames.filter(((_, frame)) => (frame.width, frame.height) == largest)
 }
 ```
-With many pages, you needn't try them all. If a cell isn't in `splits`, and has a visible row and a visible column in the body, `page_of` that row and column is the one page for its text.
+With many pages, you needn't try them all. If a cell isn't in `splits`, and has a visible row and a visible column that are body lines, `page_of` that row and column is the one page for its text.
 
 ## A heading and a print area
-Rows and columns each have two more options, for `paginate` and `fit` alike. `area` is the one run of lines to print, and `titles_start` is where the titles begin. The area's lines before the titles are the *heading*, which is printed once.
+Rows and columns each have two more options, for `paginate` and `fit` alike. `area` is the one run of lines to print, and `titles_start` is where the titles begin. The area's lines before the titles are the *heading*, which is printed once. They're body lines too, though a page lists them in `heading` and not in `body`.
 
 ```stet
 import print/widesheets { Axis, Length, Margins, PaperLength, Setup, Sheet, Span }
@@ -133,9 +132,8 @@ Page 2, columns 32..60
 - A page shows its `heading`, `titles` and `body` in that order, with no gaps. It has the titles just when it has a line after them, even a hidden one. On a page with only heading lines, `titles` and `body` are both empty.
 - Line numbers, and each `table_offset`, are those of the whole table. A cell that isn't printed has no page and no frame.
 - Titles that lie before the area are still printed in full, and an area that's wholly within them gets just the titles. If the area has lines before the titles and none after them, it's cut as if there were no titles, so its lines are all in `body`.
-- A manual break just before the titles, or just after them, ends the heading's page. One outside the area, or at either end of it, adds no page.
+- A manual break just before the titles, or just after them, ends the heading's page. One outside the area, or at either end of it or of its body lines, adds no page.
 - For merged cells, lines that aren't printed count as hidden. A cell that then reaches from the heading into the titles counts as going on at least to the first visible line after them. One that begins in the titles is whole if its body part is on one page.
-- An area that's empty or reaches outside the table fails with `bad_area`. A line that isn't printed is never too large.
 
 ## A minimum for the last page
 Set `last_page_minimum` on the rows or the columns, so that a line isn't left alone on the last row, or column, of pages. It's the fewest lines that you want there, for `paginate` and `fit` alike. It's 0 by default, and 0 or less asks for nothing.
@@ -168,8 +166,56 @@ December 29 to 31
 - The cut goes further back if it would split a merged cell, or newly cut one that's split anyway but whose lines fit a page, such as a banner's rows. The last page then gets more than the minimum.
 - The cut stays where it was if it's a manual break, if the page before would be left with fewer than the minimum, or if the last page has no room for the lines. It never parts the titles from the first visible line after them. A direction that takes one page is left alone. Nothing is refused, so the last page may still be short.
 
+## Hidden lines
+To hide a row or a column, as a filter does, give it size 0. A filter leaves no empty pages. So long as a visible body line follows any titles, hiding body lines puts the same things on paper as deleting them would. Each hidden body line is still on exactly one page.
+- The titles stay with the first visible line after them, and so do the hidden lines between. A manual break at any of those lines means the same as one just after the titles. If nothing visible follows the titles, they're printed once.
+- A manual break with no visible body line before it, or none after it, adds no page and splits no cell. For one just before or just after the titles, visible titles count as a line after it.
+- Of the other breaks, those with no visible body line between them count as one, at the last of them.
+- A merged cell counts as if the hidden lines at its edges were left out of it, so a cut or a manual break through just its hidden end doesn't split it. Hidden lines between its visible ones remain part of it.
+- A merged cell with no visible row, or no visible column, moves no cut and is never in `splits`. The other cells keep their positions in `merges` as you passed it.
+
+## How the cuts are chosen
+### Merged cells
+A merged cell is split only if a manual break goes through it, if it's too large for a page, or if it's *interlocked*. Cells interlock when they're staggered like bricks, and leave no clean cut within a page's length. All of this is judged on the layout's own paper and at its own scale. Keeping a cell whole is worth any number of extra pages, even if `fit` then needs a smaller scale.
+
+A banner has to be split, but its rows are still kept together, even if that takes an extra page. So are the lines of other merged cells that have to be split, where they can be.
+
+Among cuts that keep the same cells whole, the *usual preferences* decide. First come fewer cuts through cells that could each be whole, then fewer through banners and the like, then fewer pages, and then fuller earlier pages.
+
+### Giving up pages to meet a limit
+`fit` gives up the extra pages that are spent on banners and the like, sooner than shrink the table or turn the paper to a way that splits more cells. So draw from the layout that it returns. `paginate` splits the same cells on that paper and at that scale, but may take more pages.
+
+`fit` gives up no more of those pages than it needs to. Of the cuts that meet the limit and keep the same cells whole, it takes the best by the usual preferences. It gives up pages across, or if that isn't enough down, or else both. If it's both, the rows are chosen as if the columns took their fewest pages, and the columns then use what the limit leaves.
+
+### Turning the paper
+With `turning: :either`, the way with the larger fitted scale wins. Then comes the way with fewer merged cells split, for whatever reason, even if it takes more pages or meets the limit only by giving some up. Next `fit` prefers a way on which `paginate`'s own cuts meet the limit. Then come fewer pages, and then upright paper.
+
+## What's refused
+Nothing is ever clipped. Instead, `paginate` and `fit` fail with a `Problem` that says what's wrong. If one direction, line or merged cell is at fault, the problem names it.
+
+| Problem | When it's reported |
+|-|-|
+| `bad_titles` | The number of titles is negative, or they reach outside the table, whatever the area. |
+| `bad_area` | The print area is empty, or reaches outside the table. |
+| `bad_break` | A manual break is between two titles, or outside the table, whatever the area. |
+| `bad_merge` | A merged cell is empty, or reaches outside the table. It's checked as you gave it, hidden or not, and named by its position in `merges`. |
+| `margins_too_large` | Two opposite margins are together larger than the paper. |
+| `titles_too_large` | The titles don't fit on a page. |
+| `line_too_large` | A heading line doesn't fit on a page by itself, or another body line doesn't fit with the titles. A line that isn't printed is never too large. |
+| `no_scales` | `fit` was given no permitted scales. |
+| `limit_not_met` | The table can be cut, but no permitted scale meets the limit. |
+
+If something is too large, `fit` goes on to a smaller scale. If it can't cut the table even at the smallest, it reports what's wrong there.
+
+## Speed
+On a table of a million rows, 16,384 columns and a million merged cells, `paginate` took about 0.3 s and `fit` about 0.8 s. Giving up just some of the pages of a million rows of banners took 0.3 to 0.9 s. test/largest.stet prints these times.
+
+`fit` is slower if merged cells are what makes it miss the limit, since it then cuts the table at each such scale. With a million of them, one such search took 11 s, and one that was built to be slow took over 40 s. Permitting fewer scales shortens such a search.
+
+That slow table had 1,048,576 rows of size 300, with one title. It had two title columns of 100, and 120 columns of 230 under headers that were merged in tens. A two-row cell began at each body row, in each title column by turns. It was fitted to 11 pages across from `percents(10, 400)`, on upright A4 with margins of 720. With 20,000 rows it took 0.3 s.
+
 ## What's proved
-These hold of every layout that `paginate` or `fit` returns, with any options. rules.stet defines the terms, and proved.stet, fit_proof.stet and minimum_proof.stet draw the conclusions.
+These hold of every layout that `paginate` or `fit` returns, with any options. They're stated in laws/ and as claims on the calls, in terms that rules.stet defines. proved.stet says where each rule's proof is.
 
 Below, a merged cell means its visible part. "Other cuts" are ones that also keep your margins and the manual breaks that add a page, and keep the titles with the first visible line after them.
 
@@ -225,12 +271,30 @@ None of these changes a cut, the scale or how the paper is turned, or gets a val
 - A call that panics or runs out of memory isn't covered. Indexes and arithmetic that aren't proved safe are checked at run time.
 
 ## What's only tested
-- That hiding body lines puts the same things on paper as deleting them. Random tables are printed both ways.
-- The advice on drawing a merged cell, which tests/drawing.tests follows on examples and random tables.
-- That a banner's rows are kept together, and likewise the lines of other merged cells that are split anyway.
-- Which of some interlocked cells are split, and that their order in `merges` makes no difference.
-- That earlier pages are filled first, when several ways to cut are as good.
-- What `fit` does when it gives up extra pages to meet a limit: which direction gives them up, how two directions share the limit, and that it splits the same interlocked cells as `paginate`.
-- The sizes of the named papers, the defaults (such as `fit`'s 10% to 100%), and which `Problem` is reported.
+These are tested on random tables and on examples:
+- Hiding body lines puts the same things on paper as deleting them. Each random table is printed both ways.
+- The advice on drawing a merged cell loses no text. tests/drawing.tests follows it.
+- The order of the cells in `merges` makes no difference to the cuts.
 
-The last of these is tested by examples. For the four before it, tables of up to eight lines each way are compared with a model that tries every way to cut them. The choice among cuts is also compared with a plain search, on tables of up to 120 lines, or 27 each way if pages are given up.
+For the next four, tables of up to eight lines each way are compared with a model that tries every way to cut them. The choice among cuts is also compared with a plain search, on tables of up to 120 lines, or 27 each way if pages are given up.
+- A banner's rows are kept together, and so are the lines of other merged cells that are split anyway.
+- When cells interlock, the ones that are split are those that NOTES.md says.
+- Earlier pages are filled first, when several ways to cut are as good.
+- When `fit` gives up pages, the two directions share the limit as described above, and the same interlocked cells are split as by `paginate`.
+
+Examples alone test the sizes of the named papers, the defaults (such as `fit`'s 10% to 100%), and which `Problem` is reported.
+
+## Where the code is
+NOTES.md has the rules that must always hold, and a few fine points that aren't here. To check a change, run `stet prove --thorough` and then `stet test --thorough --scripts`.
+
+| Files | What they do |
+|-|-|
+| sheet, setup, layout, problem | They define what a caller gives and gets. |
+| widesheets, fit | They have the two calls, which choose the scale and how the paper is turned. |
+| measure, hidden, area, format | They check a sheet, reduce it to what can be seen, and say how much of it a page holds. |
+| arrange, rescue, squeeze, minimum | They cut the table, make more cells whole, give up pages and move the last cut, in that order. |
+| strips, splits | They turn the cuts into ranges and offsets, and list the split cells. |
+| engine/ | It finds the best cuts in one direction. |
+| rules, proved, laws/ | They state what's proved. The lemmas are in laws/lemmas/ and the files that end in `_proof`. |
+| former_names | It keeps some public terms that only a caller's claims may still use. |
+| tests/ | It has the examples by topic, the slow model in model/, and the random tables in tables.tests. |
