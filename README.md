@@ -55,7 +55,7 @@ For a whole program, see demo/main.stet. It fits a staff rota on six pages, and 
 ## Where to look things up
 - To draw the pages, read [Drawing a merged cell](#drawing-a-merged-cell).
 - The other options are [a heading and a print area](#a-heading-and-a-print-area), [a minimum for the last page](#a-minimum-for-the-last-page) and [hidden lines](#hidden-lines).
-- If an answer surprises you, see [How the cuts are chosen](#how-the-cuts-are-chosen), [What's refused](#whats-refused) and [Speed](#speed).
+- If an answer surprises you, see [How the cuts are chosen](#how-the-cuts-are-chosen), [Known limits](#known-limits), [What's refused](#whats-refused) and [Speed](#speed).
 - To change the package, start with [Where the code is](#where-the-code-is).
 
 Those sections use these words:
@@ -189,6 +189,15 @@ Among cuts that keep the same cells whole, the *usual preferences* decide. First
 
 ### Turning the paper
 With `turning: :either`, the way with the larger fitted scale wins. Then comes the way with fewer merged cells split, for whatever reason, even if it takes more pages or meets the limit only by giving some up. Next `fit` prefers a way on which `paginate`'s own cuts meet the limit. Then come fewer pages, and then upright paper.
+
+## Known limits
+These all follow from the rules above, but may surprise you. In the examples, each line has size 10, there are 2 columns, and the paper is 40 by 40, unless it says otherwise.
+- **A looser limit can split more cells,** since `fit` always takes the largest scale. Take 10 rows on paper that's 49 high, with cells over rows 0..5 and 5..10. Fitted to 2 pages, both are whole at 98%. Fitted to 3 pages, both are split as too large at 100%.
+- **`fit` doesn't shrink a table to save an interlocked cell.** Take 6 rows, with one cell over rows 0..4 of column 0, and a second over rows 2..6 of column 1. Fitted to one page across, the second is split at 100%, though both are whole at 66%.
+- **A merged cell that's listed twice counts twice.** If that second cell is listed twice, the first is split instead. A repeat can also turn the paper or add a page, so remove any that you don't mean.
+- **More interlocked cells may be split than need be.** Take 5 rows and 7 columns, with cells at rows 0..3 by columns 0..4, rows 3..5 by columns 2..5, and rows 2..5 by columns 5..7. The last two are split, on 4 pages, though other cuts would split only the first, on 6.
+- **A minimum can be missed, and nothing in the layout says so.** The cut never moves just part of the way, so asking for more can get less. With 9 rows, a minimum of 2 puts two rows on the last page, but a minimum of 3 leaves one there.
+- **A minimum can spread a long merged cell over one more page.** With 9 rows, a cell over rows 2..8 is on two pages, and with a minimum of 2 it's on three.
 
 ## What's refused
 Nothing is ever clipped. Instead, `paginate` and `fit` fail with a `Problem` that says what's wrong. If one direction, line or merged cell is at fault, the problem names it.

@@ -71,6 +71,13 @@ test "a looser limit can allow a scale at which merged cells are too large" {
   expect loose.splits == List.filled_by(2, merge => Split { merge, reason: :too_large })
 }
 
+test "a table isn't shrunk to save an interlocked cell" {
+  sheet = Sheet { rows: tens(6), columns: tens(2), merges: [block(0, 4, 0, 1), block(2, 6, 1, 2)] }
+  layout = fit(sheet, on_paper(40, 40), Limit { across: 1 })
+  expect layout.scale == 100 and layout.splits == [Split { merge: 1, reason: :interlocked }]
+  expect paginate(sheet, on_paper(40, 40), scale: 66).splits.is_empty()
+}
+
 test "with no limit, it shrinks a table until its widest column fits" {
   sheet = Sheet { rows: tens(1), columns: Axis { sizes: [10, 125] } }
   expect fit(sheet, on_paper(100, 100), Limit {}).scale == 80

@@ -63,6 +63,15 @@ test "a merged cell that's listed twice counts twice" {
   expect twice.splits == [Split { merge: 0, reason: :interlocked }]
 }
 
+test "two interlocked cells may be split, where more pages would split just one" {
+  merges = [block(0, 3, 0, 4), block(3, 5, 2, 5), block(2, 5, 5, 7)].list()
+  layout = cut(tens(5), merges, tens(7))
+  expect layout.page_count() == 4 and layout.splits.map(split => split.merge) == [1, 2]
+
+  by_hand = cut(tens(5, breaks: [1]), merges, tens(7, breaks: [1, 5]))
+  expect by_hand.page_count() == 6 and by_hand.splits.map(split => split.merge) == [0]
+}
+
 test "if one cell interlocks with others in both directions, it's the only one that's split" {
   merges = [block(1, 4, 5, 6), block(2, 3, 0, 3), block(0, 2, 2, 5)]
   layout = paginate(Sheet { rows: tens(4), columns: tens(6), merges }, on_paper(30, 30))
