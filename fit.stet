@@ -107,7 +107,6 @@ pub fn fit(
         and paginate(sheet, setup.only(orientation), scale) returns layout {
       prove layout.is_cut_like(seen)
       printed_promises_are_the_tables(sheet, setup.margins, seen, layout)
-      prove seen.could_meet(limit, sheet.as_printed(), setup.margins)
       prove usual.could_meet(limit, sheet.as_printed(), setup.margins)
     }
   }

@@ -73,6 +73,7 @@ pub fn Runs.tie(edit self, lines: Span) {
     first = @first_in_run(start)
     spec before = @earlier
     while @ends[first] < lines.end {
+      // The lines are still divided into runs, and `first` still begins one.
       invariant are_runs(@earlier, @ends)
         and @earlier.size == before.size
         and @earlier[first] == first

@@ -21,6 +21,8 @@ pub proof fn manual_breaks_are_kept(layout: Layout, sheet: Sheet, setup: Setup, 
       and begins_a_page(sheet.columns, layout.column_strips, line)
   } by {
     break_parts_its_sides(sheet.columns, layout.column_strips, line)
+
+    // As for the rows, this says where the page begins.
     break_begins_a_page(sheet.columns, layout.column_strips, line)
   }
 }

@@ -15,6 +15,7 @@ pub proof fn titles_are_on_the_right_pages(layout: Layout, sheet: Sheet, setup: 
   claim every strip in layout.column_strips {
     shows_title_rightly(sheet.columns, strip, title)
   } by {
+    // The lemma holds in either direction.
     strip_shows_title_rightly(sheet.columns, strip, title)
   }
 }
