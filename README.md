@@ -131,7 +131,7 @@ Page 2, columns 32..60
 ```
 - A page shows its `heading`, `titles` and `body` in that order, with no gaps. It has the titles just when it has a line after them, even a hidden one. On a page with only heading lines, `titles` and `body` are both empty.
 - Line numbers, and each `table_offset`, are those of the whole table. A cell that isn't printed has no page and no frame.
-- Titles that lie before the area are still printed in full, and an area that's wholly within them gets just the titles. If the area has lines before the titles and none after them, it's cut as if there were no titles, so its lines are all in `body`.
+- Titles that lie before the area, wholly or partly, are still printed in full, and an area that's wholly within them gets just the titles. If the area has lines before the titles and none after them, it's cut as if there were no titles, so its lines are all in `body`.
 - A manual break just before the titles, or just after them, ends the heading's page. One outside the area, or at either end of it or of its body lines, adds no page.
 - For merged cells, lines that aren't printed count as hidden. A cell that then reaches from the heading into the titles counts as going on at least to the first visible line after them. One that begins in the titles is whole if its body part is on one page.
 
